@@ -1,7 +1,7 @@
 // Facts about paths, for the proofs in spans.stet and web.stet.
 part of spans
 
-proof fn walk_is_path(spans: Spans, end: End, walk: Walk) {
+pub proof fn walk_is_path(spans: Spans, end: End, walk: Walk) {
   claim if walk.steps >= 0 and reaches_branch(spans, end, walk.steps) {
     has_path_to_branch(spans, end)
   }

@@ -1,0 +1,93 @@
+// What's tied to what. Every change to a web is made here, and knows nothing of where knots hang.
+import ./spans {
+  End, Span, Spans, attached_and_adrift, ends_share_a_path, has_path_to_branch, reaches_branch,
+  Walk, walk_is_path,
+}
+
+part lemmas/web
+
+// Spans and knots take their ids from the same counter.
+pub type Web { pub readonly spans: Spans, pub readonly next_id: Int }
+  // No silk floats in the air.
+  claim every _, span in @spans { has_path_to_branch(@spans, span.from) }
+  claim are_ids_below(@spans, @next_id)
+
+fn is_below(end: End, limit: Int) -> Bool {
+  if end is :knot(knot) { knot < limit } else { true }
+}
+
+spec fn are_ids_below(spans: Spans, limit: Int) -> Bool {
+  every id, span in spans {
+    id < limit and is_below(span.from, limit) and is_below(span.to, limit)
+  }
+}
+
+pub fn Web.new() -> Web { Web { spans: Spans(), next_id: 0 } }
+
+// Whether a thread can be tied to this end.
+pub fn Web.can_hold(self, end: End) -> Bool {
+  end is :perch(_) or @spans.any((_, span) => span.touches(end))
+}
+
+// Adds a thread, and returns its id.
+pub fn Web.add(edit self, thread: Span) -> Int {
+  require @can_hold(thread.from) and @can_hold(thread.to)
+  claim not (old @spans).has(result) and @spans.get(result) == thread
+  claim every other: Int {
+    other == result or @spans.get(other) == (old @spans).get(other)
+  }
+
+  id = @next_id
+  @spans[id] = thread
+  @next_id += 1
+  proof paths_survive(old @spans, @spans)
+  proof ends_share_a_path(@spans, id)
+  prove every other, _ in old @spans { has_path_to_branch(@spans, (old @spans)[other].to) } by {
+    ends_share_a_path(@spans, other)
+  }
+
+  id
+}
+
+// The ids of the two spans that a span became, and of the knot between them.
+pub data Tie { knot: Int, first: Int, second: Int }
+
+// Ties a knot in a span, with `silk` of it on the side of its `from` end.
+pub fn Web.tie(edit self, id: Int, silk: Size) -> Tie {
+  require @spans.has(id) and silk <= @spans[id].silk
+  spec span = (old @spans)[id]
+  spec knot = End.knot(result.knot)
+
+  // The span is replaced by exactly two, which meet in a new knot and share its silk.
+  claim @spans.size == (old @spans).size + 1 and not @spans.has(id)
+  claim @spans.get(result.first) == Span { from: span.from, to: knot, silk }
+  claim @spans.get(result.second) is some(second)
+    and second.from == knot
+    and second.to == span.to
+    and silk + second.silk == span.silk
+  claim every _, other in old @spans { not other.touches(knot) }
+  claim every other_id, other in old @spans { other_id == id or @spans.get(other_id) == other }
+
+  tie = Tie { first: @next_id, second: @next_id + 1, knot: @next_id + 2 }
+  @spans = divided(@spans, id, silk, @next_id, tie.knot, tie.knot)
+  @next_id += 3
+  proof paths_survive(old @spans, @spans)
+  proof ends_share_a_path(@spans, tie.first)
+  tie
+}
+
+// Replaces a span with two, whose ids start at `first_id` and whose inner ends are the given knots.
+fn divided(
+  take spans: Spans,
+  id: Int,
+  silk: Size,
+  first_id: Int,
+  first_knot: Int,
+  second_knot: Int,
+) -> Spans {
+  var parts = spans
+  span = parts.swap_remove(id) else panic("only a span of the web can be divided")
+  parts[first_id] = Span { from: span.from, to: :knot(first_knot), silk }
+  parts[first_id + 1] = Span { from: :knot(second_knot), to: span.to, silk: span.silk - silk }
+  parts
+}
