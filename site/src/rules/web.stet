@@ -76,6 +76,54 @@ pub fn Web.tie(edit self, id: Int, silk: Size) -> Tie {
   tie
 }
 
+// The silk just as a span is cut, with `silk` of it on the side of its `from` end, and before
+// anything has fallen.
+pub fn Web.severed(self, id: Int, silk: Size) -> Spans {
+  require @spans.has(id) and silk <= @spans[id].silk
+  spec span = @spans[id]
+
+  // The span is now two halves, whose cut ends are tied to nothing, and all else is as it was.
+  claim result.size == @spans.size + 1 and not result.has(id)
+  claim result.get(@next_id) is some(first)
+    and result.get(@next_id + 1) is some(second)
+    and first.from == span.from
+    and second.to == span.to
+    and first.to != second.from
+    and first.silk == silk
+    and first.silk + second.silk == span.silk
+    and first.to is :knot(_)
+    and second.from is :knot(_)
+    and not @can_hold(first.to)
+    and not @can_hold(second.from)
+  claim every other_id, other in @spans { other_id == id or result.get(other_id) == other }
+
+  divided(@spans, id, silk, @next_id, @next_id + 2, @next_id + 3)
+}
+
+// The halves of a cut span, each of which may have stayed or fallen, and all the silk that fell.
+pub data Cut { first: Span, second: Span, fallen: Spans }
+
+pub fn Web.cut(edit self, id: Int, silk: Size) -> Cut {
+  require @spans.has(id) and silk <= @spans[id].silk
+  spec all = (old self).severed(id, silk)
+
+  // Silk with no path to a branch falls away, all the rest stays attached, and none appears.
+  claim every other: Int {
+    if all.get(other) is some(span) and has_path_to_branch(all, span.from) {
+      @spans.get(other) == span and not result.fallen.has(other)
+    } else {
+      result.fallen.get(other) == all.get(other) and not @spans.has(other)
+    }
+  }
+
+  severed = @severed(id, silk)
+  (attached, fallen) = attached_and_adrift(severed)
+  cut = Cut { first: severed[@next_id], second: severed[@next_id + 1], fallen }
+  @spans = attached
+  @next_id += 4
+  cut
+}
+
 // Replaces a span with two, whose ids start at `first_id` and whose inner ends are the given knots.
 fn divided(
   take spans: Spans,
@@ -90,4 +138,31 @@ fn divided(
   parts[first_id] = Span { from: span.from, to: :knot(first_knot), silk }
   parts[first_id + 1] = Span { from: :knot(second_knot), to: span.to, silk: span.silk - silk }
   parts
+}
+
+// The spans that lead only to a cut end. Nothing can pull them taut.
+pub fn Web.loose_spans(self) -> Set<Int> {
+  var loose = Set<Int>(), ties = Map<End, Int>()
+  for _, span in @spans {
+    ties.increment(span.from)
+    ties.increment(span.to)
+  }
+
+  loop {
+    found = loose.size
+    for id, span in @spans {
+      is_loose = [span.from, span.to].any(end => end is :knot(_) and ties[end] == 1)
+      if is_loose and loose.add(id) {
+        ties[span.from] -= 1
+        ties[span.to] -= 1
+      }
+    }
+
+    if loose.size == found { return loose }
+  }
+}
+
+pub fn Web.remove_loose_spans(edit self) {
+  loose = @loose_spans()
+  @spans = attached_and_adrift(@spans.filter((id, _) => not loose.has(id))).0
 }
