@@ -1,0 +1,38 @@
+// Where everything is at one moment.
+import ./curve { Curve }
+import ./spans { End, Span }
+import ./trees { Branch }
+import ./vector { Vector }
+
+pub data Body { position: Vector = Vector {}, velocity: Vector = Vector {} }
+
+pub data Pose {
+  // How far each branch's tip is bent from where it would rest, in the order of `Branch.all`.
+  bends: List<Body> = List.filled(Branch.all.size, Body {}),
+  knots: Map<Int, Body> = Map(),
+}
+
+// How much of a tip's bend is felt a share of the way along its branch.
+pub fn leverage(share: F64) -> F64 { share * share }
+
+pub fn Pose.bend(self, branch: Branch) -> Vector { @bends[Int(branch)].position }
+
+// A trunk that bends carries its branches along.
+pub fn Pose.shape(self, branch: Branch) -> Curve {
+  rest = branch.at_rest()
+  sway = @bend(branch.trunk()) * leverage(branch.fork)
+  Curve {
+    start: rest.start + sway,
+    control: rest.control + sway,
+    end: rest.end + sway + @bend(branch),
+  }
+}
+
+pub fn Pose.position(self, end: End) -> Vector {
+  match end {
+    :perch(perch) => @shape(perch.branch).point(perch.share())
+    :knot(knot) => @knots[knot].position
+  }
+}
+
+pub fn Pose.length(self, span: Span) -> F64 { @position(span.from).distance_to(@position(span.to)) }
