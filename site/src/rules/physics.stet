@@ -5,7 +5,7 @@ import ./spans { End, Spans }
 import ./trees { Branch }
 import ./vector { Vector, at }
 
-pub const gravity = 700.0
+pub const gravity = 1500.0
 
 const longest_step = 1.0 / 240.0
 const most_steps_to_settle = 2400
@@ -21,7 +21,7 @@ const grip_rate = 30.0
 // `spring` pulls a bend back to nothing, and `drag` is the share of its speed that it loses a
 // second.
 table Kind | mass: F64 | spring: F64 | drag: F64 | fall: F64 {
-  knot     | 3e-6      | 0.0         | 4.5       | gravity
+  knot     | 2e-6      | 0.0         | 3.5       | gravity
   branch   | 2e-4      | 0.1         | 7.0       | 0.0
   trunk    | 2e-3      | 0.4         | 6.0       | 0.0
 }
@@ -42,7 +42,7 @@ pub fn advance(edit pose: Pose, spans: Spans, grips: Grips, seconds: F64) -> Boo
   is_still
 }
 
-// Where everything ends up if it's left alone.
+// Where everything ends up if it's left alone. A very long loose end may still be drifting down.
 pub fn settled(take pose: Pose, spans: Spans, goals: Goals = Goals()) -> Pose {
   var rig = Rig(pose, spans, goals)
   for _ in 0..most_steps_to_settle {
@@ -126,19 +126,25 @@ fn Mount.pull(self, edit particles: [Particle], force: Vector, stiffness: F64) {
   }
 }
 
-// Returns whether everything is still.
+// Returns whether everything is still. Moving comes first, so that the answer is about where things
+// have ended up.
 fn Rig.step(edit self, seconds: F64) -> Bool {
-  for link in @links { link.pull(edit @particles) }
+  for edit particle in @particles { particle.body.position += particle.body.velocity * seconds }
 
   var is_still = true
+  for link in @links {
+    if not link.pull(edit @particles) { is_still = false }
+  }
+
   for edit particle in @particles {
-    if not particle.move(seconds) { is_still = false }
+    if not particle.accelerate(seconds) { is_still = false }
   }
 
   is_still
 }
 
-fn Link.pull(self, edit particles: [Particle]) {
+// Pulls on both ends, and returns whether the span has stopped changing its length.
+fn Link.pull(self, edit particles: [Particle]) -> Bool {
   (from, to) = (@from.body(particles), @to.body(particles))
   length = max(from.position.distance_to(to.position), 0.001)
   along = (to.position - from.position) / length
@@ -149,6 +155,7 @@ fn Link.pull(self, edit particles: [Particle]) {
   force = along * if tension > 0.0 { max(tension + friction, 0.0) } else { 0.0 }
   @from.pull(edit particles, force, stiffness)
   @to.pull(edit particles, force * -1.0, stiffness)
+  friction.abs() < still_force
 }
 
 fn Link.tension_and_stiffness(self, length: F64) -> (F64, F64) {
@@ -158,19 +165,18 @@ fn Link.tension_and_stiffness(self, length: F64) -> (F64, F64) {
 }
 
 // Spends the force that has built up, and returns whether the particle is still.
-fn Particle.move(edit self, seconds: F64) -> Bool {
+fn Particle.accelerate(edit self, seconds: F64) -> Bool {
   force = @force + at(0.0, @kind.mass * @kind.fall) - @body.position * @kind.spring
-  velocity = if @grip is some(grip) {
+  @body.velocity = if @grip is some(grip) {
     (grip - @body.position) * grip_rate
   } else {
     coasting = @body.velocity * (1.0 - @kind.drag * seconds)
     (coasting + force * (seconds / @inertia())).at_most(top_speed)
   }
 
-  @body = Body { position: @body.position + velocity * seconds, velocity }
   @force = Vector {}
   @stiffness = 0.0
-  velocity.length() < still_speed and (@grip is not none or force.length() < still_force)
+  @body.velocity.length() < still_speed and (@grip is not none or force.length() < still_force)
 }
 
 // A knot among stiff spans would overshoot further at each step, so it's made more sluggish. That

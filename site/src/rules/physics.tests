@@ -19,7 +19,7 @@ fn knot_in_the_middle() -> Pose {
 
 type Rest = Int where 0 <= it <= 700
 
-test "a knot settles where the pulls and its weight balance" (a: Rest, b: Rest, c: Rest) {
+fn unbalanced_force(a: Rest, b: Rest, c: Rest) -> F64 {
   spans = star([(:left_top, a), (:right_upper, b), (:left_bottom, c)])
   pose = settled(knot_in_the_middle(), spans)
   var total = at(0.0, Kind.knot.mass * gravity)
@@ -28,8 +28,15 @@ test "a knot settles where the pulls and its weight balance" (a: Rest, b: Rest, 
     total += toward.direction() * pitch.tension(toward.length(), span.rest())
   }
 
-  expect total.length() < pitch.least_tension / 10.0
+  total.length()
 }
+
+test "a knot settles where the pulls and its weight balance" (a: Rest, b: Rest, c: Rest) {
+  expect unbalanced_force(a, b, c) < pitch.least_tension / 10.0
+}
+
+// Among spans this stiff, one step past the balance is too far.
+expect unbalanced_force(405, 10, 1) < pitch.least_tension / 10.0
 
 test "a knot on one thread hangs straight below its branch" {
   pose = settled(knot_in_the_middle(), star([(:left_top, 200)]))

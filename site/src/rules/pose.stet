@@ -2,7 +2,7 @@
 import ./curve { Curve }
 import ./spans { End, Span }
 import ./trees { Branch }
-import ./vector { Vector }
+import ./vector { Vector, at }
 
 pub data Body { position: Vector = Vector {}, velocity: Vector = Vector {} }
 
@@ -36,3 +36,11 @@ pub fn Pose.position(self, end: End) -> Vector {
 }
 
 pub fn Pose.length(self, span: Span) -> F64 { @position(span.from).distance_to(@position(span.to)) }
+
+// A taut span is straight. A slack one sags in a parabola that's about as long as its silk.
+pub fn Pose.curve(self, span: Span) -> Curve {
+  (start, end) = (@position(span.from), @position(span.to))
+  (length, rest) = (start.distance_to(end), span.rest())
+  sag = 0.45 * max(rest * rest - length * length, 0.0).sqrt()
+  Curve { start, control: start.toward(end, 0.5) + at(0.0, 2.0 * sag), end }
+}

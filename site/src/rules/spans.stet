@@ -14,6 +14,13 @@ pub type Spans = Map<Int, Span>
 
 pub fn Span.rest(self) -> F64 { F64(@silk) / 1000.0 }
 
+pub fn silk_for(rest: F64) -> Size {
+  Size((rest * 1000.0).round().to_int() else panic("a length is finite"))
+}
+
+// How much of the span's silk lies before the point that's a share of the way along it.
+pub fn Span.silk_before(self, share: F64) -> Size { (F64(@silk) * share).to_int_clamped(0, @silk) }
+
 pub fn Span.touches(self, end: End) -> Bool { @from == end or @to == end }
 
 // Whether a walk along at most `steps` spans leads from `end` to a branch.

@@ -49,6 +49,16 @@ pub fn Web.add(edit self, thread: Span) -> Int {
   id
 }
 
+// Takes silk in or lets it out, which tightens or loosens the span.
+pub fn Web.set_silk(edit self, id: Int, silk: Size) {
+  require @spans.has(id)
+  claim @spans.get(id) == Span { ..(old @spans)[id], silk }
+  claim every other: Int { other == id or @spans.get(other) == (old @spans).get(other) }
+
+  @spans[id].silk = silk
+  proof paths_survive(old @spans, @spans)
+}
+
 // The ids of the two spans that a span became, and of the knot between them.
 pub data Tie { knot: Int, first: Int, second: Int }
 
@@ -100,8 +110,8 @@ pub fn Web.severed(self, id: Int, silk: Size) -> Spans {
   divided(@spans, id, silk, @next_id, @next_id + 2, @next_id + 3)
 }
 
-// The halves of a cut span, each of which may have stayed or fallen, and all the silk that fell.
-pub data Cut { first: Span, second: Span, fallen: Spans }
+// The ids of the two knots that are the cut ends, and the silk that fell.
+pub data Cut { ends: [Int; 2], fallen: Spans }
 
 pub fn Web.cut(edit self, id: Int, silk: Size) -> Cut {
   require @spans.has(id) and silk <= @spans[id].silk
@@ -116,9 +126,8 @@ pub fn Web.cut(edit self, id: Int, silk: Size) -> Cut {
     }
   }
 
-  severed = @severed(id, silk)
-  (attached, fallen) = attached_and_adrift(severed)
-  cut = Cut { first: severed[@next_id], second: severed[@next_id + 1], fallen }
+  (attached, fallen) = attached_and_adrift(@severed(id, silk))
+  cut = Cut { ends: [@next_id + 2, @next_id + 3], fallen }
   @spans = attached
   @next_id += 4
   cut

@@ -1,0 +1,151 @@
+// A web as it hangs between the trees, with a pitch for each taut span.
+import ./notes { Scale }
+import ./physics { Goals, Grips }
+import ./pitch
+import ./pose { Body, Pose }
+import ./curve { Curve }
+import ./spans { End, Span, silk_for }
+import ./vector { Vector }
+import ./web { Web }
+
+pub const shortest_thread = 30.0
+
+// A larger web would be too slow to move and draw on a phone.
+pub const most_spans = 240
+
+pub type Harp {
+  pub readonly web: Web,
+  pub readonly pose: Pose,
+  // The web's loose spans, which are kept because every frame needs them.
+  pub readonly loose: Set<Int>,
+}
+
+// The pose has to have every knot of the web.
+pub fn Harp.new(take web: Web, take pose: Pose) -> Harp {
+  Harp { loose: web.loose_spans(), web, pose }
+}
+
+pub fn Harp.bare() -> Harp { Harp(Web(), Pose {}) }
+
+// A span is slack if it's barely stretched or not at all. So is one that dangles, even at the
+// moment when its swing jerks it straight.
+pub spec fn Harp.is_slack(self, id: Int) -> Bool {
+  span = @web.spans.get(id) else return true
+  @loose.has(id) or not pitch.is_taut(@pose.length(span), span.rest())
+}
+
+// A span's pitch in hertz, or none if it's slack or gone.
+pub fn Harp.pitch(self, id: Int) -> F64? {
+  claim (result is none) == @is_slack(id)
+
+  span = try @web.spans.get(id)
+  if @loose.has(id) { none } else { pitch.of_span(@pose.length(span), span.rest()) }
+}
+
+// The pitch of each taut span.
+pub fn Harp.pitches(self) -> Map<Int, F64> {
+  Map.of_pairs(@web.spans.filter_map((id, _) => @pitch(id).map(hertz => (id, hertz))))
+}
+
+// Lets time pass, and returns whether everything has come to rest.
+pub fn Harp.advance(edit self, grips: Grips, seconds: F64) -> Bool {
+  physics.advance(edit @pose, @web.spans, grips, seconds)
+}
+
+pub fn Harp.settled(self) -> Harp { Harp { ..self, pose: physics.settled(@pose, @web.spans) } }
+
+// Somewhere to tie a thread: a perch, a knot, or a share of the way along a span.
+pub type Spot = end(End) | along(span: Int, share: F64)
+
+// Whether the spot is still there, since one hand may cut what another is about to tie to.
+pub fn Harp.has(self, spot: Spot) -> Bool {
+  match spot {
+    :end(end) => @web.can_hold(end)
+    :along(id, _) => @web.spans.has(id)
+  }
+}
+
+pub fn Harp.curve(self, id: Int) -> Curve { @pose.curve(@web.spans[id]) }
+
+pub fn Harp.position(self, spot: Spot) -> Vector {
+  match spot {
+    :end(end) => @pose.position(end)
+    :along(id, share) => @curve(id).point(share)
+  }
+}
+
+pub type Refusal = nothing_there | too_short | same_branch | already_spun | too_many
+
+// Why a thread can't be spun between two spots, if it can't.
+pub fn Harp.refusal(self, from: Spot, to: Spot) -> Refusal? {
+  if not (@has(from) and @has(to)) { return :nothing_there }
+  if @position(from).distance_to(@position(to)) < shortest_thread { return :too_short }
+  if (from, to) is (:end(:perch(a)), :end(:perch(b))) and a.branch == b.branch {
+    return :same_branch
+  }
+
+  if @web.spans.any((id, span) => from.is_on(id, span) and to.is_on(id, span)) {
+    return :already_spun
+  }
+
+  added = 1 + [from, to].count(spot => spot is :along(_, _))
+  if @web.spans.size + added > most_spans { :too_many } else { none }
+}
+
+fn Spot.is_on(self, id: Int, span: Span) -> Bool {
+  match self {
+    :end(end) => span.touches(end)
+    :along(other, _) => other == id
+  }
+}
+
+// The pitch that a new thread is hauled to. A long one is hauled harder, to bear what's tied to it.
+pub fn pitch_of_new_thread(length: F64, scale: Scale) -> F64 {
+  scale.nearest(pitch.frequency(length, 0.2 * (length / 600.0).sqrt()))
+}
+
+// Spins a thread that will settle on a note of the scale, and returns its id.
+pub fn Harp.spin(edit self, from: Spot, to: Spot, scale: Scale) -> Int {
+  claim if fails { identical(self, old self) }
+
+  if @refusal(from, to) is some(refusal) { fail refusal }
+  length = @position(from).distance_to(@position(to))
+  thread = Span { from: @tie_at(from), to: @tie_at(to), silk: silk_for(length) }
+  id = @web.add(thread)
+  @loose = @web.loose_spans()
+  @haul_to(Map.of_pairs([(id, pitch_of_new_thread(length, scale))]))
+  id
+}
+
+fn Harp.tie_at(edit self, spot: Spot) -> End {
+  match spot {
+    :end(end) => end
+    :along(id, share) => {
+      body = Body { position: @position(spot) }
+      knot = @web.tie(id, @web.spans[id].silk_before(share)).knot
+      @pose.knots[knot] = body
+      :knot(knot)
+    }
+  }
+}
+
+// Finds the shape in which these spans would sound their goals, and gives each the silk that it
+// would have there. The knots then find their own way to that shape.
+pub fn Harp.haul_to(edit self, goals: Goals) {
+  balanced = physics.settled(@pose, @web.spans, goals)
+  for id, hertz in goals {
+    @web.set_silk(id, silk_for(pitch.rest_for(balanced.length(@web.spans[id]), hertz)))
+  }
+}
+
+// Cuts a span a share of the way along, and returns the shapes of the silk that falls away.
+pub fn Harp.cut(edit self, id: Int, share: F64) -> List<Curve> {
+  body = Body { position: @curve(id).point(share) }
+  cut = @web.cut(id, @web.spans[id].silk_before(share))
+  for knot in cut.ends { @pose.knots[knot] = body }
+
+  fallen = cut.fallen.map((_, span) => @pose.curve(span))
+  @pose.knots = @pose.knots.filter((knot, _) => @web.can_hold(:knot(knot)))
+  @loose = @web.loose_spans()
+  fallen
+}

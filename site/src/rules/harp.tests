@@ -1,0 +1,104 @@
+import ./helpers { bridge, tip }
+import ./trees { Percent, Perch }
+
+fn names(harp: Harp) -> List<Text> {
+  harp.settled().pitches().values().sorted().map(notes.name_of)
+}
+
+// 595 units at a tension of 0.2 would sound 150 Hz, and the nearest note of the scale is 147 Hz.
+expect names(bridge()) == ["D3"]
+
+test "a thread between other branches flattens the first, because the trees lean in" {
+  var harp = bridge()
+  _ = harp.spin(tip(:left_top), tip(:right_top), :moonrise)
+  expect harp.settled().pitches()[0] < bridge().pitches()[0] - 0.1
+}
+
+test "a thread that's tied onto another settles on its note, and tightens both halves" {
+  var harp = bridge()
+  id = harp.spin(:along(0, 0.5), tip(:left_bottom), :moonrise)
+  pitches = harp.settled().pitches()
+  expect pitches.size == 3 and notes.name_of(pitches[id]) == "G3"
+
+  // At the old tension each half would be D4, which is 294 Hz. They're over a semitone above that.
+  expect pitches.all((other, hertz) => other == id or hertz > 312.0)
+}
+
+test "cutting that thread lets the halves down to about an octave above the whole" {
+  var harp = bridge()
+  id = harp.spin(:along(0, 0.5), tip(:left_bottom), :moonrise)
+  harp = harp.settled()
+  expect harp.cut(id, 0.5).is_empty()
+  expect harp.pitches().size == 2
+  expect harp.web.spans.size == 4 and names(harp) == ["D4", "D4"]
+}
+
+test "pulling a branch away raises the pitch, and pushing it in silences the span" {
+  var harp = bridge()
+  _ = harp.advance(Map.of_pairs([(:left_upper, Vector { x: -50.0 })]), 1.0)
+  expect harp.pitches()[0] > 190.0
+  _ = harp.advance(Map.of_pairs([(:left_upper, Vector { x: 70.0 })]), 1.0)
+  expect harp.pitch(0) is none
+}
+
+test "threads that make no sense are refused" {
+  var harp = bridge()
+  middle = Spot.end(:perch(Perch { branch: :left_upper, percent: 50 }))
+  expect harp.spin(middle, tip(:left_upper), :moonrise) fails :same_branch
+  expect harp.spin(middle, middle, :moonrise) fails :too_short
+  expect harp.spin(middle, :along(7, 0.5), :moonrise) fails :nothing_there
+  expect harp.spin(:along(0, 0.2), :along(0, 0.8), :moonrise) fails :already_spun
+  expect harp.spin(tip(:right_upper), tip(:left_upper), :moonrise) fails :already_spun
+}
+
+type Place = on_branch(Perch) | on_span(u8, Percent) | on_end(u8)
+type Move = spin(Place, Place) | cut(u8, Percent) | wait
+
+fn spot_for(harp: Harp, place: Place) -> Spot {
+  spans = harp.web.spans
+  match place {
+    :on_branch(perch) => :end(:perch(perch))
+    _ if spans.is_empty() => tip(:right_top)
+    :on_span(n, percent) => :along(spans.key_at(Int(n) % spans.size), F64(percent) / 100.0)
+    :on_end(n) => :end(spans.value_at(Int(n) % spans.size).to)
+  }
+}
+
+fn make_move(edit harp: Harp, move: Move) {
+  match move {
+    :spin(a, b) => {
+      (from, to, count) = (spot_for(harp, a), spot_for(harp, b), harp.web.spans.size)
+      _ = harp.spin(from, to, :moonrise) catch _ { return }
+      expect harp.web.spans.size == count + 1 + [from, to].count(spot => spot is :along(_, _))
+    }
+    :cut(n, percent) => if spot_for(harp, :on_span(n, percent)) is :along(id, share) {
+      _ = harp.cut(id, share)
+    }
+    :wait => _ = harp.advance(Grips(), 0.2)
+  }
+}
+
+test "whatever is spun and cut, the web comes to rest" (moves: List<Move>) {
+  set_time_limit(180s)
+  var harp = bridge()
+  for move in moves {
+    make_move(edit harp, move)
+    expect harp.loose == harp.web.loose_spans()
+  }
+
+  // A long loose end drifts down slowly, so this allows a minute.
+  for _ in 0..6 {
+    if harp.advance(Grips(), 10.0) { return }
+  }
+
+  panic("the web is still moving")
+}
+
+test "a tie at the very end of a span leaves a span with no silk, and still comes to rest" {
+  var harp = bridge()
+  make_move(
+    edit harp,
+    :spin(:on_span(0, 0), :on_branch(Perch { branch: :left_trunk, percent: 88 })),
+  )
+  expect harp.advance(Grips(), 10.0)
+}
