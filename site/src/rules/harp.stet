@@ -111,6 +111,8 @@ pub fn Harp.spin(edit self, from: Spot, to: Spot, scale: Scale) -> Int {
   if @refusal(from, to) is some(refusal) { fail refusal }
   length = @position(from).distance_to(@position(to))
   thread = Span { from: @tie_at(from), to: @tie_at(to), silk: silk_for(length) }
+
+  // allow(slow-guard): One pass over the spans for each new thread costs nothing that shows.
   id = @web.add(thread)
   @loose = @web.loose_spans()
   @haul_to(Map.of_pairs([(id, pitch_of_new_thread(length, scale))]))
@@ -136,6 +138,11 @@ pub fn Harp.haul_to(edit self, goals: Goals) {
   for id, hertz in goals {
     @web.set_silk(id, silk_for(pitch.rest_for(balanced.length(@web.spans[id]), hertz)))
   }
+}
+
+// Brings every taut span to the note of the scale that's nearest to its pitch at rest.
+pub fn Harp.tune(edit self, scale: Scale) {
+  @haul_to(Map.of_pairs(@settled().pitches().map((id, hertz) => (id, scale.nearest(hertz)))))
 }
 
 // Cuts a span a share of the way along, and returns the shapes of the silk that falls away.

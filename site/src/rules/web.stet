@@ -16,13 +16,18 @@ fn is_below(end: End, limit: Int) -> Bool {
   if end is :knot(knot) { knot < limit } else { true }
 }
 
-spec fn are_ids_below(spans: Spans, limit: Int) -> Bool {
-  every id, span in spans {
-    id < limit and is_below(span.from, limit) and is_below(span.to, limit)
-  }
+fn are_ids_below(spans: Spans, limit: Int) -> Bool {
+  spans.all((id, span) => id < limit and is_below(span.from, limit) and is_below(span.to, limit))
 }
 
 pub fn Web.new() -> Web { Web { spans: Spans(), next_id: 0 } }
+
+// Returns none if some of the silk has no path to a branch, or if an id isn't below `next_id`.
+pub fn Web.of(spans: Spans, next_id: Int) -> Web? {
+  (attached, adrift) = attached_and_adrift(spans)
+  if not adrift.is_empty() or not are_ids_below(attached, next_id) { return none }
+  Web { spans: attached, next_id }
+}
 
 // Whether a thread can be tied to this end.
 pub fn Web.can_hold(self, end: End) -> Bool {
