@@ -1,0 +1,6 @@
+/* Silk is as fine on a phone as on a large screen. */
+path { fill: none; stroke-linecap: round; vector-effect: non-scaling-stroke; }
+
+.span { stroke: #d5e2ffcc; stroke-width: 1.3; }
+.span.slack { stroke: #9fb0d680; stroke-width: 1; }
+.knots { stroke: #eef4ff; stroke-width: 5; vector-effect: none; }
