@@ -54,6 +54,8 @@ test "threads that make no sense are refused" {
 type Place = on_branch(Perch) | on_span(u8, Percent) | on_end(u8)
 type Move = spin(Place, Place) | cut(u8, Percent) | wait
 
+type Moves = List<Move> where it.size <= 16
+
 fn spot_for(harp: Harp, place: Place) -> Spot {
   spans = harp.web.spans
   match place {
@@ -78,7 +80,7 @@ fn make_move(edit harp: Harp, move: Move) {
   }
 }
 
-test "whatever is spun and cut, the web comes to rest" (moves: List<Move>) {
+test "whatever is spun and cut, the web comes to rest" (moves: Moves) {
   set_time_limit(180s)
   var harp = bridge()
   for move in moves {

@@ -10,7 +10,12 @@ pub data Foliage { twigs: Text = "", shaded_leaves: Text = "", moonlit_leaves: T
 
 pub fn grow(branch: Branch) -> Foliage {
   var rng = random.new(Int(branch) + 7), foliage = Foliage {}
-  if branch.is_trunk() { foliage.add_crown(edit rng, branch) } else { foliage.add_sprigs(edit rng, branch.at_rest(), 5, 62.0) }
+  if branch.is_trunk() {
+    foliage.add_crown(edit rng, branch)
+  } else {
+    foliage.add_sprigs(edit rng, branch.at_rest(), 5, 62.0)
+  }
+
   foliage
 }
 
@@ -44,14 +49,24 @@ fn Foliage.add_sprig(edit self, edit rng: Rng, stem: Curve) {
     splay = if i == count { 0.0 } else { side(i) * (0.6 + 0.5 * rng.float()) }
     length = 19.0 + 13.0 * rng.float()
     base = stem.point(share)
-    leaf = paths.lens(base, base + heading(stem.direction(share).radians() + splay) * length, length * 0.42)
+    leaf = paths.lens(
+      base,
+      base + heading(stem.direction(share).radians() + splay) * length,
+      length * 0.42,
+    )
     if rng.chance(0.3) { @moonlit_leaves += leaf } else { @shaded_leaves += leaf }
   }
 }
 
-fn side(i: Int) -> F64 { if i % 2 == 0 { 1.0 } else { -1.0 } }
+fn side(i: Int) -> F64 {
+  if i % 2 == 0 { 1.0 } else { -1.0 }
+}
 
 fn shoot(edit rng: Rng, start: Vector, angle: F64, length: F64) -> Curve {
   curl = 0.6 * (rng.float() - 0.5)
-  Curve { start, control: start + heading(angle + curl) * (length / 2.0), end: start + heading(angle) * length }
+  Curve {
+    start,
+    control: start + heading(angle + curl) * (length / 2.0),
+    end: start + heading(angle) * length,
+  }
 }

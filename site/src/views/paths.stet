@@ -4,7 +4,9 @@ import ../rules/vector { Vector }
 
 pub fn point(place: Vector) -> Text { "{place.x.round_to(1)} {place.y.round_to(1)}" }
 
-pub fn line(curve: Curve) -> Text { "M{point(curve.start)}Q{point(curve.control)} {point(curve.end)}" }
+pub fn line(curve: Curve) -> Text {
+  "M{point(curve.start)}Q{point(curve.control)} {point(curve.end)}"
+}
 
 // The outline of a piece of wood that tapers along the curve.
 pub fn limb(curve: Curve, base_width: F64, tip_width: F64) -> Text {

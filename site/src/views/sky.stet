@@ -5,7 +5,10 @@ import ./paths
 
 fn stars(seed: Int, count: Int) -> Text {
   var rng = random.new(seed), path = ""
-  for _ in 0..count { path += "M{paths.point(at(rng.float() * 1600.0, rng.float().pow(1.5) * 760.0))}h0" }
+  for _ in 0..count {
+    path += "M{paths.point(at(rng.float() * 1600.0, rng.float().pow(1.5) * 760.0))}h0"
+  }
+
   path
 }
 

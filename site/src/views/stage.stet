@@ -7,7 +7,12 @@ import ./treetops { Treetops }
 pub view Stage() {
   <div class="stage">
     <Treetops pose={session.harp.pose}/>
-    <svg class="web" viewBox="0 0 {scene_width} {scene_height}" role="application" aria-label="The web">
+    <svg
+      class="web"
+      viewBox="0 0 {scene_width} {scene_height}"
+      role="application"
+      aria-label="The web"
+    >
       <Silk harp={session.harp}/>
     </svg>
   </div>

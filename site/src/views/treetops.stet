@@ -10,11 +10,15 @@ const trunk_width = 74.0
 
 pub view Treetops(pose: Pose) {
   <svg class="treetops" viewBox="0 0 {scene_width} {scene_height}" aria-hidden="true">
-    for branch in Branch.all { <Leaves branch={branch} transform={following(branch.at_rest(), pose.shape(branch))}/> }
+    for branch in Branch.all {
+      <Leaves branch={branch} transform={following(branch.at_rest(), pose.shape(branch))}/>
+    }
     // Moonlight catches the upper edge of the wood, which is drawn once in each color.
     for is_edge in [true, false] {
       <g class={if is_edge { "edge" } else { "wood" }}>
-        for branch in Branch.all { <path class="{branch.name}" d={outline(branch, pose.shape(branch))}/> }
+        for branch in Branch.all {
+          <path class="{branch.name}" d={outline(branch, pose.shape(branch))}/>
+        }
       </g>
     }
   </svg>
@@ -24,7 +28,12 @@ fn outline(branch: Branch, shape: Curve) -> Text {
   if not branch.is_trunk() { return paths.limb(shape, 34.0 - 22.0 * branch.fork, 4.0) }
 
   // A trunk goes on down, past the bottom of the tallest window.
-  below = Curve { start: shape.point(0.003), control: shape.start - shape.direction(0.0) * 300.0, end: shape.start + at(0.0, 1200.0) }
+  below = Curve {
+    start: shape.point(0.003),
+    control: shape.start - shape.direction(0.0) * 300.0,
+    end: shape.start + at(0.0, 1200.0),
+  }
+
   paths.limb(shape, trunk_width, 5.0) + paths.limb(below, trunk_width, 1.8 * trunk_width)
 }
 
