@@ -34,9 +34,16 @@ pub spec fn Harp.is_slack(self, id: Int) -> Bool {
   @loose.has(id) or not pitch.is_taut(@pose.length(span), span.rest())
 }
 
+// Whether the span's ends are further apart than its silk is long. This makes no use of the formula
+// for tension, so a claim about it would catch a mistake there.
+pub spec fn Harp.is_stretched(self, id: Int) -> Bool {
+  @web.spans.get(id) is some(span) and @pose.length(span) > span.rest()
+}
+
 // A span's pitch in hertz, or none if it's slack or gone.
 pub fn Harp.pitch(self, id: Int) -> F64? {
   claim (result is none) == @is_slack(id)
+  claim result is none or @is_stretched(id)
 
   span = try @web.spans.get(id)
   if @loose.has(id) { none } else { pitch.of_span(@pose.length(span), span.rest()) }

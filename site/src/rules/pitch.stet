@@ -26,7 +26,7 @@ fn softness(rest: F64) -> F64 {
 }
 
 pub fn is_taut(length: F64, rest: F64) -> Bool {
-  claim if length <= rest { not result }
+  claim if result { length > rest }
 
   tension(length, rest) >= least_tension
 }
