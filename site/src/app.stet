@@ -1,9 +1,17 @@
 // A harp of spider silk, which the player spins between two trees.
+import ./audio/speaker { BrowserSpeaker, Speaker }
 import ./views/sky { Sky }
 import ./views/stage { Stage }
 
+with Speaker = BrowserSpeaker {}
+
 view Page() {
-  <main class="dark">
+  <main
+    class="dark"
+    on.pointerdown={speaker.wake()}
+    on.pointerup={speaker.wake()}
+    on.keydown={speaker.wake()}
+  >
     <Sky/>
     <Stage/>
     <header><h1>"Spider Silk Harp"</h1></header>

@@ -1,4 +1,42 @@
 // The web that's on the page, and everything that can be done to it.
+import ./audio/speaker { Speaker }
+import ./rules/aim
 import ./rules/patterns { Pattern }
+import ./rules/ringing { Ringing }
+import ./rules/vector { Vector }
 
 pub var harp = Pattern.orb.woven(:moonrise)
+pub var ringing = Ringing()
+pub var is_muted = false
+
+// The page asks for no frames while nothing moves or rings.
+task animate {
+  run while not @ringing.is_silent()
+
+  sound()
+  var last_frame = await Window.next_frame()
+  loop {
+    now = await Window.next_frame()
+
+    // A hidden tab gets no frames, so a long gap counts as a short one.
+    advance(min(now - last_frame, 50.0) / 1000.0)
+    last_frame = now
+  }
+}
+
+fn advance(seconds: F64) {
+  @ringing.advance(@harp, seconds)
+  sound()
+}
+
+fn sound() {
+  Speaker.play(if @is_muted { [] } else { @ringing.tones(@harp) })
+}
+
+pub fn toggle_mute() { @is_muted = not @is_muted }
+
+pub fn pluck(span: Int, strength: F64) { @ringing.pluck(@harp, span, strength) }
+
+pub fn sweep(from: Vector, to: Vector, strength: F64) {
+  for touch in aim.crossed(@harp, from, to) { pluck(touch.span, strength) }
+}

@@ -4,3 +4,6 @@ path { fill: none; stroke-linecap: round; vector-effect: non-scaling-stroke; }
 .span { stroke: #d5e2ffcc; stroke-width: 1.3; }
 .span.slack { stroke: #9fb0d680; stroke-width: 1; }
 .knots { stroke: #eef4ff; stroke-width: 5; vector-effect: none; }
+.flutter { stroke: #9fb0d6; }
+.blur { fill: currentColor; stroke: currentColor; stroke-width: 9; stroke-linejoin: round; }
+.core { stroke: currentColor; stroke-width: 1.8; }

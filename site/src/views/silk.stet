@@ -1,7 +1,15 @@
-// Draws the web.
+// Draws the web, and lights each ringing span in the color of its note.
+import ../rules/curve { Curve }
 import ../rules/harp { Harp }
+import ../rules/notes
+import ../rules/ringing { Ring, Ringing }
 import ../rules/spans { End }
 import ./paths
+
+// The hue goes once round the color wheel in an octave.
+pub fn hue(hertz: F64) -> Int {
+  (30.0 * notes.note_of(hertz) + 80.0).floor_mod(360.0).to_int_clamped(0, 360)
+}
 
 pub view Silk(harp: Harp) {
   for id, _ in harp.web.spans {
@@ -18,4 +26,50 @@ fn knots(harp: Harp) -> Text {
   }
 
   ends.map(end => "M{paths.point(harp.pose.position(end))}h0").join("")
+}
+
+pub view Vibrations(harp: Harp, ringing: Ringing) {
+  for id, ring in ringing.rings {
+    if not harp.web.spans.has(id) { continue }
+    if harp.pitch(id) is some(hertz) {
+      <Shimmer curve={harp.curve(id)} ring={ring} hertz={hertz}/>
+    } else {
+      <path
+        class="flutter"
+        opacity={ring.level}
+        d={paths.line(swung(harp.curve(id), 30.0 * ring.level * (ring.age * 20.0).sin()))}
+      />
+    }
+  }
+}
+
+view Shimmer(curve: Curve, ring: Ring, hertz: F64) {
+  live width = min(0.14 * curve.start.distance_to(curve.end), 24.0) * ring.level
+
+  <g class="ring" class.tremor={ring.is_tremor} style.color="oklch(0.86 0.14 {hue(hertz)})">
+    <path
+      class="blur"
+      fill-opacity={0.4 * ring.level.sqrt()}
+      stroke-opacity={0.16 * ring.level.sqrt()}
+      d={paths.lens(curve.start, curve.end, @width)}
+    />
+    <path
+      class="core"
+      stroke-opacity={min(1.7 * ring.level.sqrt(), 1.0)}
+      d={paths.line(swung(curve, @width * (ring.age * 70.0).cos()))}
+    />
+    if not ring.is_tremor and ring.level > 0.1 {
+      <text
+        x={curve.control.x}
+        y={curve.control.y - 10.0}
+        opacity={min(6.0 * (ring.level - 0.1), 1.0)}
+      >
+        {notes.name_of(hertz)}
+      </text>
+    }
+  </g>
+}
+
+fn swung(curve: Curve, distance: F64) -> Curve {
+  Curve { ..curve, control: curve.control + curve.direction(0.5).sideways() * distance }
 }

@@ -13,3 +13,23 @@
 @media (max-aspect-ratio: 1) {
   .stage { inset: 4rem -16vw 9rem; }
 }
+
+.web { touch-action: none; user-select: none; -webkit-user-select: none; }
+
+.web :global(text) {
+  fill: currentColor;
+  stroke: #101a3a;
+  stroke-width: 4;
+  stroke-linejoin: round;
+  paint-order: stroke;
+  text-anchor: middle;
+  font-size: 15px;
+  font-weight: 600;
+}
+
+@media (max-width: 600px), (max-height: 500px) {
+  .web :global(text) { font-size: 25px; }
+}
+
+/* Shapes come and go under a finger, so only the surface itself takes events. */
+.web :global(*) { pointer-events: none; }

@@ -1,8 +1,22 @@
 // The trees and the web, and the surface that hears the player's pointers.
+import ../hands { Pointer }
 import ../rules/trees { scene_height, scene_width }
+import ../rules/vector { at }
 import ../session
-import ./silk { Silk }
+import ./silk { Silk, Vibrations }
 import ./treetops { Treetops }
+
+// The scene is centered in the surface, at the largest size that fits.
+fn pointer(event: PointerEvent) -> Pointer {
+  scale = min(event.width / scene_width, event.height / scene_height)
+  from_middle = at(event.x - event.width / 2.0, event.y - event.height / 2.0)
+  Pointer {
+    id: event.id,
+    position: at(scene_width, scene_height) / 2.0 + from_middle / scale,
+    reach: (if event.touch { 22.0 } else { 18.0 }) / scale,
+    milliseconds: event.time_stamp,
+  }
+}
 
 pub view Stage() {
   <div class="stage">
@@ -12,8 +26,13 @@ pub view Stage() {
       viewBox="0 0 {scene_width} {scene_height}"
       role="application"
       aria-label="The web"
+      on.pointerdown={if event.button == 0 { hands.press(pointer(event)) }}
+      on.pointermove={hands.move(pointer(event))}
+      on.pointerleave={hands.withdraw(event.id)}
+      on.pointercancel={hands.withdraw(event.id)}
     >
       <Silk harp={session.harp}/>
+      <Vibrations harp={session.harp} ringing={session.ringing}/>
     </svg>
   </div>
 }

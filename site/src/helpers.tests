@@ -1,0 +1,24 @@
+import test_tabs { BrowserTab, css, wait }
+import ./audio/speaker { Speaker }
+import ./rules/notes
+import ./rules/ringing { Tone }
+
+pub data SilentSpeaker {}
+
+pub SilentSpeaker is Speaker {
+  fn play(self, _tones: [Tone]) {}
+}
+
+// Listens for a few frames, and names the tones that the speaker was last given, loudest first.
+pub fn heard() -> List<Text> {
+  wait(50ms)
+  call = Speaker.play.calls.last() else return []
+  call.args.tones.sorted_by(tone => -tone.level).map(tone => notes.name_of(tone.hertz))
+}
+
+pub fn point(tab: BrowserTab, x: Int, y: Int) { tab.point_at(css(".web"), F64(x), F64(y)) }
+
+pub fn sweep(tab: BrowserTab, from: (Int, Int), to: (Int, Int)) {
+  point(tab, from.0, from.1)
+  point(tab, to.0, to.1)
+}

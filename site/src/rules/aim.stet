@@ -1,0 +1,25 @@
+// Works out what a pointer is on, or has passed over. `reach` is how near counts as on.
+import ./harp { Harp }
+import ./vector { Vector }
+
+// A share of the way along a span.
+pub data Touch { span: Int, share: F64 }
+
+// The spans that a stroke crosses, in the order that it meets them.
+pub fn crossed(harp: Harp, from: Vector, to: Vector) -> List<Touch> {
+  crossings =
+    harp.web.spans.filter_map((id, _) => harp.curve(id).crossing(from, to).map(it => (id, it)))
+  crossings
+    .sorted_by(((_, it)) => it.stroke_share)
+    .map(((span, it)) => Touch { span, share: it.share })
+}
+
+pub fn span_near(harp: Harp, target: Vector, reach: F64) -> Touch? {
+  touches = harp.web.spans.map((span, _) => Touch { span, share: harp.curve(span).nearest(target) })
+  nearest(touches, reach, touch => harp.curve(touch.span).point(touch.share).distance_to(target))
+}
+
+fn nearest<T: Copy>(choices: [T], reach: F64, distance: fn(T) -> F64) -> T? {
+  best = try choices.min_by(distance)
+  if distance(best) <= reach { best } else { none }
+}
