@@ -8,9 +8,9 @@ with Speaker = BrowserSpeaker {}
 view Page() {
   <main
     class="dark"
-    on.pointerdown={speaker.wake()}
-    on.pointerup={speaker.wake()}
-    on.keydown={speaker.wake()}
+    on.pointerdown={Speaker.wake()}
+    on.pointerup={Speaker.wake()}
+    on.keydown={Speaker.wake()}
   >
     <Sky/>
     <Stage/>

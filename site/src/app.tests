@@ -1,5 +1,5 @@
 import test_tabs { css, open_tab, wait }
-import ./helpers { SilentSpeaker, heard, sweep }
+import ./helpers { SilentSpeaker, heard, point, sounding, start_drag, sweep }
 
 with test_tabs, Speaker = SilentSpeaker {}
 
@@ -18,4 +18,39 @@ test "a sweep plucks the span that it crosses, which shakes its neighbors and di
   expect heard().size == 13 and tab.count(css(".tremor")) == 12
   wait(4s)
   expect heard().is_empty() and tab.count(css(".ring")) == 0
+}
+
+test "pulling a branch bends its whole chord, which comes back when it's let go" {
+  tab = open_tab("/")
+  start_drag(tab, (448, 100), (448, 100))
+  _ = heard()
+  chord = sounding()
+  expect chord.size >= 4
+
+  point(tab, 428, 60)
+  wait(300ms)
+  bent = sounding()
+  expect chord.count((span, hertz) => bent.get(span) is some(now) and now > 1.06 * hertz) >= 3
+
+  tab.pointer_up()
+  wait(4s)
+  start_drag(tab, (448, 100), (448, 100))
+  _ = heard()
+  expect chord.all((span, hertz) => sounding()[span].is_near(hertz, 0.5))
+}
+
+test "one finger pulls while another plucks, and an interruption lets the branch go" {
+  tab = open_tab("/")
+  at_rest = tab.bounding_box(css(".wood .left_top"))
+  tab.finger_down(css(".web"), 448.0, 100.0)
+  tab.finger_move(css(".web"), 448.0, 50.0)
+  wait(6s)
+  expect heard().is_empty() and tab.bounding_box(css(".wood .left_top")).y < at_rest.y - 30.0
+
+  tab.finger_down(css(".web"), 690.0, 690.0, finger: 2)
+  tab.finger_move(css(".web"), 770.0, 670.0, finger: 2)
+  expect not heard().is_empty()
+  tab.cancel_touch()
+  wait(3s)
+  expect tab.bounding_box(css(".wood .left_top")).y.is_near(at_rest.y, 0.2)
 }

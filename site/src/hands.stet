@@ -1,27 +1,76 @@
 // Turns what each pointer does into something done to the web. Several fingers can play at once.
 import ./rules/aim
+import ./rules/pose { leverage }
+import ./rules/trees { Branch, Perch }
 import ./rules/vector { Vector }
 import ./session
+
+const tap_strength = 0.8
+const furthest_bend = 70.0
+
+// A pulled branch strums its chord again each time that it has bent this much further.
+const bend_per_strum = 30.0
 
 // One report from a mouse, a pen or a finger. Its position and reach are in the scene's units.
 pub data Pointer { id: Int, position: Vector, reach: F64, milliseconds: F64 }
 
-pub data Hand { pointer: Pointer }
+pub data Pull { perch: Perch, grabbed_at: Vector, first_bend: Vector, strummed_bend: Vector }
+
+pub type Gesture = hovering | sweeping | pulling(Pull)
+
+pub data Hand { pointer: Pointer, gesture: Gesture = :hovering }
 
 pub var all = Map<Int, Hand>()
 
-const tap_strength = 0.8
+// The branches that are being pulled, or that a press would grab.
+pub live branches_in_hand = @all.filter_map((_, hand) => match hand.gesture {
+  :hovering => branch_to_grab(hand.pointer)?.branch
+  :pulling(pull) => some(pull.perch.branch)
+  else => none
+})
+
+fn branch_to_grab(pointer: Pointer) -> Perch? {
+  perch = try aim.perch_near(session.harp, pointer.position, pointer.reach)
+  if session.is_held(perch.branch) { none } else { perch }
+}
 
 pub fn press(pointer: Pointer) {
-  @all[pointer.id] = Hand { pointer }
-  if aim.span_near(session.harp, pointer.position, pointer.reach) is some(touch) {
-    session.pluck(touch.span, tap_strength)
+  withdraw(pointer.id)
+  gesture = start_playing(pointer)
+  @all[pointer.id] = Hand { pointer, gesture }
+}
+
+fn start_playing(pointer: Pointer) -> Gesture {
+  if branch_to_grab(pointer) is some(perch) {
+    bend = session.harp.pose.bend(perch.branch)
+    session.hold(perch.branch, bend)
+    session.strum(perch.branch)
+    return :pulling(Pull {
+      perch,
+      grabbed_at: pointer.position,
+      first_bend: bend,
+      strummed_bend: bend,
+    })
   }
+
+  tap(pointer)
+  :sweeping
+}
+
+fn tap(pointer: Pointer) {
+  touch = aim.span_near(session.harp, pointer.position, pointer.reach) else return
+  session.pluck(touch.span, tap_strength)
 }
 
 pub fn move(pointer: Pointer) {
-  last = @all.put(pointer.id, Hand { pointer })?.pointer else return
-  session.sweep(last.position, pointer.position, strength(last, pointer))
+  var hand = @all.get(pointer.id) else Hand { pointer }
+  last = replace(edit hand.pointer, pointer)
+  match edit hand.gesture {
+    :hovering | :sweeping => session.sweep(last.position, pointer.position, strength(last, pointer))
+    :pulling(pull) => drag_branch(edit pull, pointer.position)
+  }
+
+  @all[pointer.id] = hand
 }
 
 // A faster sweep plucks harder.
@@ -30,5 +79,43 @@ fn strength(from: Pointer, to: Pointer) -> F64 {
   min(0.4 + 0.3 * speed, 1.0)
 }
 
-// Forgets a pointer that has gone, so that its return isn't taken for a sweep.
-pub fn withdraw(id: Int) { @all.swap_remove(id) }
+// The place that was grabbed follows the hand, unless it's so near the base that it can hardly
+// move.
+fn drag_branch(edit pull: Pull, position: Vector) {
+  gearing = max(leverage(pull.perch.share()), 0.7)
+  bend = (pull.first_bend + (position - pull.grabbed_at) / gearing).at_most(furthest_bend)
+  session.hold(pull.perch.branch, bend)
+  if bend.distance_to(pull.strummed_bend) > bend_per_strum {
+    pull.strummed_bend = bend
+    session.strum(pull.perch.branch)
+  }
+}
+
+pub fn release(pointer: Pointer) {
+  gesture = @all.get(pointer.id)?.gesture else return
+  match gesture {
+    :hovering | :sweeping => {}
+    :pulling(pull) => if pull.strummed_bend != pull.first_bend { session.strum(pull.perch.branch) }
+  }
+
+  withdraw(pointer.id)
+  @all[pointer.id] = Hand { pointer }
+}
+
+// Drops whatever a pointer was doing, and forgets where it was, so that its return isn't a sweep.
+pub fn withdraw(id: Int) {
+  hand = @all.swap_remove(id) else return
+  if hand.gesture is :pulling(pull) { session.let_go(pull.perch.branch) }
+}
+
+pub fn withdraw_all() {
+  for id in @all.keys() { withdraw(id) }
+}
+
+// A button that's let go in another window may never be reported.
+task withdraw_on_blur {
+  loop {
+    await Window.wait_for(["blur"])
+    withdraw_all()
+  }
+}

@@ -6,6 +6,7 @@ import ./rules/ringing { Tone }
 pub data SilentSpeaker {}
 
 pub SilentSpeaker is Speaker {
+  fn wake(self) {}
   fn play(self, _tones: [Tone]) {}
 }
 
@@ -16,9 +17,27 @@ pub fn heard() -> List<Text> {
   call.args.tones.sorted_by(tone => -tone.level).map(tone => notes.name_of(tone.hertz))
 }
 
+// The pitch of each span that the speaker is sounding.
+pub fn sounding() -> Map<Int, F64> {
+  call = Speaker.play.calls.last() else return Map()
+  Map.of(call.args.tones, tone => (tone.span, tone.hertz))
+}
+
 pub fn point(tab: BrowserTab, x: Int, y: Int) { tab.point_at(css(".web"), F64(x), F64(y)) }
 
 pub fn sweep(tab: BrowserTab, from: (Int, Int), to: (Int, Int)) {
   point(tab, from.0, from.1)
   point(tab, to.0, to.1)
+}
+
+// Presses at one point and moves to another, without letting go.
+pub fn start_drag(tab: BrowserTab, from: (Int, Int), to: (Int, Int)) {
+  point(tab, from.0, from.1)
+  tab.pointer_down()
+  point(tab, to.0, to.1)
+}
+
+pub fn drag(tab: BrowserTab, from: (Int, Int), to: (Int, Int)) {
+  start_drag(tab, from, to)
+  tab.pointer_up()
 }

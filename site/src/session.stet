@@ -2,16 +2,21 @@
 import ./audio/speaker { Speaker }
 import ./rules/aim
 import ./rules/patterns { Pattern }
-import ./rules/ringing { Ringing }
+import ./rules/physics { Grips }
+import ./rules/ringing { Ringing, chord }
+import ./rules/trees { Branch }
 import ./rules/vector { Vector }
 
 pub var harp = Pattern.orb.woven(:moonrise)
 pub var ringing = Ringing()
 pub var is_muted = false
 
+var grips = Grips()
+var is_moving = false
+
 // The page asks for no frames while nothing moves or rings.
 task animate {
-  run while not @ringing.is_silent()
+  run while @is_moving or not @ringing.is_silent()
 
   sound()
   var last_frame = await Window.next_frame()
@@ -25,6 +30,7 @@ task animate {
 }
 
 fn advance(seconds: F64) {
+  if @is_moving { @is_moving = not @harp.advance(@grips, seconds) }
   @ringing.advance(@harp, seconds)
   sound()
 }
@@ -40,3 +46,19 @@ pub fn pluck(span: Int, strength: F64) { @ringing.pluck(@harp, span, strength) }
 pub fn sweep(from: Vector, to: Vector, strength: F64) {
   for touch in aim.crossed(@harp, from, to) { pluck(touch.span, strength) }
 }
+
+pub fn strum(branch: Branch) {
+  for span in chord(@harp, branch) { pluck(span, 0.55) }
+}
+
+pub fn hold(branch: Branch, bend: Vector) {
+  @grips[branch] = bend
+  @is_moving = true
+}
+
+pub fn let_go(branch: Branch) {
+  @grips.swap_remove(branch)
+  @is_moving = true
+}
+
+pub fn is_held(branch: Branch) -> Bool { @grips.has(branch) }

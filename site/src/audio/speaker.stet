@@ -7,6 +7,9 @@ import ./synth { Synth }
 
 // All of the page's sound goes through here, which lets a test listen.
 pub port Speaker {
+  // Call this at every click and key press, since a phone may suspend the audio at any time.
+  wake()
+
   // Makes these the only tones that sound.
   play(tones: [Tone])
 }
@@ -14,6 +17,7 @@ pub port Speaker {
 pub data BrowserSpeaker {}
 
 pub BrowserSpeaker is Speaker {
+  fn wake(self) { start_audio() }
   fn play(self, tones: [Tone]) { send(tones) }
 }
 
@@ -26,8 +30,7 @@ var unsent: List<Tone>? = none
 
 fn send(tones: [Tone]) { @unsent = tones.list() }
 
-// Call this at every click and key press, since a phone may suspend the audio at any time.
-pub action wake() {
+action start_audio() {
   overlap if running
 
   if not window.supports("AudioContext") { @power = :unavailable }

@@ -1,5 +1,6 @@
 // Works out what a pointer is on, or has passed over. `reach` is how near counts as on.
 import ./harp { Harp }
+import ./trees { Branch, Perch }
 import ./vector { Vector }
 
 // A share of the way along a span.
@@ -17,6 +18,19 @@ pub fn crossed(harp: Harp, from: Vector, to: Vector) -> List<Touch> {
 pub fn span_near(harp: Harp, target: Vector, reach: F64) -> Touch? {
   touches = harp.web.spans.map((span, _) => Touch { span, share: harp.curve(span).nearest(target) })
   nearest(touches, reach, touch => harp.curve(touch.span).point(touch.share).distance_to(target))
+}
+
+pub fn perch_near(harp: Harp, target: Vector, reach: F64) -> Perch? {
+  perches = Branch.all.map(branch => {
+    share = harp.pose.shape(branch).nearest(target)
+    Perch { branch, percent: (share * 100.0).round().to_int_clamped(0, 100) }
+  })
+
+  nearest(
+    perches,
+    reach,
+    perch => harp.pose.position(:perch(perch)).distance_to(target) - perch.thickness() / 2.0,
+  )
 }
 
 fn nearest<T: Copy>(choices: [T], reach: F64, distance: fn(T) -> F64) -> T? {

@@ -1,6 +1,7 @@
 // Which spans are ringing, how a pluck spreads, and what should be heard.
 import ./harp { Harp }
-import ./trees { scene_width }
+import ./notes
+import ./trees { Branch, scene_width }
 
 // A tremor keeps this share of its strength at each knot, and takes this long to reach the next.
 const share_through_knot = 0.22
@@ -8,6 +9,7 @@ const seconds_per_knot = 0.07
 const most_knots_crossed = 2
 
 const faintest_level = 0.006
+const most_notes_in_chord = 5
 
 // The taut spans that a pluck of this span shakes, and how many knots lie on the way to each. A
 // branch or a slack span soaks a tremor up.
@@ -29,6 +31,24 @@ pub fn shaken_by(harp: Harp, plucked: Int) -> Map<Int, Int> {
   }
 
   shaken
+}
+
+// The spans to strum when a branch is pulled, each with a note of its own. Those that are tied to
+// the branch come first, and then those that are a knot away.
+pub fn chord(harp: Harp, branch: Branch) -> List<Int> {
+  tied = harp.web.spans
+    .filter((_, span) => span.from.moves_with(branch) or span.to.moves_with(branch))
+    .keys()
+  beyond = tied.flat_map(id => shaken_by(harp, id).filter((_, crossed) => crossed == 1).keys())
+
+  var chosen = Map<Int, F64>()
+  for id in tied + beyond {
+    hertz = harp.pitch(id) else continue
+    if not chosen.any((_, other) => notes.sound_alike(hertz, other)) { chosen[id] = hertz }
+    if chosen.size == most_notes_in_chord { break }
+  }
+
+  chosen.keys()
 }
 
 // One vibration of a span. Its level is at most 1, and `serial` tells it from the span's next one.

@@ -49,3 +49,7 @@ test "a loose end neither takes a tremor nor passes one on" {
   expect harp.loose.size == 2
   expect harp.loose.all(id => shaken_by(harp, id).is_empty() and not shaken_by(harp, 1).has(id))
 }
+
+expect chord(tied_bridge(), :left_bottom).sorted() == [1, 4, 5]
+expect chord(tied_bridge(), :right_trunk).sorted() == [5, 6, 8]
+expect chord(tied_bridge(), :right_top).is_empty()

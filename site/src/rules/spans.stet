@@ -1,10 +1,14 @@
 // Spans of silk, and the paths that they make.
-import ./trees { Perch }
+import ./trees { Branch, Perch }
 
 part lemmas/spans
 
 // Spans that end in the same knot are tied together. A cut end is a knot that has only one span.
 pub type End = perch(Perch) | knot(Int)
+
+pub fn End.moves_with(self, branch: Branch) -> Bool {
+  self is :perch(perch) and (perch.branch == branch or perch.branch.trunk() == branch)
+}
 
 // `silk` is the span's length at rest. It's in thousandths of a unit, so that it divides exactly.
 pub data Span { from: End, to: End, silk: Size }

@@ -27,6 +27,14 @@ pub data Perch { branch: Branch, percent: Percent }
 
 pub fn Perch.share(self) -> F64 { F64(@percent) / 100.0 }
 
+pub fn Perch.thickness(self) -> F64 { @branch.thickness(@share()) }
+
+// How thick the wood is a share of the way along.
+pub fn Branch.thickness(self, share: F64) -> F64 {
+  at_base = if @is_trunk() { 74.0 } else { 34.0 - 22.0 * @fork }
+  at_base + (4.0 - at_base) * share
+}
+
 pub fn Branch.trunk(self) -> Branch {
   if @is_left { :left_trunk } else { :right_trunk }
 }

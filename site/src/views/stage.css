@@ -15,6 +15,8 @@
 }
 
 .web { touch-action: none; user-select: none; -webkit-user-select: none; }
+.web.can-pull { cursor: grab; }
+.web.can-pull:active { cursor: grabbing; }
 
 .web :global(text) {
   fill: currentColor;

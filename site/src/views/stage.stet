@@ -20,14 +20,16 @@ fn pointer(event: PointerEvent) -> Pointer {
 
 pub view Stage() {
   <div class="stage">
-    <Treetops pose={session.harp.pose}/>
+    <Treetops pose={session.harp.pose} lit={hands.branches_in_hand}/>
     <svg
       class="web"
+      class.can-pull={not hands.branches_in_hand.is_empty()}
       viewBox="0 0 {scene_width} {scene_height}"
       role="application"
       aria-label="The web"
       on.pointerdown={if event.button == 0 { hands.press(pointer(event)) }}
       on.pointermove={hands.move(pointer(event))}
+      on.pointerup={hands.release(pointer(event))}
       on.pointerleave={hands.withdraw(event.id)}
       on.pointercancel={hands.withdraw(event.id)}
     >

@@ -8,3 +8,7 @@
 .crown .twigs { fill: #161d35; }
 .crown .shaded { fill: #0b2131; }
 .crown .moonlit { fill: #143845; }
+
+.wood path, .edge path { transition: fill 0.2s; }
+.wood .lit { fill: #4b4559; }
+.edge .lit { fill: #f0d69a; }

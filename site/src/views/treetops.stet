@@ -6,9 +6,7 @@ import ../rules/vector { at }
 import ./foliage
 import ./paths
 
-const trunk_width = 74.0
-
-pub view Treetops(pose: Pose) {
+pub view Treetops(pose: Pose, lit: [Branch]) {
   <svg class="treetops" viewBox="0 0 {scene_width} {scene_height}" aria-hidden="true">
     for branch in Branch.all {
       <Leaves branch={branch} transform={following(branch.at_rest(), pose.shape(branch))}/>
@@ -17,7 +15,11 @@ pub view Treetops(pose: Pose) {
     for is_edge in [true, false] {
       <g class={if is_edge { "edge" } else { "wood" }}>
         for branch in Branch.all {
-          <path class="{branch.name}" d={outline(branch, pose.shape(branch))}/>
+          <path
+            class="{branch.name}"
+            class.lit={lit.has(branch)}
+            d={outline(branch, pose.shape(branch))}
+          />
         }
       </g>
     }
@@ -25,7 +27,9 @@ pub view Treetops(pose: Pose) {
 }
 
 fn outline(branch: Branch, shape: Curve) -> Text {
-  if not branch.is_trunk() { return paths.limb(shape, 34.0 - 22.0 * branch.fork, 4.0) }
+  base_width = branch.thickness(0.0)
+  wood = paths.limb(shape, base_width, branch.thickness(1.0))
+  if not branch.is_trunk() { return wood }
 
   // A trunk goes on down, past the bottom of the tallest window.
   below = Curve {
@@ -34,7 +38,7 @@ fn outline(branch: Branch, shape: Curve) -> Text {
     end: shape.start + at(0.0, 1200.0),
   }
 
-  paths.limb(shape, trunk_width, 5.0) + paths.limb(below, trunk_width, 1.8 * trunk_width)
+  wood + paths.limb(below, base_width, 1.8 * base_width)
 }
 
 view Leaves(branch: Branch, transform: Str) {
