@@ -1,5 +1,6 @@
 // A harp of spider silk, which the player spins between two trees.
 import ./audio/speaker { BrowserSpeaker, Speaker }
+import ./views/dock { Dock }
 import ./views/sky { Sky }
 import ./views/stage { Stage }
 
@@ -15,5 +16,6 @@ view Page() {
     <Sky/>
     <Stage/>
     <header><h1>"Spider Silk Harp"</h1></header>
+    <Dock/>
   </main>
 }

@@ -1,15 +1,17 @@
-import test_tabs { css, open_tab, wait }
-import ./helpers { SilentSpeaker, heard, point, sounding, start_drag, sweep }
+import test_tabs { css, wait }
+import ./helpers {
+  SilentSpeaker, drag, heard, open, point, remark, sounding, spans, start_drag, sweep,
+}
 
 with test_tabs, Speaker = SilentSpeaker {}
 
 test "the page opens on an orb web, whose spans are all taut" {
-  tab = open_tab("/")
+  tab = open()
   expect tab.count(css(".span")) == 71 and tab.count(css(".span.slack")) == 0
 }
 
 test "a sweep plucks the span that it crosses, which shakes its neighbors and dies away" {
-  tab = open_tab("/")
+  tab = open()
   sweep(tab, (440, 140), (510, 140))
   expect heard() == ["G5"] and tab.texts(css(".ring text")) == ["G5"]
 
@@ -21,7 +23,7 @@ test "a sweep plucks the span that it crosses, which shakes its neighbors and di
 }
 
 test "pulling a branch bends its whole chord, which comes back when it's let go" {
-  tab = open_tab("/")
+  tab = open()
   start_drag(tab, (448, 100), (448, 100))
   _ = heard()
   chord = sounding()
@@ -40,7 +42,7 @@ test "pulling a branch bends its whole chord, which comes back when it's let go"
 }
 
 test "one finger pulls while another plucks, and an interruption lets the branch go" {
-  tab = open_tab("/")
+  tab = open()
   at_rest = tab.bounding_box(css(".wood .left_top"))
   tab.finger_down(css(".web"), 448.0, 100.0)
   tab.finger_move(css(".web"), 448.0, 50.0)
@@ -53,4 +55,42 @@ test "one finger pulls while another plucks, and an interruption lets the branch
   tab.cancel_touch()
   wait(3s)
   expect tab.bounding_box(css(".wood .left_top")).y.is_near(at_rest.y, 0.2)
+}
+
+test "a thread sings the note that it promised, and splits each span that it's tied onto" {
+  tab = open()
+  tab.click("Spin")
+  start_drag(tab, (474, 145), (748, 132))
+  promised = tab.texts(css(".promise"))
+  tab.pointer_up()
+
+  // 274 units at a tension of 0.135 would sound 268 Hz, and C4 is 262 Hz.
+  expect promised == ["C4"] and remark(tab).starts_with("The new thread sings C4. ")
+  expect tab.count(css(".span")) == 71 + 3
+  wait(1s)
+  expect heard().first() == "C4"
+  wait(5s)
+  expect remark(tab) == "Drag from any branch or thread to another."
+}
+
+test "a cast that can't hold says why, and changes nothing" {
+  tab = open()
+  tab.click("Spin")
+  drag(tab, (474, 145), (600, 40))
+  expect remark(tab) == "Silk needs a branch or a thread at each end."
+  drag(tab, (474, 145), (474, 145))
+  expect remark(tab) == "Drag further, to another branch or thread."
+  drag(tab, (600, 40), (474, 145))
+  expect remark(tab) == "Silk needs a branch or a thread at each end."
+  expect spans(tab) == (71, 0)
+}
+
+test "a cast that's interrupted is dropped" {
+  tab = open()
+  tab.click("Spin")
+  tab.finger_down(css(".web"), 450.0, 100.0)
+  tab.finger_move(css(".web"), 770.0, 85.0)
+  expect tab.count(css(".cast")) == 1
+  tab.cancel_touch()
+  expect tab.count(css(".cast")) == 0 and spans(tab) == (71, 0)
 }

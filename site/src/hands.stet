@@ -1,5 +1,8 @@
 // Turns what each pointer does into something done to the web. Several fingers can play at once.
+import ./narrator
 import ./rules/aim
+import ./rules/harp { Spot }
+import ./rules/report
 import ./rules/pose { leverage }
 import ./rules/trees { Branch, Perch }
 import ./rules/vector { Vector }
@@ -11,20 +14,34 @@ const furthest_bend = 70.0
 // A pulled branch strums its chord again each time that it has bent this much further.
 const bend_per_strum = 30.0
 
+pub table Tool | label: Str | hint: Str {
+  play         | "Play"     | "Sweep across the silk to pluck it. Pull a branch to bend the chord."
+  spin         | "Spin"     | "Drag from any branch or thread to another."
+}
+
 // One report from a mouse, a pen or a finger. Its position and reach are in the scene's units.
 pub data Pointer { id: Int, position: Vector, reach: F64, milliseconds: F64 }
 
+pub fn Pointer.spot(self) -> Spot? { aim.spot_near(session.harp, @position, @reach) }
+
 pub data Pull { perch: Perch, grabbed_at: Vector, first_bend: Vector, strummed_bend: Vector }
 
-pub type Gesture = hovering | sweeping | pulling(Pull)
+pub type Gesture = hovering | sweeping | pulling(Pull) | casting(from: Spot)
 
 pub data Hand { pointer: Pointer, gesture: Gesture = :hovering }
 
 pub var all = Map<Int, Hand>()
+pub var tool = Tool.play
+
+pub fn choose(chosen: Tool) {
+  withdraw_all()
+  narrator.hush()
+  @tool = chosen
+}
 
 // The branches that are being pulled, or that a press would grab.
 pub live branches_in_hand = @all.filter_map((_, hand) => match hand.gesture {
-  :hovering => branch_to_grab(hand.pointer)?.branch
+  :hovering if @tool == :play => branch_to_grab(hand.pointer)?.branch
   :pulling(pull) => some(pull.perch.branch)
   else => none
 })
@@ -36,7 +53,11 @@ fn branch_to_grab(pointer: Pointer) -> Perch? {
 
 pub fn press(pointer: Pointer) {
   withdraw(pointer.id)
-  gesture = start_playing(pointer)
+  gesture = match @tool {
+    :play => start_playing(pointer)
+    :spin => start_casting(pointer)
+  }
+
   @all[pointer.id] = Hand { pointer, gesture }
 }
 
@@ -57,6 +78,20 @@ fn start_playing(pointer: Pointer) -> Gesture {
   :sweeping
 }
 
+fn start_casting(pointer: Pointer) -> Gesture {
+  if pointer.spot() is some(spot) { return :casting(spot) }
+  narrator.say(report.refused(:nothing_there))
+  :sweeping
+}
+
+fn finish_casting(from: Spot, pointer: Pointer) {
+  if pointer.spot() is some(to) {
+    session.spin(from, to)
+  } else {
+    narrator.say(report.refused(:nothing_there))
+  }
+}
+
 fn tap(pointer: Pointer) {
   touch = aim.span_near(session.harp, pointer.position, pointer.reach) else return
   session.pluck(touch.span, tap_strength)
@@ -68,6 +103,7 @@ pub fn move(pointer: Pointer) {
   match edit hand.gesture {
     :hovering | :sweeping => session.sweep(last.position, pointer.position, strength(last, pointer))
     :pulling(pull) => drag_branch(edit pull, pointer.position)
+    :casting(_) => {}
   }
 
   @all[pointer.id] = hand
@@ -95,6 +131,7 @@ pub fn release(pointer: Pointer) {
   gesture = @all.get(pointer.id)?.gesture else return
   match gesture {
     :hovering | :sweeping => {}
+    :casting(from) => finish_casting(from, pointer)
     :pulling(pull) => if pull.strummed_bend != pull.first_bend { session.strum(pull.perch.branch) }
   }
 

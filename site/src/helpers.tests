@@ -1,4 +1,4 @@
-import test_tabs { BrowserTab, css, wait }
+import test_tabs { BrowserTab, css, open_tab, wait }
 import ./audio/speaker { Speaker }
 import ./rules/notes
 import ./rules/ringing { Tone }
@@ -21,6 +21,20 @@ pub fn heard() -> List<Text> {
 pub fn sounding() -> Map<Int, F64> {
   call = Speaker.play.calls.last() else return Map()
   Map.of(call.args.tones, tone => (tone.span, tone.hertz))
+}
+
+// Few frames make for quick tests.
+pub fn open() -> BrowserTab {
+  tab = open_tab("/")
+  tab.set_frame_rate(20)
+  tab
+}
+
+pub fn remark(tab: BrowserTab) -> Text { tab.texts(css(".remark")).join("") }
+
+// How many spans are drawn taut, and how many slack.
+pub fn spans(tab: BrowserTab) -> (Int, Int) {
+  (tab.count(css(".span:not(.slack)")), tab.count(css(".span.slack")))
 }
 
 pub fn point(tab: BrowserTab, x: Int, y: Int) { tab.point_at(css(".web"), F64(x), F64(y)) }

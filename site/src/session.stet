@@ -1,13 +1,22 @@
 // The web that's on the page, and everything that can be done to it.
 import ./audio/speaker { Speaker }
+import ./narrator
 import ./rules/aim
+import ./rules/harp { Harp, Spot }
+import ./rules/notes { Scale }
+import ./rules/report
 import ./rules/patterns { Pattern }
 import ./rules/physics { Grips }
 import ./rules/ringing { Ringing, chord }
 import ./rules/trees { Branch }
 import ./rules/vector { Vector }
 
-pub var harp = Pattern.orb.woven(:moonrise)
+pub var scale = Scale.moonrise
+pub var harp = Pattern.orb.woven(@scale)
+
+// The harp as it will be once it stops moving, so that a change can be described straight away.
+pub var at_rest = @harp
+
 pub var ringing = Ringing()
 pub var is_muted = false
 
@@ -62,3 +71,20 @@ pub fn let_go(branch: Branch) {
 }
 
 pub fn is_held(branch: Branch) -> Bool { @grips.has(branch) }
+
+// Call this after each change to the web. It returns the harp as it rested before the change.
+fn finish_change() -> Harp {
+  @is_moving = true
+  replace(edit @at_rest, @harp.settled())
+}
+
+pub fn spin(from: Spot, to: Spot) {
+  thread = @harp.spin(from, to, @scale) catch refusal {
+    narrator.say(report.refused(refusal))
+    return
+  }
+
+  before = finish_change()
+  narrator.say(report.spun(before, @at_rest, thread))
+  pluck(thread, 0.8)
+}

@@ -1,5 +1,5 @@
 // Works out what a pointer is on, or has passed over. `reach` is how near counts as on.
-import ./harp { Harp }
+import ./harp { Harp, Spot }
 import ./trees { Branch, Perch }
 import ./vector { Vector }
 
@@ -31,6 +31,20 @@ pub fn perch_near(harp: Harp, target: Vector, reach: F64) -> Perch? {
     reach,
     perch => harp.pose.position(:perch(perch)).distance_to(target) - perch.thickness() / 2.0,
   )
+}
+
+// Where a thread would be tied. A knot that's already there comes first, so that a near miss
+// doesn't leave a sliver of a span beside it.
+pub fn spot_near(harp: Harp, target: Vector, reach: F64) -> Spot? {
+  ends = harp.web.spans.values().flat_map(span => [span.from, span.to])
+  if nearest(ends, 0.7 * reach, end => harp.pose.position(end).distance_to(target)) is some(end) {
+    return :end(end)
+  }
+
+  var spots = List<Spot>()
+  if perch_near(harp, target, reach) is some(perch) { spots.push(:end(:perch(perch))) }
+  if span_near(harp, target, reach) is some(touch) { spots.push(:along(touch.span, touch.share)) }
+  spots.min_by(spot => harp.position(spot).distance_to(target))
 }
 
 fn nearest<T: Copy>(choices: [T], reach: F64, distance: fn(T) -> F64) -> T? {

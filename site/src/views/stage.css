@@ -15,6 +15,7 @@
 }
 
 .web { touch-action: none; user-select: none; -webkit-user-select: none; }
+.web.aiming { cursor: crosshair; }
 .web.can-pull { cursor: grab; }
 .web.can-pull:active { cursor: grabbing; }
 

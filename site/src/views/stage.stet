@@ -3,6 +3,7 @@ import ../hands { Pointer }
 import ../rules/trees { scene_height, scene_width }
 import ../rules/vector { at }
 import ../session
+import ./gestures { Gestures }
 import ./silk { Silk, Vibrations }
 import ./treetops { Treetops }
 
@@ -23,6 +24,7 @@ pub view Stage() {
     <Treetops pose={session.harp.pose} lit={hands.branches_in_hand}/>
     <svg
       class="web"
+      class.aiming={hands.tool != :play}
       class.can-pull={not hands.branches_in_hand.is_empty()}
       viewBox="0 0 {scene_width} {scene_height}"
       role="application"
@@ -35,6 +37,7 @@ pub view Stage() {
     >
       <Silk harp={session.harp}/>
       <Vibrations harp={session.harp} ringing={session.ringing}/>
+      <Gestures/>
     </svg>
   </div>
 }

@@ -1,0 +1,40 @@
+// Says in words what a change did to the web.
+import ./harp { Harp, Refusal }
+import ./notes
+
+pub table refused(refusal: Refusal) -> Str {
+  :nothing_there => "Silk needs a branch or a thread at each end."
+  :too_short     => "Drag further, to another branch or thread."
+  :same_branch   => "Cast it across to a different branch."
+  :already_spun  => "There's silk there already."
+  :too_many      => "The spider is out of silk. Cut some away, and tidy up."
+}
+
+// In each of these, `before` and `after` are the harp at rest.
+pub fn spun(before: Harp, after: Harp, thread: Int) -> Text {
+  outcome = if after.pitch(thread) is some(hertz) {
+    "sings {notes.name_of(hertz)}"
+  } else {
+    "hangs slack"
+  }
+
+  "The new thread {outcome}.{effects(before, after)}"
+}
+
+// A span that was divided or has fallen isn't counted, since it's no longer there to compare.
+fn effects(before: Harp, after: Harp) -> Text {
+  var retuned = 0, slackened = 0
+  for id, hertz in before.pitches() {
+    if after.pitch(id) is some(now) {
+      if not notes.sound_alike(hertz, now) { retuned += 1 }
+    } else if after.web.spans.has(id) {
+      slackened += 1
+    }
+  }
+
+  sentence(retuned, "changed pitch") + sentence(slackened, "went slack")
+}
+
+fn sentence(spans: Int, happened: Str) -> Text {
+  if spans == 0 { "" } else { " {spans.with_noun("span", "spans")} {happened}." }
+}

@@ -1,0 +1,4 @@
+.cast, .mark { stroke: #f0d69a; stroke-width: 1.5; vector-effect: non-scaling-stroke; }
+.cast.adrift { stroke-dasharray: 3 6; opacity: 0.7; }
+.mark { fill: #f0d69a40; }
+.promise { color: #f0d69a; }

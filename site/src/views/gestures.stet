@@ -1,0 +1,43 @@
+// Draws what each hand is about to do.
+import ../hands { Pointer }
+import ../rules/harp { Spot, pitch_of_new_thread }
+import ../rules/notes
+import ../rules/vector { Vector }
+import ../session
+import ./paths
+
+pub view Gestures() {
+  for _id, hand in hands.all {
+    match hand.gesture {
+      :casting(from) => <Cast from={from} pointer={hand.pointer}/>
+      :hovering if hands.tool == :spin => {
+        if hand.pointer.spot() is some(spot) { <Mark place={session.harp.position(spot)}/> }
+      }
+      else => {}
+    }
+  }
+}
+
+// A thread on its way. Once it has somewhere to land, it shows the note that it will sing.
+view Cast(from: Spot, pointer: Pointer) {
+  if not session.harp.has(from) { return }
+
+  start = session.harp.position(from)
+
+  <Mark place={start}/>
+  if pointer.spot() is some(to) and session.harp.refusal(from, to) is none {
+    end = session.harp.position(to)
+    middle = start.toward(end, 0.5)
+    <path class="cast" d="M{paths.point(start)}L{paths.point(end)}"/>
+    <Mark place={end}/>
+    <text class="promise" x={middle.x} y={middle.y - 12.0}>
+      {notes.name_of(pitch_of_new_thread(start.distance_to(end), session.scale))}
+    </text>
+  } else {
+    <path class="cast adrift" d="M{paths.point(start)}L{paths.point(pointer.position)}"/>
+  }
+}
+
+view Mark(place: Vector) {
+  <circle class="mark" cx={place.x} cy={place.y} r="9"/>
+}
