@@ -94,3 +94,37 @@ test "a cast that's interrupted is dropped" {
   tab.cancel_touch()
   expect tab.count(css(".cast")) == 0 and spans(tab) == (71, 0)
 }
+
+test "the orb hangs by its last thread, and falls when that's cut too" {
+  set_time_limit(120s)
+  tab = open()
+  tab.click("Cut")
+
+  // This passes just inside the tip of every branch but the top left one.
+  start_drag(tab, (700, 110), (800, 110))
+  for (x, y) in [(880, 250), (880, 540), (780, 700), (430, 700), (320, 550), (320, 260)] {
+    point(tab, x, y)
+  }
+
+  tab.pointer_up()
+  expect remark(tab).starts_with("Cut 7 spans.") and not remark(tab).contains("fell away")
+  expect tab.count(css(".span")) == 71 + 7 and tab.count(css(".scrap")) == 0
+
+  wait(1s)
+  drag(tab, (380, 130), (540, 130))
+  expect remark(tab) == "Cut 1 span. 71 spans fell away."
+  expect spans(tab) == (0, 8) and tab.count(css(".scrap")) == 71
+  wait(2.2s)
+  expect tab.count(css(".scrap")) == 0
+}
+
+test "a click cuts too, and the dangling half flutters without a sound" {
+  tab = open()
+  tab.click("Cut")
+  drag(tab, (474, 145), (474, 145))
+  expect tab.count(css(".span")) == 72
+  tab.click("Play")
+  wait(5s)
+  sweep(tab, (430, 130), (465, 130))
+  expect heard().is_empty() and tab.count(css(".flutter")) == 1
+}

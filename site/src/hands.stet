@@ -1,6 +1,6 @@
 // Turns what each pointer does into something done to the web. Several fingers can play at once.
 import ./narrator
-import ./rules/aim
+import ./rules/aim { Touch }
 import ./rules/harp { Spot }
 import ./rules/report
 import ./rules/pose { leverage }
@@ -17,16 +17,18 @@ const bend_per_strum = 30.0
 pub table Tool | label: Str | hint: Str {
   play         | "Play"     | "Sweep across the silk to pluck it. Pull a branch to bend the chord."
   spin         | "Spin"     | "Drag from any branch or thread to another."
+  cut          | "Cut"      | "Drag across silk to cut it. Whatever loses its hold on the trees will fall."
 }
 
 // One report from a mouse, a pen or a finger. Its position and reach are in the scene's units.
 pub data Pointer { id: Int, position: Vector, reach: F64, milliseconds: F64 }
 
+pub fn Pointer.touch(self) -> Touch? { aim.span_near(session.harp, @position, @reach) }
 pub fn Pointer.spot(self) -> Spot? { aim.spot_near(session.harp, @position, @reach) }
 
 pub data Pull { perch: Perch, grabbed_at: Vector, first_bend: Vector, strummed_bend: Vector }
 
-pub type Gesture = hovering | sweeping | pulling(Pull) | casting(from: Spot)
+pub type Gesture = hovering | sweeping | pulling(Pull) | casting(from: Spot) | cutting(from: Vector)
 
 pub data Hand { pointer: Pointer, gesture: Gesture = :hovering }
 
@@ -56,6 +58,7 @@ pub fn press(pointer: Pointer) {
   gesture = match @tool {
     :play => start_playing(pointer)
     :spin => start_casting(pointer)
+    :cut => :cutting(pointer.position)
   }
 
   @all[pointer.id] = Hand { pointer, gesture }
@@ -74,7 +77,7 @@ fn start_playing(pointer: Pointer) -> Gesture {
     })
   }
 
-  tap(pointer)
+  if pointer.touch() is some(touch) { session.pluck(touch.span, tap_strength) }
   :sweeping
 }
 
@@ -92,9 +95,9 @@ fn finish_casting(from: Spot, pointer: Pointer) {
   }
 }
 
-fn tap(pointer: Pointer) {
-  touch = aim.span_near(session.harp, pointer.position, pointer.reach) else return
-  session.pluck(touch.span, tap_strength)
+fn snip_if_clicked(from: Vector, pointer: Pointer) {
+  is_click = not session.has_cut and from.distance_to(pointer.position) < pointer.reach / 2.0
+  if is_click and pointer.touch() is some(touch) { session.cut(touch) }
 }
 
 pub fn move(pointer: Pointer) {
@@ -104,6 +107,9 @@ pub fn move(pointer: Pointer) {
     :hovering | :sweeping => session.sweep(last.position, pointer.position, strength(last, pointer))
     :pulling(pull) => drag_branch(edit pull, pointer.position)
     :casting(_) => {}
+    :cutting(_) => for touch in aim.crossed(session.harp, last.position, pointer.position) {
+      session.cut(touch)
+    }
   }
 
   @all[pointer.id] = hand
@@ -132,6 +138,7 @@ pub fn release(pointer: Pointer) {
   match gesture {
     :hovering | :sweeping => {}
     :casting(from) => finish_casting(from, pointer)
+    :cutting(from) => snip_if_clicked(from, pointer)
     :pulling(pull) => if pull.strummed_bend != pull.first_bend { session.strum(pull.perch.branch) }
   }
 
@@ -142,7 +149,11 @@ pub fn release(pointer: Pointer) {
 // Drops whatever a pointer was doing, and forgets where it was, so that its return isn't a sweep.
 pub fn withdraw(id: Int) {
   hand = @all.swap_remove(id) else return
-  if hand.gesture is :pulling(pull) { session.let_go(pull.perch.branch) }
+  match hand.gesture {
+    :hovering | :sweeping | :casting(_) => {}
+    :pulling(pull) => session.let_go(pull.perch.branch)
+    :cutting(_) => session.finish_stroke()
+  }
 }
 
 pub fn withdraw_all() {

@@ -1,7 +1,8 @@
 // The web that's on the page, and everything that can be done to it.
 import ./audio/speaker { Speaker }
 import ./narrator
-import ./rules/aim
+import ./rules/aim { Touch }
+import ./rules/curve { Curve }
 import ./rules/harp { Harp, Spot }
 import ./rules/notes { Scale }
 import ./rules/report
@@ -10,6 +11,14 @@ import ./rules/physics { Grips }
 import ./rules/ringing { Ringing, chord }
 import ./rules/trees { Branch }
 import ./rules/vector { Vector }
+
+pub const seconds_to_fall = 2.0
+
+// A piece of silk that's falling away.
+pub data Scrap { curve: Curve, age: F64 = 0.0 }
+
+// What a stroke of the blade has done so far.
+data Stroke { cuts: Int = 0, fallen: Int = 0 }
 
 pub var scale = Scale.moonrise
 pub var harp = Pattern.orb.woven(@scale)
@@ -20,12 +29,15 @@ pub var at_rest = @harp
 pub var ringing = Ringing()
 pub var is_muted = false
 
+pub var scraps = List<Scrap>()
+
+var stroke = Stroke {}
 var grips = Grips()
 var is_moving = false
 
 // The page asks for no frames while nothing moves or rings.
 task animate {
-  run while @is_moving or not @ringing.is_silent()
+  run while @is_moving or not @ringing.is_silent() or not @scraps.is_empty()
 
   sound()
   var last_frame = await Window.next_frame()
@@ -40,6 +52,8 @@ task animate {
 
 fn advance(seconds: F64) {
   if @is_moving { @is_moving = not @harp.advance(@grips, seconds) }
+  for edit scrap in @scraps { scrap.age += seconds }
+  @scraps.retain(scrap => scrap.age < seconds_to_fall)
   @ringing.advance(@harp, seconds)
   sound()
 }
@@ -87,4 +101,27 @@ pub fn spin(from: Spot, to: Spot) {
   before = finish_change()
   narrator.say(report.spun(before, @at_rest, thread))
   pluck(thread, 0.8)
+}
+
+// Makes one cut of a stroke, which `finish_stroke` ends.
+pub fn cut(touch: Touch) {
+  // An earlier cut may have dropped this span. Or it may be one of that cut's own halves, which
+  // shouldn't be minced as it recoils past the blade.
+  if not (@harp.web.spans.has(touch.span) and @at_rest.web.spans.has(touch.span)) { return }
+
+  // The span is gone before it can sound, but the jolt reaches its neighbors.
+  pluck(touch.span, 1.0)
+  fallen = @harp.cut(touch.span, touch.share)
+  for curve in fallen { @scraps.push(Scrap { curve }) }
+  @stroke = Stroke { cuts: @stroke.cuts + 1, fallen: @stroke.fallen + fallen.size }
+  @is_moving = true
+}
+
+pub live has_cut = @stroke.cuts > 0
+
+pub fn finish_stroke() {
+  if not @has_cut { return }
+  before = finish_change()
+  narrator.say(report.cut(before, @at_rest, @stroke.cuts, @stroke.fallen))
+  @stroke = Stroke {}
 }

@@ -21,6 +21,10 @@ pub fn spun(before: Harp, after: Harp, thread: Int) -> Text {
   "The new thread {outcome}.{effects(before, after)}"
 }
 
+pub fn cut(before: Harp, after: Harp, cuts: Int, fallen: Int) -> Text {
+  "Cut {cuts.with_noun("span", "spans")}.{effects(before, after)}{sentence(fallen, "fell away")}"
+}
+
 // A span that was divided or has fallen isn't counted, since it's no longer there to compare.
 fn effects(before: Harp, after: Harp) -> Text {
   var retuned = 0, slackened = 0

@@ -18,6 +18,7 @@ view ToolButton(tool: Tool) {
   live icon = match tool {
     :play => icons.music
     :spin => icons.spline
+    :cut => icons.scissors
   }
 
   <button class="ghost" aria-pressed={hands.tool == tool} on.click={hands.choose(tool)}>

@@ -2,3 +2,4 @@
 .cast.adrift { stroke-dasharray: 3 6; opacity: 0.7; }
 .mark { fill: #f0d69a40; }
 .promise { color: #f0d69a; }
+.blade { stroke: #ff9d8f; stroke-width: 2.5; stroke-linecap: round; }

@@ -13,6 +13,12 @@ pub view Gestures() {
       :hovering if hands.tool == :spin => {
         if hand.pointer.spot() is some(spot) { <Mark place={session.harp.position(spot)}/> }
       }
+      :cutting(_) => <Blade place={hand.pointer.position}/>
+      :hovering if hands.tool == :cut => {
+        if hand.pointer.touch() is some(touch) {
+          <Blade place={session.harp.curve(touch.span).point(touch.share)}/>
+        }
+      }
       else => {}
     }
   }
@@ -40,4 +46,8 @@ view Cast(from: Spot, pointer: Pointer) {
 
 view Mark(place: Vector) {
   <circle class="mark" cx={place.x} cy={place.y} r="9"/>
+}
+
+view Blade(place: Vector) {
+  <path class="blade" d="M{paths.point(place)}m-7 -7l14 14m0 -14l-14 14"/>
 }

@@ -7,3 +7,4 @@ path { fill: none; stroke-linecap: round; vector-effect: non-scaling-stroke; }
 .flutter { stroke: #9fb0d6; }
 .blur { fill: currentColor; stroke: currentColor; stroke-width: 9; stroke-linejoin: round; }
 .core { stroke: currentColor; stroke-width: 1.8; }
+.scrap { stroke: #d5e2ff; }

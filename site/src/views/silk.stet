@@ -4,6 +4,7 @@ import ../rules/harp { Harp }
 import ../rules/notes
 import ../rules/ringing { Ring, Ringing }
 import ../rules/spans { End }
+import ../session { Scrap, seconds_to_fall }
 import ./paths
 
 // The hue goes once round the color wheel in an octave.
@@ -72,4 +73,16 @@ view Shimmer(curve: Curve, ring: Ring, hertz: F64) {
 
 fn swung(curve: Curve, distance: F64) -> Curve {
   Curve { ..curve, control: curve.control + curve.direction(0.5).sideways() * distance }
+}
+
+// Loose silk rocks like a leaf as it drops, and fades.
+pub view Falling(scraps: [Scrap]) {
+  for i, scrap in scraps key i {
+    <path
+      class="scrap"
+      d={paths.line(swung(scrap.curve, 30.0 * (scrap.age * 4.0).sin()))}
+      transform="translate({30.0 * (scrap.age * 2.5).sin()} {190.0 * scrap.age * scrap.age})"
+      opacity={1.0 - scrap.age / seconds_to_fall}
+    />
+  }
 }

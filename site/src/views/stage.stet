@@ -4,7 +4,7 @@ import ../rules/trees { scene_height, scene_width }
 import ../rules/vector { at }
 import ../session
 import ./gestures { Gestures }
-import ./silk { Silk, Vibrations }
+import ./silk { Falling, Silk, Vibrations }
 import ./treetops { Treetops }
 
 // The scene is centered in the surface, at the largest size that fits.
@@ -37,6 +37,7 @@ pub view Stage() {
     >
       <Silk harp={session.harp}/>
       <Vibrations harp={session.harp} ringing={session.ringing}/>
+      <Falling scraps={session.scraps}/>
       <Gestures/>
     </svg>
   </div>
