@@ -1,4 +1,8 @@
 // A harp of spider silk, which the player spins between two trees.
+import widgets/shortcuts
+import widgets/tooltips
+import ./commands
+import ./views/masthead { Masthead }
 import ./audio/speaker { BrowserSpeaker, Speaker }
 import ./views/dock { Dock }
 import ./views/sky { Sky }
@@ -7,15 +11,23 @@ import ./views/stage { Stage }
 with Speaker = BrowserSpeaker {}
 
 view Page() {
+  var listener = shortcuts.Listener()
+
+  fn press_key(event: KeyEvent) {
+    Speaker.wake()
+    if @listener.press(event, commands.keys) is some(command) { commands.run(command) }
+  }
+
   <main
     class="dark"
     on.pointerdown={Speaker.wake()}
     on.pointerup={Speaker.wake()}
-    on.keydown={Speaker.wake()}
+    on.keydown={press_key(event)}
   >
     <Sky/>
     <Stage/>
-    <header><h1>"Spider Silk Harp"</h1></header>
+    <Masthead/>
     <Dock/>
+    <tooltips.Tooltips/>
   </main>
 }

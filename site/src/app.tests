@@ -1,6 +1,7 @@
 import test_tabs { css, wait }
 import ./helpers {
-  SilentSpeaker, drag, heard, open, point, remark, sounding, spans, start_drag, sweep,
+  SilentSpeaker, drag, heard, open, open_bridge, weave, point, remark, sounding, spans, start_drag,
+  sweep,
 }
 
 with test_tabs, Speaker = SilentSpeaker {}
@@ -127,4 +128,76 @@ test "a click cuts too, and the dangling half flutters without a sound" {
   wait(5s)
   sweep(tab, (430, 130), (465, 130))
   expect heard().is_empty() and tab.count(css(".flutter")) == 1
+}
+
+test "bare branches say how to begin, and Undo brings the last web back" {
+  tab = open()
+  expect tab.is_disabled("Undo")
+  weave(tab, "Bare branches")
+  expect spans(tab) == (0, 0)
+  expect remark(tab) == "The branches are bare. Choose Spin to cast the first thread."
+  tab.click("Undo")
+  expect spans(tab) == (71, 0)
+  tab.click("Redo")
+  expect spans(tab) == (0, 0)
+}
+
+test "the lyre's long strings climb the chosen scale" {
+  tab = open()
+  tab.type("Scale", "Midnight")
+  weave(tab, "Lyre")
+  sweep(tab, (420, 480), (780, 340))
+  expect tab.texts(css(".ring text")) == ["B♭2", "C3", "E♭3", "F3", "G3", "B♭3", "C4", "E♭4", "F4"]
+  expect heard().size == 9
+  tab.press("m")
+  expect heard().is_empty()
+}
+
+test "a tie puts both halves out of tune, and Tune brings them back" {
+  tab = open_bridge()
+  expect remark(tab) == "The new thread sings D3." and tab.is_disabled("In tune")
+  drag(tab, (602, 288), (455, 715))
+  expect spans(tab) == (3, 0)
+  tab.click("Tune 2")
+  expect remark(tab) == "Tuned to Moonrise. 2 spans changed pitch." and tab.is_disabled("In tune")
+}
+
+test "a cut retunes what remains, and Tidy takes only the loose ends" {
+  tab = open_bridge()
+  drag(tab, (602, 288), (455, 715))
+  expect tab.is_disabled("Tidy loose ends")
+  tab.press("c")
+  drag(tab, (450, 550), (600, 550))
+  expect remark(tab) == "Cut 1 span. 2 spans changed pitch." and spans(tab) == (2, 2)
+  tab.click("Tidy loose ends")
+  expect spans(tab) == (2, 0)
+}
+
+test "Undo in the middle of a stroke mends all of its cuts, and ends it" {
+  tab = open()
+  tab.press("c")
+  start_drag(tab, (430, 140), (600, 130))
+  point(tab, 800, 130)
+  expect tab.count(css(".span")) == 73
+  tab.press("ctrl+z")
+  sweep(tab, (600, 130), (430, 140))
+  tab.pointer_up()
+  expect spans(tab) == (71, 0) and tab.is_disabled("Undo")
+}
+
+test "Escape drops a thread, and so does undoing the span that it began on" {
+  tab = open_bridge()
+  for (key, left) in [("escape", 1), ("ctrl+z", 0)] {
+    start_drag(tab, (602, 288), (455, 715))
+    tab.press(key)
+    tab.pointer_up()
+    expect spans(tab) == (left, 0)
+  }
+}
+
+test "undoing a change of scale brings back the old scale" {
+  tab = open()
+  tab.type("Scale", "Blossom")
+  tab.click("Undo")
+  expect tab.value("Scale") == "moonrise" and tab.is_disabled("In tune")
 }

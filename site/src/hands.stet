@@ -36,7 +36,6 @@ pub var all = Map<Int, Hand>()
 pub var tool = Tool.play
 
 pub fn choose(chosen: Tool) {
-  withdraw_all()
   narrator.hush()
   @tool = chosen
 }

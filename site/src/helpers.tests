@@ -55,3 +55,17 @@ pub fn drag(tab: BrowserTab, from: (Int, Int), to: (Int, Int)) {
   start_drag(tab, from, to)
   tab.pointer_up()
 }
+
+pub fn weave(tab: BrowserTab, pattern: Str) {
+  tab.click("New web")
+  tab.click(pattern)
+}
+
+// A page with one thread, which sings D3 and passes through (600, 288). The tool is Spin.
+pub fn open_bridge() -> BrowserTab {
+  tab = open()
+  weave(tab, "Bare branches")
+  tab.click("Spin")
+  drag(tab, (305, 295), (900, 280))
+  tab
+}

@@ -1,5 +1,7 @@
 // The web that's on the page, and everything that can be done to it.
+import extra/undo { History }
 import ./audio/speaker { Speaker }
+import ./rules/piece { Piece }
 import ./narrator
 import ./rules/aim { Touch }
 import ./rules/curve { Curve }
@@ -20,11 +22,14 @@ pub data Scrap { curve: Curve, age: F64 = 0.0 }
 // What a stroke of the blade has done so far.
 data Stroke { cuts: Int = 0, fallen: Int = 0 }
 
-pub var scale = Scale.moonrise
-pub var harp = Pattern.orb.woven(@scale)
+// `harp` is what moves on the screen. `piece` has it as it will be once it's still, so that a
+// change can be described straight away.
+pub var piece = Piece { harp: Pattern.orb.woven(:moonrise), scale: :moonrise }
+pub var harp = @piece.harp
+pub var history = History<Piece>.new(max_steps: 100)
 
-// The harp as it will be once it stops moving, so that a change can be described straight away.
-pub var at_rest = @harp
+pub live scale = @piece.scale
+pub live out_of_tune = @piece.harp.pitches().count((_, hertz) => not @scale.is_in_tune(hertz))
 
 pub var ringing = Ringing()
 pub var is_muted = false
@@ -87,9 +92,11 @@ pub fn let_go(branch: Branch) {
 pub fn is_held(branch: Branch) -> Bool { @grips.has(branch) }
 
 // Call this after each change to the web. It returns the harp as it rested before the change.
-fn finish_change() -> Harp {
+fn finish_change(scale: Scale) -> Harp {
+  before = replace(edit @piece, Piece { harp: @harp.settled(), scale })
+  @history.record(before)
   @is_moving = true
-  replace(edit @at_rest, @harp.settled())
+  before.harp
 }
 
 pub fn spin(from: Spot, to: Spot) {
@@ -98,8 +105,8 @@ pub fn spin(from: Spot, to: Spot) {
     return
   }
 
-  before = finish_change()
-  narrator.say(report.spun(before, @at_rest, thread))
+  before = finish_change(@scale)
+  narrator.say(report.spun(before, @piece.harp, thread))
   pluck(thread, 0.8)
 }
 
@@ -107,7 +114,7 @@ pub fn spin(from: Spot, to: Spot) {
 pub fn cut(touch: Touch) {
   // An earlier cut may have dropped this span. Or it may be one of that cut's own halves, which
   // shouldn't be minced as it recoils past the blade.
-  if not (@harp.web.spans.has(touch.span) and @at_rest.web.spans.has(touch.span)) { return }
+  if not (@harp.web.spans.has(touch.span) and @piece.harp.web.spans.has(touch.span)) { return }
 
   // The span is gone before it can sound, but the jolt reaches its neighbors.
   pluck(touch.span, 1.0)
@@ -121,7 +128,45 @@ pub live has_cut = @stroke.cuts > 0
 
 pub fn finish_stroke() {
   if not @has_cut { return }
-  before = finish_change()
-  narrator.say(report.cut(before, @at_rest, @stroke.cuts, @stroke.fallen))
+  before = finish_change(@scale)
+  narrator.say(report.cut(before, @piece.harp, @stroke.cuts, @stroke.fallen))
   @stroke = Stroke {}
+}
+
+pub fn tune(scale: Scale) {
+  if scale == @scale and @out_of_tune == 0 { return }
+  @harp.tune(scale)
+  before = finish_change(scale)
+  narrator.say(report.tuned(before, @piece.harp, scale))
+  strum(:left_trunk)
+}
+
+pub fn tidy() {
+  if @harp.loose.is_empty() { return }
+  @harp.tidy()
+  _ = finish_change(@scale)
+  narrator.say("The spider ate the loose ends.")
+}
+
+pub fn weave(pattern: Pattern) {
+  @history.record(@piece)
+  @piece.harp = pattern.woven(@scale)
+  show_piece()
+}
+
+pub fn go_back() {
+  if @history.undo(edit @piece) { show_piece() }
+}
+
+pub fn go_forward() {
+  if @history.redo(edit @piece) { show_piece() }
+}
+
+// Another web uses the same ids for other spans, so nothing can go on ringing.
+fn show_piece() {
+  @harp = @piece.harp
+  @ringing = Ringing()
+  @scraps = []
+  @is_moving = true
+  narrator.hush()
 }

@@ -159,7 +159,17 @@ pub fn Harp.cut(edit self, id: Int, share: F64) -> List<Curve> {
   for knot in cut.ends { @pose.knots[knot] = body }
 
   fallen = cut.fallen.map((_, span) => @pose.curve(span))
+  @take_stock()
+  fallen
+}
+
+pub fn Harp.tidy(edit self) {
+  @web.remove_loose_spans()
+  @take_stock()
+}
+
+// Forgets the knots that have left the web, and finds what's loose now.
+fn Harp.take_stock(edit self) {
   @pose.knots = @pose.knots.filter((knot, _) => @web.can_hold(:knot(knot)))
   @loose = @web.loose_spans()
-  fallen
 }

@@ -1,6 +1,6 @@
 // Says in words what a change did to the web.
 import ./harp { Harp, Refusal }
-import ./notes
+import ./notes { Scale }
 
 pub table refused(refusal: Refusal) -> Str {
   :nothing_there => "Silk needs a branch or a thread at each end."
@@ -23,6 +23,10 @@ pub fn spun(before: Harp, after: Harp, thread: Int) -> Text {
 
 pub fn cut(before: Harp, after: Harp, cuts: Int, fallen: Int) -> Text {
   "Cut {cuts.with_noun("span", "spans")}.{effects(before, after)}{sentence(fallen, "fell away")}"
+}
+
+pub fn tuned(before: Harp, after: Harp, scale: Scale) -> Text {
+  "Tuned to {scale.label}.{effects(before, after)}"
 }
 
 // A span that was divided or has fallen isn't counted, since it's no longer there to compare.

@@ -29,3 +29,5 @@
 }
 
 .tools [aria-pressed=true] { background: #f0d69a; color: #1b1830; }
+.tune { min-width: 5.8rem; }
+select { width: auto; border-color: transparent; background-color: #0a1124; }

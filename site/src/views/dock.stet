@@ -2,16 +2,68 @@
 import icons { Icon }
 import ../hands { Tool }
 import ../narrator
+import ../commands
+import ../rules/notes { Scale }
+import ../session
+import ./buttons { IconButton }
+
+live hint: Text = if session.harp.web.spans.is_empty() and hands.tool != :spin {
+  "The branches are bare. Choose Spin to cast the first thread."
+} else {
+  hands.tool.hint
+}
 
 pub view Dock() {
   <footer class="dock">
-    <p class="remark" role="status">{narrator.remark else hands.tool.hint}</p>
+    <p class="remark" role="status">{narrator.remark else @hint}</p>
     <div class="controls">
       <div class="tools" role="group" aria-label="Tool">
         for tool in Tool.all { <ToolButton tool={tool}/> }
       </div>
+      <Tuner/>
+      <div>
+        <IconButton
+          label="Tidy loose ends"
+          icon={icons.brush_cleaning}
+          disabled={session.harp.loose.is_empty()}
+          on.click={commands.run(:tidy)}
+        />
+        <IconButton
+          label="Undo"
+          icon={icons.undo_2}
+          disabled={not session.history.can_undo()}
+          on.click={commands.run(:undo)}
+        />
+        <IconButton
+          label="Redo"
+          icon={icons.redo_2}
+          disabled={not session.history.can_redo()}
+          on.click={commands.run(:redo)}
+        />
+      </div>
     </div>
   </footer>
+}
+
+view Tuner() {
+  <div>
+    <select aria-label="Scale" value={session.scale} on.change={commands.run(:tune(value))}>
+      for scale in Scale.all { <option value={scale.name}>{scale.label}</option> }
+    </select>
+    <button
+      class="ghost tune"
+      data-tip="Bring every taut span to a note of the scale"
+      disabled={session.out_of_tune == 0}
+      on.click={commands.run(:tune(session.scale))}
+    >
+      if session.out_of_tune == 0 {
+        "In tune"
+      } else {
+        "Tune "
+        <span class="badge primary">"{session.out_of_tune}"</span>
+      }
+    </button>
+  </div>
 }
 
 view ToolButton(tool: Tool) {
@@ -21,7 +73,7 @@ view ToolButton(tool: Tool) {
     :cut => icons.scissors
   }
 
-  <button class="ghost" aria-pressed={hands.tool == tool} on.click={hands.choose(tool)}>
+  <button class="ghost" aria-pressed={hands.tool == tool} on.click={commands.run(:choose(tool))}>
     <Icon name={@icon}/>
     {tool.label}
   </button>

@@ -1,0 +1,40 @@
+// Everything that a button or a key can ask for.
+import widgets/shortcuts
+import ./hands { Tool }
+import ./rules/notes { Scale }
+import ./rules/patterns { Pattern }
+import ./session
+
+pub type Command = choose(Tool) | weave(Pattern) | tune(Scale) | tidy | undo | redo | mute | let_go
+
+pub live keys: List<shortcuts.Command<Command>> = [
+  shortcut(:choose(:play), "Play", "p"),
+  shortcut(:choose(:spin), "Spin", "s"),
+  shortcut(:choose(:cut), "Cut", "c"),
+  shortcut(:tune(session.scale), "Tune the web", "t"),
+  shortcut(:tidy, "Tidy loose ends", "l"),
+  shortcut(:mute, "Mute", "m"),
+  shortcut(:undo, "Undo", "mod+z"),
+  shortcut(:redo, "Redo", "mod+shift+z"),
+  shortcut(:let_go, "Drop a thread or a branch", "escape"),
+]
+
+fn shortcut(id: Command, label: Str, keys: shortcuts.Keys) -> shortcuts.Command<Command> {
+  shortcuts.Command { id, label, keys }
+}
+
+pub fn run(command: Command) {
+  // A gesture can't outlast the tool or the web that it began with.
+  if command is not :mute { hands.withdraw_all() }
+
+  match command {
+    :choose(tool) => hands.choose(tool)
+    :weave(pattern) => session.weave(pattern)
+    :tune(scale) => session.tune(scale)
+    :tidy => session.tidy()
+    :undo => session.go_back()
+    :redo => session.go_forward()
+    :mute => session.toggle_mute()
+    :let_go => {}
+  }
+}

@@ -1,0 +1,27 @@
+// The title, and the controls beside it.
+import icons
+import widgets/menus
+import ../commands
+import ../rules/patterns { Pattern }
+import ../session
+import ./buttons { IconButton }
+
+pub view Masthead() {
+  <header>
+    <h1>"Spider Silk Harp"</h1>
+    <div class="actions">
+      <menus.Menu class="ghost">
+        view label() { "New web" }
+        for pattern in Pattern.all {
+          <menus.MenuItem on.click={commands.run(:weave(pattern))}>{pattern.label}</menus.MenuItem>
+        }
+      </menus.Menu>
+      <IconButton
+        label="Mute"
+        icon={if session.is_muted { icons.volume_x } else { icons.volume_2 }}
+        aria-pressed={session.is_muted}
+        on.click={commands.run(:mute)}
+      />
+    </div>
+  </header>
+}
