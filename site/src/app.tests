@@ -126,7 +126,7 @@ test "a click cuts too, and the dangling half flutters without a sound" {
   expect tab.count(css(".span")) == 72
   tab.click("Play")
   wait(5s)
-  sweep(tab, (430, 130), (465, 130))
+  sweep(tab, (430, 130), (470, 130))
   expect heard().is_empty() and tab.count(css(".flutter")) == 1
 }
 
@@ -146,7 +146,7 @@ test "the lyre's long strings climb the chosen scale" {
   tab = open()
   tab.type("Scale", "Midnight")
   weave(tab, "Lyre")
-  sweep(tab, (420, 480), (780, 340))
+  sweep(tab, (400, 480), (800, 340))
   expect tab.texts(css(".ring text")) == ["B♭2", "C3", "E♭3", "F3", "G3", "B♭3", "C4", "E♭4", "F4"]
   expect heard().size == 9
   tab.press("m")

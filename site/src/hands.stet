@@ -124,7 +124,9 @@ fn strength(from: Pointer, to: Pointer) -> F64 {
 // move.
 fn drag_branch(edit pull: Pull, position: Vector) {
   gearing = max(leverage(pull.perch.share()), 0.7)
-  bend = (pull.first_bend + (position - pull.grabbed_at) / gearing).at_most(furthest_bend)
+  wanted = pull.first_bend + (position - pull.grabbed_at) / gearing
+  resting = session.piece.harp.pose.bend(pull.perch.branch)
+  bend = resting + (wanted - resting).at_most(furthest_bend)
   session.hold(pull.perch.branch, bend)
   if bend.distance_to(pull.strummed_bend) > bend_per_strum {
     pull.strummed_bend = bend

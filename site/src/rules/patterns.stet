@@ -104,7 +104,7 @@ fn rosette() -> Draft {
 
 // Plain strings climb the scale, in three sets that each share a pair of branches.
 fn lyre(scale: Scale) -> Draft {
-  bass = List.filled_by(9, i => (perch(:left_top, 44 + 7 * i), perch(:right_bottom, 100 - 7 * i)))
+  bass = List.filled_by(9, i => (perch(:left_top, 20 + 10 * i), perch(:right_bottom, 100 - 9 * i)))
   alto = List.filled_by(4, i => (perch(:left_lower, 46 + 18 * i), perch(:left_bottom, 64 + 12 * i)))
   treble =
     List.filled_by(4, i => (perch(:right_top, 100 - 12 * i), perch(:right_upper, 100 - 14 * i)))

@@ -1,5 +1,6 @@
 // Where everything is at one moment.
 import ./curve { Curve }
+import ./pitch
 import ./spans { End, Span }
 import ./trees { Branch }
 import ./vector { Vector, at }
@@ -42,5 +43,9 @@ pub fn Pose.curve(self, span: Span) -> Curve {
   (start, end) = (@position(span.from), @position(span.to))
   (length, rest) = (start.distance_to(end), span.rest())
   sag = 0.45 * max(rest * rest - length * length, 0.0).sqrt()
-  Curve { start, control: start.toward(end, 0.5) + at(0.0, 2.0 * sag), end }
+
+  // Silk that's straight but too lightly pulled to sound drifts on the air, so that it looks slack.
+  limpness = max(1.0 - pitch.tension(length, rest) / pitch.least_tension, 0.0)
+  drift = at(0.09, 0.14) * (limpness * length)
+  Curve { start, control: start.toward(end, 0.5) + at(0.0, 2.0 * sag) + drift, end }
 }

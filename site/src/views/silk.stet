@@ -47,6 +47,9 @@ pub view Vibrations(harp: Harp, ringing: Ringing) {
 view Shimmer(curve: Curve, ring: Ring, hertz: F64) {
   live width = min(0.14 * curve.start.distance_to(curve.end), 24.0) * ring.level
 
+  // Labels are staggered, so that those of strings side by side don't overlap.
+  live label = curve.point(0.38 + 0.12 * F64(ring.span % 3))
+
   <g class="ring" class.tremor={ring.is_tremor} style.color="oklch(0.86 0.14 {hue(hertz)})">
     <path
       class="blur"
@@ -56,15 +59,11 @@ view Shimmer(curve: Curve, ring: Ring, hertz: F64) {
     />
     <path
       class="core"
-      stroke-opacity={min(1.7 * ring.level.sqrt(), 1.0)}
+      stroke-opacity={min(3.0 * ring.level.pow(0.75), 1.0)}
       d={paths.line(swung(curve, @width * (ring.age * 70.0).cos()))}
     />
     if not ring.is_tremor and ring.level > 0.1 {
-      <text
-        x={curve.control.x}
-        y={curve.control.y - 10.0}
-        opacity={min(6.0 * (ring.level - 0.1), 1.0)}
-      >
+      <text x={@label.x} y={@label.y - 8.0} opacity={min(6.0 * (ring.level - 0.1), 1.0)}>
         {notes.name_of(hertz)}
       </text>
     }
