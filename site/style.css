@@ -8,3 +8,5 @@
 }
 
 main { position: fixed; inset: 0; overflow: clip; }
+
+.toasts { --toasts-inset: 4.25rem 1rem auto auto; }

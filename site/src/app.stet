@@ -1,5 +1,6 @@
 // A harp of spider silk, which the player spins between two trees.
 import widgets/shortcuts
+import widgets/toasts
 import widgets/tooltips
 import ./commands
 import ./views/masthead { Masthead }
@@ -28,6 +29,7 @@ view Page() {
     <Stage/>
     <Masthead/>
     <Dock/>
+    <toasts.ToastList/>
     <tooltips.Tooltips/>
   </main>
 }

@@ -3,9 +3,19 @@ import widgets/shortcuts
 import ./hands { Tool }
 import ./rules/notes { Scale }
 import ./rules/patterns { Pattern }
+import ./rules/piece { Piece }
 import ./session
 
-pub type Command = choose(Tool) | weave(Pattern) | tune(Scale) | tidy | undo | redo | mute | let_go
+pub type Command =
+  | choose(Tool)
+  | weave(Pattern)
+  | visit(Piece)
+  | tune(Scale)
+  | tidy
+  | undo
+  | redo
+  | mute
+  | let_go
 
 pub live keys: List<shortcuts.Command<Command>> = [
   shortcut(:choose(:play), "Play", "p"),
@@ -31,6 +41,7 @@ pub fn run(command: Command) {
     :choose(tool) => hands.choose(tool)
     :weave(pattern) => session.weave(pattern)
     :tune(scale) => session.tune(scale)
+    :visit(piece) => session.visit(piece)
     :tidy => session.tidy()
     :undo => session.go_back()
     :redo => session.go_forward()

@@ -2,6 +2,7 @@
 import extra/undo { History }
 import ./audio/speaker { Speaker }
 import ./rules/piece { Piece }
+import ./keeping
 import ./narrator
 import ./rules/aim { Touch }
 import ./rules/curve { Curve }
@@ -24,7 +25,7 @@ data Stroke { cuts: Int = 0, fallen: Int = 0 }
 
 // `harp` is what moves on the screen. `piece` has it as it will be once it's still, so that a
 // change can be described straight away.
-pub var piece = Piece { harp: Pattern.orb.woven(:moonrise), scale: :moonrise }
+pub var piece = keeping.saved() else Piece { harp: Pattern.orb.woven(:moonrise), scale: :moonrise }
 pub var harp = @piece.harp
 pub var history = History<Piece>.new(max_steps: 100)
 
@@ -95,6 +96,7 @@ pub fn is_held(branch: Branch) -> Bool { @grips.has(branch) }
 fn finish_change(scale: Scale) -> Harp {
   before = replace(edit @piece, Piece { harp: @harp.settled(), scale })
   @history.record(before)
+  keeping.save(@piece)
   @is_moving = true
   before.harp
 }
@@ -151,15 +153,26 @@ pub fn tidy() {
 pub fn weave(pattern: Pattern) {
   @history.record(@piece)
   @piece.harp = pattern.woven(@scale)
+  show_and_save()
+}
+
+pub fn visit(shared: Piece) {
+  if shared.to_text() == @piece.to_text() { return }
+  @history.record(replace(edit @piece, shared))
   show_piece()
 }
 
 pub fn go_back() {
-  if @history.undo(edit @piece) { show_piece() }
+  if @history.undo(edit @piece) { show_and_save() }
 }
 
 pub fn go_forward() {
-  if @history.redo(edit @piece) { show_piece() }
+  if @history.redo(edit @piece) { show_and_save() }
+}
+
+fn show_and_save() {
+  show_piece()
+  keeping.save(@piece)
 }
 
 // Another web uses the same ids for other spans, so nothing can go on ringing.

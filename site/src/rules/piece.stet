@@ -1,5 +1,72 @@
-import ./harp { Harp }
+// What a player has made, and the text that it's saved and shared as.
+//
+// The text is the scale's name and then each span, with "_" between them. A span is its two ends
+// and its silk, as in "2.100-7-271210". An end is a branch's number and a percent, or a knot's
+// number. Positions are left out, since the knots find their own balance.
+import ./harp { Harp, most_spans }
 import ./notes { Scale }
+import ./pose { Body, Pose }
+import ./spans { End, Span, Spans }
+import ./trees { Branch, Percent, Perch, scene_height, scene_width }
+import ./vector { at }
+import ./web { Web }
 
-// What a player has made: a harp at rest, and the scale that they're working in.
+// A harp at rest, and the scale that the player is working in.
 pub data Piece { harp: Harp, scale: Scale }
+
+// Cutting each span of a full web in two is the furthest that a player can go.
+const most_saved_spans = 2 * most_spans
+
+// This is a hundred scenes wide. Anything longer wasn't spun by hand.
+type SavedSilk = Int where 0 <= it <= 120_000_000
+
+pub fn Piece.to_text(self) -> Text {
+  spans =
+    @harp.web.spans.map((_, span) => "_{@end_text(span.from)}-{@end_text(span.to)}-{span.silk}")
+  "{@scale.name}{spans.join("")}"
+}
+
+fn Piece.end_text(self, end: End) -> Text {
+  match end {
+    :perch(perch) => "{Int(perch.branch)}.{perch.percent}"
+    :knot(knot) =>
+      "{@harp.pose.knots.position(knot) else panic("a pose has every knot of its web")}"
+  }
+}
+
+pub fn Piece.parse(text: Str) -> Piece? {
+  parts = text.split('_').list()
+  scale = try Scale.from_name(try parts.first())
+  if parts.size - 1 > most_saved_spans { return none }
+
+  var spans = Spans(), pose = Pose {}
+  for id, part in parts[1..] {
+    span = try parse_span(part)
+    spans[id] = span
+    for end in [span.from, span.to] {
+      if end is :knot(knot) {
+        pose.knots[knot] = Body { position: at(scene_width, scene_height) / 2.0 }
+      }
+    }
+  }
+
+  Piece { harp: Harp(try Web.of(spans, spans.size), pose).settled(), scale }
+}
+
+fn parse_span(text: Str) -> Span? {
+  [from, to, silk] = text.split('-').list() else return none
+  if from == to { return none }
+  Span {
+    from: try parse_end(from),
+    to: try parse_end(to),
+    silk: try SavedSilk.of(try silk.to_int()),
+  }
+}
+
+fn parse_end(text: Str) -> End? {
+  (branch, some(percent)) = text.cut('.') else return :knot(try text.to_int())
+  :perch(Perch {
+    branch: try Branch.all.get(try branch.to_int()),
+    percent: try Percent.of(try percent.to_int()),
+  })
+}

@@ -6,7 +6,7 @@ pub const scene_width = 1200.0
 pub const scene_height = 800.0
 
 // A trunk counts as a branch. Every other branch forks from its trunk, a share of the way up.
-// `bow` is the control point of the branch's curve.
+// `bow` is the control point of the branch's curve. Saved webs number the branches in this order.
 pub table Branch | is_left: Bool | fork: F64 | bow: Vector       | tip: Vector {
   left_trunk     | true          | 0.0       | at(40.0, 420.0)   | at(165.0, 70.0)
   left_top       | true          | 0.8       | at(230.0, 90.0)   | at(450.0, 100.0)

@@ -2,6 +2,7 @@
 import icons
 import widgets/menus
 import ../commands
+import ../keeping
 import ../rules/patterns { Pattern }
 import ../session
 import ./buttons { IconButton }
@@ -16,6 +17,7 @@ pub view Masthead() {
           <menus.MenuItem on.click={commands.run(:weave(pattern))}>{pattern.label}</menus.MenuItem>
         }
       </menus.Menu>
+      <IconButton label="Copy a link" icon={icons.link} on.click={keeping.copy_link()}/>
       <IconButton
         label="Mute"
         icon={if session.is_muted { icons.volume_x } else { icons.volume_2 }}

@@ -1,0 +1,51 @@
+import test_tabs { open_tab }
+import ./audio/speaker { Speaker }
+import ./helpers { SilentSpeaker, drag, open, open_bridge, spans, weave }
+
+with test_tabs, Speaker = SilentSpeaker {}
+
+const one_thread = "/#mist_2.100-7.100-540000"
+
+test "a reload keeps what was spun, and what was undone" {
+  tab = open_bridge()
+  drag(tab, (602, 288), (455, 715))
+  tab.reload()
+  expect spans(tab) == (3, 0)
+  weave(tab, "Lyre")
+  tab.click("Undo")
+  tab.reload()
+  expect spans(tab) == (3, 0)
+}
+
+test "a copied link opens the same web for a friend" {
+  tab = open()
+  tab.type("Scale", "Mist")
+  weave(tab, "Lyre")
+  tab.click("Copy a link")
+  link = tab.copied() else panic("nothing was copied")
+  friend = open_tab("/#{link.cut('#').1 else ""}", browser: "friend")
+  expect spans(friend) == (17, 0) and friend.value("Scale") == "mist"
+  expect friend.is_disabled("In tune")
+}
+
+test "opening a link leaves the player's own web saved" {
+  tab = open()
+  weave(tab, "Lyre")
+  visitor = open_tab(one_thread)
+  expect spans(visitor) == (1, 0) and spans(open()) == (17, 0)
+  visitor.click("Undo")
+  expect spans(visitor) == (17, 0)
+}
+
+test "a change to a link's web outlasts a reload" {
+  tab = open_tab(one_thread)
+  tab.type("Scale", "Blossom")
+  tab.reload()
+  expect tab.address() == "/" and tab.value("Scale") == "blossom" and spans(tab) == (1, 0)
+}
+
+test "a damaged link says so, and the usual web opens" {
+  tab = open_tab("/#mist_2.100-7")
+  expect tab.is_visible("That link's web is damaged, so it wasn't opened.")
+    and spans(tab) == (71, 0)
+}

@@ -1,0 +1,41 @@
+import ./patterns { Pattern }
+
+test "a web that has been cut reads back with the same spans at the same pitches" {
+  var harp = each(Pattern.orb, :rosette, :lyre).woven(:blossom)
+  _ = harp.cut(9, 0.3)
+  before = harp.settled()
+  read = Piece.parse(Piece { harp: before, scale: :blossom }.to_text()) else panic("it wasn't read")
+  expect read.scale == :blossom and read.harp.web.spans.size == before.web.spans.size
+  for position, id in before.web.spans.keys() {
+    expect (read.harp.pitch(position) else 0.0).is_near(before.pitch(id) else 0.0, 0.5)
+  }
+}
+
+expect Piece.parse("mist")?.to_text() == "mist"
+expect Piece.parse("mist_2.100-0-5000_0-7.45-6000")?.to_text() == "mist_2.100-0-5000_0-7.45-6000"
+
+test "damaged text is refused" {
+  text = each(
+    "",
+    "polka",
+    "mist_",
+    "mist_2.100-7.100",
+    "mist_10.5-7.5-1",
+    "mist_2.101-7.5-1",
+    "mist_2.5-2.5-1",
+    "mist_2.5-9-1",
+    "mist_2.5-7.5-999999999999",
+  )
+  expect Piece.parse(text) is none
+}
+
+test "silk that floats, or more than could be spun, is refused" {
+  expect Piece.parse("mist_2.5-7.5-1000_0-1-1000") is none
+  expect Piece.parse("mist" + "_2.5-7.5-900000".repeat(481)) is none
+}
+
+test "the tightest web that a link can hold stays in the scene" {
+  piece = Piece.parse("mist" + "_1.100-0-0_0-9.100-0".repeat(240)) else panic("it wasn't read")
+  knot = piece.harp.pose.position(:knot(0))
+  expect 0.0 < knot.x < scene_width and 0.0 < knot.y < scene_height
+}
