@@ -5,6 +5,7 @@ import widgets/tooltips
 import ./commands
 import ./views/masthead { Masthead }
 import ./audio/speaker { BrowserSpeaker, Speaker }
+import ./views/creatures { Fireflies }
 import ./views/dock { Dock }
 import ./views/sky { Sky }
 import ./views/stage { Stage }
@@ -26,6 +27,7 @@ view Page() {
     on.keydown={press_key(event)}
   >
     <Sky/>
+    <Fireflies/>
     <Stage/>
     <Masthead/>
     <Dock/>

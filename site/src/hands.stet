@@ -81,7 +81,11 @@ fn start_playing(pointer: Pointer) -> Gesture {
 }
 
 fn start_casting(pointer: Pointer) -> Gesture {
-  if pointer.spot() is some(spot) { return :casting(spot) }
+  if pointer.spot() is some(spot) {
+    session.call_spider(spot)
+    return :casting(spot)
+  }
+
   narrator.say(report.refused(:nothing_there))
   :sweeping
 }

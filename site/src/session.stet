@@ -12,6 +12,7 @@ import ./rules/report
 import ./rules/patterns { Pattern }
 import ./rules/physics { Grips }
 import ./rules/ringing { Ringing, chord }
+import ./rules/spider { Spider }
 import ./rules/trees { Branch }
 import ./rules/vector { Vector }
 
@@ -35,6 +36,7 @@ pub live out_of_tune = @piece.harp.pitches().count((_, hertz) => not @scale.is_i
 pub var ringing = Ringing()
 pub var is_muted = false
 
+pub var spider = Spider(@harp)
 pub var scraps = List<Scrap>()
 
 var stroke = Stroke {}
@@ -57,7 +59,12 @@ task animate {
 }
 
 fn advance(seconds: F64) {
-  if @is_moving { @is_moving = not @harp.advance(@grips, seconds) }
+  if @is_moving {
+    is_still = @harp.advance(@grips, seconds)
+    is_seated = @spider.advance(@harp, seconds)
+    @is_moving = not (is_still and is_seated)
+  }
+
   for edit scrap in @scraps { scrap.age += seconds }
   @scraps.retain(scrap => scrap.age < seconds_to_fall)
   @ringing.advance(@harp, seconds)
@@ -92,6 +99,11 @@ pub fn let_go(branch: Branch) {
 
 pub fn is_held(branch: Branch) -> Bool { @grips.has(branch) }
 
+pub fn call_spider(seat: Spot) {
+  @spider.seat = seat
+  @is_moving = true
+}
+
 // Call this after each change to the web. It returns the harp as it rested before the change.
 fn finish_change(scale: Scale) -> Harp {
   before = replace(edit @piece, Piece { harp: @harp.settled(), scale })
@@ -110,6 +122,7 @@ pub fn spin(from: Spot, to: Spot) {
   before = finish_change(@scale)
   narrator.say(report.spun(before, @piece.harp, thread))
   pluck(thread, 0.8)
+  call_spider(:along(thread, 0.8))
 }
 
 // Makes one cut of a stroke, which `finish_stroke` ends.
@@ -180,6 +193,7 @@ fn show_piece() {
   @harp = @piece.harp
   @ringing = Ringing()
   @scraps = []
+  @spider = Spider(@harp)
   @is_moving = true
   narrator.hush()
 }

@@ -3,6 +3,7 @@ import ../hands { Pointer }
 import ../rules/trees { scene_height, scene_width }
 import ../rules/vector { at }
 import ../session
+import ./creatures { Weaver }
 import ./gestures { Gestures }
 import ./silk { Falling, Silk, Vibrations }
 import ./treetops { Treetops }
@@ -39,6 +40,7 @@ pub view Stage() {
       <Vibrations harp={session.harp} ringing={session.ringing}/>
       <Falling scraps={session.scraps}/>
       <Gestures/>
+      <Weaver spider={session.spider}/>
     </svg>
   </div>
 }
