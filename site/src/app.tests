@@ -201,3 +201,17 @@ test "undoing a change of scale brings back the old scale" {
   tab.click("Undo")
   expect tab.value("Scale") == "moonrise" and tab.is_disabled("In tune")
 }
+
+test "the rain plays by itself, and survives a change of web" {
+  tab = open()
+  tab.click("Rain")
+  wait(500ms)
+  expect tab.count(css(".drop")) > 0 and heard().is_empty()
+  wait(1s)
+  expect not heard().is_empty()
+  weave(tab, "Lyre")
+  wait(1s)
+  tab.click("Rain")
+  wait(9s)
+  expect tab.count(css(".drop")) == 0 and heard().is_empty()
+}

@@ -14,6 +14,7 @@ pub type Command =
   | tidy
   | undo
   | redo
+  | rain
   | mute
   | let_go
 
@@ -23,6 +24,7 @@ pub live keys: List<shortcuts.Command<Command>> = [
   shortcut(:choose(:cut), "Cut", "c"),
   shortcut(:tune(session.scale), "Tune the web", "t"),
   shortcut(:tidy, "Tidy loose ends", "l"),
+  shortcut(:rain, "Start or stop the rain", "r"),
   shortcut(:mute, "Mute", "m"),
   shortcut(:undo, "Undo", "mod+z"),
   shortcut(:redo, "Redo", "mod+shift+z"),
@@ -35,7 +37,7 @@ fn shortcut(id: Command, label: Str, keys: shortcuts.Keys) -> shortcuts.Command<
 
 pub fn run(command: Command) {
   // A gesture can't outlast the tool or the web that it began with.
-  if command is not :mute { hands.withdraw_all() }
+  if command is not (:rain | :mute) { hands.withdraw_all() }
 
   match command {
     :choose(tool) => hands.choose(tool)
@@ -45,6 +47,7 @@ pub fn run(command: Command) {
     :tidy => session.tidy()
     :undo => session.go_back()
     :redo => session.go_forward()
+    :rain => session.toggle_rain()
     :mute => session.toggle_mute()
     :let_go => {}
   }

@@ -8,6 +8,7 @@ import ./rules/aim { Touch }
 import ./rules/curve { Curve }
 import ./rules/harp { Harp, Spot }
 import ./rules/notes { Scale }
+import ./rules/rain { Rain }
 import ./rules/report
 import ./rules/patterns { Pattern }
 import ./rules/physics { Grips }
@@ -37,6 +38,7 @@ pub var ringing = Ringing()
 pub var is_muted = false
 
 pub var spider = Spider(@harp)
+pub var rain = Rain(Random.below(1_000_000))
 pub var scraps = List<Scrap>()
 
 var stroke = Stroke {}
@@ -45,7 +47,7 @@ var is_moving = false
 
 // The page asks for no frames while nothing moves or rings.
 task animate {
-  run while @is_moving or not @ringing.is_silent() or not @scraps.is_empty()
+  run while @is_moving or not (@ringing.is_silent() and @scraps.is_empty() and @rain.is_over())
 
   sound()
   var last_frame = await Window.next_frame()
@@ -68,6 +70,7 @@ fn advance(seconds: F64) {
   for edit scrap in @scraps { scrap.age += seconds }
   @scraps.retain(scrap => scrap.age < seconds_to_fall)
   @ringing.advance(@harp, seconds)
+  for drop in @rain.advance(@harp, seconds) { pluck(drop.target.span, drop.strength) }
   sound()
 }
 
@@ -75,6 +78,7 @@ fn sound() {
   Speaker.play(if @is_muted { [] } else { @ringing.tones(@harp) })
 }
 
+pub fn toggle_rain() { @rain.is_falling = not @rain.is_falling }
 pub fn toggle_mute() { @is_muted = not @is_muted }
 
 pub fn pluck(span: Int, strength: F64) { @ringing.pluck(@harp, span, strength) }

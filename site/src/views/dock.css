@@ -28,6 +28,6 @@
   pointer-events: auto;
 }
 
-.tools [aria-pressed=true] { background: #f0d69a; color: #1b1830; }
+.controls [aria-pressed=true] { background: #f0d69a; color: #1b1830; }
 .tune { min-width: 5.8rem; }
 select { width: auto; border-color: transparent; background-color: #0a1124; }

@@ -17,8 +17,19 @@ pub view Dock() {
   <footer class="dock">
     <p class="remark" role="status">{narrator.remark else @hint}</p>
     <div class="controls">
-      <div class="tools" role="group" aria-label="Tool">
+      <div role="group" aria-label="Tool">
         for tool in Tool.all { <ToolButton tool={tool}/> }
+      </div>
+      <div>
+        <button
+          class="ghost"
+          data-tip="Let the rain play the web"
+          aria-pressed={session.rain.is_falling}
+          on.click={commands.run(:rain)}
+        >
+          <Icon name={icons.cloud_drizzle}/>
+          "Rain"
+        </button>
       </div>
       <Tuner/>
       <div>

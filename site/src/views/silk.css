@@ -8,3 +8,4 @@ path { fill: none; stroke-linecap: round; vector-effect: non-scaling-stroke; }
 .blur { fill: currentColor; stroke: currentColor; stroke-width: 9; stroke-linejoin: round; }
 .core { stroke: currentColor; stroke-width: 1.8; }
 .scrap { stroke: #d5e2ff; }
+.drop { fill: #b9d9ff; }

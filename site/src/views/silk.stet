@@ -2,6 +2,7 @@
 import ../rules/curve { Curve }
 import ../rules/harp { Harp }
 import ../rules/notes
+import ../rules/rain { Drop }
 import ../rules/ringing { Ring, Ringing }
 import ../rules/spans { End }
 import ../session { Scrap, seconds_to_fall }
@@ -82,6 +83,19 @@ pub view Falling(scraps: [Scrap]) {
       d={paths.line(swung(scrap.curve, 30.0 * (scrap.age * 4.0).sin()))}
       transform="translate({30.0 * (scrap.age * 2.5).sin()} {190.0 * scrap.age * scrap.age})"
       opacity={1.0 - scrap.age / seconds_to_fall}
+    />
+  }
+}
+
+// Each drop is drawn above the place where it will land.
+pub view Raindrops(harp: Harp, drops: [Drop]) {
+  for i, drop in drops key i {
+    if not harp.web.spans.has(drop.target.span) { continue }
+    landing = harp.curve(drop.target.span).point(drop.target.share)
+    <path
+      class="drop"
+      d="M{paths.point(landing)}m-2.6 {-750.0 * drop.seconds_left}a2.6 2.6 0 0 0 5.2 0l-2.6 -26Z"
+      opacity={min(1.6 * (1.0 - drop.seconds_left), 0.9)}
     />
   }
 }

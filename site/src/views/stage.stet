@@ -5,7 +5,7 @@ import ../rules/vector { at }
 import ../session
 import ./creatures { Weaver }
 import ./gestures { Gestures }
-import ./silk { Falling, Silk, Vibrations }
+import ./silk { Falling, Raindrops, Silk, Vibrations }
 import ./treetops { Treetops }
 
 // The scene is centered in the surface, at the largest size that fits.
@@ -39,6 +39,7 @@ pub view Stage() {
       <Silk harp={session.harp}/>
       <Vibrations harp={session.harp} ringing={session.ringing}/>
       <Falling scraps={session.scraps}/>
+      <Raindrops harp={session.harp} drops={session.rain.drops}/>
       <Gestures/>
       <Weaver spider={session.spider}/>
     </svg>
