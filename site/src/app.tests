@@ -1,4 +1,4 @@
-import test_tabs { css, wait }
+import test_tabs { BrowserTab, css, wait }
 import ./helpers {
   SilentSpeaker, drag, heard, open, open_bridge, weave, point, remark, sounding, spans, start_drag,
   sweep,
@@ -214,4 +214,27 @@ test "the rain plays by itself, and survives a change of web" {
   tab.click("Rain")
   wait(9s)
   expect tab.count(css(".drop")) == 0 and heard().is_empty()
+}
+
+fn press_times(tab: BrowserTab, key: Str, times: Int) {
+  for _ in 0..times { tab.press(key) }
+}
+
+test "a thread can be spun and plucked with the keys alone" {
+  tab = open()
+  weave(tab, "Bare branches")
+  tab.press_in(css(".web"), "s")
+  press_times(tab, "left", 9)
+  press_times(tab, "up", 4)
+  tab.press("space")
+  press_times(tab, "right", 19)
+  tab.press("space")
+
+  // 320 units at a tension of 0.146 would sound 239 Hz, which is just nearer A3 than C4.
+  expect remark(tab) == "The new thread sings A3."
+  wait(7s)
+  press_times(tab, "left", 9)
+  expect heard().is_empty()
+  tab.press("up")
+  expect heard() == ["A3"]
 }

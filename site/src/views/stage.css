@@ -36,3 +36,7 @@
 
 /* Shapes come and go under a finger, so only the surface itself takes events. */
 .web :global(*) { pointer-events: none; }
+
+.pointer { fill: none; stroke: white; stroke-width: 2; stroke-dasharray: 5 3; }
+.web:focus { outline: none; }
+.web:focus-visible { outline: 1px solid #f0d69a66; outline-offset: -4px; }

@@ -1,5 +1,6 @@
 // The trees and the web, and the surface that hears the player's pointers.
 import ../hands { Pointer }
+import ../keyboard_pointer
 import ../rules/trees { scene_height, scene_width }
 import ../rules/vector { at }
 import ../session
@@ -29,7 +30,10 @@ pub view Stage() {
       class.can-pull={not hands.branches_in_hand.is_empty()}
       viewBox="0 0 {scene_width} {scene_height}"
       role="application"
-      aria-label="The web"
+      aria-label="The web. The arrow keys move a pointer, and Space presses it or lets go."
+      tabindex="0"
+      on.keydown={keyboard_pointer.press_key(event)}
+      on.blur={keyboard_pointer.put_away()}
       on.pointerdown={if event.button == 0 { hands.press(pointer(event)) }}
       on.pointermove={hands.move(pointer(event))}
       on.pointerup={hands.release(pointer(event))}
@@ -42,6 +46,9 @@ pub view Stage() {
       <Raindrops harp={session.harp} drops={session.rain.drops}/>
       <Gestures/>
       <Weaver spider={session.spider}/>
+      if keyboard_pointer.shown_at is some(place) {
+        <circle class="pointer" cx={place.x} cy={place.y} r="13"/>
+      }
     </svg>
   </div>
 }

@@ -1,0 +1,46 @@
+// A pointer that the arrow keys move, so that every tool works without a mouse.
+import ./hands { Pointer }
+import ./rules/trees { scene_height, scene_width }
+import ./rules/vector { at }
+
+// No browser gives a real pointer this id.
+const id = -100
+
+const step = 16.0
+
+var position = at(scene_width / 2.0, 160.0)
+
+// Where to draw it, if it's in use.
+pub live shown_at = hands.all.get(id)?.pointer.position
+
+pub fn press_key(event: KeyEvent) {
+  if event.ctrl or event.meta or event.alt { return }
+  match event.key {
+    "ArrowLeft" => move(-step, 0.0, event)
+    "ArrowRight" => move(step, 0.0, event)
+    "ArrowUp" => move(0.0, -step, event)
+    "ArrowDown" => move(0.0, step, event)
+    " " => if not event.repeat { press_or_release(event) }
+    else => return
+  }
+
+  event.prevent_default()
+}
+
+pub fn put_away() { hands.withdraw(id) }
+
+fn pointer(event: KeyEvent) -> Pointer {
+  Pointer { id, position: @position, reach: 1.25 * step, milliseconds: event.time_stamp }
+}
+
+fn move(x: F64, y: F64, event: KeyEvent) {
+  if @shown_at is none { hands.move(pointer(event)) }
+  @position =
+    at((@position.x + x).clamp(0.0, scene_width), (@position.y + y).clamp(0.0, scene_height))
+  hands.move(pointer(event))
+}
+
+fn press_or_release(event: KeyEvent) {
+  is_down = hands.all.get(id) is some(hand) and hand.gesture is not :hovering
+  if is_down { hands.release(pointer(event)) } else { hands.press(pointer(event)) }
+}
