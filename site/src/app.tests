@@ -238,3 +238,25 @@ test "a thread can be spun and plucked with the keys alone" {
   tab.press("up")
   expect heard() == ["A3"]
 }
+
+test "the help lists the keys, and they do nothing while it's open" {
+  tab = open()
+  tab.click("How to play")
+  expect tab.is_visible("Start or stop the rain")
+  tab.press("c")
+  tab.click("Close")
+  expect not tab.is_visible("Start or stop the rain")
+    and tab.attribute("Play", "aria-pressed") == "true"
+}
+
+test "the controls fit a small phone" {
+  tab = open()
+  tab.resize(340, 640)
+  expect tab.bounding_boxes(css("button, select, h1"))
+    .all(box => box.x >= 0.0 and box.x + box.width <= 340.0)
+}
+
+test "random use doesn't break the page" {
+  set_time_limit(180s)
+  open().run_random_steps(40)
+}

@@ -7,6 +7,18 @@
   pointer-events: none;
 }
 
+.notice {
+  display: flex;
+  align-items: center;
+  gap: 0.5rem;
+  margin: 0;
+  padding: 0.4rem 1rem;
+  border: 1px solid #f0d69a80;
+  border-radius: 2rem;
+  background: #0a1124e6;
+  color: #f0d69a;
+}
+
 .remark {
   margin: 0;
   text-align: center;

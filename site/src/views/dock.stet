@@ -2,6 +2,7 @@
 import icons { Icon }
 import ../hands { Tool }
 import ../narrator
+import ../audio/speaker
 import ../commands
 import ../rules/notes { Scale }
 import ../session
@@ -15,6 +16,15 @@ live hint: Text = if session.harp.web.spans.is_empty() and hands.tool != :spin {
 
 pub view Dock() {
   <footer class="dock">
+    match speaker.power {
+      :asleep => <p class="notice">
+        <Icon name={icons.volume_2}/>"Click or tap anywhere for sound"
+      </p>
+      :unavailable => <p class="notice">
+        <Icon name={icons.volume_x}/>"This browser can't make the harp's sound here"
+      </p>
+      :awake => {}
+    }
     <p class="remark" role="status">{narrator.remark else @hint}</p>
     <div class="controls">
       <div role="group" aria-label="Tool">

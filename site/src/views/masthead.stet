@@ -6,8 +6,11 @@ import ../keeping
 import ../rules/patterns { Pattern }
 import ../session
 import ./buttons { IconButton }
+import ./help { Help }
 
 pub view Masthead() {
+  var shows_help = false
+
   <header>
     <h1>"Spider Silk Harp"</h1>
     <div class="actions">
@@ -24,6 +27,12 @@ pub view Masthead() {
         aria-pressed={session.is_muted}
         on.click={commands.run(:mute)}
       />
+      <IconButton
+        label="How to play"
+        icon={icons.circle_question_mark}
+        on.click={@shows_help = true}
+      />
     </div>
   </header>
+  if @shows_help { <Help on.close={@shows_help = false}/> }
 }
