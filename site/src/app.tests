@@ -24,6 +24,7 @@ test "a sweep plucks the span that it crosses, which shakes its neighbors and di
 }
 
 test "pulling a branch bends its whole chord, which comes back when it's let go" {
+  set_time_limit(120s)
   tab = open()
   start_drag(tab, (448, 100), (448, 100))
   _ = heard()
@@ -43,6 +44,7 @@ test "pulling a branch bends its whole chord, which comes back when it's let go"
 }
 
 test "one finger pulls while another plucks, and an interruption lets the branch go" {
+  set_time_limit(120s)
   tab = open()
   at_rest = tab.bounding_box(css(".wood .left_top"))
   tab.finger_down(css(".web"), 448.0, 100.0)

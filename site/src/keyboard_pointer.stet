@@ -8,10 +8,9 @@ const id = -100
 
 const step = 16.0
 
-var position = at(scene_width / 2.0, 160.0)
+pub var position = at(scene_width / 2.0, 160.0)
 
-// Where to draw it, if it's in use.
-pub live shown_at = hands.all.get(id)?.pointer.position
+pub live is_in_use = hands.all.has(id)
 
 pub fn press_key(event: KeyEvent) {
   if event.ctrl or event.meta or event.alt { return }
@@ -34,7 +33,7 @@ fn pointer(event: KeyEvent) -> Pointer {
 }
 
 fn move(x: F64, y: F64, event: KeyEvent) {
-  if @shown_at is none { hands.move(pointer(event)) }
+  if not @is_in_use { hands.move(pointer(event)) }
   @position =
     at((@position.x + x).clamp(0.0, scene_width), (@position.y + y).clamp(0.0, scene_height))
   hands.move(pointer(event))

@@ -33,17 +33,21 @@ const near_ridge: Text = ridge(3, 965.0, 44.0)
 
 pub view Sky() {
   <svg class="sky" viewBox="0 0 1600 1000" preserveAspectRatio="xMidYMid slice" aria-hidden="true">
-    <radialGradient id="moonlight">
-      <stop offset="0" stop-color="#cfe0ff" stop-opacity="0.26"/>
-      <stop offset="0.3" stop-color="#9db8f0" stop-opacity="0.08"/>
-      <stop offset="1" stop-color="#9db8f0" stop-opacity="0"/>
-    </radialGradient>
     <path class="stars" d={faint_stars}/>
     <path class="stars bright" d={bright_stars}/>
-    <circle cx="810" cy="95" r="380" fill="url(#moonlight)"/>
-    <path class="moon" d="M806 58a38 38 0 1 0 40 48a33 33 0 0 1 -40 -48Z"/>
     <path class="ridge far" d={far_ridge}/>
     <path class="ridge middle" d={middle_ridge}/>
     <path class="ridge near" d={near_ridge}/>
   </svg>
+}
+
+// The moon is drawn in the trees' scene, so that it stays between them in any window.
+pub view Moon() {
+  <radialGradient id="moonlight">
+    <stop offset="0" stop-color="#cfe0ff" stop-opacity="0.26"/>
+    <stop offset="0.3" stop-color="#9db8f0" stop-opacity="0.08"/>
+    <stop offset="1" stop-color="#9db8f0" stop-opacity="0"/>
+  </radialGradient>
+  <circle cx="612" cy="66" r="380" fill="url(#moonlight)"/>
+  <path class="moon" d="M608 29a38 38 0 1 0 40 48a33 33 0 0 1 -40 -48Z"/>
 }

@@ -37,6 +37,8 @@
 /* Shapes come and go under a finger, so only the surface itself takes events. */
 .web :global(*) { pointer-events: none; }
 
-.pointer { fill: none; stroke: white; stroke-width: 2; stroke-dasharray: 5 3; }
+/* The keyboard's pointer shows the focus, in place of a box round the whole scene. */
 .web:focus { outline: none; }
-.web:focus-visible { outline: 1px solid #f0d69a66; outline-offset: -4px; }
+.pointer { fill: none; stroke: white; stroke-width: 2; stroke-dasharray: 5 3; opacity: 0; }
+.web:focus-visible .pointer { opacity: 0.5; }
+.web .pointer.in-use { opacity: 1; }

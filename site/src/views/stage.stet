@@ -46,9 +46,13 @@ pub view Stage() {
       <Raindrops harp={session.harp} drops={session.rain.drops}/>
       <Gestures/>
       <Weaver spider={session.spider}/>
-      if keyboard_pointer.shown_at is some(place) {
-        <circle class="pointer" cx={place.x} cy={place.y} r="13"/>
-      }
+      <circle
+        class="pointer"
+        class.in-use={keyboard_pointer.is_in_use}
+        cx={keyboard_pointer.position.x}
+        cy={keyboard_pointer.position.y}
+        r="13"
+      />
     </svg>
   </div>
 }

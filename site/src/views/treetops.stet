@@ -5,9 +5,11 @@ import ../rules/trees { Branch, scene_height, scene_width }
 import ../rules/vector { at }
 import ./foliage
 import ./paths
+import ./sky { Moon }
 
 pub view Treetops(pose: Pose, lit: [Branch]) {
   <svg class="treetops" viewBox="0 0 {scene_width} {scene_height}" aria-hidden="true">
+    <Moon/>
     for branch in Branch.all {
       <Leaves branch={branch} transform={following(branch.at_rest(), pose.shape(branch))}/>
     }
