@@ -98,6 +98,27 @@ test "a cast that's interrupted is dropped" {
   expect tab.count(css(".cast")) == 0 and spans(tab) == (71, 0)
 }
 
+test "when two fingers cast from one span, the first to land splits it from under the second" {
+  tab = open_bridge()
+  tab.finger_down(css(".web"), 500.0, 290.0)
+  tab.finger_down(css(".web"), 700.0, 285.0, finger: 2)
+  tab.finger_move(css(".web"), 455.0, 715.0)
+  tab.finger_move(css(".web"), 750.0, 720.0, finger: 2)
+  expect tab.count(css(".cast")) == 2
+  tab.finger_up()
+  expect tab.count(css(".cast")) == 0
+  tab.finger_up(finger: 2)
+  expect spans(tab) == (3, 0) and remark(tab) == "Silk needs a branch or a thread at each end."
+}
+
+test "a thread is drawn between the places that it was tied to" {
+  box = open_bridge().bounding_box(css(".span"))
+
+  // The scene is drawn at 0.88 of its size, with its corner at (112, 8).
+  expect box.x.is_near(112.0 + 0.88 * 305.0, 5.0) and box.width.is_near(0.88 * 595.0, 10.0)
+  expect box.y.is_near(8.0 + 0.88 * 280.0, 5.0) and box.height < 20.0
+}
+
 test "the orb hangs by its last thread, and falls when that's cut too" {
   set_time_limit(120s)
   tab = open()

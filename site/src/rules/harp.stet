@@ -13,6 +13,8 @@ pub const shortest_thread = 30.0
 // A larger web would be too slow to move and draw on a phone.
 pub const most_spans = 240
 
+const most_tuning_rounds = 6
+
 pub type Harp {
   pub readonly web: Web,
   pub readonly pose: Pose,
@@ -95,8 +97,13 @@ pub fn Harp.refusal(self, from: Spot, to: Spot) -> Refusal? {
     return :already_spun
   }
 
-  added = 1 + [from, to].count(spot => spot is :along(_, _))
+  added = 1 + from.new_spans() + to.new_spans()
   if @web.spans.size + added > most_spans { :too_many } else { none }
+}
+
+// How many more spans the web has once something is tied here.
+pub fn Spot.new_spans(self) -> Int {
+  if self is :along(_, _) { 1 } else { 0 }
 }
 
 fn Spot.is_on(self, id: Int, span: Span) -> Bool {
@@ -114,6 +121,9 @@ pub fn pitch_of_new_thread(length: F64, scale: Scale) -> F64 {
 // Spins a thread that will settle on a note of the scale, and returns its id.
 pub fn Harp.spin(edit self, from: Spot, to: Spot, scale: Scale) -> Int {
   claim if fails { identical(self, old self) }
+  claim if succeeds {
+    @web.spans.size == (old @web).spans.size + 1 + from.new_spans() + to.new_spans()
+  }
 
   if @refusal(from, to) is some(refusal) { fail refusal }
   length = @position(from).distance_to(@position(to))
@@ -149,7 +159,14 @@ pub fn Harp.haul_to(edit self, goals: Goals) {
 
 // Brings every taut span to the note of the scale that's nearest to its pitch at rest.
 pub fn Harp.tune(edit self, scale: Scale) {
-  @haul_to(Map.of_pairs(@settled().pitches().map((id, hertz) => (id, scale.nearest(hertz)))))
+  // Tuning can pull a slack span taut, which then needs a note too.
+  var goals = Goals()
+  for _ in 0..most_tuning_rounds {
+    untuned = @settled().pitches().filter((id, _) => not goals.has(id))
+    if untuned.is_empty() { return }
+    for id, hertz in untuned { goals[id] = scale.nearest(hertz) }
+    @haul_to(goals)
+  }
 }
 
 // Cuts a span a share of the way along, and returns the shapes of the silk that falls away.

@@ -1,4 +1,5 @@
 import ./helpers { bridge, tip }
+import ./piece { Piece }
 import ./trees { Percent, Perch }
 
 fn names(harp: Harp) -> List<Text> {
@@ -87,6 +88,9 @@ test "whatever is spun and cut, the web comes to rest" (moves: Moves) {
     make_move(edit harp, move)
     expect harp.loose == harp.web.loose_spans()
   }
+
+  saved = Piece { harp, scale: :moonrise }.to_text()
+  expect Piece.parse(saved)?.harp.web.spans.size == harp.web.spans.size
 
   // A long loose end drifts down slowly, so this allows a minute.
   for _ in 0..6 {

@@ -1,3 +1,4 @@
+import ./aim
 import ./helpers { tip }
 
 fn is_in_tune(harp: Harp, scale: Scale) -> Bool {
@@ -25,4 +26,15 @@ test "a new thread puts a web out of tune, and tuning brings it to any scale" {
   tuned = harp.settled().pitches()
   expect tuned.all((_, hertz) => scale.is_in_tune(hertz))
   expect taut.all(id => tuned.has(id))
+}
+
+test "one tuning is enough for a web that's half cut down" {
+  var harp = each(Pattern.orb, :rosette).woven(:moonrise)
+  for touch in aim.crossed(harp, at(860.0, 200.0), at(each(300.0, 500.0, 700.0), 690.0)) {
+    if harp.web.spans.has(touch.span) { _ = harp.cut(touch.span, touch.share) }
+  }
+
+  scale = each(Scale.moonrise, :blossom)
+  harp.tune(scale)
+  expect harp.settled().pitches().count((_, hertz) => not scale.is_in_tune(hertz)) == 0
 }
