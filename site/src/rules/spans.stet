@@ -58,8 +58,6 @@ fn held_knots(spans: Spans) -> Set<Int> {
 
   var held = Set<Int>()
   loop {
-    invariant every knot in held { has_path_to_branch(spans, :knot(knot)) }
-
     var has_grown = false
     for id, span in spans {
       invariant every knot in held { has_path_to_branch(spans, :knot(knot)) }

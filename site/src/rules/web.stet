@@ -46,7 +46,6 @@ pub fn Web.add(edit self, thread: Span) -> Int {
   @spans[id] = thread
   @next_id += 1
   proof paths_survive(old @spans, @spans)
-  proof ends_share_a_path(@spans, id)
   prove every other, _ in old @spans { has_path_to_branch(@spans, (old @spans)[other].to) } by {
     ends_share_a_path(@spans, other)
   }

@@ -9,8 +9,6 @@ pub proof fn walk_is_path(spans: Spans, end: End, walk: Walk) {
 
 pub proof fn perch_has_path(spans: Spans, end: End) {
   claim if end is :perch(_) { has_path_to_branch(spans, end) }
-
-  walk_is_path(spans, end, Walk { steps: 0 })
 }
 
 pub proof fn ends_share_a_path(spans: Spans, id: Int) {
@@ -69,7 +67,6 @@ proof fn path_is_held(spans: Spans, held: Set<Int>, attached: Spans, end: End) {
   claim has_path_to_branch(spans, end) == end.is_held(held)
   claim if end.is_held(held) { has_path_to_branch(attached, end) }
 
-  perch_has_path(spans, end)
   prove every walk: Walk {
     if reaches_branch(spans, end, walk.steps) {
       end.is_held(held) and reaches_branch(attached, end, walk.steps)

@@ -67,7 +67,6 @@ proof fn paths_survive(before: Spans, after: Spans) {
       }
     } by {
       walks_survive(before, after, end, walk.steps)
-      walk_is_path(after, end, Walk { steps: 2 * walk.steps })
     }
   }
 }
