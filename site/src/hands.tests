@@ -1,0 +1,52 @@
+import test_tabs { css, wait }
+import ./audio/speaker { Speaker }
+import ./helpers {
+  SilentSpeaker, drag, heard, open_bridge, point, remark, spans, start_drag, weave,
+}
+
+with test_tabs, Speaker = SilentSpeaker {}
+
+test "a quick sweep plucks harder than a slow one" {
+  tab = open_bridge()
+  point(tab, 600, 200)
+  levels = [(1s, 380), (50ms, 200)].map(((time, y)) => {
+    wait(time)
+    point(tab, 600, y)
+    expect heard() == ["D3"]
+    Speaker.play.calls.last()?.args.tones.sum(tone => tone.level) else 0.0
+  })
+
+  expect levels[1] > 1.5 * levels[0]
+}
+
+test "a thread that lands just beside a knot is tied to that knot" {
+  tab = open_bridge()
+  drag(tab, (455, 715), (314, 295))
+  expect spans(tab) == (2, 0)
+}
+
+test "a stroke that doubles back doesn't cut its own halves again" {
+  tab = open_bridge()
+  tab.click("Cut")
+  start_drag(tab, (600, 200), (600, 380))
+  point(tab, 400, 200)
+  tab.pointer_up()
+  expect remark(tab) == "Cut 1 span." and tab.count(css(".scrap")) == 0
+}
+
+test "cutting one arm of three lets the other two go slack" {
+  tab = open_bridge()
+  drag(tab, (602, 288), (455, 715))
+  tab.click("Cut")
+  drag(tab, (800, 200), (800, 400))
+  expect remark(tab) == "Cut 1 span. 2 spans went slack."
+  wait(4s)
+  expect spans(tab) == (0, 4)
+}
+
+test "a new web doesn't carry on the old one's ringing" {
+  tab = open_bridge()
+  expect heard().size == 1
+  weave(tab, "Lyre")
+  expect heard().is_empty()
+}
