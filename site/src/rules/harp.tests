@@ -81,6 +81,15 @@ fn make_move(edit harp: Harp, move: Move) {
   }
 }
 
+// A long loose end drifts down slowly, so this allows a minute.
+fn wait_for_rest(edit harp: Harp) {
+  for _ in 0..6 {
+    if harp.advance(Grips(), 10.0) { return }
+  }
+
+  panic("the web is still moving")
+}
+
 test "whatever is spun and cut, the web comes to rest" (moves: Moves) {
   set_time_limit(180s)
   var harp = bridge()
@@ -91,13 +100,7 @@ test "whatever is spun and cut, the web comes to rest" (moves: Moves) {
 
   saved = Piece { harp, scale: :moonrise }.to_text()
   expect Piece.parse(saved)?.harp.web.spans.size == harp.web.spans.size
-
-  // A long loose end drifts down slowly, so this allows a minute.
-  for _ in 0..6 {
-    if harp.advance(Grips(), 10.0) { return }
-  }
-
-  panic("the web is still moving")
+  wait_for_rest(edit harp)
 }
 
 test "a tie at the very end of a span leaves a span with no silk, and still comes to rest" {
@@ -107,4 +110,16 @@ test "a tie at the very end of a span leaves a span with no silk, and still come
     :spin(:on_span(0, 0), :on_branch(Perch { branch: :left_trunk, percent: 88 })),
   )
   expect harp.advance(Grips(), 10.0)
+}
+
+test "a thread lands on its note even when what it's tied to is slow to come to rest" {
+  // A rope of forty knots dangles from knot 0, which hangs at (450, 416).
+  rope = List.filled_by(40, i => "_{i}-{i + 1}-6000").join("")
+  var harp = Piece.parse("moonrise_1.100-0-300000{rope}")?.harp else panic("the rope is a web")
+  wait_for_rest(edit harp)
+  id = harp.spin(:end(:knot(0)), tip(:right_upper), :moonrise)
+  wait_for_rest(edit harp)
+
+  // 470 units at a tension of 0.177 would sound 179 Hz, which is just nearer E3 than G3.
+  expect harp.pitch(id).map(notes.name_of) == "E3"
 }
