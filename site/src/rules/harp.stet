@@ -114,8 +114,14 @@ fn Spot.is_on(self, id: Int, span: Span) -> Bool {
 }
 
 // The pitch that a new thread is hauled to. A long one is hauled harder, to bear what's tied to it.
-pub fn pitch_of_new_thread(length: F64, scale: Scale) -> F64 {
+fn pitch_of_new_thread(length: F64, scale: Scale) -> F64 {
   scale.nearest(pitch.frequency(length, 0.2 * (length / 600.0).sqrt()))
+}
+
+// The pitch that a thread between two spots will sing once the web is at rest, or none if it may
+// hang slack.
+pub fn Harp.promise(self, from: Spot, to: Spot, scale: Scale) -> F64? {
+  pitch_of_new_thread(@position(from).distance_to(@position(to)), scale)
 }
 
 // Spins a thread that will settle on a note of the scale, and returns its id.

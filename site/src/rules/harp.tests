@@ -123,3 +123,58 @@ test "a thread lands on its note even when what it's tied to is slow to come to 
   // 470 units at a tension of 0.177 would sound 179 Hz, which is just nearer E3 than G3.
   expect harp.pitch(id).map(notes.name_of) == "E3"
 }
+
+fn is_on_wood_or_taut_silk(harp: Harp, spot: Spot) -> Bool {
+  match spot {
+    :end(:perch(_)) => true
+    :end(knot) => harp.pitches().any((id, _) => harp.web.spans[id].touches(knot))
+    :along(id, _) => harp.pitches().has(id)
+  }
+}
+
+// Spins a thread, and compares what it sings at rest with what it promised.
+fn expect_a_true_promise(take harp: Harp, from: Spot, to: Spot, scale: Scale) {
+  if harp.refusal(from, to) is not none { return }
+  resting = harp.settled()
+  promise = harp.promise(from, to, scale)
+  id = harp.spin(from, to, scale)
+  wait_for_rest(edit harp)
+  if promise is some(hertz) {
+    expect harp.pitch(id).map(notes.name_of) == notes.name_of(hertz)
+  } else if [from, to].all(spot => is_on_wood_or_taut_silk(resting, spot)) {
+    // It's slack, or so nearly slack that it could have gone either way.
+    thread = harp.web.spans[id]
+    expect pitch.tension(harp.pose.length(thread), thread.rest()) < 1.01 * pitch.least_tension
+  }
+}
+
+test "whatever is spun and cut, each new thread sings the note that it promised" (
+  moves: Moves,
+  scale: Scale,
+) {
+  set_time_limit(180s)
+  var harp = bridge()
+  for move in moves {
+    if move is :spin(a, b) {
+      expect_a_true_promise(copy harp, spot_for(harp, a), spot_for(harp, b), scale)
+    }
+
+    make_move(edit harp, move)
+  }
+}
+
+// At 35 Hz these threads are barely taut, and at 55 Hz they're firm. They cross at about 0.59 of
+// the first and 0.46 of the second.
+test "so does a short thread between two others, however easily they give way" {
+  var harp = bridge()
+  second = harp.spin(tip(:left_top), tip(:right_lower), :moonrise)
+  hertz = each(35.0, 40.0, 45.0, 55.0)
+  harp.haul_to(Map.of_pairs([(0, hertz), (second, hertz)]))
+  wait_for_rest(edit harp)
+  for a in 45..59 {
+    for b in 32..46 {
+      (from, to) = (Spot.along(0, F64(a) / 100.0), Spot.along(second, F64(b) / 100.0))
+      expect_a_true_promise(copy harp, from, to, :moonrise)
+    }
+  }
+}

@@ -1,6 +1,6 @@
 // Draws what each hand is about to do.
 import ../hands { Pointer }
-import ../rules/harp { Spot, pitch_of_new_thread }
+import ../rules/harp { Spot }
 import ../rules/notes
 import ../rules/vector { Vector }
 import ../session
@@ -34,10 +34,11 @@ view Cast(from: Spot, pointer: Pointer) {
   if pointer.spot() is some(to) and session.harp.refusal(from, to) is none {
     end = session.harp.position(to)
     middle = start.toward(end, 0.5)
+    promise = session.harp.promise(from, to, session.scale)
     <path class="cast" d="M{paths.point(start)}L{paths.point(end)}"/>
     <Mark place={end}/>
     <text class="promise" x={middle.x} y={middle.y - 12.0}>
-      {notes.name_of(pitch_of_new_thread(start.distance_to(end), session.scale))}
+      {promise.map(notes.name_of) else "may hang slack"}
     </text>
   } else {
     <path class="cast adrift" d="M{paths.point(start)}L{paths.point(pointer.position)}"/>
