@@ -1,4 +1,5 @@
 // A harp of spider silk, which the player spins between two trees.
+import site
 import widgets/shortcuts
 import widgets/toasts
 import widgets/tooltips
@@ -11,6 +12,9 @@ import ./views/sky { Sky }
 import ./views/stage { Stage }
 
 with Speaker = BrowserSpeaker {}
+
+// Looking ahead to where a web will rest is ten times as fast in Wasm.
+const config = site.Config { wasm: ["site/src/rules/physics"] }
 
 view Page() {
   var listener = shortcuts.Listener()

@@ -8,8 +8,10 @@ import ./vector { Vector, at }
 pub const gravity = 1500.0
 
 const longest_step = 1.0 / 240.0
-const most_steps_to_settle = 2400
 const top_speed = 4000.0
+
+// This is two minutes. Most webs are still within five seconds, but heavy, hanging silk creeps.
+const most_steps_to_settle = 120 * 240
 
 // Below these, a body counts as still.
 const still_speed = 0.2
@@ -43,7 +45,7 @@ pub fn advance(edit pose: Pose, spans: Spans, grips: Grips, seconds: F64) -> Boo
 }
 
 // Where everything ends up if it's left alone. A very long loose end may still be drifting down.
-pub fn settled(take pose: Pose, spans: Spans, goals: Goals = Goals()) -> Pose {
+export fn settled(take pose: Pose, spans: Spans, goals: Goals = Goals()) -> Pose {
   var rig = Rig(pose, spans, goals)
   for _ in 0..most_steps_to_settle {
     if rig.step(longest_step) { break }
