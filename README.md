@@ -12,7 +12,7 @@ Sound needs https or localhost, and starts at the first click.
 ## How to play
 
 - **Play.** Sweep the pointer across the silk. Drag a branch to strum its chord and bend it. One finger can pull while another plucks.
-- **Spin.** Drag from any branch or thread to another. The new thread shows the note that it will land on.
+- **Spin.** Drag from any branch or thread to another. The new thread shows the note that it will sing, or "may hang slack".
 - **Cut.** Drag across the silk, or click it. The halves dangle until you tidy them away.
 - **Tune** takes in or lets out each taut span until it's on a note of the scale. The four scales are major pentatonic, minor pentatonic, hirajōshi and whole tone.
 - **Rain** plays the web for you, and **New web** has three patterns and bare branches.
@@ -29,11 +29,14 @@ These are proved, in site/src/rules, for calls that return.
 
 These are only tested.
 
+- **A note that's shown on a new thread is the note that it sings,** once the web is at rest. One that's going to hang slack shows "may hang slack", and can still be spun. A thread that turns out to sing shows those words only if an end is on silk that's slack at rest, or if its own tension will be within half a percent of going slack. The page finds out by trying the thread on a copy of the web.
 - Finding the span or branch that a pointer means, which threads are refused, and all that's drawn or said.
 - That the speaker gets those tones and no others, plays them at their pitch, and stops a withdrawn one within 80 ms.
 - That knots settle where their pulls balance, the formula for pitch, and finding which spans dangle.
 - That tremors weaken at each knot, and don't pass through a branch or a loose end.
 - Tuning, tidying, rain, undo, saving and links.
+
+To find where a web will rest, the page follows its motion for up to two minutes. A web that's still moving after that may drift off its notes.
 
 The connection to the browser's audio, which adds an echo and a limiter, has no test of its output. It was measured once in Chromium, and no other browser has been tried.
 
@@ -47,6 +50,6 @@ The connection to the browser's audio, which adds an echo and a limiter, has no 
 
 ## The code
 
-In site/src, rules/ has the web, its physics and its pitches, with no vars or views. session.stet holds the page's state, hands.stet turns pointers into changes to it, views/ draws it, and audio/ sounds it.
+In site/src, rules/ has the web, its physics and its pitches, with no vars or views. session.stet holds the page's state, hands.stet turns pointers into changes to it, views/ draws it, and audio/ sounds it. The two functions in rules/physics.stet that look ahead run as Wasm.
 
 The page uses Stet's look, icons, dialog, menus, tooltips, toasts, shortcuts and extra/undo. It has no use for the other parts.

@@ -139,10 +139,11 @@ fn drag_branch(edit pull: Pull, position: Vector) {
 }
 
 pub fn release(pointer: Pointer) {
-  gesture = @all.get(pointer.id)?.gesture else return
-  match gesture {
+  hand = @all.get(pointer.id) else return
+  match hand.gesture {
     :hovering | :sweeping => {}
-    :casting(from) => finish_casting(from, pointer)
+    // A finger can slip as it lifts, so the thread lands where it was last shown.
+    :casting(from) => finish_casting(from, hand.pointer)
     :cutting(from) => snip_if_clicked(from, pointer)
     :pulling(pull) => if pull.strummed_bend != pull.first_bend { session.strum(pull.perch.branch) }
   }

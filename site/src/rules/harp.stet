@@ -114,17 +114,29 @@ fn Spot.is_on(self, id: Int, span: Span) -> Bool {
 }
 
 // The pitch that a new thread is hauled to. A long one is hauled harder, to bear what's tied to it.
-fn pitch_of_new_thread(length: F64, scale: Scale) -> F64 {
+fn Harp.pitch_of_new_thread(self, from: Spot, to: Spot, scale: Scale) -> F64 {
+  length = @position(from).distance_to(@position(to))
   scale.nearest(pitch.frequency(length, 0.2 * (length / 600.0).sqrt()))
 }
 
 // The pitch that a thread between two spots will sing once the web is at rest, or none if it may
-// hang slack.
-pub fn Harp.promise(self, from: Spot, to: Spot, scale: Scale) -> F64? {
-  pitch_of_new_thread(@position(from).distance_to(@position(to)), scale)
+// hang slack. `resting` is this harp at rest.
+pub fn Harp.promise(self, resting: Harp, from: Spot, to: Spot, scale: Scale) -> F64? {
+  // Slack silk swings too far, and for too long, to follow while a hand is dragging.
+  if resting.is_on_slack_silk(from) or resting.is_on_slack_silk(to) { return none }
+
+  hertz = @pitch_of_new_thread(from, to, scale)
+  var trial = copy resting
+  id = trial.add_thread(from, to)
+  if physics.ends_up_taut(trial.pose, trial.web.spans, id, hertz) { hertz } else { none }
 }
 
-// Spins a thread that will settle on a note of the scale, and returns its id.
+fn Harp.is_on_slack_silk(self, spot: Spot) -> Bool {
+  spot is not :end(:perch(_))
+    and @web.spans.all((id, span) => not spot.is_on(id, span) or @pitch(id) is none)
+}
+
+// Spins a thread that will settle on a note of the scale or hang slack, and returns its id.
 pub fn Harp.spin(edit self, from: Spot, to: Spot, scale: Scale) -> Int {
   claim if fails { identical(self, old self) }
   claim if succeeds {
@@ -132,13 +144,20 @@ pub fn Harp.spin(edit self, from: Spot, to: Spot, scale: Scale) -> Int {
   }
 
   if @refusal(from, to) is some(refusal) { fail refusal }
+  hertz = @pitch_of_new_thread(from, to, scale)
+  id = @add_thread(from, to)
+  @haul_to(Map.of_pairs([(id, hertz)]))
+  id
+}
+
+// Ties on a thread that just reaches, and returns its id.
+fn Harp.add_thread(edit self, from: Spot, to: Spot) -> Int {
   length = @position(from).distance_to(@position(to))
   thread = Span { from: @tie_at(from), to: @tie_at(to), silk: silk_for(length) }
 
   // allow(slow-guard): One pass over the spans for each new thread costs nothing that shows.
   id = @web.add(thread)
   @loose = @web.loose_spans()
-  @haul_to(Map.of_pairs([(id, pitch_of_new_thread(length, scale))]))
   id
 }
 

@@ -136,7 +136,7 @@ fn is_on_wood_or_taut_silk(harp: Harp, spot: Spot) -> Bool {
 fn expect_a_true_promise(take harp: Harp, from: Spot, to: Spot, scale: Scale) {
   if harp.refusal(from, to) is not none { return }
   resting = harp.settled()
-  promise = harp.promise(from, to, scale)
+  promise = harp.promise(resting, from, to, scale)
   id = harp.spin(from, to, scale)
   wait_for_rest(edit harp)
   if promise is some(hertz) {

@@ -13,6 +13,9 @@ const top_speed = 4000.0
 // This is two minutes. Most webs are still within five seconds, but heavy, hanging silk creeps.
 const most_steps_to_settle = 120 * 240
 
+// A span that hasn't slackened any further for this long is past the worst of its first swing.
+const steps_to_rebound = 60
+
 // Below these, a body counts as still.
 const still_speed = 0.2
 const still_force = 1e-5
@@ -55,6 +58,25 @@ export fn settled(take pose: Pose, spans: Spans, goals: Goals = Goals()) -> Pose
   pose
 }
 
+// Whether a span that's hauled to `hertz` ends up safely taut. It doesn't if its ends give way too
+// far, since a shorter span needs less tension for the same pitch.
+export fn ends_up_taut(pose: Pose, spans: Spans, id: Int, hertz: F64) -> Bool {
+  link = spans.position(id) else panic("only a span of the web can be hauled")
+  var rig = Rig(pose, spans, Map.of_pairs([(id, hertz)]))
+  var lowest = F64.infinity(), lowest_step = 0
+  for step in 0..most_steps_to_settle {
+    if rig.step(longest_step) { break }
+    tension = rig.tension(link)
+    if tension < 0.995 * lowest { (lowest, lowest_step) = (tension, step) }
+
+    // This is asked at every move of a drag, so it doesn't wait when the answer is plain. A web
+    // that starts at rest swings past its balance, and the factor of two allows for any creep.
+    if step > lowest_step + steps_to_rebound and lowest > 2.0 * pitch.least_tension { return true }
+  }
+
+  rig.tension(link) >= pitch.safe_tension
+}
+
 // A knot or a bend. `force` and `stiffness` add up what acts on it during a step.
 type Particle {
   kind: Kind,
@@ -93,6 +115,12 @@ fn Rig.write_to(self, edit pose: Pose) {
   for i in 0..pose.knots.size {
     pose.knots.value_at(i) = @particles[pose.bends.size + i].body
   }
+}
+
+fn Rig.tension(self, index: Int) -> F64 {
+  link = @links[index]
+  length = link.from.body(@particles).position.distance_to(link.to.body(@particles).position)
+  link.tension_and_stiffness(length).0
 }
 
 fn Mount.new(pose: Pose, end: End) -> Mount {

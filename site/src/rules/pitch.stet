@@ -4,6 +4,11 @@
 // Silk that's pulled less than this only flaps.
 pub const least_tension = 0.01
 
+// A web never comes to rest in quite the same place twice. So a span that rests within this much of
+// the least tension may turn out either taut or slack.
+pub const tension_in_doubt = 0.00005
+pub const safe_tension = least_tension + tension_in_doubt
+
 // How fast a wave runs along silk whose tension is 1, in units a second.
 const wave_speed = 400_000.0
 

@@ -24,7 +24,8 @@ pub view Gestures() {
   }
 }
 
-// A thread on its way. Once it has somewhere to land, it shows the note that it will sing.
+// A thread on its way. Once it has somewhere to land, it shows the note that it will sing, or warns
+// that it may sing none.
 view Cast(from: Spot, pointer: Pointer) {
   if not session.harp.has(from) { return }
 
@@ -34,7 +35,7 @@ view Cast(from: Spot, pointer: Pointer) {
   if pointer.spot() is some(to) and session.harp.refusal(from, to) is none {
     end = session.harp.position(to)
     middle = start.toward(end, 0.5)
-    promise = session.harp.promise(from, to, session.scale)
+    promise = session.harp.promise(session.piece.harp, from, to, session.scale)
     <path class="cast" d="M{paths.point(start)}L{paths.point(end)}"/>
     <Mark place={end}/>
     <text class="promise" x={middle.x} y={middle.y - 12.0}>

@@ -16,7 +16,7 @@ pub view Help(on.close) {
         </p>
         <p>
           <b>"Spin. "</b>
-          "Drag between branches or threads. Each new thread lands on a note, and pulls the others off theirs."
+          "Drag between branches or threads. Each new thread lands on a note, unless it hangs slack, and pulls the others off theirs."
         </p>
         <p>
           <b>"Cut. "</b>
