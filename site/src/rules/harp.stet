@@ -184,6 +184,13 @@ pub fn Harp.haul_to(edit self, goals: Goals) {
 
 // Brings every taut span to the note of the scale that's nearest to its pitch at rest.
 pub fn Harp.tune(edit self, scale: Scale) {
+  // No span that sounded at rest is silenced, and none is added or removed.
+  claim every id: Int {
+    (old self).settled().is_slack(id) or not @settled().is_slack(id)
+  }
+
+  claim every id: Int { @web.spans.has(id) == (old @web).spans.has(id) }
+
   // Tuning can pull a slack span taut, which then needs a note too.
   var goals = Goals()
   for _ in 0..most_tuning_rounds {

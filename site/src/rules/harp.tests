@@ -1,4 +1,4 @@
-import ./helpers { bridge, tip }
+import ./helpers { bridge, expect_a_whole_tuning, is_all_but_slack, tip }
 import ./piece { Piece }
 import ./trees { Percent, Perch }
 
@@ -142,9 +142,7 @@ fn expect_a_true_promise(take harp: Harp, from: Spot, to: Spot, scale: Scale) {
   if promise is some(hertz) {
     expect harp.pitch(id).map(notes.name_of) == notes.name_of(hertz)
   } else if [from, to].all(spot => is_on_wood_or_taut_silk(resting, spot)) {
-    // It's slack, or so nearly slack that it could have gone either way.
-    thread = harp.web.spans[id]
-    expect pitch.tension(harp.pose.length(thread), thread.rest()) < 1.01 * pitch.least_tension
+    expect is_all_but_slack(harp, id)
   }
 }
 
@@ -177,4 +175,12 @@ test "so does a short thread between two others, however easily they give way" {
       expect_a_true_promise(copy harp, from, to, :moonrise)
     }
   }
+}
+
+test "whatever is spun and cut, tuning keeps it sounding" (moves: Moves, scale: Scale) {
+  set_time_limit(180s)
+  var harp = bridge()
+  for move in moves { make_move(edit harp, move) }
+  wait_for_rest(edit harp)
+  expect_a_whole_tuning(harp, scale)
 }

@@ -1,5 +1,5 @@
 import ./aim
-import ./helpers { tip }
+import ./helpers { expect_a_whole_tuning, tip }
 
 fn is_in_tune(harp: Harp, scale: Scale) -> Bool {
   harp.web.spans.all((id, _) => harp.pitch(id) is some(hertz) and scale.is_in_tune(hertz))
@@ -37,4 +37,15 @@ test "one tuning is enough for a web that's half cut down" {
   scale = each(Scale.moonrise, :blossom)
   harp.tune(scale)
   expect harp.settled().pitches().count((_, hertz) => not scale.is_in_tune(hertz)) == 0
+}
+
+test "whichever span of a pattern is cut, tuning to any scale keeps the rest sounding" {
+  set_time_limit(180s)
+  woven = each(Pattern.orb, :rosette, :lyre).woven(:moonrise)
+  scale = each(Scale.moonrise, :midnight, :blossom, :mist)
+  for id, _ in woven.web.spans {
+    var harp = copy woven
+    _ = harp.cut(id, 0.5)
+    expect_a_whole_tuning(harp.settled(), scale)
+  }
 }
