@@ -14,7 +14,7 @@ Sound needs https or localhost, and starts at the first click.
 - **Play.** Sweep the pointer across the silk. Drag a branch to strum its chord and bend it. One finger can pull while another plucks.
 - **Spin.** Drag from any branch or thread to another. The new thread shows the note that it will sing, or "may hang slack".
 - **Cut.** Drag across the silk, or click it. The halves dangle until you tidy them away.
-- **Tune** takes in or lets out each taut span until it's on a note of the scale. The four scales are major pentatonic, minor pentatonic, hirajōshi and whole tone.
+- **Tune** takes in or lets out each taut span until it's on a note of the scale, and never silences one. Choosing another scale does the same. The four scales are major pentatonic, minor pentatonic, hirajōshi and whole tone.
 - **Rain** plays the web for you, and **New web** has three patterns and bare branches.
 
 The help button lists the keys, with which every tool works too. The last web that you changed, in any tab, is kept in the browser, and the link button shares it. A friend's web replaces your saved one only once you change it. You can spin up to 240 spans.
@@ -26,15 +26,17 @@ These are proved, in site/src/rules, for calls that return.
 - **Tying onto a thread replaces that span with exactly two.** They meet in a new knot and have the old span's silk between them, and no other span changes (`Web.tie`). A new thread adds one span, plus one for each span that it's tied onto, and a refused one changes nothing (`Harp.spin`).
 - **A slack span never sounds a pitch.** The list of tones to play has none for a slack span, or for any whose ends are no further apart than its silk is long. It has one for every taut span that's ringing, at that span's present pitch (`Ringing.tones`).
 - **After a cut, silk with no path to a branch falls away, and all the rest stays attached** (`Web.cut`). No web ever holds silk without such a path, even one that's read from a link (`Web`).
+- **Tuning never silences a span that was sounding,** and adds and removes none (`Harp.tune`). This is checked on every call: Tune works out where the web rests before and after, and drops a tuning that leaves a taut span slack. Working out where it rests is only tested.
 
 These are only tested.
 
 - **A note that's shown on a new thread is the note that it sings,** once the web is at rest. One that's going to hang slack shows "may hang slack", and can still be spun. A thread that turns out to sing shows those words only if an end is on silk that's slack at rest, or if its own tension will be within half a percent of going slack. The page finds out by trying the thread on a copy of the web.
+- **Tune puts each taut span on its nearest note,** unless another is needed to keep it or another span taut, with half a percent of tension to spare. It looks for other notes among those of the span and its neighbors, and gives up after about 200 tries, so it can miss a tuning that exists. It then tunes the spans that it safely can, says how many stayed out of tune, and the button goes on counting those. Tuning may also pull a slack span taut, which then gets a note too.
 - Finding the span or branch that a pointer means, which threads are refused, and all that's drawn or said.
 - That the speaker gets those tones and no others, plays them at their pitch, and stops a withdrawn one within 80 ms.
 - That knots settle where their pulls balance, the formula for pitch, and finding which spans dangle.
 - That tremors weaken at each knot, and don't pass through a branch or a loose end.
-- Tuning, tidying, rain, undo, saving and links.
+- Tidying, rain, undo, saving and links.
 
 To find where a web will rest, the page follows its motion for up to two minutes. A web that's still moving after that may drift off its notes.
 

@@ -5,6 +5,7 @@ import ./pitch
 import ./pose { Body, Pose }
 import ./curve { Curve }
 import ./spans { End, Span, silk_for }
+import ./tuning
 import ./vector { Vector }
 import ./web { Web }
 
@@ -182,7 +183,7 @@ pub fn Harp.haul_to(edit self, goals: Goals) {
   }
 }
 
-// Brings every taut span to the note of the scale that's nearest to its pitch at rest.
+// Brings every taut span to a note of the scale, as far as that can be done without silencing any.
 pub fn Harp.tune(edit self, scale: Scale) {
   // No span that sounded at rest is silenced, and none is added or removed.
   claim every id: Int {
@@ -191,14 +192,39 @@ pub fn Harp.tune(edit self, scale: Scale) {
 
   claim every id: Int { @web.spans.has(id) == (old @web).spans.has(id) }
 
+  before = @settled()
+  sounding = before.possible_pitches().keys()
+
   // Tuning can pull a slack span taut, which then needs a note too.
-  var goals = Goals()
+  var resting = copy before, nearest = Goals()
   for _ in 0..most_tuning_rounds {
-    untuned = @settled().pitches().filter((id, _) => not goals.has(id))
+    untuned = resting.possible_pitches().filter((id, _) => not nearest.has(id))
     if untuned.is_empty() { return }
-    for id, hertz in untuned { goals[id] = scale.nearest(hertz) }
-    @haul_to(goals)
+    for id, hertz in untuned { nearest[id] = min(scale.nearest(hertz), pitch.highest) }
+
+    var tuned = copy self
+    tuned.haul_to(tuning.safe_goals(resting.pose, @web.spans, sounding, nearest, scale))
+    resting = tuned.settled()
+
+    // The search only proposes notes. What decides is how the silk itself comes to rest.
+    if before.web.spans.any((id, _) => before.pitch(id) is not none and resting.pitch(id) is none) {
+      return
+    }
+
+    self = tuned
   }
+}
+
+// The pitch of each span that's taut, or so nearly taut that it may be when the web next rests.
+fn Harp.possible_pitches(self) -> Map<Int, F64> {
+  var pitches = Map<Int, F64>()
+  for id, span in @web.spans {
+    tension = pitch.tension(@pose.length(span), span.rest())
+    if @loose.has(id) or tension < pitch.least_tension - pitch.tension_in_doubt { continue }
+    pitches[id] = pitch.frequency(@pose.length(span), tension)
+  }
+
+  pitches
 }
 
 // Cuts a span a share of the way along, and returns the shapes of the silk that falls away.

@@ -184,3 +184,16 @@ test "whatever is spun and cut, tuning keeps it sounding" (moves: Moves, scale: 
   wait_for_rest(edit harp)
   expect_a_whole_tuning(harp, scale)
 }
+
+// Such a span's pitch is a shade under G10, and it can't be hauled the rest of the way.
+test "tuning doesn't count on taking in a span that has no silk" {
+  (root, shin) =
+    (Perch { branch: :left_trunk, percent: 0 }, Perch { branch: :left_trunk, percent: 4 })
+  var harp = bridge()
+  make_move(edit harp, :spin(:on_branch(root), :on_span(0, 0)))
+  make_move(edit harp, :spin(:on_end(0), :on_branch(shin)))
+  make_move(edit harp, :spin(:on_branch(root), :on_end(17)))
+  make_move(edit harp, :spin(:on_span(27, 0), :on_end(13)))
+  wait_for_rest(edit harp)
+  expect_a_whole_tuning(harp, :blossom)
+}

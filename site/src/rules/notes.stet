@@ -41,6 +41,16 @@ pub fn Scale.nearest(self, hertz: F64) -> F64 {
   hertz_of(nearest else panic("every octave has a note of the scale"))
 }
 
+// The pitches in the scale on either side of one of its own.
+pub fn Scale.above(self, hertz: F64) -> F64 { @next(hertz, 1) }
+pub fn Scale.below(self, hertz: F64) -> F64 { @next(hertz, -1) }
+
+fn Scale.next(self, hertz: F64, direction: Int) -> F64 {
+  var note = nearest_note(hertz) + direction
+  while not @has(note) { note += direction }
+  hertz_of(note)
+}
+
 pub fn Scale.is_in_tune(self, hertz: F64) -> Bool {
   note = nearest_note(hertz)
   @has(note) and sound_alike(hertz, hertz_of(note))

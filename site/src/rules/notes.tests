@@ -9,6 +9,9 @@ expect name_of(Scale.moonrise.nearest(349.23)) == "E4"
 expect name_of(Scale.midnight.nearest(349.23)) == "F4"
 expect name_of(Scale.blossom.nearest(493.88)) == "C5"
 
+expect name_of(Scale.moonrise.above(440.0)) == "C5"
+expect name_of(Scale.moonrise.below(440.0)) == "G4"
+
 expect Scale.moonrise.is_in_tune(441.0)
 expect not Scale.moonrise.is_in_tune(445.0)
 expect not Scale.midnight.is_in_tune(440.0)

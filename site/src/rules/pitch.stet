@@ -15,6 +15,9 @@ const wave_speed = 400_000.0
 // A shorter span is no stiffer than one of this length, so that a stub can't pull without limit.
 const stiffest_length = 8.0
 
+// No span sounds higher than this, which is the pitch of one that has no silk at all.
+pub const highest = wave_speed / (2.0 * stiffest_length)
+
 // Silk can't push, and it stiffens as it stretches. That's why pulling always raises its pitch,
 // even though the span gets longer too.
 pub fn tension(length: F64, rest: F64) -> F64 {

@@ -11,6 +11,7 @@ expect of_span(400.0, 400.0) is none
 expect of_span(401.0, 400.0) is none
 expect of_span(403.0, 400.0) is not none
 expect of_span(0.0, 0.0) is none
+expect of_span(4.0, 0.0) == highest
 
 test "stretching a taut span raises its pitch" (length: Length, rest: Length) {
   before = of_span(F64(length), F64(rest)) else return

@@ -26,7 +26,8 @@ pub fn cut(before: Harp, after: Harp, cuts: Int, fallen: Int) -> Text {
 }
 
 pub fn tuned(before: Harp, after: Harp, scale: Scale) -> Text {
-  "Tuned to {scale.label}.{effects(before, after)}"
+  untuned = after.pitches().count((_, hertz) => not scale.is_in_tune(hertz))
+  "Tuned to {scale.label}.{effects(before, after)}{sentence(untuned, "stayed out of tune")}"
 }
 
 // A span that was divided or has fallen isn't counted, since it's no longer there to compare.

@@ -1,6 +1,6 @@
 import test_tabs { BrowserTab, css, wait }
 import ../audio/speaker { Speaker }
-import ../helpers { SilentSpeaker, drag, open, remark, spans, sweep, weave }
+import ../helpers { SilentSpeaker, drag, heard, open, remark, sounding, spans, sweep, weave }
 
 with test_tabs, Speaker = SilentSpeaker {}
 
@@ -37,19 +37,52 @@ test "Tune keeps every taut span of an orb that has lost a spoke" {
   expect spans(tab) == (59, 13)
 }
 
-// The notes of the spans on a line through the middle of the web.
-fn notes_across(tab: BrowserTab) -> List<Text> {
+// The pitches that a sweep through the middle of the web sounds. Escape forgets where the pointer
+// was, so that it plucks nothing on its way there.
+fn pitches_across(tab: BrowserTab) -> Map<Int, F64> {
+  tab.press("escape")
   sweep(tab, (350, 380), (850, 380))
-  tab.texts(css(".ring text"))
+  _ = heard()
+  sounding()
+}
+
+// A web never comes to rest in quite the same place twice, so this allows a cent.
+fn are_alike(a: Map<Int, F64>, b: Map<Int, F64>) -> Bool {
+  a.size == b.size
+    and a.all((span, hertz) => b.get(span) is some(other) and other.is_near(hertz, 0.0006 * hertz))
 }
 
 test "Tune keeps every taut span of a cut rosette, and one Undo takes it back" {
   set_time_limit(120s)
   tab = open_and_cut("Rosette", (673, 309))
   expect spans(tab) == (70, 3)
-  untuned = notes_across(tab)
+  untuned = pitches_across(tab)
   expect_to_tune(tab)
-  expect spans(tab) == (70, 3) and notes_across(tab) != untuned
+  expect spans(tab) == (70, 3) and not are_alike(pitches_across(tab), untuned)
   tab.click("Undo")
-  expect notes_across(tab) == untuned
+  expect are_alike(pitches_across(tab), untuned)
+}
+
+test "choosing another scale keeps a span that's barely taut" {
+  // The thread sounds 34.3 Hz. Its nearest note is C1, at 32.7 Hz, where it would be slack.
+  tab = open()
+  tab.visit("/#moonrise_2.100-7.100-591900")
+  expect spans(tab) == (1, 0)
+  tab.type("Scale", "Mist")
+  wait(1s)
+  expect remark(tab) == "Tuned to Mist. 1 span changed pitch." and heard() == ["D1"]
+}
+
+test "a span that can't be tuned safely goes on sounding, and the button goes on counting it" {
+  // Beside the bridge, two threads share the weight of a rope. One is taut only in a tiny stub.
+  rope = List.filled_by(6, i => "_{i}-{i + 1}-20000").join("")
+  tab = open()
+  tab.visit("/#moonrise_2.100-7.100-530000_1.100-0-63000_1.100-9-1000_9-0-61910{rope}")
+  expect spans(tab) == (3, 7)
+  tab.click("Tune 3")
+
+  // The span that's left alone changes pitch too, because its share of the weight changes.
+  expect remark(tab) == "Tuned to Moonrise. 3 spans changed pitch. 1 span stayed out of tune."
+  wait(4s)
+  expect spans(tab) == (3, 7) and not tab.is_disabled("Tune 1")
 }

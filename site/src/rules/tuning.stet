@@ -1,0 +1,111 @@
+// Chooses notes that leave a web's spans taut. A span's nearest note may be too low for it to stay
+// taut on, or may draw its knots so far that another span goes slack.
+import ./notes { Scale }
+import ./physics { Goals }
+import ./pitch
+import ./pose { Pose }
+import ./spans { Spans }
+
+// Each try settles the whole web, and some webs have no answer.
+const most_tries = 200
+
+// Goals that keep the `sounding` spans taut, and are as like `nearest` as that allows. If no way is
+// found to give every span a note, some are left out, and so keep their silk.
+pub fn safe_goals(
+  pose: Pose,
+  spans: Spans,
+  sounding: [Int],
+  nearest: Goals,
+  scale: Scale,
+) -> Goals {
+  var search = Search { pose, spans, sounding, scale }
+  var goals = search.tightened(nearest) else Goals()
+
+  // A span that had to leave its nearest note may not have to, once others have moved.
+  loop {
+    wanted = nearest.filter((id, hertz) => goals.get(id) != hertz)
+    if not search.adopt(edit goals, wanted.map((id, hertz) => Change { id, hertz })) {
+      return goals
+    }
+  }
+}
+
+// A new note for a span.
+type Change { id: Int, hertz: F64 }
+
+fn changed(goals: Goals, changes: [Change]) -> Goals {
+  var all = copy goals
+  for change in changes { all[change.id] = change.hertz }
+  all
+}
+
+// `lacks` has each sounding span that these goals leave short of a safe tension, and by how much.
+type Outcome { goals: Goals, lacks: Map<Int, F64> }
+
+fn Outcome.total_lack(self) -> F64 { @lacks.values().sum() }
+
+// `pose` is where the web balanced in the last try, which is a near place to start the next from.
+type Search { pose: Pose, spans: Spans, sounding: [Int], scale: Scale, tries: Int = 0 }
+
+fn Search.try_out(edit self, take goals: Goals) -> Outcome {
+  @pose = physics.settled(@pose, @spans, goals)
+  @tries += 1
+  lacks = Map.of(@sounding, id => (id, pitch.safe_tension - @tension(id, goals)))
+  Outcome { goals, lacks: lacks.filter((_, lack) => lack > 0.0) }
+}
+
+fn Search.tension(self, id: Int, goals: Goals) -> F64 {
+  length = @pose.length(@spans[id])
+  hertz = goals.get(id) else return pitch.tension(length, @spans[id].rest())
+  pitch.tension_for(length, hertz)
+}
+
+// Moves one span by one note at a time, until none lacks tension.
+fn Search.tightened(edit self, goals: Goals) -> Goals? {
+  var now = @try_out(goals)
+  while now.lacks.keys().max_by(id => now.lacks[id]) is some(weakest) {
+    now = try @remedied(now, weakest)
+  }
+
+  now.goals
+}
+
+// Takes the first remedy that makes up a good part of what a span lacks. Failing that it takes the
+// very first, since a span may have to rise several notes before it takes up any more of the load.
+fn Search.remedied(edit self, now: Outcome, weak: Int) -> Outcome? {
+  remedies = @remedies(now.goals, weak)
+  for remedy in remedies {
+    if @tries >= most_tries { return none }
+    next = @try_out(changed(now.goals, [remedy]))
+    if now.total_lack() - next.total_lack() > now.lacks[weak] / 4.0 { return next }
+  }
+
+  @try_out(changed(now.goals, [try remedies.first()]))
+}
+
+// What might tighten a span: its own next note up, or another note for a span that shares its knot.
+fn Search.remedies(self, goals: Goals, weak: Int) -> List<Change> {
+  knots = [@spans[weak].from, @spans[weak].to].filter(end => end is :knot(_))
+  var remedies: List<Change> = [Change { id: weak, hertz: @scale.above(goals[weak]) }]
+  for id, hertz in goals {
+    if id == weak or not knots.any(knot => @spans[id].touches(knot)) { continue }
+    remedies.push(Change { id, hertz: @scale.above(hertz) })
+    remedies.push(Change { id, hertz: @scale.below(hertz) })
+  }
+
+  remedies.filter(remedy => remedy.hertz <= pitch.highest)
+}
+
+// Makes those of the changes that leave no span lacking, and returns whether there were any.
+fn Search.adopt(edit self, edit goals: Goals, changes: [Change]) -> Bool {
+  if changes.is_empty() { return false }
+  outcome = @try_out(changed(goals, changes))
+  if outcome.lacks.is_empty() {
+    goals = outcome.goals
+    return true
+  }
+
+  if changes.size == 1 { return false }
+  any_in_first_half = @adopt(edit goals, changes[..changes.size / 2])
+  @adopt(edit goals, changes[changes.size / 2..]) or any_in_first_half
+}

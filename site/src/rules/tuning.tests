@@ -1,0 +1,25 @@
+import ./harp { Harp }
+import ./helpers { bridge, expect_a_whole_tuning }
+import ./piece { Piece }
+
+fn names(harp: Harp) -> List<Text> { harp.settled().pitches().values().map(notes.name_of) }
+
+// The bridge goes slack below 33.61 Hz. C1 is 32.7 Hz, and D1 is 36.7 Hz.
+test "a span that would be slack on its nearest note takes the next, even if it's on the edge" {
+  var harp = bridge()
+  harp.haul_to(Map.of_pairs([(0, each(33.59, 33.63, 34.5))]))
+  harp.tune(:moonrise)
+  expect names(harp) == ["D1"]
+}
+
+test "a span leaves its nearest note to keep another taut" {
+  // Two threads hang side by side, one of them with a knot in it. They share the weight of a rope,
+  // which is only just enough to keep both taut.
+  rope = List.filled_by(6, i => "_{i}-{i + 1}-20000").join("")
+  text = "moonrise_1.100-0-152000_1.100-7-69000_7-0-82890{rope}"
+  var harp = Piece.parse(text)?.harp else panic("the rope is a web")
+  expect names(harp) == ["C3 +39", "E4 +29", "B3"]
+  expect_a_whole_tuning(harp, :moonrise)
+  harp.tune(:moonrise)
+  expect names(harp) == ["C3", "G4", "A3"]
+}
