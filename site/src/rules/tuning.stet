@@ -4,7 +4,7 @@ import ./notes { Scale }
 import ./physics { Goals }
 import ./pitch
 import ./pose { Pose }
-import ./spans { Spans }
+import ./spans { End, Spans }
 
 // Each try settles the whole web, and some webs have no answer.
 const most_tries = 200
@@ -83,9 +83,9 @@ fn Search.remedied(edit self, now: Outcome, weak: Int) -> Outcome? {
   @try_out(changed(now.goals, [try remedies.first()]))
 }
 
-// What might tighten a span: its own next note up, or another note for a span that shares its knot.
+// What might tighten a span: its own next note up, or another note for a neighbor.
 fn Search.remedies(self, goals: Goals, weak: Int) -> List<Change> {
-  knots = [@spans[weak].from, @spans[weak].to].filter(end => end is :knot(_))
+  knots = @knots_beside(goals, weak)
   var remedies: List<Change> = [Change { id: weak, hertz: @scale.above(goals[weak]) }]
   for id, hertz in goals {
     if id == weak or not knots.any(knot => @spans[id].touches(knot)) { continue }
@@ -94,6 +94,23 @@ fn Search.remedies(self, goals: Goals, weak: Int) -> List<Change> {
   }
 
   remedies.filter(remedy => remedy.hertz <= pitch.highest)
+}
+
+// A span's own knots, and those that pull on them through silk that's too lightly stretched to have
+// a note.
+fn Search.knots_beside(self, goals: Goals, weak: Int) -> Set<End> {
+  var knots = Set<End>()
+  loop {
+    found = knots.size
+    for id, span in @spans {
+      is_tied = knots.has(span.from) or knots.has(span.to)
+      if id == weak or (is_tied and not goals.has(id) and @tension(id, goals) > 0.0) {
+        knots.extend([span.from, span.to].filter(end => end is :knot(_)))
+      }
+    }
+
+    if knots.size == found { return knots }
+  }
 }
 
 // Makes those of the changes that leave no span lacking, and returns whether there were any.

@@ -23,3 +23,12 @@ test "a span leaves its nearest note to keep another taut" {
   harp.tune(:moonrise)
   expect names(harp) == ["C3", "G4", "A3"]
 }
+
+test "the span that has to give way may be on the far side of a slack one" {
+  // Two threads share the weight of a rope, and the lower part of the second is too light to sound.
+  rope = List.filled_by(6, i => "_{i}-{i + 1}-20000").join("")
+  text = "blossom_1.100-0-195240_1.100-7-5938_7-0-189840{rope}"
+  harp = Piece.parse(text)?.harp else panic("the rope is a web")
+  expect harp.pitches().keys() == [0, 1]
+  expect_a_whole_tuning(harp, :blossom)
+}
