@@ -31,7 +31,7 @@ These are proved, in site/src/rules, for calls that return.
 These are only tested.
 
 - **A note that's shown on a new thread is the note that it sings,** once the web is at rest. One that's going to hang slack shows "may hang slack", and can still be spun. A thread that turns out to sing shows those words only if an end is on silk that's slack at rest, or if its own tension will be within half a percent of going slack. The page finds out by trying the thread on a copy of the web.
-- **Tune puts each taut span on its nearest note,** unless another is needed to keep it or another span taut, with half a percent of tension to spare. It looks for other notes among those of the span and its neighbors, and gives up after about 200 tries, so it can miss a tuning that exists. It then tunes the spans that it safely can, says how many stayed out of tune, and the button goes on counting those. Tuning may also pull a slack span taut, which then gets a note too.
+- **Tune puts each taut span on its nearest note,** unless another is needed to keep it or another span taut, with half a percent of tension to spare. It looks for other notes among those of the span and its neighbors, and gives up after about 200 tries, which may take a second or two. So it can miss a tuning that exists. It then tunes the spans that it safely can, says how many stayed out of tune, and the button goes on counting those. Tuning may also pull a slack span taut, which then gets a note too.
 - Finding the span or branch that a pointer means, which threads are refused, and all that's drawn or said.
 - That the speaker gets those tones and no others, plays them at their pitch, and stops a withdrawn one within 80 ms.
 - That knots settle where their pulls balance, the formula for pitch, and finding which spans dangle.

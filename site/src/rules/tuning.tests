@@ -12,12 +12,16 @@ test "a span that would be slack on its nearest note takes the next, even if it'
   expect names(harp) == ["D1"]
 }
 
-test "a span leaves its nearest note to keep another taut" {
-  // Two threads hang side by side, one of them with a knot in it. They share the weight of a rope,
-  // which is only just enough to keep both taut.
+// Two threads hang side by side, and the second has a knot in it. They share the weight of a rope,
+// which is only just enough to keep both taut. The arguments are the three spans' silk.
+fn sharing_a_weight(first: Int, above_knot: Int, below_knot: Int) -> Harp {
   rope = List.filled_by(6, i => "_{i}-{i + 1}-20000").join("")
-  text = "moonrise_1.100-0-152000_1.100-7-69000_7-0-82890{rope}"
-  var harp = Piece.parse(text)?.harp else panic("the rope is a web")
+  text = "moonrise_1.100-0-{first}_1.100-7-{above_knot}_7-0-{below_knot}{rope}"
+  Piece.parse(text)?.harp else panic("the rope is a web")
+}
+
+test "a span leaves its nearest note to keep another taut" {
+  var harp = sharing_a_weight(152_000, 69_000, 82_890)
   expect names(harp) == ["C3 +39", "E4 +29", "B3"]
   expect_a_whole_tuning(harp, :moonrise)
   harp.tune(:moonrise)
@@ -25,10 +29,10 @@ test "a span leaves its nearest note to keep another taut" {
 }
 
 test "the span that has to give way may be on the far side of a slack one" {
-  // Two threads share the weight of a rope, and the lower part of the second is too light to sound.
-  rope = List.filled_by(6, i => "_{i}-{i + 1}-20000").join("")
-  text = "blossom_1.100-0-195240_1.100-7-5938_7-0-189840{rope}"
-  harp = Piece.parse(text)?.harp else panic("the rope is a web")
+  (harp, scale) = each(
+    (sharing_a_weight(195_240, 5938, 189_840), Scale.blossom),
+    (sharing_a_weight(63_000, 1000, 61_910), Scale.moonrise),
+  )
   expect harp.pitches().keys() == [0, 1]
-  expect_a_whole_tuning(harp, :blossom)
+  expect_a_whole_tuning(harp, scale)
 }

@@ -74,15 +74,13 @@ test "choosing another scale keeps a span that's barely taut" {
 }
 
 test "a span that can't be tuned safely goes on sounding, and the button goes on counting it" {
-  // Beside the bridge, two threads share the weight of a rope. One is taut only in a tiny stub.
-  rope = List.filled_by(6, i => "_{i}-{i + 1}-20000").join("")
+  // A stub with no silk is held barely taut, by a thread that's too light to sound. It can go no
+  // higher, and would be slack on the note below. The other tree has an ordinary thread.
   tab = open()
-  tab.visit("/#moonrise_2.100-7.100-530000_1.100-0-63000_1.100-9-1000_9-0-61910{rope}")
-  expect spans(tab) == (3, 7)
-  tab.click("Tune 3")
-
-  // The span that's left alone changes pitch too, because its share of the weight changes.
-  expect remark(tab) == "Tuned to Moonrise. 3 spans changed pitch. 1 span stayed out of tune."
+  tab.visit("/#mist_2.100-0-0_0-3.100-223229_6.100-7.100-210000")
+  expect spans(tab) == (2, 1)
+  tab.click("Tune 2")
+  expect remark(tab) == "Tuned to Mist. 1 span changed pitch. 1 span stayed out of tune."
   wait(4s)
-  expect spans(tab) == (3, 7) and not tab.is_disabled("Tune 1")
+  expect spans(tab) == (2, 1) and not tab.is_disabled("Tune 1")
 }
