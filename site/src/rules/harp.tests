@@ -81,9 +81,9 @@ fn make_move(edit harp: Harp, move: Move) {
   }
 }
 
-// A long loose end drifts down slowly, so this allows a minute.
-fn wait_for_rest(edit harp: Harp) {
-  for _ in 0..6 {
+// A long loose end drifts down slowly, so this allows as long as the page looks ahead.
+fn wait_for_rest(edit harp: Harp, minutes: Int = 2) {
+  for _ in 0..6 * minutes {
     if harp.advance(Grips(), 10.0) { return }
   }
 
@@ -100,7 +100,7 @@ test "whatever is spun and cut, the web comes to rest" (moves: Moves) {
 
   saved = Piece { harp, scale: :moonrise }.to_text()
   expect Piece.parse(saved)?.harp.web.spans.size == harp.web.spans.size
-  wait_for_rest(edit harp)
+  wait_for_rest(edit harp, minutes: 1)
 }
 
 test "a tie at the very end of a span leaves a span with no silk, and still comes to rest" {
@@ -196,4 +196,13 @@ test "tuning doesn't count on taking in a span that has no silk" {
   make_move(edit harp, :spin(:on_span(27, 0), :on_end(13)))
   wait_for_rest(edit harp)
   expect_a_whole_tuning(harp, :blossom)
+}
+
+test "a loose end that's twice as long as the scene is high comes to rest in the end" {
+  var harp = bridge()
+  make_move(edit harp, :spin(:on_branch(Perch { branch: :right_lower, percent: 0 }), :on_span(0, 1)))
+  make_move(edit harp, :spin(:on_span(8, 1), :on_branch(Perch { branch: :left_top, percent: 0 })))
+  for cut in [Move.cut(0, 0), :cut(1, 1), :cut(2, 0)] { make_move(edit harp, cut) }
+  wait_for_rest(edit harp)
+  expect_a_whole_tuning(harp, :moonrise)
 }
