@@ -200,7 +200,10 @@ test "tuning doesn't count on taking in a span that has no silk" {
 
 test "a loose end that's twice as long as the scene is high comes to rest in the end" {
   var harp = bridge()
-  make_move(edit harp, :spin(:on_branch(Perch { branch: :right_lower, percent: 0 }), :on_span(0, 1)))
+  make_move(
+    edit harp,
+    :spin(:on_branch(Perch { branch: :right_lower, percent: 0 }), :on_span(0, 1)),
+  )
   make_move(edit harp, :spin(:on_span(8, 1), :on_branch(Perch { branch: :left_top, percent: 0 })))
   for cut in [Move.cut(0, 0), :cut(1, 1), :cut(2, 0)] { make_move(edit harp, cut) }
   wait_for_rest(edit harp)
