@@ -1,6 +1,6 @@
 import test_tabs { BrowserTab, css, wait }
 import ../audio/speaker { Speaker }
-import ../helpers { SilentSpeaker, drag, open, open_bridge, remark, spans, start_drag }
+import ../helpers { SilentSpeaker, drag, open, open_bridge, remark, spans, start_drag, weave }
 
 with test_tabs, Speaker = SilentSpeaker {}
 
@@ -58,4 +58,23 @@ test "a short thread between two that are barely taut shows no note, since they'
   tab.click("Spin")
   expect cast(tab, (600, 288), (627, 261)) == ["may hang slack"]
   expect remark(tab) == "The new thread hangs slack."
+}
+
+test "a thread lands where it was last shown, though the finger slips as it lifts" {
+  tab = open()
+  weave(tab, "Bare branches")
+  tab.click("Spin")
+  tab.finger_down(css(".web"), 305.0, 295.0)
+  tab.finger_move(css(".web"), 900.0, 280.0)
+
+  // No step lifts a finger away from where it last moved, so the scene is slid from under it. That
+  // leaves it further along the same branch, or else over thin air.
+  tab.resize(each(1160, 1600), 800)
+  expect tab.texts(css(".promise")) == ["D3"]
+  tab.finger_up()
+  expect remark(tab) == "The new thread sings D3."
+
+  // The link says that it's tied to the very tips of branches 2 and 7.
+  tab.click("Copy a link")
+  expect tab.copied() is some(link) and link.contains("#moonrise_2.100-7.100-")
 }
