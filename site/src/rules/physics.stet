@@ -18,7 +18,7 @@ const steps_to_rebound = 60
 
 // Below these, a body counts as still.
 const still_speed = 0.2
-const still_force = 1e-5
+pub const still_force = 1e-5
 
 // How quickly a held branch closes on the hand, as a share of the gap each second.
 const grip_rate = 30.0

@@ -18,8 +18,12 @@ pub fn safe_goals(
   nearest: Goals,
   scale: Scale,
 ) -> Goals {
-  var search = Search { pose, spans, sounding, scale }
-  var goals = search.tightened(nearest) else Goals()
+  needs = Map.of(sounding, id => (id, pitch.safe_tension))
+  var search = Search { pose, spans, needs, scale }
+  var goals = search.tightened(nearest) else {
+    search.needs = modest_needs(pose, spans, sounding)
+    Goals()
+  }
 
   // A span that had to leave its nearest note may not have to, once others have moved.
   loop {
@@ -28,6 +32,19 @@ pub fn safe_goals(
       return goals
     }
   }
+}
+
+// The tension that each span needs so as to be no worse off than it is. If one that's stuck on the
+// edge of slack had to be made safe, no other could be tuned at all.
+fn modest_needs(pose: Pose, spans: Spans, sounding: [Int]) -> Map<Int, F64> {
+  var needs = Map<Int, F64>()
+  for id in sounding {
+    tension = pitch.tension(pose.length(spans[id]), spans[id].rest())
+    if tension < pitch.least_tension { continue }
+    needs[id] = (tension - physics.still_force).clamp(pitch.least_tension, pitch.safe_tension)
+  }
+
+  needs
 }
 
 // A new note for a span.
@@ -39,18 +56,19 @@ fn changed(goals: Goals, changes: [Change]) -> Goals {
   all
 }
 
-// `lacks` has each sounding span that these goals leave short of a safe tension, and by how much.
+// `lacks` has each sounding span that these goals leave short of what it needs, and by how much.
 type Outcome { goals: Goals, lacks: Map<Int, F64> }
 
 fn Outcome.total_lack(self) -> F64 { @lacks.values().sum() }
 
 // `pose` is where the web balanced in the last try, which is a near place to start the next from.
-type Search { pose: Pose, spans: Spans, sounding: [Int], scale: Scale, tries: Int = 0 }
+// `needs` has the least tension that each sounding span may be left with.
+type Search { pose: Pose, spans: Spans, needs: Map<Int, F64>, scale: Scale, tries: Int = 0 }
 
 fn Search.try_out(edit self, take goals: Goals) -> Outcome {
   @pose = physics.settled(@pose, @spans, goals)
   @tries += 1
-  lacks = Map.of(@sounding, id => (id, pitch.safe_tension - @tension(id, goals)))
+  lacks = Map.of_pairs(@needs.map((id, need) => (id, need - @tension(id, goals))))
   Outcome { goals, lacks: lacks.filter((_, lack) => lack > 0.0) }
 }
 

@@ -36,3 +36,15 @@ test "the span that has to give way may be on the far side of a slack one" {
   expect harp.pitches().keys() == [0, 1]
   expect_a_whole_tuning(harp, scale)
 }
+
+// A stub with no silk is held by a thread that's too light to sound, so no note can tighten it. Its
+// tension is a quarter of a percent over the least, or as much under. The other tree has an
+// ordinary thread.
+test "a span that's stuck on the edge of slack doesn't keep the others from being tuned" {
+  (silk, stub) = each((223_245, "G10 "), (223_253, ""))
+  text = "mist_2.100-0-0_0-3.100-{silk}_6.100-7.100-210000"
+  var harp = Piece.parse(text)?.harp else panic("the threads are a web")
+  expect names(harp).join(" ") == "{stub}G4"
+  harp.tune(:mist)
+  expect names(harp).join(" ") == "{stub}F♯4"
+}
