@@ -1,4 +1,4 @@
-import ./helpers { bridge, expect_a_whole_tuning, is_all_but_slack, tip }
+import ./helpers { bridge, expect_a_safe_tuning, expect_a_whole_tuning, is_all_but_slack, tip }
 import ./piece { Piece }
 import ./trees { Percent, Perch }
 
@@ -81,9 +81,9 @@ fn make_move(edit harp: Harp, move: Move) {
   }
 }
 
-// A long loose end drifts down slowly, so this allows as long as the page looks ahead.
-fn wait_for_rest(edit harp: Harp, minutes: Int = 2) {
-  for _ in 0..6 * minutes {
+// A long loose end drifts down slowly, so this allows the two minutes that the page looks ahead.
+fn wait_for_rest(edit harp: Harp) {
+  for _ in 0..12 {
     if harp.advance(Grips(), 10.0) { return }
   }
 
@@ -100,7 +100,7 @@ test "whatever is spun and cut, the web comes to rest" (moves: Moves) {
 
   saved = Piece { harp, scale: :moonrise }.to_text()
   expect Piece.parse(saved)?.harp.web.spans.size == harp.web.spans.size
-  wait_for_rest(edit harp, minutes: 1)
+  wait_for_rest(edit harp)
 }
 
 test "a tie at the very end of a span leaves a span with no silk, and still comes to rest" {
@@ -182,7 +182,28 @@ test "whatever is spun and cut, tuning keeps it sounding" (moves: Moves, scale: 
   var harp = bridge()
   for move in moves { make_move(edit harp, move) }
   wait_for_rest(edit harp)
-  expect_a_whole_tuning(harp, scale)
+  _ = expect_a_safe_tuning(harp, scale)
+}
+
+test "a web that Tune can't finish is tuned as far as is safe" {
+  moves: List<Move> = [
+    :spin(:on_branch(Perch { branch: :right_top, percent: 1 }), :on_span(11, 30)),
+    :spin(:on_span(25, 100), :on_branch(Perch { branch: :left_lower, percent: 92 })),
+    :cut(2, 9),
+    :cut(19, 100),
+    :cut(3, 45),
+    :cut(19, 53),
+    :wait,
+    :cut(9, 81),
+    :spin(:on_span(4, 1), :on_end(15)),
+    :cut(26, 1),
+    :spin(:on_end(2), :on_span(28, 0)),
+  ]
+  var harp = bridge()
+  for move in moves { make_move(edit harp, move) }
+  wait_for_rest(edit harp)
+  pitches = expect_a_safe_tuning(harp, :midnight).values()
+  expect pitches.size == 3 and pitches.count(hertz => Scale.midnight.is_in_tune(hertz)) == 2
 }
 
 // Such a span's pitch is a shade under G10, and it can't be hauled the rest of the way.

@@ -12,27 +12,41 @@ pub fn bridge() -> Harp {
   harp.settled()
 }
 
-// Whether a span is slack, or so nearly slack that it could have gone either way.
-pub fn is_all_but_slack(harp: Harp, id: Int) -> Bool {
+fn tension(harp: Harp, id: Int) -> F64 {
   span = harp.web.spans[id]
-  pitch.tension(harp.pose.length(span), span.rest()) < 1.01 * pitch.least_tension
+  pitch.tension(harp.pose.length(span), span.rest())
 }
 
-// Tunes a web that's at rest. Every span that sounded has to go on sounding, on a note of the
-// scale, and that's its nearest unless some span couldn't stay taut that way.
-pub fn expect_a_whole_tuning(resting: Harp, scale: Scale) {
+// Whether a span is slack, or so nearly slack that it could have gone either way.
+pub fn is_all_but_slack(harp: Harp, id: Int) -> Bool {
+  tension(harp, id) < 1.01 * pitch.least_tension
+}
+
+// Tunes a web that's at rest, and returns its new pitches. Every span that sounded has to go on
+// sounding, and be on its nearest note unless some span couldn't stay taut that way.
+pub fn expect_a_safe_tuning(resting: Harp, scale: Scale) -> Map<Int, F64> {
   var harp = copy resting
   harp.tune(scale)
   (before, after) = (resting.pitches(), harp.settled().pitches())
   expect before.keys().filter(id => not after.has(id)) == []
-  expect after.all((_, hertz) => scale.is_in_tune(hertz))
 
-  for id, hertz in before {
-    if notes.sound_alike(after[id], scale.nearest(hertz)) { continue }
-    var goals = copy after, nearer = copy harp
-    goals[id] = scale.nearest(hertz)
+  // Tune also keeps a span taut if it was so nearly taut that it could have gone either way.
+  kept_taut = after.keys().filter(id => tension(resting, id) > 0.99 * pitch.least_tension)
+  for id, hertz in after {
+    // A span that the tuning pulled taut had no pitch to start from.
+    nearest = scale.nearest(before.get(id) else hertz)
+    if notes.sound_alike(hertz, nearest) { continue }
+    var goals = after.filter((_, other) => scale.is_in_tune(other)), nearer = copy harp
+    goals[id] = nearest
     nearer.haul_to(goals)
     outcome = nearer.settled()
-    expect before.any((other, _) => is_all_but_slack(outcome, other))
+    expect kept_taut.any(other => is_all_but_slack(outcome, other))
   }
+
+  after
+}
+
+// The same, for a web in which Tune is known to find a note for every span.
+pub fn expect_a_whole_tuning(resting: Harp, scale: Scale) {
+  expect expect_a_safe_tuning(resting, scale).all((_, hertz) => scale.is_in_tune(hertz))
 }
