@@ -22,9 +22,21 @@ pub type Harp {
   // The web's loose spans, which are kept because every frame needs them.
   pub readonly loose: Set<Int>,
 }
+  // The pose has every knot of the web, and no others.
+  claim every _, span in @web.spans { @pose.has(span.from) and @pose.has(span.to) }
+  claim every knot, _ in @pose.knots { @web.can_hold(:knot(knot)) }
 
-// The pose has to have every knot of the web.
+// A knot that the pose lacks starts in the middle of the scene, and one that the web lacks is
+// forgotten.
 pub fn Harp.new(take web: Web, take pose: Pose) -> Harp {
+  claim identical(result.web, web)
+
+  for _, span in web.spans {
+    pose.make_room_for(span.from)
+    pose.make_room_for(span.to)
+  }
+
+  pose.knots = pose.knots.filter((knot, _) => web.can_hold(:knot(knot)))
   Harp { loose: web.loose_spans(), web, pose }
 }
 
@@ -234,17 +246,11 @@ pub fn Harp.cut(edit self, id: Int, share: F64) -> List<Curve> {
   for knot in cut.ends { @pose.knots[knot] = body }
 
   fallen = cut.fallen.map((_, span) => @pose.curve(span))
-  @take_stock()
+  self = Harp(@web, @pose)
   fallen
 }
 
 pub fn Harp.tidy(edit self) {
   @web.remove_loose_spans()
-  @take_stock()
-}
-
-// Forgets the knots that have left the web, and finds what's loose now.
-fn Harp.take_stock(edit self) {
-  @pose.knots = @pose.knots.filter((knot, _) => @web.can_hold(:knot(knot)))
-  @loose = @web.loose_spans()
+  self = Harp(@web, @pose)
 }

@@ -39,6 +39,8 @@ pub type Goals = Map<Int, F64>
 
 // Lets time pass, and returns whether everything has come to rest.
 pub fn advance(edit pose: Pose, spans: Spans, grips: Grips, seconds: F64) -> Bool {
+  claim every knot: Int { pose.knots.has(knot) == (old pose).knots.has(knot) }
+
   var rig = Rig(pose, spans, Goals()), is_still = false
   for branch, bend in grips { rig.particles[Int(branch)].grip = bend }
   steps = (seconds / longest_step).ceil().to_int_clamped(0, most_steps_to_settle)
@@ -49,6 +51,8 @@ pub fn advance(edit pose: Pose, spans: Spans, grips: Grips, seconds: F64) -> Boo
 
 // Where everything ends up if it's left alone. A very long loose end may still be drifting down.
 export fn settled(take pose: Pose, spans: Spans, goals: Goals = Goals()) -> Pose {
+  claim every knot: Int { result.knots.has(knot) == (old pose).knots.has(knot) }
+
   var rig = Rig(pose, spans, goals)
   for _ in 0..most_steps_to_settle {
     if rig.step(longest_step) { break }

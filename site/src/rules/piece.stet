@@ -5,10 +5,9 @@
 // number. Positions are left out, since the knots find their own balance.
 import ./harp { Harp, most_spans }
 import ./notes { Scale }
-import ./pose { Body, Pose }
+import ./pose { Pose }
 import ./spans { End, Span, Spans }
-import ./trees { Branch, Percent, Perch, scene_height, scene_width }
-import ./vector { at }
+import ./trees { Branch, Percent, Perch }
 import ./web { Web }
 
 // A harp at rest, and the scale that the player is working in.
@@ -39,18 +38,9 @@ pub fn Piece.parse(text: Str) -> Piece? {
   scale = try Scale.from_name(try parts.first())
   if parts.size - 1 > most_saved_spans { return none }
 
-  var spans = Spans(), pose = Pose {}
-  for id, part in parts[1..] {
-    span = try parse_span(part)
-    spans[id] = span
-    for end in [span.from, span.to] {
-      if end is :knot(knot) {
-        pose.knots[knot] = Body { position: at(scene_width, scene_height) / 2.0 }
-      }
-    }
-  }
-
-  Piece { harp: Harp(try Web.of(spans, spans.size), pose).settled(), scale }
+  var spans = Spans()
+  for id, part in parts[1..] { spans[id] = try parse_span(part) }
+  Piece { harp: Harp(try Web.of(spans, spans.size), Pose {}).settled(), scale }
 }
 
 fn parse_span(text: Str) -> Span? {

@@ -1,4 +1,5 @@
 import ./patterns { Pattern }
+import ./trees { scene_height, scene_width }
 
 test "a web that has been cut reads back with the same spans at the same pitches" {
   var harp = each(Pattern.orb, :rosette, :lyre).woven(:blossom)

@@ -2,7 +2,7 @@
 import ./curve { Curve }
 import ./pitch
 import ./spans { End, Span }
-import ./trees { Branch }
+import ./trees { Branch, scene_height, scene_width }
 import ./vector { Vector, at }
 
 pub data Body { position: Vector = Vector {}, velocity: Vector = Vector {} }
@@ -26,6 +26,17 @@ pub fn Pose.shape(self, branch: Branch) -> Curve {
     start: rest.start + sway,
     control: rest.control + sway,
     end: rest.end + sway + @bend(branch),
+  }
+}
+
+// Whether the pose says where this end is.
+pub fn Pose.has(self, end: End) -> Bool {
+  if end is :knot(knot) { @knots.has(knot) } else { true }
+}
+
+pub fn Pose.make_room_for(edit self, end: End) {
+  if end is :knot(knot) and not @knots.has(knot) {
+    @knots[knot] = Body { position: at(scene_width, scene_height) / 2.0 }
   }
 }
 
