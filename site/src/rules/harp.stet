@@ -1,10 +1,11 @@
 // A web as it hangs between the trees, with a pitch for each taut span.
+import ./dangling { is_loose, looseness_ignores_silk }
 import ./notes { Scale }
 import ./physics { Goals, Grips }
 import ./pitch
 import ./pose { Body, Pose }
 import ./curve { Curve }
-import ./spans { End, Span, silk_for }
+import ./spans { End, Span, are_tied_alike, silk_for }
 import ./tuning
 import ./vector { Vector }
 import ./web { Web }
@@ -22,9 +23,15 @@ pub type Harp {
   // The web's loose spans, which are kept because every frame needs them.
   pub readonly loose: Set<Int>,
 }
-  // The pose has every knot of the web, and no others.
-  claim every _, span in @web.spans { @pose.has(span.from) and @pose.has(span.to) }
-  claim every knot, _ in @pose.knots { @web.can_hold(:knot(knot)) }
+  claim is_pose_of(@pose, @web)
+  // The loose spans are never out of date.
+  claim every id: Int { @loose.has(id) == is_loose(@web.spans, id) }
+
+// Whether the pose has every knot of the web, and no others.
+spec fn is_pose_of(pose: Pose, web: Web) -> Bool {
+  (every _, span in web.spans { pose.has(span.from) and pose.has(span.to) })
+    and every knot, _ in pose.knots { web.can_hold(:knot(knot)) }
+}
 
 // A knot that the pose lacks starts in the middle of the scene, and one that the web lacks is
 // forgotten.
@@ -46,7 +53,7 @@ pub fn Harp.bare() -> Harp { Harp(Web(), Pose {}) }
 // moment when its swing jerks it straight.
 pub spec fn Harp.is_slack(self, id: Int) -> Bool {
   span = @web.spans.get(id) else return true
-  @loose.has(id) or not pitch.is_taut(@pose.length(span), span.rest())
+  is_loose(@web.spans, id) or not pitch.is_taut(@pose.length(span), span.rest())
 }
 
 // Whether the span's ends are further apart than its silk is long. This makes no use of the formula
@@ -165,8 +172,12 @@ pub fn Harp.spin(edit self, from: Spot, to: Spot, scale: Scale) -> Int {
 
 // Ties on a thread that just reaches, and returns its id.
 fn Harp.add_thread(edit self, from: Spot, to: Spot) -> Int {
-  length = @position(from).distance_to(@position(to))
-  thread = Span { from: @tie_at(from), to: @tie_at(to), silk: silk_for(length) }
+  (start, end) = (@position(from), @position(to))
+  thread = Span {
+    from: tie_at(edit @web, edit @pose, from, start),
+    to: tie_at(edit @web, edit @pose, to, end),
+    silk: silk_for(start.distance_to(end)),
+  }
 
   // allow(slow-guard): One pass over the spans for each new thread costs nothing that shows.
   id = @web.add(thread)
@@ -174,13 +185,16 @@ fn Harp.add_thread(edit self, from: Spot, to: Spot) -> Int {
   id
 }
 
-fn Harp.tie_at(edit self, spot: Spot) -> End {
+// This takes a harp's parts, since its loose spans are out of date until the thread is on.
+fn tie_at(edit web: Web, edit pose: Pose, spot: Spot, position: Vector) -> End {
+  proved require is_pose_of(pose, web)
+  claim is_pose_of(pose, web)
+
   match spot {
     :end(end) => end
     :along(id, share) => {
-      body = Body { position: @position(spot) }
-      knot = @web.tie(id, @web.spans[id].silk_before(share)).knot
-      @pose.knots[knot] = body
+      knot = web.tie(id, web.spans[id].silk_before(share)).knot
+      pose.knots[knot] = Body { position }
       :knot(knot)
     }
   }
@@ -189,10 +203,14 @@ fn Harp.tie_at(edit self, spot: Spot) -> End {
 // Finds the shape in which these spans would sound their goals, and gives each the silk that it
 // would have there. The knots then find their own way to that shape.
 pub fn Harp.haul_to(edit self, goals: Goals) {
+  claim are_tied_alike((old @web).spans, @web.spans)
+
   balanced = physics.settled(@pose, @web.spans, goals)
   for id, hertz in goals {
     @web.set_silk(id, silk_for(pitch.rest_for(balanced.length(@web.spans[id]), hertz)))
   }
+
+  proof looseness_ignores_silk((old @web).spans, @web.spans)
 }
 
 // Brings every taut span to a note of the scale, as far as that can be done without silencing any.

@@ -27,6 +27,13 @@ pub fn Span.silk_before(self, share: F64) -> Size { (F64(@silk) * share).to_int_
 
 pub fn Span.touches(self, end: End) -> Bool { @from == end or @to == end }
 
+// Whether the same spans are tied to the same things, whatever silk each has.
+pub spec fn are_tied_alike(before: Spans, after: Spans) -> Bool {
+  (every id, _ in after { before.has(id) }) and every id, span in before {
+    after.get(id) is some(now) and now.from == span.from and now.to == span.to
+  }
+}
+
 // Whether a walk along at most `steps` spans leads from `end` to a branch.
 pub spec fn reaches_branch(spans: Spans, end: End, steps: Int) -> Bool {
   decreases max(steps, 0)
@@ -42,6 +49,10 @@ pub spec data Walk { steps: Int }
 
 pub spec fn has_path_to_branch(spans: Spans, end: End) -> Bool {
   any walk: Walk { walk.steps >= 0 and reaches_branch(spans, end, walk.steps) }
+}
+
+pub spec fn is_all_attached(spans: Spans) -> Bool {
+  every _, span in spans { has_path_to_branch(spans, span.from) }
 }
 
 fn End.is_held(self, held: Set<Int>) -> Bool {

@@ -1,7 +1,8 @@
 // What's tied to what. Every change to a web is made here, and knows nothing of where knots hang.
+import ./dangling { is_loose, without_loose }
 import ./spans {
   End, Span, Spans, attached_and_adrift, ends_share_a_path, has_path_to_branch, reaches_branch,
-  Walk, walk_is_path,
+  longer_walks_reach, Walk, walk_is_path,
 }
 
 part lemmas/web
@@ -153,29 +154,12 @@ fn divided(
   parts
 }
 
-// The spans that lead only to a cut end. Nothing can pull them taut.
+// The spans that lead only to a cut end.
 pub fn Web.loose_spans(self) -> Set<Int> {
-  var loose = Set<Int>(), ties = Map<End, Int>()
-  for _, span in @spans {
-    ties.increment(span.from)
-    ties.increment(span.to)
-  }
+  claim every id: Int { result.has(id) == is_loose(@spans, id) }
 
-  loop {
-    found = loose.size
-    for id, span in @spans {
-      is_loose = [span.from, span.to].any(end => end is :knot(_) and ties[end] == 1)
-      if is_loose and loose.add(id) {
-        ties[span.from] -= 1
-        ties[span.to] -= 1
-      }
-    }
-
-    if loose.size == found { return loose }
-  }
+  kept = without_loose(@spans)
+  Set.of(@spans.keys().filter(id => not kept.has(id)))
 }
 
-pub fn Web.remove_loose_spans(edit self) {
-  loose = @loose_spans()
-  @spans = attached_and_adrift(@spans.filter((id, _) => not loose.has(id))).0
-}
+pub fn Web.remove_loose_spans(edit self) { @spans = without_loose(@spans) }

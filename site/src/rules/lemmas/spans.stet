@@ -11,6 +11,19 @@ pub proof fn perch_has_path(spans: Spans, end: End) {
   claim if end is :perch(_) { has_path_to_branch(spans, end) }
 }
 
+pub proof fn longer_walks_reach(spans: Spans, end: End, steps: Int) {
+  claim if reaches_branch(spans, end, steps) { reaches_branch(spans, end, steps + 1) }
+  decreases max(steps, 0)
+
+  if steps > 0 {
+    prove every next: End {
+      if reaches_branch(spans, next, steps - 1) { reaches_branch(spans, next, steps) }
+    } by {
+      longer_walks_reach(spans, next, steps - 1)
+    }
+  }
+}
+
 pub proof fn ends_share_a_path(spans: Spans, id: Int) {
   require spans.has(id)
 

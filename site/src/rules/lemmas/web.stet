@@ -14,19 +14,6 @@ spec fn keeps_links(before: Spans, after: Spans) -> Bool {
   }
 }
 
-proof fn longer_walks_reach(spans: Spans, end: End, steps: Int) {
-  claim if reaches_branch(spans, end, steps) { reaches_branch(spans, end, steps + 1) }
-  decreases max(steps, 0)
-
-  if steps > 0 {
-    prove every next: End {
-      if reaches_branch(spans, next, steps - 1) { reaches_branch(spans, next, steps) }
-    } by {
-      longer_walks_reach(spans, next, steps - 1)
-    }
-  }
-}
-
 proof fn walks_survive(before: Spans, after: Spans, end: End, steps: Int) {
   require keeps_links(before, after)
   claim if reaches_branch(before, end, steps) { reaches_branch(after, end, 2 * steps) }
