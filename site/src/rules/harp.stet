@@ -5,7 +5,7 @@ import ./physics { Goals, Grips }
 import ./pitch
 import ./pose { Body, Pose }
 import ./curve { Curve }
-import ./spans { End, Span, are_tied_alike, silk_for }
+import ./spans { End, Span, are_tied_alike, has_path_to_branch, silk_for }
 import ./tuning
 import ./vector { Vector }
 import ./web { Web }
@@ -259,6 +259,21 @@ fn Harp.possible_pitches(self) -> Map<Int, F64> {
 
 // Cuts a span a share of the way along, and returns the shapes of the silk that falls away.
 pub fn Harp.cut(edit self, id: Int, share: F64) -> List<Curve> {
+  require @web.spans.has(id)
+  spec all = (old @web).severed(id, (old @web).spans[id].silk_before(share))
+
+  // Silk with no path to a branch falls away, all the rest stays attached, and none appears.
+  claim every other: Int {
+    if all.get(other) is some(span) and has_path_to_branch(all, span.from) {
+      @web.spans.get(other) == span
+    } else {
+      not @web.spans.has(other)
+    }
+  }
+
+  // There's a shape for each span that fell.
+  claim result.size + @web.spans.size == (old @web).spans.size + 1
+
   body = Body { position: @curve(id).point(share) }
   cut = @web.cut(id, @web.spans[id].silk_before(share))
   for knot in cut.ends { @pose.knots[knot] = body }

@@ -34,6 +34,15 @@ test "cutting that thread lets the halves down to about an octave above the whol
   expect harp.web.spans.size == 4 and names(harp) == ["D4", "D4"]
 }
 
+test "a cut divides the silk where the blade is, and leaves both cut ends there" {
+  var harp = bridge()
+  (silk, blade) = (harp.web.spans[0].silk, harp.position(:along(0, 0.25)))
+  expect harp.cut(0, 0.25).is_empty()
+  [left, right] = harp.web.spans.values() else panic("a cut makes two halves")
+  expect left.silk == silk / 4
+  expect harp.pose.position(left.to) == blade and harp.pose.position(right.from) == blade
+}
+
 test "pulling a branch away raises the pitch, and pushing it in silences the span" {
   var harp = bridge()
   _ = harp.advance(Map.of_pairs([(:left_upper, Vector { x: -50.0 })]), 1.0)

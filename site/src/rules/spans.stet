@@ -98,6 +98,7 @@ pub fn attached_and_adrift(spans: Spans) -> (Spans, Spans) {
   }
 
   claim every _, span in result.0 { has_path_to_branch(result.0, span.from) }
+  claim result.0.size + result.1.size == spans.size
 
   held = held_knots(spans)
   attached = spans.filter((_, span) => span.from.is_held(held))
@@ -108,5 +109,6 @@ pub fn attached_and_adrift(spans: Spans) -> (Spans, Spans) {
     path_is_held(spans, held, attached, span.from)
   }
 
+  proof held_or_not(spans.entry_list(), held)
   (attached, spans.filter((_, span) => not span.from.is_held(held)))
 }

@@ -131,6 +131,8 @@ pub fn Web.cut(edit self, id: Int, silk: Size) -> Cut {
     }
   }
 
+  claim @spans.size + result.fallen.size == (old @spans).size + 1
+
   (attached, fallen) = attached_and_adrift(@severed(id, silk))
   cut = Cut { ends: [@next_id + 2, @next_id + 3], fallen }
   @spans = attached

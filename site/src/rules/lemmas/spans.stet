@@ -88,3 +88,9 @@ proof fn path_is_held(spans: Spans, held: Set<Int>, attached: Spans, end: End) {
     walk_is_held(spans, held, attached, end, walk.steps)
   }
 }
+
+proof fn held_or_not(entries: [MapEntry<Int, Span>], held: Set<Int>) {
+  claim entries.size
+    == entries.count(entry => entry.value.from.is_held(held))
+      + entries.count(entry => not entry.value.from.is_held(held))
+}
