@@ -10,6 +10,8 @@ import ./tuning
 import ./vector { Vector }
 import ./web { Web }
 
+part lemmas/harp
+
 pub const shortest_thread = 30.0
 
 // A larger web would be too slow to move and draw on a phone.
@@ -105,8 +107,21 @@ pub fn Harp.position(self, spot: Spot) -> Vector {
 
 pub type Refusal = nothing_there | too_short | same_branch | already_spun | too_many
 
+// A thread can join any two spots that aren't too close, or on one branch, or on one span, if the
+// web has room for it.
+pub spec fn Harp.can_spin(self, from: Spot, to: Spot) -> Bool {
+  @has(from)
+    and @has(to)
+    and not (@position(from).distance_to(@position(to)) < shortest_thread)
+    and (if (from, to) is (:end(:perch(a)), :end(:perch(b))) { a.branch != b.branch })
+    and (every id, span in @web.spans { not (from.is_on(id, span) and to.is_on(id, span)) })
+    and @web.spans.size + 1 + from.new_spans() + to.new_spans() <= most_spans
+}
+
 // Why a thread can't be spun between two spots, if it can't.
 pub fn Harp.refusal(self, from: Spot, to: Spot) -> Refusal? {
+  claim (result is none) == @can_spin(from, to)
+
   if not (@has(from) and @has(to)) { return :nothing_there }
   if @position(from).distance_to(@position(to)) < shortest_thread { return :too_short }
   if (from, to) is (:end(:perch(a)), :end(:perch(b))) and a.branch == b.branch {
@@ -156,12 +171,42 @@ fn Harp.is_on_slack_silk(self, spot: Spot) -> Bool {
     and @web.spans.all((id, span) => not spot.is_on(id, span) or @pitch(id) is none)
 }
 
+// Whether `end` is where a thread was tied at this spot. A span that's tied onto is replaced by
+// two, which meet in a new knot and have its silk between them.
+spec fn Spot.became(self, end: End, before: Web, after: Web) -> Bool {
+  :along(id, share) = self else return self is :end(wanted) and wanted == end
+  span = before.spans.get(id) else return false
+  silk = span.silk_before(share)
+  not after.spans.has(id)
+    and not before.can_hold(end)
+    and has_gained(before, after, Span { from: span.from, to: end, silk })
+    and has_gained(before, after, Span { from: end, to: span.to, silk: span.silk - silk })
+}
+
+spec fn has_gained(before: Web, after: Web, gained: Span) -> Bool {
+  any id, span in after.spans { span == gained and not before.spans.has(id) }
+}
+
+spec fn Spot.is_along(self, id: Int) -> Bool { self is :along(other, _) and other == id }
+
+// Whether `after` is `before` with a new thread between two spots, and no other change.
+pub spec fn is_spun(before: Web, after: Web, from: Spot, to: Spot, id: Int) -> Bool {
+  thread = after.spans.get(id) else return false
+  not before.spans.has(id)
+    and thread.from != thread.to
+    and from.became(thread.from, before, after)
+    and to.became(thread.to, before, after)
+    and after.spans.size == before.spans.size + 1 + from.new_spans() + to.new_spans()
+    and every other, span in before.spans {
+      from.is_along(other) or to.is_along(other) or after.spans.get(other) == span
+    }
+}
+
 // Spins a thread that will settle on a note of the scale or hang slack, and returns its id.
 pub fn Harp.spin(edit self, from: Spot, to: Spot, scale: Scale) -> Int {
+  claim succeeds == (old self).can_spin(from, to)
   claim if fails { identical(self, old self) }
-  claim if succeeds {
-    @web.spans.size == (old @web).spans.size + 1 + from.new_spans() + to.new_spans()
-  }
+  claim if succeeds { is_spun(old @web, @web, from, to, result) }
 
   if @refusal(from, to) is some(refusal) { fail refusal }
   hertz = @pitch_of_new_thread(from, to, scale)
@@ -172,15 +217,21 @@ pub fn Harp.spin(edit self, from: Spot, to: Spot, scale: Scale) -> Int {
 
 // Ties on a thread that just reaches, and returns its id.
 fn Harp.add_thread(edit self, from: Spot, to: Spot) -> Int {
+  claim if (old self).can_spin(from, to) { is_spun(old @web, @web, from, to, result) }
+
   (start, end) = (@position(from), @position(to))
-  thread = Span {
-    from: tie_at(edit @web, edit @pose, from, start),
-    to: tie_at(edit @web, edit @pose, to, end),
-    silk: silk_for(start.distance_to(end)),
-  }
+  first = tie_at(edit @web, edit @pose, from, start)
+  spec tied_once = @web
+  second = tie_at(edit @web, edit @pose, to, end)
+  spec tied_twice = @web
 
   // allow(slow-guard): One pass over the spans for each new thread costs nothing that shows.
-  id = @web.add(thread)
+  id = @web.add(Span { from: first, to: second, silk: silk_for(start.distance_to(end)) })
+  prove if (old self).can_spin(from, to) { is_spun(old @web, @web, from, to, id) } by {
+    prove first != second
+    ties_make_a_spin(old @web, tied_once, tied_twice, @web, from, to, id)
+  }
+
   @loose = @web.loose_spans()
   id
 }
@@ -189,6 +240,7 @@ fn Harp.add_thread(edit self, from: Spot, to: Spot) -> Int {
 fn tie_at(edit web: Web, edit pose: Pose, spot: Spot, position: Vector) -> End {
   proved require is_pose_of(pose, web)
   claim is_pose_of(pose, web)
+  claim if spot is not :end(_) or (old web).can_hold(result) { is_tied(old web, web, spot, result) }
 
   match spot {
     :end(end) => end
@@ -204,6 +256,7 @@ fn tie_at(edit web: Web, edit pose: Pose, spot: Spot, position: Vector) -> End {
 // would have there. The knots then find their own way to that shape.
 pub fn Harp.haul_to(edit self, goals: Goals) {
   claim are_tied_alike((old @web).spans, @web.spans)
+  claim every id, span in (old @web).spans { goals.has(id) or @web.spans.get(id) == span }
 
   balanced = physics.settled(@pose, @web.spans, goals)
   for id, hertz in goals {

@@ -61,6 +61,28 @@ test "threads that make no sense are refused" {
   expect harp.spin(tip(:right_upper), tip(:left_upper), :moonrise) fails :already_spun
 }
 
+test "a web takes its 240th span, and no more" {
+  text = "moonrise" + "_2.100-7.100-900000".repeat(238)
+  var harp = Piece.parse(text)?.harp else panic("the threads are a web")
+  expect harp.spin(:along(0, 0.2), :along(1, 0.8), :moonrise) fails :too_many
+  _ = harp.spin(:along(0, 0.2), tip(:left_top), :moonrise)
+  expect harp.web.spans.size == 240
+  expect harp.spin(tip(:left_top), tip(:right_top), :moonrise) fails :too_many
+}
+
+test "a thread can be as short as 30 units, and its knot starts where it was tied" {
+  var harp = bridge()
+  perch = Spot.end(:perch(Perch { branch: :left_upper, percent: 99 }))
+  (near, far) = (Spot.along(0, 0.044), Spot.along(0, 0.048))
+  expect harp.position(perch).distance_to(harp.position(near)).is_near(29.0, 1.0)
+  expect harp.spin(perch, near, :moonrise) fails :too_short
+
+  place = harp.position(far)
+  expect harp.position(perch).distance_to(place).is_near(31.0, 1.0)
+  id = harp.spin(perch, far, :moonrise)
+  expect harp.pose.position(harp.web.spans[id].to) == place
+}
+
 type Place = on_branch(Perch) | on_span(u8, Percent) | on_end(u8)
 type Move = spin(Place, Place) | cut(u8, Percent) | wait
 

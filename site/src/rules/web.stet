@@ -39,6 +39,7 @@ pub fn Web.can_hold(self, end: End) -> Bool {
 pub fn Web.add(edit self, thread: Span) -> Int {
   require @can_hold(thread.from) and @can_hold(thread.to)
   claim not (old @spans).has(result) and @spans.get(result) == thread
+  claim result == old @next_id and @spans.size == (old @spans).size + 1
   claim every other: Int {
     other == result or @spans.get(other) == (old @spans).get(other)
   }
