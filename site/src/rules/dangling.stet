@@ -30,7 +30,8 @@ pub fn without_loose(spans: Spans) -> Spans {
     result.get(id) == if is_loose(spans, id) { none } else { spans.get(id) }
   }
 
-  // Nothing else hangs by loose silk.
+  // Nothing else hangs by loose silk, or is left loose without it.
+  claim every id: Int { not is_loose(result, id) }
   claim if is_all_attached(spans) { is_all_attached(result) }
 
   var kept = copy spans, ties = count_ties(spans)
@@ -58,6 +59,7 @@ pub fn without_loose(spans: Spans) -> Spans {
 
     if kept.size == size {
       proof peeling_is_done(spans, kept, spans.size - kept.size)
+      proof peeling_is_done(kept, kept, 0)
       return kept
     }
   }

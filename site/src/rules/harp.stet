@@ -80,10 +80,16 @@ pub fn Harp.pitches(self) -> Map<Int, F64> {
 
 // Lets time pass, and returns whether everything has come to rest.
 pub fn Harp.advance(edit self, grips: Grips, seconds: F64) -> Bool {
+  claim identical(@web, old @web)
+
   physics.advance(edit @pose, @web.spans, grips, seconds)
 }
 
-pub fn Harp.settled(self) -> Harp { Harp { ..self, pose: physics.settled(@pose, @web.spans) } }
+pub fn Harp.settled(self) -> Harp {
+  claim identical(result.web, @web)
+
+  Harp { ..self, pose: physics.settled(@pose, @web.spans) }
+}
 
 // Somewhere to tie a thread: a perch, a knot, or a share of the way along a span.
 pub type Spot = end(End) | along(span: Int, share: F64)
@@ -268,12 +274,13 @@ pub fn Harp.haul_to(edit self, goals: Goals) {
 
 // Brings every taut span to a note of the scale, as far as that can be done without silencing any.
 pub fn Harp.tune(edit self, scale: Scale) {
-  // No span that sounded at rest is silenced, and none is added or removed.
+  // No span that sounded at rest is silenced.
   claim every id: Int {
     (old self).settled().is_slack(id) or not @settled().is_slack(id)
   }
 
-  claim every id: Int { @web.spans.has(id) == (old @web).spans.has(id) }
+  // Only the silk changes. No span is added, removed or tied to something else.
+  claim are_tied_alike((old @web).spans, @web.spans)
 
   before = @settled()
   sounding = before.possible_pitches().keys()
@@ -337,6 +344,16 @@ pub fn Harp.cut(edit self, id: Int, share: F64) -> List<Curve> {
 }
 
 pub fn Harp.tidy(edit self) {
+  // The loose spans go, and all the rest stay as they were.
+  claim every id: Int {
+    @web.spans.get(id)
+      == if is_loose((old @web).spans, id) { none } else { (old @web).spans.get(id) }
+  }
+
+  // Nothing that was sounding is lost, and one tidying is enough.
+  claim every id: Int { (old self).is_slack(id) or @web.spans.has(id) }
+  claim every id: Int { not @loose.has(id) }
+
   @web.remove_loose_spans()
   self = Harp(@web, @pose)
 }
