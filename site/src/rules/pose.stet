@@ -9,7 +9,7 @@ pub data Body { position: Vector = Vector {}, velocity: Vector = Vector {} }
 
 pub data Pose {
   // How far each branch's tip is bent from where it would rest, in the order of `Branch.all`.
-  bends: List<Body> = List.filled(Branch.all.size, Body {}),
+  bends: [Body; Branch.all.size] = [Body {}; Branch.all.size],
   knots: Map<Int, Body> = Map(),
 }
 
