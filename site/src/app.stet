@@ -4,6 +4,7 @@ import widgets/shortcuts
 import widgets/toasts
 import widgets/tooltips
 import ./commands
+import ./session
 import ./views/masthead { Masthead }
 import ./audio/speaker { BrowserSpeaker, Speaker }
 import ./views/creatures { Fireflies }
@@ -12,6 +13,9 @@ import ./views/sky { Sky }
 import ./views/stage { Stage }
 
 with Speaker = BrowserSpeaker {}
+
+// No handler or task can go around the rule that a slack span never sounds.
+claim never uses Speaker.play except [session.sound]
 
 // Looking ahead to where a web will rest is ten times as fast in Wasm.
 const config = site.Config { wasm: ["site/src/rules/physics"] }

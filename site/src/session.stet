@@ -31,6 +31,9 @@ pub var piece = keeping.saved() else Piece { harp: Pattern.orb.woven(:moonrise),
 pub var harp = @piece.harp
 pub var history = History<Piece>.new(max_steps: 100)
 
+// The web that's saved, shared and described is the one on the screen, once a stroke is over.
+tested claim @has_cut or @harp.web == @piece.harp.web
+
 pub live scale = @piece.scale
 pub live out_of_tune = @piece.harp.pitches().count((_, hertz) => not @scale.is_in_tune(hertz))
 
@@ -75,6 +78,11 @@ fn advance(seconds: F64) {
 }
 
 fn sound() {
+  // The speaker gets just what the rule for tones allows, so it never gets a slack span's.
+  claim before Speaker.play(tones) {
+    tones.is_empty() or (last Ringing.tones returned allowed and identical(tones, allowed[..]))
+  }
+
   Speaker.play(if @is_muted { [] } else { @ringing.tones(@harp) })
 }
 
