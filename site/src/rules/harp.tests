@@ -134,6 +134,29 @@ test "whatever is spun and cut, the web comes to rest" (moves: Moves) {
   wait_for_rest(edit harp)
 }
 
+// The spans in order, with the knots numbered as they're met, since a link has its own numbers.
+fn renumbered(harp: Harp) -> List<Span> {
+  var numbers = Map<Int, Int>(), spans = harp.web.spans.values()
+  for edit span in spans {
+    if span.from is :knot(knot) { span.from = :knot(numbers.get_or_insert(knot, numbers.size)) }
+    if span.to is :knot(knot) { span.to = :knot(numbers.get_or_insert(knot, numbers.size)) }
+  }
+
+  spans
+}
+
+test "whatever is spun, cut and tidied, its link has the same ties and silk" (
+  moves: Moves,
+  is_tidied: Bool,
+) {
+  set_time_limit(180s)
+  var harp = bridge()
+  for move in moves { make_move(edit harp, move) }
+  if is_tidied { harp.tidy() }
+  read = Piece.parse(Piece { harp, scale: :mist }.to_text())
+  expect read.map(piece => renumbered(piece.harp)) == renumbered(harp)
+}
+
 test "a tie at the very end of a span leaves a span with no silk, and still comes to rest" {
   var harp = bridge()
   make_move(
