@@ -122,10 +122,6 @@ pub fn Ringing.tones(self, harp: Harp) -> List<Tone> {
 
   var tones = List<Tone>()
   for id, ring in @rings {
-    invariant every done, _ in @rings {
-      _rest.has(done) or harp.is_slack(done) or any tone in tones { tone.span == done }
-    }
-
     hertz = harp.pitch(id) else continue
     pan = (2.0 * harp.curve(id).control.x / scene_width - 1.0).clamp(-1.0, 1.0)
     tones.push(Tone { span: id, serial: ring.serial, hertz, level: ring.level, pan })

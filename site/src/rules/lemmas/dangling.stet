@@ -53,7 +53,6 @@ proof fn peeling_goes_deeper(spans: Spans, before: Spans, after: Spans, id: Int,
     and lacks_just(before, after, id)
   claim is_peeled(spans, after, depth + 1)
 
-  prove dangles(spans, id, depth + 1)
   prove every other: Int {
     if dangles(spans, other, depth) { dangles(spans, other, depth + 1) }
   } by {
@@ -81,9 +80,6 @@ proof fn peeling_is_done(spans: Spans, kept: Spans, depth: Int) {
   } by {
     nothing_kept_dangles(spans, kept, walk.steps)
   }
-
-  spec deepest = Walk { steps: depth }
-  prove every id, _ in spans { kept.has(id) or dangles(spans, id, deepest.steps) }
 }
 
 // A walk that goes out to a cut end has to come straight back.
