@@ -21,31 +21,40 @@ The help button lists the keys, with which every tool works too. The last web th
 
 ## The rules
 
-These are proved, in site/src/rules, for calls that return.
+These are proved of the functions in site/src/rules that the page calls, for calls that return. That they do return, and that a gesture makes the right call, is only tested.
 
-- **Tying onto a thread replaces that span with exactly two.** They meet in a new knot and have the old span's silk between them, and no other span changes (`Web.tie`). A new thread adds one span, plus one for each span that it's tied onto, and a refused one changes nothing (`Harp.spin`).
-- **A slack span never sounds a pitch.** The list of tones to play has none for a slack span, or for any whose ends are no further apart than its silk is long. It has one for every taut span that's ringing, at that span's present pitch (`Ringing.tones`).
-- **After a cut, silk with no path to a branch falls away, and all the rest stays attached** (`Web.cut`). No web ever holds silk without such a path, even one that's read from a link (`Web`).
-- **Tuning never silences a span that was sounding,** and adds and removes none (`Harp.tune`). This is checked on every call: Tune works out where the web rests before and after, and drops a tuning that leaves a taut span slack. Working out where it rests is only tested.
+- **Tying onto a thread replaces that span with exactly two.** They meet the new thread in a new knot, and have the old span's silk between them. Every other span keeps its ends and its silk, and nothing else is added (`Harp.spin`).
+- **A thread is refused just if** an end is on nothing, it's too short, both ends are on one branch or one span, or the web would have too many spans. A refused one changes nothing (`Harp.spin`). Working out where an end is and what it's on is only tested, as are the limits of 30 units and 240 spans.
+- **A slack span never sounds a pitch.** The list of tones to play has none for a slack span, or for any whose ends are no further apart than its silk is long. It has one for every taut span that's ringing, at that span's present pitch (`Ringing.tones`). The page gives the speaker that list or silence, and nothing else (`session.sound`, whose proof relies on Stet's experimental model of a page).
+- **After a cut, silk with no path to a branch falls away, and all the rest stays attached.** There are as many falling shapes as spans that fell (`Harp.cut`). No web ever holds silk without such a path, even one that's read from a link (`Web`).
+- **The spans that count as loose are just those that lead only to cut ends,** after any change. Every knot of the web has a position, and no other knot does (`Harp`).
+- **Tidying takes all the loose spans, and no others.** The rest keep their ends and their silk, and none is left loose (`Harp.tidy`).
+- **Waiting or pulling a branch changes no span's ends or silk** (`Harp.advance`).
+- **Tuning changes only how much silk the spans have.** It adds none, removes none, and ties none to anything else (`Harp.tune`).
+
+One rule is checked on every call, and what's proved is that no tuning gets past the check.
+
+- **Tuning never silences a span that was sounding** (`Harp.tune`). Tune works out where the web rests before and after, and drops a tuning that leaves a taut span slack. Working out where it rests is only tested.
 
 These are only tested.
 
 - **A note that's shown on a new thread is the note that it sings,** once the web is at rest. One that's going to hang slack shows "may hang slack", and can still be spun. A thread that turns out to sing shows those words only if an end is on silk that's slack at rest, or if its own tension will be within half a percent of going slack. The page finds out by trying the thread on a copy of the web.
-- **Tune puts each taut span on its nearest note,** unless another is needed to keep it or another span taut, with half a percent of tension to spare. It looks for other notes among those of the span and its neighbors, and gives up after about 200 tries, which may take a second or two. So it can miss a tuning that exists. It then tunes the spans that it safely can, says how many stayed out of tune, and the button goes on counting those. Tuning may also pull a slack span taut, which then gets a note too.
-- Finding the span or branch that a pointer means, which threads are refused, and all that's drawn or said.
-- That the speaker gets those tones and no others, plays them at their pitch, and stops a withdrawn one within 80 ms.
-- That knots settle where their pulls balance, the formula for pitch, and finding which spans dangle.
+- **Tune puts each taut span on its nearest note,** unless another is needed to keep it or another span taut, with half a percent of tension to spare. A span that's within half a percent of sounding is kept taut too, where it can be. Tune looks for other notes among those of the span and its neighbors, and gives up after about 200 tries, which may take a second or two. So it can miss a tuning that exists. It then tunes the spans that it safely can, says how many stayed out of tune, and the button goes on counting those. Tuning may also pull a slack span taut, which then gets a note too.
+- Finding the span or branch that a pointer means, where along a span a tie or a cut falls, and all that's drawn or said.
+- That a thread lands where it was last shown, even if a finger slips as it lifts.
+- That the speaker is kept up to date, plays its tones at their pitch, and stops a withdrawn one within 80 ms.
+- That knots settle where their pulls balance, and the formulas for tension and pitch.
 - That tremors weaken at each knot, and don't pass through a branch or a loose end.
-- Tidying, rain, undo, saving and links.
+- Rain, undo, saving and links. Every page test also checks, after each event, that the web to be saved is the one on the screen, unless a cut is under way.
 
-To find where a web will rest, the page follows its motion for up to two minutes. A web that's still moving after that may drift off its notes.
+To find where a web will rest, the page follows its motion for up to two minutes. A web that's still moving after that may drift off its notes. The page also takes a knot that's barely creeping to be at rest, which left a tuned span 9 cents off in one of 100,000 random webs.
 
 The connection to the browser's audio, which adds an echo and a limiter, has no test of its output. It was measured once in Chromium, and no other browser has been tried.
 
 ## Where the brief was silent
 
 - A cut makes two halves. Each stays if it has a path to a branch, as the rule asks.
-- A span also counts as slack if it's stretched by less than about half a percent, or leads only to a cut end. A note's echo may outlast the span's tension.
+- A span also counts as slack if it's stretched by less than about half a percent, or leads only to a cut end. A hanging loop isn't loose, and nor is the thread that it hangs by. A note's echo may outlast the span's tension.
 - Branches and trunks give a little, so even threads that share no knot retune each other.
 - Threads that only cross aren't tied.
 - No pitch is rounded on its way to the speaker. A web is in tune only because its silk is the right length.
