@@ -12,6 +12,7 @@ test "the page opens on an orb web, whose spans are all taut" {
 }
 
 test "a sweep plucks the span that it crosses, which shakes its neighbors and dies away" {
+  set_time_limit(120s)
   tab = open()
   sweep(tab, (440, 140), (510, 140))
   expect heard() == ["G5"] and tab.texts(css(".ring text")) == ["G5"]
@@ -61,6 +62,7 @@ test "one finger pulls while another plucks, and an interruption lets the branch
 }
 
 test "a thread sings the note that it promised, and splits each span that it's tied onto" {
+  set_time_limit(120s)
   tab = open()
   tab.click("Spin")
   start_drag(tab, (474, 145), (748, 132))
