@@ -49,3 +49,30 @@ test "a damaged link says so, and the usual web opens" {
   expect tab.is_visible("That link's web is damaged, so it wasn't opened.")
     and spans(tab) == (71, 0)
 }
+
+test "Undo and Redo on a link's web leave the player's own saved" {
+  weave(open(), "Lyre")
+  visitor = open_tab(one_thread)
+  visitor.click("Undo")
+  visitor.click("Redo")
+  expect spans(visitor) == (1, 0) and spans(open()) == (17, 0)
+}
+
+test "undoing a change to a link's web saves the player's own again" {
+  weave(open(), "Lyre")
+  visitor = open_tab(one_thread)
+  visitor.type("Scale", "Blossom")
+  expect spans(open()) == (1, 0)
+  visitor.click("Undo")
+  expect spans(visitor) == (1, 0) and spans(open()) == (17, 0)
+}
+
+test "Back leaves a link's web for the player's own, and Forward returns to it" {
+  tab = open()
+  weave(tab, "Lyre")
+  tab.visit(one_thread)
+  tab.back()
+  expect spans(tab) == (17, 0)
+  tab.forward()
+  expect spans(tab) == (1, 0)
+}
