@@ -1,4 +1,4 @@
-import test_tabs { open_tab }
+import test_tabs { BrowserTab, open_blank_tab, open_tab }
 import ./audio/speaker { Speaker }
 import ./helpers { SilentSpeaker, drag, open, open_bridge, spans, weave }
 
@@ -75,4 +75,42 @@ test "Back leaves a link's web for the player's own, and Forward returns to it" 
   expect spans(tab) == (17, 0)
   tab.forward()
   expect spans(tab) == (1, 0)
+}
+
+// A tab whose saved web is two threads, which are quicker to open than the orb.
+fn open_two_threads() -> BrowserTab {
+  tab = open_blank_tab()
+  tab.store(:local, "piece", `"blossom_2.100-7.100-900000_3.100-8.100-900000"`)
+  tab.visit("/")
+  tab
+}
+
+// Enough to tell the webs in these tests apart.
+fn shown(tab: BrowserTab) -> (Text, (Int, Int)) { (tab.value("Scale"), spans(tab)) }
+
+// None of these changes a web. The links have nothing to tidy, and nothing that Tune can mend.
+type Browse = open_slack_link | open_untunable_link | undo | redo | tune | tidy | reload
+type Browsing = List<Browse> where it.size <= 10
+
+test "until a web is changed, the saved one stays, and the address opens what's shown" (
+  steps: Browsing,
+) {
+  set_time_limit(180s)
+  tab = open_two_threads()
+  own = tab.stored(:local, "piece")
+  for step in steps {
+    match step {
+      :open_slack_link => tab.visit("/#midnight_2.100-7.100-900000")
+      :open_untunable_link => tab.visit("/#mist_2.100-0-0_0-3.100-223229")
+      :undo => tab.press("ctrl+z")
+      :redo => tab.press("ctrl+shift+z")
+      :tune => tab.press("t")
+      :tidy => tab.press("l")
+      :reload => tab.reload()
+    }
+
+    expect tab.stored(:local, "piece") == own
+  }
+
+  expect shown(open_tab(tab.address())) == shown(tab)
 }
