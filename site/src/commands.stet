@@ -10,6 +10,7 @@ pub type Command =
   | choose(Tool)
   | weave(Pattern)
   | visit(Piece)
+  | end_visit
   | tune(Scale)
   | tidy
   | undo
@@ -44,6 +45,7 @@ pub fn run(command: Command) {
     :weave(pattern) => session.weave(pattern)
     :tune(scale) => session.tune(scale)
     :visit(piece) => session.visit(piece)
+    :end_visit => session.end_visit()
     :tidy => session.tidy()
     :undo => session.go_back()
     :redo => session.go_forward()

@@ -5,25 +5,30 @@ import storage
 import widgets/toasts
 import ./commands
 import ./rules/piece { Piece }
-import ./session
+import ./session { Version }
 
 live slot = storage.slot("piece", "")
 
 pub fn saved() -> Piece? { Piece.parse(@slot.value) }
 
-pub fn save(piece: Piece) {
-  @slot.set(piece.to_text())
-
-  // The address no longer describes the web, and a reload mustn't go back to it.
-  if not router.fragment().is_empty() { router.replace("/") }
+// A link's web goes in the address and the player's own doesn't, so that a reload opens the same
+// one.
+pub fn save(version: Version) {
+  @slot.set(version.own().to_text())
+  if version.set_aside is not none {
+    router.replace("#{version.piece.to_text()}")
+  } else if not router.fragment().is_empty() {
+    router.replace("/")
+  }
 }
 
 // A link's web isn't saved until it's changed, so just listening to one loses nothing.
 task open_link {
   restart on router.fragment()
 
-  if router.fragment().is_empty() { return }
-  if Piece.parse(router.fragment()) is some(piece) {
+  if router.fragment().is_empty() {
+    if session.is_visiting { commands.run(:end_visit) }
+  } else if Piece.parse(router.fragment()) is some(piece) {
     commands.run(:visit(piece))
   } else {
     toasts.show("That link's web is damaged, so it wasn't opened.", kind: :warning)

@@ -25,11 +25,23 @@ pub data Scrap { curve: Curve, age: F64 = 0.0 }
 // What a stroke of the blade has done so far.
 data Stroke { cuts: Int = 0, fallen: Int = 0 }
 
+// A step that Undo can go back to. While `piece` is a link's web that hasn't been changed,
+// `set_aside` has the player's own, which stays the one that's saved.
+pub data Version { piece: Piece, set_aside: Piece? = none }
+
+pub fn Version.own(self) -> Piece { @set_aside else @piece }
+
+var version = Version {
+  piece: keeping.saved() else Piece { harp: Pattern.orb.woven(:moonrise), scale: :moonrise },
+}
+
+pub var history = History<Version>.new(max_steps: 100)
+pub live is_visiting = @version.set_aside is not none
+
 // `harp` is what moves on the screen. `piece` has it as it will be once it's still, so that a
 // change can be described straight away.
-pub var piece = keeping.saved() else Piece { harp: Pattern.orb.woven(:moonrise), scale: :moonrise }
+pub live piece = @version.piece
 pub var harp = @piece.harp
-pub var history = History<Piece>.new(max_steps: 100)
 
 // The web that's saved, shared and described is the one on the screen, once a stroke is over.
 tested claim @has_cut or @harp.web == @piece.harp.web
@@ -118,12 +130,17 @@ pub fn call_spider(seat: Spot) {
 
 // Call this after each change to the web. It returns the harp as it rested before the change.
 fn finish_change(scale: Scale) -> Harp {
-  before = replace(edit @piece, Piece { harp: @harp.settled(), scale })
-  @history.record(before)
-  keeping.save(@piece)
+  before = @piece.harp
   @is_moving = true
-  before.harp
+
+  // Tune may have found nothing that it could do.
+  if @harp.web == before.web and scale == @scale { return before }
+  step_to(Version { piece: Piece { harp: @harp.settled(), scale } })
+  keeping.save(@version)
+  before
 }
+
+fn step_to(take next: Version) { @history.record(replace(edit @version, next)) }
 
 pub fn spin(from: Spot, to: Spot) {
   thread = @harp.spin(from, to, @scale) catch refusal {
@@ -176,28 +193,32 @@ pub fn tidy() {
 }
 
 pub fn weave(pattern: Pattern) {
-  @history.record(@piece)
-  @piece.harp = pattern.woven(@scale)
+  step_to(Version { piece: Piece { harp: pattern.woven(@scale), scale: @scale } })
   show_and_save()
 }
 
 pub fn visit(shared: Piece) {
   if shared.to_text() == @piece.to_text() { return }
-  @history.record(replace(edit @piece, shared))
+  step_to(Version { piece: shared, set_aside: @version.own() })
+  show_piece()
+}
+
+pub fn end_visit() {
+  step_to(Version { piece: @version.own() })
   show_piece()
 }
 
 pub fn go_back() {
-  if @history.undo(edit @piece) { show_and_save() }
+  if @history.undo(edit @version) { show_and_save() }
 }
 
 pub fn go_forward() {
-  if @history.redo(edit @piece) { show_and_save() }
+  if @history.redo(edit @version) { show_and_save() }
 }
 
 fn show_and_save() {
   show_piece()
-  keeping.save(@piece)
+  keeping.save(@version)
 }
 
 // Another web uses the same ids for other spans, so nothing can go on ringing.
