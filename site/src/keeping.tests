@@ -114,3 +114,20 @@ test "until a web is changed, the saved one stays, and the address opens what's 
 
   expect shown(open_tab(tab.address())) == shown(tab)
 }
+
+test "a tab that was left open doesn't save its old web over one that was made since" {
+  left_open = open()
+  other = open()
+  weave(other, "Lyre")
+  other.close()
+  left_open.type("Scale", "Mist")
+  expect shown(open()) == ("mist", (17, 0))
+}
+
+test "nor does a tab that was left open on a link" {
+  visitor = open_tab(one_thread)
+  weave(open(), "Lyre")
+  expect spans(visitor) == (1, 0)
+  visitor.click("Undo")
+  expect spans(visitor) == (17, 0) and spans(open()) == (17, 0)
+}
