@@ -1,6 +1,7 @@
 import test_tabs { BrowserTab, open_blank_tab, open_tab }
 import ./audio/speaker { Speaker }
 import ./helpers { SilentSpeaker, drag, open, open_bridge, spans, weave }
+import ./rules/notes { Scale }
 
 with test_tabs, Speaker = SilentSpeaker {}
 
@@ -130,4 +131,27 @@ test "nor does a tab that was left open on a link" {
   expect spans(visitor) == (1, 0)
   visitor.click("Undo")
   expect spans(visitor) == (17, 0) and spans(open()) == (17, 0)
+}
+
+type Deed = weave_lyre | clear | choose(Scale) | undo | redo | reload
+type Turns = List<(Bool, Deed)> where it.size <= 5
+
+test "whatever two tabs do by turns, both have the web that's saved" (turns: Turns) {
+  set_time_limit(180s)
+  (first, second) = (open_two_threads(), open_tab("/"))
+  for (is_first, deed) in turns {
+    tab = if is_first { first } else { second }
+    match deed {
+      :weave_lyre => weave(tab, "Lyre")
+      :clear => weave(tab, "Bare branches")
+      :choose(scale) => tab.type("Scale", scale.label)
+      :undo => tab.press("ctrl+z")
+      :redo => tab.press("ctrl+shift+z")
+      :reload => tab.reload()
+    }
+
+    expect shown(first) == shown(second)
+  }
+
+  expect shown(open_tab("/")) == shown(first)
 }
