@@ -17,7 +17,7 @@ Sound needs https or localhost, and starts at the first click.
 - **Tune** takes in or lets out each taut span until it's on a note of the scale, and never silences one. Choosing another scale does the same. The four scales are major pentatonic, minor pentatonic, hirajōshi and whole tone.
 - **Rain** plays the web for you, and **New web** has three patterns and bare branches.
 
-The help button lists the keys, with which every tool works too. The last web that you changed, in any tab, is kept in the browser, and the link button shares it. A friend's web replaces your saved one only once you change it, and undoing that change saves yours again. You can spin up to 240 spans.
+The help button lists the keys, with which every tool works too. Your web is kept in the browser, and the link button shares it. A change in one tab shows in the others, where it can be undone too. A friend's web replaces your saved one only once you change it, and undoing that change saves yours again. You can spin up to 240 spans.
 
 ## The rules
 

@@ -4,12 +4,29 @@ import router
 import storage
 import widgets/toasts
 import ./commands
+import ./hands
 import ./rules/piece { Piece }
 import ./session { Version }
 
-live slot = storage.slot("piece", "")
+live slot = storage.slot("piece", "", on.outside_change: follow_other_tab())
 
 pub fn saved() -> Piece? { Piece.parse(@slot.value) }
+
+// A tab that kept its old web would later save it over the new one. The hands let go last, since
+// ending a cut saves it.
+fn follow_other_tab() {
+  newer = saved() else return
+  session.catch_up(newer)
+  hands.withdraw_all()
+}
+
+// A tab that the browser has frozen doesn't hear the others save.
+task read_on_waking {
+  loop {
+    await Window.wait_for(["visibilitychange"])
+    @slot.read_again()
+  }
+}
 
 // A link's web goes in the address and the player's own doesn't, so that a reload opens the same
 // one.

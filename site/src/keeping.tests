@@ -1,6 +1,6 @@
 import test_tabs { BrowserTab, open_blank_tab, open_tab }
 import ./audio/speaker { Speaker }
-import ./helpers { SilentSpeaker, drag, open, open_bridge, spans, weave }
+import ./helpers { SilentSpeaker, drag, open, open_bridge, spans, start_drag, weave }
 import ./rules/notes { Scale }
 
 with test_tabs, Speaker = SilentSpeaker {}
@@ -133,6 +133,18 @@ test "nor does a tab that was left open on a link" {
   expect spans(visitor) == (17, 0) and spans(open()) == (17, 0)
 }
 
+test "a cut that's under way gives way to another tab's web, and Undo brings back this one's" {
+  tab = open_bridge()
+  tab.click("Cut")
+  start_drag(tab, (600, 200), (600, 380))
+  expect spans(tab) == (0, 2)
+  tab.store(:local, "piece", `"mist"`)
+  tab.pointer_up()
+  expect shown(tab) == ("mist", (0, 0)) and shown(open()) == ("mist", (0, 0))
+  tab.click("Undo")
+  expect shown(tab) == ("moonrise", (1, 0))
+}
+
 type Deed = weave_lyre | clear | choose(Scale) | undo | redo | reload
 type Turns = List<(Bool, Deed)> where it.size <= 5
 
@@ -154,4 +166,22 @@ test "whatever two tabs do by turns, both have the web that's saved" (turns: Tur
   }
 
   expect shown(open_tab("/")) == shown(first)
+}
+
+test "a tab that slept through another's save catches up when it's shown" {
+  tab = open_two_threads()
+  tab.hide()
+  tab.store(:local, "piece", `"mist"`, is_heard: false)
+  tab.show()
+  expect shown(tab) == ("mist", (0, 0))
+}
+
+test "a tab that slept keeps a web that it couldn't save" {
+  tab = open_two_threads()
+  tab.set_storage_full(true)
+  weave(tab, "Lyre")
+  expect tab.is_visible("Your changes couldn't be saved on this device.")
+  tab.hide()
+  tab.show()
+  expect spans(tab) == (17, 0)
 }

@@ -208,6 +208,18 @@ pub fn end_visit() {
   show_piece()
 }
 
+// Takes the player's web as another tab has saved it. If a link's web is showing, it stays, and Undo
+// leads from it to the newer one.
+pub fn catch_up(newer: Piece) {
+  if @is_visiting {
+    @history.record(Version { piece: newer })
+    @version.set_aside = newer
+  } else {
+    step_to(Version { piece: newer })
+    show_piece()
+  }
+}
+
 pub fn go_back() {
   if @history.undo(edit @version) { show_and_save() }
 }
@@ -226,6 +238,7 @@ fn show_piece() {
   @harp = @piece.harp
   @ringing = Ringing()
   @scraps = []
+  @stroke = Stroke {}
   @spider = Spider(@harp)
   @is_moving = true
   narrator.hush()
