@@ -40,3 +40,9 @@ test "the tightest web that a link can hold stays in the scene" {
   knot = piece.harp.pose.position(:knot(0))
   expect 0.0 < knot.x < scene_width and 0.0 < knot.y < scene_height
 }
+
+test "the largest web that a link can hold still reads back after a cut" {
+  var piece = Piece.parse("mist" + "_2.5-7.5-2000000".repeat(480)) else panic("it wasn't read")
+  _ = piece.harp.cut(0, 0.5)
+  expect Piece.parse(piece.to_text())?.harp.web.spans.size == 481
+}
