@@ -46,3 +46,29 @@ test "the largest web that a link can hold still reads back after a cut" {
   _ = piece.harp.cut(0, 0.5)
   expect Piece.parse(piece.to_text())?.harp.web.spans.size == 481
 }
+
+type Few = Int where 0 <= it <= 5
+type Cuts = List<u8> where it.size <= 4
+
+test "any web that's read, however full, can be cut and read again" (
+  loose_ends: Few,
+  knotted_threads: Few,
+  cuts: Cuts,
+) {
+  set_time_limit(120s)
+  var text = "mist"
+  for knot in 0..loose_ends + knotted_threads {
+    text.add("_2.100-{knot}-400000")
+    if knot >= loose_ends { text.add("_{knot}-7.100-400000") }
+  }
+
+  // Plain threads fill whatever room is left.
+  texts = List.filled_by(500, count => text + "_2.100-7.100-600000".repeat(count))
+  fullest = texts[texts.partition_point(it => Piece.parse(it) is not none) - 1]
+  var piece = Piece.parse(fullest) else panic("it was just read")
+  for cut in cuts {
+    _ = piece.harp.cut(piece.harp.web.spans.key_at(Int(cut) % 32), 0.5)
+  }
+
+  expect Piece.parse(piece.to_text())?.harp.web.spans.size == piece.harp.web.spans.size
+}
