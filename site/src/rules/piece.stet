@@ -13,8 +13,12 @@ import ./web { Web }
 // A harp at rest, and the scale that the player is working in.
 pub data Piece { harp: Harp, scale: Scale }
 
-// Cutting each span of a full web in two is the furthest that a player can go.
-const most_saved_spans = 2 * most_spans
+// This is twice the bulk of any web that's spun by hand.
+const most_bulk = 4 * most_spans
+
+// How many spans a web could be cut into. Unlike its number of spans, no cut adds to this, so a web
+// that was small enough to read still is when it's saved.
+fn bulk(harp: Harp) -> Int { 2 * harp.web.spans.size - harp.pose.knots.size }
 
 // This is a hundred scenes wide. Anything longer wasn't spun by hand.
 type SavedSilk = Int where 0 <= it <= 120_000_000
@@ -36,11 +40,13 @@ fn Piece.end_text(self, end: End) -> Text {
 pub fn Piece.parse(text: Str) -> Piece? {
   parts = text.split('_').list()
   scale = try Scale.from_name(try parts.first())
-  if parts.size - 1 > most_saved_spans { return none }
+  if parts.size - 1 > most_bulk { return none }
 
   var spans = Spans()
   for id, part in parts[1..] { spans[id] = try parse_span(part) }
-  Piece { harp: Harp(try Web.of(spans, spans.size), Pose {}).settled(), scale }
+  harp = Harp(try Web.of(spans, spans.size), Pose {})
+  if bulk(harp) > most_bulk { return none }
+  Piece { harp: harp.settled(), scale }
 }
 
 fn parse_span(text: Str) -> Span? {
