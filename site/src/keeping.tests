@@ -185,3 +185,15 @@ test "a tab that slept keeps a web that it couldn't save" {
   tab.show()
   expect spans(tab) == (17, 0)
 }
+
+test "opening the link to the web that's showing keeps what can be redone" {
+  tab = open()
+  tab.click("Cut")
+  drag(tab, (560, 370), (640, 370))
+  weave(tab, "Lyre")
+  tab.click("Undo")
+  tab.click("Copy a link")
+  link = tab.copied() else panic("nothing was copied")
+  tab.visit("/#{link.cut('#').1 else ""}")
+  expect tab.is_enabled("Redo")
+}
