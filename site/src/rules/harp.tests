@@ -153,8 +153,12 @@ test "whatever is spun, cut and tidied, its link has the same ties and silk" (
   var harp = bridge()
   for move in moves { make_move(edit harp, move) }
   if is_tidied { harp.tidy() }
-  read = Piece.parse(Piece { harp, scale: :mist }.to_text())
+  text = Piece { harp, scale: :mist }.to_text()
+  read = Piece.parse(text)
   expect read.map(piece => renumbered(piece.harp)) == renumbered(harp)
+
+  // The page tells one web from another by its text.
+  expect read?.to_text() == text
 }
 
 test "a tie at the very end of a span leaves a span with no silk, and still comes to rest" {
