@@ -23,17 +23,22 @@ fn bulk(harp: Harp) -> Int { 2 * harp.web.spans.size - harp.pose.knots.size }
 // This is a hundred scenes wide. Anything longer wasn't spun by hand.
 type SavedSilk = Int where 0 <= it <= 120_000_000
 
+// Knots are numbered as they're met, so a web has the same text once it's read back.
 pub fn Piece.to_text(self) -> Text {
-  spans =
-    @harp.web.spans.map((_, span) => "_{@end_text(span.from)}-{@end_text(span.to)}-{span.silk}")
-  "{@scale.name}{spans.join("")}"
+  var text = "{@scale.name}", numbers = Map<Int, Int>()
+  for _, span in @harp.web.spans {
+    from = end_text(span.from, edit numbers)
+    to = end_text(span.to, edit numbers)
+    text.add("_{from}-{to}-{span.silk}")
+  }
+
+  text
 }
 
-fn Piece.end_text(self, end: End) -> Text {
+fn end_text(end: End, edit numbers: Map<Int, Int>) -> Text {
   match end {
     :perch(perch) => "{Int(perch.branch)}.{perch.percent}"
-    :knot(knot) =>
-      "{@harp.pose.knots.position(knot) else panic("a pose has every knot of its web")}"
+    :knot(knot) => "{numbers.get_or_insert(knot, numbers.size)}"
   }
 }
 
