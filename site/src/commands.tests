@@ -1,0 +1,22 @@
+import test_tabs { BrowserTab, css }
+import ./audio/speaker { Speaker }
+import ./helpers { SilentSpeaker, open }
+
+with test_tabs, Speaker = SilentSpeaker {}
+
+fn is_on(tab: BrowserTab, button: Str) -> Bool { tab.attribute(button, "aria-pressed") == "true" }
+
+test "M mutes just after a scale was chosen, and doesn't choose one that begins with M" {
+  tab = open()
+  tab.type("Scale", "Blossom")
+  tab.press_in("Scale", "m")
+  expect tab.value("Scale") == "blossom" and is_on(tab, "Mute")
+}
+
+test "M that's held a little too long still mutes" {
+  tab = open()
+  tab.key_down("m")
+  tab.key_repeat("m")
+  tab.key_up("m")
+  expect is_on(tab, "Mute")
+}
