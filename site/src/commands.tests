@@ -20,3 +20,14 @@ test "M that's held a little too long still mutes" {
   tab.key_up("m")
   expect is_on(tab, "Mute")
 }
+
+test "a key presses its button once, wherever the focus is and however long it's held" {
+  (key, button) = each(("s", "Spin"), ("c", "Cut"), ("r", "Rain"), ("m", "Mute"))
+  tab = open()
+  tab.focus(each("Scale", "New web", "Rain", css(".web")))
+  tab.key_down(key)
+  for _ in 0..3 {
+    expect is_on(tab, button)
+    tab.key_repeat(key)
+  }
+}
