@@ -25,7 +25,10 @@ view Page() {
 
   fn press_key(event: KeyEvent) {
     Speaker.wake()
-    if @listener.press(event, commands.keys) is some(command) { commands.run(command) }
+
+    // The list of scales counts as a text field, but nothing on this page is typed in.
+    command = @listener.press(KeyEvent { ..event, in_text_field: false }, commands.keys) else return
+    if not event.repeat or command is (:undo | :redo) { commands.run(command) }
   }
 
   <main

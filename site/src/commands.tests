@@ -1,6 +1,6 @@
 import test_tabs { BrowserTab, css }
 import ./audio/speaker { Speaker }
-import ./helpers { SilentSpeaker, open }
+import ./helpers { SilentSpeaker, open, spans, weave }
 
 with test_tabs, Speaker = SilentSpeaker {}
 
@@ -30,4 +30,21 @@ test "a key presses its button once, wherever the focus is and however long it's
     expect is_on(tab, button)
     tab.key_repeat(key)
   }
+}
+
+test "Undo goes on for as long as its keys are held" {
+  tab = open()
+  weave(tab, "Lyre")
+  weave(tab, "Bare branches")
+  tab.key_down("ctrl")
+  tab.key_down("z")
+  tab.key_repeat("z")
+  expect spans(tab) == (71, 0)
+}
+
+test "an open menu keeps its letters" {
+  tab = open()
+  tab.press_in("New web", "enter")
+  tab.press("r")
+  expect tab.is_focused("Rosette") and not is_on(tab, "Rain")
 }
