@@ -1,7 +1,7 @@
 import test_tabs { css, wait }
 import ./audio/speaker { Speaker }
 import ./helpers {
-  SilentSpeaker, drag, heard, open_bridge, point, remark, spans, start_drag, weave,
+  SilentSpeaker, drag, heard, open, open_bridge, point, remark, spans, start_drag, weave,
 }
 
 with test_tabs, Speaker = SilentSpeaker {}
@@ -49,4 +49,15 @@ test "a new web doesn't carry on the old one's ringing" {
   expect heard().size == 1
   weave(tab, "Lyre")
   expect heard().is_empty()
+}
+
+test "a finger's tap cuts while another finger is in the middle of a stroke" {
+  tab = open()
+  tab.click("Cut")
+  tab.finger_down(css(".web"), 440.0, 140.0)
+  tab.finger_move(css(".web"), 510.0, 140.0)
+  tab.finger_down(css(".web"), 732.0, 685.0, finger: 2)
+  tab.finger_up(finger: 2)
+  tab.finger_up()
+  expect tab.count(css(".span")) == 71 + 2
 }
