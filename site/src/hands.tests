@@ -61,3 +61,26 @@ test "a finger's tap cuts while another finger is in the middle of a stroke" {
   tab.finger_up()
   expect tab.count(css(".span")) == 71 + 2
 }
+
+test "two fingers cut just what each would alone, whichever lands or lifts first" {
+  set_time_limit(120s)
+
+  // Threads cross the middle at heights of about 93, 288 and 513.
+  tab = open()
+  tab.visit("/#moonrise_1.100-6.100-310000_2.100-7.100-580000_3.100-8.100-575000")
+  tab.click("Cut")
+
+  // Finger 1 taps the bottom thread. Finger 2 strokes from beside the middle one through the top
+  // one, and comes back to where it began, which isn't a tap.
+  for finger in each([1, 2], [2, 1]) {
+    tab.finger_down(css(".web"), 600.0, if finger == 1 { 513.0 } else { 275.0 }, finger: finger)
+    if finger == 2 {
+      for y in [50.0, 275.0] { tab.finger_move(css(".web"), 600.0, y, finger: finger) }
+    }
+  }
+
+  for finger in each([1, 2], [2, 1]) { tab.finger_up(finger: finger) }
+  expect spans(tab) == (1, 4)
+  tab.click("Copy a link")
+  expect tab.copied() is some(link) and link.contains("_2.100-7.100-")
+}
