@@ -28,7 +28,9 @@ pub fn Pointer.spot(self) -> Spot? { aim.spot_near(session.harp, @position, @rea
 
 pub data Pull { perch: Perch, grabbed_at: Vector, first_bend: Vector, strummed_bend: Vector }
 
-pub type Gesture = hovering | sweeping | pulling(Pull) | casting(from: Spot) | cutting(from: Vector)
+pub data Slash { start: Vector, has_crossed_silk: Bool = false }
+
+pub type Gesture = hovering | sweeping | pulling(Pull) | casting(from: Spot) | cutting(Slash)
 
 pub data Hand { pointer: Pointer, gesture: Gesture = :hovering }
 
@@ -57,7 +59,7 @@ pub fn press(pointer: Pointer) {
   gesture = match @tool {
     :play => start_playing(pointer)
     :spin => start_casting(pointer)
-    :cut => :cutting(pointer.position)
+    :cut => :cutting(Slash { start: pointer.position })
   }
 
   @all[pointer.id] = Hand { pointer, gesture }
@@ -98,8 +100,9 @@ fn finish_casting(from: Spot, pointer: Pointer) {
   }
 }
 
-fn snip_if_clicked(from: Vector, pointer: Pointer) {
-  is_click = not session.has_cut and from.distance_to(pointer.position) < pointer.reach / 2.0
+fn snip_if_clicked(slash: Slash, pointer: Pointer) {
+  is_click =
+    not slash.has_crossed_silk and slash.start.distance_to(pointer.position) < pointer.reach / 2.0
   if is_click and pointer.touch() is some(touch) { session.cut(touch) }
 }
 
@@ -110,7 +113,8 @@ pub fn move(pointer: Pointer) {
     :hovering | :sweeping => session.sweep(last.position, pointer.position, strength(last, pointer))
     :pulling(pull) => drag_branch(edit pull, pointer.position)
     :casting(_) => {}
-    :cutting(_) => for touch in aim.crossed(session.harp, last.position, pointer.position) {
+    :cutting(slash) => for touch in aim.crossed(session.harp, last.position, pointer.position) {
+      slash.has_crossed_silk = true
       session.cut(touch)
     }
   }
@@ -144,7 +148,7 @@ pub fn release(pointer: Pointer) {
     :hovering | :sweeping => {}
     // A finger can slip as it lifts, so the thread lands where it was last shown.
     :casting(from) => finish_casting(from, hand.pointer)
-    :cutting(from) => snip_if_clicked(from, pointer)
+    :cutting(slash) => snip_if_clicked(slash, pointer)
     :pulling(pull) => if pull.strummed_bend != pull.first_bend { session.strum(pull.perch.branch) }
   }
 

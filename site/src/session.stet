@@ -168,7 +168,7 @@ pub fn cut(touch: Touch) {
   @is_moving = true
 }
 
-pub live has_cut = @stroke.cuts > 0
+live has_cut = @stroke.cuts > 0
 
 pub fn finish_stroke() {
   if not @has_cut { return }
@@ -208,8 +208,8 @@ pub fn end_visit() {
   show_piece()
 }
 
-// Takes the player's web as another tab has saved it. If a link's web is showing, it stays, and Undo
-// leads from it to the newer one.
+// Takes the player's web as another tab has saved it. If a link's web is showing, it stays, and
+// Undo leads from it to the newer one.
 pub fn catch_up(newer: Piece) {
   if @is_visiting {
     @history.record(Version { piece: newer })
