@@ -1,6 +1,7 @@
 import test_tabs { BrowserTab, css }
 import ./audio/speaker { Speaker }
 import ./helpers { SilentSpeaker, open }
+import ./rules/trees { Branch }
 
 with test_tabs, Speaker = SilentSpeaker {}
 
@@ -34,4 +35,13 @@ test "the keys can cut just the middle one of three threads that lie close toget
   tab.click("Copy a link")
   link = tab.copied() else panic("nothing was copied")
   expect ["2.100", "2.98", "2.96"].map(end => link.contains("_{end}-7.100-")) == [true, false, true]
+}
+
+test "the keys can point at both ends of every branch" {
+  set_time_limit(120s)
+  goal = each(Branch.all).at_rest().point(each(0.0, 1.0))
+  tab = open()
+  tab.visit("/#mist")
+  steer(tab, goal.x, goal.y)
+  expect at(drawn_at(tab, "cx"), drawn_at(tab, "cy")).distance_to(goal) < 1.0
 }
