@@ -1,12 +1,13 @@
 // A pointer that the arrow keys move, so that every tool works without a mouse.
 import ./hands { Pointer }
-import ./rules/trees { scene_height, scene_width }
+import ./rules/trees { root_y, scene_width }
 import ./rules/vector { at }
 
 // No browser gives a real pointer this id.
 const id = -100
 
 const step = 16.0
+const fine_step = 1.0
 
 pub var position = at(scene_width / 2.0, 160.0)
 
@@ -14,11 +15,12 @@ pub live is_in_use = hands.all.has(id)
 
 pub fn press_key(event: KeyEvent) {
   if event.ctrl or event.meta or event.alt { return }
+  distance = if event.shift { fine_step } else { step }
   match event.key {
-    "ArrowLeft" => move(-step, 0.0, event)
-    "ArrowRight" => move(step, 0.0, event)
-    "ArrowUp" => move(0.0, -step, event)
-    "ArrowDown" => move(0.0, step, event)
+    "ArrowLeft" => move(-distance, 0.0, event)
+    "ArrowRight" => move(distance, 0.0, event)
+    "ArrowUp" => move(0.0, -distance, event)
+    "ArrowDown" => move(0.0, distance, event)
     " " => if not event.repeat { press_or_release(event) }
     else => return
   }
@@ -34,8 +36,7 @@ fn pointer(event: KeyEvent) -> Pointer {
 
 fn move(x: F64, y: F64, event: KeyEvent) {
   if not @is_in_use { hands.move(pointer(event)) }
-  @position =
-    at((@position.x + x).clamp(0.0, scene_width), (@position.y + y).clamp(0.0, scene_height))
+  @position = at((@position.x + x).clamp(0.0, scene_width), (@position.y + y).clamp(0.0, root_y))
   hands.move(pointer(event))
 }
 

@@ -5,6 +5,9 @@ import ./vector { Vector, at }
 pub const scene_width = 1200.0
 pub const scene_height = 800.0
 
+// The trunks begin a little below the scene.
+pub const root_y = 900.0
+
 // A trunk counts as a branch. Every other branch forks from its trunk, a share of the way up.
 // `bow` is the control point of the branch's curve. Saved webs number the branches in this order.
 pub table Branch | is_left: Bool | fork: F64 | bow: Vector       | tip: Vector {
@@ -43,7 +46,7 @@ pub fn Branch.is_trunk(self) -> Bool { self == @trunk() }
 
 // The branch's shape when nothing pulls on it.
 pub fn Branch.at_rest(self) -> Curve {
-  root = at(if @is_left { 95.0 } else { 1110.0 }, 900.0)
+  root = at(if @is_left { 95.0 } else { 1110.0 }, root_y)
   trunk = Curve { start: root, control: @trunk().bow, end: @trunk().tip }
   Curve { start: trunk.point(@fork), control: @bow, end: @tip }
 }

@@ -26,7 +26,7 @@ pub view Help(on.close) {
           <b>"Tune. "</b>"The spider takes in or lets out each taut span until it's in the scale."
         </p>
         <p class="muted">
-          "With no mouse, Tab to the web. The arrow keys move a pointer, and Space presses it or lets go."
+          "With no mouse, Tab to the web. The arrow keys move a pointer, and Space presses it or lets go. Hold Shift for small steps."
         </p>
       </div>
       <shortcuts.Sheet commands={commands.keys}/>
