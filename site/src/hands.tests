@@ -84,3 +84,14 @@ test "two fingers cut just what each would alone, whichever lands or lifts first
   tab.click("Copy a link")
   expect tab.copied() is some(link) and link.contains("_2.100-7.100-")
 }
+
+test "a thread falls silent while its branch is pushed in, though it's taut at rest" {
+  set_time_limit(120s)
+  tab = open_bridge()
+  tab.click("Play")
+  start_drag(tab, (305, 295), (305, 295))
+  expect heard().size == 1
+  point(tab, 385, 295)
+  wait(200ms)
+  expect spans(tab) == (0, 1) and heard().is_empty() and tab.count(css(".flutter")) == 1
+}
