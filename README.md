@@ -9,6 +9,11 @@ A web page where you spin silk between two treetops, and play it. Each span take
 
 Sound needs https or localhost, and starts at the first click.
 
+## Open questions for the owner
+
+- **Should the page keep more than one web?** It keeps one, and Undo lasts only until the tab is closed or reloaded. After that, a web that was replaced by New web, or by a change to a friend's, is gone unless its link was copied. The page could ask first, or keep a shelf of earlier webs.
+- **Is it all right for Tune to miss now and then?** It leaves about one random web in 7,000 partly tuned, and says so. A second press finishes half of those. A longer search would hold the page up for longer.
+
 ## How to play
 
 - **Play.** Sweep the pointer across the silk. Drag a branch to strum its chord and bend it. One finger can pull while another plucks.
@@ -17,7 +22,7 @@ Sound needs https or localhost, and starts at the first click.
 - **Tune** takes in or lets out each taut span until it's on a note of the scale, and never silences one. Choosing another scale does the same. The four scales are major pentatonic, minor pentatonic, hirajōshi and whole tone.
 - **Rain** plays the web for you, and **New web** has three patterns and bare branches.
 
-The help button lists the keys, with which every tool works too. Your web is kept in the browser, and the link button shares it. A change in one tab shows in the others, where it can be undone too. A friend's web replaces your saved one only once you change it, and undoing that change saves yours again. You can spin up to 240 spans.
+The help button lists the keys, with which every tool works too. Their pointer goes no further than the trunks' feet and the scene's sides. Your web is kept in the browser, and the link button shares it. A change in one tab shows in the others, where it can be undone too. A friend's web replaces your saved one only once you change it, and undoing that change saves yours again. You can spin up to 240 spans.
 
 ## The rules
 
@@ -25,7 +30,7 @@ These are proved of the functions in site/src/rules that the page calls, for cal
 
 - **Tying onto a thread replaces that span with exactly two.** They meet the new thread in a new knot, and have the old span's silk between them. Every other span keeps its ends and its silk, and nothing else is added (`Harp.spin`).
 - **A thread is refused just if** an end is on nothing, it's too short, both ends are on one branch or one span, or the web would have too many spans. A refused one changes nothing (`Harp.spin`). Working out where an end is and what it's on is only tested, as are the limits of 30 units and 240 spans.
-- **A slack span never sounds a pitch.** The list of tones to play has none for a slack span, or for any whose ends are no further apart than its silk is long. It has one for every taut span that's ringing, at that span's present pitch (`Ringing.tones`). The page gives the speaker that list or silence, and nothing else (`session.sound`, whose proof relies on Stet's experimental model of a page).
+- **A slack span never sounds a pitch.** The list of tones to play has none for a slack span, or for any whose ends are no further apart than its silk is long. It has one for every taut span that's ringing, at that span's present pitch (`Ringing.tones`). The page gives the speaker that list or silence, and nothing else (`session.sound`, whose proof relies on Stet's experimental model of a page). That the list is for the web as it's moving on the screen, and not as it will rest, is only tested.
 - **After a cut, silk with no path to a branch falls away, and all the rest stays attached.** There are as many falling shapes as spans that fell (`Harp.cut`). No web ever holds silk without such a path, even one that's read from a link (`Web`).
 - **The spans that count as loose are just those that lead only to cut ends,** after any change. Every knot of the web has a position, and no other knot does (`Harp`).
 - **Tidying takes all the loose spans, and no others.** The rest keep their ends and their silk, and none is left loose (`Harp.tidy`).
@@ -42,14 +47,14 @@ These are only tested.
 - **Tune puts each taut span on its nearest note,** unless another is needed to keep it or another span taut, with half a percent of tension to spare. A span that's within half a percent of sounding is kept taut too, where it can be. Tune looks for other notes among those of the span and its neighbors, and gives up after about 200 tries, which may take a second or two. So it can miss a tuning that exists. It then tunes the spans that it safely can, says how many stayed out of tune, and the button goes on counting those. Tuning may also pull a slack span taut, which then gets a note too.
 - Finding the span or branch that a pointer means, where along a span a tie or a cut falls, and all that's drawn or said.
 - That a thread lands where it was last shown, even if a finger slips as it lifts.
-- That the speaker is kept up to date, plays its tones at their pitch, and stops a withdrawn one within 80 ms.
+- That the speaker is kept up to date, plays its tones at their pitch, and stops a withdrawn one within 80 ms. It plays only the 32 loudest, and none above 12 kHz.
 - That knots settle where their pulls balance, and the formulas for tension and pitch.
 - That tremors weaken at each knot, and don't pass through a branch or a loose end.
-- Rain, undo, saving and links. Every page test also checks, after each event, that the web to be saved is the one on the screen, unless a cut is under way.
+- Rain, undo, saving, links and several tabs. Every page test also checks, after each event, that the web to be saved is the one on the screen, unless a cut is under way.
 
 To find where a web will rest, the page follows its motion for up to two minutes. A web that's still moving after that may drift off its notes. The page also takes a knot that's barely creeping to be at rest, which left a tuned span 9 cents off in one of 100,000 random webs.
 
-The connection to the browser's audio, which adds an echo and a limiter, has no test of its output. It was measured once in Chromium, and no other browser has been tried.
+The connection to the browser's audio, which adds an echo and a limiter, has no test of its output. It has been measured by hand in Chromium, and no other browser has been tried.
 
 ## Where the brief was silent
 
