@@ -95,3 +95,22 @@ test "a thread falls silent while its branch is pushed in, though it's taut at r
   wait(200ms)
   expect spans(tab) == (0, 1) and heard().is_empty() and tab.count(css(".flutter")) == 1
 }
+
+test "a cut ends when the context menu opens" {
+  tab = open()
+  tab.click("Cut")
+  start_drag(tab, (820, 20), (820, 20))
+  tab.fire_event(css(".web"), "contextmenu")
+  point(tab, 820, 680)
+  expect spans(tab) == (71, 0)
+}
+
+// A fired event is a mouse's, in the middle of the element, with no button down.
+test "a cut ends when the mouse moves with no button down" {
+  tab = open()
+  tab.click("Cut")
+  start_drag(tab, (820, 20), (820, 20))
+  tab.fire_event(css(".web"), "pointermove")
+  point(tab, 820, 680)
+  expect spans(tab) == (71, 0)
+}
