@@ -20,8 +20,11 @@ pub table Tool | label: Str | hint: Str {
   cut          | "Cut"      | "Drag across silk to cut it. Whatever loses its hold on the trees will fall."
 }
 
+// An idle mouse is one that has no button down.
+pub type Device = idle_mouse | pressed_mouse | other
+
 // One report from a mouse, a pen or a finger. Its position and reach are in the scene's units.
-pub data Pointer { id: Int, position: Vector, reach: F64, milliseconds: F64 }
+pub data Pointer { id: Int, position: Vector, reach: F64, milliseconds: F64, device: Device }
 
 pub fn Pointer.touch(self) -> Touch? { aim.span_near(session.harp, @position, @reach) }
 pub fn Pointer.spot(self) -> Spot? { aim.spot_near(session.harp, @position, @reach) }
@@ -107,6 +110,9 @@ fn snip_if_clicked(slash: Slash, pointer: Pointer) {
 }
 
 pub fn move(pointer: Pointer) {
+  // A mouse with no button down never cuts or pulls, whatever it was last known to be doing.
+  claim if pointer.device == :idle_mouse { session.cut never called and session.hold never called }
+
   var hand = @all.get(pointer.id) else Hand { pointer }
   last = replace(edit hand.pointer, pointer)
   match edit hand.gesture {

@@ -1,4 +1,4 @@
-import test_tabs { css, wait }
+import test_tabs { BrowserTab, css, wait }
 import ./audio/speaker { Speaker }
 import ./helpers {
   SilentSpeaker, drag, heard, open, open_bridge, point, remark, spans, start_drag, weave,
@@ -113,4 +113,65 @@ test "a cut ends when the mouse moves with no button down" {
   tab.fire_event(css(".web"), "pointermove")
   point(tab, 820, 680)
   expect spans(tab) == (71, 0)
+}
+
+// Tries each sign that the mouse's release is lost. The menu may open over anything.
+fn lose_release(tab: BrowserTab) {
+  (target, event) = each((".web", "pointermove"), (".web", "contextmenu"), ("h1", "contextmenu"))
+  tab.fire_event(css(target), event)
+}
+
+test "a stroke whose release is lost keeps the cuts that it made, as one step" {
+  set_time_limit(120s)
+  tab = open()
+  tab.click("Cut")
+  start_drag(tab, (430, 140), (600, 130))
+  point(tab, 800, 130)
+  lose_release(tab)
+  expect remark(tab).starts_with("Cut 2 spans.")
+  point(tab, 820, 680)
+  tab.pointer_up()
+  expect tab.count(css(".span")) == 71 + 2
+  tab.click("Undo")
+  expect spans(tab) == (71, 0) and tab.is_disabled("Undo")
+}
+
+test "a thread whose release is lost is dropped" {
+  set_time_limit(120s)
+  tab = open_bridge()
+  start_drag(tab, (602, 288), (455, 715))
+  expect tab.count(css(".cast")) == 1
+  lose_release(tab)
+  expect tab.count(css(".cast")) == 0
+  point(tab, 455, 715)
+  tab.pointer_up()
+  expect spans(tab) == (1, 0)
+}
+
+test "a branch whose release is lost is let go" {
+  set_time_limit(120s)
+  tab = open_bridge()
+  tab.click("Play")
+  start_drag(tab, (305, 295), (385, 295))
+  wait(200ms)
+  expect spans(tab) == (0, 1)
+  lose_release(tab)
+  point(tab, 385, 295)
+  wait(2s)
+  expect spans(tab) == (1, 0)
+}
+
+test "a finger and the keys' pointer go on through a long press, and whatever the mouse does" {
+  set_time_limit(120s)
+  tab = open_bridge()
+  tab.finger_down(css(".web"), 500.0, 290.0)
+  tab.finger_move(css(".web"), 455.0, 715.0)
+  tab.focus(css(".web"))
+  for _ in 0..8 { tab.press("down") }
+  tab.press("space")
+  wait(2s)
+  lose_release(tab)
+  expect tab.count(css(".cast")) == 2
+  tab.finger_up()
+  expect tab.count(css(".span")) == 3
 }

@@ -31,7 +31,7 @@ pub fn press_key(event: KeyEvent) {
 pub fn put_away() { hands.withdraw(id) }
 
 fn pointer(event: KeyEvent) -> Pointer {
-  Pointer { id, position: @position, reach: 1.25 * step, milliseconds: event.time_stamp }
+  Pointer { id, position: @position, reach: 1.25 * step, milliseconds: event.time_stamp, device: :other }
 }
 
 fn move(x: F64, y: F64, event: KeyEvent) {

@@ -1,5 +1,6 @@
 // The trees and the web, and the surface that hears the player's pointers.
-import ../hands { Pointer }
+import browser
+import ../hands { Device, Pointer }
 import ../keyboard_pointer
 import ../rules/trees { scene_height, scene_width }
 import ../rules/vector { at }
@@ -18,7 +19,15 @@ fn pointer(event: PointerEvent) -> Pointer {
     position: at(scene_width, scene_height) / 2.0 + from_middle / scale,
     reach: (if event.touch { 22.0 } else { 18.0 }) / scale,
     milliseconds: event.time_stamp,
+    device: device(event),
   }
+}
+
+// This goes by the buttons, since not every browser gives a pressed mouse a pressure.
+fn device(event: PointerEvent) -> Device {
+  if event.touch or event.pen { return :other }
+  buttons = browser.event_of(event.handle)?.as<MouseEvent>()?.buttons
+  if buttons == 0 { :idle_mouse } else { :pressed_mouse }
 }
 
 pub view Stage() {
