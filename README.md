@@ -22,6 +22,8 @@ Sound needs https or localhost, and starts at the first click.
 - **Tune** takes in or lets out each taut span until it's on a note of the scale, and never silences one. Choosing another scale does the same. The four scales are major pentatonic, minor pentatonic, hirajōshi and whole tone.
 - **Rain** plays the web for you, and **New web** has three patterns and bare branches.
 
+A mouse's drag ends if the window loses the focus, the context menu opens, or the mouse moves with no button down. Cuts that were made stay, as one step, a thread that's being cast is dropped, and a branch is let go.
+
 The help button lists the keys, with which every tool works too. Their pointer goes no further than the trunks' feet and the scene's sides. Your web is kept in the browser, and the link button shares it. A change in one tab shows in the others, where it can be undone too. A friend's web replaces your saved one only once you change it, and undoing that change saves yours again. You can spin up to 240 spans.
 
 ## The rules
@@ -36,6 +38,7 @@ These are proved of the functions in site/src/rules that the page calls, for cal
 - **Tidying takes all the loose spans, and no others.** The rest keep their ends and their silk, and none is left loose (`Harp.tidy`).
 - **Waiting or pulling a branch changes no span's ends or silk** (`Harp.advance`).
 - **Tuning changes only how much silk the spans have.** It adds none, removes none, and ties none to anything else (`Harp.tune`).
+- **Moving a mouse with no button down never cuts, or pulls a branch** (`hands.move`). Reading its buttons from the browser, and ending a drag at the context menu, are only tested.
 
 One rule is checked on every call, and what's proved is that no tuning gets past the check.
 

@@ -4,6 +4,7 @@ import widgets/shortcuts
 import widgets/toasts
 import widgets/tooltips
 import ./commands
+import ./hands
 import ./session
 import ./views/masthead { Masthead }
 import ./audio/speaker { BrowserSpeaker, Speaker }
@@ -35,6 +36,7 @@ view Page() {
     class="dark"
     on.pointerdown={Speaker.wake()}
     on.pointerup={Speaker.wake()}
+    on.contextmenu={hands.hear_context_menu(event)}
     on.keydown={press_key(event)}
   >
     <Sky/>

@@ -114,6 +114,12 @@ pub fn move(pointer: Pointer) {
   claim if pointer.device == :idle_mouse { session.cut never called and session.hold never called }
 
   var hand = @all.get(pointer.id) else Hand { pointer }
+  if pointer.device == :idle_mouse and hand.gesture is not :hovering {
+    // The browser never reported the release.
+    withdraw(pointer.id)
+    hand = Hand { pointer }
+  }
+
   last = replace(edit hand.pointer, pointer)
   match edit hand.gesture {
     :hovering | :sweeping => session.sweep(last.position, pointer.position, strength(last, pointer))
@@ -174,6 +180,13 @@ pub fn withdraw(id: Int) {
 
 pub fn withdraw_all() {
   for id in @all.keys() { withdraw(id) }
+}
+
+// A button that's let go while the context menu is open may never be reported. A finger's long
+// press can ask for that menu too, and ends nothing.
+pub fn hear_context_menu(event: PointerEvent) {
+  if event.touch or event.pen { return }
+  for id in @all.filter((_, hand) => hand.pointer.device != :other).keys() { withdraw(id) }
 }
 
 // A button that's let go in another window may never be reported.
