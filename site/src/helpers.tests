@@ -69,3 +69,34 @@ pub fn open_bridge() -> BrowserTab {
   drag(tab, (305, 295), (900, 280))
   tab
 }
+
+// Spins three spans from the bridge, and leaves the tool on Spin.
+pub fn open_fork() -> BrowserTab {
+  tab = open_bridge()
+  drag(tab, (602, 288), (455, 715))
+  tab
+}
+
+// The part of the link that says what's on the screen.
+pub fn link(tab: BrowserTab) -> Text {
+  tab.click("Copy a link")
+  tab.copied()?.cut('#').1 else panic("no link was copied")
+}
+
+pub fn open_list(tab: BrowserTab) {
+  tab.click("New web")
+  tab.click("Earlier webs")
+}
+
+// What each entry of Earlier webs says, from the front.
+pub fn listed(tab: BrowserTab) -> List<Text> {
+  open_list(tab)
+  entries = tab.texts(css(".entry"))
+  tab.click("Close")
+  entries
+}
+
+pub fn choose_entry(tab: BrowserTab, position: Int) {
+  open_list(tab)
+  tab.click(css("li:nth-child({position + 1}) .entry"))
+}
