@@ -1,4 +1,4 @@
-import test_tabs { BrowserTab, css, open_tab, wait }
+import test_tabs { BrowserTab, css, open_blank_tab, open_tab, wait }
 import ./audio/speaker { Speaker }
 import ./rules/notes
 import ./rules/ringing { Tone }
@@ -27,6 +27,14 @@ pub fn sounding() -> Map<Int, F64> {
 pub fn open() -> BrowserTab {
   tab = open_tab("/")
   tab.set_frame_rate(20)
+  tab
+}
+
+// A tab whose saved web is two threads, which are quicker to open than the orb.
+pub fn open_two_threads() -> BrowserTab {
+  tab = open_blank_tab()
+  tab.store(:local, "piece", `"blossom_2.100-7.100-900000_3.100-8.100-900000"`)
+  tab.visit("/")
   tab
 }
 

@@ -1,6 +1,8 @@
-import test_tabs { BrowserTab, open_blank_tab, open_tab }
+import test_tabs { BrowserTab, open_tab }
 import ./audio/speaker { Speaker }
-import ./helpers { SilentSpeaker, drag, open, open_bridge, spans, start_drag, weave }
+import ./helpers {
+  SilentSpeaker, drag, open, open_bridge, open_two_threads, spans, start_drag, weave,
+}
 import ./rules/notes { Scale }
 
 with test_tabs, Speaker = SilentSpeaker {}
@@ -76,14 +78,6 @@ test "Back leaves a link's web for the player's own, and Forward returns to it" 
   expect spans(tab) == (17, 0)
   tab.forward()
   expect spans(tab) == (1, 0)
-}
-
-// A tab whose saved web is two threads, which are quicker to open than the orb.
-fn open_two_threads() -> BrowserTab {
-  tab = open_blank_tab()
-  tab.store(:local, "piece", `"blossom_2.100-7.100-900000_3.100-8.100-900000"`)
-  tab.visit("/")
-  tab
 }
 
 // Enough to tell the webs in these tests apart.

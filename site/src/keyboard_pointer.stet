@@ -31,7 +31,13 @@ pub fn press_key(event: KeyEvent) {
 pub fn put_away() { hands.withdraw(id) }
 
 fn pointer(event: KeyEvent) -> Pointer {
-  Pointer { id, position: @position, reach: 1.25 * step, milliseconds: event.time_stamp, device: :other }
+  Pointer {
+    id,
+    position: @position,
+    reach: 1.25 * step,
+    milliseconds: event.time_stamp,
+    device: :other,
+  }
 }
 
 fn move(x: F64, y: F64, event: KeyEvent) {
