@@ -18,17 +18,22 @@ pub table Pattern | label: Str {
 
 // The pattern at rest, with every span on a note of the scale.
 pub fn Pattern.woven(self, scale: Scale) -> Harp {
-  draft = match self {
+  draft = @draft(scale)
+  web = Web.of(draft.spans, draft.spans.size) else panic("a pattern hangs from the branches")
+  var harp = Harp(web, draft.pose)
+  harp.haul_to(Map.of_pairs(draft.pitches.map((id, hertz) => (id, scale.nearest(hertz)))))
+  harp.settled()
+}
+
+pub fn Pattern.span_count(self, scale: Scale) -> Int { @draft(scale).spans.size }
+
+fn Pattern.draft(self, scale: Scale) -> Draft {
+  match self {
     :orb => orb()
     :rosette => rosette()
     :lyre => lyre(scale)
     :bare => Draft {}
   }
-
-  web = Web.of(draft.spans, draft.spans.size) else panic("a pattern hangs from the branches")
-  var harp = Harp(web, draft.pose)
-  harp.haul_to(Map.of_pairs(draft.pitches.map((id, hertz) => (id, scale.nearest(hertz)))))
-  harp.settled()
 }
 
 // A sketch of a web, with a rough place for each knot and a rough pitch for each span.

@@ -5,6 +5,7 @@
 // number. Positions are left out, since the knots find their own balance.
 import ./harp { Harp, most_spans }
 import ./notes { Scale }
+import ./patterns { Pattern }
 import ./pose { Pose }
 import ./spans { End, Span, Spans }
 import ./trees { Branch, Percent, Perch }
@@ -22,6 +23,14 @@ fn bulk(harp: Harp) -> Int { 2 * harp.web.spans.size - harp.pose.knots.size }
 
 // This is a hundred scenes wide. Anything longer wasn't spun by hand.
 type SavedSilk = Int where 0 <= it <= 120_000_000
+
+// Whether New web would make just this. Weaving is slow, so the spans are counted first.
+pub fn Piece.is_pattern(self) -> Bool {
+  Pattern.all.any(
+    pattern => pattern.span_count(@scale) == @harp.web.spans.size
+      and Piece { harp: pattern.woven(@scale), scale: @scale }.to_text() == @to_text()
+  )
+}
 
 // Knots are numbered as they're met, so a web has the same text once it's read back.
 pub fn Piece.to_text(self) -> Text {
@@ -43,6 +52,19 @@ fn end_text(end: End, edit numbers: Map<Int, Int>) -> Text {
 }
 
 pub fn Piece.parse(text: Str) -> Piece? {
+  (harp, scale) = try parse_unsettled(text)
+  Piece { harp: harp.settled(), scale }
+}
+
+pub data Summary { scale: Scale, spans: Int }
+
+// This reads just the texts that `Piece.parse` does, but doesn't wait for the web to come to rest.
+pub fn Summary.parse(text: Str) -> Summary? {
+  (harp, scale) = try parse_unsettled(text)
+  Summary { scale, spans: harp.web.spans.size }
+}
+
+fn parse_unsettled(text: Str) -> (Harp, Scale)? {
   parts = text.split('_').list()
   scale = try Scale.from_name(try parts.first())
   if parts.size - 1 > most_bulk { return none }
@@ -51,7 +73,7 @@ pub fn Piece.parse(text: Str) -> Piece? {
   for id, part in parts[1..] { spans[id] = try parse_span(part) }
   harp = Harp(try Web.of(spans, spans.size), Pose {})
   if bulk(harp) > most_bulk { return none }
-  Piece { harp: harp.settled(), scale }
+  (harp, scale)
 }
 
 fn parse_span(text: Str) -> Span? {

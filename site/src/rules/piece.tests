@@ -1,4 +1,3 @@
-import ./patterns { Pattern }
 import ./trees { scene_height, scene_width }
 
 test "a web that has been cut reads back with the same spans at the same pitches" {
@@ -15,6 +14,20 @@ test "a web that has been cut reads back with the same spans at the same pitches
 expect Piece.parse("mist")?.to_text() == "mist"
 expect Piece.parse("mist_2.100-0-5000_0-7.45-6000")?.to_text() == "mist_2.100-0-5000_0-7.45-6000"
 
+expect Summary.parse("mist_2.100-0-5000_0-7.45-6000") == Summary { scale: :mist, spans: 2 }
+
+test "a pattern is known for one once it's read back, but not with the least change" {
+  scale = each(Scale.moonrise, :midnight, :blossom, :mist)
+  text = Piece { harp: each(Pattern.orb, :rosette, :lyre).woven(scale), scale }.to_text()
+  var piece = Piece.parse(text) else panic("it wasn't read")
+  expect piece.is_pattern()
+  expect not Piece { ..piece, scale: if scale == :mist { :blossom } else { :mist } }.is_pattern()
+  piece.harp.haul_to(Map.of_pairs([(3, 1.001 * piece.harp.pitches()[3])]))
+  expect not piece.is_pattern()
+}
+
+expect Piece.parse("mist")?.is_pattern() == true
+
 test "damaged text is refused" {
   text = each(
     "",
@@ -27,7 +40,7 @@ test "damaged text is refused" {
     "mist_2.5-9-1",
     "mist_2.5-7.5-999999999999",
   )
-  expect Piece.parse(text) is none
+  expect Piece.parse(text) is none and Summary.parse(text) is none
 }
 
 test "silk that floats, or more than could be spun, is refused" {
