@@ -9,11 +9,6 @@ A web page where you spin silk between two treetops, and play it. Each span take
 
 Sound needs https or localhost, and starts at the first click.
 
-## Open questions for the owner
-
-- **Should the page keep more than one web?** It keeps one, and Undo lasts only until the tab is closed or reloaded. After that, a web that was replaced by New web, or by a change to a friend's, is gone unless its link was copied. The page could ask first, or keep a shelf of earlier webs.
-- **Is it all right for Tune to miss now and then?** It leaves about one random web in 7,000 partly tuned, and says so. A second press finishes half of those. A longer search would hold the page up for longer.
-
 ## How to play
 
 - **Play.** Sweep the pointer across the silk. Drag a branch to strum its chord and bend it. One finger can pull while another plucks.
@@ -25,6 +20,15 @@ Sound needs https or localhost, and starts at the first click.
 A mouse's drag ends if the window loses the focus, the context menu opens, or the mouse moves with no button down. Cuts that were made stay, as one step, a thread that's being cast is dropped, and a branch is let go.
 
 The help button lists the keys, with which every tool works too. Their pointer goes no further than the trunks' feet and the scene's sides. Your web is kept in the browser, and the link button shares it. A change in one tab shows in the others, where it can be undone too. A friend's web replaces your saved one only once you change it, and undoing that change saves yours again. You can spin up to 240 spans.
+
+## Earlier webs
+
+When your own web is replaced, it goes to the front of **Earlier webs**, which is under New web. Three things replace it: New web, a change to a link's web, and opening an earlier web. Changing your own web lists nothing, and nor do Undo, Redo or listening to a link.
+
+- A web with no silk isn't listed, and nor is a pattern that's just as New web makes it. Two webs with the same link are one entry, which moves to the front.
+- The list holds 24, and a 25th drops the last. All tabs share it.
+- Choosing an entry makes it your own web, as a step that can be undone. The entry stays where it is, and later changes don't alter it.
+- An entry that can't be read isn't shown, and doesn't count toward the 24.
 
 ## The rules
 
@@ -47,7 +51,7 @@ One rule is checked on every call, and what's proved is that no tuning gets past
 These are only tested.
 
 - **A note that's shown on a new thread is the note that it sings,** once the web is at rest. One that's going to hang slack shows "may hang slack", and can still be spun. A thread that turns out to sing shows those words only if an end is on silk that's slack at rest, or if its own tension will be within half a percent of going slack. The page finds out by trying the thread on a copy of the web.
-- **Tune puts each taut span on its nearest note,** unless another is needed to keep it or another span taut, with half a percent of tension to spare. A span that's within half a percent of sounding is kept taut too, where it can be. Tune looks for other notes among those of the span and its neighbors, and gives up after about 200 tries, which may take a second or two. So it can miss a tuning that exists. It then tunes the spans that it safely can, says how many stayed out of tune, and the button goes on counting those. Tuning may also pull a slack span taut, which then gets a note too.
+- **Tune puts each taut span on its nearest note,** unless another is needed to keep it or another span taut, with half a percent of tension to spare. A span that's within half a percent of sounding is kept taut too, where it can be. Tune looks for other notes among those of the span and its neighbors, and gives up after about 200 tries, which may take a second or two. So it can miss a tuning that exists, as it does in about one random web in 7,000. It then tunes the spans that it safely can, says how many stayed out of tune, and the button goes on counting those. Tuning may also pull a slack span taut, which then gets a note too.
 - Finding the span or branch that a pointer means, where along a span a tie or a cut falls, and all that's drawn or said.
 - That a thread lands where it was last shown, even if a finger slips as it lifts.
 - That the speaker is kept up to date, plays its tones at their pitch, and stops a withdrawn one within 80 ms. It plays only the 32 loudest, and none above 12 kHz.

@@ -9,6 +9,7 @@ import ./session
 pub type Command =
   | choose(Tool)
   | weave(Pattern)
+  | reopen(Piece)
   | visit(Piece)
   | end_visit
   | tune(Scale)
@@ -43,6 +44,7 @@ pub fn run(command: Command) {
   match command {
     :choose(tool) => hands.choose(tool)
     :weave(pattern) => session.weave(pattern)
+    :reopen(piece) => session.replace_own(piece)
     :tune(scale) => session.tune(scale)
     :visit(piece) => session.visit(piece)
     :end_visit => session.end_visit()

@@ -2,6 +2,7 @@
 import extra/undo { History }
 import ./audio/speaker { Speaker }
 import ./rules/piece { Piece }
+import ./earlier { Entry }
 import ./keeping
 import ./narrator
 import ./rules/aim { Touch }
@@ -135,9 +136,15 @@ fn finish_change(scale: Scale) -> Harp {
 
   // Tune may have found nothing that it could do.
   if @harp.web == before.web and scale == @scale { return before }
-  step_to(Version { piece: Piece { harp: @harp.settled(), scale } })
-  keeping.save(@version)
+  make_own(Piece { harp: @harp.settled(), scale }, replaced: @version.set_aside)
   before
+}
+
+// Takes a step to a web of the player's, and saves it. The one that it replaces is listed first.
+fn make_own(take piece: Piece, replaced: Piece?) {
+  if replaced is some(own) and Entry.of(own) is some(entry) { _ = earlier.add(entry) }
+  step_to(Version { piece })
+  keeping.save(@version)
 }
 
 fn step_to(take next: Version) { @history.record(replace(edit @version, next)) }
@@ -192,9 +199,11 @@ pub fn tidy() {
   narrator.say("The spider ate the loose ends.")
 }
 
-pub fn weave(pattern: Pattern) {
-  step_to(Version { piece: Piece { harp: pattern.woven(@scale), scale: @scale } })
-  show_and_save()
+pub fn weave(pattern: Pattern) { replace_own(Piece { harp: pattern.woven(@scale), scale: @scale }) }
+
+pub fn replace_own(take piece: Piece) {
+  make_own(piece, replaced: @version.own())
+  show_piece()
 }
 
 pub fn visit(shared: Piece) {

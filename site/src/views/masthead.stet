@@ -6,10 +6,12 @@ import ../keeping
 import ../rules/patterns { Pattern }
 import ../session
 import ./buttons { IconButton }
+import ./earlier_webs { EarlierWebs }
 import ./help { Help }
 
 pub view Masthead() {
   var shows_help = false
+  var shows_earlier_webs = false
 
   <header>
     <h1>"Spider Silk Harp"</h1>
@@ -19,6 +21,8 @@ pub view Masthead() {
         for pattern in Pattern.all {
           <menus.MenuItem on.click={commands.run(:weave(pattern))}>{pattern.label}</menus.MenuItem>
         }
+        <hr/>
+        <menus.MenuItem on.click={@shows_earlier_webs = true}>"Earlier webs"</menus.MenuItem>
       </menus.Menu>
       <IconButton label="Copy a link" icon={icons.link} on.click={keeping.copy_link()}/>
       <IconButton
@@ -34,5 +38,6 @@ pub view Masthead() {
       />
     </div>
   </header>
+  if @shows_earlier_webs { <EarlierWebs on.close={@shows_earlier_webs = false}/> }
   if @shows_help { <Help on.close={@shows_help = false}/> }
 }

@@ -1,0 +1,44 @@
+import storage
+import widgets/dialog
+import ../commands
+import ../earlier { Entry, most_entries }
+import ../rules/piece { Piece }
+import ./picture { Thumbnail }
+
+pub view EarlierWebs(on.close) {
+  var entries = earlier.entries()
+  live other_tabs = storage.watch(earlier.key_prefix, on.outside_change: read_again())
+
+  fn read_again() { @entries = earlier.entries() }
+
+  fn choose(entry: Entry) {
+    commands.run(:reopen(Piece.parse(entry.link) else panic("only a web that reads is listed")))
+    on.close()
+  }
+
+  <dialog.Dialog class="earlier" aria-label="Earlier webs" on.close={on.close()}>
+    <header>
+      <h2>"Earlier webs"</h2>
+      <button class="primary" on.click={on.close()}>"Close"</button>
+    </header>
+    <p class="muted">
+      "This browser keeps the last {most_entries} webs that you replaced, with the newest first."
+    </p>
+    if @entries.is_empty() {
+      <p class="empty">
+        "When you start a new web, or change a friend's, the one that you had made will appear here."
+      </p>
+    }
+    <ol>
+      for entry in @entries {
+        <li>
+          <button class="plain entry" on.click={choose(entry)}>
+            <Thumbnail picture={entry.picture}/>
+            <b>"{entry.summary.scale.label} "</b>
+            <small class="muted">{entry.summary.spans.with_noun("span", "spans")}</small>
+          </button>
+        </li>
+      }
+    </ol>
+  </dialog.Dialog>
+}
