@@ -1,11 +1,13 @@
-import test_tabs { BrowserTab, open_blank_tab, open_tab }
+import test_tabs { BrowserTab, css, open_blank_tab, open_tab, role }
 import ./audio/speaker { Speaker }
 import ./helpers {
-  SilentSpeaker, choose_entry, drag, link, listed, open, open_fork, open_two_threads, spans, weave,
+  SilentSpeaker, choose_entry, drag, link, listed, open, open_fork, open_list, open_two_threads,
+  spans, weave,
 }
 import ./rules/notes { Scale }
 import ./rules/patterns { Pattern }
 import ./rules/piece { Piece }
+import ./rules/trees { Branch }
 
 with test_tabs, Speaker = SilentSpeaker {}
 
@@ -88,4 +90,165 @@ test "whatever two tabs do, both list just the webs that were replaced, and each
 
   first.reload()
   expect listed(first) == model.map(describe) and listed(second) == model.map(describe)
+}
+
+test "patterns and bare branches aren't listed, and the empty list says what's to come" {
+  tab = open()
+  weave(tab, "Lyre")
+  tab.reload()
+  for pattern in ["Rosette", "Bare branches", "Lyre"] { weave(tab, pattern) }
+  expect listed(tab) == []
+  open_list(tab)
+  expect tab.has_text(css(".empty"), "will appear here")
+  expect tab.has_text(role(:dialog), "keeps the last 24 webs")
+}
+
+test "changing one's own web lists nothing, and doesn't alter the entry that it came from" {
+  set_time_limit(120s)
+  tab = open_fork()
+  fork = link(tab)
+  weave(tab, "Bare branches")
+  choose_entry(tab, 0)
+  drag(tab, (450, 100), (770, 85))
+  tab.click("Cut")
+  drag(tab, (450, 550), (600, 550))
+  tab.click("Tidy loose ends")
+  tab.type("Scale", "Mist")
+  expect listed(tab) == ["Moonrise 3 spans"]
+  choose_entry(tab, 0)
+  expect link(tab) == fork and listed(tab) == ["Mist 3 spans", "Moonrise 3 spans"]
+}
+
+test "a web comes back with just the spans and silk that it had, loose ends and all" {
+  set_time_limit(120s)
+  tab = open()
+  tab.click("Cut")
+  drag(tab, (560, 370), (640, 370))
+  (cut_orb, count) = (link(tab), tab.count(css(".span")))
+  weave(tab, "Lyre")
+  tab.reload()
+  open_list(tab)
+  expect tab.texts(css(".entry")) == ["Moonrise {count} spans"]
+  expect tab.attribute(css(".strands"), "d")?.bytes.count(byte => byte == 'M') == count
+  tab.click(css(".entry"))
+  expect link(tab) == cut_orb and tab.count(css(".span")) == count
+}
+
+// The links of the entries, found by choosing each. The player's own web has to be one that isn't
+// listed.
+fn listed_links(tab: BrowserTab) -> List<Text> {
+  List.filled_by(listed(tab).size, position => {
+    choose_entry(tab, position)
+    chosen = saved(tab)
+    tab.click("Undo")
+    chosen
+  })
+}
+
+test "the 25th web drops the first" {
+  set_time_limit(180s)
+  tab = open()
+  tab.click("Spin")
+  made = List.filled_by(25, i => {
+    weave(tab, "Bare branches")
+    end = Branch.right_trunk.at_rest().point(0.3 + 0.025 * F64(i))
+    drag(tab, (305, 295), (end.x.to_int_clamped(0, 1200), end.y.to_int_clamped(0, 800)))
+    saved(tab)
+  })
+
+  weave(tab, "Bare branches")
+  expect Set.of(made).size == 25 and listed_links(tab) == made[1..].reversed()
+}
+
+fn thread(number: Int) -> Text { "mist_2.100-7.100-{900_000 + number}" }
+
+// A tab on bare branches, whose list has threads 23 down to 0.
+fn open_full_list() -> BrowserTab {
+  tab = open_blank_tab()
+  tab.store(:local, "piece", `"mist"`)
+  for number in 0..24 { store_entry(tab, thread(number), number) }
+  tab.visit("/")
+  tab
+}
+
+fn store_entry(tab: BrowserTab, link: Str, rank: Int) {
+  tab.store(:local, "earlier/{link}", json.fill(`{"rank":?,"picture":{"wood":"","silk":""}}`, rank))
+}
+
+test "a web that's listed again moves to the front of a full list, and pushes nothing out" {
+  set_time_limit(120s)
+  tab = open_full_list()
+  choose_entry(tab, 23)
+  weave(tab, "Bare branches")
+  expect listed_links(tab) == List.filled_by(24, i => thread((24 - i) % 24))
+}
+
+test "the last entry of a full list opens, though the web that it replaces pushes it out" {
+  set_time_limit(120s)
+  tab = open_full_list()
+  tab.store(:local, "piece", json.encode(thread(24)))
+  choose_entry(tab, 23)
+  expect saved(tab) == thread(0)
+  tab.store(:local, "piece", `"mist"`)
+  expect listed_links(tab) == List.filled_by(24, i => thread(24 - i))
+}
+
+test "an entry that can't be read costs no other its place" {
+  set_time_limit(120s)
+  tab = open_full_list()
+  store_entry(tab, "mist_2.100-7", 90)
+  store_entry(tab, "mist_0-1-1000", 91)
+  tab.store(:local, "earlier/{thread(5)}", each("", `{"rank":`, "[]", `{"rank":"5"}`))
+  tab.store(:local, "piece", json.encode(thread(24)))
+  weave(tab, "Bare branches")
+  expect listed(tab).size == 24
+  choose_entry(tab, 23)
+  expect saved(tab) == thread(0)
+}
+
+test "two tabs add to one list" {
+  set_time_limit(120s)
+  second = open()
+  first = open_fork()
+  weave(first, "Bare branches")
+  second.click("Spin")
+  drag(second, (305, 295), (900, 280))
+  open_list(first)
+  weave(second, "Lyre")
+  expect first.texts(css(".entry")) == ["Moonrise 1 span", "Moonrise 3 spans"]
+  expect listed(second) == ["Moonrise 1 span", "Moonrise 3 spans"]
+}
+
+test "a tab doesn't erase an entry that it hasn't heard of, and shows it on waking" {
+  tab = open_two_threads()
+  record = `{"rank":7,"picture":{"wood":"","silk":""}}`
+  tab.store(:local, "earlier/{thread(1)}", record, is_heard: false)
+  weave(tab, "Lyre")
+  open_list(tab)
+  expect tab.texts(css(".entry")) == ["Blossom 2 spans", "Mist 1 span"]
+  tab.hide()
+  tab.store(:local, "earlier/{thread(1)}", none, is_heard: false)
+  tab.show()
+  expect tab.texts(css(".entry")) == ["Blossom 2 spans"]
+}
+
+test "an entry can be chosen with the keys alone" {
+  tab = open_two_threads()
+  weave(tab, "Lyre")
+  tab.press_in("New web", "enter")
+  for key in ["e", "enter", "tab", "enter"] { tab.press(key) }
+  expect spans(tab) == (0, 2) and tab.is_focused("New web")
+}
+
+test "a full list fits a small phone, where a tap reaches its last entry" {
+  set_time_limit(120s)
+  tab = open_full_list()
+  tab.resize(340, 640)
+  tab.tap("New web")
+  tab.tap("Earlier webs")
+  expect not tab.overflows_horizontally(role(:dialog))
+  expect tab.bounding_boxes(css("dialog, dialog button"))
+    .all(box => box.x >= 0.0 and box.x + box.width <= 340.0)
+  tab.tap(css("li:last-child .entry"))
+  expect saved(tab) == thread(0)
 }

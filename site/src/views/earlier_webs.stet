@@ -11,6 +11,14 @@ pub view EarlierWebs(on.close) {
 
   fn read_again() { @entries = earlier.entries() }
 
+  // A tab that the browser has frozen doesn't hear the others.
+  task read_on_waking {
+    loop {
+      await Window.wait_for(["visibilitychange"])
+      read_again()
+    }
+  }
+
   fn choose(entry: Entry) {
     commands.run(:reopen(Piece.parse(entry.link) else panic("only a web that reads is listed")))
     on.close()
