@@ -28,6 +28,7 @@ When your own web is replaced, it goes to the front of **Earlier webs**, which i
 - A web with no silk isn't listed, and nor is a pattern that's just as New web makes it. Two webs with the same link are one entry, which moves to the front.
 - The list holds 24, and a 25th drops the last. All tabs share it.
 - Choosing an entry makes it your own web, as a step that can be undone. The entry stays where it is, and later changes don't alter it. The exception is the last entry of a full list, which the web that it replaces pushes out like any other. Keeping it would cost a newer web its place.
+- An entry can be removed, once you confirm.
 - An entry that can't be read isn't shown, and doesn't count toward the 24.
 
 ## The rules

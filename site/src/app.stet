@@ -1,5 +1,6 @@
 // A harp of spider silk, which the player spins between two trees.
 import site
+import widgets/dialog
 import widgets/shortcuts
 import widgets/toasts
 import widgets/tooltips
@@ -44,6 +45,7 @@ view Page() {
     <Stage/>
     <Masthead/>
     <Dock/>
+    <dialog.ConfirmDialog/>
     <toasts.ToastList/>
     <tooltips.Tooltips/>
   </main>

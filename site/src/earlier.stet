@@ -53,6 +53,8 @@ pub fn add(entry: Entry) -> Bool {
   true
 }
 
+pub fn remove(link: Str) { erase(link) }
+
 // The entries that have to go when one more is put in front of them all.
 fn pushed_out(listed: [Ranked]) -> List<Ranked> {
   oldest_first = listed.sorted_by(it => it.rank)

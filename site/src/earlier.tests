@@ -41,6 +41,13 @@ fn saved(tab: BrowserTab) -> Text {
   (tab.stored(:local, "piece") else panic("a web is saved")).replace(`"`, "")
 }
 
+fn remove_entry(tab: BrowserTab, position: Int) {
+  open_list(tab)
+  tab.click(css("li:nth-child({position + 1}) .icon"))
+  tab.click("Remove")
+  tab.click("Close")
+}
+
 fn describe(link: Str) -> Text {
   scale = Scale.from_name(link.cut('_').0) else panic("a link begins with its scale")
   "{scale.label} {(link.split('_').list().size - 1).with_noun("span", "spans")}"
@@ -54,7 +61,7 @@ fn after_replacing(own: Str, links: [Text]) -> List<Text> {
   front + links.filter(other => other != own)
 }
 
-type Deed = weave_lyre | clear | retune | open_link | choose(u8) | undo | redo | reload
+type Deed = weave_lyre | clear | retune | open_link | choose(u8) | remove(u8) | undo | redo | reload
 type Turns = List<(Bool, Deed)> where it.size <= 7
 
 test "whatever two tabs do, both list just the webs that were replaced, and each comes back" (
@@ -81,6 +88,11 @@ test "whatever two tabs do, both list just the webs that were replaced, and each
         choose_entry(tab, position)
         expect saved(tab) == model[position] and link(tab) == model[position]
         model = if_replaced
+      }
+      :remove(number) => if not model.is_empty() {
+        position = Int(number) % model.size
+        remove_entry(tab, position)
+        model.remove(position)
       }
       :undo => tab.press("ctrl+z")
       :redo => tab.press("ctrl+shift+z")
@@ -251,4 +263,31 @@ test "a full list fits a small phone, where a tap reaches its last entry" {
     .all(box => box.x >= 0.0 and box.x + box.width <= 340.0)
   tab.tap(css("li:last-child .entry"))
   expect saved(tab) == thread(0)
+}
+
+test "a web that's replaced twice is listed once, and can be removed for good" {
+  set_time_limit(120s)
+  tab = open_fork()
+  weave(tab, "Lyre")
+  tab.click("Undo")
+  weave(tab, "Rosette")
+  expect listed(tab) == ["Moonrise 3 spans"]
+  remove_entry(tab, 0)
+  expect listed(tab) == [] and spans(tab) == (72, 0)
+  tab.reload()
+  expect listed(tab) == [] and spans(tab) == (72, 0)
+}
+
+test "the keys can remove an entry, which stays until the player confirms" {
+  tab = open_full_list()
+  open_list(tab)
+  for key in ["tab", "tab", "enter"] { tab.press(key) }
+  expect tab.is_visible("Mist, 1 span. This can't be undone.")
+  tab.press("escape")
+  expect tab.count(css(".entry")) == 24
+  tab.press("enter")
+  tab.press_in("Remove", "enter")
+  expect tab.count(css(".entry")) == 23
+  for key in ["tab", "enter"] { tab.press(key) }
+  expect saved(tab) == thread(22)
 }

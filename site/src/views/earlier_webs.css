@@ -10,6 +10,10 @@ ol {
   list-style: none;
 }
 
+ol:focus { outline: none; }
+li { position: relative; }
+li > :global(.icon) { position: absolute; inset: auto 0.1rem 0.3rem auto; }
+
 .entry { display: grid; width: 100%; padding: 0.3rem; border-radius: 0.7rem; text-align: start; }
 .entry:hover { background: #ffffff14; }
 b { margin-top: 0.3rem; color: #f0d69a; }

@@ -1,9 +1,15 @@
+import icons
 import storage
 import widgets/dialog
 import ../commands
 import ../earlier { Entry, most_entries }
 import ../rules/piece { Piece }
+import ./buttons { IconButton }
 import ./picture { Thumbnail }
+
+fn label(entry: Entry) -> Text {
+  "{entry.summary.scale.label}, {entry.summary.spans.with_noun("span", "spans")}"
+}
 
 pub view EarlierWebs(on.close) {
   var entries = earlier.entries()
@@ -24,6 +30,20 @@ pub view EarlierWebs(on.close) {
     on.close()
   }
 
+  action ask_to_remove(entry: Entry) {
+    skip if running
+
+    is_sure = await dialog.confirm(
+      "Remove this earlier web?",
+      detail: "{label(entry)}. This can't be undone.",
+      accept: "Remove",
+      is_destructive: true,
+    )
+    if not is_sure { return }
+    earlier.remove(entry.link)
+    read_again()
+  }
+
   <dialog.Dialog class="earlier" aria-label="Earlier webs" on.close={on.close()}>
     <header>
       <h2>"Earlier webs"</h2>
@@ -37,7 +57,7 @@ pub view EarlierWebs(on.close) {
         "When you start a new web, or change a friend's, the one that you had made will appear here."
       </p>
     }
-    <ol>
+    <ol tabindex="-1">
       for entry in @entries {
         <li>
           <button class="plain entry" on.click={choose(entry)}>
@@ -45,6 +65,11 @@ pub view EarlierWebs(on.close) {
             <b>"{entry.summary.scale.label} "</b>
             <small class="muted">{entry.summary.spans.with_noun("span", "spans")}</small>
           </button>
+          <IconButton
+            label="Remove {label(entry)}"
+            icon={icons.trash_2}
+            on.click={ask_to_remove(entry)}
+          />
         </li>
       }
     </ol>
