@@ -291,3 +291,55 @@ test "the keys can remove an entry, which stays until the player confirms" {
   for key in ["tab", "enter"] { tab.press(key) }
   expect saved(tab) == thread(22)
 }
+
+const unsaved = "Your changes couldn't be saved on this device."
+
+test "with the storage full, the page says so, and a reload shows the web that it couldn't list" {
+  set_time_limit(120s)
+  tab = open_fork()
+  tab.set_storage_full(true)
+  weave(tab, "Bare branches")
+  expect tab.is_visible(unsaved) and tab.has_text(css(".dock"), "couldn't be added to Earlier webs")
+  tab.reload()
+  expect spans(tab) == (3, 0)
+}
+
+test "a web that couldn't be listed isn't lost to a change that's made once there's room" {
+  tab = open_two_threads()
+  tab.set_storage_full(true)
+  weave(tab, "Lyre")
+  tab.set_storage_full(false)
+  tab.type("Scale", "Mist")
+  tab.reload()
+  expect spans(tab) == (17, 0) and listed(tab) == ["Blossom 2 spans"]
+}
+
+type Mishap = fill | make_room | weave_lyre | retune | open_link | leave_link | undo | redo | reload
+type Mishaps = List<Mishap> where it.size <= 7
+
+test "however the storage fills and empties, a replaced web is listed or is still the saved one" (
+  steps: Mishaps,
+) {
+  set_time_limit(180s)
+  tab = open_two_threads()
+  own = saved(tab)
+  tab.set_storage_full(true)
+  weave(tab, "Lyre")
+  for step in steps {
+    match step {
+      :fill | :make_room => tab.set_storage_full(step == :fill)
+      :weave_lyre => weave(tab, "Lyre")
+      // Tuning the two threads themselves wouldn't replace them.
+      :retune => if spans(tab) != (0, 2) {
+        tab.type("Scale", if tab.value("Scale") == "mist" { "Moonrise" } else { "Mist" })
+      }
+      :open_link => tab.visit("/#midnight_2.100-7.100-900000")
+      :leave_link => if tab.address() != "/" { tab.visit("/#") }
+      :undo => tab.press("ctrl+z")
+      :redo => tab.press("ctrl+shift+z")
+      :reload => tab.reload()
+    }
+
+    expect saved(tab) == own or tab.stored(:local, "earlier/{own}") is not none
+  }
+}
