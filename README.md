@@ -29,6 +29,7 @@ When your own web is replaced, it goes to the front of **Earlier webs**, which i
 - The list holds 24, and a 25th drops the last. All tabs share it.
 - Choosing an entry makes it your own web, as a step that can be undone. The entry stays where it is, and later changes don't alter it. The exception is the last entry of a full list, which the web that it replaces pushes out like any other. Keeping it would cost a newer web its place.
 - An entry can be removed, once you confirm.
+- If the browser can't store an entry, the page says so and plays on, but that web stays the saved one. Each later change tries again, and so does removing an entry. Until one succeeds, a reload loses what you've made since.
 - An entry that can't be read isn't shown, and doesn't count toward the 24.
 
 ## The rules

@@ -44,8 +44,18 @@ fn read(key: Str) -> Ranked? {
   }
 }
 
+// Lists each in turn, and returns those that the browser wouldn't store.
+pub fn add_all(waiting: [Entry]) -> List<Entry> {
+  var refused = List<Entry>()
+  for entry in waiting {
+    if not add(entry) { refused.push(entry) }
+  }
+
+  refused
+}
+
 // Puts an entry at the front, and returns whether the browser stored it.
-pub fn add(entry: Entry) -> Bool {
+fn add(entry: Entry) -> Bool {
   others = read_all().filter(it => it.entry.link != entry.link)
   rank = (others.map(it => it.rank).max() else 0).checked_add(1) else return false
   if not write(entry.link, Record { rank, picture: entry.picture }) { return false }

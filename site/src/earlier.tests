@@ -314,6 +314,20 @@ test "a web that couldn't be listed isn't lost to a change that's made once ther
   expect spans(tab) == (17, 0) and listed(tab) == ["Blossom 2 spans"]
 }
 
+test "removing an entry makes room for each web that's waiting, and saves the one that's showing" {
+  tab = open_full_list()
+  tab.store(:local, "piece", json.encode(thread(24)))
+  tab.set_storage_full(true)
+  choose_entry(tab, 0)
+  tab.type("Scale", "Blossom")
+  weave(tab, "Bare branches")
+  tab.set_storage_full(false)
+  expect saved(tab) == thread(24) and tab.count(css(".dock [role=alert]")) == 1
+  remove_entry(tab, 5)
+  expect saved(tab) == "blossom" and tab.count(css(".dock [role=alert]")) == 0
+  expect listed(tab)[..2] == ["Blossom 1 span", "Mist 1 span"]
+}
+
 type Mishap = fill | make_room | weave_lyre | retune | open_link | leave_link | undo | redo | reload
 type Mishaps = List<Mishap> where it.size <= 7
 

@@ -31,7 +31,7 @@ task read_on_waking {
 // A link's web goes in the address and the player's own doesn't, so that a reload opens the same
 // one.
 pub fn save(version: Version) {
-  @slot.set(version.own().to_text())
+  @slot.set(version.unlisted.first()?.link else version.own().to_text())
   if version.set_aside is not none {
     router.replace("#{version.piece.to_text()}")
   } else if not router.fragment().is_empty() {

@@ -180,6 +180,16 @@ test "a tab that slept keeps a web that it couldn't save" {
   expect spans(tab) == (17, 0)
 }
 
+test "and a change to its own web that it couldn't save" {
+  tab = open_two_threads()
+  tab.set_storage_full(true)
+  tab.type("Scale", "Midnight")
+  expect tab.is_visible("Your changes couldn't be saved on this device.")
+  tab.hide()
+  tab.show()
+  expect tab.value("Scale") == "midnight"
+}
+
 test "opening the link to the web that's showing keeps what can be redone" {
   tab = open()
   tab.click("Cut")

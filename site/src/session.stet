@@ -28,7 +28,12 @@ data Stroke { cuts: Int = 0, fallen: Int = 0 }
 
 // A step that Undo can go back to. While `piece` is a link's web that hasn't been changed,
 // `set_aside` has the player's own, which stays the one that's saved.
-pub data Version { piece: Piece, set_aside: Piece? = none }
+pub data Version {
+  piece: Piece,
+  set_aside: Piece? = none,
+  // Replaced webs that the browser had no room to list. The first stays the one that's saved.
+  unlisted: List<Entry> = [],
+}
 
 pub fn Version.own(self) -> Piece { @set_aside else @piece }
 
@@ -38,6 +43,7 @@ var version = Version {
 
 pub var history = History<Version>.new(max_steps: 100)
 pub live is_visiting = @version.set_aside is not none
+pub live has_unlisted = not @version.unlisted.is_empty()
 
 // `harp` is what moves on the screen. `piece` has it as it will be once it's still, so that a
 // change can be described straight away.
@@ -142,8 +148,14 @@ fn finish_change(scale: Scale) -> Harp {
 
 // Takes a step to a web of the player's, and saves it. The one that it replaces is listed first.
 fn make_own(take piece: Piece, replaced: Piece?) {
-  if replaced is some(own) and Entry.of(own) is some(entry) { _ = earlier.add(entry) }
-  step_to(Version { piece })
+  var unlisted = @version.unlisted
+  if replaced is some(own) and Entry.of(own) is some(entry) { unlisted.push(entry) }
+  step_to(Version { piece, unlisted })
+  list_and_save()
+}
+
+pub fn list_and_save() {
+  @version.unlisted = earlier.add_all(@version.unlisted)
   keeping.save(@version)
 }
 
@@ -199,7 +211,9 @@ pub fn tidy() {
   narrator.say("The spider ate the loose ends.")
 }
 
-pub fn weave(pattern: Pattern) { replace_own(Piece { harp: pattern.woven(@scale), scale: @scale }) }
+pub fn weave(pattern: Pattern) {
+  replace_own(Piece { harp: pattern.woven(@scale), scale: @scale })
+}
 
 pub fn replace_own(take piece: Piece) {
   make_own(piece, replaced: @version.own())
@@ -208,12 +222,12 @@ pub fn replace_own(take piece: Piece) {
 
 pub fn visit(shared: Piece) {
   if shared.to_text() == @piece.to_text() { return }
-  step_to(Version { piece: shared, set_aside: @version.own() })
+  step_to(Version { ..@version, piece: shared, set_aside: @version.own() })
   show_piece()
 }
 
 pub fn end_visit() {
-  step_to(Version { piece: @version.own() })
+  step_to(Version { piece: @version.own(), unlisted: @version.unlisted })
   show_piece()
 }
 
@@ -222,7 +236,7 @@ pub fn end_visit() {
 pub fn catch_up(newer: Piece) {
   if @is_visiting {
     @history.record(Version { piece: newer })
-    @version.set_aside = newer
+    @version = Version { piece: @piece, set_aside: newer }
   } else {
     step_to(Version { piece: newer })
     show_piece()

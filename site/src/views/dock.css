@@ -19,6 +19,8 @@
   color: #f0d69a;
 }
 
+.notice.unsaved { display: grid; gap: 0; border-radius: 1rem; text-align: center; }
+
 .remark {
   margin: 0;
   text-align: center;

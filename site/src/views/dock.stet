@@ -16,6 +16,12 @@ live hint: Text = if session.harp.web.spans.is_empty() and hands.tool != :spin {
 
 pub view Dock() {
   <footer class="dock">
+    if session.has_unlisted {
+      <p class="notice unsaved" role="alert">
+        <b>"Your changes couldn't be saved on this device."</b>
+        "The web that you replaced couldn't be added to Earlier webs, so it's still the saved one."
+      </p>
+    }
     match speaker.power {
       :asleep => <p class="notice">
         <Icon name={icons.volume_2}/>"Click or tap anywhere for sound"

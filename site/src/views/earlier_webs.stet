@@ -4,6 +4,7 @@ import widgets/dialog
 import ../commands
 import ../earlier { Entry, most_entries }
 import ../rules/piece { Piece }
+import ../session
 import ./buttons { IconButton }
 import ./picture { Thumbnail }
 
@@ -41,6 +42,9 @@ pub view EarlierWebs(on.close) {
     )
     if not is_sure { return }
     earlier.remove(entry.link)
+
+    // That may have made room.
+    if session.has_unlisted { session.list_and_save() }
     read_again()
   }
 
