@@ -1,4 +1,4 @@
-import test_tabs { BrowserTab, open_tab }
+import test_tabs { BrowserTab, open_blank_tab, open_tab }
 import ./audio/speaker { Speaker }
 import ./helpers {
   SilentSpeaker, drag, open, open_bridge, open_two_threads, spans, start_drag, weave,
@@ -200,4 +200,19 @@ test "opening the link to the web that's showing keeps what can be redone" {
   link = tab.copied() else panic("nothing was copied")
   tab.visit("/#{link.cut('#').1 else ""}")
   expect tab.is_enabled("Redo")
+}
+
+const unreadable = "Your saved web couldn't be read, so the orb has taken its place."
+
+test "a saved web that can't be read says so, as the orb opens" {
+  tab = open_blank_tab()
+  tab.store(:local, "piece", each(`"mist_2.100-7"`, `"mist_0-1-1000"`, `""`, `"mist`, "7", ""))
+  tab.visit("/")
+  expect tab.is_visible(unreadable) and spans(tab) == (71, 0)
+}
+
+test "a first visit doesn't say so, and nor does a web that reads" {
+  expect not open().is_visible(unreadable)
+  tab = open_two_threads()
+  expect not tab.is_visible(unreadable) and spans(tab) == (0, 2)
 }
