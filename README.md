@@ -19,7 +19,7 @@ Sound needs https or localhost, and starts at the first click.
 
 A mouse's drag ends if the window loses the focus, the context menu opens, or the mouse moves with no button down. Cuts that were made stay, as one step, a thread that's being cast is dropped, and a branch is let go.
 
-The help button lists the keys, with which every tool works too. Their pointer goes no further than the trunks' feet and the scene's sides. Your web is kept in the browser, and the link button shares it. A change in one tab shows in the others, where it can be undone too. A friend's web replaces your saved one only once you change it, and undoing that change saves yours again. You can spin up to 240 spans.
+The help button lists the keys, with which every tool works too. Their pointer goes no further than the trunks' feet and the scene's sides. Your web is kept in the browser, and the link button shares it. If the saved web can't be read, the page says so and opens the orb. A change in one tab shows in the others, where it can be undone too. A friend's web replaces your saved one only once you change it, and undoing that change saves yours again. You can spin up to 240 spans.
 
 ## Earlier webs
 

@@ -5,12 +5,18 @@ import storage
 import widgets/toasts
 import ./commands
 import ./hands
-import ./rules/piece { Piece }
+import ./rules/piece { Piece, Summary }
 import ./session { Version }
 
 live slot = storage.slot("piece", "", on.outside_change: follow_other_tab())
 
 pub fn saved() -> Piece? { Piece.parse(@slot.value) }
+
+task warn_if_unreadable {
+  if @slot.is_unreadable or (@slot.found is some(text) and Summary.parse(text) is none) {
+    toasts.show("Your saved web couldn't be read, so the orb has taken its place.", kind: :warning)
+  }
+}
 
 // A tab that kept its old web would later save it over the new one. The hands let go last, since
 // ending a cut saves it.
