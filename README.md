@@ -45,6 +45,7 @@ These are proved of the functions in site/src/rules that the page calls, for cal
 - **Waiting or pulling a branch changes no span's ends or silk** (`Harp.advance`).
 - **Tuning changes only how much silk the spans have.** It adds none, removes none, and ties none to anything else (`Harp.tune`).
 - **Moving a mouse with no button down never cuts, or pulls a branch** (`hands.move`). Reading its buttons from the browser, and ending a drag at the context menu, are only tested.
+- **Only listing a web, and Remove, can erase an earlier web.** Listing erases nothing until the new entry is stored, and never that one (`earlier.add`). The entries that are picked to go leave a full list, and each has 23 others that are at least as new, besides the one that's added (`earlier.pushed_out`). A web that's handed to the list is stored, or handed back to try again (`earlier.add_all`). Going back or forward a step doesn't touch the list (`session.go_back`, `go_forward`). Which webs are handed over, reading the list from the browser, erasing just those that were picked, and that Remove asks first, are only tested.
 
 One rule is checked on every call, and what's proved is that no tuning gets past the check.
 
@@ -59,6 +60,7 @@ These are only tested.
 - That the speaker is kept up to date, plays its tones at their pitch, and stops a withdrawn one within 80 ms. It plays only the 32 loudest, and none above 12 kHz.
 - That knots settle where their pulls balance, and the formulas for tension and pitch.
 - That tremors weaken at each knot, and don't pass through a branch or a loose end.
+- That a replaced web is listed or stays the saved one, and that an earlier web comes back with exactly its spans, silk and scale. Drawn runs of two tabs are compared with a plain list.
 - Rain, undo, saving, links and several tabs. Every page test also checks, after each event, that the web to be saved is the one on the screen, unless a cut is under way.
 
 To find where a web will rest, the page follows its motion for up to two minutes. A web that's still moving after that may drift off its notes. The page also takes a knot that's barely creeping to be at rest, which left a tuned span 9 cents off in one of 100,000 random webs.
@@ -75,6 +77,6 @@ The connection to the browser's audio, which adds an echo and a limiter, has no 
 
 ## The code
 
-In site/src, rules/ has the web, its physics and its pitches, with no vars or views. session.stet holds the page's state, hands.stet turns pointers into changes to it, views/ draws it, and audio/ sounds it. The two functions in rules/physics.stet that look ahead run as Wasm.
+In site/src, rules/ has the web, its physics and its pitches, with no vars or views. session.stet holds the page's state, keeping.stet and earlier.stet store it, hands.stet turns pointers into changes to it, views/ draws it, and audio/ sounds it. The two functions in rules/physics.stet that look ahead run as Wasm.
 
-The page uses Stet's look, icons, dialog, menus, tooltips, toasts, shortcuts and extra/undo. It has no use for the other parts.
+The page uses Stet's look, icons, dialog, menus, tooltips, toasts, shortcuts and extra/undo. It has no use for the other parts. Earlier webs is a grid of pictures and not a table, and uses `Storage` directly, since `storage.records` can't say that an entry is stored before the web is saved over.

@@ -5,6 +5,7 @@ import widgets/shortcuts
 import widgets/toasts
 import widgets/tooltips
 import ./commands
+import ./earlier
 import ./hands
 import ./session
 import ./views/masthead { Masthead }
@@ -18,6 +19,9 @@ with Speaker = BrowserSpeaker {}
 
 // No handler or task can go around the rule that a slack span never sounds.
 claim never uses Speaker.play except [session.sound]
+
+// An earlier web goes only if a newer one pushes it out, or the player removes it.
+claim never uses earlier.erase except [earlier.add, earlier.remove]
 
 // Looking ahead to where a web will rest is ten times as fast in Wasm.
 const config = site.Config { wasm: ["site/src/rules/physics"] }

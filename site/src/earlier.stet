@@ -46,8 +46,13 @@ fn read(key: Str) -> Ranked? {
 
 // Lists each in turn, and returns those that the browser wouldn't store.
 pub fn add_all(waiting: [Entry]) -> List<Entry> {
+  // No web is forgotten on the way.
+  claim every entry in waiting { result.has(entry) or add(entry) returned true }
+
   var refused = List<Entry>()
-  for entry in waiting {
+  for done, entry in waiting {
+    invariant every other in waiting[..done] { refused.has(other) or add(other) returned true }
+
     if not add(entry) { refused.push(entry) }
   }
 
@@ -56,6 +61,11 @@ pub fn add_all(waiting: [Entry]) -> List<Entry> {
 
 // Puts an entry at the front, and returns whether the browser stored it.
 fn add(entry: Entry) -> Bool {
+  claim result == (write(link: entry.link) returned true)
+
+  // Nothing makes way for an entry until it's stored, and it never pushes itself out.
+  claim before erase(link) { write returned true and link != entry.link }
+
   others = read_all().filter(it => it.entry.link != entry.link)
   rank = (others.map(it => it.rank).max() else 0).checked_add(1) else return false
   if not write(entry.link, Record { rank, picture: entry.picture }) { return false }
@@ -67,8 +77,22 @@ pub fn remove(link: Str) { erase(link) }
 
 // The entries that have to go when one more is put in front of them all.
 fn pushed_out(listed: [Ranked]) -> List<Ranked> {
+  // The list fills up before any goes, and then each that goes has a full list ahead of it.
+  claim listed.size - result.size == min(listed.size, most_entries - 1)
+  claim every gone in result {
+    listed.has(gone) and listed.count(it => it.rank >= gone.rank) >= most_entries
+  }
+
   oldest_first = listed.sorted_by(it => it.rank)
-  oldest_first[..max(listed.size + 1 - most_entries, 0)].list()
+  excess = max(listed.size + 1 - most_entries, 0)
+  prove every at in 0..excess {
+    listed.count(it => it.rank >= oldest_first[at].rank) >= most_entries
+  } by {
+    count_join(oldest_first[..at], oldest_first[at..], it => it.rank >= oldest_first[at].rank)
+    prove oldest_first[at..].count(it => it.rank >= oldest_first[at].rank) == listed.size - at
+  }
+
+  oldest_first[..excess].list()
 }
 
 fn write(link: Str, record: Record) -> Bool {

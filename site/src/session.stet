@@ -244,10 +244,14 @@ pub fn catch_up(newer: Piece) {
 }
 
 pub fn go_back() {
+  claim earlier.write never called and earlier.erase never called
+
   if @history.undo(edit @version) { show_and_save() }
 }
 
 pub fn go_forward() {
+  claim earlier.write never called and earlier.erase never called
+
   if @history.redo(edit @version) { show_and_save() }
 }
 
