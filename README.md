@@ -61,6 +61,7 @@ These are only tested.
 - That knots settle where their pulls balance, and the formulas for tension and pitch.
 - That tremors weaken at each knot, and don't pass through a branch or a loose end.
 - That a replaced web is listed or stays the saved one, and that an earlier web comes back with exactly its spans, silk and scale. Drawn runs of two tabs are compared with a plain list.
+- That a full list of 240-span webs opens within a second, and that a web outlasts a storage that's really full. `stet test --scripts` tries those on the built page.
 - Rain, undo, saving, links and several tabs. Every page test also checks, after each event, that the web to be saved is the one on the screen, unless a cut is under way.
 
 To find where a web will rest, the page follows its motion for up to two minutes. A web that's still moving after that may drift off its notes. The page also takes a knot that's barely creeping to be at rest, which left a tuned span 9 cents off in one of 100,000 random webs.

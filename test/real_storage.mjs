@@ -1,0 +1,123 @@
+#!/usr/bin/env node
+// Tries the built page in Chromium, for what page tests only simulate: the time that a full list
+// takes to open, and a full storage, which still takes a write that's no longer than the last.
+import assert from "node:assert/strict"
+import { spawn } from "node:child_process"
+import { once } from "node:events"
+import { mkdtemp, readFile, rm } from "node:fs/promises"
+import { createServer } from "node:http"
+import { tmpdir } from "node:os"
+import { extname, join } from "node:path"
+import { setTimeout as sleep } from "node:timers/promises"
+
+const { SITE, PORT, CHROME_PATH } = process.env
+const types = { ".html": "text/html", ".js": "text/javascript", ".css": "text/css", ".wasm": "application/wasm" }
+const server = createServer(async (request, response) => {
+  const path = join(SITE, request.url === "/" ? "index.html" : request.url)
+  const body = await readFile(path).catch(() => null)
+  response.writeHead(body ? 200 : 404, { "content-type": types[extname(path)] ?? "text/plain" }).end(body)
+}).listen(PORT, "127.0.0.1")
+
+const profile = await mkdtemp(join(tmpdir(), "harp-"))
+const chromium = spawn(
+  CHROME_PATH ?? "chromium",
+  ["--headless", "--no-sandbox", "--remote-debugging-pipe", `--user-data-dir=${profile}`],
+  { stdio: ["ignore", "ignore", "ignore", "pipe", "pipe"], timeout: 300_000 },
+)
+
+const waiting = new Map()
+let unread = "", lastId = 0, sessionId
+chromium.stdio[4].setEncoding("utf8").on("data", text => {
+  const messages = (unread + text).split("\0")
+  unread = messages.pop()
+  for (const message of messages.map(it => JSON.parse(it))) waiting.get(message.id)?.(message)
+})
+
+async function send(method, params = {}) {
+  chromium.stdio[3].write(JSON.stringify({ id: ++lastId, method, params, sessionId }) + "\0")
+  const reply = await new Promise(resolve => waiting.set(lastId, resolve))
+  assert.ifError(reply.error ?? reply.result.exceptionDetails)
+  return reply.result
+}
+
+async function run(work, ...args) {
+  const expression = `(${work})(...${JSON.stringify(args)})`
+  return (await send("Runtime.evaluate", { expression, awaitPromise: true, returnByValue: true })).result.value
+}
+
+async function expectCount(selector, count) {
+  const found = () => run(it => document.querySelectorAll(it).length, selector)
+  for (let tries = 0; tries < 1200 && (await found()) !== count; tries++) await sleep(50)
+  assert.equal(await found(), count, selector)
+}
+
+async function load(spans) {
+  await send("Page.navigate", { url: "about:blank" })
+  await send("Page.navigate", { url: `http://127.0.0.1:${PORT}/` })
+  await expectCount(".span", spans)
+}
+
+async function choose(item) {
+  for (const label of ["New web", item]) {
+    await run(async label => {
+      [...document.querySelectorAll("button")].find(it => it.textContent.trim() === label).click()
+      for (const _ of [1, 2]) await new Promise(requestAnimationFrame)
+    }, label)
+  }
+}
+
+// The page's own time, which a busy machine doesn't add to.
+async function secondsWorked() {
+  return (await send("Performance.getMetrics")).metrics.find(it => it.name === "TaskDuration").value
+}
+
+// Fifteen rings on eight spokes make 240 spans. The innermost come first, which is slowest to read.
+const rim = [1, 6, 7, 8, 9, 4, 3, 2]
+let largest = "moonrise"
+for (let knot = 0; knot < 120; knot++) {
+  const outward = knot < 112 ? knot + 8 : `${rim[knot % 8]}.100`
+  const beside = knot - (knot % 8) + ((knot + 1) % 8)
+  largest += `_${knot}-${outward}-18000_${knot}-${beside}-${14000 * (1 + (knot >> 3))}`
+}
+
+try {
+  const { targetId } = await send("Target.createTarget", { url: "about:blank" })
+  sessionId = (await send("Target.attachToTarget", { targetId, flatten: true })).sessionId
+  await load(71)
+  await run(link => localStorage.setItem("piece", JSON.stringify(link)), largest)
+  await load(240)
+
+  await run(() => {
+    for (let size = 1 << 22; size >= 1; size >>= 1) {
+      try { localStorage.setItem("filler", (localStorage.getItem("filler") ?? "") + "x".repeat(size)) } catch {}
+    }
+  })
+
+  await choose("Bare branches")
+  await expectCount(".unsaved", 1)
+  await choose("Lyre")
+  await load(240)
+
+  await run(() => localStorage.removeItem("filler"))
+  await choose("Bare branches")
+  await run(() => {
+    const key = Object.keys(localStorage).find(it => it.startsWith("earlier/"))
+    for (let i = 10; i < 33; i++) localStorage.setItem(key.slice(0, -2) + i, localStorage.getItem(key))
+  })
+
+  await send("Performance.enable", { timeDomain: "threadTicks" })
+  const before = await secondsWorked()
+  await choose("Earlier webs")
+  await expectCount(".entry", 24)
+  const seconds = (await secondsWorked()) - before
+  console.log(`A full list of 240-span webs opened in ${seconds.toFixed(2)} s.`)
+  assert(seconds < 1)
+
+  await run(() => document.querySelector(".entry").click())
+  await expectCount(".span", 240)
+} finally {
+  sessionId = undefined
+  await Promise.all([once(chromium, "exit"), send("Browser.close")])
+  server.close()
+  await rm(profile, { recursive: true, force: true, maxRetries: 5 })
+}
