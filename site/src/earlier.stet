@@ -50,9 +50,7 @@ pub fn add_all(waiting: [Entry]) -> List<Entry> {
   claim every entry in waiting { result.has(entry) or add(entry) returned true }
 
   var refused = List<Entry>()
-  for done, entry in waiting {
-    invariant every other in waiting[..done] { refused.has(other) or add(other) returned true }
-
+  for entry in waiting {
     if not add(entry) { refused.push(entry) }
   }
 
@@ -88,7 +86,6 @@ fn pushed_out(listed: [Ranked]) -> List<Ranked> {
   prove every at in 0..excess {
     listed.count(it => it.rank >= oldest_first[at].rank) >= most_entries
   } by {
-    count_join(oldest_first[..at], oldest_first[at..], it => it.rank >= oldest_first[at].rank)
     prove oldest_first[at..].count(it => it.rank >= oldest_first[at].rank) == listed.size - at
   }
 
