@@ -10,13 +10,13 @@ import { tmpdir } from "node:os"
 import { extname, join } from "node:path"
 import { setTimeout as sleep } from "node:timers/promises"
 
-const { SITE, PORT, CHROME_PATH } = process.env
+const { SITE, CHROME_PATH } = process.env
 const types = { ".html": "text/html", ".js": "text/javascript", ".css": "text/css", ".wasm": "application/wasm" }
 const server = createServer(async (request, response) => {
   const path = join(SITE, request.url === "/" ? "index.html" : request.url)
   const body = await readFile(path).catch(() => null)
   response.writeHead(body ? 200 : 404, { "content-type": types[extname(path)] ?? "text/plain" }).end(body)
-}).listen(PORT, "127.0.0.1")
+}).listen(0, "127.0.0.1")
 
 const profile = await mkdtemp(join(tmpdir(), "harp-"))
 const chromium = spawn(
@@ -53,7 +53,7 @@ async function expectCount(selector, count) {
 
 async function load(spans) {
   await send("Page.navigate", { url: "about:blank" })
-  await send("Page.navigate", { url: `http://127.0.0.1:${PORT}/` })
+  await send("Page.navigate", { url: `http://127.0.0.1:${server.address().port}/` })
   await expectCount(".span", spans)
 }
 
