@@ -309,7 +309,7 @@ test "a web that couldn't be listed isn't lost to a change that's made once ther
   tab.set_storage_full(true)
   weave(tab, "Lyre")
   tab.set_storage_full(false)
-  tab.type("Scale", "Mist")
+  if each(true, false) { tab.type("Scale", "Mist") } else { weave(tab, "Lyre") }
   tab.reload()
   expect spans(tab) == (17, 0) and listed(tab) == ["Blossom 2 spans"]
 }
