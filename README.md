@@ -14,12 +14,28 @@ Sound needs https or localhost, and starts at the first click.
 - **Play.** Sweep the pointer across the silk. Drag a branch to strum its chord and bend it. One finger can pull while another plucks.
 - **Spin.** Drag from any branch or thread to another. The new thread shows the note that it will sing, or "may hang slack".
 - **Cut.** Drag across the silk, or click it. The halves dangle until you tidy them away.
+- **Reel.** Press on a span, and drag up to take silk in or down to let it out, a note at a time. It then wears a bead, which remembers that note.
 - **Tune** takes in or lets out each taut span until it's on a note of the scale, and never silences one. Choosing another scale does the same. The four scales are major pentatonic, minor pentatonic, hirajōshi and whole tone.
 - **Rain** plays the web for you, and **New web** has three patterns and bare branches.
 
-A mouse's drag ends if the window loses the focus, the context menu opens, or the mouse moves with no button down. Cuts that were made stay, as one step, a thread that's being cast is dropped, and a branch is let go.
+A mouse's drag ends if the window loses the focus, the context menu opens, or the mouse moves with no button down. Cuts that were made stay, as one step, a thread that's being cast is dropped, silk that's being reeled is put back, and a branch is let go.
 
 The help button lists the keys, with which every tool works too. Their pointer goes no further than the trunks' feet and the scene's sides. Your web is kept in the browser, and the link button shares it. If the saved web can't be read, the page says so and opens the orb. A change in one tab shows in the others, where it can be undone too. A friend's web replaces your saved one only once you change it, and undoing that change saves yours again. You can spin up to 240 spans.
+
+## Reeling and beads
+
+A span can *hold* a note of the scale from C2 to C8 if it would rest taut on it, with half a percent of tension to spare, and stretched to no more than twice its silk. A loose span holds none.
+
+- A step goes to the next note that the span can hold, above or below its pitch at rest. A pitch within 8 cents of a note counts as on it. A slack span's first step up goes to the lowest. If there's none, nothing changes, and the page says why.
+- Every 30 units up or down from the press is a step, so a drag that goes past the last note has to come back as far before the note changes.
+- With the keys, the pointer stays on the span, and each Up or Down is a step. One that's refused doesn't count.
+- A whole drag is one step for Undo, and one that returns to where it began changes nothing. Whatever drops a thread that's being cast puts the silk back. While one span is being reeled, other fingers only pluck.
+- A click takes a bead off, or gives a taut span one for the scale's nearest note. It's a click if no step was tried, and the pointer never went 30 units from the press in any direction.
+- Tune brings a taut span back to its bead's note, unless that would silence a span. Then it takes another note, and keeps its bead. Where one of several spans has to give way, Tune tries those without a bead first.
+- A taut span that's off its bead's note counts as out of tune. A slack one keeps its bead, and is treated like any slack span.
+- In a scale that lacks the bead's note, the nearest note stands in for it, the lower in a tie. The bead still remembers its own.
+- A bead goes when its span is tied onto or cut. A thread that's tied to the knot at its end leaves it on. Beads weigh nothing.
+- Beads are part of the web, in Undo, saving, links, other tabs and Earlier webs, so a pattern with a bead is your own. A web with no beads has the link that it had before there were any.
 
 ## Earlier webs
 
