@@ -1,6 +1,6 @@
 // A web as it hangs between the trees, with a pitch for each taut span.
 import ./dangling { is_loose, looseness_ignores_silk }
-import ./notes { Scale }
+import ./notes { Note, Scale }
 import ./physics { Goals, Grips }
 import ./pitch
 import ./pose { Body, Pose }
@@ -178,7 +178,7 @@ fn Harp.is_on_slack_silk(self, spot: Spot) -> Bool {
 }
 
 // Whether `end` is where a thread was tied at this spot. A span that's tied onto is replaced by
-// two, which meet in a new knot and have its silk between them.
+// two, which meet in a new knot and have its silk between them. Neither has a bead.
 spec fn Spot.became(self, end: End, before: Web, after: Web) -> Bool {
   :along(id, share) = self else return self is :end(wanted) and wanted == end
   span = before.spans.get(id) else return false
@@ -269,6 +269,21 @@ pub fn Harp.haul_to(edit self, goals: Goals) {
     @web.set_silk(id, silk_for(pitch.rest_for(balanced.length(@web.spans[id]), hertz)))
   }
 
+  proof looseness_ignores_silk((old @web).spans, @web.spans)
+}
+
+pub fn Harp.set_bead(edit self, id: Int, bead: Note?) {
+  require @web.spans.has(id)
+
+  // No silk changes, and nothing moves.
+  claim @web.spans.get(id) == Span { ..(old @web).spans[id], bead }
+  claim every other: Int {
+    other == id or @web.spans.get(other) == (old @web).spans.get(other)
+  }
+
+  claim identical(@pose, old @pose)
+
+  @web.set_bead(id, bead)
   proof looseness_ignores_silk((old @web).spans, @web.spans)
 }
 

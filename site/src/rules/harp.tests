@@ -43,6 +43,26 @@ test "a cut divides the silk where the blade is, and leaves both cut ends there"
   expect harp.pose.position(left.to) == blade and harp.pose.position(right.from) == blade
 }
 
+fn beads(harp: Harp) -> List<Note> { harp.web.spans.filter_map((_, span) => span.bead) }
+
+test "a bead goes when its span is tied onto or cut, but not when a thread is tied to its end" {
+  var harp = bridge()
+  harp.set_bead(0, 50)
+  stem = harp.spin(:along(0, 0.5), tip(:left_bottom), :moonrise)
+  expect beads(harp) == []
+  harp.set_bead(stem, 55)
+  _ = harp.spin(:end(harp.web.spans[stem].from), tip(:right_bottom), :moonrise)
+  expect beads(harp) == [55]
+  _ = harp.cut(stem, 0.5)
+  expect beads(harp) == []
+}
+
+test "a bead weighs nothing" {
+  var harp = bridge()
+  harp.set_bead(0, 50)
+  expect harp.settled().pose == bridge().settled().pose
+}
+
 test "pulling a branch away raises the pitch, and pushing it in silences the span" {
   var harp = bridge()
   _ = harp.advance(Map.of_pairs([(:left_upper, Vector { x: -50.0 })]), 1.0)

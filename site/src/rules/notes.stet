@@ -1,5 +1,8 @@
 // Notes and scales. A note is a MIDI number, so 60 is middle C and each step is a semitone.
 
+// The notes that have names.
+pub type Note = Int where 0 <= it <= 200
+
 // Each scale is on C, and lists its notes as semitones above that.
 pub table Scale | label: Str | steps: [Int] {
   moonrise      | "Moonrise" | [0, 2, 4, 7, 9]
@@ -17,7 +20,7 @@ pub fn note_of(hertz: F64) -> F64 { 69.0 + 12.0 * (hertz / 440.0).log2() }
 
 pub fn hertz_of(note: Int) -> F64 { 440.0 * (F64(note - 69) / 12.0).exp2() }
 
-fn nearest_note(hertz: F64) -> Int { note_of(hertz).round().to_int_clamped(0, 200) }
+pub fn nearest_note(hertz: F64) -> Note { note_of(hertz).round().to_int_clamped(0, 200) }
 
 // The nearest note's name, and how many cents off it is if that can be heard, as in "A4 +20".
 pub fn name_of(hertz: F64) -> Text {

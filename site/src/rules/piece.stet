@@ -1,10 +1,11 @@
 // What a player has made, and the text that it's saved and shared as.
 //
 // The text is the scale's name and then each span, with "_" between them. A span is its two ends
-// and its silk, as in "2.100-7-271210". An end is a branch's number and a percent, or a knot's
-// number. Positions are left out, since the knots find their own balance.
+// and its silk, as in "2.100-7-271210", and then its bead's note if it has one, as in
+// "2.100-7-271210-69". An end is a branch's number and a percent, or a knot's number. Positions are
+// left out, since the knots find their own balance.
 import ./harp { Harp, most_spans }
-import ./notes { Scale }
+import ./notes { Note, Scale }
 import ./patterns { Pattern }
 import ./pose { Pose }
 import ./spans { End, Span, Spans }
@@ -39,6 +40,7 @@ pub fn Piece.to_text(self) -> Text {
     from = end_text(span.from, edit numbers)
     to = end_text(span.to, edit numbers)
     text.add("_{from}-{to}-{span.silk}")
+    if span.bead is some(note) { text.add("-{note}") }
   }
 
   text
@@ -77,12 +79,20 @@ fn parse_unsettled(text: Str) -> (Harp, Scale)? {
 }
 
 fn parse_span(text: Str) -> Span? {
-  [from, to, silk] = text.split('-').list() else return none
+  fields = text.split('-').list()
+  [from, to, silk, ..] = fields else return none
+  bead: Note? = match fields[3..] {
+    [] => none
+    [note] => some(try Note.of(try note.to_int()))
+    else => return none
+  }
+
   if from == to { return none }
   Span {
     from: try parse_end(from),
     to: try parse_end(to),
     silk: try SavedSilk.of(try silk.to_int()),
+    bead,
   }
 }
 

@@ -14,6 +14,14 @@ test "a web that has been cut reads back with the same spans at the same pitches
 expect Piece.parse("mist")?.to_text() == "mist"
 expect Piece.parse("mist_2.100-0-5000_0-7.45-6000")?.to_text() == "mist_2.100-0-5000_0-7.45-6000"
 
+test "a bead is read and written with its span" {
+  text = "mist_2.100-0-5000_0-7.45-6000-{each(0, 69, 200)}"
+  expect Piece.parse(text)?.to_text() == text
+}
+
+expect Piece.parse("mist_2.100-0-5000-69_0-7.45-6000")?.harp.web.spans.map((_, span) => span.bead)
+  == [some(69), none]
+
 expect Summary.parse("mist_2.100-0-5000_0-7.45-6000") == Summary { scale: :mist, spans: 2 }
 
 test "a pattern is known for one once it's read back, but not with the least change" {
@@ -24,6 +32,14 @@ test "a pattern is known for one once it's read back, but not with the least cha
   expect not Piece { ..piece, scale: if scale == :mist { :blossom } else { :mist } }.is_pattern()
   piece.harp.haul_to(Map.of_pairs([(3, 1.001 * piece.harp.pitches()[3])]))
   expect not piece.is_pattern()
+}
+
+test "a pattern with a bead is the player's own" {
+  var piece = Piece { harp: Pattern.lyre.woven(:moonrise), scale: :moonrise }
+  piece.harp.set_bead(0, 45)
+  expect not piece.is_pattern()
+  piece.harp.set_bead(0, none)
+  expect piece.is_pattern()
 }
 
 expect Piece.parse("mist")?.is_pattern() == true
@@ -39,6 +55,11 @@ test "damaged text is refused" {
     "mist_2.5-2.5-1",
     "mist_2.5-9-1",
     "mist_2.5-7.5-999999999999",
+    "mist_2.5-7.5-1-",
+    "mist_2.5-7.5-1-A4",
+    "mist_2.5-7.5-1-201",
+    "mist_2.5-7.5-1--1",
+    "mist_2.5-7.5-1-69-69",
   )
   expect Piece.parse(text) is none and Summary.parse(text) is none
 }

@@ -1,4 +1,5 @@
 // Spans of silk, and the paths that they make.
+import ./notes { Note }
 import ./trees { Branch, Perch }
 
 part lemmas/spans
@@ -11,7 +12,8 @@ pub fn End.moves_with(self, branch: Branch) -> Bool {
 }
 
 // `silk` is the span's length at rest. It's in thousandths of a unit, so that it divides exactly.
-pub data Span { from: End, to: End, silk: Size }
+// `bead` is the note that the player chose for it.
+pub data Span { from: End, to: End, silk: Size, bead: Note? = none }
 
 // Each span has an id.
 pub type Spans = Map<Int, Span>

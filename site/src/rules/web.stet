@@ -1,5 +1,6 @@
 // What's tied to what. Every change to a web is made here, and knows nothing of where knots hang.
 import ./dangling { is_loose, without_loose }
+import ./notes { Note }
 import ./spans {
   End, Span, Spans, attached_and_adrift, ends_share_a_path, has_path_to_branch, reaches_branch,
   longer_walks_reach, Walk, walk_is_path,
@@ -65,6 +66,15 @@ pub fn Web.set_silk(edit self, id: Int, silk: Size) {
   proof paths_survive(old @spans, @spans)
 }
 
+pub fn Web.set_bead(edit self, id: Int, bead: Note?) {
+  require @spans.has(id)
+  claim @spans.get(id) == Span { ..(old @spans)[id], bead }
+  claim every other: Int { other == id or @spans.get(other) == (old @spans).get(other) }
+
+  @spans[id].bead = bead
+  proof paths_survive(old @spans, @spans)
+}
+
 // The ids of the two spans that a span became, and of the knot between them.
 pub data Tie { knot: Int, first: Int, second: Int }
 
@@ -74,13 +84,15 @@ pub fn Web.tie(edit self, id: Int, silk: Size) -> Tie {
   spec span = (old @spans)[id]
   spec knot = End.knot(result.knot)
 
-  // The span is replaced by exactly two, which meet in a new knot and share its silk.
+  // The span is replaced by exactly two, which meet in a new knot and share its silk. Neither has
+  // its bead.
   claim @spans.size == (old @spans).size + 1 and not @spans.has(id)
-  claim @spans.get(result.first) == Span { from: span.from, to: knot, silk }
+  claim @spans.get(result.first) == Span { from: span.from, to: knot, silk, bead: none }
   claim @spans.get(result.second) is some(second)
     and second.from == knot
     and second.to == span.to
     and silk + second.silk == span.silk
+    and second.bead is none
   claim every _, other in old @spans { not other.touches(knot) }
   claim every other_id, other in old @spans { other_id == id or @spans.get(other_id) == other }
 
@@ -98,7 +110,8 @@ pub fn Web.severed(self, id: Int, silk: Size) -> Spans {
   require @spans.has(id) and silk <= @spans[id].silk
   spec span = @spans[id]
 
-  // The span is now two halves, whose cut ends are tied to nothing, and all else is as it was.
+  // The span is now two halves, which have no bead and whose cut ends are tied to nothing. All else
+  // is as it was.
   claim result.size == @spans.size + 1 and not result.has(id)
   claim result.get(@next_id) is some(first)
     and result.get(@next_id + 1) is some(second)
@@ -107,6 +120,8 @@ pub fn Web.severed(self, id: Int, silk: Size) -> Spans {
     and first.to != second.from
     and first.silk == silk
     and first.silk + second.silk == span.silk
+    and first.bead is none
+    and second.bead is none
     and first.to is :knot(_)
     and second.from is :knot(_)
     and not @can_hold(first.to)
