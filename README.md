@@ -31,7 +31,7 @@ A span can *hold* a note of the scale from C2 to C8 if it would rest taut on it,
 - With the keys, the pointer stays on the span, and each Up or Down is a step. One that's refused doesn't count.
 - A whole drag is one step for Undo, and one that returns to where it began changes nothing. Whatever drops a thread that's being cast puts the silk back. While one span is being reeled, other fingers only pluck.
 - A click takes a bead off, or gives a taut span one for the scale's nearest note. It's a click if no step was tried, and the pointer never went 30 units from the press in any direction.
-- Tune brings a taut span back to its bead's note, unless that would silence a span. Then it takes another note, and keeps its bead. Where one of several spans has to give way, Tune tries those without a bead first.
+- Tune brings a taut span back to its bead's note, unless that would silence a span. Then it takes another note, and keeps its bead. Spans without beads may leave their nearest notes, so that it needn't.
 - A taut span that's off its bead's note counts as out of tune. A slack one keeps its bead, and is treated like any slack span.
 - In a scale that lacks the bead's note, the nearest note stands in for it, the lower in a tie. The bead still remembers its own.
 - A bead goes when its span is tied onto or cut. A thread that's tied to the knot at its end leaves it on. Beads weigh nothing.

@@ -54,7 +54,7 @@ pub var harp = @piece.harp
 tested claim @has_cut or @harp.web == @piece.harp.web
 
 pub live scale = @piece.scale
-pub live out_of_tune = @piece.harp.pitches().count((_, hertz) => not @scale.is_in_tune(hertz))
+pub live out_of_tune = @piece.harp.out_of_tune(@scale)
 
 pub var ringing = Ringing()
 pub var is_muted = false

@@ -5,7 +5,7 @@ import ./physics { Goals, Grips }
 import ./pitch
 import ./pose { Body, Pose }
 import ./curve { Curve }
-import ./spans { End, Span, are_tied_alike, has_path_to_branch, silk_for }
+import ./spans { End, Span, are_tied_alike, has_path_to_branch, keeps_beads, silk_for }
 import ./tuning
 import ./vector { Vector }
 import ./web { Web }
@@ -76,6 +76,14 @@ pub fn Harp.pitch(self, id: Int) -> F64? {
 // The pitch of each taut span.
 pub fn Harp.pitches(self) -> Map<Int, F64> {
   Map.of_pairs(@web.spans.filter_map((id, _) => @pitch(id).map(hertz => (id, hertz))))
+}
+
+// How many taut spans are off the scale, or off their beads' notes.
+pub fn Harp.out_of_tune(self, scale: Scale) -> Int {
+  @pitches().count((id, hertz) => match @web.spans[id].chosen_pitch(scale) {
+    some(chosen) => not notes.sound_alike(hertz, chosen)
+    none => not scale.is_in_tune(hertz)
+  })
 }
 
 // Lets time pass, and returns whether everything has come to rest.
@@ -262,6 +270,7 @@ fn tie_at(edit web: Web, edit pose: Pose, spot: Spot, position: Vector) -> End {
 // would have there. The knots then find their own way to that shape.
 pub fn Harp.haul_to(edit self, goals: Goals) {
   claim are_tied_alike((old @web).spans, @web.spans)
+  claim keeps_beads((old @web).spans, @web.spans)
   claim every id, span in (old @web).spans { goals.has(id) or @web.spans.get(id) == span }
 
   balanced = physics.settled(@pose, @web.spans, goals)
@@ -287,15 +296,18 @@ pub fn Harp.set_bead(edit self, id: Int, bead: Note?) {
   proof looseness_ignores_silk((old @web).spans, @web.spans)
 }
 
-// Brings every taut span to a note of the scale, as far as that can be done without silencing any.
+// Brings every taut span to its bead's note, or else to the nearest of the scale, as far as that
+// can be done without silencing any.
 pub fn Harp.tune(edit self, scale: Scale) {
   // No span that sounded at rest is silenced.
   claim every id: Int {
     (old self).settled().is_slack(id) or not @settled().is_slack(id)
   }
 
-  // Only the silk changes. No span is added, removed or tied to something else.
+  // Only the silk changes. No span is added, removed or tied to something else, and no bead
+  // changes.
   claim are_tied_alike((old @web).spans, @web.spans)
+  claim keeps_beads((old @web).spans, @web.spans)
 
   before = @settled()
   sounding = before.possible_pitches().keys()

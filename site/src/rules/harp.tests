@@ -263,6 +263,25 @@ test "whatever is spun and cut, tuning keeps it sounding" (moves: Moves, scale: 
   _ = expect_a_safe_tuning(harp, scale)
 }
 
+type Playable = Int where 36 <= it <= 108
+type Beading = List<(u8, Playable)> where it.size <= 4
+
+test "whatever beads it has, tuning keeps it sounding, and brings them back where it can" (
+  moves: Moves,
+  beading: Beading,
+  scale: Scale,
+) {
+  set_time_limit(180s)
+  var harp = bridge()
+  for move in moves { make_move(edit harp, move) }
+  for (n, note) in beading {
+    if spot_for(harp, :on_span(n, 0)) is :along(id, _) { harp.set_bead(id, note) }
+  }
+
+  wait_for_rest(edit harp)
+  _ = expect_a_safe_tuning(harp, scale)
+}
+
 test "a web that Tune can't finish is tuned as far as is safe" {
   moves: List<Move> = [
     :spin(:on_branch(Perch { branch: :right_top, percent: 1 }), :on_span(11, 30)),

@@ -23,7 +23,8 @@ pub fn is_all_but_slack(harp: Harp, id: Int) -> Bool {
 }
 
 // Tunes a web that's at rest, and returns its new pitches. Every span that sounded has to go on
-// sounding, and be on its nearest note unless some span couldn't stay taut that way.
+// sounding, and be on its bead's note, or else its nearest, unless some span couldn't stay taut
+// that way.
 pub fn expect_a_safe_tuning(resting: Harp, scale: Scale) -> Map<Int, F64> {
   var harp = copy resting
   harp.tune(scale)
@@ -33,8 +34,13 @@ pub fn expect_a_safe_tuning(resting: Harp, scale: Scale) -> Map<Int, F64> {
   // Tune also keeps a span taut if it was so nearly taut that it could have gone either way.
   kept_taut = after.keys().filter(id => tension(resting, id) > 0.99 * pitch.least_tension)
   for id, hertz in after {
-    // A span that the tuning pulled taut had no pitch to start from.
-    nearest = scale.nearest(before.get(id) else hertz)
+    // A span that the tuning pulled taut had no pitch to start from. A shade flat of the bead's
+    // note breaks a tie downward.
+    nearest = match resting.web.spans[id].bead {
+      some(note) => min(scale.nearest(notes.hertz_of(note) * 0.999), pitch.highest)
+      none => scale.nearest(before.get(id) else hertz)
+    }
+
     if notes.sound_alike(hertz, nearest) { continue }
     var goals = after.filter((_, other) => scale.is_in_tune(other)), nearer = copy harp
     goals[id] = nearest

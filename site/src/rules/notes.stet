@@ -44,6 +44,24 @@ pub fn Scale.nearest(self, hertz: F64) -> F64 {
   hertz_of(nearest else panic("every octave has a note of the scale"))
 }
 
+// The note of the scale that's nearest to `note`, and the lower in a tie.
+pub fn Scale.stand_in(self, note: Note) -> Int {
+  claim @has(result)
+  claim every other: Int {
+    if @has(other) and other != result {
+      (result - note).abs() < (other - note).abs()
+        or ((result - note).abs() == (other - note).abs() and result < other)
+    }
+  }
+
+  for away in 0..=2 {
+    if @has(note - away) { return note - away }
+    if @has(note + away) { return note + away }
+  }
+
+  panic("no note is more than a whole tone from the scale")
+}
+
 // The pitches in the scale on either side of one of its own.
 pub fn Scale.above(self, hertz: F64) -> F64 { @next(hertz, 1) }
 pub fn Scale.below(self, hertz: F64) -> F64 { @next(hertz, -1) }

@@ -12,6 +12,14 @@ expect name_of(Scale.blossom.nearest(493.88)) == "C5"
 expect name_of(Scale.moonrise.above(440.0)) == "C5"
 expect name_of(Scale.moonrise.below(440.0)) == "G4"
 
+// A3 is 57. Midnight has G3 and B♭3, and Mist has A♭3 and B♭3.
+expect [Scale.moonrise, :midnight, :mist].map(scale => scale.stand_in(57)) == [57, 58, 56]
+
+test "every note has a stand-in" {
+  (scale, note) = (each(Scale.all), each(0..12))
+  expect scale.has(scale.stand_in(Note(note)))
+}
+
 expect Scale.moonrise.is_in_tune(441.0)
 expect not Scale.moonrise.is_in_tune(445.0)
 expect not Scale.midnight.is_in_tune(440.0)

@@ -26,7 +26,7 @@ pub fn cut(before: Harp, after: Harp, cuts: Int, fallen: Int) -> Text {
 }
 
 pub fn tuned(before: Harp, after: Harp, scale: Scale) -> Text {
-  untuned = after.pitches().count((_, hertz) => not scale.is_in_tune(hertz))
+  untuned = after.out_of_tune(scale)
   "Tuned to {scale.label}.{effects(before, after)}{sentence(untuned, "stayed out of tune")}"
 }
 

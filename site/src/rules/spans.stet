@@ -1,5 +1,5 @@
 // Spans of silk, and the paths that they make.
-import ./notes { Note }
+import ./notes { Note, Scale }
 import ./trees { Branch, Perch }
 
 part lemmas/spans
@@ -27,6 +27,9 @@ pub fn silk_for(rest: F64) -> Size {
 // How much of the span's silk lies before the point that's a share of the way along it.
 pub fn Span.silk_before(self, share: F64) -> Size { (F64(@silk) * share).to_int_clamped(0, @silk) }
 
+// The pitch that the span's bead asks for in this scale.
+pub fn Span.chosen_pitch(self, scale: Scale) -> F64? { notes.hertz_of(scale.stand_in(try @bead)) }
+
 pub fn Span.touches(self, end: End) -> Bool { @from == end or @to == end }
 
 // Whether the same spans are tied to the same things, whatever silk each has.
@@ -34,6 +37,10 @@ pub spec fn are_tied_alike(before: Spans, after: Spans) -> Bool {
   (every id, _ in after { before.has(id) }) and every id, span in before {
     after.get(id) is some(now) and now.from == span.from and now.to == span.to
   }
+}
+
+pub spec fn keeps_beads(before: Spans, after: Spans) -> Bool {
+  every id, span in before { after.get(id) is some(now) and now.bead == span.bead }
 }
 
 // Whether a walk along at most `steps` spans leads from `end` to a branch.

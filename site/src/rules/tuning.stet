@@ -9,8 +9,9 @@ import ./spans { End, Spans }
 // Each try settles the whole web, and some webs have no answer.
 const most_tries = 200
 
-// Goals that keep the `sounding` spans taut, and are as like `nearest` as that allows. If no way is
-// found to give every span a note, some are left out, and so keep their silk.
+// Goals that keep the `sounding` spans taut, and are as like their beads' notes, or else `nearest`,
+// as that allows. If no way is found to give every span a note, some are left out, and so keep
+// their silk.
 pub fn safe_goals(
   pose: Pose,
   spans: Spans,
@@ -19,18 +20,30 @@ pub fn safe_goals(
   scale: Scale,
 ) -> Goals {
   needs = Map.of(sounding, id => (id, pitch.safe_tension))
-  var search = Search { pose, spans, needs, scale }
-  var goals = search.tightened(nearest) else {
+  beaded = nearest.filter_map((id, _) => {
+    Change { id, hertz: min(try spans[id].chosen_pitch(scale), pitch.highest) }
+  })
+
+  wanted = changed(nearest, beaded)
+  var search = Search { pose, spans, needs, scale, favored: Set.of(beaded.map(it => it.id)) }
+  var found = search.tightened(wanted)
+
+  // A bead may ask for more than any other notes can make up for.
+  if found is none and not beaded.is_empty() {
+    search = Search { pose, spans, needs, scale }
+    found = search.tightened(nearest)
+  }
+
+  var goals = found else {
     search.needs = modest_needs(pose, spans, sounding)
     Goals()
   }
 
-  // A span that had to leave its nearest note may not have to, once others have moved.
+  // A span that had to leave the note that it wants may not have to, once others have moved.
   loop {
-    wanted = nearest.filter((id, hertz) => goals.get(id) != hertz)
-    if not search.adopt(edit goals, wanted.map((id, hertz) => Change { id, hertz })) {
-      return goals
-    }
+    if search.adopt(edit goals, changes_to(wanted, goals)) { continue }
+    second_best = nearest.filter((id, hertz) => not goals.has(id) and hertz != wanted[id])
+    if not search.adopt(edit goals, changes_to(second_best, goals)) { return goals }
   }
 }
 
@@ -56,14 +69,26 @@ fn changed(goals: Goals, changes: [Change]) -> Goals {
   all
 }
 
+fn changes_to(wanted: Goals, goals: Goals) -> List<Change> {
+  wanted.filter((id, hertz) => goals.get(id) != hertz).map((id, hertz) => Change { id, hertz })
+}
+
 // `lacks` has each sounding span that these goals leave short of what it needs, and by how much.
 type Outcome { goals: Goals, lacks: Map<Int, F64> }
 
 fn Outcome.total_lack(self) -> F64 { @lacks.values().sum() }
 
 // `pose` is where the web balanced in the last try, which is a near place to start the next from.
-// `needs` has the least tension that each sounding span may be left with.
-type Search { pose: Pose, spans: Spans, needs: Map<Int, F64>, scale: Scale, tries: Int = 0 }
+// `needs` has the least tension that each sounding span may be left with. A `favored` span
+// never leaves its note for another's sake, and for its own only as a last resort.
+type Search {
+  pose: Pose,
+  spans: Spans,
+  needs: Map<Int, F64>,
+  scale: Scale,
+  favored: Set<Int> = Set(),
+  tries: Int = 0,
+}
 
 fn Search.try_out(edit self, take goals: Goals) -> Outcome {
   @pose = physics.settled(@pose, @spans, goals)
@@ -94,6 +119,7 @@ fn Search.remedied(edit self, now: Outcome, weak: Int) -> Outcome? {
   remedies = @remedies(now.goals, weak)
   for remedy in remedies {
     if @tries >= most_tries { return none }
+    if @favored.has(remedy.id) { continue }
     next = @try_out(changed(now.goals, [remedy]))
     if now.total_lack() - next.total_lack() > now.lacks[weak] / 4.0 { return next }
   }
@@ -106,7 +132,10 @@ fn Search.remedies(self, goals: Goals, weak: Int) -> List<Change> {
   knots = @knots_beside(goals, weak)
   var remedies: List<Change> = [Change { id: weak, hertz: @scale.above(goals[weak]) }]
   for id, hertz in goals {
-    if id == weak or not knots.any(knot => @spans[id].touches(knot)) { continue }
+    if id == weak or @favored.has(id) or not knots.any(knot => @spans[id].touches(knot)) {
+      continue
+    }
+
     remedies.push(Change { id, hertz: @scale.above(hertz) })
     remedies.push(Change { id, hertz: @scale.below(hertz) })
   }

@@ -48,3 +48,57 @@ test "a span that's stuck on the edge of slack doesn't keep the others from bein
   harp.tune(:mist)
   expect names(harp).join(" ") == "{stub}F♯4"
 }
+
+fn read(text: Str) -> Harp { Piece.parse(text)?.harp else panic("the text is a web") }
+
+test "a span goes back to its bead's note, or to the note that stands in for it" {
+  var harp = read("moonrise_2.100-7.100-542420-57")
+  expect names(harp) == ["D3"] and harp.out_of_tune(:moonrise) == 1
+  for (scale, name) in [
+    (Scale.moonrise, "A3"),
+    (:midnight, "B♭3"),
+    (:mist, "A♭3"),
+    (:moonrise, "A3"),
+  ] {
+    harp.tune(scale)
+    expect names(harp) == [name] and harp.settled().out_of_tune(scale) == 0
+    expect harp.web.spans[0].bead == 57
+  }
+}
+
+test "a span that would be slack on its bead's note takes another, and keeps the bead" {
+  var harp = read("moonrise_2.100-7.100-542420-24")
+  harp.tune(:moonrise)
+  expect names(harp) == ["D1"] and harp.settled().out_of_tune(:moonrise) == 1
+  expect harp.web.spans[0].bead == 24
+}
+
+test "a slack span with a bead is left as it is" {
+  before = read("moonrise_2.100-7.100-900000-57")
+  var harp = copy before
+  harp.tune(:moonrise)
+  expect harp.web == before.web and harp.out_of_tune(:moonrise) == 0
+}
+
+// On A3 the first span takes the whole weight, unless the other two rise by several notes.
+test "spans without beads give way to one that has a bead" {
+  var harp = sharing_a_weight(152_000, 69_000, 82_890)
+  harp.set_bead(0, 57)
+  harp.tune(:moonrise)
+  expect names(harp) == ["A3", "G4", "D5"]
+}
+
+// No notes would keep the other two taut beside A9.
+test "a span whose bead's note would silence others is tuned as if it had no bead" {
+  var harp = sharing_a_weight(152_000, 69_000, 82_890)
+  harp.set_bead(0, 129)
+  harp.tune(:moonrise)
+  expect names(harp) == ["C3", "G4", "A3"] and harp.web.spans[0].bead == 129
+}
+
+// The first span is a stub that's stuck on the edge of slack.
+test "so is one that would be slack on its bead's note, in a web that Tune can't finish" {
+  var harp = read("mist_2.100-0-0_0-3.100-223245_6.100-7.100-210000-12")
+  harp.tune(:mist)
+  expect names(harp) == ["G10", "F♯4"]
+}

@@ -84,3 +84,21 @@ test "a span that can't be tuned safely goes on sounding, and the button goes on
   wait(4s)
   expect spans(tab) == (2, 1) and not tab.is_disabled("Tune 1")
 }
+
+test "a span that's in the scale but off its bead's note counts as out of tune" {
+  tab = open()
+  tab.visit("/#moonrise_2.100-7.100-542420-55")
+  tab.click("Tune 1")
+  expect remark(tab) == "Tuned to Moonrise. 1 span changed pitch."
+  wait(2s)
+  expect heard() == ["G3"] and tab.is_disabled("In tune")
+}
+
+test "and goes on counting, if it would be slack on that note" {
+  tab = open()
+  tab.visit("/#moonrise_2.100-7.100-542420-24")
+  tab.click("Tune 1")
+  expect remark(tab) == "Tuned to Moonrise. 1 span changed pitch. 1 span stayed out of tune."
+  wait(4s)
+  expect spans(tab) == (1, 0) and not tab.is_disabled("Tune 1")
+}
