@@ -1,5 +1,6 @@
 import ./helpers { bridge, expect_a_safe_tuning, expect_a_whole_tuning, is_all_but_slack, tip }
 import ./piece { Piece }
+import ./reeling
 import ./trees { Percent, Perch }
 
 fn names(harp: Harp) -> List<Text> {
@@ -326,4 +327,49 @@ test "a loose end that's twice as long as the scene is high comes to rest in the
   for cut in [Move.cut(0, 0), :cut(1, 1), :cut(2, 0)] { make_move(edit harp, cut) }
   wait_for_rest(edit harp)
   expect_a_whole_tuning(harp, :moonrise)
+}
+
+// Tries every note in turn, and gives those that the span can hold. `margin` widens the limits.
+fn holdable(resting: Harp, id: Int, scale: Scale, margin: F64) -> List<Int> {
+  List.filled_by(73, i => 36 + i).filter(note => {
+    if not scale.has(note) or resting.loose.has(id) { return false }
+    var trial = copy resting
+    trial.haul_to(Map.of_pairs([(id, notes.hertz_of(note))]))
+    span = trial.web.spans[id]
+    length = trial.settled().pose.length(span)
+    pitch.tension(length, span.rest()) * (1.0 + margin) >= 0.01005
+      and length <= 2.0 * span.rest() * (1.0 + margin)
+  })
+}
+
+test "whatever is spun and cut, a step goes to the next note that the span can hold" (
+  moves: Moves,
+  n: u8,
+  direction: reeling.Direction,
+  scale: Scale,
+) {
+  set_time_limit(180s)
+  var harp = bridge()
+  for move in moves { make_move(edit harp, move) }
+  wait_for_rest(edit harp)
+  :along(id, _) = spot_for(harp, :on_span(n, 0)) else return
+  from = harp.pitch(id).map(notes.note_of) else 0.0
+  all = holdable(harp, id, scale, 0.0)
+  expected = match direction {
+    :up => all.first_where(note => F64(note) > from + 0.08)
+    :down => all.last_where(note => F64(note) < from - 0.08)
+  }
+
+  reeled = reeling.step(harp, id, direction, scale) catch _ {
+    expect expected is none
+    return
+  }
+
+  note = expected else panic("it holds no such note")
+
+  // The page moves the web from where it was, and not from where the step left it.
+  var shown = Harp(reeled.web, harp.pose)
+  wait_for_rest(edit shown)
+  expect shown.pitch(id).map(notes.name_of) == notes.name_of(notes.hertz_of(note))
+  expect shown.web.spans[id].bead.map(bead => Int(bead)) == note
 }

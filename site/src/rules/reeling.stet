@@ -1,0 +1,123 @@
+// Takes one span's silk in or lets it out, a note at a time. Every harp here is at rest.
+import ./harp { Harp }
+import ./notes { Note, Scale }
+import ./physics
+import ./pitch
+import ./spans { Span, Spans }
+
+// These are C2 and C8.
+const lowest_note = 36
+const highest_note = 108
+
+// How many times as long as its silk a span may be stretched.
+const most_stretch = 2.0
+
+pub type Direction = up | down
+
+// Why a span can't take a step.
+pub type Snag = loose | already_slack | none_higher | none_lower | too_slack | too_tight | unsteady
+
+// Whether every span has the same ends, and all but one have the same silk and bead too.
+pub spec fn differ_only_in(before: Spans, after: Spans, id: Int) -> Bool {
+  (every other: Int { other == id or after.get(other) == before.get(other) })
+    and before.get(id) is some(was)
+    and after.get(id) is some(now)
+    and now.from == was.from
+    and now.to == was.to
+}
+
+// Whether the span sings its bead's note, and that's one that it can hold.
+pub spec fn holds_its_bead(harp: Harp, id: Int, scale: Scale) -> Bool {
+  span = harp.web.spans.get(id) else return false
+  note = span.bead else return false
+  hertz = harp.pitch(id) else return false
+  length = harp.pose.length(span)
+  notes.sound_alike(hertz, notes.hertz_of(note))
+    and scale.has(note)
+    and 36 <= note <= 108
+    and pitch.tension(length, span.rest()) >= pitch.safe_tension
+    and length <= 2.0 * span.rest()
+}
+
+// The harp once a span has gone to the next note that it can hold, and has a bead for it.
+pub fn step(harp: Harp, id: Int, direction: Direction, scale: Scale) -> Harp {
+  require harp.web.spans.has(id)
+  claim if succeeds { differ_only_in(harp.web.spans, result.web.spans, id) }
+  claim if succeeds { holds_its_bead(result, id, scale) }
+  claim if succeeds and harp.pitch(id) is some(hertz) {
+    result.web.spans[id].bead is some(note) and is_beyond(note, hertz, direction)
+  }
+
+  claim if harp.loose.has(id) or (harp.is_slack(id) and direction == :down) { fails }
+
+  if harp.loose.has(id) { fail Snag.loose }
+  choices = notes_beyond(harp.pitch(id), direction, scale)
+  if choices.is_empty() { fail out_of_notes(harp, id, direction) }
+
+  // A higher note is always tighter, so the notes that a span can hold are all in one run. Each try
+  // settles the whole web, so if the next note falls short of that run, the rest are halved.
+  falls_short = if direction == :up { Snag.too_slack } else { Snag.too_tight }
+  var at = 0
+  while at < choices.size {
+    reeled = reeled_to(harp, id, choices[at]) catch found {
+      if found != falls_short { fail found }
+      at += 1 + choices[at + 1..].partition_point(note => foreseen_snag(harp, id, note) == found)
+      continue
+    }
+
+    return reeled
+  }
+
+  fail falls_short
+}
+
+fn is_beyond(note: Note, hertz: F64, direction: Direction) -> Bool {
+  rise = F64(note) - notes.note_of(hertz)
+  if direction == :up { rise >= notes.just_noticeable } else { rise <= -notes.just_noticeable }
+}
+
+// The notes that a span might step to, from the nearest. A slack span is below them all.
+fn notes_beyond(from: F64?, direction: Direction, scale: Scale) -> List<Note> {
+  var found = List<Note>()
+  for note in lowest_note..=highest_note {
+    is_ahead = if from is some(hertz) {
+      is_beyond(note, hertz, direction)
+    } else {
+      direction == :up
+    }
+
+    if is_ahead and scale.has(note) { found.push(note) }
+  }
+
+  if direction == :up { found } else { found.reversed() }
+}
+
+fn out_of_notes(harp: Harp, id: Int, direction: Direction) -> Snag {
+  if direction == :up { return :none_higher }
+  if harp.pitch(id) is none { :already_slack } else { :none_lower }
+}
+
+// What would keep a span from holding a note, found without changing its silk.
+fn foreseen_snag(harp: Harp, id: Int, note: Note) -> Snag? {
+  hertz = notes.hertz_of(note)
+  pose = physics.settled(harp.pose, harp.web.spans, Map.of_pairs([(id, hertz)]))
+  length = pose.length(harp.web.spans[id])
+  snag(length, pitch.rest_for(length, hertz))
+}
+
+fn snag(length: F64, rest: F64) -> Snag? {
+  if not (pitch.tension(length, rest) >= pitch.safe_tension) { return :too_slack }
+  if length <= most_stretch * rest { none } else { :too_tight }
+}
+
+// The search only proposes a note. What decides is how the silk itself comes to rest.
+fn reeled_to(take harp: Harp, id: Int, note: Note) -> Harp {
+  hertz = notes.hertz_of(note)
+  harp.haul_to(Map.of_pairs([(id, hertz)]))
+  harp.set_bead(id, note)
+  resting = harp.settled()
+  span = resting.web.spans[id]
+  if snag(resting.pose.length(span), span.rest()) is some(found) { fail found }
+  if not (resting.pitch(id) is some(sung) and notes.sound_alike(sung, hertz)) { fail Snag.unsteady }
+  resting
+}
