@@ -45,6 +45,8 @@ pub fn spans(tab: BrowserTab) -> (Int, Int) {
   (tab.count(css(".span:not(.slack)")), tab.count(css(".span.slack")))
 }
 
+pub fn beads(tab: BrowserTab) -> Int { tab.count(css(".bead")) }
+
 pub fn point(tab: BrowserTab, x: Int, y: Int) { tab.point_at(css(".web"), F64(x), F64(y)) }
 
 pub fn sweep(tab: BrowserTab, from: (Int, Int), to: (Int, Int)) {

@@ -8,6 +8,11 @@ pub fn line(curve: Curve) -> Text {
   "M{point(curve.start)}Q{point(curve.control)} {point(curve.end)}"
 }
 
+pub fn ring(center: Vector, radius: F64) -> Text {
+  arc = "a{radius} {radius} 0 0 0"
+  "M{point(center)}m{-radius} 0{arc} {2.0 * radius} 0{arc} {-2.0 * radius} 0"
+}
+
 // The outline of a piece of wood that tapers along the curve.
 pub fn limb(curve: Curve, base_width: F64, tip_width: F64) -> Text {
   base = curve.direction(0.0).sideways() * (base_width / 2.0)

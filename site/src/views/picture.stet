@@ -13,10 +13,12 @@ pub fn Picture.of(harp: Harp) -> Picture {
     paths.limb(harp.pose.shape(branch), branch.thickness(0.0), branch.thickness(1.0))
   })
 
-  Picture {
-    wood: limbs.join(""),
-    silk: harp.web.spans.map((id, _) => paths.line(harp.curve(id))).join(""),
-  }
+  strands = harp.web.spans.map((id, span) => {
+    curve = harp.curve(id)
+    paths.line(curve) + if span.bead is none { "" } else { paths.ring(curve.point(0.5), 14.0) }
+  })
+
+  Picture { wood: limbs.join(""), silk: strands.join("") }
 }
 
 pub view Thumbnail(picture: Picture) {

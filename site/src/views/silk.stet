@@ -20,7 +20,7 @@ pub view Silk(harp: Harp) {
   <path class="knots" d={knots(harp)}/>
 }
 
-// A bead at each end of each span, apart from those that dangle.
+// A dot at each end of each span, apart from those that dangle.
 fn knots(harp: Harp) -> Text {
   var ends = Set<End>()
   for id, span in harp.web.spans {
@@ -28,6 +28,14 @@ fn knots(harp: Harp) -> Text {
   }
 
   ends.map(end => "M{paths.point(harp.pose.position(end))}h0").join("")
+}
+
+pub view Beads(harp: Harp) {
+  for id, span in harp.web.spans {
+    if span.bead is none { continue }
+    place = harp.curve(id).point(0.5)
+    <circle class="bead" cx={place.x} cy={place.y} r="6"/>
+  }
 }
 
 pub view Vibrations(harp: Harp, ringing: Ringing) {

@@ -7,7 +7,7 @@ import ../rules/vector { at }
 import ../session
 import ./creatures { Weaver }
 import ./gestures { Gestures }
-import ./silk { Falling, Raindrops, Silk, Vibrations }
+import ./silk { Beads, Falling, Raindrops, Silk, Vibrations }
 import ./treetops { Treetops }
 
 // The scene is centered in the surface, at the largest size that fits.
@@ -55,6 +55,7 @@ pub view Stage() {
       <Raindrops harp={session.harp} drops={session.rain.drops}/>
       <Gestures/>
       <Weaver spider={session.spider}/>
+      <Beads harp={session.harp}/>
       <circle
         class="pointer"
         class.in-use={keyboard_pointer.is_in_use}
