@@ -24,13 +24,14 @@ pub live keys: List<shortcuts.Command<Command>> = [
   shortcut(:choose(:play), "Play", "p"),
   shortcut(:choose(:spin), "Spin", "s"),
   shortcut(:choose(:cut), "Cut", "c"),
+  shortcut(:choose(:reel), "Reel", "e"),
   shortcut(:tune(session.scale), "Tune the web", "t"),
   shortcut(:tidy, "Tidy loose ends", "l"),
   shortcut(:rain, "Start or stop the rain", "r"),
   shortcut(:mute, "Mute", "m"),
   shortcut(:undo, "Undo", "mod+z"),
   shortcut(:redo, "Redo", "mod+shift+z"),
-  shortcut(:let_go, "Drop a thread or a branch", "escape"),
+  shortcut(:let_go, "Drop a thread, a branch or a reel", "escape"),
 ]
 
 fn shortcut(id: Command, label: Str, keys: shortcuts.Keys) -> shortcuts.Command<Command> {

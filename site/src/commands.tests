@@ -22,7 +22,7 @@ test "M that's held a little too long still mutes" {
 }
 
 test "a key presses its button once, wherever the focus is and however long it's held" {
-  (key, button) = each(("s", "Spin"), ("c", "Cut"), ("r", "Rain"), ("m", "Mute"))
+  (key, button) = each(("s", "Spin"), ("c", "Cut"), ("e", "Reel"), ("r", "Rain"), ("m", "Mute"))
   tab = open()
   tab.focus(each("Scale", "New web", "Rain", css(".web")))
   tab.key_down(key)

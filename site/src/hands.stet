@@ -14,10 +14,13 @@ const furthest_bend = 70.0
 // A pulled branch strums its chord again each time that it has bent this much further.
 const bend_per_strum = 30.0
 
+const units_per_step = 30
+
 pub table Tool | label: Str | hint: Str {
   play         | "Play"     | "Sweep across the silk to pluck it. Pull a branch to bend the chord."
   spin         | "Spin"     | "Drag from any branch or thread to another."
   cut          | "Cut"      | "Drag across silk to cut it. Whatever loses its hold on the trees will fall."
+  reel         | "Reel"     | "Drag a span up or down to choose its note."
 }
 
 // An idle mouse is one that has no button down.
@@ -33,7 +36,16 @@ pub data Pull { perch: Perch, grabbed_at: Vector, first_bend: Vector, strummed_b
 
 pub data Slash { start: Vector, has_crossed_silk: Bool = false }
 
-pub type Gesture = hovering | sweeping | pulling(Pull) | casting(from: Spot) | cutting(Slash)
+// `steps` is how many the hand has asked for, which may be more than the span could take.
+pub data Winding { start: Vector, steps: Int = 0 }
+
+pub type Gesture =
+  | hovering
+  | sweeping
+  | pulling(Pull)
+  | casting(from: Spot)
+  | cutting(Slash)
+  | reeling(Winding)
 
 pub data Hand { pointer: Pointer, gesture: Gesture = :hovering }
 
@@ -63,6 +75,7 @@ pub fn press(pointer: Pointer) {
     :play => start_playing(pointer)
     :spin => start_casting(pointer)
     :cut => :cutting(Slash { start: pointer.position })
+    :reel => start_reeling(pointer)
   }
 
   @all[pointer.id] = Hand { pointer, gesture }
@@ -103,6 +116,25 @@ fn finish_casting(from: Spot, pointer: Pointer) {
   }
 }
 
+fn start_reeling(pointer: Pointer) -> Gesture {
+  if session.reel is not none { return :sweeping }
+  touch = pointer.touch() else {
+    narrator.say("Press on a span to reel it.")
+    return :sweeping
+  }
+
+  session.start_reeling(touch.span)
+  :reeling(Winding { start: pointer.position })
+}
+
+// The height is rounded first, since a pointer's place in the scene is seldom exact.
+fn wind(edit winding: Winding, position: Vector) {
+  height = (winding.start.y - position.y).round().to_int() else return
+  if height / units_per_step == winding.steps { return }
+  winding.steps = height / units_per_step
+  session.reel_to(winding.steps)
+}
+
 fn snip_if_clicked(slash: Slash, pointer: Pointer) {
   is_click =
     not slash.has_crossed_silk and slash.start.distance_to(pointer.position) < pointer.reach / 2.0
@@ -110,8 +142,10 @@ fn snip_if_clicked(slash: Slash, pointer: Pointer) {
 }
 
 pub fn move(pointer: Pointer) {
-  // A mouse with no button down never cuts or pulls, whatever it was last known to be doing.
-  claim if pointer.device == :idle_mouse { session.cut never called and session.hold never called }
+  // A mouse with no button down never cuts, pulls or reels, whatever it was last known to be doing.
+  claim if pointer.device == :idle_mouse {
+    session.cut never called and session.hold never called and session.reel_to never called
+  }
 
   var hand = @all.get(pointer.id) else Hand { pointer }
   if pointer.device == :idle_mouse and hand.gesture is not :hovering {
@@ -125,6 +159,7 @@ pub fn move(pointer: Pointer) {
     :hovering | :sweeping => session.sweep(last.position, pointer.position, strength(last, pointer))
     :pulling(pull) => drag_branch(edit pull, pointer.position)
     :casting(_) => {}
+    :reeling(winding) => wind(edit winding, pointer.position)
     :cutting(slash) => for touch in aim.crossed(session.harp, last.position, pointer.position) {
       slash.has_crossed_silk = true
       session.cut(touch)
@@ -161,6 +196,7 @@ pub fn release(pointer: Pointer) {
     // A finger can slip as it lifts, so the thread lands where it was last shown.
     :casting(from) => finish_casting(from, hand.pointer)
     :cutting(slash) => snip_if_clicked(slash, pointer)
+    :reeling(_) => session.finish_reeling()
     :pulling(pull) => if pull.strummed_bend != pull.first_bend { session.strum(pull.perch.branch) }
   }
 
@@ -175,6 +211,7 @@ pub fn withdraw(id: Int) {
     :hovering | :sweeping | :casting(_) => {}
     :pulling(pull) => session.let_go(pull.perch.branch)
     :cutting(_) => session.finish_stroke()
+    :reeling(_) => session.drop_reel()
   }
 }
 

@@ -10,6 +10,7 @@ import ./rules/curve { Curve }
 import ./rules/harp { Harp, Spot }
 import ./rules/notes { Scale }
 import ./rules/rain { Rain }
+import ./rules/reeling { Reel }
 import ./rules/report
 import ./rules/patterns { Pattern }
 import ./rules/physics { Grips }
@@ -50,8 +51,13 @@ pub live has_unlisted = not @version.unlisted.is_empty()
 pub live piece = @version.piece
 pub var harp = @piece.harp
 
-// The web that's saved, shared and described is the one on the screen, once a stroke is over.
-tested claim @has_cut or @harp.web == @piece.harp.web
+// While a span is being reeled, `resting` has the web as it will be if the hand lets go there.
+pub var reel: Reel? = none
+pub live resting = @reel?.harp() else @piece.harp
+
+// The web that's saved, shared and described is the one on the screen, once a stroke or a reeling
+// is over.
+tested claim @has_cut or @harp.web == @resting.web
 
 pub live scale = @piece.scale
 pub live out_of_tune = @piece.harp.out_of_tune(@scale)
@@ -194,6 +200,41 @@ pub fn finish_stroke() {
   before = finish_change(@scale)
   narrator.say(report.cut(before, @piece.harp, @stroke.cuts, @stroke.fallen))
   @stroke = Stroke {}
+}
+
+pub fn start_reeling(span: Int) { @reel = Reel(@piece.harp, span, @scale) }
+
+pub fn reel_to(steps: Int) {
+  var turned = @reel else return
+  (span, steps_before) = (turned.span, turned.steps())
+  snag = turned.turn_to(steps)
+  has_moved = turned.steps() != steps_before
+  @reel = turned
+  if has_moved {
+    show_silk()
+    pluck(span, 0.8)
+  }
+
+  narrator.say(if snag is some(it) { report.snagged(it) } else { report.turned(@resting, span) })
+}
+
+pub fn finish_reeling() {
+  finished = @reel.take() else return
+  if finished.steps() == 0 { return }
+  narrator.say(report.reeled(finished.start, finished.harp(), finished.span))
+  make_own(Piece { harp: finished.harp(), scale: @scale }, replaced: @version.set_aside)
+}
+
+pub fn drop_reel() {
+  if @reel.take() is none { return }
+  show_silk()
+  narrator.hush()
+}
+
+// The knots stay where they are, and find their own way to the new balance.
+fn show_silk() {
+  @harp = Harp(@resting.web, @harp.pose)
+  @is_moving = true
 }
 
 pub fn tune(scale: Scale) {

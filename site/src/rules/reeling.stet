@@ -39,6 +39,61 @@ pub spec fn holds_its_bead(harp: Harp, id: Int, scale: Scale) -> Bool {
     and length <= 2.0 * span.rest()
 }
 
+// A span that's in hand. The harp is kept as it was after each step away from the start, so that a
+// step back gives exactly the silk that there was.
+pub type Reel {
+  pub readonly span: Int,
+  pub readonly start: Harp,
+  pub readonly scale: Scale,
+  direction: Direction = :up,
+  taken: List<Harp> = [],
+}
+  claim @start.web.spans.has(@span)
+  // However far it's turned, only that span has changed, and it sings its bead's note.
+  claim every harp in @taken {
+    differ_only_in(@start.web.spans, harp.web.spans, @span) and holds_its_bead(harp, @span, @scale)
+  }
+
+pub fn Reel.new(take start: Harp, span: Int, scale: Scale) -> Reel {
+  require start.web.spans.has(span)
+  claim identical(result.start, start) and result.span == span and result.steps() == 0
+
+  Reel { span, start, scale }
+}
+
+// How many steps it is above the start. Those below are negative.
+pub fn Reel.steps(self) -> Int {
+  if @direction == :up { @taken.size } else { -@taken.size }
+}
+
+pub fn Reel.harp(self) -> Harp {
+  claim differ_only_in(@start.web.spans, result.web.spans, @span)
+  claim if @steps() == 0 {
+    identical(result, @start)
+  } else {
+    holds_its_bead(result, @span, @scale)
+  }
+
+  @taken.last() else @start
+}
+
+// Goes as near to so many steps from the start as the span can, and returns what stopped it.
+pub fn Reel.turn_to(edit self, steps: Int) -> Snag? {
+  claim identical(@start, old @start) and @span == old @span and @scale == old @scale
+  claim (result is none) == (@steps() == steps)
+  claim min(steps, 0) <= @steps() <= max(steps, 0)
+
+  direction = if steps < 0 { Direction.down } else { Direction.up }
+  @taken.truncate(if direction == @direction { steps.abs() } else { 0 })
+  @direction = direction
+  while @taken.size < steps.abs() {
+    next = step(@harp(), @span, direction, @scale) catch found { return found }
+    @taken.push(next)
+  }
+
+  none
+}
+
 // The harp once a span has gone to the next note that it can hold, and has a bead for it.
 pub fn step(harp: Harp, id: Int, direction: Direction, scale: Scale) -> Harp {
   require harp.web.spans.has(id)

@@ -55,3 +55,17 @@ test "a loose span holds no note" {
   id = harp.web.spans.key_at(each(0, 1))
   expect step(harp.settled(), id, each(Direction.up, :down), :moonrise) fails :loose
 }
+
+type Steps = Int where -8 <= it <= 12
+type Turns = List<Steps> where it.size <= 5
+
+test "a reel gives the same web for the same steps, however it got there" (
+  turns: Turns,
+  last: Steps,
+) {
+  var winding = Reel(read(fork), 0, :moonrise), direct = Reel(read(fork), 0, :moonrise)
+  for steps in turns { _ = winding.turn_to(steps) }
+  expect winding.turn_to(last) == direct.turn_to(last)
+  expect winding.harp().web == direct.harp().web
+  expect winding.turn_to(0) is none and winding.harp().web == read(fork).web
+}

@@ -98,6 +98,7 @@ view ToolButton(tool: Tool) {
     :play => icons.music
     :spin => icons.spline
     :cut => icons.scissors
+    :reel => icons.spool
   }
 
   <button class="ghost" aria-pressed={hands.tool == tool} on.click={commands.run(:choose(tool))}>

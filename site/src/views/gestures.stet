@@ -2,7 +2,8 @@
 import ../hands { Pointer }
 import ../rules/harp { Spot }
 import ../rules/notes
-import ../rules/vector { Vector }
+import ../rules/trees { scene_height, scene_width }
+import ../rules/vector { Vector, at }
 import ../session
 import ./paths
 
@@ -17,6 +18,14 @@ pub view Gestures() {
       :hovering if hands.tool == :cut => {
         if hand.pointer.touch() is some(touch) {
           <Blade place={session.harp.curve(touch.span).point(touch.share)}/>
+        }
+      }
+      :reeling(_) => {
+        if session.reel is some(reel) { <Reading span={reel.span} pointer={hand.pointer}/> }
+      }
+      :hovering if hands.tool == :reel and session.reel is none => {
+        if hand.pointer.touch() is some(touch) {
+          <Reading span={touch.span} pointer={hand.pointer}/>
         }
       }
       else => {}
@@ -44,6 +53,28 @@ view Cast(from: Spot, pointer: Pointer) {
   } else {
     <path class="cast adrift" d="M{paths.point(start)}L{paths.point(pointer.position)}"/>
   }
+}
+
+// Picks out a span, and shows the note that it sings at rest, and its bead's.
+view Reading(span: Int, pointer: Pointer) {
+  place = clear_of(pointer)
+
+  <path class="chosen" d={paths.line(session.harp.curve(span))}/>
+
+  // A pointer's reach is the same on every screen, so text that's sized by it is too.
+  <g class="reading" transform="translate({paths.point(place)}) scale({pointer.reach / 20.0})">
+    <text class="note">{session.resting.pitch(span).map(notes.name_of) else "slack"}</text>
+    if session.resting.web.spans[span].bead is some(note) {
+      <text class="bead-note" y="20">"bead {notes.name_of(notes.hertz_of(note))}"</text>
+    }
+  </g>
+}
+
+// A place above a finger and to one side, which stays in the scene though the finger may not.
+fn clear_of(pointer: Pointer) -> Vector {
+  aside = if pointer.position.x < scene_width / 2.0 { 3.5 } else { -3.5 }
+  place = pointer.position + at(aside, -3.0) * pointer.reach
+  at(place.x.clamp(200.0, scene_width - 200.0), place.y.clamp(40.0, scene_height - 60.0))
 }
 
 view Mark(place: Vector) {
