@@ -20,7 +20,7 @@ pub table Tool | label: Str | hint: Str {
   play         | "Play"     | "Sweep across the silk to pluck it. Pull a branch to bend the chord."
   spin         | "Spin"     | "Drag from any branch or thread to another."
   cut          | "Cut"      | "Drag across silk to cut it. Whatever loses its hold on the trees will fall."
-  reel         | "Reel"     | "Drag a span up or down to choose its note."
+  reel         | "Reel"     | "Drag a span up or down to choose its note. Click it to add or remove a bead."
 }
 
 // An idle mouse is one that has no button down.
@@ -36,8 +36,9 @@ pub data Pull { perch: Perch, grabbed_at: Vector, first_bend: Vector, strummed_b
 
 pub data Slash { start: Vector, has_crossed_silk: Bool = false }
 
-// `steps` is how many the hand has asked for, which may be more than the span could take.
-pub data Winding { start: Vector, steps: Int = 0 }
+// `steps` is how many the hand has asked for, which may be more than the span could take. It's a
+// click until the hand has gone a step's length in any direction.
+pub data Winding { span: Int, start: Vector, steps: Int = 0, is_click: Bool = true }
 
 pub type Gesture =
   | hovering
@@ -124,11 +125,12 @@ fn start_reeling(pointer: Pointer) -> Gesture {
   }
 
   session.start_reeling(touch.span)
-  :reeling(Winding { start: pointer.position })
+  :reeling(Winding { span: touch.span, start: pointer.position })
 }
 
-// The height is rounded first, since a pointer's place in the scene is seldom exact.
+// Distances are rounded first, since a pointer's place in the scene is seldom exact.
 fn wind(edit winding: Winding, position: Vector) {
+  if winding.start.distance_to(position).round() >= F64(units_per_step) { winding.is_click = false }
   height = (winding.start.y - position.y).round().to_int() else return
   if height / units_per_step == winding.steps { return }
   winding.steps = height / units_per_step
@@ -196,7 +198,10 @@ pub fn release(pointer: Pointer) {
     // A finger can slip as it lifts, so the thread lands where it was last shown.
     :casting(from) => finish_casting(from, hand.pointer)
     :cutting(slash) => snip_if_clicked(slash, pointer)
-    :reeling(_) => session.finish_reeling()
+    :reeling(winding) => {
+      session.finish_reeling()
+      if winding.is_click { session.toggle_bead(winding.span) }
+    }
     :pulling(pull) => if pull.strummed_bend != pull.first_bend { session.strum(pull.perch.branch) }
   }
 

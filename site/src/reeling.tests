@@ -1,7 +1,10 @@
 // The Reel tool, as a player meets it.
 import test_tabs { BrowserTab, css, open_tab, wait }
 import ./audio/speaker { Speaker }
-import ./helpers { SilentSpeaker, beads, drag, heard, link, open, point, remark, spans, start_drag }
+import ./helpers {
+  SilentSpeaker, beads, drag, choose_entry, heard, link, listed, open, point, remark, spans,
+  start_drag, weave,
+}
 
 with test_tabs, Speaker = SilentSpeaker {}
 
@@ -11,8 +14,6 @@ const middle = (600, 288)
 
 const fork = "moonrise_2.100-0-270743_0-7.100-271677_0-4.100-355042"
 const left_arm = (454, 330)
-const right_arm = (740, 330)
-const stem = (520, 540)
 
 fn open_with_reel(web: Str) -> BrowserTab {
   tab = open_tab("/#{web}")
@@ -169,14 +170,103 @@ test "a tie or a cut takes the bead, and loose spans can't be reeled" {
   }
 }
 
-test "while one finger reels, another doesn't" {
+test "while one finger reels, others neither reel nor add a bead" {
   set_time_limit(120s)
   tab = open_with_reel("moonrise_2.100-7.100-542420_3.100-8.100-575000")
   tab.finger_down(css(".web"), 600.0, 288.0)
   tab.finger_down(css(".web"), 600.0, 513.0, finger: 2)
   tab.finger_move(css(".web"), 600.0, 420.0, finger: 2)
   tab.finger_move(css(".web"), 600.0, 220.0)
+  tab.finger_down(css(".web"), 700.0, 511.0, finger: 3)
+  tab.finger_up(finger: 3)
   for finger in each([1, 2], [2, 1]) { tab.finger_up(finger: finger) }
 
   expect link(tab).ends_with("-55_3.100-8.100-575000")
+}
+
+fn click(tab: BrowserTab, place: (Int, Int)) { drag(tab, place, place) }
+
+test "a click puts on a bead for the nearest note, another takes it off, and each can be undone" {
+  set_time_limit(120s)
+  tab = open_with_reel(fork)
+  beaded = fork.replace("270743", "270743-64")
+  click(tab, left_arm)
+  expect shown(tab) == "E4 −48, bead E4" and remark(tab) == "The span has a bead for E4."
+  expect link(tab) == beaded
+
+  // A click may wobble.
+  drag(tab, left_arm, (460, 310))
+  expect remark(tab) == "The bead is off." and link(tab) == fork
+  tab.click("Undo")
+  expect link(tab) == beaded
+}
+
+test "a click takes a slack span's bead off, but puts none on" {
+  set_time_limit(120s)
+  tab = open_with_reel("moonrise_2.100-0-100000-60_0-7.100-900000")
+  expect hover(tab, (308, 350)) == "slack, bead C4"
+  click(tab, (308, 350))
+  click(tab, (308, 350))
+  expect remark(tab) == "A slack span has no note for a bead to keep." and beads(tab) == 0
+  tab.click("Undo")
+  expect beads(tab) == 1
+}
+
+test "a drag to the side isn't a click, and nor is a step that's refused" {
+  set_time_limit(120s)
+  web = "moonrise_2.100-7.100-100000"
+  tab = open_with_reel(web)
+  drag(tab, middle, each((700, 288), above(middle, 1)))
+  expect link(tab) == web
+}
+
+// Where the middle of a span is drawn.
+fn middle_of(tab: BrowserTab, span: Int) -> (Int, Int) {
+  path = tab.attribute(css(".span:nth-child({span + 1})"), "d") else panic("a span is a path")
+  [x, y, ..] = (path.cut('Q').1 else "").split(' ').list().filter_map(it => it.to_float()) else {
+    panic("a span has a control point")
+  }
+
+  (x.to_int_clamped(0, 1200), y.to_int_clamped(0, 800))
+}
+
+fn fork_notes(tab: BrowserTab) -> List<Text> {
+  wait(3s)
+  List.filled_by(3, span => hover(tab, middle_of(tab, span)))
+}
+
+test "Tune brings a span back to its bead's note, and to the nearest once the bead is off" {
+  set_time_limit(120s)
+  tab = open_with_reel(fork)
+  reel(tab, left_arm, 3)
+  wait(3s)
+  reel(tab, middle_of(tab, 2), 7)
+  expect remark(tab) == "The span sings C5. 2 spans changed pitch."
+  expect fork_notes(tab)[0] == "B4 +12, bead A4"
+  tab.click("Tune 2")
+  expect fork_notes(tab) == ["A4, bead A4", "C5", "C5, bead C5"]
+  tab.click("Undo")
+  click(tab, middle_of(tab, 0))
+  tab.click("Tune 2")
+  expect fork_notes(tab) == ["C5", "C5", "C5, bead C5"]
+}
+
+test "a pattern with a bead can be shared, and is kept in Earlier webs" {
+  set_time_limit(120s)
+  tab = open()
+  weave(tab, "Lyre")
+  lyre = link(tab)
+  tab.click("Reel")
+  click(tab, (456, 442))
+  beaded = link(tab)
+  expect remark(tab) == "The span has a bead for A2."
+  expect beaded != lyre and beaded.replace("-45_", "_") == lyre
+  friend = open_tab("/#{beaded}", browser: "friend")
+  friend.click("Reel")
+  expect hover(friend, (456, 442)) == "A2, bead A2"
+  weave(tab, "Rosette")
+  tab.reload()
+  expect listed(tab) == ["Moonrise 17 spans"]
+  choose_entry(tab, 0)
+  expect link(tab) == beaded
 }

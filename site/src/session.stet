@@ -231,6 +231,12 @@ pub fn drop_reel() {
   narrator.hush()
 }
 
+pub fn toggle_bead(span: Int) {
+  @harp.set_bead(span, reeling.bead_after_click(@piece.harp, span, @scale))
+  before = finish_change(@scale)
+  narrator.say(report.clicked(before, @piece.harp, span))
+}
+
 // The knots stay where they are, and find their own way to the new balance.
 fn show_silk() {
   @harp = Harp(@resting.web, @harp.pose)

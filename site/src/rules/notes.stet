@@ -22,10 +22,12 @@ pub fn hertz_of(note: Int) -> F64 { 440.0 * (F64(note - 69) / 12.0).exp2() }
 
 pub fn nearest_note(hertz: F64) -> Note { note_of(hertz).round().to_int_clamped(0, 200) }
 
+pub fn name_of_note(note: Note) -> Text { "{letters[note % 12]}{note / 12 - 1}" }
+
 // The nearest note's name, and how many cents off it is if that can be heard, as in "A4 +20".
 pub fn name_of(hertz: F64) -> Text {
   note = nearest_note(hertz)
-  name = "{letters[note % 12]}{note / 12 - 1}"
+  name = name_of_note(note)
   off = note_of(hertz) - F64(note)
   if off.abs() < just_noticeable { return name }
   sign = if off > 0.0 { "+" } else { "−" }

@@ -176,3 +176,12 @@ fn reeled_to(take harp: Harp, id: Int, note: Note) -> Harp {
   if not (resting.pitch(id) is some(sung) and notes.sound_alike(sung, hertz)) { fail Snag.unsteady }
   resting
 }
+
+// The bead that a click leaves a span with.
+pub fn bead_after_click(harp: Harp, id: Int, scale: Scale) -> Note? {
+  require harp.web.spans.has(id)
+  claim (result is none) == (harp.web.spans[id].bead is not none or harp.is_slack(id))
+
+  if harp.web.spans[id].bead is not none { return none }
+  notes.nearest_note(scale.nearest(try harp.pitch(id)))
+}

@@ -32,6 +32,16 @@ pub fn reeled(before: Harp, after: Harp, span: Int) -> Text {
   turned(after, span) + effects(before, after, besides: span)
 }
 
+pub fn clicked(before: Harp, after: Harp, span: Int) -> Text {
+  if after.web.spans[span].bead is some(note) {
+    "The span has a bead for {notes.name_of_note(note)}."
+  } else if before.web.spans[span].bead is not none {
+    "The bead is off."
+  } else {
+    "A slack span has no note for a bead to keep."
+  }
+}
+
 pub fn cut(before: Harp, after: Harp, cuts: Int, fallen: Int) -> Text {
   "Cut {cuts.with_noun("span", "spans")}.{effects(before, after)}{sentence(fallen, "fell away")}"
 }

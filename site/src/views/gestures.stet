@@ -20,9 +20,7 @@ pub view Gestures() {
           <Blade place={session.harp.curve(touch.span).point(touch.share)}/>
         }
       }
-      :reeling(_) => {
-        if session.reel is some(reel) { <Reading span={reel.span} pointer={hand.pointer}/> }
-      }
+      :reeling(winding) => <Reading span={winding.span} pointer={hand.pointer}/>
       :hovering if hands.tool == :reel and session.reel is none => {
         if hand.pointer.touch() is some(touch) {
           <Reading span={touch.span} pointer={hand.pointer}/>
@@ -65,7 +63,7 @@ view Reading(span: Int, pointer: Pointer) {
   <g class="reading" transform="translate({paths.point(place)}) scale({pointer.reach / 20.0})">
     <text class="note">{session.resting.pitch(span).map(notes.name_of) else "slack"}</text>
     if session.resting.web.spans[span].bead is some(note) {
-      <text class="bead-note" y="20">"bead {notes.name_of(notes.hertz_of(note))}"</text>
+      <text class="bead-note" y="20">"bead {notes.name_of_note(note)}"</text>
     }
   </g>
 }
