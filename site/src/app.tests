@@ -268,6 +268,7 @@ test "the help lists the keys, and they do nothing while it's open" {
   tab = open()
   tab.click("How to play")
   expect tab.is_visible("Start or stop the rain")
+  expect tab.texts(css(".help p b")) == ["Play.", "Spin.", "Cut.", "Reel.", "Beads.", "Tune."]
   tab.press("c")
   tab.click("Close")
   expect not tab.is_visible("Start or stop the rain")

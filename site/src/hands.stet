@@ -137,6 +137,16 @@ fn wind(edit winding: Winding, position: Vector) {
   session.reel_to(winding.steps)
 }
 
+pub fn is_reeling(id: Int) -> Bool { @all.get(id)?.gesture is some(:reeling(_)) }
+
+// Steps from where the span is now, so that a step that was refused needn't be taken back.
+pub fn reel_by(id: Int, steps: Int) {
+  if edit @all[id].gesture is :reeling(winding) and session.reel?.steps() is some(taken) {
+    winding.is_click = false
+    session.reel_to(taken + steps)
+  }
+}
+
 fn snip_if_clicked(slash: Slash, pointer: Pointer) {
   is_click =
     not slash.has_crossed_silk and slash.start.distance_to(pointer.position) < pointer.reach / 2.0

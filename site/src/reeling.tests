@@ -270,3 +270,37 @@ test "a pattern with a bead can be shared, and is kept in Earlier webs" {
   choose_entry(tab, 0)
   expect link(tab) == beaded
 }
+
+fn press_all(tab: BrowserTab, keys: Str) {
+  for key in keys.split(' ') { tab.press(key) }
+}
+
+// The keys' pointer is left on the bridge.
+fn open_with_keys() -> BrowserTab {
+  tab = open_tab("/#{bridge}")
+  tab.press_in(css(".web"), "e")
+  for _ in 0..8 { tab.press("down") }
+  tab
+}
+
+test "a span can be reeled with the keys alone" {
+  tab = open_with_keys()
+  press_all(tab, "space up up left shift+up down space")
+  expect remark(tab) == "The span sings G3." and shown(tab) == "G3, bead G3"
+  tab.press("ctrl+z")
+  tab.press("right")
+  expect shown(tab) == "D3"
+}
+
+test "a key's step that's refused doesn't count" {
+  tab = open_with_keys()
+  press_all(tab, "space{" up".repeat(12)} down space")
+  expect remark(tab) == "The span sings C5."
+}
+
+test "the keys can click, come back to the start, or drop the span" {
+  (keys, bead) = each(("space space", "-50"), ("space up down space", ""), ("space up escape", ""))
+  tab = open_with_keys()
+  press_all(tab, keys)
+  expect link(tab) == bridge + bead
+}

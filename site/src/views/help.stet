@@ -23,10 +23,19 @@ pub view Help(on.close) {
           "Drag across the silk, or click it. What's left finds a new pitch, and what nothing holds falls away."
         </p>
         <p>
-          <b>"Tune. "</b>"The spider takes in or lets out each taut span until it's in the scale."
+          <b>"Reel. "</b>
+          "Press on a span, and drag up to take silk in or down to let it out, a note at a time. Slack silk can be taken in too."
+        </p>
+        <p>
+          <b>"Beads. "</b>
+          "A reeled span wears a bead of dew, which remembers its note. With Reel, click a span to put a bead on or take it off. Tying onto a span or cutting it loses its bead."
+        </p>
+        <p>
+          <b>"Tune. "</b>
+          "The spider takes in or lets out each taut span until it's in the scale, and on its bead's note if it has one."
         </p>
         <p class="muted">
-          "With no mouse, Tab to the web. The arrow keys move a pointer, and Space presses it or lets go. Hold Shift for small steps."
+          "With no mouse, Tab to the web. The arrow keys move a pointer, and Space presses it or lets go. Hold Shift for small steps. While it reels, each Up or Down is a note."
         </p>
       </div>
       <shortcuts.Sheet commands={commands.keys}/>
