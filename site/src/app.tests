@@ -282,6 +282,13 @@ test "the controls fit a small phone" {
     .all(box => box.x >= 0.0 and box.x + box.width <= 340.0)
 }
 
+test "they take two rows on an upright phone, and one on a phone that's on its side" {
+  (width, height, rows) = each((360, 740, 2), (740, 360, 1))
+  tab = open()
+  tab.resize(width, height)
+  expect Set.of(tab.bounding_boxes(css(".controls > div")).map(box => box.y.to_fixed(0))).size == rows
+}
+
 test "random use doesn't break the page" {
   set_time_limit(180s)
   open().run_random_steps(40)

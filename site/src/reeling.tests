@@ -304,3 +304,20 @@ test "the keys can click, come back to the start, or drop the span" {
   press_all(tab, keys)
   expect link(tab) == bridge + bead
 }
+
+test "on a phone, the note is on the screen and clear of the finger, wherever that goes" {
+  set_time_limit(120s)
+  tab = open_with_reel(bridge)
+  tab.resize(390, 800)
+  tab.finger_down(css(".web"), 600.0, 288.0)
+  surface = tab.bounding_box(css(".web"))
+  scale = surface.width / 1200.0
+  for (x, y) in [(600.0, 220.0), (160.0, 40.0), (1040.0, -150.0), (599.0, 900.0)] {
+    tab.finger_move(css(".web"), x, y)
+    finger_x = surface.x + x * scale
+    finger_y = surface.y + surface.height / 2.0 + (y - 400.0) * scale
+    note = tab.bounding_box(css(".reading .note"))
+    expect note.x > 0.0 and note.x + note.width < 390.0 and note.y > 0.0 and note.height > 20.0
+    expect note.y < finger_y and (note.x + note.width / 2.0 - finger_x).abs() > 60.0
+  }
+}

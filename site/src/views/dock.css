@@ -45,3 +45,8 @@
 .controls [aria-pressed=true] { background: #f0d69a; color: #1b1830; }
 .tune { min-width: 5.8rem; }
 select { width: auto; border-color: transparent; background-color: #0a1124; }
+
+/* Without their icons, the tools leave room for Rain beside them, and no more rows cover the web. */
+@media (max-width: 800px) {
+  .tools :global(svg) { display: none; }
+}

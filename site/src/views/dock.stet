@@ -33,7 +33,7 @@ pub view Dock() {
     }
     <p class="remark" role="status">{narrator.remark else @hint}</p>
     <div class="controls">
-      <div role="group" aria-label="Tool">
+      <div class="tools" role="group" aria-label="Tool">
         for tool in Tool.all { <ToolButton tool={tool}/> }
       </div>
       <div>

@@ -68,11 +68,14 @@ view Reading(span: Int, pointer: Pointer) {
   </g>
 }
 
-// A place above a finger and to one side, which stays in the scene though the finger may not.
+// A place above a finger and to one side, which stays on the screen. A mouse can be dragged off the
+// screen, but wherever a finger is, there's room beside it.
 fn clear_of(pointer: Pointer) -> Vector {
   aside = if pointer.position.x < scene_width / 2.0 { 3.5 } else { -3.5 }
   place = pointer.position + at(aside, -3.0) * pointer.reach
-  at(place.x.clamp(200.0, scene_width - 200.0), place.y.clamp(40.0, scene_height - 60.0))
+  top = 1.5 * pointer.reach
+  highest = if pointer.device == :other { min(top, pointer.position.y) } else { top }
+  at(place.x.clamp(200.0, scene_width - 200.0), place.y.clamp(highest, scene_height - 60.0))
 }
 
 view Mark(place: Vector) {

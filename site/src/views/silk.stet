@@ -34,7 +34,7 @@ pub view Beads(harp: Harp) {
   for id, span in harp.web.spans {
     if span.bead is none { continue }
     place = harp.curve(id).point(0.5)
-    <circle class="bead" cx={place.x} cy={place.y} r="6"/>
+    <circle class="bead" cx={place.x} cy={place.y} r="5"/>
   }
 }
 
