@@ -286,7 +286,8 @@ test "they take two rows on an upright phone, and one on a phone that's on its s
   (width, height, rows) = each((360, 740, 2), (740, 360, 1))
   tab = open()
   tab.resize(width, height)
-  expect Set.of(tab.bounding_boxes(css(".controls > div")).map(box => box.y.to_fixed(0))).size == rows
+  expect Set.of(tab.bounding_boxes(css(".controls > div")).map(box => box.y.to_fixed(0))).size
+    == rows
 }
 
 test "random use doesn't break the page" {

@@ -43,7 +43,10 @@ fn pointer(event: KeyEvent) -> Pointer {
 fn move(x: F64, y: F64, event: KeyEvent) {
   // The pointer stays on a span that it's reeling, so the scene's edge can't stop it.
   if hands.is_reeling(id) {
-    if y != 0.0 { hands.reel_by(id, if y < 0.0 { 1 } else { -1 }) }
+    if y != 0.0 {
+      hands.reel_by(id, if y < 0.0 { 1 } else { -1 })
+    }
+
     return
   }
 

@@ -26,17 +26,20 @@ pub spec fn differ_only_in(before: Spans, after: Spans, id: Int) -> Bool {
     and now.to == was.to
 }
 
-// Whether the span sings its bead's note, and that's one that it can hold.
-pub spec fn holds_its_bead(harp: Harp, id: Int, scale: Scale) -> Bool {
+// Whether the span sings the note, safely taut and stretched to no more than twice its silk.
+spec fn holds(harp: Harp, id: Int, note: Note) -> Bool {
   span = harp.web.spans.get(id) else return false
-  note = span.bead else return false
   hertz = harp.pitch(id) else return false
   length = harp.pose.length(span)
   notes.sound_alike(hertz, notes.hertz_of(note))
-    and scale.has(note)
-    and 36 <= note <= 108
     and pitch.tension(length, span.rest()) >= pitch.safe_tension
     and length <= 2.0 * span.rest()
+}
+
+// Whether the span has a bead for a note of the scale from C2 to C8, and holds that note.
+pub spec fn holds_its_bead(harp: Harp, id: Int, scale: Scale) -> Bool {
+  note = harp.web.spans.get(id)?.bead else return false
+  scale.has(note) and 36 <= note <= 108 and holds(harp, id, note)
 }
 
 // A span that's in hand. The harp is kept as it was after each step away from the start, so that a
@@ -99,8 +102,8 @@ pub fn step(harp: Harp, id: Int, direction: Direction, scale: Scale) -> Harp {
   require harp.web.spans.has(id)
   claim if succeeds { differ_only_in(harp.web.spans, result.web.spans, id) }
   claim if succeeds { holds_its_bead(result, id, scale) }
-  claim if succeeds and harp.pitch(id) is some(hertz) {
-    result.web.spans[id].bead is some(note) and is_beyond(note, hertz, direction)
+  claim if succeeds {
+    result.web.spans[id].bead is some(note) and is_beyond(note, harp.pitch(id), direction)
   }
 
   claim if harp.loose.has(id) or (harp.is_slack(id) and direction == :down) { fails }
@@ -126,22 +129,21 @@ pub fn step(harp: Harp, id: Int, direction: Direction, scale: Scale) -> Harp {
   fail falls_short
 }
 
-fn is_beyond(note: Note, hertz: F64, direction: Direction) -> Bool {
+// Whether a note lies that way from a span's pitch. A slack span is below them all.
+fn is_beyond(note: Note, from: F64?, direction: Direction) -> Bool {
+  hertz = from else return direction == :up
   rise = F64(note) - notes.note_of(hertz)
   if direction == :up { rise >= notes.just_noticeable } else { rise <= -notes.just_noticeable }
 }
 
-// The notes that a span might step to, from the nearest. A slack span is below them all.
+// The notes that a span might step to, from the nearest.
 fn notes_beyond(from: F64?, direction: Direction, scale: Scale) -> List<Note> {
+  claim every note in result { scale.has(note) and lowest_note <= note <= highest_note }
+  claim every note in result { is_beyond(note, from, direction) }
+
   var found = List<Note>()
   for note in lowest_note..=highest_note {
-    is_ahead = if from is some(hertz) {
-      is_beyond(note, hertz, direction)
-    } else {
-      direction == :up
-    }
-
-    if is_ahead and scale.has(note) { found.push(note) }
+    if is_beyond(note, from, direction) and scale.has(note) { found.push(note) }
   }
 
   if direction == :up { found } else { found.reversed() }
@@ -167,14 +169,27 @@ fn snag(length: F64, rest: F64) -> Snag? {
 
 // The search only proposes a note. What decides is how the silk itself comes to rest.
 fn reeled_to(take harp: Harp, id: Int, note: Note) -> Harp {
-  hertz = notes.hertz_of(note)
-  harp.haul_to(Map.of_pairs([(id, hertz)]))
+  require harp.web.spans.has(id)
+  claim if succeeds { differ_only_in((old harp).web.spans, result.web.spans, id) }
+  claim if succeeds {
+    result.web.spans[id].bead == note and holds(result, id, note)
+  }
+
+  harp.haul_to(Map.of_pairs([(id, notes.hertz_of(note))]))
   harp.set_bead(id, note)
   resting = harp.settled()
-  span = resting.web.spans[id]
-  if snag(resting.pose.length(span), span.rest()) is some(found) { fail found }
-  if not (resting.pitch(id) is some(sung) and notes.sound_alike(sung, hertz)) { fail Snag.unsteady }
+  if snag_at_rest(resting, id, note) is some(found) { fail found }
   resting
+}
+
+fn snag_at_rest(harp: Harp, id: Int, note: Note) -> Snag? {
+  require harp.web.spans.has(id)
+  claim (result is none) == holds(harp, id, note)
+
+  span = harp.web.spans[id]
+  if snag(harp.pose.length(span), span.rest()) is some(found) { return found }
+  hertz = harp.pitch(id) else return :too_slack
+  if notes.sound_alike(hertz, notes.hertz_of(note)) { none } else { :unsteady }
 }
 
 // The bead that a click leaves a span with.
