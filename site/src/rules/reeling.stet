@@ -112,14 +112,13 @@ pub fn step(harp: Harp, id: Int, direction: Direction, scale: Scale) -> Harp {
   choices = notes_beyond(harp.pitch(id), direction, scale)
   if choices.is_empty() { fail out_of_notes(harp, id, direction) }
 
-  // A higher note is always tighter, so the notes that a span can hold are all in one run. Each try
-  // settles the whole web, so if the next note falls short of that run, the rest are halved.
+  // A taut span can nearly always hold the next note, so that's tried before any search.
   falls_short = if direction == :up { Snag.too_slack } else { Snag.too_tight }
-  var at = 0
+  var at = if harp.pitch(id) is none { count_short(harp, id, choices, falls_short) } else { 0 }
   while at < choices.size {
     reeled = reeled_to(harp, id, choices[at]) catch found {
       if found != falls_short { fail found }
-      at += 1 + choices[at + 1..].partition_point(note => foreseen_snag(harp, id, note) == found)
+      at += 1 + count_short(harp, id, choices[at + 1..], falls_short)
       continue
     }
 
@@ -152,6 +151,14 @@ fn notes_beyond(from: F64?, direction: Direction, scale: Scale) -> List<Note> {
 fn out_of_notes(harp: Harp, id: Int, direction: Direction) -> Snag {
   if direction == :up { return :none_higher }
   if harp.pitch(id) is none { :already_slack } else { :none_lower }
+}
+
+// How many of the notes come before those that the span can hold. A higher note is always tighter,
+// so those are all in one run. Each try settles the whole web, so the notes are halved.
+fn count_short(harp: Harp, id: Int, choices: [Note], falls_short: Snag) -> Int {
+  claim 0 <= result <= choices.size
+
+  choices.partition_point(note => foreseen_snag(harp, id, note) == falls_short)
 }
 
 // What would keep a span from holding a note, found without changing its silk.

@@ -1,6 +1,7 @@
 #!/usr/bin/env node
-// Tries the built page in Chromium, for what page tests only simulate: the time that a full list
-// takes to open, and a full storage, which still takes a write that's no longer than the last.
+// Tries the built page in Chromium, for what page tests only simulate: the time that a step of
+// Reel takes, and that a full list takes to open, and a full storage, which still takes a write
+// that's no longer than the last.
 import assert from "node:assert/strict"
 import { spawn } from "node:child_process"
 import { once } from "node:events"
@@ -67,8 +68,45 @@ async function choose(item) {
 }
 
 // The page's own time, which a busy machine doesn't add to.
-async function secondsWorked() {
-  return (await send("Performance.getMetrics")).metrics.find(it => it.name === "TaskDuration").value
+async function secondsWorked(metric = "TaskDuration") {
+  return (await send("Performance.getMetrics")).metrics.find(it => it.name === metric).value
+}
+
+// Does something with the mouse, at a point of the scene.
+async function mouse(type, x, y) {
+  const place = await run((x, y) => new DOMPoint(x, y).matrixTransform(document.querySelector(".web").getScreenCTM()).toJSON(), x, y)
+  const buttons = type === "mouseReleased" ? 0 : 1
+  await send("Input.dispatchMouseEvent", { type, x: place.x, y: place.y, button: "left", buttons, clickCount: 1 })
+}
+
+async function chooseTool(label) {
+  await run(label => [...document.querySelectorAll(".tools button")].find(it => it.textContent.trim() === label).click(), label)
+}
+
+function middleOf(selector, index) {
+  return run((selector, index) => {
+    const span = document.querySelectorAll(selector)[index]
+    const { x, y } = span.getPointAtLength(span.getTotalLength() / 2)
+    return [x, y]
+  }, selector, index)
+}
+
+// Reels a span up a step at a time and back again, and returns the slowest step's time and each note.
+// Only the page's code is timed, since any number of frames may be painted while this waits.
+async function timeSteps(x, y, steps) {
+  const times = [], notes = []
+  await chooseTool("Reel")
+  await mouse("mousePressed", x, y)
+  for (let step = 1; step <= steps; step++) {
+    const before = await secondsWorked("ScriptDuration")
+    await mouse("mouseMoved", x, y - 30 * step - 10)
+    notes.push(await run(() => document.querySelector(".reading .note").textContent))
+    times.push((await secondsWorked("ScriptDuration")) - before)
+  }
+
+  await mouse("mouseMoved", x, y)
+  await mouse("mouseReleased", x, y)
+  return { seconds: Math.max(...times), notes: notes.join(" ") }
 }
 
 // Fifteen rings on eight spokes make 240 spans. The innermost come first, which is slowest to read.
@@ -84,8 +122,27 @@ try {
   const { targetId } = await send("Target.createTarget", { url: "about:blank" })
   sessionId = (await send("Target.attachToTarget", { targetId, flatten: true })).sessionId
   await load(71)
+  await send("Performance.enable", { timeDomain: "threadTicks" })
+  const onOrb = await timeSteps(612, 189, 5)
+  console.log(`The slowest step of Reel on the orb took ${onOrb.seconds.toFixed(3)} s.`)
+  assert.equal(onOrb.notes, "G3 A3 C4 D4 E4")
+  assert(onOrb.seconds < 0.1)
+
+  // A slack span's first step has the most notes to try.
+  await chooseTool("Cut")
+  for (const [type, y] of [["mousePressed", 20], ["mouseMoved", 680], ["mouseReleased", 680]]) await mouse(type, 820, y)
+  await load(75)
+  await send("Performance.enable", { timeDomain: "threadTicks" })
+  const onSlack = await timeSteps(...(await middleOf(".span.slack", 0)), 1)
+  console.log(`A slack span's first step, to ${onSlack.notes}, took ${onSlack.seconds.toFixed(3)} s.`)
+  assert.notEqual(onSlack.notes, "slack")
+  assert(onSlack.seconds < 0.1)
+
   await run(link => localStorage.setItem("piece", JSON.stringify(link)), largest)
   await load(240)
+  const onLargest = await timeSteps(...(await middleOf(".span.slack", 0)), 1)
+  console.log(`A step on a 240-span web, to ${onLargest.notes}, took ${onLargest.seconds.toFixed(3)} s.`)
+  assert.notEqual(onLargest.notes, "slack")
 
   await run(() => {
     for (let size = 1 << 22; size >= 1; size >>= 1) {
