@@ -52,25 +52,31 @@ When your own web is replaced, it goes to the front of **Earlier webs**, which i
 
 These are proved of the functions in site/src/rules that the page calls, for calls that return. That they do return, and that a gesture makes the right call, is only tested.
 
-- **Tying onto a thread replaces that span with exactly two.** They meet the new thread in a new knot, and have the old span's silk between them. Every other span keeps its ends and its silk, and nothing else is added (`Harp.spin`).
+- **Tying onto a thread replaces that span with exactly two.** They meet the new thread in a new knot, and have the old span's silk between them, but not its bead. Every other span keeps its ends, silk and bead, and nothing else is added (`Harp.spin`).
 - **A thread is refused just if** an end is on nothing, it's too short, both ends are on one branch or one span, or the web would have too many spans. A refused one changes nothing (`Harp.spin`). Working out where an end is and what it's on is only tested, as are the limits of 30 units and 240 spans.
 - **A slack span never sounds a pitch.** The list of tones to play has none for a slack span, or for any whose ends are no further apart than its silk is long. It has one for every taut span that's ringing, at that span's present pitch (`Ringing.tones`). The page gives the speaker that list or silence, and nothing else (`session.sound`, whose proof relies on Stet's experimental model of a page). That the list is for the web as it's moving on the screen, and not as it will rest, is only tested.
-- **After a cut, silk with no path to a branch falls away, and all the rest stays attached.** There are as many falling shapes as spans that fell (`Harp.cut`). No web ever holds silk without such a path, even one that's read from a link (`Web`).
+- **After a cut, silk with no path to a branch falls away, and all the rest stays attached.** The cut span's halves have no bead, and there are as many falling shapes as spans that fell (`Harp.cut`). No web ever holds silk without such a path, even one that's read from a link (`Web`).
 - **The spans that count as loose are just those that lead only to cut ends,** after any change. Every knot of the web has a position, and no other knot does (`Harp`).
 - **Tidying takes all the loose spans, and no others.** The rest keep their ends and their silk, and none is left loose (`Harp.tidy`).
 - **Waiting or pulling a branch changes no span's ends or silk** (`Harp.advance`).
-- **Tuning changes only how much silk the spans have.** It adds none, removes none, and ties none to anything else (`Harp.tune`).
-- **Moving a mouse with no button down never cuts, or pulls a branch** (`hands.move`). Reading its buttons from the browser, and ending a drag at the context menu, are only tested.
+- **Tuning changes only how much silk the spans have.** It adds none, removes none, ties none to anything else, and changes no bead (`Harp.tune`).
+- **Reeling changes only that span's silk and bead,** however far it's turned. Every other span keeps its ends, silk and bead, and a reel that's turned back to its start has exactly the web that it began with (`Reel`). A loose span takes no step (`reeling.step`).
+- **Putting a bead on or taking it off changes nothing else** (`Harp.set_bead`). A click leaves a bead just if the span is taut and had none (`reeling.bead_after_click`). Which note it's for is only tested.
+- **The note that stands in for a bead's is the scale's nearest,** and the lower in a tie (`Scale.stand_in`).
+- **Moving a mouse with no button down never cuts, pulls a branch or takes a step of Reel** (`hands.move`). Reading its buttons from the browser, and ending a drag at the context menu, are only tested.
 - **Only listing a web, and Remove, can erase an earlier web.** Listing erases nothing until the new entry is stored, and never that one (`earlier.add`). The entries that are picked to go leave a full list, and each has 23 others that are at least as new, besides the one that's added (`earlier.pushed_out`). A web that's handed to the list is stored, or handed back to try again (`earlier.add_all`). Going back or forward a step doesn't touch the list (`session.go_back`, `go_forward`). Which webs are handed over, reading the list from the browser, erasing just those that were picked, and that Remove asks first, are only tested.
 
-One rule is checked on every call, and what's proved is that no tuning gets past the check.
+Two rules are checked on every call, and what's proved is that no tuning or step gets past its check.
 
 - **Tuning never silences a span that was sounding** (`Harp.tune`). Tune works out where the web rests before and after, and drops a tuning that leaves a taut span slack. Working out where it rests is only tested.
+- **A reeled span sings its bead's note,** to within 8 cents, and that's a note that it can hold (`reeling.step`). Each step works out where the web will rest, and is refused otherwise. That the page shows that note, and that the web on the screen comes to rest on it, are only tested.
 
 These are only tested.
 
 - **A note that's shown on a new thread is the note that it sings,** once the web is at rest. One that's going to hang slack shows "may hang slack", and can still be spun. A thread that turns out to sing shows those words only if an end is on silk that's slack at rest, or if its own tension will be within half a percent of going slack. The page finds out by trying the thread on a copy of the web.
-- **Tune puts each taut span on its nearest note,** unless another is needed to keep it or another span taut, with half a percent of tension to spare. A span that's within half a percent of sounding is kept taut too, where it can be. Tune looks for other notes among those of the span and its neighbors, and gives up after about 200 tries, which may take a second or two. So it can miss a tuning that exists, as it does in about one random web in 7,000. It then tunes the spans that it safely can, says how many stayed out of tune, and the button goes on counting those. Tuning may also pull a slack span taut, which then gets a note too.
+- **A step goes to the next note that the span can hold,** and is refused only if there's none. Drawn webs are compared with trying every note.
+- **A step on the orb takes under a tenth of a second.** `stet test --scripts` times the built page's code, without the painting. A step takes about 0.01 s, a slack span's first about 0.03 s, and that on a 240-span web about 0.08 s.
+- **Tune puts each taut span on its bead's note, or else its nearest,** unless another is needed to keep it or another span taut, with half a percent of tension to spare. A span that's within half a percent of sounding is kept taut too, where it can be. Tune looks for other notes among those of the span and its neighbors, and gives up after about 200 tries, which may take a second or two. So it can miss a tuning that exists, as it does in about one random web in 7,000. It then tunes the spans that it safely can, says how many stayed out of tune, and the button goes on counting those. Tuning may also pull a slack span taut, which then gets a note too. If it finds no way to keep the beads' notes, it starts again from the nearest notes, and then brings back each bead that it safely can. That's slow if many beads are at odds: 240 that were given unrelated notes took half a minute.
 - Finding the span or branch that a pointer means, where along a span a tie or a cut falls, and all that's drawn or said.
 - That a thread lands where it was last shown, even if a finger slips as it lifts.
 - That the speaker is kept up to date, plays its tones at their pitch, and stops a withdrawn one within 80 ms. It plays only the 32 loudest, and none above 12 kHz.
@@ -78,7 +84,8 @@ These are only tested.
 - That tremors weaken at each knot, and don't pass through a branch or a loose end.
 - That a replaced web is listed or stays the saved one, and that an earlier web comes back with exactly its spans, silk and scale. Drawn runs of two tabs are compared with a plain list.
 - That a full list of 240-span webs opens within a second, and that a web outlasts a storage that's really full. `stet test --scripts` tries those on the built page.
-- Rain, undo, saving, links and several tabs. Every page test also checks, after each event, that the web to be saved is the one on the screen, unless a cut is under way.
+- Counting a drag's steps, telling a click from a drag, and putting the silk back when a reel is dropped.
+- Rain, undo, saving, links and several tabs, with and without beads. Every page test also checks, after each event, that the web to be saved is the one on the screen, unless a cut is under way. While a span is being reeled, the screen is compared with the reel's web.
 
 To find where a web will rest, the page follows its motion for up to two minutes. A web that's still moving after that may drift off its notes. The page also takes a knot that's barely creeping to be at rest, which left a tuned span 9 cents off in one of 100,000 random webs.
 
@@ -94,6 +101,6 @@ The connection to the browser's audio, which adds an echo and a limiter, has no 
 
 ## The code
 
-In site/src, rules/ has the web, its physics and its pitches, with no vars or views. session.stet holds the page's state, keeping.stet and earlier.stet store it, hands.stet turns pointers into changes to it, views/ draws it, and audio/ sounds it. The two functions in rules/physics.stet that look ahead run as Wasm.
+In site/src, rules/ has the web, its physics, its pitches and reeling, with no vars or views. session.stet holds the page's state, keeping.stet and earlier.stet store it, hands.stet turns pointers into changes to it, views/ draws it, and audio/ sounds it. The two functions in rules/physics.stet that look ahead run as Wasm. rules/piece.stet describes a link's text.
 
 The page uses Stet's look, icons, dialog, menus, tooltips, toasts, shortcuts and extra/undo. It has no use for the other parts. Earlier webs is a grid of pictures and not a table, and uses `Storage` directly, since `storage.records` can't say that an entry is stored before the web is saved over.
