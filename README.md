@@ -76,7 +76,7 @@ These are only tested.
 - **A note that's shown on a new thread is the note that it sings,** once the web is at rest. One that's going to hang slack shows "may hang slack", and can still be spun. A thread that turns out to sing shows those words only if an end is on silk that's slack at rest, or if its own tension will be within half a percent of going slack. The page finds out by trying the thread on a copy of the web.
 - **A step goes to the next note that the span can hold,** and is refused only if there's none. Drawn webs are compared with trying every note.
 - **A step on the orb takes under a tenth of a second.** `stet test --scripts` times the built page's code, without the painting. A step takes about 0.01 s, a slack span's first about 0.03 s, and that on a 240-span web about 0.08 s.
-- **Tune puts each taut span on its bead's note, or else its nearest,** unless another is needed to keep it or another span taut, with half a percent of tension to spare. A span that's within half a percent of sounding is kept taut too, where it can be. Tune looks for other notes among those of the span and its neighbors, and gives up after about 200 tries, which may take a second or two. So it can miss a tuning that exists, as it does in about one random web in 7,000. It then tunes the spans that it safely can, says how many stayed out of tune, and the button goes on counting those. Tuning may also pull a slack span taut, which then gets a note too. If it finds no way to keep the beads' notes, it starts again from the nearest notes, and then brings back each bead that it safely can. That's slow if many beads are at odds: 240 that were given unrelated notes took half a minute.
+- **Tune puts each taut span on its bead's note, or else its nearest,** unless another is needed to keep it or another span taut, with half a percent of tension to spare. A span that's within half a percent of sounding is kept taut too, where it can be. Tune looks for other notes among those of the span and its neighbors, and gives up after about 200 tries, which may take a second or two. So it can miss a tuning that exists, as it does in about one random web in 7,000 with no beads. In the same way it can miss one that would keep a barely taut span on its bead's note. It then tunes the spans that it safely can, says how many stayed out of tune, and the button goes on counting those. Tuning may also pull a slack span taut, which then gets a note too. If it finds no way to keep the beads' notes, it starts again from the nearest notes, and then brings back each bead that it safely can. That's slow if many beads are at odds: 240 that were given unrelated notes took half a minute.
 - Finding the span or branch that a pointer means, where along a span a tie or a cut falls, and all that's drawn or said.
 - That a thread lands where it was last shown, even if a finger slips as it lifts.
 - That the speaker is kept up to date, plays its tones at their pitch, and stops a withdrawn one within 80 ms. It plays only the 32 loudest, and none above 12 kHz.
