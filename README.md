@@ -15,7 +15,7 @@ Sound needs https or localhost, and starts at the first click.
 - **Spin.** Drag from any branch or thread to another. The new thread shows the note that it will sing, or "may hang slack".
 - **Cut.** Drag across the silk, or click it. The halves dangle until you tidy them away.
 - **Reel.** Press on a span, and drag up to take silk in or down to let it out, a note at a time. It then wears a bead, which remembers that note.
-- **Tune** takes in or lets out each taut span until it's on a note of the scale, and never silences one. Choosing another scale does the same. The four scales are major pentatonic, minor pentatonic, hirajōshi and whole tone.
+- **Tune** takes in or lets out each taut span until it's on a note of the scale, and never silences one. It also takes in slack spans, where it can. Choosing another scale tunes the taut spans in the same way, and takes nothing in. The four scales are major pentatonic, minor pentatonic, hirajōshi and whole tone.
 - **Rain** plays the web for you, and **New web** has three patterns and bare branches.
 
 A mouse's drag ends if the window loses the focus, the context menu opens, or the mouse moves with no button down. Cuts that were made stay, as one step, a thread that's being cast is dropped, silk that's being reeled is put back, and a branch is let go.
@@ -32,10 +32,21 @@ A span can *hold* a note of the scale from C2 to C8 if it would rest taut on it,
 - A whole drag is one step for Undo, and one that returns to where it began changes nothing. Whatever drops a thread that's being cast puts the silk back. While one span is being reeled, other fingers only pluck.
 - A click takes a bead off, or gives a taut span one for the scale's nearest note. It's a click if no step was tried, and the pointer never went 30 units from the press in any direction.
 - Tune brings a taut span back to its bead's note, unless that would silence a span. Then it takes another note, and keeps its bead. Spans without beads may leave their nearest notes, so that it needn't.
-- A taut span that's off its bead's note counts as out of tune. A slack one keeps its bead, and is treated like any slack span.
+- A taut span that's off its bead's note counts as out of tune. A slack one keeps its bead, and goes on to its note once Tune has taken it in.
 - In a scale that lacks the bead's note, the nearest note stands in for it, the lower in a tie. The bead still remembers its own.
 - A bead goes when its span is tied onto or cut. A thread that's tied to the knot at its end leaves it on. Beads weigh nothing.
 - Beads are part of the web, in Undo, saving, links, other tabs and Earlier webs, so a pattern with a bead is your own. A web with no beads has the link that it had before there were any.
+
+## Taking in slack silk
+
+The Tune button and its key first tune the taut spans. Then they try each slack span that isn't loose, in turn.
+
+- A span goes to the lowest note that it can hold, as at Reel's first step, but gains no bead. It's then tuned like any taut span, so it goes on to its bead's note, or rises if it has to so as to stay taut.
+- Taking in pulls on the spans that were sounding. They keep the notes that Tune gave them, unless another note is needed to keep a span taut. A span stays slack if taking it in would silence another, or take one off its bead's note.
+- The page says how many spans were taken in, and how many stayed slack, and leaves out a count of none. One that comes taut by another's pull counts as taken in. Loose spans are in neither count.
+- The button's number counts the taut spans that are out of tune. If there are none, and there's a slack span that isn't loose, it reads "Take in", even if a press has just left that span slack.
+- A press is one step for Undo, and one that changes nothing is no step.
+- A press needn't find every span that it could take in, and another may find more. On a cut orb or rosette it takes under two seconds. To stay near that on a larger web it stops early, and the next press goes on from there.
 
 ## Earlier webs
 
