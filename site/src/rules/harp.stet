@@ -17,7 +17,7 @@ pub const shortest_thread = 30.0
 // A larger web would be too slow to move and draw on a phone.
 pub const most_spans = 240
 
-const most_tuning_rounds = 6
+pub const most_tuning_rounds = 6
 
 pub type Harp {
   pub readonly web: Web,
@@ -78,12 +78,23 @@ pub fn Harp.pitches(self) -> Map<Int, F64> {
   Map.of_pairs(@web.spans.filter_map((id, _) => @pitch(id).map(hertz => (id, hertz))))
 }
 
+// The spans that are slack, but not loose.
+pub fn Harp.slack_spans(self) -> List<Int> {
+  @web.spans.keys().filter(id => @pitch(id) is none and not @loose.has(id))
+}
+
+// Whether a span is taut and on its bead's note, or in the scale if it has no bead.
+pub fn Harp.is_in_tune(self, id: Int, scale: Scale) -> Bool {
+  hertz = @pitch(id) else return false
+  match @web.spans[id].chosen_pitch(scale) {
+    some(chosen) => notes.sound_alike(hertz, chosen)
+    none => scale.is_in_tune(hertz)
+  }
+}
+
 // How many taut spans are off the scale, or off their beads' notes.
 pub fn Harp.out_of_tune(self, scale: Scale) -> Int {
-  @pitches().count((id, hertz) => match @web.spans[id].chosen_pitch(scale) {
-    some(chosen) => not notes.sound_alike(hertz, chosen)
-    none => not scale.is_in_tune(hertz)
-  })
+  @pitches().count((id, _) => not @is_in_tune(id, scale))
 }
 
 // Lets time pass, and returns whether everything has come to rest.
@@ -317,7 +328,7 @@ pub fn Harp.tune(edit self, scale: Scale) {
   for _ in 0..most_tuning_rounds {
     untuned = resting.possible_pitches().filter((id, _) => not nearest.has(id))
     if untuned.is_empty() { return }
-    for id, hertz in untuned { nearest[id] = min(scale.nearest(hertz), pitch.highest) }
+    for id, hertz in untuned { nearest[id] = tuning.nearest_goal(hertz, scale) }
 
     var tuned = copy self
     tuned.haul_to(tuning.safe_goals(resting.pose, @web.spans, sounding, nearest, scale))
@@ -333,7 +344,7 @@ pub fn Harp.tune(edit self, scale: Scale) {
 }
 
 // The pitch of each span that's taut, or so nearly taut that it may be when the web next rests.
-fn Harp.possible_pitches(self) -> Map<Int, F64> {
+pub fn Harp.possible_pitches(self) -> Map<Int, F64> {
   var pitches = Map<Int, F64>()
   for id, span in @web.spans {
     tension = pitch.tension(@pose.length(span), span.rest())

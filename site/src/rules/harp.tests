@@ -1,6 +1,7 @@
 import ./helpers { bridge, expect_a_safe_tuning, expect_a_whole_tuning, is_all_but_slack, tip }
 import ./piece { Piece }
 import ./reeling
+import ./taking_in
 import ./trees { Percent, Perch }
 
 fn names(harp: Harp) -> List<Text> {
@@ -372,4 +373,31 @@ test "whatever is spun and cut, a step goes to the next note that the span can h
   wait_for_rest(edit shown)
   expect shown.pitch(id).map(notes.name_of) == notes.name_of(notes.hertz_of(note))
   expect shown.web.spans[id].bead.map(bead => Int(bead)) == note
+}
+
+// One span is let out until it's slack. Where it's the only one, it's also reeled and tuned by
+// hand.
+test "whatever is spun, a press takes a slack span to the note of Reel's first step" (
+  moves: Moves,
+  n: u8,
+  scale: Scale,
+) {
+  set_time_limit(180s)
+  var harp = bridge()
+  for move in moves.filter(move => move is not :cut(_, _)) { make_move(edit harp, move) }
+  :along(id, _) = spot_for(harp, :on_span(n, 0)) else return
+  var web = harp.web
+  web.set_silk(id, 2 * web.spans[id].silk + 50_000)
+  harp = Harp(web, harp.pose)
+  harp.tune(scale)
+  wait_for_rest(edit harp)
+  if harp.slack_spans() != [id] or harp.out_of_tune(scale) > 0 { return }
+
+  var by_hand = reeling.step(harp, id, :up, scale) catch _ { return }
+  first = by_hand.pitches()[id]
+  if not by_hand.slack_spans().is_empty() { return }
+  by_hand.set_bead(id, none)
+  by_hand.tune(scale)
+  if not notes.sound_alike(by_hand.settled().pitches()[id], first) { return }
+  expect taking_in.press(harp, scale).pitch(id).map(notes.name_of) == notes.name_of(first)
 }

@@ -148,6 +148,12 @@ fn notes_beyond(from: F64?, direction: Direction, scale: Scale) -> List<Note> {
   if direction == :up { found } else { found.reversed() }
 }
 
+// The pitch of the lowest note that a span would be safely taut on, if it stayed at this length.
+pub fn lowest_taut_pitch(length: F64, scale: Scale) -> F64? {
+  pitches = notes_beyond(none, :up, scale).map(note => notes.hertz_of(note))
+  pitches.first_where(hertz => pitch.tension_for(length, hertz) >= pitch.safe_tension)
+}
+
 fn out_of_notes(harp: Harp, id: Int, direction: Direction) -> Snag {
   if direction == :up { return :none_higher }
   if harp.pitch(id) is none { :already_slack } else { :none_lower }

@@ -9,6 +9,8 @@ import ./spans { End, Spans }
 // Each try settles the whole web, and some webs have no answer.
 const most_tries = 200
 
+pub fn nearest_goal(hertz: F64, scale: Scale) -> F64 { min(scale.nearest(hertz), pitch.highest) }
+
 // Goals that keep the `sounding` spans taut, and are as like their beads' notes, or else `nearest`,
 // as that allows. If no way is found to give every span a note, some are left out, and so keep
 // their silk.
@@ -52,9 +54,9 @@ pub fn safe_goals(
 fn modest_needs(pose: Pose, spans: Spans, sounding: [Int]) -> Map<Int, F64> {
   var needs = Map<Int, F64>()
   for id in sounding {
-    tension = pitch.tension(pose.length(spans[id]), spans[id].rest())
-    if tension < pitch.least_tension { continue }
-    needs[id] = (tension - physics.still_force).clamp(pitch.least_tension, pitch.safe_tension)
+    pull = tension(pose, spans, id, Goals())
+    if pull < pitch.least_tension { continue }
+    needs[id] = (pull - physics.still_force).clamp(pitch.least_tension, pitch.safe_tension)
   }
 
   needs
@@ -97,9 +99,12 @@ fn Search.try_out(edit self, take goals: Goals) -> Outcome {
   Outcome { goals, lacks: lacks.filter((_, lack) => lack > 0.0) }
 }
 
-fn Search.tension(self, id: Int, goals: Goals) -> F64 {
-  length = @pose.length(@spans[id])
-  hertz = goals.get(id) else return pitch.tension(length, @spans[id].rest())
+fn Search.tension(self, id: Int, goals: Goals) -> F64 { tension(@pose, @spans, id, goals) }
+
+// A span's tension in a pose where some spans are held at their goals.
+pub fn tension(pose: Pose, spans: Spans, id: Int, goals: Goals) -> F64 {
+  length = pose.length(spans[id])
+  hertz = goals.get(id) else return pitch.tension(length, spans[id].rest())
   pitch.tension_for(length, hertz)
 }
 

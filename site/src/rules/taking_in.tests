@@ -1,0 +1,50 @@
+import ./aim
+import ./patterns { Pattern }
+import ./piece { Piece }
+import ./vector { Vector, at }
+
+fn read(text: Str) -> Piece { Piece.parse(text) else panic("the text is a web") }
+
+fn names(harp: Harp) -> Text {
+  harp.web.spans.map((id, _) => harp.pitch(id).map(notes.name_of) else "slack").join(" ")
+}
+
+// What each span of a link's web sings after a press.
+fn sung(text: Str) -> Text { names(press(read(text).harp, read(text).scale)) }
+
+expect sung("moonrise_2.100-7.100-900000") == "C2"
+expect sung("moonrise_2.100-7.100-900000-57") == "A3"
+expect sung("midnight_2.100-7.100-900000-57") == "B♭3"
+expect sung("moonrise_2.100-0-100000_0-7.100-900000") == "E4 C2"
+expect sung("moonrise_2.100-7.100-900000_3.100-8.100-530000") == "C2 E3"
+
+// It's 59 units long, so it would be slack below 340 Hz. E4 is 330 Hz.
+expect sung("moonrise_1.100-1.86-900000") == "G4"
+
+// Each of these draws the branches together, which would slacken those before it.
+expect sung("moonrise" + "_2.100-7.100-900000".repeat(12)) == "C2 ".repeat(12).trim()
+
+test "a hanging loop and loose ends are left just as they are" {
+  harp = read(
+    each("moonrise_2.100-0-100000_0-1-50000_0-1-60000", "moonrise_2.100-0-252699_1-7.100-257018")
+  ).harp
+  expect press(harp, :moonrise).web == harp.web
+}
+
+fn cut_across(pattern: Pattern, from: Vector, to: Vector) -> Harp {
+  var harp = pattern.woven(:moonrise)
+  for touch in aim.crossed(harp, from, to) {
+    if harp.web.spans.has(touch.span) { _ = harp.cut(touch.span, touch.share) }
+  }
+
+  harp.settled()
+}
+
+fn cut_orb() -> Harp { cut_across(:orb, at(820.0, 20.0), at(820.0, 680.0)) }
+
+test "one press brings back at least ten of the 23 spans that a cut down the orb slackens" {
+  before = cut_orb()
+  after = press(before, :moonrise)
+  expect before.slack_spans().size == 23 and after.slack_spans().size <= 13
+  expect after.out_of_tune(:moonrise) == 0
+}
