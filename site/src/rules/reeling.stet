@@ -6,8 +6,8 @@ import ./pitch
 import ./spans { Span, Spans }
 
 // These are C2 and C8.
-const lowest_note = 36
-const highest_note = 108
+pub const lowest_note = 36
+pub const highest_note = 108
 
 // How many times as long as its silk a span may be stretched.
 const most_stretch = 2.0
@@ -146,12 +146,6 @@ fn notes_beyond(from: F64?, direction: Direction, scale: Scale) -> List<Note> {
   }
 
   if direction == :up { found } else { found.reversed() }
-}
-
-// The pitch of the lowest note that a span would be safely taut on, if it stayed at this length.
-pub fn lowest_taut_pitch(length: F64, scale: Scale) -> F64? {
-  pitches = notes_beyond(none, :up, scale).map(note => notes.hertz_of(note))
-  pitches.first_where(hertz => pitch.tension_for(length, hertz) >= pitch.safe_tension)
 }
 
 fn out_of_notes(harp: Harp, id: Int, direction: Direction) -> Snag {

@@ -8,6 +8,9 @@ import ./pose { Pose }
 import ./reeling
 import ./tuning
 
+// How many times the spans that another slackens are tightened, before that one is given up.
+const most_rescues = 3
+
 pub fn press(harp: Harp, scale: Scale) -> Harp {
   var tuned = copy harp
   if harp.out_of_tune(scale) > 0 {
@@ -15,13 +18,14 @@ pub fn press(harp: Harp, scale: Scale) -> Harp {
     tuned = tuned.settled()
   }
 
-  var plan = Plan { pose: tuned.pose }
+  var plan = Plan(tuned, scale), has_found_any = false
   for id in harp.slack_spans() {
-    if plan.is_safely_taut(tuned, id) { continue }
-    if plan.taking_in(tuned, id, scale) is some(next) { plan = next }
+    if plan.tension(id) >= pitch.safe_tension { continue }
+    plan = plan.taking_in(id) else continue
+    has_found_any = true
   }
 
-  if plan.goals.is_empty() { return tuned }
+  if not has_found_any { return tuned }
   var taken = Harp(tuned.web, plan.pose)
   haul(edit taken, plan.goals)
   retune(edit taken, scale)
@@ -30,26 +34,62 @@ pub fn press(harp: Harp, scale: Scale) -> Harp {
   if is_no_worse(tuned, taken, scale) { taken } else { tuned }
 }
 
-// The pitches that some spans are to be held at, and where the web balances when they are.
-type Plan { goals: Goals = Goals(), pose: Pose }
+// `goals` has the pitches that some spans of the harp are to be held at, and `pose` is where it
+// balances when they are. `needs` has the least tension that each may be left with.
+type Plan { harp: Harp, scale: Scale, goals: Goals, pose: Pose, needs: Map<Int, F64> }
 
-fn Plan.is_safely_taut(self, harp: Harp, id: Int) -> Bool {
-  tuning.tension(@pose, harp.web.spans, id, @goals) >= pitch.safe_tension
+// A span that's on its bead's note is held there from the start.
+fn Plan.new(harp: Harp, scale: Scale) -> Plan {
+  sounding = harp.pitches()
+  Plan {
+    harp,
+    scale,
+    goals: sounding.filter((id, _) => is_on_its_bead(harp, id, scale)),
+    pose: harp.pose,
+    needs: tuning.modest_needs(harp.pose, harp.web.spans, sounding.keys()),
+  }
 }
 
-// The plan with one more span on the lowest note that it can hold, or none if it holds none, or
-// would slacken another.
-fn Plan.taking_in(self, harp: Harp, id: Int, scale: Scale) -> Plan? {
-  var plan = copy self
+fn is_on_its_bead(harp: Harp, id: Int, scale: Scale) -> Bool {
+  harp.web.spans[id].bead is not none and harp.is_in_tune(id, scale)
+}
 
-  // Hauling only shortens a span, so it can hold no note that's too low for its present length.
-  while not plan.is_safely_taut(harp, id) {
-    plan.goals[id] = try reeling.lowest_taut_pitch(plan.pose.length(harp.web.spans[id]), scale)
-    plan.pose = physics.settled(plan.pose, harp.web.spans, plan.goals)
+fn Plan.tension(self, id: Int) -> F64 { tuning.tension(@pose, @harp.web.spans, id, @goals) }
+
+// The plan with one more span on the lowest note that it can hold, or none if no way is found. Any
+// span that this would slacken is held at a note too.
+fn Plan.taking_in(self, id: Int) -> Plan? {
+  var plan = copy self
+  plan.needs[id] = pitch.safe_tension
+  for _ in 0..=most_rescues {
+    while plan.tension(id) < pitch.safe_tension { plan = try plan.tightening([id]) }
+    weak = plan.needs.filter((other, need) => plan.tension(other) < need).keys()
+    if weak.is_empty() { return plan }
+    plan = try plan.tightening(weak)
   }
 
-  is_safe = (harp.pitches().keys() + @goals.keys()).all(other => plan.is_safely_taut(harp, other))
-  if is_safe { plan } else { none }
+  none
+}
+
+fn Plan.tightening(take self, weak: [Int]) -> Plan? {
+  for id in weak { @goals[id] = try @next_goal(id) }
+  @pose = physics.settled(@pose, @harp.web.spans, @goals)
+  self
+}
+
+// The lowest note that might keep a span taut, from its own or from C2, and up to C8. Hauling only
+// shortens a span, so it can hold none that's too low for its present length.
+fn Plan.next_goal(self, id: Int) -> F64? {
+  if is_on_its_bead(@harp, id, @scale) { return none }
+  length = @pose.length(@harp.web.spans[id])
+  own = @goals.get(id) else @harp.pitch(id) else notes.hertz_of(reeling.lowest_note)
+  var hertz = tuning.nearest_goal(own, @scale)
+  while pitch.tension_for(length, hertz) < pitch.safe_tension {
+    hertz = @scale.above(hertz)
+    if hertz > notes.hertz_of(reeling.highest_note) { return none }
+  }
+
+  hertz
 }
 
 // Gives these spans the silk for their goals, and lets the web come to rest.

@@ -24,6 +24,22 @@ expect sung("moonrise_1.100-1.86-900000") == "G4"
 // Each of these draws the branches together, which would slacken those before it.
 expect sung("moonrise" + "_2.100-7.100-900000".repeat(12)) == "C2 ".repeat(12).trim()
 
+// The first thread is barely taut on D1, and would go slack as the second draws the branches in.
+expect sung("moonrise_2.100-7.100-591500_2.100-7.100-900000") == "D1 C2"
+
+// This hangs from knot 0, and weighs enough to keep one thread taut, but not two side by side.
+const rope = "_0-1-20000_1-2-20000_2-3-20000_3-4-20000"
+
+test "a span stays slack rather than silence another" {
+  expect sung("moonrise_1.100-0-152000_1.100-0-900000{rope}").starts_with("E3 slack ")
+}
+
+// The second thread takes so much of the load that the first would be slack on D3.
+test "or than take another off its bead's note" {
+  expect sung("moonrise_1.100-0-152000_0-1.70-900000{rope}").starts_with("A3 C4 ")
+  expect sung("moonrise_1.100-0-152000-50_0-1.70-900000{rope}").starts_with("D3 slack ")
+}
+
 test "a hanging loop and loose ends are left just as they are" {
   harp = read(
     each("moonrise_2.100-0-100000_0-1-50000_0-1-60000", "moonrise_2.100-0-252699_1-7.100-257018")
@@ -42,9 +58,9 @@ fn cut_across(pattern: Pattern, from: Vector, to: Vector) -> Harp {
 
 fn cut_orb() -> Harp { cut_across(:orb, at(820.0, 20.0), at(820.0, 680.0)) }
 
-test "one press brings back at least ten of the 23 spans that a cut down the orb slackens" {
+test "one press brings back 21 of the 23 spans that a cut down the orb slackens" {
   before = cut_orb()
   after = press(before, :moonrise)
-  expect before.slack_spans().size == 23 and after.slack_spans().size <= 13
+  expect before.slack_spans().size == 23 and after.slack_spans().size == 2
   expect after.out_of_tune(:moonrise) == 0
 }

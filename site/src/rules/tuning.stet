@@ -51,7 +51,7 @@ pub fn safe_goals(
 
 // The tension that each span needs so as to be no worse off than it is. If one that's stuck on the
 // edge of slack had to be made safe, no other could be tuned at all.
-fn modest_needs(pose: Pose, spans: Spans, sounding: [Int]) -> Map<Int, F64> {
+pub fn modest_needs(pose: Pose, spans: Spans, sounding: [Int]) -> Map<Int, F64> {
   var needs = Map<Int, F64>()
   for id in sounding {
     pull = tension(pose, spans, id, Goals())
