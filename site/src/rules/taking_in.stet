@@ -28,7 +28,7 @@ pub fn press(harp: Harp, scale: Scale) -> Harp {
   if not has_found_any { return tuned }
   var taken = Harp(tuned.web, plan.pose)
   haul(edit taken, plan.goals)
-  retune(edit taken, scale)
+  retune(edit taken, scale, nearest_goals(tuned.pitches(), scale))
 
   // The plan only proposes notes. What decides is how the silk itself comes to rest.
   if is_no_worse(tuned, taken, scale) { taken } else { tuned }
@@ -100,14 +100,17 @@ fn haul(edit harp: Harp, goals: Goals) {
 }
 
 // Tuning can pull more spans taut. Each round keeps those taut too, so none is left on the edge.
-fn retune(edit harp: Harp, scale: Scale) {
+fn retune(edit harp: Harp, scale: Scale, former: Goals) {
   for _ in 0..most_tuning_rounds {
-    pitches = harp.possible_pitches()
-    nearest = Map.of_pairs(pitches.map((id, hertz) => (id, tuning.nearest_goal(hertz, scale))))
-    goals = tuning.safe_goals(harp.pose, harp.web.spans, pitches.keys(), nearest, scale)
+    nearest = nearest_goals(harp.possible_pitches(), scale)
+    goals = tuning.safe_goals(harp.pose, harp.web.spans, nearest.keys(), nearest, scale, former)
     haul(edit harp, goals)
-    if harp.possible_pitches().all((id, _) => pitches.has(id)) { return }
+    if harp.possible_pitches().all((id, _) => nearest.has(id)) { return }
   }
+}
+
+fn nearest_goals(pitches: Map<Int, F64>, scale: Scale) -> Goals {
+  Map.of_pairs(pitches.map((id, hertz) => (id, tuning.nearest_goal(hertz, scale))))
 }
 
 // Whether no span has been silenced or put out of tune, and those still slack have the same silk.

@@ -27,6 +27,13 @@ expect sung("moonrise" + "_2.100-7.100-900000".repeat(12)) == "C2 ".repeat(12).t
 // The first thread is barely taut on D1, and would go slack as the second draws the branches in.
 expect sung("moonrise_2.100-7.100-591500_2.100-7.100-900000") == "D1 C2"
 
+// The stem pulls the halves to about E2 and C3.
+test "the spans that were sounding keep the notes that they were nearest to" {
+  bridge = "moonrise_2.100-0-294000_0-7.100-296000"
+  expect names(read(bridge).harp) == "G2 G2 −8"
+  expect sung("{bridge}_0-2.50-900000") == "G2 G2 C2"
+}
+
 // This hangs from knot 0, and weighs enough to keep one thread taut, but not two side by side.
 const rope = "_0-1-20000_1-2-20000_2-3-20000_3-4-20000"
 

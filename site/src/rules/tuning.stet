@@ -13,22 +13,23 @@ pub fn nearest_goal(hertz: F64, scale: Scale) -> F64 { min(scale.nearest(hertz),
 
 // Goals that keep the `sounding` spans taut, and are as like their beads' notes, or else `nearest`,
 // as that allows. If no way is found to give every span a note, some are left out, and so keep
-// their silk.
+// their silk. A span with no bead goes back to its `former` pitch, if no other has to move for
+// that.
 pub fn safe_goals(
   pose: Pose,
   spans: Spans,
   sounding: [Int],
   nearest: Goals,
   scale: Scale,
+  former: Goals = Goals(),
 ) -> Goals {
   needs = Map.of(sounding, id => (id, pitch.safe_tension))
   beaded = nearest.filter_map((id, _) => {
     Change { id, hertz: min(try spans[id].chosen_pitch(scale), pitch.highest) }
   })
 
-  wanted = changed(nearest, beaded)
   var search = Search { pose, spans, needs, scale, favored: Set.of(beaded.map(it => it.id)) }
-  var found = search.tightened(wanted)
+  var found = search.tightened(changed(nearest, beaded))
 
   // A bead may ask for more than any other notes can make up for.
   if found is none and not beaded.is_empty() {
@@ -42,6 +43,7 @@ pub fn safe_goals(
   }
 
   // A span that had to leave the note that it wants may not have to, once others have moved.
+  wanted = changed(nearest, changes_to(former, nearest) + beaded)
   loop {
     if search.adopt(edit goals, changes_to(wanted, goals)) { continue }
     second_best = nearest.filter((id, hertz) => not goals.has(id) and hertz != wanted[id])
