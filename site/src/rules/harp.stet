@@ -1,7 +1,7 @@
 // A web as it hangs between the trees, with a pitch for each taut span.
 import ./dangling { is_loose, looseness_ignores_silk }
 import ./notes { Note, Scale }
-import ./physics { Goals, Grips }
+import ./physics { Effort, Goals, Grips }
 import ./pitch
 import ./pose { Body, Pose }
 import ./curve { Curve }
@@ -320,6 +320,19 @@ pub fn Harp.tune(edit self, scale: Scale) {
   claim are_tied_alike((old @web).spans, @web.spans)
   claim keeps_beads((old @web).spans, @web.spans)
 
+  var effort = Effort {}
+  @tune_with(scale, edit effort)
+}
+
+// The same, but the search for notes stops once the effort is spent.
+pub fn Harp.tune_with(edit self, scale: Scale, edit effort: Effort) {
+  claim every id: Int {
+    (old self).settled().is_slack(id) or not @settled().is_slack(id)
+  }
+
+  claim are_tied_alike((old @web).spans, @web.spans)
+  claim keeps_beads((old @web).spans, @web.spans)
+
   before = @settled()
   sounding = before.possible_pitches().keys()
 
@@ -331,7 +344,9 @@ pub fn Harp.tune(edit self, scale: Scale) {
     for id, hertz in untuned { nearest[id] = tuning.nearest_goal(hertz, scale) }
 
     var tuned = copy self
-    tuned.haul_to(tuning.safe_goals(resting.pose, @web.spans, sounding, nearest, scale))
+    tuned.haul_to(
+      tuning.safe_goals(resting.pose, @web.spans, sounding, nearest, scale, edit effort)
+    )
     resting = tuned.settled()
 
     // The search only proposes notes. What decides is how the silk itself comes to rest.

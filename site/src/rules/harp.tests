@@ -399,5 +399,5 @@ test "whatever is spun, a press takes a slack span to the note of Reel's first s
   by_hand.set_bead(id, none)
   by_hand.tune(scale)
   if not notes.sound_alike(by_hand.settled().pitches()[id], first) { return }
-  expect taking_in.press(harp, scale).pitch(id).map(notes.name_of) == notes.name_of(first)
+  expect taking_in.press(harp, scale).harp.pitch(id).map(notes.name_of) == notes.name_of(first)
 }

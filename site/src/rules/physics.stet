@@ -13,6 +13,10 @@ const top_speed = 4000.0
 // This is two minutes. Most webs are still within five seconds, but heavy, hanging silk creeps.
 const most_steps_to_settle = 120 * 240
 
+// About how long each span takes to lay out for looking ahead, and then to move by one step.
+const seconds_to_lay_out = 5e-6
+const seconds_to_step = 5e-8
+
 // A span that hasn't slackened any further for this long is past the worst of its first swing.
 const steps_to_rebound = 60
 
@@ -50,16 +54,34 @@ pub fn advance(edit pose: Pose, spans: Spans, grips: Grips, seconds: F64) -> Boo
 }
 
 // Where everything ends up if it's left alone. A very long loose end may still be drifting down.
-export fn settled(take pose: Pose, spans: Spans, goals: Goals = Goals()) -> Pose {
+pub fn settled(take pose: Pose, spans: Spans, goals: Goals = Goals()) -> Pose {
   claim every knot: Int { result.knots.has(knot) == (old pose).knots.has(knot) }
 
-  var rig = Rig(pose, spans, goals)
-  for _ in 0..most_steps_to_settle {
-    if rig.step(longest_step) { break }
-  }
+  settled_in_steps(pose, spans, goals).0
+}
 
+export fn settled_in_steps(take pose: Pose, spans: Spans, goals: Goals) -> (Pose, Int) {
+  claim every knot: Int { result.0.knots.has(knot) == (old pose).knots.has(knot) }
+
+  var rig = Rig(pose, spans, goals), steps = 1
+  while not rig.step(longest_step) and steps < most_steps_to_settle { steps += 1 }
   rig.write_to(edit pose)
-  pose
+  (pose, steps)
+}
+
+// How many seconds a search has spent looking ahead, and may spend. They're reckoned from its steps
+// and not read from a clock, so that it finds the same on every machine.
+pub data Effort { limit: F64 = F64.infinity(), spent: F64 = 0.0 }
+
+pub fn Effort.is_spent(self) -> Bool { @spent >= @limit }
+
+// An effort that goes on from this one, and stops once it has spent half of what's left.
+pub fn Effort.half(self) -> Effort { Effort { limit: (@spent + @limit) / 2.0, spent: @spent } }
+
+pub fn Effort.settled(edit self, take pose: Pose, spans: Spans, goals: Goals) -> Pose {
+  (rested, steps) = settled_in_steps(pose, spans, goals)
+  @spent += F64(spans.size) * (seconds_to_lay_out + F64(steps) * seconds_to_step)
+  rested
 }
 
 // Whether a span that's hauled to `hertz` ends up safely taut. It doesn't if its ends give way too

@@ -2,7 +2,7 @@
 // is at rest.
 import ./harp { Harp, most_tuning_rounds }
 import ./notes { Scale }
-import ./physics { Goals }
+import ./physics { Effort, Goals }
 import ./pitch
 import ./pose { Pose }
 import ./reeling
@@ -11,32 +11,48 @@ import ./tuning
 // How many times the spans that another slackens are tightened, before that one is given up.
 const most_rescues = 3
 
-pub fn press(harp: Harp, scale: Scale) -> Harp {
-  var tuned = copy harp
+const seconds_to_press = 1.3
+
+// `resume_at` is the position among the spans that the next press should start from.
+pub data Pressed { harp: Harp, resume_at: Int }
+
+pub fn press(
+  harp: Harp,
+  scale: Scale,
+  start_at: Int = 0,
+  seconds: F64 = seconds_to_press,
+) -> Pressed {
+  var tuned = copy harp, effort = Effort { limit: seconds }
   if harp.out_of_tune(scale) > 0 {
-    tuned.tune(scale)
+    tuned.tune_with(scale, edit effort)
     tuned = tuned.settled()
   }
 
-  var plan = Plan(tuned, scale), has_found_any = false
-  for id in harp.slack_spans() {
-    if plan.tension(id) >= pitch.safe_tension { continue }
-    plan = plan.taking_in(id) else continue
-    has_found_any = true
-  }
+  // Some is always left, or a web that's slow to tune would never be taken in.
+  effort.limit = max(seconds, effort.spent + seconds / 3.0)
+  var plan = Plan(tuned, scale), planning = effort.half()
+  resume_at = plan.take_in_each(harp.slack_spans(), start_at, edit planning)
+  if not plan.has_taken_any { return Pressed { harp: tuned, resume_at } }
 
-  if not has_found_any { return tuned }
+  effort.spent = planning.spent
   var taken = Harp(tuned.web, plan.pose)
-  haul(edit taken, plan.goals)
-  retune(edit taken, scale, nearest_goals(tuned.pitches(), scale))
+  haul(edit taken, plan.goals, edit effort)
+  retune(edit taken, scale, nearest_goals(tuned.pitches(), scale), edit effort)
 
   // The plan only proposes notes. What decides is how the silk itself comes to rest.
-  if is_no_worse(tuned, taken, scale) { taken } else { tuned }
+  Pressed { harp: if is_no_worse(tuned, taken, scale) { taken } else { tuned }, resume_at }
 }
 
 // `goals` has the pitches that some spans of the harp are to be held at, and `pose` is where it
 // balances when they are. `needs` has the least tension that each may be left with.
-type Plan { harp: Harp, scale: Scale, goals: Goals, pose: Pose, needs: Map<Int, F64> }
+type Plan {
+  harp: Harp,
+  scale: Scale,
+  goals: Goals,
+  pose: Pose,
+  needs: Map<Int, F64>,
+  has_taken_any: Bool = false,
+}
 
 // A span that's on its bead's note is held there from the start.
 fn Plan.new(harp: Harp, scale: Scale) -> Plan {
@@ -56,24 +72,43 @@ fn is_on_its_bead(harp: Harp, id: Int, scale: Scale) -> Bool {
 
 fn Plan.tension(self, id: Int) -> F64 { tuning.tension(@pose, @harp.web.spans, id, @goals) }
 
+// Tries the slack spans in turn, and returns where the next press should start. If each began at
+// the top, spans that can't be taken in might use up every press.
+fn Plan.take_in_each(edit self, slack: [Int], start_at: Int, edit effort: Effort) -> Int {
+  positions = slack.filter_map(id => @harp.web.spans.position(id))
+  for turn, position in positions.sorted_by(position => position < start_at) {
+    id = @harp.web.spans.key_at(position)
+    if @tension(id) >= pitch.safe_tension { continue }
+    if @taking_in(id, edit effort) is some(next) {
+      self = Plan { ..next, has_taken_any: true }
+    } else if effort.is_spent() {
+      // A span that was cut short is tried again, unless it had the whole press.
+      return if turn == 0 { position + 1 } else { position }
+    }
+  }
+
+  start_at
+}
+
 // The plan with one more span on the lowest note that it can hold, or none if no way is found. Any
 // span that this would slacken is held at a note too.
-fn Plan.taking_in(self, id: Int) -> Plan? {
+fn Plan.taking_in(self, id: Int, edit effort: Effort) -> Plan? {
   var plan = copy self
   plan.needs[id] = pitch.safe_tension
   for _ in 0..=most_rescues {
-    while plan.tension(id) < pitch.safe_tension { plan = try plan.tightening([id]) }
+    while plan.tension(id) < pitch.safe_tension { plan = try plan.tightening([id], edit effort) }
     weak = plan.needs.filter((other, need) => plan.tension(other) < need).keys()
     if weak.is_empty() { return plan }
-    plan = try plan.tightening(weak)
+    plan = try plan.tightening(weak, edit effort)
   }
 
   none
 }
 
-fn Plan.tightening(take self, weak: [Int]) -> Plan? {
+fn Plan.tightening(take self, weak: [Int], edit effort: Effort) -> Plan? {
+  if effort.is_spent() { return none }
   for id in weak { @goals[id] = try @next_goal(id) }
-  @pose = physics.settled(@pose, @harp.web.spans, @goals)
+  @pose = effort.settled(@pose, @harp.web.spans, @goals)
   self
 }
 
@@ -93,18 +128,26 @@ fn Plan.next_goal(self, id: Int) -> F64? {
 }
 
 // Gives these spans the silk for their goals, and lets the web come to rest.
-fn haul(edit harp: Harp, goals: Goals) {
-  harp = Harp(harp.web, physics.settled(harp.pose, harp.web.spans, goals))
+fn haul(edit harp: Harp, goals: Goals, edit effort: Effort) {
+  harp = Harp(harp.web, effort.settled(harp.pose, harp.web.spans, goals))
   harp.haul_to(goals)
   harp = harp.settled()
 }
 
 // Tuning can pull more spans taut. Each round keeps those taut too, so none is left on the edge.
-fn retune(edit harp: Harp, scale: Scale, former: Goals) {
+fn retune(edit harp: Harp, scale: Scale, former: Goals, edit effort: Effort) {
   for _ in 0..most_tuning_rounds {
     nearest = nearest_goals(harp.possible_pitches(), scale)
-    goals = tuning.safe_goals(harp.pose, harp.web.spans, nearest.keys(), nearest, scale, former)
-    haul(edit harp, goals)
+    goals = tuning.safe_goals(
+      harp.pose,
+      harp.web.spans,
+      nearest.keys(),
+      nearest,
+      scale,
+      edit effort,
+      former,
+    )
+    haul(edit harp, goals, edit effort)
     if harp.possible_pitches().all((id, _) => nearest.has(id)) { return }
   }
 }

@@ -10,7 +10,7 @@ fn names(harp: Harp) -> Text {
 }
 
 // What each span of a link's web sings after a press.
-fn sung(text: Str) -> Text { names(press(read(text).harp, read(text).scale)) }
+fn sung(text: Str) -> Text { names(press(read(text).harp, read(text).scale).harp) }
 
 expect sung("moonrise_2.100-7.100-900000") == "C2"
 expect sung("moonrise_2.100-7.100-900000-57") == "A3"
@@ -51,7 +51,7 @@ test "a hanging loop and loose ends are left just as they are" {
   harp = read(
     each("moonrise_2.100-0-100000_0-1-50000_0-1-60000", "moonrise_2.100-0-252699_1-7.100-257018")
   ).harp
-  expect press(harp, :moonrise).web == harp.web
+  expect press(harp, :moonrise).harp.web == harp.web
 }
 
 fn cut_across(pattern: Pattern, from: Vector, to: Vector) -> Harp {
@@ -67,7 +67,26 @@ fn cut_orb() -> Harp { cut_across(:orb, at(820.0, 20.0), at(820.0, 680.0)) }
 
 test "one press brings back 21 of the 23 spans that a cut down the orb slackens" {
   before = cut_orb()
-  after = press(before, :moonrise)
+  after = press(before, :moonrise).harp
   expect before.slack_spans().size == 23 and after.slack_spans().size == 2
   expect after.out_of_tune(:moonrise) == 0
+}
+
+// Only the last span can be taken in, and each of the loops before it is slow to rule out.
+test "a press that runs out of time stops, and the next goes on from there" {
+  loops = List.filled_by(12, i => {
+    (top, bottom) = (2 * i, 2 * i + 1)
+    "_1.{20 + i}-{top}-100000_{top}-{bottom}-50000_{top}-{bottom}-60000"
+  })
+
+  harp = read("moonrise{loops.join("")}_6.100-7.100-900000").harp
+  var pressed = Pressed { harp, resume_at: 0 }, presses = 0
+  while pressed.harp.web == harp.web {
+    stopped_at = pressed.resume_at
+    pressed = press(harp, :moonrise, start_at: stopped_at, seconds: 0.05)
+    presses += 1
+    expect pressed.resume_at > stopped_at or pressed.harp.web != harp.web
+  }
+
+  expect presses > 1 and names(pressed.harp).ends_with("slack slack G2")
 }

@@ -1,7 +1,7 @@
 // Chooses notes that leave a web's spans taut. A span's nearest note may be too low for it to stay
 // taut on, or may draw its knots so far that another span goes slack.
 import ./notes { Scale }
-import ./physics { Goals }
+import ./physics { Effort, Goals }
 import ./pitch
 import ./pose { Pose }
 import ./spans { End, Spans }
@@ -14,13 +14,14 @@ pub fn nearest_goal(hertz: F64, scale: Scale) -> F64 { min(scale.nearest(hertz),
 // Goals that keep the `sounding` spans taut, and are as like their beads' notes, or else `nearest`,
 // as that allows. If no way is found to give every span a note, some are left out, and so keep
 // their silk. A span with no bead goes back to its `former` pitch, if no other has to move for
-// that.
+// that. Each stage of the search may spend half of the effort that's left.
 pub fn safe_goals(
   pose: Pose,
   spans: Spans,
   sounding: [Int],
   nearest: Goals,
   scale: Scale,
+  edit effort: Effort,
   former: Goals = Goals(),
 ) -> Goals {
   needs = Map.of(sounding, id => (id, pitch.safe_tension))
@@ -28,13 +29,16 @@ pub fn safe_goals(
     Change { id, hertz: min(try spans[id].chosen_pitch(scale), pitch.highest) }
   })
 
-  var search = Search { pose, spans, needs, scale, favored: Set.of(beaded.map(it => it.id)) }
+  favored = Set.of(beaded.map(it => it.id))
+  var search = Search { pose, spans, needs, scale, favored, effort: effort.half() }
   var found = search.tightened(changed(nearest, beaded))
+  effort.spent = search.effort.spent
 
   // A bead may ask for more than any other notes can make up for.
   if found is none and not beaded.is_empty() {
-    search = Search { pose, spans, needs, scale }
+    search = Search { pose, spans, needs, scale, effort: effort.half() }
     found = search.tightened(nearest)
+    effort.spent = search.effort.spent
   }
 
   var goals = found else {
@@ -44,11 +48,15 @@ pub fn safe_goals(
 
   // A span that had to leave the note that it wants may not have to, once others have moved.
   wanted = changed(nearest, changes_to(former, nearest) + beaded)
+  search.effort = effort.half()
   loop {
     if search.adopt(edit goals, changes_to(wanted, goals)) { continue }
     second_best = nearest.filter((id, hertz) => not goals.has(id) and hertz != wanted[id])
-    if not search.adopt(edit goals, changes_to(second_best, goals)) { return goals }
+    if not search.adopt(edit goals, changes_to(second_best, goals)) { break }
   }
+
+  effort.spent = search.effort.spent
+  goals
 }
 
 // The tension that each span needs so as to be no worse off than it is. If one that's stuck on the
@@ -90,12 +98,13 @@ type Search {
   spans: Spans,
   needs: Map<Int, F64>,
   scale: Scale,
+  effort: Effort,
   favored: Set<Int> = Set(),
   tries: Int = 0,
 }
 
 fn Search.try_out(edit self, take goals: Goals) -> Outcome {
-  @pose = physics.settled(@pose, @spans, goals)
+  @pose = @effort.settled(@pose, @spans, goals)
   @tries += 1
   lacks = Map.of_pairs(@needs.map((id, need) => (id, need - @tension(id, goals))))
   Outcome { goals, lacks: lacks.filter((_, lack) => lack > 0.0) }
@@ -125,7 +134,7 @@ fn Search.tightened(edit self, goals: Goals) -> Goals? {
 fn Search.remedied(edit self, now: Outcome, weak: Int) -> Outcome? {
   remedies = @remedies(now.goals, weak)
   for remedy in remedies {
-    if @tries >= most_tries { return none }
+    if @tries >= most_tries or @effort.is_spent() { return none }
     if @favored.has(remedy.id) { continue }
     next = @try_out(changed(now.goals, [remedy]))
     if now.total_lack() - next.total_lack() > now.lacks[weak] / 4.0 { return next }
@@ -169,7 +178,7 @@ fn Search.knots_beside(self, goals: Goals, weak: Int) -> Set<End> {
 
 // Makes those of the changes that leave no span lacking, and returns whether there were any.
 fn Search.adopt(edit self, edit goals: Goals, changes: [Change]) -> Bool {
-  if changes.is_empty() { return false }
+  if changes.is_empty() or @effort.is_spent() { return false }
   outcome = @try_out(changed(goals, changes))
   if outcome.lacks.is_empty() {
     goals = outcome.goals
