@@ -47,6 +47,11 @@ test "or than take another off its bead's note" {
   expect sung("moonrise_1.100-0-152000-50_0-1.70-900000{rope}").starts_with("D3 slack ")
 }
 
+test "a span that's taken in goes on to its bead's note only if no other has to leave its own" {
+  expect sung("moonrise_2.100-0-295700-38_0-7.100-295700_0-2.50-900000-55") == "D2 C4 G3"
+  expect sung("moonrise_2.100-7.100-591500-26_2.100-7.100-900000-84") == "D1 C2"
+}
+
 test "a hanging loop and loose ends are left just as they are" {
   harp = read(
     each("moonrise_2.100-0-100000_0-1-50000_0-1-60000", "moonrise_2.100-0-252699_1-7.100-257018")

@@ -14,7 +14,8 @@ pub fn nearest_goal(hertz: F64, scale: Scale) -> F64 { min(scale.nearest(hertz),
 // Goals that keep the `sounding` spans taut, and are as like their beads' notes, or else `nearest`,
 // as that allows. If no way is found to give every span a note, some are left out, and so keep
 // their silk. A span with no bead goes back to its `former` pitch, if no other has to move for
-// that. Each stage of the search may spend half of the effort that's left.
+// that, and one whose former pitch is its bead's keeps it. Each stage of the search may spend half
+// of the effort that's left.
 pub fn safe_goals(
   pose: Pose,
   spans: Spans,
@@ -30,13 +31,14 @@ pub fn safe_goals(
   })
 
   favored = Set.of(beaded.map(it => it.id))
-  var search = Search { pose, spans, needs, scale, favored, effort: effort.half() }
+  pinned = Set.of(beaded.filter(it => former.get(it.id) == it.hertz).map(it => it.id))
+  var search = Search { pose, spans, needs, scale, favored, pinned, effort: effort.half() }
   var found = search.tightened(changed(nearest, beaded))
   effort.spent = search.effort.spent
 
   // A bead may ask for more than any other notes can make up for.
   if found is none and not beaded.is_empty() {
-    search = Search { pose, spans, needs, scale, effort: effort.half() }
+    search = Search { pose, spans, needs, scale, pinned, effort: effort.half() }
     found = search.tightened(nearest)
     effort.spent = search.effort.spent
   }
@@ -92,7 +94,8 @@ fn Outcome.total_lack(self) -> F64 { @lacks.values().sum() }
 
 // `pose` is where the web balanced in the last try, which is a near place to start the next from.
 // `needs` has the least tension that each sounding span may be left with. A `favored` span
-// never leaves its note for another's sake, and for its own only as a last resort.
+// never leaves its note for another's sake, and for its own only as a last resort. A `pinned` one
+// never leaves it at all.
 type Search {
   pose: Pose,
   spans: Spans,
@@ -100,6 +103,7 @@ type Search {
   scale: Scale,
   effort: Effort,
   favored: Set<Int> = Set(),
+  pinned: Set<Int>,
   tries: Int = 0,
 }
 
@@ -156,7 +160,7 @@ fn Search.remedies(self, goals: Goals, weak: Int) -> List<Change> {
     remedies.push(Change { id, hertz: @scale.below(hertz) })
   }
 
-  remedies.filter(remedy => remedy.hertz <= pitch.highest)
+  remedies.filter(remedy => remedy.hertz <= pitch.highest and not @pinned.has(remedy.id))
 }
 
 // A span's own knots, and those that pull on them through silk that's too lightly stretched to have
