@@ -12,7 +12,8 @@ pub type Command =
   | reopen(Piece)
   | visit(Piece)
   | end_visit
-  | tune(Scale)
+  | choose_scale(Scale)
+  | tune
   | tidy
   | undo
   | redo
@@ -25,7 +26,7 @@ pub live keys: List<shortcuts.Command<Command>> = [
   shortcut(:choose(:spin), "Spin", "s"),
   shortcut(:choose(:cut), "Cut", "c"),
   shortcut(:choose(:reel), "Reel", "e"),
-  shortcut(:tune(session.scale), "Tune the web", "t"),
+  shortcut(:tune, "Tune the web", "t"),
   shortcut(:tidy, "Tidy loose ends", "l"),
   shortcut(:rain, "Start or stop the rain", "r"),
   shortcut(:mute, "Mute", "m"),
@@ -46,7 +47,8 @@ pub fn run(command: Command) {
     :choose(tool) => hands.choose(tool)
     :weave(pattern) => session.weave(pattern)
     :reopen(piece) => session.replace_own(piece)
-    :tune(scale) => session.tune(scale)
+    :choose_scale(scale) => session.choose_scale(scale)
+    :tune => session.tune()
     :visit(piece) => session.visit(piece)
     :end_visit => session.end_visit()
     :tidy => session.tidy()

@@ -47,6 +47,16 @@ pub fn spans(tab: BrowserTab) -> (Int, Int) {
 
 pub fn beads(tab: BrowserTab) -> Int { tab.count(css(".bead")) }
 
+// Where the middle of a span is drawn.
+pub fn middle_of(tab: BrowserTab, span: Int) -> (Int, Int) {
+  path = tab.attribute(css(".span:nth-child({span + 1})"), "d") else panic("a span is a path")
+  [x, y, ..] = (path.cut('Q').1 else "").split(' ').list().filter_map(it => it.to_float()) else {
+    panic("a span has a control point")
+  }
+
+  (x.to_int_clamped(0, 1200), y.to_int_clamped(0, 800))
+}
+
 pub fn point(tab: BrowserTab, x: Int, y: Int) { tab.point_at(css(".web"), F64(x), F64(y)) }
 
 pub fn sweep(tab: BrowserTab, from: (Int, Int), to: (Int, Int)) {

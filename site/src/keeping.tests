@@ -95,8 +95,8 @@ test "until a web is changed, the saved one stays, and the address opens what's 
   own = tab.stored(:local, "piece")
   for step in steps {
     match step {
-      :open_slack_link => tab.visit("/#midnight_2.100-7.100-900000")
-      :open_untunable_link => tab.visit("/#mist_2.100-0-0_0-3.100-223229")
+      :open_slack_link => tab.visit("/#midnight_2.100-0-100000_0-1-50000_0-1-60000")
+      :open_untunable_link => tab.visit("/#mist_2.100-7.100-591429-24")
       :undo => tab.press("ctrl+z")
       :redo => tab.press("ctrl+shift+z")
       :tune => tab.press("t")

@@ -2,7 +2,7 @@
 import test_tabs { BrowserTab, css, open_tab, wait }
 import ./audio/speaker { Speaker }
 import ./helpers {
-  SilentSpeaker, beads, drag, choose_entry, heard, link, listed, open, point, remark, spans,
+  SilentSpeaker, beads, drag, choose_entry, heard, link, listed, middle_of, open, point, remark, spans,
   start_drag, weave,
 }
 
@@ -218,16 +218,6 @@ test "a drag to the side isn't a click, and nor is a step that's refused" {
   tab = open_with_reel(web)
   drag(tab, middle, each((700, 288), above(middle, 1)))
   expect link(tab) == web
-}
-
-// Where the middle of a span is drawn.
-fn middle_of(tab: BrowserTab, span: Int) -> (Int, Int) {
-  path = tab.attribute(css(".span:nth-child({span + 1})"), "d") else panic("a span is a path")
-  [x, y, ..] = (path.cut('Q').1 else "").split(' ').list().filter_map(it => it.to_float()) else {
-    panic("a span has a control point")
-  }
-
-  (x.to_int_clamped(0, 1200), y.to_int_clamped(0, 800))
 }
 
 fn fork_notes(tab: BrowserTab) -> List<Text> {

@@ -16,6 +16,7 @@ import ./rules/patterns { Pattern }
 import ./rules/physics { Grips }
 import ./rules/ringing { Ringing, chord }
 import ./rules/spider { Spider }
+import ./rules/taking_in
 import ./rules/trees { Branch }
 import ./rules/vector { Vector }
 
@@ -61,6 +62,7 @@ tested claim @has_cut or @harp.web == @resting.web
 
 pub live scale = @piece.scale
 pub live out_of_tune = @piece.harp.out_of_tune(@scale)
+pub live can_tune = @out_of_tune > 0 or not @piece.harp.slack_spans().is_empty()
 
 pub var ringing = Ringing()
 pub var is_muted = false
@@ -72,6 +74,9 @@ pub var scraps = List<Scrap>()
 var stroke = Stroke {}
 var grips = Grips()
 var is_moving = false
+
+// Where Tune goes on from, in a web that's too large to take in at one press.
+var resume_at = 0
 
 // The page asks for no frames while nothing moves or rings.
 task animate {
@@ -243,7 +248,21 @@ fn show_silk() {
   @is_moving = true
 }
 
-pub fn tune(scale: Scale) {
+pub fn tune() {
+  if not @can_tune { return }
+  before = @piece.harp
+  pressed = taking_in.press(before, @scale, start_at: @resume_at)
+  @resume_at = pressed.resume_at
+  narrator.say(report.pressed(before, pressed.harp, @scale))
+  if pressed.harp.web != before.web {
+    make_own(Piece { harp: pressed.harp, scale: @scale }, replaced: @version.set_aside)
+    show_silk()
+  }
+
+  strum(:left_trunk)
+}
+
+pub fn choose_scale(scale: Scale) {
   if scale == @scale and @out_of_tune == 0 { return }
   @harp.tune(scale)
   before = finish_change(scale)
@@ -313,6 +332,7 @@ fn show_piece() {
   @ringing = Ringing()
   @scraps = []
   @stroke = Stroke {}
+  @resume_at = 0
   @spider = Spider(@harp)
   @is_moving = true
   narrator.hush()

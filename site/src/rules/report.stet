@@ -2,6 +2,7 @@
 import ./harp { Harp, Refusal }
 import ./notes { Scale }
 import ./reeling { Snag }
+import ./taking_in
 
 pub table refused(refusal: Refusal) -> Str {
   :nothing_there => "Silk needs a branch or a thread at each end."
@@ -49,6 +50,13 @@ pub fn cut(before: Harp, after: Harp, cuts: Int, fallen: Int) -> Text {
 pub fn tuned(before: Harp, after: Harp, scale: Scale) -> Text {
   untuned = after.out_of_tune(scale)
   "Tuned to {scale.label}.{effects(before, after)}{sentence(untuned, "stayed out of tune")}"
+}
+
+pub fn pressed(before: Harp, after: Harp, scale: Scale) -> Text {
+  count = taking_in.tally(before, after)
+  tuned(before, after, scale)
+    + sentence(count.taken_in, if count.taken_in == 1 { "was taken in" } else { "were taken in" })
+    + sentence(count.stayed_slack, "stayed slack")
 }
 
 fn outcome(harp: Harp, span: Int) -> Text {

@@ -43,6 +43,17 @@ pub fn press(
   Pressed { harp: if is_no_worse(tuned, taken, scale) { taken } else { tuned }, resume_at }
 }
 
+// What became of the spans that were slack, but not loose.
+pub data Tally { taken_in: Int, stayed_slack: Int }
+
+pub fn tally(before: Harp, after: Harp) -> Tally {
+  slack = before.slack_spans()
+  Tally {
+    taken_in: slack.count(id => after.pitch(id) is not none),
+    stayed_slack: slack.count(id => after.pitch(id) is none),
+  }
+}
+
 // `goals` has the pitches that some spans of the harp are to be held at, and `pose` is where it
 // balances when they are. `needs` has the least tension that each may be left with.
 type Plan {

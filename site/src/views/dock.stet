@@ -74,17 +74,19 @@ pub view Dock() {
 
 view Tuner() {
   <div>
-    <select aria-label="Scale" value={session.scale} on.change={commands.run(:tune(value))}>
+    <select aria-label="Scale" value={session.scale} on.change={commands.run(:choose_scale(value))}>
       for scale in Scale.all { <option value={scale.name}>{scale.label}</option> }
     </select>
     <button
       class="ghost tune"
-      data-tip="Bring every taut span to a note of the scale"
-      disabled={session.out_of_tune == 0}
-      on.click={commands.run(:tune(session.scale))}
+      data-tip="Take in slack silk, and bring every taut span to a note of the scale"
+      disabled={not session.can_tune}
+      on.click={commands.run(:tune)}
     >
-      if session.out_of_tune == 0 {
+      if not session.can_tune {
         "In tune"
+      } else if session.out_of_tune == 0 {
+        "Take in"
       } else {
         "Tune "
         <span class="badge primary">"{session.out_of_tune}"</span>

@@ -14,10 +14,12 @@ fn open_and_cut(pattern: Str, place: (Int, Int)) -> BrowserTab {
 }
 
 // Presses Tune, and expects the spans to end up in tune, with none gone slack.
-fn expect_to_tune(tab: BrowserTab) {
+fn expect_to_tune(tab: BrowserTab, of_slack_spans: Str) {
   tab.click(css(".tune"))
-  expect remark(tab).starts_with("Tuned to Moonrise.") and remark(tab).ends_with("changed pitch.")
-  expect tab.is_disabled("In tune")
+  expect remark(tab).starts_with("Tuned to Moonrise.")
+  expect remark(tab).ends_with("changed pitch. {of_slack_spans}")
+  expect tab.texts(css(".tune"))
+    == [if of_slack_spans.contains("stayed slack") { "Take in" } else { "In tune" }]
   wait(4s)
 }
 
@@ -25,16 +27,16 @@ test "Tune keeps a span that a cut left barely taut" {
   set_time_limit(120s)
   tab = open_and_cut("Orb web", (750, 351))
   expect spans(tab) == (67, 5)
-  expect_to_tune(tab)
-  expect spans(tab) == (67, 5)
+  expect_to_tune(tab, "3 spans were taken in.")
+  expect spans(tab) == (70, 2)
 }
 
 test "Tune keeps every taut span of an orb that has lost a spoke" {
   set_time_limit(120s)
   tab = open_and_cut("Orb web", (732, 685))
   expect spans(tab) == (59, 13)
-  expect_to_tune(tab)
-  expect spans(tab) == (59, 13)
+  expect_to_tune(tab, "9 spans were taken in. 2 spans stayed slack.")
+  expect spans(tab) == (68, 4)
 }
 
 // The pitches that a sweep through the middle of the web sounds. Escape forgets where the pointer
@@ -57,8 +59,8 @@ test "Tune keeps every taut span of a cut rosette, and one Undo takes it back" {
   tab = open_and_cut("Rosette", (673, 309))
   expect spans(tab) == (70, 3)
   untuned = pitches_across(tab)
-  expect_to_tune(tab)
-  expect spans(tab) == (70, 3) and not are_alike(pitches_across(tab), untuned)
+  expect_to_tune(tab, "1 span was taken in.")
+  expect spans(tab) == (71, 2) and not are_alike(pitches_across(tab), untuned)
   tab.click("Undo")
   expect are_alike(pitches_across(tab), untuned)
 }
@@ -77,12 +79,17 @@ test "a span that can't be tuned safely goes on sounding, and the button goes on
   // A stub with no silk is held barely taut, by a thread that's too light to sound. It can go no
   // higher, and would be slack on the note below. The other tree has an ordinary thread.
   tab = open()
-  tab.visit("/#mist_2.100-0-0_0-3.100-223229_6.100-7.100-210000")
+  tab.visit("/#moonrise_2.100-0-0_0-3.100-223229_6.100-7.100-210000")
   expect spans(tab) == (2, 1)
-  tab.click("Tune 2")
+  tab.type("Scale", "Mist")
   expect remark(tab) == "Tuned to Mist. 1 span changed pitch. 1 span stayed out of tune."
   wait(4s)
   expect spans(tab) == (2, 1) and not tab.is_disabled("Tune 1")
+
+  // Once the light thread is taken in, the stub can be tuned.
+  tab.click("Tune 1")
+  expect remark(tab) == "Tuned to Mist. 1 span changed pitch. 1 span was taken in."
+  expect tab.is_disabled("In tune")
 }
 
 test "a span that's in the scale but off its bead's note counts as out of tune" {

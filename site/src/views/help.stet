@@ -32,7 +32,7 @@ pub view Help(on.close) {
         </p>
         <p>
           <b>"Tune. "</b>
-          "The spider takes in or lets out each taut span until it's in the scale, and on its bead's note if it has one."
+          "The spider takes in or lets out each taut span until it's in the scale, and on its bead's note if it has one. It also takes in slack spans where it can, each to the lowest note that it can hold. Choosing a scale takes nothing in."
         </p>
         <p class="muted">
           "With no mouse, Tab to the web. The arrow keys move a pointer, and Space presses it or lets go. Hold Shift for small steps. While it reels, each Up or Down is a note."
