@@ -22,11 +22,8 @@ pub fn press(
   start_at: Int = 0,
   seconds: F64 = seconds_to_press,
 ) -> Pressed {
-  var tuned = copy harp, effort = Effort { limit: seconds }
-  if harp.out_of_tune(scale) > 0 {
-    tuned.tune_with(scale, edit effort)
-    tuned = tuned.settled()
-  }
+  var effort = Effort { limit: seconds }
+  tuned = with_taut_spans_tuned(harp, scale, edit effort)
 
   // Some is always left, or a web that's slow to tune would never be taken in.
   effort.limit = max(seconds, effort.spent + seconds / 3.0)
@@ -41,6 +38,18 @@ pub fn press(
 
   // The plan only proposes notes. What decides is how the silk itself comes to rest.
   Pressed { harp: if is_no_worse(tuned, taken, scale) { taken } else { tuned }, resume_at }
+}
+
+// A tuning that finds nothing to mend still shifts some silk by a hair, which isn't worth a step.
+fn with_taut_spans_tuned(harp: Harp, scale: Scale, edit effort: Effort) -> Harp {
+  if harp.out_of_tune(scale) == 0 { return harp }
+  var tuned = copy harp
+  tuned.tune_with(scale, edit effort)
+  tuned = tuned.settled()
+  sounds_the_same = tuned.out_of_tune(scale) == harp.out_of_tune(scale)
+    and tuned.pitches()
+      .all((id, now) => harp.pitch(id) is some(was) and notes.sound_alike(was, now))
+  if sounds_the_same { harp } else { tuned }
 }
 
 // What became of the spans that were slack, but not loose.

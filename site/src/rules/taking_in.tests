@@ -59,6 +59,12 @@ test "a hanging loop and loose ends are left just as they are" {
   expect press(harp, :moonrise).harp.web == harp.web
 }
 
+// The first span would be slack on its bead's note.
+test "so is a web that's as near to in tune as it can get" {
+  harp = read("moonrise_2.100-0-485394-12_0-7.100-142475_0-4.100-420312").harp
+  expect harp.out_of_tune(:moonrise) == 1 and press(harp, :moonrise).harp.web == harp.web
+}
+
 fn cut_across(pattern: Pattern, from: Vector, to: Vector) -> Harp {
   var harp = pattern.woven(:moonrise)
   for touch in aim.crossed(harp, from, to) {
