@@ -2,8 +2,8 @@
 import test_tabs { BrowserTab, css, open_tab, wait }
 import ./audio/speaker { Speaker }
 import ./helpers {
-  SilentSpeaker, beads, drag, choose_entry, heard, link, listed, middle_of, open, point, remark, spans,
-  start_drag, weave,
+  SilentSpeaker, beads, drag, choose_entry, heard, link, listed, middle_of, open, point, remark,
+  spans, start_drag, weave,
 }
 
 with test_tabs, Speaker = SilentSpeaker {}

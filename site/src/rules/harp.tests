@@ -1,4 +1,7 @@
-import ./helpers { bridge, expect_a_safe_tuning, expect_a_whole_tuning, is_all_but_slack, tip }
+import ./helpers {
+  bridge, expect_a_safe_tuning, expect_a_true_press, expect_a_whole_tuning, is_all_but_slack, tip,
+  wait_for_rest,
+}
 import ./piece { Piece }
 import ./reeling
 import ./taking_in
@@ -132,15 +135,6 @@ fn make_move(edit harp: Harp, move: Move) {
     }
     :wait => _ = harp.advance(Grips(), 0.2)
   }
-}
-
-// A long loose end drifts down slowly, so this allows the two minutes that the page looks ahead.
-fn wait_for_rest(edit harp: Harp) {
-  for _ in 0..12 {
-    if harp.advance(Grips(), 10.0) { return }
-  }
-
-  panic("the web is still moving")
 }
 
 test "whatever is spun and cut, the web comes to rest" (moves: Moves) {
@@ -400,4 +394,20 @@ test "whatever is spun, a press takes a slack span to the note of Reel's first s
   by_hand.tune(scale)
   if not notes.sound_alike(by_hand.settled().pitches()[id], first) { return }
   expect taking_in.press(harp, scale).harp.pitch(id).map(notes.name_of) == notes.name_of(first)
+}
+
+test "whatever is spun, cut and beaded, a press does no harm, and its counts come true" (
+  moves: Moves,
+  beading: Beading,
+  scale: Scale,
+) {
+  set_time_limit(180s)
+  var harp = bridge()
+  for move in moves { make_move(edit harp, move) }
+  for (n, note) in beading {
+    if spot_for(harp, :on_span(n, 0)) is :along(id, _) { harp.set_bead(id, note) }
+  }
+
+  wait_for_rest(edit harp)
+  expect_a_true_press(harp, scale)
 }

@@ -1,6 +1,8 @@
 import ./harp { Harp, Spot }
 import ./notes { Scale }
+import ./physics { Grips }
 import ./pitch
+import ./taking_in
 import ./trees { Branch, Perch }
 
 pub fn tip(branch: Branch) -> Spot { :end(:perch(Perch { branch, percent: 100 })) }
@@ -55,4 +57,40 @@ pub fn expect_a_safe_tuning(resting: Harp, scale: Scale) -> Map<Int, F64> {
 // The same, for a web in which Tune is known to find a note for every span.
 pub fn expect_a_whole_tuning(resting: Harp, scale: Scale) {
   expect expect_a_safe_tuning(resting, scale).all((_, hertz) => scale.is_in_tune(hertz))
+}
+
+// A long loose end drifts down slowly, so this allows the two minutes that the page looks ahead.
+pub fn wait_for_rest(edit harp: Harp) {
+  for _ in 0..12 {
+    if harp.advance(Grips(), 10.0) { return }
+  }
+
+  panic("the web is still moving")
+}
+
+// Presses Tune on a web that's at rest, and lets it move from where it was, as the page does. It
+// has to end up as it was counted, and no worse than if only its taut spans had been tuned.
+pub fn expect_a_true_press(resting: Harp, scale: Scale) {
+  pressed = taking_in.press(resting, scale).harp
+  var shown = Harp(pressed.web, resting.pose), only_tuned = copy resting
+  wait_for_rest(edit shown)
+  if resting.out_of_tune(scale) > 0 { only_tuned.tune(scale) }
+  only_tuned = only_tuned.settled()
+
+  var counted = taking_in.Tally { taken_in: 0, stayed_slack: 0 }
+  for id, span in resting.web.spans {
+    now = shown.web.spans[id]
+    if resting.loose.has(id) {
+      expect now == span
+    } else if shown.pitch(id) is none {
+      counted.stayed_slack += 1
+      expect resting.pitch(id) is none and (now == span or now == only_tuned.web.spans[id])
+    } else {
+      if resting.pitch(id) is none { counted.taken_in += 1 }
+      is_new = only_tuned.pitch(id) is none and span.bead is none
+      if is_new or only_tuned.is_in_tune(id, scale) { expect shown.is_in_tune(id, scale) }
+    }
+  }
+
+  expect taking_in.tally(resting, pressed) == counted
 }

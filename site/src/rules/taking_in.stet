@@ -43,9 +43,9 @@ pub fn press(
 // A tuning that finds nothing to mend still shifts some silk by a hair, which isn't worth a step.
 fn with_taut_spans_tuned(harp: Harp, scale: Scale, edit effort: Effort) -> Harp {
   if harp.out_of_tune(scale) == 0 { return harp }
-  var tuned = copy harp
-  tuned.tune_with(scale, edit effort)
-  tuned = tuned.settled()
+  var hauled = copy harp
+  hauled.tune_with(scale, edit effort)
+  tuned = hauled.settled()
   sounds_the_same = tuned.out_of_tune(scale) == harp.out_of_tune(scale)
     and tuned.pitches()
       .all((id, now) => harp.pitch(id) is some(was) and notes.sound_alike(was, now))

@@ -1,4 +1,5 @@
 import ./aim
+import ./helpers { expect_a_true_press }
 import ./patterns { Pattern }
 import ./piece { Piece }
 import ./vector { Vector, at }
@@ -81,6 +82,13 @@ test "one press brings back 21 of the 23 spans that a cut down the orb slackens"
   after = press(before, :moonrise).harp
   expect before.slack_spans().size == 23 and after.slack_spans().size == 2
   expect after.out_of_tune(:moonrise) == 0
+}
+
+test "wherever a pattern is cut across, a press does no harm, and its counts come true" {
+  set_time_limit(180s)
+  (top, bottom) = each((820.0, 820.0), (600.0, 610.0), (860.0, 300.0), (400.0, 500.0))
+  harp = cut_across(each(Pattern.orb, :rosette), at(top, 20.0), at(bottom, 680.0))
+  expect_a_true_press(harp, :moonrise)
 }
 
 // Only the last span can be taken in, and each of the loops before it is slow to rule out.
