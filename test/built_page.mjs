@@ -1,7 +1,7 @@
 #!/usr/bin/env node
 // Tries the built page in Chromium, for what page tests only simulate: the time that a step of
-// Reel takes, and that a full list takes to open, and a full storage, which still takes a write
-// that's no longer than the last.
+// Reel or a press of Tune takes, and that a full list takes to open, and a full storage, which still
+// takes a write that's no longer than the last.
 import assert from "node:assert/strict"
 import { spawn } from "node:child_process"
 import { once } from "node:events"
@@ -54,6 +54,9 @@ async function expectCount(selector, count) {
 
 async function load(spans) {
   await send("Page.navigate", { url: "about:blank" })
+
+  // Chromium may never answer a navigation that starts while the last is still under way.
+  await expectCount(".span", 0)
   await send("Page.navigate", { url: `http://127.0.0.1:${server.address().port}/` })
   await expectCount(".span", spans)
 }
@@ -109,6 +112,25 @@ async function timeSteps(x, y, steps) {
   return { seconds: Math.max(...times), notes: notes.join(" ") }
 }
 
+async function cutDown(top, bottom) {
+  await chooseTool("Cut")
+  await mouse("mousePressed", top, 20)
+  await mouse("mouseMoved", bottom, 680)
+  await mouse("mouseReleased", bottom, 680)
+}
+
+// Presses Tune, and expects it to take in so many spans, within so many seconds.
+async function timePress(name, fewest, limit) {
+  const before = await secondsWorked("ScriptDuration")
+  await send("Input.dispatchKeyEvent", { type: "keyDown", key: "t", code: "KeyT" })
+  await send("Input.dispatchKeyEvent", { type: "keyUp", key: "t", code: "KeyT" })
+  const seconds = (await secondsWorked("ScriptDuration")) - before
+  const remark = await run(() => document.querySelector(".remark").textContent)
+  console.log(`A press on ${name} took ${seconds.toFixed(2)} s. ${remark}`)
+  assert(seconds < limit)
+  assert(Number(remark.match(/(\d+) spans? \w+ taken in/)?.[1]) >= fewest)
+}
+
 // Fifteen rings on eight spokes make 240 spans. The innermost come first, which is slowest to read.
 const rim = [1, 6, 7, 8, 9, 4, 3, 2]
 let largest = "moonrise"
@@ -129,8 +151,7 @@ try {
   assert(onOrb.seconds < 0.1)
 
   // A slack span's first step has the most notes to try.
-  await chooseTool("Cut")
-  for (const [type, y] of [["mousePressed", 20], ["mouseMoved", 680], ["mouseReleased", 680]]) await mouse(type, 820, y)
+  await cutDown(820, 820)
   await load(75)
   await send("Performance.enable", { timeDomain: "threadTicks" })
   const onSlack = await timeSteps(...(await middleOf(".span.slack", 0)), 1)
@@ -172,6 +193,14 @@ try {
 
   await run(() => document.querySelector(".entry").click())
   await expectCount(".span", 240)
+
+  await cutDown(600, 610)
+  for (const which of ["a halved 240-span web", "it again"]) await timePress(which, 1, 3)
+  for (const [pattern, top, bottom, fewest] of [["Orb web", 820, 820, 10], ["Orb web", 600, 610, 1], ["Rosette", 600, 610, 1]]) {
+    await choose(pattern)
+    await cutDown(top, bottom)
+    await timePress(`the ${pattern.toLowerCase()} cut at ${top}`, fewest, 2)
+  }
 } finally {
   sessionId = undefined
   await Promise.all([once(chromium, "exit"), send("Browser.close")])
