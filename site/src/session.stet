@@ -263,6 +263,8 @@ pub fn tune() {
 }
 
 pub fn choose_scale(scale: Scale) {
+  claim taking_in.press never called
+
   if scale == @scale and @out_of_tune == 0 { return }
   @harp.tune(scale)
   before = finish_change(scale)

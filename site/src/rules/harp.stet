@@ -78,10 +78,14 @@ pub fn Harp.pitches(self) -> Map<Int, F64> {
   Map.of_pairs(@web.spans.filter_map((id, _) => @pitch(id).map(hertz => (id, hertz))))
 }
 
-// The spans that are slack, but not loose.
-pub fn Harp.slack_spans(self) -> List<Int> {
-  @web.spans.keys().filter(id => @pitch(id) is none and not @loose.has(id))
+// Whether a span is slack, but not loose.
+pub fn Harp.hangs_slack(self, id: Int) -> Bool {
+  claim result == (@is_slack(id) and not is_loose(@web.spans, id))
+
+  @pitch(id) is none and not @loose.has(id)
 }
+
+pub fn Harp.slack_spans(self) -> List<Int> { @web.spans.keys().filter(id => @hangs_slack(id)) }
 
 // Whether a span is taut and on its bead's note, or in the scale if it has no bead.
 pub fn Harp.is_in_tune(self, id: Int, scale: Scale) -> Bool {

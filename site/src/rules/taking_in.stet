@@ -1,11 +1,13 @@
 // What a press of Tune does: it tunes the taut spans, and takes in the slack ones. Every harp here
 // is at rest.
+import ./dangling { is_loose }
 import ./harp { Harp, most_tuning_rounds }
 import ./notes { Scale }
 import ./physics { Effort, Goals }
 import ./pitch
 import ./pose { Pose }
 import ./reeling
+import ./spans { are_tied_alike, keeps_beads }
 import ./tuning
 
 // How many times the spans that another slackens are tightened, before that one is given up.
@@ -22,22 +24,22 @@ pub fn press(
   start_at: Int = 0,
   seconds: F64 = seconds_to_press,
 ) -> Pressed {
+  // Only the silk changes. No span is added, removed or tied to something else, and no bead comes,
+  // goes or changes.
+  claim are_tied_alike(harp.web.spans, result.harp.web.spans)
+  claim keeps_beads(harp.web.spans, result.harp.web.spans)
+
+  // No span is silenced that sounds, and would go on sounding if it were left alone.
+  claim every id: Int {
+    harp.is_slack(id) or harp.settled().is_slack(id) or not result.harp.is_slack(id)
+  }
+
   var effort = Effort { limit: seconds }
   tuned = with_taut_spans_tuned(harp, scale, edit effort)
 
   // Some is always left, or a web that's slow to tune would never be taken in.
   effort.limit = max(seconds, effort.spent + seconds / 3.0)
-  var plan = Plan(tuned, scale), planning = effort.half()
-  resume_at = plan.take_in_each(harp.slack_spans(), start_at, edit planning)
-  if not plan.has_taken_any { return Pressed { harp: tuned, resume_at } }
-
-  effort.spent = planning.spent
-  var taken = Harp(tuned.web, plan.pose)
-  haul(edit taken, plan.goals, edit effort)
-  retune(edit taken, scale, nearest_goals(tuned.pitches(), scale), edit effort)
-
-  // The plan only proposes notes. What decides is how the silk itself comes to rest.
-  Pressed { harp: if is_no_worse(tuned, taken, scale) { taken } else { tuned }, resume_at }
+  take_in(tuned, harp.slack_spans(), start_at, scale, edit effort)
 }
 
 // A tuning that finds nothing to mend still shifts some silk by a hair, which isn't worth a step.
@@ -52,14 +54,48 @@ fn with_taut_spans_tuned(harp: Harp, scale: Scale, edit effort: Effort) -> Harp 
   if sounds_the_same { harp } else { tuned }
 }
 
+fn take_in(harp: Harp, slack: [Int], start_at: Int, scale: Scale, edit effort: Effort) -> Pressed {
+  claim are_tied_alike(harp.web.spans, result.harp.web.spans)
+  claim keeps_beads(harp.web.spans, result.harp.web.spans)
+
+  // No span is silenced or put out of tune, and one that isn't taken in keeps its silk.
+  claim every id, span in harp.web.spans {
+    if result.harp.is_slack(id) { harp.is_slack(id) and result.harp.web.spans.get(id) == span }
+  }
+
+  claim every id: Int {
+    if harp.is_in_tune(id, scale) { result.harp.is_in_tune(id, scale) }
+  }
+
+  var plan = Plan(harp, scale), planning = effort.half()
+  resume_at = plan.take_in_each(slack, start_at, edit planning)
+  if not plan.has_taken_any { return Pressed { harp, resume_at } }
+
+  effort.spent = planning.spent
+  var taken = Harp(harp.web, plan.pose)
+  haul(edit taken, plan.goals, edit effort)
+  retune(edit taken, scale, nearest_goals(harp.pitches(), scale), edit effort)
+
+  // The plan only proposes notes. What decides is how the silk itself comes to rest.
+  Pressed { harp: if is_no_worse(harp, taken, scale) { taken } else { harp }, resume_at }
+}
+
 // What became of the spans that were slack, but not loose.
 pub data Tally { taken_in: Int, stayed_slack: Int }
 
 pub fn tally(before: Harp, after: Harp) -> Tally {
-  slack = before.slack_spans()
+  claim result.taken_in == before.web.spans.keys().count(id => {
+    before.is_slack(id) and not is_loose(before.web.spans, id) and not after.is_slack(id)
+  })
+
+  claim result.stayed_slack == before.web.spans.keys().count(id => {
+    before.is_slack(id) and not is_loose(before.web.spans, id) and after.is_slack(id)
+  })
+
+  ids = before.web.spans.keys()
   Tally {
-    taken_in: slack.count(id => after.pitch(id) is not none),
-    stayed_slack: slack.count(id => after.pitch(id) is none),
+    taken_in: ids.count(id => before.hangs_slack(id) and after.pitch(id) is not none),
+    stayed_slack: ids.count(id => before.hangs_slack(id) and after.pitch(id) is none),
   }
 }
 
@@ -149,9 +185,9 @@ fn Plan.next_goal(self, id: Int) -> F64? {
 
 // Gives these spans the silk for their goals, and lets the web come to rest.
 fn haul(edit harp: Harp, goals: Goals, edit effort: Effort) {
-  harp = Harp(harp.web, effort.settled(harp.pose, harp.web.spans, goals))
-  harp.haul_to(goals)
-  harp = harp.settled()
+  var hauled = Harp(harp.web, effort.settled(harp.pose, harp.web.spans, goals))
+  hauled.haul_to(goals)
+  harp = hauled.settled()
 }
 
 // Tuning can pull more spans taut. Each round keeps those taut too, so none is left on the edge.
