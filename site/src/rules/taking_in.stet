@@ -153,13 +153,25 @@ fn Plan.taking_in(self, id: Int, edit effort: Effort) -> Plan? {
   plan.needs[id] = pitch.safe_tension
   for _ in 0..=most_rescues {
     while plan.tension(id) < pitch.safe_tension { plan = try plan.tightening([id], edit effort) }
-    weak = plan.needs.filter((other, need) => plan.tension(other) < need).keys()
-    if weak.is_empty() { return plan }
-    plan = try plan.tightening(weak, edit effort)
+    if plan.weak().is_empty() { return plan }
+    plan = try plan.tightening(plan.weak(), edit effort)
   }
 
   none
 }
+
+// Every taut span's nearest note, or a higher one if it needs that, or none if that doesn't work.
+fn Plan.notes_for_all(self, edit effort: Effort) -> Goals? {
+  var plan = try @tightening(@needs.keys().filter(id => not @goals.has(id)), edit effort)
+  for _ in 0..=2 * most_rescues {
+    if plan.weak().is_empty() { return plan.goals }
+    plan = try plan.tightening(plan.weak(), edit effort)
+  }
+
+  none
+}
+
+fn Plan.weak(self) -> List<Int> { @needs.filter((id, need) => @tension(id) < need).keys() }
 
 fn Plan.tightening(take self, weak: [Int], edit effort: Effort) -> Plan? {
   if effort.is_spent() { return none }
@@ -194,18 +206,26 @@ fn haul(edit harp: Harp, goals: Goals, edit effort: Effort) {
 fn retune(edit harp: Harp, scale: Scale, former: Goals, edit effort: Effort) {
   for _ in 0..most_tuning_rounds {
     nearest = nearest_goals(harp.possible_pitches(), scale)
+
+    // The search raises one span at a try, which is too slow where many are barely taut.
+    start = overlaid(nearest, Plan(harp, scale).notes_for_all(edit effort) else Goals())
+    wanted = overlaid(nearest, former)
     goals = tuning.safe_goals(
       harp.pose,
       harp.web.spans,
       nearest.keys(),
-      nearest,
+      start,
       scale,
       edit effort,
-      former,
+      wanted,
     )
     haul(edit harp, goals, edit effort)
     if harp.possible_pitches().all((id, _) => nearest.has(id)) { return }
   }
+}
+
+fn overlaid(goals: Goals, others: Goals) -> Goals {
+  Map.of_pairs(goals.map((id, hertz) => (id, others.get(id) else hertz)))
 }
 
 fn nearest_goals(pitches: Map<Int, F64>, scale: Scale) -> Goals {
