@@ -77,7 +77,9 @@ fn take_in(harp: Harp, slack: [Int], start_at: Int, scale: Scale, edit effort: E
   retune(edit taken, scale, nearest_goals(harp.pitches(), scale), edit effort)
 
   // The plan only proposes notes. What decides is how the silk itself comes to rest.
-  Pressed { harp: if is_no_worse(harp, taken, scale) { taken } else { harp }, resume_at }
+  is_kept = is_no_worse(harp, taken, scale)
+    and slack.all(id => is_in_doubt(harp, id) or not is_in_doubt(taken, id))
+  Pressed { harp: if is_kept { taken } else { harp }, resume_at }
 }
 
 // What became of the spans that were slack, but not loose.
@@ -239,4 +241,11 @@ fn is_no_worse(before: Harp, after: Harp, scale: Scale) -> Bool {
   } else {
     after.is_in_tune(id, scale) or not before.is_in_tune(id, scale)
   })
+}
+
+// Whether a span might come to rest either taut or slack, so that it can't be counted. This is half
+// the margin that notes are chosen with, since their silk is then rounded.
+fn is_in_doubt(harp: Harp, id: Int) -> Bool {
+  tension = tuning.tension(harp.pose, harp.web.spans, id, Goals())
+  (tension - pitch.least_tension).abs() < pitch.tension_in_doubt / 2.0
 }

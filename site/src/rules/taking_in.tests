@@ -66,6 +66,13 @@ test "so is a web that's as near to in tune as it can get" {
   expect harp.out_of_tune(:moonrise) == 1 and press(harp, :moonrise).harp.web == harp.web
 }
 
+// The thread goes slack at 592.032 units of silk.
+test "a span that's on the very edge of slack ends up clearly taut, and is counted as it was" {
+  harp = read("moonrise_2.100-7.100-{each(592_020..592_045)}").harp
+  expect not is_in_doubt(press(harp, :moonrise).harp, 0)
+  expect_a_true_press(harp, :moonrise)
+}
+
 fn cut_across(pattern: Pattern, from: Vector, to: Vector) -> Harp {
   var harp = pattern.woven(:moonrise)
   for touch in aim.crossed(harp, from, to) {
