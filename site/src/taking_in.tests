@@ -106,6 +106,24 @@ test "after a cut down the orb, the page's counts are those of the web as it com
   expect spans(tab) == (44 + 21, 8 + 2) and beads(tab) == 0 and tab.is_visible("Take in")
 }
 
+// Only the last span can be taken in, and one press hasn't time to rule out all the loops.
+test "on a large web, each press goes on from where the last one stopped" {
+  set_time_limit(180s)
+  loops = List.filled_by(79, i => {
+    (top, bottom) = (2 * i, 2 * i + 1)
+    "_1.{20 + i}-{top}-100000_{top}-{bottom}-50000_{top}-{bottom}-60000"
+  })
+
+  tab = open_web("moonrise{loops.join("")}_6.100-7.100-900000")
+  tab.press("t")
+  expect remark(tab) == "Tuned to Moonrise. 238 spans stayed slack."
+  for _ in 0..60 {
+    if not remark(tab).contains("taken in") { tab.press("t") }
+  }
+
+  expect remark(tab) == "Tuned to Moonrise. 1 span was taken in. 237 spans stayed slack."
+}
+
 test "the help says that Tune takes in slack spans" {
   tab = open_web(one_slack)
   tab.click("How to play")

@@ -13,7 +13,8 @@ import ./tuning
 // How many times the spans that another slackens are tightened, before that one is given up.
 const most_rescues = 3
 
-const seconds_to_press = 1.3
+// A press aims to end within this long, which leaves room for a slower machine.
+const seconds_to_press = 1.0
 
 // `resume_at` is the position among the spans that the next press should start from.
 pub data Pressed { harp: Harp, resume_at: Int }
@@ -34,12 +35,20 @@ pub fn press(
     harp.is_slack(id) or harp.settled().is_slack(id) or not result.harp.is_slack(id)
   }
 
-  var effort = Effort { limit: seconds }
+  var effort = Effort { limit: seconds_to_tune(harp) }
   tuned = with_taut_spans_tuned(harp, scale, edit effort)
 
   // Some is always left, or a web that's slow to tune would never be taken in.
   effort.limit = max(seconds, effort.spent + seconds / 3.0)
   take_in(tuned, harp.slack_spans(), start_at, scale, edit effort)
+}
+
+// The search for the taut spans' notes starts over at each press, so one that's cut short would
+// never end. A web of over 100 spans is therefore given time for about as many tries as a small
+// one.
+fn seconds_to_tune(harp: Harp) -> F64 {
+  hundreds = max(F64(harp.web.spans.size) / 100.0, 1.0)
+  1.3 * hundreds * hundreds
 }
 
 // A tuning that finds nothing to mend still shifts some silk by a hair, which isn't worth a step.
