@@ -42,11 +42,11 @@ A span can *hold* a note of the scale from C2 to C8 if it would rest taut on it,
 The Tune button and its key first tune the taut spans. Then they try each slack span that isn't loose, in turn.
 
 - A span goes to the lowest note that it can hold, as at Reel's first step, but gains no bead. It's then tuned like any taut span, so it goes on to its bead's note, or rises if it has to so as to stay taut.
-- Taking in pulls on the spans that were sounding. They keep the notes that Tune gave them, unless another note is needed to keep a span taut. A span stays slack if taking it in would silence another, or take one off its bead's note.
+- Taking in pulls on the spans that were sounding. They go back to the notes that Tune gave them, unless a span would then be slack on its note, or the press runs out of time. Then they take other notes of the scale. A span stays slack if taking it in would silence another, or take one off its bead's note.
 - The page says how many spans were taken in, and how many stayed slack, and leaves out a count of none. One that comes taut by another's pull counts as taken in. Loose spans are in neither count.
 - The button's number counts the taut spans that are out of tune. If there are none, and there's a slack span that isn't loose, it reads "Take in", even if a press has just left that span slack.
-- A press is one step for Undo, and one that changes nothing is no step.
-- A press needn't find every span that it could take in, and another may find more. On a cut orb or rosette it takes under two seconds. To stay near that on a larger web it stops early, and the next press goes on from there.
+- A press is one step for Undo, and one that changes nothing is no step. Nor is one that would move no pitch audibly, and bring no span into tune.
+- A press needn't find every span that it could take in, and another may find more. On a cut orb or rosette it takes under two seconds. To stay near that on a larger web it stops early, and the next press goes on from there. Its time is reckoned from the work that it has done, so it finds the same spans on every machine, and takes longer on a slow one.
 
 ## Earlier webs
 
@@ -70,16 +70,18 @@ These are proved of the functions in site/src/rules that the page calls, for cal
 - **The spans that count as loose are just those that lead only to cut ends,** after any change. Every knot of the web has a position, and no other knot does (`Harp`).
 - **Tidying takes all the loose spans, and no others.** The rest keep their ends and their silk, and none is left loose (`Harp.tidy`).
 - **Waiting or pulling a branch changes no span's ends or silk** (`Harp.advance`).
-- **Tuning changes only how much silk the spans have.** It adds none, removes none, ties none to anything else, and changes no bead (`Harp.tune`).
+- **Tuning changes only how much silk the spans have.** It adds none, removes none, ties none to anything else, and changes no bead (`Harp.tune`). The same goes for a press that takes in slack spans (`taking_in.press`). Choosing a scale never makes such a press (`session.choose_scale`).
+- **The counts of spans that were taken in and that stayed slack are right for the web as it's worked out to rest.** They're the spans that were slack but not loose, and are then taut or slack (`taking_in.tally`). That the web on the screen comes to rest in the same way is only tested.
 - **Reeling changes only that span's silk and bead,** however far it's turned. Every other span keeps its ends, silk and bead, and a reel that's turned back to its start has exactly the web that it began with (`Reel`). A loose span takes no step (`reeling.step`).
 - **Putting a bead on or taking it off changes nothing else** (`Harp.set_bead`). A click leaves a bead just if the span is taut and had none (`reeling.bead_after_click`). Which note it's for is only tested.
 - **The note that stands in for a bead's is the scale's nearest,** and the lower in a tie (`Scale.stand_in`).
 - **Moving a mouse with no button down never cuts, pulls a branch or takes a step of Reel** (`hands.move`). Reading its buttons from the browser, and ending a drag at the context menu, are only tested.
 - **Only listing a web, and Remove, can erase an earlier web.** Listing erases nothing until the new entry is stored, and never that one (`earlier.add`). The entries that are picked to go leave a full list, and each has 23 others that are at least as new, besides the one that's added (`earlier.pushed_out`). A web that's handed to the list is stored, or handed back to try again (`earlier.add_all`). Going back or forward a step doesn't touch the list (`session.go_back`, `go_forward`). Which webs are handed over, reading the list from the browser, erasing just those that were picked, and that Remove asks first, are only tested.
 
-Two rules are checked on every call, and what's proved is that no tuning or step gets past its check.
+Three rules are checked on every call, and what's proved is that no tuning, press or step gets past its check.
 
 - **Tuning never silences a span that was sounding** (`Harp.tune`). Tune works out where the web rests before and after, and drops a tuning that leaves a taut span slack. Working out where it rests is only tested.
+- **Taking in silences no span, and puts none out of tune, and one that it leaves slack keeps its silk** (`taking_in.take_in`). It's compared with the web as it was once the taut spans were tuned, and all of it is dropped otherwise. That it takes anything in is only tested.
 - **A reeled span sings its bead's note,** to within 8 cents, and that's a note that it can hold (`reeling.step`). Each step works out where the web will rest, and is refused otherwise. That the page shows that note, and that the web on the screen comes to rest on it, are only tested.
 
 These are only tested.
@@ -87,7 +89,10 @@ These are only tested.
 - **A note that's shown on a new thread is the note that it sings,** once the web is at rest. One that's going to hang slack shows "may hang slack", and can still be spun. A thread that turns out to sing shows those words only if an end is on silk that's slack at rest, or if its own tension will be within half a percent of going slack. The page finds out by trying the thread on a copy of the web.
 - **A step goes to the next note that the span can hold,** and is refused only if there's none. Drawn webs are compared with trying every note.
 - **A step on the orb takes under a tenth of a second.** `stet test --scripts` times the built page's code, without the painting. A step takes about 0.01 s, a slack span's first about 0.03 s, and that on a 240-span web about 0.08 s.
-- **Tune puts each taut span on its bead's note, or else its nearest,** unless another is needed to keep it or another span taut, with half a percent of tension to spare. A span that's within half a percent of sounding is kept taut too, where it can be. Tune looks for other notes among those of the span and its neighbors, and gives up after about 200 tries, which may take a second or two. So it can miss a tuning that exists, as it does in about one random web in 7,000 with no beads. In the same way it can miss one that would keep a barely taut span on its bead's note. It then tunes the spans that it safely can, says how many stayed out of tune, and the button goes on counting those. Tuning may also pull a slack span taut, which then gets a note too. If it finds no way to keep the beads' notes, it starts again from the nearest notes, and then brings back each bead that it safely can. That's slow if many beads are at odds: 240 that were given unrelated notes took half a minute.
+- **Tune puts each taut span on its bead's note, or else its nearest,** unless another is needed to keep it or another span taut, with half a percent of tension to spare. A span that's within half a percent of sounding is kept taut too, where it can be. Tune looks for other notes among those of the span and its neighbors, and gives up after about 200 tries, which may take a second or two. So it can miss a tuning that exists, as it does in about one random web in 7,000 with no beads. In the same way it can miss one that would keep a barely taut span on its bead's note. It then tunes the spans that it safely can, says how many stayed out of tune, and the button goes on counting those. Tuning may also pull a slack span taut, which then gets a note too. If it finds no way to keep the beads' notes, it starts again from the nearest notes, and then brings back each bead that it safely can. That's slow if many beads are at odds: choosing a scale for 240 that were given unrelated notes took up to a minute. A press stops bringing them back after about a second, or seven on 240 spans, and so leaves more of them out of tune.
+- **A slack span is taken in to the note of Reel's first step.** Drawn webs with one slack span are compared with reeling it and tuning. After a cut down the orb from (820, 20) to (820, 680), one press takes in 21 of the 23.
+- **The page's counts come true.** Drawn webs and cut patterns are left to move from where they were, and counted once they're still. Taking in leaves no span within a quarter of a percent of the edge of slack, unless it was there already. One that's stuck there may be counted either way.
+- **A press on a cut orb or rosette takes under two seconds.** `stet test --scripts` times the built page's code. It takes about 0.25 s after that cut, and under a second on a halved orb, rosette or 240-span web. On a large web whose taut spans are hard to tune, it takes as long as their search does.
 - Finding the span or branch that a pointer means, where along a span a tie or a cut falls, and all that's drawn or said.
 - That a thread lands where it was last shown, even if a finger slips as it lifts.
 - That the speaker is kept up to date, plays its tones at their pitch, and stops a withdrawn one within 80 ms. It plays only the 32 loudest, and none above 12 kHz.
@@ -112,6 +117,6 @@ The connection to the browser's audio, which adds an echo and a limiter, has no 
 
 ## The code
 
-In site/src, rules/ has the web, its physics, its pitches and reeling, with no vars or views. session.stet holds the page's state, keeping.stet and earlier.stet store it, hands.stet turns pointers into changes to it, views/ draws it, and audio/ sounds it. The two functions in rules/physics.stet that look ahead run as Wasm. rules/piece.stet describes a link's text.
+In site/src, rules/ has the web, its physics, its pitches, reeling and taking in, with no vars or views. session.stet holds the page's state, keeping.stet and earlier.stet store it, hands.stet turns pointers into changes to it, views/ draws it, and audio/ sounds it. The two functions in rules/physics.stet that look ahead run as Wasm. rules/piece.stet describes a link's text.
 
 The page uses Stet's look, icons, dialog, menus, tooltips, toasts, shortcuts and extra/undo. It has no use for the other parts. Earlier webs is a grid of pictures and not a table, and uses `Storage` directly, since `storage.records` can't say that an entry is stored before the web is saved over.
