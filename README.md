@@ -46,7 +46,7 @@ The Tune button and its key first tune the taut spans. Then they try each slack 
 - The page says how many spans were taken in, and how many stayed slack, and leaves out a count of none. One that comes taut by another's pull counts as taken in. Loose spans are in neither count.
 - The button's number counts the taut spans that are out of tune. If there are none, and there's a slack span that isn't loose, it reads "Take in", even if a press has just left that span slack.
 - A press is one step for Undo, and one that changes nothing is no step. Nor is one that would move no pitch audibly, and bring no span into tune.
-- A press needn't find every span that it could take in, and another may find more. On a cut orb or rosette it takes under two seconds. To stay near that on a larger web it stops early, and the next press goes on from there. Its time is reckoned from the work that it has done, so it finds the same spans on every machine, and takes longer on a slow one.
+- A press needn't find every span that it could take in, and another may find more. On a cut orb or rosette it takes under two seconds. To stay near that on a larger web it stops early, and the next press goes on from there. Its time is reckoned from the work that it has done, so a slow machine takes longer, and finds no fewer.
 
 ## Earlier webs
 

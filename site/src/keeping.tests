@@ -92,6 +92,10 @@ test "until a web is changed, the saved one stays, and the address opens what's 
 ) {
   set_time_limit(180s)
   tab = open_two_threads()
+
+  // This takes them in, so that Tune has nothing more to do on the player's own web either.
+  tab.press("t")
+  tab.reload()
   own = tab.stored(:local, "piece")
   for step in steps {
     match step {
