@@ -111,13 +111,15 @@ pub fn tally(before: Harp, after: Harp) -> Tally {
 }
 
 // `goals` has the pitches that some spans of the harp are to be held at, and `pose` is where it
-// balances when they are. `needs` has the least tension that each may be left with.
+// balances when they are. `needs` has the least tension that each may be left with, and none is
+// raised above `highest`.
 type Plan {
   harp: Harp,
   scale: Scale,
   goals: Goals,
   pose: Pose,
   needs: Map<Int, F64>,
+  highest: F64 = notes.hertz_of(reeling.highest_note),
   has_taken_any: Bool = false,
 }
 
@@ -172,7 +174,9 @@ fn Plan.taking_in(self, id: Int, edit effort: Effort) -> Plan? {
 }
 
 // Every taut span's nearest note, or a higher one if it needs that, or none if that doesn't work.
-fn Plan.notes_for_all(self, edit effort: Effort) -> Goals? {
+// As in any tuning, that may be above the notes that Reel offers.
+fn Plan.notes_for_all(take self, edit effort: Effort) -> Goals? {
+  @highest = pitch.highest
   var plan = try @tightening(@needs.keys().filter(id => not @goals.has(id)), edit effort)
   for _ in 0..=2 * most_rescues {
     if plan.weak().is_empty() { return plan.goals }
@@ -191,7 +195,7 @@ fn Plan.tightening(take self, weak: [Int], edit effort: Effort) -> Plan? {
   self
 }
 
-// The lowest note that might keep a span taut, from its own or from C2, and up to C8. Hauling only
+// The lowest note that might keep a span taut, from its own or from C2. Hauling only
 // shortens a span, so it can hold none that's too low for its present length.
 fn Plan.next_goal(self, id: Int) -> F64? {
   if is_on_its_bead(@harp, id, @scale) { return none }
@@ -200,7 +204,7 @@ fn Plan.next_goal(self, id: Int) -> F64? {
   var hertz = tuning.nearest_goal(own, @scale)
   while pitch.tension_for(length, hertz) < pitch.safe_tension {
     hertz = @scale.above(hertz)
-    if hertz > notes.hertz_of(reeling.highest_note) { return none }
+    if hertz > @highest { return none }
   }
 
   hertz
