@@ -61,28 +61,30 @@ When your own web is replaced, it goes to the front of **Earlier webs**, which i
 
 ## The rules
 
-These are proved of the functions in site/src/rules that the page calls, for calls that return. That they do return, and that a gesture makes the right call, is only tested.
+These are proved of the functions that are named, whenever they return. Three things are only tested for all of them: that they do return, that a gesture makes the right call, and what the page then draws or says. "At rest" means where the page works out that the web will stop. That the web on the screen stops there is only tested too.
 
-- **Tying onto a thread replaces that span with exactly two.** They meet the new thread in a new knot, and have the old span's silk between them, but not its bead. Every other span keeps its ends, silk and bead, and nothing else is added (`Harp.spin`).
-- **A thread is refused just if** an end is on nothing, it's too short, both ends are on one branch or one span, or the web would have too many spans. A refused one changes nothing (`Harp.spin`). Working out where an end is and what it's on is only tested, as are the limits of 30 units and 240 spans.
-- **A slack span never sounds a pitch.** The list of tones to play has none for a slack span, or for any whose ends are no further apart than its silk is long. It has one for every taut span that's ringing, at that span's present pitch (`Ringing.tones`). The page gives the speaker that list or silence, and nothing else (`session.sound`, whose proof relies on Stet's experimental model of a page). That the list is for the web as it's moving on the screen, and not as it will rest, is only tested.
-- **After a cut, silk with no path to a branch falls away, and all the rest stays attached.** The cut span's halves have no bead, and there are as many falling shapes as spans that fell (`Harp.cut`). No web ever holds silk without such a path, even one that's read from a link (`Web`).
-- **The spans that count as loose are just those that lead only to cut ends,** after any change. Every knot of the web has a position, and no other knot does (`Harp`).
+- **Tying onto a thread replaces that span with exactly two.** They meet the new thread in a new knot, and share the old span's silk, but not its bead. Every other span keeps its ends, silk and bead, and nothing else is added (`Harp.spin`).
+- **A thread is refused only for these reasons, and always for them:** an end is on nothing, it's too short, both ends are on one branch or one span, or the web would have too many spans. A refused one changes nothing (`Harp.spin`). Working out where an end is and what it's on is only tested, as are the limits of 30 units and 240 spans.
+- **A slack span never sounds a pitch.** The list of tones to play leaves out every slack span, and so any whose ends are no further apart than its silk is long. It has every taut span that's ringing, at its present pitch (`Ringing.tones`). The speaker gets that list or silence (`session.sound`, whose proof relies on Stet's experimental model of a page). That the list follows the web as it moves on the screen is only tested.
+- **After a cut, silk with no path to a branch falls away, and all the rest stays attached.** The cut span's halves have no bead, and each span that fell gets a falling shape (`Harp.cut`). No web ever holds silk without such a path, even one that's read from a link (`Web`).
+- **A span counts as loose exactly when it leads only to cut ends,** after any change. Every knot of the web has a position, and no other knot does (`Harp`).
 - **Tidying takes all the loose spans, and no others.** The rest keep their ends and their silk, and none is left loose (`Harp.tidy`).
 - **Waiting or pulling a branch changes no span's ends or silk** (`Harp.advance`).
-- **Tuning changes only how much silk the spans have.** It adds none, removes none, ties none to anything else, and changes no bead (`Harp.tune`). The same goes for a press that takes in slack spans (`taking_in.press`). Choosing a scale never makes such a press (`session.choose_scale`).
-- **The counts of spans that were taken in and that stayed slack are right for the web as it's worked out to rest.** They're the spans that were slack but not loose, and are then taut or slack (`taking_in.tally`). That the web on the screen comes to rest in the same way is only tested.
-- **Reeling changes only that span's silk and bead,** however far it's turned. Every other span keeps its ends, silk and bead, and a reel that's turned back to its start has exactly the web that it began with (`Reel`). A loose span takes no step (`reeling.step`).
-- **Putting a bead on or taking it off changes nothing else** (`Harp.set_bead`). A click leaves a bead just if the span is taut and had none (`reeling.bead_after_click`). Which note it's for is only tested.
+- **Tuning and taking in change only how much silk the spans have.** No span is added, removed or tied to something else, and no bead changes (`Harp.tune`, `taking_in.press`). Which notes the spans end up on is only tested.
+- **Choosing a scale takes nothing in.** What's proved is that it never runs the Tune button's press (`session.choose_scale`). That its own tuning takes nothing in is only tested.
+- **The counts after a press are right.** Of the spans that were slack but not loose, those that are now taut count as taken in, and the rest as having stayed slack (`taking_in.tally`). The counting is proved. That it's done on the web at rest, before and after, is only tested.
+- **Reeling changes only that span's silk and bead,** however far it's turned. Turning back to the start gives exactly the web that it began with (`Reel`). A loose span takes no step (`reeling.step`).
+- **Putting a bead on or taking it off changes nothing else** (`Harp.set_bead`). A click takes off a bead that's there, and otherwise puts one on if the span is taut (`reeling.bead_after_click`). Which note it's for is only tested.
 - **The note that stands in for a bead's is the scale's nearest,** and the lower in a tie (`Scale.stand_in`).
 - **Moving a mouse with no button down never cuts, pulls a branch or takes a step of Reel** (`hands.move`). Reading its buttons from the browser, and ending a drag at the context menu, are only tested.
-- **Only listing a web, and Remove, can erase an earlier web.** Listing erases nothing until the new entry is stored, and never that one (`earlier.add`). The entries that are picked to go leave a full list, and each has 23 others that are at least as new, besides the one that's added (`earlier.pushed_out`). A web that's handed to the list is stored, or handed back to try again (`earlier.add_all`). Going back or forward a step doesn't touch the list (`session.go_back`, `go_forward`). Which webs are handed over, reading the list from the browser, erasing just those that were picked, and that Remove asks first, are only tested.
+- **An earlier web is erased only by Remove, or to make room for another.** Undo and Redo don't touch the list (`session.go_back`, `go_forward`). Nothing makes room until the new entry is stored (`earlier.add`). Then only the oldest are picked to go, and only those beyond 24 (`earlier.pushed_out`). Reading the list from the browser, erasing just those that were picked, and that Remove asks first, are only tested.
+- **A web that's sent to Earlier webs is stored, or kept to try again** (`earlier.add_all`). That each replaced web is sent there is only tested.
 
-Three rules are checked on every call, and what's proved is that no tuning, press or step gets past its check.
+Three rules are checked on every call. The page works out where the web would rest, and drops a change that breaks the rule. What's proved is that nothing gets past that check.
 
-- **Tuning never silences a span that was sounding** (`Harp.tune`). Tune works out where the web rests before and after, and drops a tuning that leaves a taut span slack. Working out where it rests is only tested.
-- **Taking in silences no span, and puts none out of tune, and one that it leaves slack keeps its silk** (`taking_in.take_in`). It's compared with the web as it was once the taut spans were tuned, and all of it is dropped otherwise. That it takes anything in is only tested.
-- **A reeled span sings its bead's note,** to within 8 cents, and that's a note that it can hold (`reeling.step`). Each step works out where the web will rest, and is refused otherwise. That the page shows that note, and that the web on the screen comes to rest on it, are only tested.
+- **Tuning never silences a span that was sounding** (`Harp.tune`, `taking_in.press`).
+- **Taking in silences no span, and puts none out of tune.** A span that it leaves slack keeps its silk (`taking_in.take_in`). One with no bead may move to another note of the scale. This covers only the second half of a press. The first half, which tunes the taut spans, can take a span off its bead's note and leave more out of tune than before ([REVIEWS.md](REVIEWS.md)).
+- **A reeled span sings its bead's note,** to within 8 cents, and that's a note that it can hold (`reeling.step`).
 
 These are only tested.
 
