@@ -4,6 +4,7 @@ import ./rules/aim { Touch }
 import ./rules/harp { Spot }
 import ./rules/report
 import ./rules/pose { leverage }
+import ./rules/slash { Slash }
 import ./rules/trees { Branch, Perch }
 import ./rules/vector { Vector }
 import ./session
@@ -33,8 +34,6 @@ pub fn Pointer.touch(self) -> Touch? { aim.span_near(session.harp, @position, @r
 pub fn Pointer.spot(self) -> Spot? { aim.spot_near(session.harp, @position, @reach) }
 
 pub data Pull { perch: Perch, grabbed_at: Vector, first_bend: Vector, strummed_bend: Vector }
-
-pub data Slash { start: Vector, has_crossed_silk: Bool = false }
 
 // `steps` is how many the hand has asked for, which may be more than the span could take. It's a
 // click until the hand has gone a step's length in any direction.
@@ -75,7 +74,7 @@ pub fn press(pointer: Pointer) {
   gesture = match @tool {
     :play => start_playing(pointer)
     :spin => start_casting(pointer)
-    :cut => :cutting(Slash { start: pointer.position })
+    :cut => :cutting(Slash(pointer.position, pointer.reach / 2.0))
     :reel => start_reeling(pointer)
   }
 
@@ -148,9 +147,7 @@ pub fn reel_by(id: Int, steps: Int) {
 }
 
 fn snip_if_clicked(slash: Slash, pointer: Pointer) {
-  is_click =
-    not slash.has_crossed_silk and slash.start.distance_to(pointer.position) < pointer.reach / 2.0
-  if is_click and pointer.touch() is some(touch) { session.cut(touch) }
+  if slash.is_click(pointer.position) and pointer.touch() is some(touch) { session.cut(touch) }
 }
 
 pub fn move(pointer: Pointer) {
@@ -172,8 +169,7 @@ pub fn move(pointer: Pointer) {
     :pulling(pull) => drag_branch(edit pull, pointer.position)
     :casting(_) => {}
     :reeling(winding) => wind(edit winding, pointer.position)
-    :cutting(slash) => for touch in aim.crossed(session.harp, last.position, pointer.position) {
-      slash.has_crossed_silk = true
+    :cutting(slash) => for touch in slash.move_to(session.harp, pointer.position) {
       session.cut(touch)
     }
   }

@@ -1,0 +1,72 @@
+import ./patterns { Pattern }
+import ./physics { Grips }
+import ./spans { End }
+import ./vector { at }
+
+fn are_trees_joined(harp: Harp) -> Bool {
+  var reached = Set<End>()
+  for _ in 0..harp.web.spans.size {
+    found = reached.size
+    for _, span in harp.web.spans {
+      ends = [span.from, span.to]
+      if ends.any(end => reached.has(end) or (end is :perch(it) and it.branch.is_left)) {
+        reached.extend(ends)
+      }
+    }
+
+    if reached.size == found { break }
+  }
+
+  reached.any(end => end is :perch(it) and not it.branch.is_left)
+}
+
+// Makes a stroke as the page does, with the blade at each of these places for one frame.
+fn stroke(edit harp: Harp, places: [Vector]) {
+  whole = harp.web.spans.keys()
+  var slash = Slash(places[0], 9.0)
+  for place in places {
+    _ = harp.advance(Grips(), 1.0 / 60.0)
+    for touch in slash.move_to(harp, place) {
+      if whole.has(touch.span) and harp.web.spans.has(touch.span) {
+        _ = harp.cut(touch.span, touch.share)
+      }
+    }
+  }
+}
+
+// No branch reaches between these.
+type Across = Int where 500 <= it <= 700
+type Down = Int where 20 <= it <= 790
+type Frames = Int where 0 <= it <= 60
+
+// The blade takes so many frames to get to a place, and then stays there for so many.
+data Leg { x: Across, y: Down, moving: Frames, still: Frames }
+
+type Legs = List<Leg> where it.size <= 4
+
+// The web may still be swinging from an earlier cut when the stroke begins.
+test "however a stroke gets from above all the silk to below it, it parts the trees" (
+  pattern: Pattern,
+  snipped: u8?,
+  top: Across,
+  legs: Legs,
+  bottom: Across,
+  last: Frames,
+) {
+  set_time_limit(180s)
+  var harp = pattern.woven(:moonrise)
+  if snipped is some(n) and not harp.web.spans.is_empty() {
+    _ = harp.cut(harp.web.spans.key_at(Int(n) % harp.web.spans.size), 0.5)
+  }
+
+  var places: List<Vector> = [at(F64(top), 20.0)]
+  for leg in legs + [Leg { x: bottom, y: 790, moving: last, still: 0 }] {
+    (from, to) = (places[places.size - 1], at(F64(leg.x), F64(leg.y)))
+    places += List.filled_by(leg.moving, i => from.toward(to, F64(i) / F64(leg.moving)))
+    places.grow_by(1 + leg.still, to)
+  }
+
+  // Silk that has lost its hold may have sagged out of the scene.
+  stroke(edit harp, places + [at(F64(bottom), 5000.0)])
+  expect not are_trees_joined(harp)
+}
