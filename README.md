@@ -13,7 +13,7 @@ Sound needs https or localhost, and starts at the first click.
 
 - **Play.** Sweep the pointer across the silk. Drag a branch to strum its chord and bend it. One finger can pull while another plucks.
 - **Spin.** Drag from any branch or thread to another. The new thread shows the note that it will sing, or "may hang slack".
-- **Cut.** Drag across the silk, or click it. The halves dangle until you tidy them away.
+- **Cut.** Drag across the silk, or click it. During a drag, silk that swings into the blade is cut too, even if the hand is still. A click cuts one span. The halves dangle until you tidy them away.
 - **Reel.** Press on a span, and drag up to take silk in or down to let it out, a note at a time. It then wears a bead, which remembers that note.
 - **Tune** takes in or lets out each taut span until it's on a note of the scale, and never silences one. It also takes in slack spans, where it can. Choosing another scale tunes the taut spans in the same way, and takes nothing in. The four scales are major pentatonic, minor pentatonic, hirajōshi and whole tone.
 - **Rain** plays the web for you, and **New web** has three patterns and bare branches.
@@ -88,6 +88,7 @@ Three rules are checked on every call. The page works out where the web would re
 
 These are only tested.
 
+- **A stroke between the trees parts them,** at any speed, if it starts above all the silk, ends below it and crosses no branch. "Below" means below where the silk hangs when the stroke ends, since what has sagged out of the blade's way isn't cut. Drawn strokes with pauses and turns are tried on each pattern.
 - **A note that's shown on a new thread is the note that it sings,** once the web is at rest. One that's going to hang slack shows "may hang slack", and can still be spun. A thread that turns out to sing shows those words only if an end is on silk that's slack at rest, or if its own tension will be within half a percent of going slack. The page finds out by trying the thread on a copy of the web.
 - **A step goes to the next note that the span can hold,** and is refused only if there's none. Drawn webs are compared with trying every note.
 - **A step on the orb takes under a tenth of a second.** `stet test --scripts` times the built page's code, without the painting. A step takes about 0.01 s, a slack span's first about 0.03 s, and that on a 240-span web about 0.08 s.

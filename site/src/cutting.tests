@@ -1,7 +1,9 @@
 // The blade and moving silk, as a player meets them.
-import test_tabs { BrowserTab, wait }
+import test_tabs { BrowserTab, css, wait }
 import ./audio/speaker { Speaker }
-import ./helpers { SilentSpeaker, drag, link, open, point, remark, spans, start_drag, weave }
+import ./helpers {
+  SilentSpeaker, drag, link, open, open_fork, point, remark, spans, start_drag, weave,
+}
 
 with test_tabs, Speaker = SilentSpeaker {}
 
@@ -64,4 +66,35 @@ test "a stroke at a steady speed parts the orb and the rosette" {
 
   tab.pointer_up()
   expect not are_trees_joined(tab)
+}
+
+// The stem holds the middle of the bridge down at (600, 364). Without it, that is at (600, 288).
+fn open_fork_to_cut() -> BrowserTab {
+  tab = open_fork()
+  wait(2s)
+  tab.click("Cut")
+  tab
+}
+
+test "silk that springs into a blade is cut there and then, though the hand is still" {
+  set_time_limit(120s)
+  tab = open_fork_to_cut()
+  start_drag(tab, (450, 550), (650, 550))
+  for (x, y) in [(950, 420), (950, 200), (700, 200), (700, 305)] { point(tab, x, y) }
+  expect tab.count(css(".span")) == 3 + 1
+  wait(1s)
+  expect tab.count(css(".span")) == 3 + 2
+  tab.pointer_up()
+  expect remark(tab).starts_with("Cut 2 spans.")
+}
+
+test "but a slow click cuts only its one span, when it's let go" {
+  set_time_limit(120s)
+  tab = open_fork_to_cut()
+  drag(tab, (450, 550), (650, 550))
+  start_drag(tab, (700, 300), (700, 300))
+  wait(1s)
+  expect tab.count(css(".span")) == 3 + 1
+  tab.pointer_up()
+  expect remark(tab).starts_with("Cut 1 span.") and tab.count(css(".span")) == 3 + 2
 }

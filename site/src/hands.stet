@@ -74,7 +74,7 @@ pub fn press(pointer: Pointer) {
   gesture = match @tool {
     :play => start_playing(pointer)
     :spin => start_casting(pointer)
-    :cut => :cutting(Slash(pointer.position, pointer.reach / 2.0))
+    :cut => :cutting(Slash(session.harp, pointer.position, pointer.reach / 2.0))
     :reel => start_reeling(pointer)
   }
 
@@ -146,7 +146,25 @@ pub fn reel_by(id: Int, steps: Int) {
   }
 }
 
-fn snip_if_clicked(slash: Slash, pointer: Pointer) {
+fn cut_to(edit slash: Slash, position: Vector) {
+  for touch in slash.move_to(session.harp, position) { session.cut(touch) }
+}
+
+// Silk can swing into a blade that's held still.
+task cut_passing_silk {
+  run while session.is_moving and @all.any((_, hand) => hand.gesture is :cutting(_))
+
+  loop {
+    _ = await Window.next_frame()
+    for _, edit hand in @all {
+      if edit hand.gesture is :cutting(slash) { cut_to(edit slash, slash.blade) }
+    }
+  }
+}
+
+fn finish_cutting(take slash: Slash, pointer: Pointer) {
+  // The web may have moved since the last frame's look at it.
+  cut_to(edit slash, slash.blade)
   if slash.is_click(pointer.position) and pointer.touch() is some(touch) { session.cut(touch) }
 }
 
@@ -169,9 +187,7 @@ pub fn move(pointer: Pointer) {
     :pulling(pull) => drag_branch(edit pull, pointer.position)
     :casting(_) => {}
     :reeling(winding) => wind(edit winding, pointer.position)
-    :cutting(slash) => for touch in slash.move_to(session.harp, pointer.position) {
-      session.cut(touch)
-    }
+    :cutting(slash) => cut_to(edit slash, pointer.position)
   }
 
   @all[pointer.id] = hand
@@ -203,7 +219,7 @@ pub fn release(pointer: Pointer) {
     :hovering | :sweeping => {}
     // A finger can slip as it lifts, so the thread lands where it was last shown.
     :casting(from) => finish_casting(from, hand.pointer)
-    :cutting(slash) => snip_if_clicked(slash, pointer)
+    :cutting(slash) => finish_cutting(slash, pointer)
     :reeling(winding) => {
       session.finish_reeling()
       if winding.is_click { session.toggle_bead(winding.span) }

@@ -73,7 +73,7 @@ pub var scraps = List<Scrap>()
 
 var stroke = Stroke {}
 var grips = Grips()
-var is_moving = false
+pub var is_moving = false
 
 // Where Tune goes on from, in a web that's too large to take in at one press.
 var resume_at = 0

@@ -15,6 +15,14 @@ pub fn crossed(harp: Harp, from: Vector, to: Vector) -> List<Touch> {
     .map(((span, it)) => Touch { span, share: it.share })
 }
 
+// The spans that passed over a point, as the web moved from `before` to `after`.
+pub fn passed_over(before: Harp, after: Harp, point: Vector) -> List<Touch> {
+  after.web.spans
+    .keys()
+    .filter(id => before.web.spans.has(id) and after.curve(id).has_passed(before.curve(id), point))
+    .map(span => Touch { span, share: after.curve(span).nearest(point) })
+}
+
 pub fn span_near(harp: Harp, target: Vector, reach: F64) -> Touch? {
   touches = harp.web.spans.map((span, _) => Touch { span, share: harp.curve(span).nearest(target) })
   nearest(touches, reach, touch => harp.curve(touch.span).point(touch.share).distance_to(target))

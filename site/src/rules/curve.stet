@@ -1,6 +1,6 @@
 // The curves that branches and spans are drawn along. A `share` says how far along one a point is,
 // from 0 at its start to 1 at its end.
-import ./vector { Vector }
+import ./vector { Vector, at }
 
 // A quadratic Bézier curve, as in SVG.
 pub data Curve { start: Vector, control: Vector, end: Vector }
@@ -49,6 +49,28 @@ pub fn Curve.crossing(self, stroke_start: Vector, stroke_end: Vector) -> Crossin
   }
 
   none
+}
+
+// Whether some piece of the curve has passed over a point, on its way here from `before`.
+pub fn Curve.has_passed(self, before: Curve, point: Vector) -> Bool {
+  for piece in 0..pieces {
+    swept = [before.corner(piece), before.corner(piece + 1), @corner(piece + 1), @corner(piece)]
+    if encloses(swept, point) { return true }
+  }
+
+  false
+}
+
+// A point is inside an outline if an odd number of the sides lie directly to its right.
+fn encloses(outline: [Vector], point: Vector) -> Bool {
+  var is_inside = false
+  for i, from in outline {
+    to = outline[(i + 1) % outline.size]
+    share = share_at_line(from, to, point, point + at(1.0, 0.0)) else continue
+    if from.toward(to, share).x > point.x { is_inside = not is_inside }
+  }
+
+  is_inside
 }
 
 // How far from `from` to `to` the endless line through `a` and `b` is, if it passes between them.

@@ -1,3 +1,4 @@
+import ./helpers { bridge }
 import ./patterns { Pattern }
 import ./physics { Grips }
 import ./spans { End }
@@ -23,7 +24,7 @@ fn are_trees_joined(harp: Harp) -> Bool {
 // Makes a stroke as the page does, with the blade at each of these places for one frame.
 fn stroke(edit harp: Harp, places: [Vector]) {
   whole = harp.web.spans.keys()
-  var slash = Slash(places[0], 9.0)
+  var slash = Slash(harp, places[0], 9.0)
   for place in places {
     _ = harp.advance(Grips(), 1.0 / 60.0)
     for touch in slash.move_to(harp, place) {
@@ -69,4 +70,26 @@ test "however a stroke gets from above all the silk to below it, it parts the tr
   // Silk that has lost its hold may have sagged out of the scene.
   stroke(edit harp, places + [at(F64(bottom), 5000.0)])
   expect not are_trees_joined(harp)
+}
+
+// The bridge passes through (600, 288), and this lifts it by about 30 there.
+fn lifted_bridge() -> Harp {
+  var harp = bridge()
+  _ = harp.advance(Map.of_pairs([(:left_upper, at(0.0, -60.0))]), 1.0)
+  harp
+}
+
+test "a blade that's held still cuts the silk that passes over it, and no other" {
+  (height, cuts) = each((240.0, 0), (275.0, 1), (300.0, 0))
+  var slash = Slash(bridge(), at(620.0, height), 9.0)
+  expect slash.move_to(bridge(), at(600.0, height)).is_empty()
+  touches = slash.move_to(lifted_bridge(), at(600.0, height))
+  expect touches.size == cuts and touches.all(touch => touch.share.is_near(0.5, 0.02))
+}
+
+test "silk that passes over a press is cut only once that turns out not to be a click" {
+  press = at(600.0, 275.0)
+  var slash = Slash(bridge(), press, 9.0)
+  expect slash.move_to(lifted_bridge(), press).is_empty() and slash.is_click(press)
+  expect slash.move_to(lifted_bridge(), at(600.0, 400.0)).map(touch => touch.span) == [0]
 }
