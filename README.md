@@ -82,7 +82,7 @@ These are proved of the functions that are named, whenever they return. Three th
 
 Three rules are checked on every call. The page works out where the web would rest, and drops a change that breaks the rule. What's proved is that nothing gets past that check.
 
-- **Tuning never silences a span that was sounding** (`Harp.tune`, `taking_in.press`).
+- **Tuning never silences a span that was sounding,** once the web has settled (`Harp.tune`, `taking_in.press`).
 - **Taking in silences no span, and puts none out of tune.** A span that it leaves slack keeps its silk (`taking_in.take_in`). One with no bead may move to another note of the scale. This covers only the second half of a press. The first half, which tunes the taut spans, can take a span off its bead's note and leave more out of tune than before ([REVIEWS.md](REVIEWS.md)).
 - **A reeled span sings its bead's note,** to within 8 cents, and that's a note that it can hold (`reeling.step`).
 

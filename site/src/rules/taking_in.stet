@@ -19,6 +19,11 @@ const seconds_to_press = 1.0
 // `resume_at` is the position among the spans that the next press should start from.
 pub data Pressed { harp: Harp, resume_at: Int }
 
+// Every span that sounded still does.
+spec fn does_no_harm(before: Harp, after: Harp) -> Bool {
+  every id: Int { before.is_slack(id) or not after.is_slack(id) }
+}
+
 pub fn press(
   harp: Harp,
   scale: Scale,
@@ -30,10 +35,9 @@ pub fn press(
   claim are_tied_alike(harp.web.spans, result.harp.web.spans)
   claim keeps_beads(harp.web.spans, result.harp.web.spans)
 
-  // No span is silenced that sounds, and would go on sounding if it were left alone.
-  claim every id: Int {
-    harp.is_slack(id) or harp.settled().is_slack(id) or not result.harp.is_slack(id)
-  }
+  // It does no harm to the web as the page describes it, or to the web once it has settled.
+  claim does_no_harm(harp, result.harp)
+  claim does_no_harm(harp.settled(), result.harp.settled())
 
   var effort = Effort { limit: seconds_to_tune(harp) }
   tuned = with_taut_spans_tuned(harp, scale, edit effort)
@@ -60,12 +64,15 @@ fn with_taut_spans_tuned(harp: Harp, scale: Scale, edit effort: Effort) -> Harp 
   sounds_the_same = tuned.out_of_tune(scale) == harp.out_of_tune(scale)
     and tuned.pitches()
       .all((id, now) => harp.pitch(id) is some(was) and notes.sound_alike(was, now))
-  if sounds_the_same { harp } else { tuned }
+  if sounds_the_same or not is_safe(harp, tuned) { harp } else { tuned }
 }
 
 fn take_in(harp: Harp, slack: [Int], start_at: Int, scale: Scale, edit effort: Effort) -> Pressed {
   claim are_tied_alike(harp.web.spans, result.harp.web.spans)
   claim keeps_beads(harp.web.spans, result.harp.web.spans)
+
+  claim does_no_harm(harp, result.harp)
+  claim does_no_harm(harp.settled(), result.harp.settled())
 
   // No span is silenced or put out of tune, and one that isn't taken in keeps its silk.
   claim every id, span in harp.web.spans {
@@ -86,7 +93,8 @@ fn take_in(harp: Harp, slack: [Int], start_at: Int, scale: Scale, edit effort: E
   retune(edit taken, scale, nearest_goals(harp.pitches(), scale), edit effort)
 
   // The plan only proposes notes. What decides is how the silk itself comes to rest.
-  is_kept = is_no_worse(harp, taken, scale)
+  is_kept = is_safe(harp, taken)
+    and is_no_worse(harp, taken, scale)
     and slack.all(id => is_in_doubt(harp, id) or not is_in_doubt(taken, id))
   Pressed { harp: if is_kept { taken } else { harp }, resume_at }
 }
@@ -245,6 +253,17 @@ fn overlaid(goals: Goals, others: Goals) -> Goals {
 
 fn nearest_goals(pitches: Map<Int, F64>, scale: Scale) -> Goals {
   Map.of_pairs(pitches.map((id, hertz) => (id, tuning.nearest_goal(hertz, scale))))
+}
+
+// Each half of a press is dropped unless it passes this.
+fn is_safe(before: Harp, after: Harp) -> Bool {
+  spares_every_span(before, after) and spares_every_span(before.settled(), after.settled())
+}
+
+fn spares_every_span(before: Harp, after: Harp) -> Bool {
+  claim result == does_no_harm(before, after)
+
+  before.web.spans.all((id, _) => before.pitch(id) is none or after.pitch(id) is not none)
 }
 
 // Whether no span has been silenced or put out of tune, and those still slack have the same silk.
