@@ -124,6 +124,14 @@ test "on a large web, each press goes on from where the last one stopped" {
   expect remark(tab) == "Tuned to Moonrise. 1 span was taken in. 237 spans stayed slack."
 }
 
+test "a press leaves ten spans on their beads' notes, and says that the eleventh stayed off its own" {
+  tab = open_web(
+    "blossom_0-1-245940-48_1.38-2-135636-67_6.51-0-66561-86_0-3-372726-55_3-1-154444-68_0.94-2-184652-72_4-5-131792-55_2-6.51-523505-51_1-4-43270-74_2-5-74828-84_5-3-17945-108_4-6-58115_7-9.85-58115"
+  )
+  tab.click("Tune 1")
+  expect remark(tab) == "Tuned to Blossom. 1 span stayed out of tune." and tab.is_enabled("Tune 1")
+}
+
 test "the help says that Tune takes in slack spans" {
   tab = open_web(one_slack)
   tab.click("How to play")

@@ -73,8 +73,19 @@ test "a span that's on the very edge of slack ends up clearly taut, and is count
   expect_a_true_press(harp, :moonrise)
 }
 
-fn cut_across(pattern: Pattern, from: Vector, to: Vector) -> Harp {
-  var harp = pattern.woven(:moonrise)
+fn plain(pattern: Pattern) -> Harp { pattern.woven(:moonrise) }
+
+// The pattern once every span has been clicked with Reel.
+fn with_beads(pattern: Pattern) -> Harp {
+  var harp = plain(pattern)
+  for id in harp.web.spans.keys() {
+    harp.set_bead(id, reeling.bead_after_click(harp, id, :moonrise))
+  }
+
+  harp
+}
+
+fn cut_across(take harp: Harp, from: Vector, to: Vector) -> Harp {
   for touch in aim.crossed(harp, from, to) {
     if harp.web.spans.has(touch.span) { _ = harp.cut(touch.span, touch.share) }
   }
@@ -82,7 +93,7 @@ fn cut_across(pattern: Pattern, from: Vector, to: Vector) -> Harp {
   harp.settled()
 }
 
-fn cut_orb() -> Harp { cut_across(:orb, at(820.0, 20.0), at(820.0, 680.0)) }
+fn cut_orb() -> Harp { cut_across(plain(:orb), at(820.0, 20.0), at(820.0, 680.0)) }
 
 test "one press brings back 21 of the 23 spans that a cut down the orb slackens" {
   before = cut_orb()
@@ -94,7 +105,7 @@ test "one press brings back 21 of the 23 spans that a cut down the orb slackens"
 test "wherever a pattern is cut across, a press does no harm, and its counts come true" {
   set_time_limit(180s)
   (top, bottom) = each((820.0, 820.0), (600.0, 610.0), (860.0, 300.0), (400.0, 500.0))
-  harp = cut_across(each(Pattern.orb, :rosette), at(top, 20.0), at(bottom, 680.0))
+  harp = cut_across(plain(each(Pattern.orb, :rosette)), at(top, 20.0), at(bottom, 680.0))
   expect_a_true_press(harp, :moonrise)
 }
 
@@ -124,4 +135,36 @@ test "spans that are barely taut are all raised at one try" {
   var effort = Effort {}
   goals = Plan(harp, :moonrise).notes_for_all(edit effort)
   expect goals?.values().map(notes.name_of) == ["D1", "D1", "D1"]
+}
+
+// One of its eleven beads asks for a note that would take two other spans off theirs.
+const beads_at_odds = "blossom_0-1-245940-48_1.38-2-135636-67_6.51-0-66561-86_0-3-372726-55_3-1-154444-68_0.94-2-184652-72_4-5-131792-55_2-6.51-523505-51_1-4-43270-74_2-5-74828-84_5-3-17945-108_4-6-58115_7-9.85-58115"
+
+fn in_tune(harp: Harp, scale: Scale) -> List<Int> {
+  harp.web.spans.keys().filter(id => harp.is_in_tune(id, scale))
+}
+
+test "a span stays off its bead's note rather than take others off theirs" {
+  harp = read(beads_at_odds).harp
+  expect in_tune(harp, :blossom).size == 10 and harp.out_of_tune(:blossom) == 1
+  expect in_tune(press(harp, :blossom).harp, :blossom) == in_tune(harp, :blossom)
+}
+
+test "and the rest of that web is still tuned" {
+  harp = read("{beads_at_odds}_7.100-8.100-200000").harp
+  expect not harp.is_in_tune(13, :blossom)
+  after = press(harp, :blossom).harp
+  expect in_tune(after, :blossom) == in_tune(harp, :blossom) + [13]
+}
+
+test "none of five presses on a cut rosette full of beads takes a span off its note" {
+  set_time_limit(180s)
+  var harp = cut_across(with_beads(:rosette), at(580.0, 20.0), at(380.0, 680.0))
+  for _ in 0..5 {
+    kept = in_tune(harp, :moonrise)
+    harp = press(harp, :moonrise).harp
+    expect kept.filter(id => not harp.is_in_tune(id, :moonrise)) == []
+  }
+
+  expect harp.out_of_tune(:moonrise) <= 3
 }
