@@ -68,12 +68,25 @@ pub fn wait_for_rest(edit harp: Harp) {
   panic("the web is still moving")
 }
 
-// Presses Tune on a web that's at rest, and lets it move from where it was, as the page does. It
-// has to end up as it was counted, and no worse than if only its taut spans had been tuned.
+// Lets a web move from where it was before a press, as the page does, and returns it at rest. No
+// span may be any worse off than it was.
+pub fn expect_no_harm(resting: Harp, pressed: Harp, scale: Scale) -> Harp {
+  var shown = Harp(pressed.web, resting.pose)
+  wait_for_rest(edit shown)
+  for id, _ in resting.web.spans {
+    if resting.pitch(id) is not none { expect shown.pitch(id) is not none }
+    if resting.is_in_tune(id, scale) { expect shown.is_in_tune(id, scale) }
+  }
+
+  shown
+}
+
+// Presses Tune on a web that's at rest. It has to end up unharmed and as it was counted, and no
+// worse than if only its taut spans had been tuned.
 pub fn expect_a_true_press(resting: Harp, scale: Scale) {
   pressed = taking_in.press(resting, scale).harp
-  var shown = Harp(pressed.web, resting.pose), only_tuned = copy resting
-  wait_for_rest(edit shown)
+  shown = expect_no_harm(resting, pressed, scale)
+  var only_tuned = copy resting
   if resting.out_of_tune(scale) > 0 { only_tuned.tune(scale) }
   only_tuned = only_tuned.settled()
 

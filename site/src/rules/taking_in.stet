@@ -19,9 +19,12 @@ const seconds_to_press = 1.0
 // `resume_at` is the position among the spans that the next press should start from.
 pub data Pressed { harp: Harp, resume_at: Int }
 
-// Every span that sounded still does.
-spec fn does_no_harm(before: Harp, after: Harp) -> Bool {
-  every id: Int { before.is_slack(id) or not after.is_slack(id) }
+// Every span that sounded still does, and every one that was in tune still is.
+spec fn does_no_harm(before: Harp, after: Harp, scale: Scale) -> Bool {
+  every id: Int {
+    (before.is_slack(id) or not after.is_slack(id))
+      and (after.is_in_tune(id, scale) or not before.is_in_tune(id, scale))
+  }
 }
 
 pub fn press(
@@ -36,8 +39,8 @@ pub fn press(
   claim keeps_beads(harp.web.spans, result.harp.web.spans)
 
   // It does no harm to the web as the page describes it, or to the web once it has settled.
-  claim does_no_harm(harp, result.harp)
-  claim does_no_harm(harp.settled(), result.harp.settled())
+  claim does_no_harm(harp, result.harp, scale)
+  claim does_no_harm(harp.settled(), result.harp.settled(), scale)
 
   var effort = Effort { limit: seconds_to_tune(harp) }
   tuned = with_taut_spans_tuned(harp, scale, edit effort)
@@ -71,8 +74,8 @@ fn take_in(harp: Harp, slack: [Int], start_at: Int, scale: Scale, edit effort: E
   claim are_tied_alike(harp.web.spans, result.harp.web.spans)
   claim keeps_beads(harp.web.spans, result.harp.web.spans)
 
-  claim does_no_harm(harp, result.harp)
-  claim does_no_harm(harp.settled(), result.harp.settled())
+  claim does_no_harm(harp, result.harp, scale)
+  claim does_no_harm(harp.settled(), result.harp.settled(), scale)
 
   // No span is silenced or put out of tune, and one that isn't taken in keeps its silk.
   claim every id, span in harp.web.spans {
@@ -261,8 +264,6 @@ fn is_safe(before: Harp, after: Harp) -> Bool {
 }
 
 fn spares_every_span(before: Harp, after: Harp) -> Bool {
-  claim result == does_no_harm(before, after)
-
   before.web.spans.all((id, _) => before.pitch(id) is none or after.pitch(id) is not none)
 }
 

@@ -1,5 +1,5 @@
 import ./aim
-import ./helpers { expect_a_true_press }
+import ./helpers { expect_a_true_press, expect_no_harm }
 import ./patterns { Pattern }
 import ./piece { Piece }
 import ./vector { Vector, at }
@@ -107,6 +107,17 @@ test "wherever a pattern is cut across, a press does no harm, and its counts com
   (top, bottom) = each((820.0, 820.0), (600.0, 610.0), (860.0, 300.0), (400.0, 500.0))
   harp = cut_across(plain(each(Pattern.orb, :rosette)), at(top, 20.0), at(bottom, 680.0))
   expect_a_true_press(harp, :moonrise)
+}
+
+test "wherever one with a bead on every span is cut across, press after press does no harm" {
+  set_time_limit(180s)
+  (top, bottom) = (each(330.0, 540.0, 680.0), each(330.0, 520.0, 800.0))
+  var harp = cut_across(with_beads(each(Pattern.orb, :rosette)), at(top, 20.0), at(bottom, 680.0))
+  for _ in 0..3 {
+    pressed = press(harp, :moonrise).harp
+    _ = expect_no_harm(harp, pressed, :moonrise)
+    harp = pressed
+  }
 }
 
 // Only the last span can be taken in, and each of the loops before it is slow to rule out.
