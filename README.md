@@ -32,6 +32,7 @@ A span can *hold* a note of the scale from C2 to C8 if it would rest taut on it,
 - A whole drag is one step for Undo, and one that returns to where it began changes nothing. Whatever drops a thread that's being cast puts the silk back. While one span is being reeled, other fingers only pluck.
 - A click takes a bead off, or gives a taut span one for the scale's nearest note. It's a click if no step was tried, and the pointer never went 30 units from the press in any direction.
 - Tune brings a taut span back to its bead's note, unless that would silence a span. Then it takes another note, and keeps its bead. Spans without beads may leave their nearest notes, so that it needn't.
+- A press of Tune never takes a span off its bead's note, even to bring another to its own. Choosing a scale may.
 - A taut span that's off its bead's note counts as out of tune. A slack one keeps its bead, and goes on to its note once Tune has taken it in.
 - In a scale that lacks the bead's note, the nearest note stands in for it, the lower in a tie. The bead still remembers its own.
 - A bead goes when its span is tied onto or cut. A thread that's tied to the knot at its end leaves it on. Beads weigh nothing.
@@ -80,10 +81,11 @@ These are proved of the functions that are named, whenever they return. Three th
 - **An earlier web is erased only by Remove, or to make room for another.** Undo and Redo don't touch the list (`session.go_back`, `go_forward`). Nothing makes room until the new entry is stored (`earlier.add`). Then only the oldest are picked to go, and only those beyond 24 (`earlier.pushed_out`). Reading the list from the browser, erasing just those that were picked, and that Remove asks first, are only tested.
 - **A web that's sent to Earlier webs is stored, or kept to try again** (`earlier.add_all`). That each replaced web is sent there is only tested.
 
-Three rules are checked on every call. The page works out where the web would rest, and drops a change that breaks the rule. What's proved is that nothing gets past that check.
+These rules are checked on every call. The page works out where the web would rest, and drops a change that breaks the rule. What's proved is that nothing gets past that check.
 
 - **Tuning never silences a span that was sounding,** once the web has settled (`Harp.tune`, `taking_in.press`).
-- **Taking in silences no span, and puts none out of tune.** A span that it leaves slack keeps its silk (`taking_in.take_in`). One with no bead may move to another note of the scale. This covers only the second half of a press. The first half, which tunes the taut spans, can take a span off its bead's note and leave more out of tune than before ([REVIEWS.md](REVIEWS.md)).
+- **A press of Tune leaves every span in tune that was in tune,** once the web has settled (`taking_in.press`). One with no bead may move to another note of the scale. That a press still tunes what it safely can is only tested.
+- **A span that taking in leaves slack keeps its silk** (`taking_in.take_in`).
 - **A reeled span sings its bead's note,** to within 8 cents, and that's a note that it can hold (`reeling.step`).
 
 These are only tested.

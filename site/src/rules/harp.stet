@@ -6,7 +6,7 @@ import ./pitch
 import ./pose { Body, Pose }
 import ./curve { Curve }
 import ./spans { End, Span, are_tied_alike, has_path_to_branch, keeps_beads, silk_for }
-import ./tuning
+import ./tuning { Bounds }
 import ./vector { Vector }
 import ./web { Web }
 
@@ -325,11 +325,11 @@ pub fn Harp.tune(edit self, scale: Scale) {
   claim keeps_beads((old @web).spans, @web.spans)
 
   var effort = Effort {}
-  @tune_with(scale, edit effort)
+  @tune_with(scale, Bounds {}, edit effort)
 }
 
-// The same, but the search for notes stops once the effort is spent.
-pub fn Harp.tune_with(edit self, scale: Scale, edit effort: Effort) {
+// The same, but the search for notes keeps within bounds, and stops once the effort is spent.
+pub fn Harp.tune_with(edit self, scale: Scale, bounds: Bounds, edit effort: Effort) {
   claim every id: Int {
     (old self).settled().is_slack(id) or not @settled().is_slack(id)
   }
@@ -349,7 +349,7 @@ pub fn Harp.tune_with(edit self, scale: Scale, edit effort: Effort) {
 
     var tuned = copy self
     tuned.haul_to(
-      tuning.safe_goals(resting.pose, @web.spans, sounding, nearest, scale, edit effort)
+      tuning.safe_goals(resting.pose, @web.spans, sounding, nearest, scale, bounds, edit effort)
     )
     resting = tuned.settled()
 

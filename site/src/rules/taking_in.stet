@@ -8,7 +8,7 @@ import ./pitch
 import ./pose { Pose }
 import ./reeling
 import ./spans { are_tied_alike, keeps_beads }
-import ./tuning
+import ./tuning { Bounds }
 
 // How many times the spans that another slackens are tightened, before that one is given up.
 const most_rescues = 3
@@ -62,12 +62,12 @@ fn seconds_to_tune(harp: Harp) -> F64 {
 fn with_taut_spans_tuned(harp: Harp, scale: Scale, edit effort: Effort) -> Harp {
   if harp.out_of_tune(scale) == 0 { return harp }
   var hauled = copy harp
-  hauled.tune_with(scale, edit effort)
+  hauled.tune_with(scale, bounds_of(harp, scale), edit effort)
   tuned = hauled.settled()
   sounds_the_same = tuned.out_of_tune(scale) == harp.out_of_tune(scale)
     and tuned.pitches()
       .all((id, now) => harp.pitch(id) is some(was) and notes.sound_alike(was, now))
-  if sounds_the_same or not is_safe(harp, tuned) { harp } else { tuned }
+  if sounds_the_same or not is_safe(harp, tuned, scale) { harp } else { tuned }
 }
 
 fn take_in(harp: Harp, slack: [Int], start_at: Int, scale: Scale, edit effort: Effort) -> Pressed {
@@ -77,13 +77,9 @@ fn take_in(harp: Harp, slack: [Int], start_at: Int, scale: Scale, edit effort: E
   claim does_no_harm(harp, result.harp, scale)
   claim does_no_harm(harp.settled(), result.harp.settled(), scale)
 
-  // No span is silenced or put out of tune, and one that isn't taken in keeps its silk.
+  // A span that isn't taken in keeps its silk.
   claim every id, span in harp.web.spans {
     if result.harp.is_slack(id) { harp.is_slack(id) and result.harp.web.spans.get(id) == span }
-  }
-
-  claim every id: Int {
-    if harp.is_in_tune(id, scale) { result.harp.is_in_tune(id, scale) }
   }
 
   var plan = Plan(harp, scale), planning = effort.half()
@@ -93,11 +89,19 @@ fn take_in(harp: Harp, slack: [Int], start_at: Int, scale: Scale, edit effort: E
   effort.spent = planning.spent
   var taken = Harp(harp.web, plan.pose)
   haul(edit taken, plan.goals, edit effort)
-  retune(edit taken, scale, nearest_goals(harp.pitches(), scale), edit effort)
+  retune(
+    edit taken,
+    scale,
+    bounds_of(harp, scale),
+    nearest_goals(harp.pitches(), scale),
+    edit effort,
+  )
 
   // The plan only proposes notes. What decides is how the silk itself comes to rest.
-  is_kept = is_safe(harp, taken)
-    and is_no_worse(harp, taken, scale)
+  is_kept = is_safe(harp, taken, scale)
+    and harp.web.spans.all(
+      (id, span) => taken.pitch(id) is not none or taken.web.spans.get(id) == span
+    )
     and slack.all(id => is_in_doubt(harp, id) or not is_in_doubt(taken, id))
   Pressed { harp: if is_kept { taken } else { harp }, resume_at }
 }
@@ -229,7 +233,7 @@ fn haul(edit harp: Harp, goals: Goals, edit effort: Effort) {
 }
 
 // Tuning can pull more spans taut. Each round keeps those taut too, so none is left on the edge.
-fn retune(edit harp: Harp, scale: Scale, former: Goals, edit effort: Effort) {
+fn retune(edit harp: Harp, scale: Scale, bounds: Bounds, former: Goals, edit effort: Effort) {
   for _ in 0..most_tuning_rounds {
     nearest = nearest_goals(harp.possible_pitches(), scale)
 
@@ -242,6 +246,7 @@ fn retune(edit harp: Harp, scale: Scale, former: Goals, edit effort: Effort) {
       nearest.keys(),
       start,
       scale,
+      bounds,
       edit effort,
       wanted,
     )
@@ -258,21 +263,22 @@ fn nearest_goals(pitches: Map<Int, F64>, scale: Scale) -> Goals {
   Map.of_pairs(pitches.map((id, hertz) => (id, tuning.nearest_goal(hertz, scale))))
 }
 
-// Each half of a press is dropped unless it passes this.
-fn is_safe(before: Harp, after: Harp) -> Bool {
-  spares_every_span(before, after) and spares_every_span(before.settled(), after.settled())
+fn bounds_of(harp: Harp, scale: Scale) -> Bounds {
+  Bounds { in_tune: Set.of(harp.web.spans.keys().filter(id => harp.is_in_tune(id, scale))) }
 }
 
-fn spares_every_span(before: Harp, after: Harp) -> Bool {
-  before.web.spans.all((id, _) => before.pitch(id) is none or after.pitch(id) is not none)
+// Bounds only guide the search. Each half of a press is dropped unless it passes this.
+fn is_safe(before: Harp, after: Harp, scale: Scale) -> Bool {
+  spares_every_span(before, after, scale)
+    and spares_every_span(before.settled(), after.settled(), scale)
 }
 
-// Whether no span has been silenced or put out of tune, and those still slack have the same silk.
-fn is_no_worse(before: Harp, after: Harp, scale: Scale) -> Bool {
-  before.web.spans.all((id, span) => if after.pitch(id) is none {
-    before.pitch(id) is none and after.web.spans.get(id) == span
-  } else {
-    after.is_in_tune(id, scale) or not before.is_in_tune(id, scale)
+fn spares_every_span(before: Harp, after: Harp, scale: Scale) -> Bool {
+  claim result == does_no_harm(before, after, scale)
+
+  before.web.spans.all((id, _) => {
+    (before.pitch(id) is none or after.pitch(id) is not none)
+      and (after.is_in_tune(id, scale) or not before.is_in_tune(id, scale))
   })
 }
 

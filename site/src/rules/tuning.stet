@@ -11,6 +11,12 @@ const most_tries = 200
 
 pub fn nearest_goal(hertz: F64, scale: Scale) -> F64 { min(scale.nearest(hertz), pitch.highest) }
 
+// What a search may not give up for the sake of other spans. Choosing a scale sets no bounds.
+pub data Bounds {
+  // These stay on their beads' notes, or in the scale if they have no beads.
+  in_tune: Set<Int> = Set(),
+}
+
 // Goals that keep the `sounding` spans taut, and are as like their beads' notes, or else `nearest`,
 // as that allows. If no way is found to give every span a note, some are left out, and so keep
 // their silk. A span with no bead goes back to its `former` pitch, if no other has to move for
@@ -22,6 +28,7 @@ pub fn safe_goals(
   sounding: [Int],
   nearest: Goals,
   scale: Scale,
+  bounds: Bounds,
   edit effort: Effort,
   former: Goals = Goals(),
 ) -> Goals {
@@ -31,7 +38,8 @@ pub fn safe_goals(
   })
 
   favored = Set.of(beaded.map(it => it.id))
-  pinned = Set.of(beaded.filter(it => former.get(it.id) == it.hertz).map(it => it.id))
+  kept = beaded.filter(it => bounds.in_tune.has(it.id) or former.get(it.id) == it.hertz)
+  pinned = Set.of(kept.map(it => it.id))
   var search = Search { pose, spans, needs, scale, favored, pinned, effort: effort.half() }
   var found = search.tightened(changed(nearest, beaded))
   effort.spent = search.effort.spent
@@ -45,7 +53,7 @@ pub fn safe_goals(
 
   var goals = found else {
     search.needs = modest_needs(pose, spans, sounding)
-    Goals()
+    held_in_tune(pose, spans, bounds, scale)
   }
 
   // A span that had to leave the note that it wants may not have to, once others have moved.
@@ -58,6 +66,17 @@ pub fn safe_goals(
   }
 
   effort.spent = search.effort.spent
+  goals
+}
+
+// Goals that change nothing yet, but keep the spans that are in tune from being pulled out of it.
+fn held_in_tune(pose: Pose, spans: Spans, bounds: Bounds, scale: Scale) -> Goals {
+  var goals = Goals()
+  for id in bounds.in_tune {
+    hertz = pitch.of_span(pose.length(spans[id]), spans[id].rest()) else continue
+    if scale.is_in_tune(hertz) { goals[id] = hertz }
+  }
+
   goals
 }
 
