@@ -179,3 +179,31 @@ test "none of five presses on a cut rosette full of beads takes a span off its n
 
   expect harp.out_of_tune(:moonrise) <= 3
 }
+
+fn too_high(harp: Harp) -> List<Int> {
+  harp.pitches().filter((_, hertz) => hertz > 12_000.0).keys()
+}
+
+// The third span comes taut only once it has shrunk to a speck.
+test "a span isn't taken in so far that it can't be heard" {
+  harp = read("mist_5.32-0-490314_1-0-264670_1-2-562611_0-2-304793-60_2-5.96-160383").harp
+  expect harp.slack_spans().size == 5 and too_high(press(harp, :mist).harp) == []
+  expect_a_true_press(harp, :mist)
+}
+
+test "nor is one on a cut orb full of beads" {
+  harp = cut_across(with_beads(:orb), at(540.0, 20.0), at(520.0, 680.0))
+  after = press(harp, :moonrise).harp
+  expect too_high(after) == [] and tally(harp, after).taken_in >= 35
+}
+
+// G9, which is note 127, is 12,544 Hz.
+test "nor is a sounding span taken to a bead's note that can't be heard" {
+  expect sung("moonrise_2.100-7.100-542420-127") == "D3"
+}
+
+// The stub sings F♯9 −28, which is nearer to G9 than to E9. With no silk, it's at 25 kHz.
+test "nor to a nearest note that can't be heard, unless it was that high already" {
+  expect sung("moonrise_2.100-0-6500_0-3.100-197000") == "E9 G4"
+  expect sung("moonrise_2.100-0-0_0-3.100-210000") == "G10 D4"
+}
