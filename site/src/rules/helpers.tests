@@ -68,6 +68,8 @@ pub fn wait_for_rest(edit harp: Harp) {
   panic("the web is still moving")
 }
 
+fn is_too_high(harp: Harp, id: Int) -> Bool { (harp.pitch(id) else 0.0) > 12_000.0 }
+
 // Lets a web move from where it was before a press, as the page does, and returns it at rest. No
 // span may be any worse off than it was.
 pub fn expect_no_harm(resting: Harp, pressed: Harp, scale: Scale) -> Harp {
@@ -76,6 +78,7 @@ pub fn expect_no_harm(resting: Harp, pressed: Harp, scale: Scale) -> Harp {
   for id, _ in resting.web.spans {
     if resting.pitch(id) is not none { expect shown.pitch(id) is not none }
     if resting.is_in_tune(id, scale) { expect shown.is_in_tune(id, scale) }
+    if not is_too_high(resting, id) { expect not is_too_high(shown, id) }
   }
 
   shown

@@ -19,11 +19,15 @@ const seconds_to_press = 1.0
 // `resume_at` is the position among the spans that the next press should start from.
 pub data Pressed { harp: Harp, resume_at: Int }
 
-// Every span that sounded still does, and every one that was in tune still is.
+// Every span that sounded still does, every one that was in tune still is, and none is newly above
+// 12 kHz.
 spec fn does_no_harm(before: Harp, after: Harp, scale: Scale) -> Bool {
   every id: Int {
     (before.is_slack(id) or not after.is_slack(id))
       and (after.is_in_tune(id, scale) or not before.is_in_tune(id, scale))
+      and if after.pitch(id) is some(now) and now > 12_000.0 {
+        before.pitch(id) is some(was) and was > 12_000.0
+      }
   }
 }
 
