@@ -44,6 +44,7 @@ The Tune button and its key first tune the taut spans. Then they try each slack 
 
 - A span goes to the lowest note that it can hold, as at Reel's first step, but gains no bead. It's then tuned like any taut span, so it goes on to its bead's note, or rises if it has to so as to stay taut.
 - Taking in pulls on the spans that were sounding. They go back to the notes that Tune gave them, unless a span would then be slack on its note, or the press runs out of time. Then they take other notes of the scale. A span stays slack if taking it in would silence another, or take one off its bead's note.
+- A press brings no span above 12 kHz, which the page doesn't play. A span whose nearest note is higher takes the highest below that, and one whose bead's note is higher is tuned as if it had no bead, and goes on counting as out of tune. A span that was that high already may stay there. If no such notes are found for the spans that were to be taken in, that press takes none in. Choosing a scale has no such limit.
 - The page says how many spans were taken in, and how many stayed slack, and leaves out a count of none. One that comes taut by another's pull counts as taken in. Loose spans are in neither count.
 - The button's number counts the taut spans that are out of tune. If there are none, and there's a slack span that isn't loose, it reads "Take in", even if a press has just left that span slack.
 - A press is one step for Undo, and one that changes nothing is no step. Nor is one that would move no pitch audibly, and bring no span into tune.
@@ -85,6 +86,7 @@ These rules are checked on every call. The page works out where the web would re
 
 - **Tuning never silences a span that was sounding,** once the web has settled (`Harp.tune`, `taking_in.press`).
 - **A press of Tune leaves every span in tune that was in tune,** once the web has settled (`taking_in.press`). One with no bead may move to another note of the scale. That a press still tunes what it safely can is only tested.
+- **A press brings no span above 12 kHz,** unless it was that high already (`taking_in.press`).
 - **A span that taking in leaves slack keeps its silk** (`taking_in.take_in`).
 - **A reeled span sings its bead's note,** to within 8 cents, and that's a note that it can hold (`reeling.step`).
 

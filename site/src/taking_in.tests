@@ -2,6 +2,7 @@
 import test_tabs { BrowserTab, css, open_tab, wait }
 import ./audio/speaker { Speaker }
 import ./helpers { SilentSpeaker, beads, drag, link, middle_of, open, point, remark, spans }
+import ./rules/piece { Piece }
 
 with test_tabs, Speaker = SilentSpeaker {}
 
@@ -130,6 +131,16 @@ test "a press leaves ten spans on their beads' notes, and says that the eleventh
   )
   tab.click("Tune 1")
   expect remark(tab) == "Tuned to Blossom. 1 span stayed out of tune." and tab.is_enabled("Tune 1")
+}
+
+test "a press counts five slack spans truly, and every one that it takes in can be heard" {
+  set_time_limit(120s)
+  tab = open_web("mist_5.32-0-490314_1-0-264670_1-2-562611_0-2-304793-60_2-5.96-160383")
+  tab.press("t")
+  expect remark(tab) == "Tuned to Mist. 5 spans were taken in."
+  wait(6s)
+  pitches = Piece.parse(link(tab))?.harp.pitches().values() else panic("the link is a web")
+  expect spans(tab) == (5, 0) and pitches.size == 5 and pitches.all(hertz => hertz <= 12_000.0)
 }
 
 test "the help says that Tune takes in slack spans" {

@@ -1,6 +1,7 @@
 // Makes the sound of plucked silk, a sample at a time. A voice is a few harmonics that fade at
 // their own rates, so its pitch can bend freely while it rings.
 import math { pi, tau }
+import ../rules/pitch { highest_audible }
 import ../rules/ringing { Tone, fade_seconds }
 
 // Above this many, the faintest tones are left out.
@@ -11,7 +12,6 @@ const harmonic_levels: List<F64> = [1.0, 0.46, 0.24, 0.1, 0.03, 0.05]
 
 const volume = 0.26
 const glide_seconds = 0.012
-const highest_hertz = 12_000.0
 
 // A voice that's no longer wanted fades this quickly, since stopping it dead would click.
 const damping_seconds = 0.008
@@ -81,7 +81,7 @@ fn Voice.add_to(edit self, edit block: [F32], sample_rate: F64) {
     hertz = @hertz * F64(i + 1)
 
     // Anything above half the sample rate would come out as a false, lower pitch.
-    if hertz > min(highest_hertz, sample_rate / 2.0) { harmonic = Harmonic { x: 0.0 } }
+    if hertz > min(highest_audible, sample_rate / 2.0) { harmonic = Harmonic { x: 0.0 } }
     if not harmonic.is_audible() { continue }
 
     shrink = (-(1.0 + 0.8 * F64(i)) / (fade * sample_rate)).exp()

@@ -17,8 +17,7 @@ pub fn crossed(harp: Harp, from: Vector, to: Vector) -> List<Touch> {
 
 // The spans that passed over a point, as the web moved from `before` to `after`.
 pub fn passed_over(before: Harp, after: Harp, point: Vector) -> List<Touch> {
-  after.web.spans
-    .keys()
+  after.web.spans.keys()
     .filter(id => before.web.spans.has(id) and after.curve(id).has_passed(before.curve(id), point))
     .map(span => Touch { span, share: after.curve(span).nearest(point) })
 }

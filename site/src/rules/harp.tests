@@ -299,6 +299,23 @@ test "a web that Tune can't finish is tuned as far as is safe" {
   expect pitches.size == 3 and pitches.count(hertz => Scale.midnight.is_in_tune(hertz)) == 2
 }
 
+// Choosing the scale would pull a slack stub with no silk taut, and leave it at 25 kHz.
+test "a press lets out a stub that it pulls taut, until it can be heard" {
+  moves: List<Move> = [
+    :cut(0, 0),
+    :wait,
+    :spin(:on_end(0), :on_span(1, 0)),
+    :spin(:on_end(1), :on_span(0, 0)),
+    :spin(:on_span(2, 0), :on_span(0, 40)),
+  ]
+  var harp = bridge()
+  for move in moves { make_move(edit harp, move) }
+  for n in [0, 2] { harp.set_bead(harp.web.spans.key_at(n), 36) }
+  wait_for_rest(edit harp)
+  expect_a_true_press(harp, :midnight)
+  expect names(taking_in.press(harp, :midnight).harp).has("F9")
+}
+
 // Such a span's pitch is a shade under G10, and it can't be hauled the rest of the way.
 test "tuning doesn't count on taking in a span that has no silk" {
   (root, shin) =

@@ -1,9 +1,10 @@
 import ./harp { Harp, Spot }
 import ./notes { Scale }
-import ./physics { Grips }
+import ./physics { Effort, Grips }
 import ./pitch
 import ./taking_in
 import ./trees { Branch, Perch }
+import ./tuning { Bounds }
 
 pub fn tip(branch: Branch) -> Spot { :end(:perch(Perch { branch, percent: 100 })) }
 
@@ -70,28 +71,42 @@ pub fn wait_for_rest(edit harp: Harp) {
 
 fn is_too_high(harp: Harp, id: Int) -> Bool { (harp.pitch(id) else 0.0) > 12_000.0 }
 
-// Lets a web move from where it was before a press, as the page does, and returns it at rest. No
-// span may be any worse off than it was.
+// The spans that have been silenced, put out of tune or brought too high to hear.
+fn harmed(before: Harp, after: Harp, scale: Scale) -> List<Int> {
+  before.web.spans.keys().filter(id => {
+    (before.pitch(id) is not none and after.pitch(id) is none)
+      or (before.is_in_tune(id, scale) and not after.is_in_tune(id, scale))
+      or (is_too_high(after, id) and not is_too_high(before, id))
+  })
+}
+
+// Lets a web move from where it was before a press, as the page does, and returns it at rest.
 pub fn expect_no_harm(resting: Harp, pressed: Harp, scale: Scale) -> Harp {
   var shown = Harp(pressed.web, resting.pose)
   wait_for_rest(edit shown)
-  for id, _ in resting.web.spans {
-    if resting.pitch(id) is not none { expect shown.pitch(id) is not none }
-    if resting.is_in_tune(id, scale) { expect shown.is_in_tune(id, scale) }
-    if not is_too_high(resting, id) { expect not is_too_high(shown, id) }
-  }
-
+  expect harmed(resting, shown, scale) == []
   shown
 }
 
+// The web at rest once only its taut spans have been tuned.
+fn tuned_within(resting: Harp, scale: Scale, bounds: Bounds) -> Harp {
+  var harp = copy resting, effort = Effort {}
+  if resting.out_of_tune(scale) > 0 { harp.tune_with(scale, bounds, edit effort) }
+  harp.settled()
+}
+
 // Presses Tune on a web that's at rest. It has to end up unharmed and as it was counted, and no
-// worse than if only its taut spans had been tuned.
+// worse than if the scale had been chosen, unless that does a harm that a press mustn't.
 pub fn expect_a_true_press(resting: Harp, scale: Scale) {
   pressed = taking_in.press(resting, scale).harp
   shown = expect_no_harm(resting, pressed, scale)
-  var only_tuned = copy resting
-  if resting.out_of_tune(scale) > 0 { only_tuned.tune(scale) }
-  only_tuned = only_tuned.settled()
+  chosen = tuned_within(resting, scale, Bounds {})
+  is_choosing_safe = harmed(resting, chosen, scale).is_empty()
+  ids = resting.web.spans.keys()
+  only_tuned = tuned_within(resting, scale, Bounds {
+    in_tune: Set.of(ids.filter(id => resting.is_in_tune(id, scale))),
+    audible: Set.of(ids.filter(id => not is_too_high(resting, id))),
+  })
 
   var counted = taking_in.Tally { taken_in: 0, stayed_slack: 0 }
   for id, span in resting.web.spans {
@@ -100,11 +115,12 @@ pub fn expect_a_true_press(resting: Harp, scale: Scale) {
       expect now == span
     } else if shown.pitch(id) is none {
       counted.stayed_slack += 1
-      expect resting.pitch(id) is none and (now == span or now == only_tuned.web.spans[id])
+      expect now == span or now == only_tuned.web.spans[id]
     } else {
       if resting.pitch(id) is none { counted.taken_in += 1 }
       is_new = only_tuned.pitch(id) is none and span.bead is none
       if is_new or only_tuned.is_in_tune(id, scale) { expect shown.is_in_tune(id, scale) }
+      if is_choosing_safe and chosen.is_in_tune(id, scale) { expect shown.is_in_tune(id, scale) }
     }
   }
 

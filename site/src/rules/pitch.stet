@@ -18,6 +18,9 @@ const stiffest_length = 8.0
 // No span sounds higher than this, which is the pitch of one that has no silk at all.
 pub const highest = wave_speed / (2.0 * stiffest_length)
 
+// The page plays nothing higher than this.
+pub const highest_audible = 12_000.0
+
 // Silk can't push, and it stiffens as it stretches. That's why pulling always raises its pitch,
 // even though the span gets longer too.
 pub fn tension(length: F64, rest: F64) -> F64 {

@@ -268,7 +268,15 @@ fn nearest_goals(pitches: Map<Int, F64>, scale: Scale) -> Goals {
 }
 
 fn bounds_of(harp: Harp, scale: Scale) -> Bounds {
-  Bounds { in_tune: Set.of(harp.web.spans.keys().filter(id => harp.is_in_tune(id, scale))) }
+  ids = harp.web.spans.keys()
+  Bounds {
+    in_tune: Set.of(ids.filter(id => harp.is_in_tune(id, scale))),
+    audible: Set.of(ids.filter(id => not is_too_high(harp, id))),
+  }
+}
+
+fn is_too_high(harp: Harp, id: Int) -> Bool {
+  harp.pitch(id) is some(hertz) and hertz > pitch.highest_audible
 }
 
 // Bounds only guide the search. Each half of a press is dropped unless it passes this.
@@ -283,7 +291,7 @@ fn spares_every_span(before: Harp, after: Harp, scale: Scale) -> Bool {
   before.web.spans.all((id, _) => {
     (before.pitch(id) is none or after.pitch(id) is not none)
       and (after.is_in_tune(id, scale) or not before.is_in_tune(id, scale))
-  })
+  }) and after.web.spans.all((id, _) => is_too_high(before, id) or not is_too_high(after, id))
 }
 
 // Whether a span might come to rest either taut or slack, so that it can't be counted. This is half

@@ -168,6 +168,17 @@ test "and the rest of that web is still tuned" {
   expect in_tune(after, :blossom) == in_tune(harp, :blossom) + [13]
 }
 
+// The last two spans are stuck on the edge of slack, so no search finds a note for every span.
+test "where only some spans can be tuned, those that would pull another out of tune are left" {
+  harp = read(
+    "mist_7.86-8.65-253654-60_0-8.100-69655-82_1-0-83632_2-0-68131-105_9.85-2-219480_9.95-1-76384-86_6.92-3-326828-60_3-2-21216_1-3-163277-66_2.100-4-0_4-3.100-223245"
+  ).harp
+  var effort = Effort {}
+  tuned = with_taut_spans_tuned(harp, :mist, edit effort)
+  _ = expect_no_harm(harp, tuned, :mist)
+  expect harp.out_of_tune(:mist) == 7 and tuned.out_of_tune(:mist) < 7
+}
+
 test "none of five presses on a cut rosette full of beads takes a span off its note" {
   set_time_limit(180s)
   var harp = cut_across(with_beads(:rosette), at(580.0, 20.0), at(380.0, 680.0))

@@ -15,6 +15,21 @@ pub fn nearest_goal(hertz: F64, scale: Scale) -> F64 { min(scale.nearest(hertz),
 pub data Bounds {
   // These stay on their beads' notes, or in the scale if they have no beads.
   in_tune: Set<Int> = Set(),
+  // These get no note that's too high to hear, even if a bead asks for it.
+  audible: Set<Int> = Set(),
+}
+
+fn Bounds.allows(self, id: Int, hertz: F64) -> Bool {
+  hertz <= pitch.highest_audible or not @audible.has(id)
+}
+
+// Each goal that's too high comes down to the highest note that its span may have.
+fn Bounds.capped(self, take goals: Goals, scale: Scale) -> Goals {
+  for id, edit hertz in goals {
+    while not @allows(id, hertz) { hertz = scale.below(hertz) }
+  }
+
+  goals
 }
 
 // Goals that keep the `sounding` spans taut, and are as like their beads' notes, or else `nearest`,
@@ -26,27 +41,29 @@ pub fn safe_goals(
   pose: Pose,
   spans: Spans,
   sounding: [Int],
-  nearest: Goals,
+  take nearest: Goals,
   scale: Scale,
   bounds: Bounds,
   edit effort: Effort,
   former: Goals = Goals(),
 ) -> Goals {
   needs = Map.of(sounding, id => (id, pitch.safe_tension))
+  nearest = bounds.capped(nearest, scale)
   beaded = nearest.filter_map((id, _) => {
-    Change { id, hertz: min(try spans[id].chosen_pitch(scale), pitch.highest) }
+    hertz = min(try spans[id].chosen_pitch(scale), pitch.highest)
+    if bounds.allows(id, hertz) { some(Change { id, hertz }) } else { none }
   })
 
   favored = Set.of(beaded.map(it => it.id))
   kept = beaded.filter(it => bounds.in_tune.has(it.id) or former.get(it.id) == it.hertz)
   pinned = Set.of(kept.map(it => it.id))
-  var search = Search { pose, spans, needs, scale, favored, pinned, effort: effort.half() }
+  var search = Search { pose, spans, needs, scale, bounds, favored, pinned, effort: effort.half() }
   var found = search.tightened(changed(nearest, beaded))
   effort.spent = search.effort.spent
 
   // A bead may ask for more than any other notes can make up for.
   if found is none and not beaded.is_empty() {
-    search = Search { pose, spans, needs, scale, pinned, effort: effort.half() }
+    search = Search { pose, spans, needs, scale, bounds, pinned, effort: effort.half() }
     found = search.tightened(nearest)
     effort.spent = search.effort.spent
   }
@@ -57,7 +74,7 @@ pub fn safe_goals(
   }
 
   // A span that had to leave the note that it wants may not have to, once others have moved.
-  wanted = changed(nearest, changes_to(former, nearest) + beaded)
+  wanted = bounds.capped(changed(nearest, changes_to(former, nearest) + beaded), scale)
   search.effort = effort.half()
   loop {
     if search.adopt(edit goals, changes_to(wanted, goals)) { continue }
@@ -120,6 +137,7 @@ type Search {
   spans: Spans,
   needs: Map<Int, F64>,
   scale: Scale,
+  bounds: Bounds,
   effort: Effort,
   favored: Set<Int> = Set(),
   pinned: Set<Int>,
@@ -179,7 +197,9 @@ fn Search.remedies(self, goals: Goals, weak: Int) -> List<Change> {
     remedies.push(Change { id, hertz: @scale.below(hertz) })
   }
 
-  remedies.filter(remedy => remedy.hertz <= pitch.highest and not @pinned.has(remedy.id))
+  remedies
+    .filter(remedy => remedy.hertz <= pitch.highest and not @pinned.has(remedy.id))
+    .filter(remedy => @bounds.allows(remedy.id, remedy.hertz))
 }
 
 // A span's own knots, and those that pull on them through silk that's too lightly stretched to have
