@@ -60,6 +60,9 @@ pub live resting = @reel?.harp() else @piece.harp
 // is over.
 tested claim @has_cut or @harp.web == @resting.web
 
+// Once it's left alone and still, it sings just what the page said that it would.
+tested claim @is_moving or @has_cut or not @grips.is_empty() or @harp.pitches() == @resting.pitches()
+
 pub live scale = @piece.scale
 pub live out_of_tune = @piece.harp.out_of_tune(@scale)
 pub live can_tune = @out_of_tune > 0 or not @piece.harp.slack_spans().is_empty()

@@ -1,0 +1,96 @@
+// What the page says of the spans that a change has pulled on.
+import test_tabs { BrowserTab, css, open_tab, wait }
+import ./audio/speaker { Speaker }
+import ./helpers { SilentSpeaker, drag, link, middle_of, open, remark, spans }
+import ./rules/piece { Piece }
+import ./rules/trees { Perch }
+
+with test_tabs, Speaker = SilentSpeaker {}
+
+test "Tidy says how many spans changed pitch or went slack, and leaves out a count of none" {
+  (web, effects) = each(
+    ("2.100-0-300000_0-7.100-300000_0-1-300000", " 2 spans went slack."),
+    ("2.100-0-290000_0-7.100-290000_0-1-300000", " 2 spans changed pitch."),
+    ("2.100-7.100-542420_3.100-0-100000", ""),
+  )
+  tab = open_tab("/#moonrise_{web}")
+  tab.click("Tidy loose ends")
+  expect remark(tab) == "The spider ate the loose ends.{effects}"
+}
+
+test "on an orb that was halved and tuned, its counts are those of the web at rest" {
+  set_time_limit(180s)
+  tab = open()
+  tab.click("Cut")
+  drag(tab, (610, 20), (610, 790))
+  tab.click(css(".tune"))
+  wait(8s)
+  expect spans(tab).0 == 44
+  tab.click("Tidy loose ends")
+  expect remark(tab)
+    == "The spider ate the loose ends. 30 spans changed pitch. 13 spans went slack."
+  wait(8s)
+  expect spans(tab).0 == 44 - 13
+}
+
+// The pitch of each span between two branches, by its ends. A slack one has none.
+fn threads(text: Str) -> Map<(Perch, Perch), F64?> {
+  harp = Piece.parse(text)?.harp else panic("a link is a web")
+  var pitches = Map<(Perch, Perch), F64?>()
+  for id, span in harp.web.spans {
+    if (span.from, span.to) is (:perch(from), :perch(to)) { pitches[(from, to)] = harp.pitch(id) }
+  }
+
+  pitches
+}
+
+fn counted(remark: Str, happened: Str) -> Int {
+  sentence = remark.split('.').list().first_where(it => it.ends_with(happened)) else return 0
+  sentence.words().list().first()?.to_int() else panic("a count comes first")
+}
+
+// A thread pulls up on the left tree's lowest branch, and a loose rope weighs it down. Two upright
+// threads feel any change in that, and one of them is barely taut.
+fn delicate_web() -> Text {
+  rope = List.filled_by(30, i => "_{i}-{i + 1}-2000").join("")
+  "moonrise_4.100-7.100-570000_1.100-4.100-609500_1.90-4.90-590000_4.100-0-2000{rope}"
+}
+
+fn drag_with(tab: BrowserTab, tool: Str, from: (Int, Int), to: (Int, Int)) {
+  tab.click(tool)
+  drag(tab, from, to)
+}
+
+type Change = spin | cut | reel | tune | choose_scale | tidy
+
+test "every kind of change counts the other spans that it retunes or silences" {
+  set_time_limit(120s)
+  tab = open_tab("/#{delicate_web()}")
+  (x, y) = middle_of(tab, 0)
+  change = each(Change.all)
+  match change {
+    :spin => drag_with(tab, "Spin", (450, 100), (750, 720))
+    :cut => drag_with(tab, "Cut", (x, y), (x, y))
+    :reel => drag_with(tab, "Reel", (x, y), (x, y - 100))
+    :tune => tab.press("t")
+    :choose_scale => tab.type("Scale", "Blossom")
+    :tidy => tab.press("l")
+  }
+
+  said = remark(tab)
+  (before, after) = (threads(delicate_web()), threads(link(tab)))
+  var retuned = 0, silenced = 0
+  for ends, was in before {
+    if change == :reel and before.position(ends) == 0 { continue }
+    match (was, after.get(ends)) {
+      (some(old_pitch), some(some(now))) => if (1200.0 * (now / old_pitch).log2()).abs() >= 8.0 {
+        retuned += 1
+      }
+      (some(_), some(none)) => silenced += 1
+      else => {}
+    }
+  }
+
+  expect retuned + silenced > 0
+  expect (counted(said, "changed pitch"), counted(said, "went slack")) == (retuned, silenced)
+}
