@@ -16,6 +16,7 @@ Sound needs https or localhost, and starts at the first click.
 - **Cut.** Drag across the silk, or click it. During a drag, silk that swings into the blade is cut too, even if the hand is still. A click cuts one span. The halves dangle until you tidy them away.
 - **Reel.** Press on a span, and drag up to take silk in or down to let it out, a note at a time. It then wears a bead, which remembers that note.
 - **Tune** takes in or lets out each taut span until it's on a note of the scale, and never silences one. It also takes in slack spans, where it can. Choosing another scale tunes the taut spans in the same way, and takes nothing in. The four scales are major pentatonic, minor pentatonic, hirajōshi and whole tone.
+- **Tidy** eats the loose ends. They have weight, so the rest of the web moves, and the page says how many spans changed pitch and how many went slack, as it does after a cut.
 - **Rain** plays the web for you, and **New web** has three patterns and bare branches.
 
 A mouse's drag ends if the window loses the focus, the context menu opens, or the mouse moves with no button down. Cuts that were made stay, as one step, a thread that's being cast is dropped, silk that's being reeled is put back, and a branch is let go.
@@ -63,7 +64,7 @@ When your own web is replaced, it goes to the front of **Earlier webs**, which i
 
 ## The rules
 
-These are proved of the functions that are named, whenever they return. Three things are only tested for all of them: that they do return, that a gesture makes the right call, and what the page then draws or says. "At rest" means where the page works out that the web will stop. That the web on the screen stops there is only tested too.
+These are proved of the functions that are named, whenever they return. Three things are only tested for all of them: that they do return, that a gesture makes the right call, and what the page then draws or says. "At rest" means where the page works out that the web will stop. Once the web on the screen is still and left alone, the page puts it exactly there, which is only tested too.
 
 - **Tying onto a thread replaces that span with exactly two.** They meet the new thread in a new knot, and share the old span's silk, but not its bead. Every other span keeps its ends, silk and bead, and nothing else is added (`Harp.spin`).
 - **A thread is refused only for these reasons, and always for them:** an end is on nothing, it's too short, both ends are on one branch or one span, or the web would have too many spans. A refused one changes nothing (`Harp.spin`). Working out where an end is and what it's on is only tested, as are the limits of 30 units and 240 spans.
@@ -99,6 +100,7 @@ These are only tested.
 - **Tune puts each taut span on its bead's note, or else its nearest,** unless another is needed to keep it or another span taut, with half a percent of tension to spare. A span that's within half a percent of sounding is kept taut too, where it can be. Tune looks for other notes among those of the span and its neighbors, and gives up after about 200 tries, which may take a second or two. So it can miss a tuning that exists, as it does in about one random web in 7,000 with no beads. In the same way it can miss one that would keep a barely taut span on its bead's note. It then tunes the spans that it safely can, says how many stayed out of tune, and the button goes on counting those. Tuning may also pull a slack span taut, which then gets a note too. If it finds no way to keep the beads' notes, it starts again from the nearest notes, and then brings back each bead that it safely can. That's slow if many beads are at odds: choosing a scale for 240 that were given unrelated notes took up to a minute. A press stops bringing them back after about a second, or seven on 240 spans, and so leaves more of them out of tune.
 - **A slack span is taken in to the note of Reel's first step.** Drawn webs with one slack span are compared with reeling it and tuning. After a cut down the orb from (820, 20) to (820, 680), one press takes in 21 of the 23.
 - **The page's counts come true.** Drawn webs and cut patterns are left to move from where they were, and counted once they're still. Taking in leaves no span within a quarter of a percent of the edge of slack, unless it was there already. One that's stuck there may be counted either way.
+- **What the page says after Tidy is true once the web is at rest.** Each kind of change is made to one delicate web, and its counts are compared with the links before and after.
 - **A press on a cut orb or rosette takes under two seconds.** `stet test --scripts` times the built page's code. It takes about 0.25 s after that cut, and under a second on a halved orb, rosette or 240-span web. On a large web whose taut spans are hard to tune, it takes as long as their search does.
 - Finding the span or branch that a pointer means, where along a span a tie or a cut falls, and all that's drawn or said.
 - That a thread lands where it was last shown, even if a finger slips as it lifts.
@@ -110,7 +112,7 @@ These are only tested.
 - Counting a drag's steps, telling a click from a drag, and putting the silk back when a reel is dropped.
 - Rain, undo, saving, links and several tabs, with and without beads. Every page test also checks, after each event, that the web to be saved is the one on the screen, unless a cut is under way. While a span is being reeled, the screen is compared with the reel's web.
 
-To find where a web will rest, the page follows its motion for up to two minutes. A web that's still moving after that may drift off its notes. The page also takes a knot that's barely creeping to be at rest, which left a tuned span 9 cents off in one of 100,000 random webs.
+To find where a web will rest, the page follows its motion for up to two minutes. A web that's still moving after that may drift off its notes, and jumps back once it stops. The page also takes a knot that's barely creeping to be at rest, which left a tuned span 9 cents off in one of 100,000 random webs.
 
 The connection to the browser's audio, which adds an echo and a limiter, has no test of its output. It has been measured by hand in Chromium, and no other browser has been tried.
 

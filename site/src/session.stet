@@ -61,7 +61,7 @@ pub live resting = @reel?.harp() else @piece.harp
 tested claim @has_cut or @harp.web == @resting.web
 
 // Once it's left alone and still, it sings just what the page said that it would.
-tested claim @is_moving or @has_cut or not @grips.is_empty() or @harp.pitches() == @resting.pitches()
+tested claim @is_moving or not is_left_alone() or @harp.pitches() == @resting.pitches()
 
 pub live scale = @piece.scale
 pub live out_of_tune = @piece.harp.out_of_tune(@scale)
@@ -101,6 +101,9 @@ fn advance(seconds: F64) {
     is_still = @harp.advance(@grips, seconds)
     is_seated = @spider.advance(@harp, seconds)
     @is_moving = not (is_still and is_seated)
+
+    // A web never stops in quite the same place twice, and a hair's breadth can change a count.
+    if not @is_moving and is_left_alone() { @harp = @resting }
   }
 
   for edit scrap in @scraps { scrap.age += seconds }
@@ -109,6 +112,8 @@ fn advance(seconds: F64) {
   for drop in @rain.advance(@harp, seconds) { pluck(drop.target.span, drop.strength) }
   sound()
 }
+
+fn is_left_alone() -> Bool { @grips.is_empty() and not @has_cut }
 
 fn sound() {
   // The speaker gets just what the rule for tones allows, so it never gets a slack span's.
@@ -278,8 +283,8 @@ pub fn choose_scale(scale: Scale) {
 pub fn tidy() {
   if @harp.loose.is_empty() { return }
   @harp.tidy()
-  _ = finish_change(@scale)
-  narrator.say("The spider ate the loose ends.")
+  before = finish_change(@scale)
+  narrator.say(report.tidied(before, @piece.harp))
 }
 
 pub fn weave(pattern: Pattern) {

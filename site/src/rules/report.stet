@@ -47,6 +47,10 @@ pub fn cut(before: Harp, after: Harp, cuts: Int, fallen: Int) -> Text {
   "Cut {cuts.with_noun("span", "spans")}.{effects(before, after)}{sentence(fallen, "fell away")}"
 }
 
+pub fn tidied(before: Harp, after: Harp) -> Text {
+  "The spider ate the loose ends.{effects(before, after)}"
+}
+
 pub fn tuned(before: Harp, after: Harp, scale: Scale) -> Text {
   untuned = after.out_of_tune(scale)
   "Tuned to {scale.label}.{effects(before, after)}{sentence(untuned, "stayed out of tune")}"
