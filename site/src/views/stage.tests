@@ -1,7 +1,8 @@
 // How the scene and the controls share a screen.
-import test_tabs { BrowserTab, css, open_blank_tab }
+import test_tabs { BoundingBox, BrowserTab, css, open_blank_tab, open_tab }
 import ../audio/speaker { Speaker }
 import ../helpers { SilentSpeaker, remark, spans, weave }
+import ../rules/trees { Branch }
 
 with test_tabs, Speaker = SilentSpeaker {}
 
@@ -48,4 +49,36 @@ test "on a small phone, a finger can spin from the tips of the lowest branches" 
   }
 
   expect spans(tab) == (2, 0)
+}
+
+// The side branches that have a control within 10 pixels of their tips.
+fn covered_tips(tab: BrowserTab) -> List<Branch> {
+  surface = tab.bounding_box(css(".web"))
+  scale = min(surface.width / 1200.0, surface.height / 800.0)
+  controls = tab.bounding_boxes(css(".controls > div, .actions"))
+  Branch.all.filter(branch => {
+    x = surface.x + surface.width / 2.0 + (branch.tip.x - 600.0) * scale
+    y = surface.y + surface.height / 2.0 + (branch.tip.y - 400.0) * scale
+    around = BoundingBox { x: x - 10.0, y: y - 10.0, width: 20.0, height: 20.0 }
+    not branch.is_trunk() and controls.any(box => box.overlaps(around))
+  })
+}
+
+test "at any size, the controls are clear of the tips, in two rows at most, and easy to hit" {
+  set_time_limit(180s)
+  has_touch = each(true, false)
+  web = "moonrise" + "_2.100-7.100-542420-84".repeat(20)
+  tab = if has_touch { open_with_touch(web) } else { open_tab("/#{web}") }
+  for width in [320, 360, 375, 412, 480, 520, 568, 640, 667, 750, 810, 844, 932, 1280] {
+    for height in [320, 342, 390, 480, 553, 640, 800] {
+      tab.resize(width, height)
+      expect (width, height, covered_tips(tab)) == (width, height, [])
+      expect width < 360 or rows(tab) <= 2
+    }
+
+    for box in tab.bounding_boxes(css(".controls :is(button, select)")) {
+      expect box.x >= 0.0 and box.x + box.width <= F64(width)
+      expect not has_touch or min(box.width, box.height) >= 44.0
+    }
+  }
 }
