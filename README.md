@@ -109,6 +109,7 @@ These are only tested.
 - That tremors weaken at each knot, and don't pass through a branch or a loose end.
 - That a replaced web is listed or stays the saved one, and that an earlier web comes back with exactly its spans, silk and scale. Drawn runs of two tabs are compared with a plain list.
 - That a full list of 240-span webs opens within a second, and that a web outlasts a storage that's really full. `stet test --scripts` tries those on the built page.
+- That no control covers the tip of a side branch, and that the controls take two rows at most from 360 px up, with buttons of at least 44 px for a finger. About a hundred sizes are tried, with a mouse and with emulated touch. The words above the controls may lie over a tip, but let a touch through.
 - Counting a drag's steps, telling a click from a drag, and putting the silk back when a reel is dropped.
 - Rain, undo, saving, links and several tabs, with and without beads. Every page test also checks, after each event, that the web to be saved is the one on the screen, unless a cut is under way. While a span is being reeled, the screen is compared with the reel's web.
 

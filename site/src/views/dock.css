@@ -1,10 +1,18 @@
 .dock {
+  position: relative;
+  grid-row: 2;
+  align-self: end;
+  margin: 0 0.5rem 0.75rem;
+  pointer-events: none;
+}
+
+/* These lie over the scene and let a touch through, so that a long remark doesn't resize it. */
+.messages {
   position: absolute;
-  inset: auto 0.5rem 0.75rem;
+  inset: auto 0 calc(100% + 0.5rem);
   display: grid;
   justify-items: center;
   gap: 0.5rem;
-  pointer-events: none;
 }
 
 .notice {
@@ -49,4 +57,15 @@ select { width: auto; border-color: transparent; background-color: #0a1124; }
 /* Without their icons, the tools leave room for Rain beside them, and no more rows cover the web. */
 @media (max-width: 800px) {
   .tools :global(svg) { display: none; }
+}
+
+/* Buttons are larger for a finger, so the room comes out of what's around them. If a font is too
+   wide even so, the list of scales shrinks rather than start another row. */
+@media (pointer: coarse) and (max-width: 900px) {
+  .controls { gap: 0.3rem; }
+  .controls > div { gap: 0; padding: 0.15rem; border-radius: 0.85rem; }
+  .controls button { min-width: 44px; padding-inline: 0.6rem; }
+  .controls .tuner { flex: 1 1 11.75rem; min-width: 0; max-width: max-content; }
+  .controls .tune { flex: none; min-width: 5.2rem; padding-inline: 0.3rem; }
+  select { min-width: 0; padding-inline: 0.5rem 1.75rem; }
 }

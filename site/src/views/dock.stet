@@ -16,22 +16,24 @@ live hint: Text = if session.harp.web.spans.is_empty() and hands.tool != :spin {
 
 pub view Dock() {
   <footer class="dock">
-    if session.has_unlisted {
-      <p class="notice unsaved" role="alert">
-        <b>"Your changes couldn't be saved on this device."</b>
-        "The web that you replaced couldn't be added to Earlier webs, so it's still the saved one."
-      </p>
-    }
-    match speaker.power {
-      :asleep => <p class="notice">
-        <Icon name={icons.volume_2}/>"Click or tap anywhere for sound"
-      </p>
-      :unavailable => <p class="notice">
-        <Icon name={icons.volume_x}/>"This browser can't make the harp's sound here"
-      </p>
-      :awake => {}
-    }
-    <p class="remark" role="status">{narrator.remark else @hint}</p>
+    <div class="messages">
+      if session.has_unlisted {
+        <p class="notice unsaved" role="alert">
+          <b>"Your changes couldn't be saved on this device."</b>
+          "The web that you replaced couldn't be added to Earlier webs, so it's still the saved one."
+        </p>
+      }
+      match speaker.power {
+        :asleep => <p class="notice">
+          <Icon name={icons.volume_2}/>"Click or tap anywhere for sound"
+        </p>
+        :unavailable => <p class="notice">
+          <Icon name={icons.volume_x}/>"This browser can't make the harp's sound here"
+        </p>
+        :awake => {}
+      }
+      <p class="remark" role="status">{narrator.remark else @hint}</p>
+    </div>
     <div class="controls">
       <div class="tools" role="group" aria-label="Tool">
         for tool in Tool.all { <ToolButton tool={tool}/> }
@@ -73,7 +75,7 @@ pub view Dock() {
 }
 
 view Tuner() {
-  <div>
+  <div class="tuner">
     <select aria-label="Scale" value={session.scale} on.change={commands.run(:choose_scale(value))}>
       for scale in Scale.all { <option value={scale.name}>{scale.label}</option> }
     </select>

@@ -1,4 +1,4 @@
-.stage { position: absolute; inset: 0.5rem 0 5.5rem; }
+.stage { position: absolute; grid-area: 1 / 1 / 2 / 2; inset: 0.5rem 0 0; }
 
 /* Each drawing is a layer of its own, so that a ringing span doesn't repaint the leaves. */
 .stage > :global(svg) {
@@ -9,9 +9,18 @@
   will-change: transform;
 }
 
+/* In a small window, the scene moves left or down until its top right tip is clear of the header. */
+@media (min-aspect-ratio: 13/10) {
+  .stage { right: max(0px, 33rem + 42vh - 100vw); }
+}
+
+@media (max-aspect-ratio: 13/10) and (max-width: 900px) {
+  .stage { top: 4rem; }
+}
+
 /* A narrow window crops the trunks, to leave more room for the web. */
 @media (max-aspect-ratio: 1) {
-  .stage { inset: 4rem -16vw 9rem; }
+  .stage { inset: 4rem -16vw 0; }
 }
 
 .web { touch-action: none; user-select: none; -webkit-user-select: none; }

@@ -51,7 +51,7 @@ test "on a small phone, a finger can spin from the tips of the lowest branches" 
   expect spans(tab) == (2, 0)
 }
 
-// The side branches that have a control within 10 pixels of their tips.
+// The side branches that have a control within 40 of the scene's units of their tips.
 fn covered_tips(tab: BrowserTab) -> List<Branch> {
   surface = tab.bounding_box(css(".web"))
   scale = min(surface.width / 1200.0, surface.height / 800.0)
@@ -59,7 +59,8 @@ fn covered_tips(tab: BrowserTab) -> List<Branch> {
   Branch.all.filter(branch => {
     x = surface.x + surface.width / 2.0 + (branch.tip.x - 600.0) * scale
     y = surface.y + surface.height / 2.0 + (branch.tip.y - 400.0) * scale
-    around = BoundingBox { x: x - 10.0, y: y - 10.0, width: 20.0, height: 20.0 }
+    room = 40.0 * scale
+    around = BoundingBox { x: x - room, y: y - room, width: 2.0 * room, height: 2.0 * room }
     not branch.is_trunk() and controls.any(box => box.overlaps(around))
   })
 }
