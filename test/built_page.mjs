@@ -196,7 +196,7 @@ try {
 
   await cutDown(600, 610)
   for (const which of ["a halved 240-span web", "it again"]) await timePress(which, 1, 3)
-  for (const [pattern, top, bottom, fewest] of [["Orb web", 820, 820, 10], ["Orb web", 600, 610, 1], ["Rosette", 600, 610, 1]]) {
+  for (const [pattern, top, bottom, fewest] of [["Orb web", 820, 820, 20], ["Orb web", 600, 610, 1], ["Rosette", 600, 610, 1]]) {
     await choose(pattern)
     await cutDown(top, bottom)
     await timePress(`the ${pattern.toLowerCase()} cut at ${top}`, fewest, 2)

@@ -72,6 +72,14 @@ test "however a stroke gets from above all the silk to below it, it parts the tr
   expect not are_trees_joined(harp)
 }
 
+test "a stroke down the scene needn't go further, wherever it pauses and for however long" {
+  set_time_limit(180s)
+  var harp = each(Pattern.orb, :rosette).woven(:moonrise)
+  pause = at(610.0, 140.0 + 40.0 * F64(each(0..14)))
+  stroke(edit harp, [at(610.0, 20.0)] + List.filled(each(10, 30, 180), pause) + [at(610.0, 790.0)])
+  expect not are_trees_joined(harp)
+}
+
 // The bridge passes through (600, 288), and this lifts it by about 30 there.
 fn lifted_bridge() -> Harp {
   var harp = bridge()
