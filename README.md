@@ -15,7 +15,7 @@ Sound needs https or localhost, and starts at the first click.
 - **Spin.** Drag from any branch or thread to another. The new thread shows the note that it will sing, or "may hang slack".
 - **Cut.** Drag across the silk, or click it. During a drag, silk that swings into the blade is cut too, even if the hand is still. A click cuts one span. The halves dangle until you tidy them away.
 - **Reel.** Press on a span, and drag up to take silk in or down to let it out, a note at a time. It then wears a bead, which remembers that note.
-- **Tune** takes in or lets out each taut span until it's on a note of the scale, and never silences one. It also takes in slack spans, where it can. Choosing another scale tunes the taut spans in the same way, and takes nothing in. The four scales are major pentatonic, minor pentatonic, hirajōshi and whole tone.
+- **Tune** takes in or lets out each taut span until it's on a note of the scale, and never silences one or puts one out of tune. It also takes in slack spans, where it can. Choosing another scale tunes the taut spans in much the same way, and takes nothing in. The four scales are major pentatonic, minor pentatonic, hirajōshi and whole tone.
 - **Tidy** eats the loose ends. They have weight, so the rest of the web moves, and the page says how many spans changed pitch and how many went slack, as it does after a cut.
 - **Rain** plays the web for you, and **New web** has three patterns and bare branches.
 
@@ -97,7 +97,7 @@ These are only tested.
 - **A note that's shown on a new thread is the note that it sings,** once the web is at rest. One that's going to hang slack shows "may hang slack", and can still be spun. A thread that turns out to sing shows those words only if an end is on silk that's slack at rest, or if its own tension will be within half a percent of going slack. The page finds out by trying the thread on a copy of the web.
 - **A step goes to the next note that the span can hold,** and is refused only if there's none. Drawn webs are compared with trying every note.
 - **A step on the orb takes under a tenth of a second.** `stet test --scripts` times the built page's code, without the painting. A step takes about 0.01 s, a slack span's first about 0.03 s, and that on a 240-span web about 0.08 s.
-- **Tune puts each taut span on its bead's note, or else its nearest,** unless another is needed to keep it or another span taut, with half a percent of tension to spare. A span that's within half a percent of sounding is kept taut too, where it can be. Tune looks for other notes among those of the span and its neighbors, and gives up after about 200 tries, which may take a second or two. So it can miss a tuning that exists, as it does in about one random web in 7,000 with no beads. In the same way it can miss one that would keep a barely taut span on its bead's note. It then tunes the spans that it safely can, says how many stayed out of tune, and the button goes on counting those. Tuning may also pull a slack span taut, which then gets a note too. If it finds no way to keep the beads' notes, it starts again from the nearest notes, and then brings back each bead that it safely can. That's slow if many beads are at odds: choosing a scale for 240 that were given unrelated notes took up to a minute. A press stops bringing them back after about a second, or seven on 240 spans, and so leaves more of them out of tune.
+- **Tune puts each taut span on its bead's note, or else its nearest,** unless another is needed to keep it or another span taut, with half a percent of tension to spare, or a press has to keep it below 12 kHz or another span on its bead's note. A span that's within half a percent of sounding is kept taut too, where it can be. Tune looks for other notes among those of the span and its neighbors, and gives up after about 200 tries, which may take a second or two. So it can miss a tuning that exists, as it does in about one random web in 7,000 with no beads. In the same way it can miss one that would keep a barely taut span on its bead's note. It then tunes the spans that it safely can, says how many stayed out of tune, and the button goes on counting those. Tuning may also pull a slack span taut, which then gets a note too. If it finds no way to keep the beads' notes, it starts again from the nearest notes, and then brings back each bead that it safely can. That's slow if many beads are at odds: choosing a scale for 240 that were given unrelated notes took up to a minute. A press stops bringing them back after about a second, or seven on 240 spans, and so leaves more of them out of tune.
 - **A slack span is taken in to the note of Reel's first step.** Drawn webs with one slack span are compared with reeling it and tuning. After a cut down the orb from (820, 20) to (820, 680), one press takes in 21 of the 23.
 - **The page's counts come true.** Drawn webs and cut patterns are left to move from where they were, and counted once they're still. Taking in leaves no span within a quarter of a percent of the edge of slack, unless it was there already. One that's stuck there may be counted either way.
 - **What the page says after Tidy is true once the web is at rest.** Each kind of change is made to one delicate web, and its counts are compared with the links before and after.
@@ -117,6 +117,12 @@ To find where a web will rest, the page follows its motion for up to two minutes
 
 The connection to the browser's audio, which adds an echo and a limiter, has no test of its output. It has been measured by hand in Chromium, and no other browser has been tried.
 
+## Limits
+
+- A press of Tune on a large web full of beads can take ten seconds.
+- A link that has lost its end may open as another web.
+- A tab whose save has failed can miss another tab's newer web, and later save over it.
+
 ## Where the brief was silent
 
 - A cut makes two halves. Each stays if it has a path to a branch, as the rule asks.
@@ -127,6 +133,6 @@ The connection to the browser's audio, which adds an echo and a limiter, has no 
 
 ## The code
 
-In site/src, rules/ has the web, its physics, its pitches, reeling and taking in, with no vars or views. session.stet holds the page's state, keeping.stet and earlier.stet store it, hands.stet turns pointers into changes to it, views/ draws it, and audio/ sounds it. The two functions in rules/physics.stet that look ahead run as Wasm. rules/piece.stet describes a link's text.
+In site/src, rules/ has the web, its physics, its pitches, the blade, reeling and taking in, with no vars or views. session.stet holds the page's state, keeping.stet and earlier.stet store it, hands.stet turns pointers into changes to it, views/ draws it, and audio/ sounds it. The two functions in rules/physics.stet that look ahead run as Wasm. rules/piece.stet describes a link's text.
 
 The page uses Stet's look, icons, dialog, menus, tooltips, toasts, shortcuts and extra/undo. It has no use for the other parts. Earlier webs is a grid of pictures and not a table, and uses `Storage` directly, since `storage.records` can't say that an entry is stored before the web is saved over.
