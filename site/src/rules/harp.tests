@@ -1,18 +1,15 @@
 import ./helpers {
-  bridge, expect_a_safe_tuning, expect_a_true_press, expect_a_whole_tuning, is_all_but_slack, tip,
-  wait_for_rest,
+  notes_at_rest, read, sung_by, bridge, expect_a_safe_tuning, expect_a_true_press,
+  expect_a_whole_tuning, is_all_but_slack, tip, wait_for_rest,
 }
 import ./piece { Piece }
 import ./reeling
 import ./taking_in
 import ./trees { Percent, Perch }
-
-fn names(harp: Harp) -> List<Text> {
-  harp.settled().pitches().values().sorted().map(notes.name_of)
-}
+import ./webs
 
 // 595 units at a tension of 0.2 would sound 150 Hz, and the nearest note of the scale is 147 Hz.
-expect names(bridge()) == ["D3"]
+expect notes_at_rest(bridge()) == ["D3"]
 
 test "a thread between other branches flattens the first, because the trees lean in" {
   var harp = bridge()
@@ -36,7 +33,7 @@ test "cutting that thread lets the halves down to about an octave above the whol
   harp = harp.settled()
   expect harp.cut(id, 0.5).is_empty()
   expect harp.pitches().size == 2
-  expect harp.web.spans.size == 4 and names(harp) == ["D4", "D4"]
+  expect harp.web.spans.size == 4 and notes_at_rest(harp) == ["D4", "D4"]
 }
 
 test "a cut divides the silk where the blade is, and leaves both cut ends there" {
@@ -87,8 +84,7 @@ test "threads that make no sense are refused" {
 }
 
 test "a web takes its 240th span, and no more" {
-  text = "moonrise" + "_2.100-7.100-900000".repeat(238)
-  var harp = Piece.parse(text)?.harp else panic("the threads are a web")
+  var harp = read(webs.repeated(webs.one_slack, 238))
   expect harp.spin(:along(0, 0.2), :along(1, 0.8), :moonrise) fails :too_many
   _ = harp.spin(:along(0, 0.2), tip(:left_top), :moonrise)
   expect harp.web.spans.size == 240
@@ -170,11 +166,11 @@ test "whatever is spun, cut and tidied, its link has the same ties and silk" (
   for move in moves { make_move(edit harp, move) }
   if is_tidied { harp.tidy() }
   text = Piece { harp, scale: :mist }.to_text()
-  read = Piece.parse(text)
-  expect read.map(piece => renumbered(piece.harp)) == renumbered(harp)
+  reopened = Piece.parse(text)
+  expect reopened.map(piece => renumbered(piece.harp)) == renumbered(harp)
 
   // The page tells one web from another by its text.
-  expect read?.to_text() == text
+  expect reopened?.to_text() == text
 }
 
 test "a tie at the very end of a span leaves a span with no silk, and still comes to rest" {
@@ -188,14 +184,13 @@ test "a tie at the very end of a span leaves a span with no silk, and still come
 
 test "a thread lands on its note even when what it's tied to is slow to come to rest" {
   // A rope of forty knots dangles from knot 0, which hangs at (450, 416).
-  rope = List.filled_by(40, i => "_{i}-{i + 1}-6000").join("")
-  var harp = Piece.parse("moonrise_1.100-0-300000{rope}")?.harp else panic("the rope is a web")
+  var harp = read("moonrise_1.100-0-300000{webs.rope(40, 6000)}")
   wait_for_rest(edit harp)
   id = harp.spin(:end(:knot(0)), tip(:right_upper), :moonrise)
   wait_for_rest(edit harp)
 
   // 470 units at a tension of 0.177 would sound 179 Hz, which is just nearer E3 than G3.
-  expect harp.pitch(id).map(notes.name_of) == "E3"
+  expect sung_by(harp, id) == "E3"
 }
 
 fn is_on_wood_or_taut_silk(harp: Harp, spot: Spot) -> Bool {
@@ -214,7 +209,7 @@ fn expect_a_true_promise(take harp: Harp, from: Spot, to: Spot, scale: Scale) {
   id = harp.spin(from, to, scale)
   wait_for_rest(edit harp)
   if promise is some(hertz) {
-    expect harp.pitch(id).map(notes.name_of) == notes.name_of(hertz)
+    expect sung_by(harp, id) == notes.name_of(hertz)
   } else if [from, to].all(spot => is_on_wood_or_taut_silk(resting, spot)) {
     expect is_all_but_slack(harp, id)
   }
@@ -313,7 +308,7 @@ test "a press lets out a stub that it pulls taut, until it can be heard" {
   for n in [0, 2] { harp.set_bead(harp.web.spans.key_at(n), 36) }
   wait_for_rest(edit harp)
   expect_a_true_press(harp, :midnight)
-  expect names(taking_in.press(harp, :midnight).harp).has("F9")
+  expect notes_at_rest(taking_in.press(harp, :midnight).harp).has("F9")
 }
 
 // Such a span's pitch is a shade under G10, and it can't be hauled the rest of the way.
@@ -382,7 +377,7 @@ test "whatever is spun and cut, a step goes to the next note that the span can h
   // The page moves the web from where it was, and not from where the step left it.
   var shown = Harp(reeled.web, harp.pose)
   wait_for_rest(edit shown)
-  expect shown.pitch(id).map(notes.name_of) == notes.name_of(notes.hertz_of(note))
+  expect sung_by(shown, id) == notes.name_of(notes.hertz_of(note))
   expect shown.web.spans[id].bead.map(bead => Int(bead)) == note
 }
 
@@ -410,7 +405,7 @@ test "whatever is spun, a press takes a slack span to the note of Reel's first s
   by_hand.set_bead(id, none)
   by_hand.tune(scale)
   if not notes.sound_alike(by_hand.settled().pitches()[id], first) { return }
-  expect taking_in.press(harp, scale).harp.pitch(id).map(notes.name_of) == notes.name_of(first)
+  expect sung_by(taking_in.press(harp, scale).harp, id) == notes.name_of(first)
 }
 
 test "whatever is spun, cut and beaded, a press does no harm, and its counts come true" (

@@ -1,10 +1,28 @@
 import ./harp { Harp, Spot }
 import ./notes { Scale }
 import ./physics { Effort, Grips }
+import ./piece { Piece }
 import ./pitch
 import ./taking_in
 import ./trees { Branch, Perch }
 import ./tuning { Bounds }
+
+pub fn read_piece(link: Str) -> Piece { Piece.parse(link) else panic("the link isn't a web") }
+
+pub fn read(link: Str) -> Harp { read_piece(link).harp }
+
+// What a span sings, as in "A4 +20" or "slack".
+pub fn sung_by(harp: Harp, id: Int) -> Text { harp.pitch(id).map(notes.name_of) else "slack" }
+
+// The same for every span, in order.
+pub fn sung_by_all(harp: Harp) -> Text {
+  harp.web.spans.map((id, _) => sung_by(harp, id)).join(" ")
+}
+
+// What just the taut spans sing, in order, once the web has settled.
+pub fn notes_at_rest(harp: Harp) -> List<Text> {
+  harp.settled().pitches().values().map(notes.name_of)
+}
 
 pub fn tip(branch: Branch) -> Spot { :end(:perch(Perch { branch, percent: 100 })) }
 

@@ -1,10 +1,11 @@
+import ./helpers { read_piece }
 import ./trees { scene_height, scene_width }
 
 test "a web that has been cut reads back with the same spans at the same pitches" {
   var harp = each(Pattern.orb, :rosette, :lyre).woven(:blossom)
   _ = harp.cut(9, 0.3)
   before = harp.settled()
-  read = Piece.parse(Piece { harp: before, scale: :blossom }.to_text()) else panic("it wasn't read")
+  read = read_piece(Piece { harp: before, scale: :blossom }.to_text())
   expect read.scale == :blossom and read.harp.web.spans.size == before.web.spans.size
   for position, id in before.web.spans.keys() {
     expect (read.harp.pitch(position) else 0.0).is_near(before.pitch(id) else 0.0, 0.5)
@@ -27,7 +28,7 @@ expect Summary.parse("mist_2.100-0-5000_0-7.45-6000") == Summary { scale: :mist,
 test "a pattern is known for one once it's read back, but not with the least change" {
   scale = each(Scale.moonrise, :midnight, :blossom, :mist)
   text = Piece { harp: each(Pattern.orb, :rosette, :lyre).woven(scale), scale }.to_text()
-  var piece = Piece.parse(text) else panic("it wasn't read")
+  var piece = read_piece(text)
   expect piece.is_pattern()
   expect not Piece { ..piece, scale: if scale == :mist { :blossom } else { :mist } }.is_pattern()
   piece.harp.haul_to(Map.of_pairs([(3, 1.001 * piece.harp.pitches()[3])]))
@@ -70,13 +71,13 @@ test "silk that floats, or more than could be spun, is refused" {
 }
 
 test "the tightest web that a link can hold stays in the scene" {
-  piece = Piece.parse("mist" + "_1.100-0-0_0-9.100-0".repeat(240)) else panic("it wasn't read")
+  piece = read_piece("mist" + "_1.100-0-0_0-9.100-0".repeat(240))
   knot = piece.harp.pose.position(:knot(0))
   expect 0.0 < knot.x < scene_width and 0.0 < knot.y < scene_height
 }
 
 test "the largest web that a link can hold still reads back after a cut" {
-  var piece = Piece.parse("mist" + "_2.5-7.5-2000000".repeat(480)) else panic("it wasn't read")
+  var piece = read_piece("mist" + "_2.5-7.5-2000000".repeat(480))
   _ = piece.harp.cut(0, 0.5)
   expect Piece.parse(piece.to_text())?.harp.web.spans.size == 481
 }
@@ -99,7 +100,7 @@ test "any web that's read, however full, can be cut and read again" (
   // Plain threads fill whatever room is left.
   texts = List.filled_by(500, count => text + "_2.100-7.100-600000".repeat(count))
   fullest = texts[texts.partition_point(it => Piece.parse(it) is not none) - 1]
-  var piece = Piece.parse(fullest) else panic("it was just read")
+  var piece = read_piece(fullest)
   for cut in cuts {
     _ = piece.harp.cut(piece.harp.web.spans.key_at(Int(cut) % 32), 0.5)
   }

@@ -1,16 +1,12 @@
-import ./helpers { bridge }
-import ./piece { Piece }
-
-fn read(text: Str) -> Harp { Piece.parse(text)?.harp else panic("the text is a web") }
-
-fn name(harp: Harp, id: Int) -> Text { harp.pitch(id).map(notes.name_of) else "slack" }
+import ./helpers { bridge, read, sung_by }
+import ./webs
 
 // What a span sings after each step that it can take one way, and why it can't take another.
 fn all_steps(take harp: Harp, id: Int, direction: Direction) -> (Text, Snag) {
   var names = List<Text>()
   loop {
     harp = step(harp, id, direction, :moonrise) catch found { return (names.join(" "), found) }
-    names.push(name(harp, id))
+    names.push(sung_by(harp, id))
   }
 }
 
@@ -18,26 +14,23 @@ fn all_steps(take harp: Harp, id: Int, direction: Direction) -> (Text, Snag) {
 expect all_steps(bridge(), 0, :up) == ("E3 G3 A3 C4 D4 E4 G4 A4 C5 D5", :too_tight)
 expect all_steps(bridge(), 0, :down) == ("C3 A2 G2 E2 D2 C2", :none_lower)
 
-const fork = "moonrise_2.100-0-270743_0-7.100-271677_0-4.100-355042"
-
 test "a span that's between two notes steps to the one on that side" {
-  harp = read(fork)
-  expect name(harp, 0) == "E4 −48"
-  expect name(step(harp, 0, :up, :moonrise), 0) == "E4"
-  expect name(step(harp, 0, :down, :moonrise), 0) == "D4"
+  harp = read(webs.fork)
+  expect sung_by(harp, 0) == "E4 −48"
+  expect sung_by(step(harp, 0, :up, :moonrise), 0) == "E4"
+  expect sung_by(step(harp, 0, :down, :moonrise), 0) == "D4"
 }
 
 test "a slack span's first step up is to the lowest note that it can hold, if there's one" {
-  harp = read("moonrise_2.100-0-100000_0-7.100-900000")
+  harp = read(webs.slack_pair)
   expect step(harp, 0, :up, :moonrise) fails :too_slack
   expect step(harp, 1, :down, :moonrise) fails :already_slack
   reeled = step(harp, 1, :up, :moonrise)
-  expect name(reeled, 1) == "C2" and reeled.pitches().size == 2
+  expect sung_by(reeled, 1) == "C2" and reeled.pitches().size == 2
 }
 
-// It's 59 units long, so it would be slack below 340 Hz. E4 is 330 Hz.
 test "a short span holds no low notes, and goes no higher than C8" {
-  harp = read("moonrise_1.100-1.86-900000")
+  harp = read(webs.short_slack)
   (names, last_snag) = all_steps(harp, 0, :up)
   expect names.starts_with("G4 A4 ") and names.ends_with(" A7 C8") and last_snag == :none_higher
   expect step(step(harp, 0, :up, :moonrise), 0, :down, :moonrise) fails :too_slack
@@ -46,7 +39,7 @@ test "a short span holds no low notes, and goes no higher than C8" {
 test "a span that's stretched too far steps down to the highest note that it can hold" {
   harp = read("moonrise_2.100-7.100-100000")
   expect step(harp, 0, :up, :moonrise) fails :too_tight
-  expect name(step(harp, 0, :down, :moonrise), 0) == "D5"
+  expect sung_by(step(harp, 0, :down, :moonrise), 0) == "D5"
 }
 
 test "a loose span holds no note" {
@@ -63,9 +56,9 @@ test "a reel gives the same web for the same steps, however it got there" (
   turns: Turns,
   last: Steps,
 ) {
-  var winding = Reel(read(fork), 0, :moonrise), direct = Reel(read(fork), 0, :moonrise)
+  var winding = Reel(read(webs.fork), 0, :moonrise), direct = Reel(read(webs.fork), 0, :moonrise)
   for steps in turns { _ = winding.turn_to(steps) }
   expect winding.turn_to(last) == direct.turn_to(last)
   expect winding.harp().web == direct.harp().web
-  expect winding.turn_to(0) is none and winding.harp().web == read(fork).web
+  expect winding.turn_to(0) is none and winding.harp().web == read(webs.fork).web
 }

@@ -1,74 +1,68 @@
 import ./aim
-import ./helpers { expect_a_true_press, expect_no_harm }
+import ./helpers { expect_a_true_press, expect_no_harm, read, read_piece, sung_by_all }
 import ./patterns { Pattern }
-import ./piece { Piece }
 import ./vector { Vector, at }
+import ./webs
 
-fn read(text: Str) -> Piece { Piece.parse(text) else panic("the text is a web") }
-
-fn names(harp: Harp) -> Text {
-  harp.web.spans.map((id, _) => harp.pitch(id).map(notes.name_of) else "slack").join(" ")
+fn sung_after_a_press(link: Str) -> Text {
+  piece = read_piece(link)
+  sung_by_all(press(piece.harp, piece.scale).harp)
 }
 
-// What each span of a link's web sings after a press.
-fn sung(text: Str) -> Text { names(press(read(text).harp, read(text).scale).harp) }
-
-expect sung("moonrise_2.100-7.100-900000") == "C2"
-expect sung("moonrise_2.100-7.100-900000-57") == "A3"
-expect sung("midnight_2.100-7.100-900000-57") == "B♭3"
-expect sung("moonrise_2.100-0-100000_0-7.100-900000") == "E4 C2"
-expect sung("moonrise_2.100-7.100-900000_3.100-8.100-530000") == "C2 E3"
-
-// It's 59 units long, so it would be slack below 340 Hz. E4 is 330 Hz.
-expect sung("moonrise_1.100-1.86-900000") == "G4"
+expect sung_after_a_press(webs.one_slack) == "C2"
+expect sung_after_a_press("{webs.one_slack}-57") == "A3"
+expect sung_after_a_press(webs.in_scale(:midnight, "{webs.one_slack}-57")) == "B♭3"
+expect sung_after_a_press(webs.slack_pair) == "E4 C2"
+expect sung_after_a_press("{webs.one_slack}_3.100-8.100-530000") == "C2 E3"
+expect sung_after_a_press(webs.short_slack) == "G4"
 
 // Each of these draws the branches together, which would slacken those before it.
-expect sung("moonrise" + "_2.100-7.100-900000".repeat(12)) == "C2 ".repeat(12).trim()
+expect sung_after_a_press(webs.repeated(webs.one_slack, 12)) == "C2 ".repeat(12).trim()
 
 // The first thread is barely taut on D1, and would go slack as the second draws the branches in.
-expect sung("moonrise_2.100-7.100-591500_2.100-7.100-900000") == "D1 C2"
+expect sung_after_a_press("moonrise_2.100-7.100-591500_2.100-7.100-900000") == "D1 C2"
 
 // The stem pulls the halves to about E2 and C3.
 test "the spans that were sounding keep the notes that they were nearest to" {
   bridge = "moonrise_2.100-0-294000_0-7.100-296000"
-  expect names(read(bridge).harp) == "G2 G2 −8"
-  expect sung("{bridge}_0-2.50-900000") == "G2 G2 C2"
+  expect sung_by_all(read(bridge)) == "G2 G2 −8"
+  expect sung_after_a_press("{bridge}_0-2.50-900000") == "G2 G2 C2"
 }
 
-// This hangs from knot 0, and weighs enough to keep one thread taut, but not two side by side.
-const rope = "_0-1-20000_1-2-20000_2-3-20000_3-4-20000"
+// This weighs enough to keep one thread taut, but not two side by side.
+const rope = webs.rope(4, 20_000)
 
 test "a span stays slack rather than silence another" {
-  expect sung("moonrise_1.100-0-152000_1.100-0-900000{rope}").starts_with("E3 slack ")
+  expect sung_after_a_press("moonrise_1.100-0-152000_1.100-0-900000{rope}").starts_with("E3 slack ")
 }
 
 // The second thread takes so much of the load that the first would be slack on D3.
 test "or than take another off its bead's note" {
-  expect sung("moonrise_1.100-0-152000_0-1.70-900000{rope}").starts_with("A3 C4 ")
-  expect sung("moonrise_1.100-0-152000-50_0-1.70-900000{rope}").starts_with("D3 slack ")
+  expect sung_after_a_press("moonrise_1.100-0-152000_0-1.70-900000{rope}").starts_with("A3 C4 ")
+  expect sung_after_a_press("moonrise_1.100-0-152000-50_0-1.70-900000{rope}")
+    .starts_with("D3 slack ")
 }
 
 test "a span that's taken in goes on to its bead's note only if no other has to leave its own" {
-  expect sung("moonrise_2.100-0-295700-38_0-7.100-295700_0-2.50-900000-55") == "D2 C4 G3"
-  expect sung("moonrise_2.100-7.100-591500-26_2.100-7.100-900000-84") == "D1 C2"
+  expect sung_after_a_press("moonrise_2.100-0-295700-38_0-7.100-295700_0-2.50-900000-55")
+    == "D2 C4 G3"
+  expect sung_after_a_press("moonrise_2.100-7.100-591500-26_2.100-7.100-900000-84") == "D1 C2"
 }
 
 test "a hanging loop and loose ends are left just as they are" {
-  harp = read(
-    each("moonrise_2.100-0-100000_0-1-50000_0-1-60000", "moonrise_2.100-0-252699_1-7.100-257018")
-  ).harp
+  harp = read(each(webs.hanging_loop, webs.cut_bridge))
   expect press(harp, :moonrise).harp.web == harp.web
 }
 
 // The first span would be slack on its bead's note.
 test "so is a web that's as near to in tune as it can get" {
-  harp = read("moonrise_2.100-0-485394-12_0-7.100-142475_0-4.100-420312").harp
+  harp = read("moonrise_2.100-0-485394-12_0-7.100-142475_0-4.100-420312")
   expect harp.out_of_tune(:moonrise) == 1 and press(harp, :moonrise).harp.web == harp.web
 }
 
 // The thread goes slack at 592.032 units of silk.
 test "a span that's on the very edge of slack ends up clearly taut, and is counted as it was" {
-  harp = read("moonrise_2.100-7.100-{each(592_020..592_045)}").harp
+  harp = read("moonrise_2.100-7.100-{each(592_020..592_045)}")
   expect not is_in_doubt(press(harp, :moonrise).harp, 0)
   expect_a_true_press(harp, :moonrise)
 }
@@ -120,14 +114,8 @@ test "wherever one with a bead on every span is cut across, press after press do
   }
 }
 
-// Only the last span can be taken in, and each of the loops before it is slow to rule out.
 test "a press that runs out of time stops, and the next goes on from there" {
-  loops = List.filled_by(12, i => {
-    (top, bottom) = (2 * i, 2 * i + 1)
-    "_1.{20 + i}-{top}-100000_{top}-{bottom}-50000_{top}-{bottom}-60000"
-  })
-
-  harp = read("moonrise{loops.join("")}_6.100-7.100-900000").harp
+  harp = read(webs.loops_and_one_slack(12))
   var pressed = Pressed { harp, resume_at: 0 }, presses = 0
   while pressed.harp.web == harp.web {
     stopped_at = pressed.resume_at
@@ -136,33 +124,30 @@ test "a press that runs out of time stops, and the next goes on from there" {
     expect pressed.resume_at > stopped_at or pressed.harp.web != harp.web
   }
 
-  expect presses > 1 and names(pressed.harp).ends_with("slack slack G2")
+  expect presses > 1 and sung_by_all(pressed.harp).ends_with("slack slack G2")
 }
 
 // Each thread sounds about 34 Hz, and would be slack on its nearest note, which is C1.
 test "spans that are barely taut are all raised at one try" {
-  harp = read("moonrise" + "_2.100-7.100-591450".repeat(3)).harp
+  harp = read(webs.repeated("moonrise_2.100-7.100-591450", 3))
   expect harp.pitches().size == 3 and harp.pitches().all((_, hertz) => hertz < 34.6)
   var effort = Effort {}
   goals = Plan(harp, :moonrise).notes_for_all(edit effort)
   expect goals?.values().map(notes.name_of) == ["D1", "D1", "D1"]
 }
 
-// One of its eleven beads asks for a note that would take two other spans off theirs.
-const beads_at_odds = "blossom_0-1-245940-48_1.38-2-135636-67_6.51-0-66561-86_0-3-372726-55_3-1-154444-68_0.94-2-184652-72_4-5-131792-55_2-6.51-523505-51_1-4-43270-74_2-5-74828-84_5-3-17945-108_4-6-58115_7-9.85-58115"
-
 fn in_tune(harp: Harp, scale: Scale) -> List<Int> {
   harp.web.spans.keys().filter(id => harp.is_in_tune(id, scale))
 }
 
 test "a span stays off its bead's note rather than take others off theirs" {
-  harp = read(beads_at_odds).harp
+  harp = read(webs.beads_at_odds)
   expect in_tune(harp, :blossom).size == 10 and harp.out_of_tune(:blossom) == 1
   expect in_tune(press(harp, :blossom).harp, :blossom) == in_tune(harp, :blossom)
 }
 
 test "and the rest of that web is still tuned" {
-  harp = read("{beads_at_odds}_7.100-8.100-200000").harp
+  harp = read("{webs.beads_at_odds}_7.100-8.100-200000")
   expect not harp.is_in_tune(13, :blossom)
   after = press(harp, :blossom).harp
   expect in_tune(after, :blossom) == in_tune(harp, :blossom) + [13]
@@ -172,7 +157,7 @@ test "and the rest of that web is still tuned" {
 test "where only some spans can be tuned, those that would pull another out of tune are left" {
   harp = read(
     "mist_7.86-8.65-253654-60_0-8.100-69655-82_1-0-83632_2-0-68131-105_9.85-2-219480_9.95-1-76384-86_6.92-3-326828-60_3-2-21216_1-3-163277-66_2.100-4-0_4-3.100-223245"
-  ).harp
+  )
   var effort = Effort {}
   tuned = with_taut_spans_tuned(harp, :mist, edit effort)
   _ = expect_no_harm(harp, tuned, :mist)
@@ -195,9 +180,8 @@ fn too_high(harp: Harp) -> List<Int> {
   harp.pitches().filter((_, hertz) => hertz > 12_000.0).keys()
 }
 
-// The third span comes taut only once it has shrunk to a speck.
 test "a span isn't taken in so far that it can't be heard" {
-  harp = read("mist_5.32-0-490314_1-0-264670_1-2-562611_0-2-304793-60_2-5.96-160383").harp
+  harp = read(webs.shrinks_to_a_speck)
   expect harp.slack_spans().size == 5 and too_high(press(harp, :mist).harp) == []
   expect_a_true_press(harp, :mist)
 }
@@ -210,11 +194,11 @@ test "nor is one on a cut orb full of beads" {
 
 // G9, which is note 127, is 12,544 Hz.
 test "nor is a sounding span taken to a bead's note that can't be heard" {
-  expect sung("moonrise_2.100-7.100-542420-127") == "D3"
+  expect sung_after_a_press("{webs.bridge}-127") == "D3"
 }
 
 // The stub sings F♯9 −28, which is nearer to G9 than to E9. With no silk, it's at 25 kHz.
 test "nor to a nearest note that can't be heard, unless it was that high already" {
-  expect sung("moonrise_2.100-0-6500_0-3.100-197000") == "E9 G4"
-  expect sung("moonrise_2.100-0-0_0-3.100-210000") == "G10 D4"
+  expect sung_after_a_press("moonrise_2.100-0-6500_0-3.100-197000") == "E9 G4"
+  expect sung_after_a_press("moonrise_2.100-0-0_0-3.100-210000") == "G10 D4"
 }
