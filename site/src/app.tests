@@ -1,7 +1,7 @@
-import test_tabs { BrowserTab, css, wait }
+import test_tabs { css, wait }
 import ./helpers {
   SilentSpeaker, drag, heard, open, open_bridge, weave, point, remark, sounding, spans, start_drag,
-  sweep,
+  sweep, click, press_all,
 }
 
 with test_tabs, Speaker = SilentSpeaker {}
@@ -63,8 +63,7 @@ test "one finger pulls while another plucks, and an interruption lets the branch
 
 test "a thread sings the note that it promised, and splits each span that it's tied onto" {
   set_time_limit(120s)
-  tab = open()
-  tab.click("Spin")
+  tab = open(tool: "Spin")
   start_drag(tab, (474, 145), (748, 132))
   promised = tab.texts(css(".promise"))
   tab.pointer_up()
@@ -79,11 +78,10 @@ test "a thread sings the note that it promised, and splits each span that it's t
 }
 
 test "a cast that can't hold says why, and changes nothing" {
-  tab = open()
-  tab.click("Spin")
+  tab = open(tool: "Spin")
   drag(tab, (474, 145), (600, 40))
   expect remark(tab) == "Silk needs a branch or a thread at each end."
-  drag(tab, (474, 145), (474, 145))
+  click(tab, (474, 145))
   expect remark(tab) == "Drag further, to another branch or thread."
   drag(tab, (600, 40), (474, 145))
   expect remark(tab) == "Silk needs a branch or a thread at each end."
@@ -91,8 +89,7 @@ test "a cast that can't hold says why, and changes nothing" {
 }
 
 test "a cast that's interrupted is dropped" {
-  tab = open()
-  tab.click("Spin")
+  tab = open(tool: "Spin")
   tab.finger_down(css(".web"), 450.0, 100.0)
   tab.finger_move(css(".web"), 770.0, 85.0)
   expect tab.count(css(".cast")) == 1
@@ -123,8 +120,7 @@ test "a thread is drawn between the places that it was tied to" {
 
 test "the orb hangs by its last thread, and falls when that's cut too" {
   set_time_limit(120s)
-  tab = open()
-  tab.click("Cut")
+  tab = open(tool: "Cut")
 
   // This passes just inside the tip of every branch but the top left one.
   start_drag(tab, (700, 110), (800, 110))
@@ -145,9 +141,8 @@ test "the orb hangs by its last thread, and falls when that's cut too" {
 }
 
 test "a click cuts too, and the dangling half flutters without a sound" {
-  tab = open()
-  tab.click("Cut")
-  drag(tab, (474, 145), (474, 145))
+  tab = open(tool: "Cut")
+  click(tab, (474, 145))
   expect tab.count(css(".span")) == 72
   tab.click("Play")
   wait(5s)
@@ -241,24 +236,16 @@ test "the rain plays by itself, and survives a change of web" {
   expect tab.count(css(".drop")) == 0 and heard().is_empty()
 }
 
-fn press_times(tab: BrowserTab, key: Str, times: Int) {
-  for _ in 0..times { tab.press(key) }
-}
-
 test "a thread can be spun and plucked with the keys alone" {
   tab = open()
   weave(tab, "Bare branches")
   tab.press_in(css(".web"), "s")
-  press_times(tab, "left", 9)
-  press_times(tab, "up", 4)
-  tab.press("space")
-  press_times(tab, "right", 19)
-  tab.press("space")
+  press_all(tab, "{"left ".repeat(9)}{"up ".repeat(4)}space {"right ".repeat(19)}space")
 
   // 320 units at a tension of 0.146 would sound 239 Hz, which is just nearer A3 than C4.
   expect remark(tab) == "The new thread sings A3."
   wait(7s)
-  press_times(tab, "left", 9)
+  press_all(tab, "left ".repeat(9))
   expect heard().is_empty()
   tab.press("up")
   expect heard() == ["A3"]

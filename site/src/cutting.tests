@@ -4,59 +4,35 @@ import ./audio/speaker { Speaker }
 import ./helpers {
   SilentSpeaker, drag, link, open, open_fork, point, remark, spans, start_drag, weave,
 }
+import ./rules/helpers as rules { are_trees_joined, read }
 
 with test_tabs, Speaker = SilentSpeaker {}
 
-// Whether a path of silk leads from one tree to the other. In a link, the left tree's branches are
-// numbered 0 to 4, and the right's 5 to 9.
-fn are_trees_joined(tab: BrowserTab) -> Bool {
-  ties = link(tab).split('_').list()[1..].map(span => span.split('-').list()[..2].map(end => {
-    (branch, some(_)) = end.cut('.') else return "knot {end}"
-    if branch < "5" { "left" } else { "right" }
-  }))
-
-  var reached = Set<Text>()
-  reached.add("left")
-  for _ in ties {
-    for ends in ties {
-      if ends.any(end => reached.has(end)) { reached.extend(ends) }
-    }
-  }
-
-  reached.has("right")
-}
-
-fn open_to_cut(pattern: Str) -> BrowserTab {
-  tab = open()
-  if pattern != "Orb web" { weave(tab, pattern) }
-  tab.click("Cut")
-  tab
-}
-
 test "a stroke down the orb in one jump cuts 12 spans, and parts it" {
-  tab = open_to_cut("Orb web")
-  expect are_trees_joined(tab)
+  tab = open(tool: "Cut")
+  expect are_trees_joined(read(link(tab)))
   drag(tab, (610, 20), (610, 790))
   expect remark(tab) == "Cut 12 spans. 16 spans changed pitch. 43 spans went slack."
-  expect not are_trees_joined(tab)
+  expect not are_trees_joined(read(link(tab)))
 }
 
 test "so does one that pauses halfway, and it's one step" {
   set_time_limit(120s)
-  tab = open_to_cut("Orb web")
+  tab = open(tool: "Cut")
   whole = link(tab)
   start_drag(tab, (610, 20), (610, 340))
   wait(1s)
   point(tab, 610, 790)
   tab.pointer_up()
-  expect not are_trees_joined(tab)
+  expect not are_trees_joined(read(link(tab)))
   tab.click("Undo")
   expect link(tab) == whole and spans(tab) == (71, 0) and tab.is_disabled("Undo")
 }
 
 test "a stroke at a steady speed parts the orb and the rosette" {
   set_time_limit(180s)
-  tab = open_to_cut(each("Orb web", "Rosette"))
+  tab = open(tool: "Cut")
+  weave(tab, each("Orb web", "Rosette"))
   moves = 10 * each(1, 2, 3)
   start_drag(tab, (610, 20), (610, 20))
   for move in 1..=moves {
@@ -65,7 +41,7 @@ test "a stroke at a steady speed parts the orb and the rosette" {
   }
 
   tab.pointer_up()
-  expect not are_trees_joined(tab)
+  expect not are_trees_joined(read(link(tab)))
 }
 
 // The stem holds the middle of the bridge down at (600, 364). Without it, that is at (600, 288).

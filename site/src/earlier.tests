@@ -2,12 +2,13 @@ import test_tabs { BrowserTab, css, open_blank_tab, open_tab, role }
 import ./audio/speaker { Speaker }
 import ./helpers {
   SilentSpeaker, choose_entry, drag, link, listed, open, open_fork, open_list, open_two_threads,
-  spans, weave,
+  saved, spans, weave,
 }
 import ./rules/notes { Scale }
 import ./rules/patterns { Pattern }
 import ./rules/piece { Piece }
 import ./rules/trees { Branch }
+import ./rules/webs
 
 with test_tabs, Speaker = SilentSpeaker {}
 
@@ -27,7 +28,7 @@ test "a web that New web replaced can be had back after a reload, as a step that
 test "so can one that a change to a link's web replaced" {
   set_time_limit(120s)
   tab = open_fork()
-  tab.visit("/#mist_2.100-7.100-540000")
+  tab.visit("/#{webs.from_a_friend}")
   expect listed(tab) == []
   tab.type("Scale", "Blossom")
   tab.reload()
@@ -35,10 +36,6 @@ test "so can one that a change to a link's web replaced" {
   choose_entry(tab, 0)
   expect tab.value("Scale") == "moonrise"
   expect listed(tab) == ["Blossom 1 span", "Moonrise 3 spans"]
-}
-
-fn saved(tab: BrowserTab) -> Text {
-  (tab.stored(:local, "piece") else panic("a web is saved")).replace(`"`, "")
 }
 
 fn remove_entry(tab: BrowserTab, position: Int) {
@@ -82,7 +79,7 @@ test "whatever two tabs do, both list just the webs that were replaced, and each
         if tab.address() != "/" { model = if_replaced }
         tab.type("Scale", if tab.value("Scale") == "mist" { "Moonrise" } else { "Mist" })
       }
-      :open_link => tab.visit("/#midnight_2.100-7.100-900000")
+      :open_link => tab.visit("/#{webs.in_scale(:midnight, webs.one_slack)}")
       :choose(number) => if not model.is_empty() {
         position = Int(number) % model.size
         choose_entry(tab, position)
@@ -133,8 +130,7 @@ test "changing one's own web lists nothing, and doesn't alter the entry that it 
 
 test "a web comes back with just the spans and silk that it had, loose ends and all" {
   set_time_limit(120s)
-  tab = open()
-  tab.click("Cut")
+  tab = open(tool: "Cut")
   drag(tab, (560, 370), (640, 370))
   (cut_orb, count) = (link(tab), tab.count(css(".span")))
   weave(tab, "Lyre")
@@ -159,8 +155,7 @@ fn listed_links(tab: BrowserTab) -> List<Text> {
 
 test "the 25th web drops the first" {
   set_time_limit(180s)
-  tab = open()
-  tab.click("Spin")
+  tab = open(tool: "Spin")
   made = List.filled_by(25, i => {
     weave(tab, "Bare branches")
     end = Branch.right_trunk.at_rest().point(0.3 + 0.025 * F64(i))
@@ -347,7 +342,7 @@ test "however the storage fills and empties, a replaced web is listed or is stil
       :retune => if spans(tab) != (0, 2) {
         tab.type("Scale", if tab.value("Scale") == "mist" { "Moonrise" } else { "Mist" })
       }
-      :open_link => tab.visit("/#midnight_2.100-7.100-900000")
+      :open_link => tab.visit("/#{webs.in_scale(:midnight, webs.one_slack)}")
       :leave_link => if tab.address() != "/" { tab.visit("/#") }
       :undo => tab.press("ctrl+z")
       :redo => tab.press("ctrl+shift+z")

@@ -1,9 +1,10 @@
 // What the page says of the spans that a change has pulled on.
-import test_tabs { BrowserTab, css, open_tab, wait }
+import test_tabs { BrowserTab, css, wait }
 import ./audio/speaker { Speaker }
 import ./helpers { SilentSpeaker, drag, link, middle_of, open, remark, spans }
-import ./rules/piece { Piece }
+import ./rules/helpers as rules { read }
 import ./rules/trees { Perch }
+import ./rules/webs
 
 with test_tabs, Speaker = SilentSpeaker {}
 
@@ -13,15 +14,14 @@ test "Tidy says how many spans changed pitch or went slack, and leaves out a cou
     ("2.100-0-290000_0-7.100-290000_0-1-300000", " 2 spans changed pitch."),
     ("2.100-7.100-542420_3.100-0-100000", ""),
   )
-  tab = open_tab("/#moonrise_{web}")
+  tab = open("moonrise_{web}")
   tab.click("Tidy loose ends")
   expect remark(tab) == "The spider ate the loose ends.{effects}"
 }
 
 test "on an orb that was halved and tuned, its counts are those of the web at rest" {
   set_time_limit(180s)
-  tab = open()
-  tab.click("Cut")
+  tab = open(tool: "Cut")
   drag(tab, (610, 20), (610, 790))
   tab.click(css(".tune"))
   wait(8s)
@@ -35,7 +35,7 @@ test "on an orb that was halved and tuned, its counts are those of the web at re
 
 // The pitch of each span between two branches, by its ends. A slack one has none.
 fn threads(text: Str) -> Map<(Perch, Perch), F64?> {
-  harp = Piece.parse(text)?.harp else panic("a link is a web")
+  harp = read(text)
   var pitches = Map<(Perch, Perch), F64?>()
   for id, span in harp.web.spans {
     if (span.from, span.to) is (:perch(from), :perch(to)) { pitches[(from, to)] = harp.pitch(id) }
@@ -52,8 +52,7 @@ fn counted(remark: Str, happened: Str) -> Int {
 // A thread pulls up on the left tree's lowest branch, and a loose rope weighs it down. Two upright
 // threads feel any change in that, and one of them is barely taut.
 fn delicate_web() -> Text {
-  rope = List.filled_by(30, i => "_{i}-{i + 1}-2000").join("")
-  "moonrise_4.100-7.100-570000_1.100-4.100-609500_1.90-4.90-590000_4.100-0-2000{rope}"
+  "moonrise_4.100-7.100-570000_1.100-4.100-609500_1.90-4.90-590000_4.100-0-2000{webs.rope(30, 2000)}"
 }
 
 fn drag_with(tab: BrowserTab, tool: Str, from: (Int, Int), to: (Int, Int)) {
@@ -65,7 +64,7 @@ type Change = spin | cut | reel | tune | choose_scale | tidy
 
 test "every kind of change counts the other spans that it retunes or silences" {
   set_time_limit(120s)
-  tab = open_tab("/#{delicate_web()}")
+  tab = open(delicate_web())
   (x, y) = middle_of(tab, 0)
   change = each(Change.all)
   match change {

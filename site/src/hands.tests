@@ -1,7 +1,7 @@
 import test_tabs { BrowserTab, css, wait }
 import ./audio/speaker { Speaker }
 import ./helpers {
-  SilentSpeaker, drag, heard, open, open_bridge, point, remark, spans, start_drag, weave,
+  SilentSpeaker, drag, heard, link, open, open_bridge, point, remark, spans, start_drag, weave,
 }
 
 with test_tabs, Speaker = SilentSpeaker {}
@@ -52,8 +52,7 @@ test "a new web doesn't carry on the old one's ringing" {
 }
 
 test "a finger's tap cuts while another finger is in the middle of a stroke" {
-  tab = open()
-  tab.click("Cut")
+  tab = open(tool: "Cut")
   tab.finger_down(css(".web"), 440.0, 140.0)
   tab.finger_move(css(".web"), 510.0, 140.0)
   tab.finger_down(css(".web"), 732.0, 685.0, finger: 2)
@@ -81,8 +80,7 @@ test "two fingers cut just what each would alone, whichever lands or lifts first
 
   for finger in each([1, 2], [2, 1]) { tab.finger_up(finger: finger) }
   expect spans(tab) == (1, 4)
-  tab.click("Copy a link")
-  expect tab.copied() is some(link) and link.contains("_2.100-7.100-")
+  expect link(tab).contains("_2.100-7.100-")
 }
 
 test "a thread falls silent while its branch is pushed in, though it's taut at rest" {
@@ -97,8 +95,7 @@ test "a thread falls silent while its branch is pushed in, though it's taut at r
 }
 
 test "a cut ends when the context menu opens" {
-  tab = open()
-  tab.click("Cut")
+  tab = open(tool: "Cut")
   start_drag(tab, (820, 20), (820, 20))
   tab.fire_event(css(".web"), "contextmenu")
   point(tab, 820, 680)
@@ -107,8 +104,7 @@ test "a cut ends when the context menu opens" {
 
 // A fired event is a mouse's, in the middle of the element, with no button down.
 test "a cut ends when the mouse moves with no button down" {
-  tab = open()
-  tab.click("Cut")
+  tab = open(tool: "Cut")
   start_drag(tab, (820, 20), (820, 20))
   tab.fire_event(css(".web"), "pointermove")
   point(tab, 820, 680)
@@ -123,8 +119,7 @@ fn lose_release(tab: BrowserTab) {
 
 test "a stroke whose release is lost keeps the cuts that it made, as one step" {
   set_time_limit(120s)
-  tab = open()
-  tab.click("Cut")
+  tab = open(tool: "Cut")
   start_drag(tab, (430, 140), (600, 130))
   point(tab, 800, 130)
   lose_release(tab)

@@ -23,10 +23,12 @@ pub fn sounding() -> Map<Int, F64> {
   Map.of(call.args.tones, tone => (tone.span, tone.hertz))
 }
 
-// Few frames make for quick tests.
-pub fn open() -> BrowserTab {
-  tab = open_tab("/")
+// Opens a link's web, or else the saved one, and may choose a tool. Few frames make for quick
+// tests.
+pub fn open(web: Str? = none, tool: Str? = none) -> BrowserTab {
+  tab = open_tab(if web is some(text) { "/#{text}" } else { "/" })
   tab.set_frame_rate(20)
+  if tool is some(label) { tab.click(label) }
   tab
 }
 
@@ -76,6 +78,13 @@ pub fn drag(tab: BrowserTab, from: (Int, Int), to: (Int, Int)) {
   tab.pointer_up()
 }
 
+pub fn click(tab: BrowserTab, place: (Int, Int)) { drag(tab, place, place) }
+
+// The keys have spaces between them.
+pub fn press_all(tab: BrowserTab, keys: Str) {
+  for key in keys.words() { tab.press(key) }
+}
+
 pub fn weave(tab: BrowserTab, pattern: Str) {
   tab.click("New web")
   tab.click(pattern)
@@ -101,6 +110,11 @@ pub fn open_fork() -> BrowserTab {
 pub fn link(tab: BrowserTab) -> Text {
   tab.click("Copy a link")
   tab.copied()?.cut('#').1 else panic("no link was copied")
+}
+
+// The link of the web that a reload would open.
+pub fn saved(tab: BrowserTab) -> Text {
+  (tab.stored(:local, "piece") else panic("a web is saved")).replace(`"`, "")
 }
 
 pub fn open_list(tab: BrowserTab) {

@@ -1,13 +1,14 @@
 import test_tabs { BrowserTab, open_blank_tab, open_tab }
 import ./audio/speaker { Speaker }
 import ./helpers {
-  SilentSpeaker, drag, open, open_bridge, open_two_threads, spans, start_drag, weave,
+  SilentSpeaker, drag, link, open, open_bridge, open_two_threads, spans, start_drag, weave,
 }
 import ./rules/notes { Scale }
+import ./rules/webs
 
 with test_tabs, Speaker = SilentSpeaker {}
 
-const one_thread = "/#mist_2.100-7.100-540000"
+const one_thread = "/#{webs.from_a_friend}"
 
 test "a reload keeps what was spun, and what was undone" {
   tab = open_bridge()
@@ -24,9 +25,7 @@ test "a copied link opens the same web for a friend" {
   tab = open()
   tab.type("Scale", "Mist")
   weave(tab, "Lyre")
-  tab.click("Copy a link")
-  link = tab.copied() else panic("nothing was copied")
-  friend = open_tab("/#{link.cut('#').1 else ""}", browser: "friend")
+  friend = open_tab("/#{link(tab)}", browser: "friend")
   expect spans(friend) == (17, 0) and friend.value("Scale") == "mist"
   expect friend.is_disabled("In tune")
 }
@@ -99,7 +98,7 @@ test "until a web is changed, the saved one stays, and the address opens what's 
   own = tab.stored(:local, "piece")
   for step in steps {
     match step {
-      :open_slack_link => tab.visit("/#midnight_2.100-0-100000_0-1-50000_0-1-60000")
+      :open_slack_link => tab.visit("/#{webs.in_scale(:midnight, webs.hanging_loop)}")
       :open_untunable_link => tab.visit("/#mist_2.100-7.100-591429-24")
       :undo => tab.press("ctrl+z")
       :redo => tab.press("ctrl+shift+z")
@@ -195,14 +194,11 @@ test "and a change to its own web that it couldn't save" {
 }
 
 test "opening the link to the web that's showing keeps what can be redone" {
-  tab = open()
-  tab.click("Cut")
+  tab = open(tool: "Cut")
   drag(tab, (560, 370), (640, 370))
   weave(tab, "Lyre")
   tab.click("Undo")
-  tab.click("Copy a link")
-  link = tab.copied() else panic("nothing was copied")
-  tab.visit("/#{link.cut('#').1 else ""}")
+  tab.visit("/#{link(tab)}")
   expect tab.is_enabled("Redo")
 }
 

@@ -1,6 +1,6 @@
 import test_tabs { BrowserTab, css }
 import ./audio/speaker { Speaker }
-import ./helpers { SilentSpeaker, open }
+import ./helpers { SilentSpeaker, link, open }
 import ./rules/trees { Branch }
 
 with test_tabs, Speaker = SilentSpeaker {}
@@ -32,9 +32,8 @@ test "the keys can cut just the middle one of three threads that lie close toget
   steer(tab, 600.0, 289.0)
   tab.press("space")
   tab.press("space")
-  tab.click("Copy a link")
-  link = tab.copied() else panic("nothing was copied")
-  expect ["2.100", "2.98", "2.96"].map(end => link.contains("_{end}-7.100-")) == [true, false, true]
+  web = link(tab)
+  expect ["2.100", "2.98", "2.96"].map(end => web.contains("_{end}-7.100-")) == [true, false, true]
 }
 
 test "the keys can point at both ends of every branch" {

@@ -3,24 +3,15 @@ import test_tabs { BrowserTab, css, open_tab, wait }
 import ./audio/speaker { Speaker }
 import ./helpers {
   SilentSpeaker, beads, drag, choose_entry, heard, link, listed, middle_of, open, point, remark,
-  spans, start_drag, weave,
+  spans, start_drag, weave, click, press_all,
 }
+import ./rules/webs { bridge, fork }
 
 with test_tabs, Speaker = SilentSpeaker {}
 
-// One span, which sings D3.
-const bridge = "moonrise_2.100-7.100-542420"
+// These are on the bridge and on the fork.
 const middle = (600, 288)
-
-const fork = "moonrise_2.100-0-270743_0-7.100-271677_0-4.100-355042"
 const left_arm = (454, 330)
-
-fn open_with_reel(web: Str) -> BrowserTab {
-  tab = open_tab("/#{web}")
-  tab.set_frame_rate(20)
-  tab.click("Reel")
-  tab
-}
 
 fn above(place: (Int, Int), steps: Int) -> (Int, Int) { (place.0, place.1 - 30 * steps) }
 
@@ -36,7 +27,7 @@ fn hover(tab: BrowserTab, place: (Int, Int)) -> Text {
 
 test "each 30 units is a step, which is shown and plucked, and the whole drag is one Undo" {
   set_time_limit(120s)
-  tab = open_with_reel(bridge)
+  tab = open(bridge, tool: "Reel")
   expect hover(tab, middle) == "D3"
   tab.pointer_down()
   expect hover(tab, (600, 259)) == "D3" and heard().is_empty() and beads(tab) == 0
@@ -60,7 +51,7 @@ test "a span stops at the last note that it can hold, and the page says why" {
     ),
     (-8, "C2", "That span can't be reeled any lower, since the notes end at C2."),
   )
-  tab = open_with_reel(bridge)
+  tab = open(bridge, tool: "Reel")
 
   // A tall window leaves room to drag above the scene.
   tab.resize(700, 1200)
@@ -72,7 +63,7 @@ test "a span stops at the last note that it can hold, and the page says why" {
 
 test "reeling one arm retunes the others, which keep their silk" {
   set_time_limit(120s)
-  tab = open_with_reel(fork)
+  tab = open(fork, tool: "Reel")
   expect hover(tab, left_arm) == "E4 −48"
   tab.pointer_down()
   expect [1, 2, 3].map(steps => hover(tab, above(left_arm, steps)))
@@ -84,7 +75,7 @@ test "reeling one arm retunes the others, which keep their silk" {
 
 test "a bead keeps to its note through other scales, and a reload" {
   set_time_limit(120s)
-  tab = open_with_reel(bridge)
+  tab = open(bridge, tool: "Reel")
   reel(tab, middle, 3)
   for (scale, note) in [("Midnight", "B♭3"), ("Mist", "A♭3"), ("Moonrise", "A3")] {
     if scale == "Moonrise" {
@@ -99,8 +90,8 @@ test "a bead keeps to its note through other scales, and a reload" {
 
 test "slack silk is taken in, if that can make it taut" {
   set_time_limit(120s)
-  slack = "moonrise_2.100-0-100000_0-7.100-900000"
-  tab = open_with_reel(slack)
+  slack = webs.slack_pair
+  tab = open(slack, tool: "Reel")
   expect hover(tab, (308, 350)) == "slack"
   reel(tab, (308, 350), 1)
   expect remark(tab) == "That span can't be reeled that way, since it would hang slack."
@@ -125,7 +116,7 @@ test "a drag that's dropped, or that returns to where it began, changes nothing"
 
 test "so does one whose release is lost, or that a change of tool interrupts" {
   set_time_limit(120s)
-  tab = open_with_reel(bridge)
+  tab = open(bridge, tool: "Reel")
   start_drag(tab, middle, above(middle, 2))
   match each("pointermove", "contextmenu", "p") {
     "p" => tab.press("p")
@@ -140,7 +131,7 @@ test "so does one whose release is lost, or that a change of tool interrupts" {
 
 test "a web that another tab saves isn't touched by the drag that it interrupts" {
   set_time_limit(120s)
-  tab = open_with_reel(bridge)
+  tab = open(bridge, tool: "Reel")
   reel(tab, middle, 1)
   start_drag(tab, middle, above(middle, 2))
   tab.store(:local, "piece", "\"{fork}\"")
@@ -151,7 +142,7 @@ test "a web that another tab saves isn't touched by the drag that it interrupts"
 
 test "a tie or a cut takes the bead, and loose spans can't be reeled" {
   set_time_limit(120s)
-  tab = open_with_reel(bridge)
+  tab = open(bridge, tool: "Reel")
   reel(tab, middle, 2)
   tab.click("Spin")
   drag(tab, (602, 288), (455, 715))
@@ -172,7 +163,7 @@ test "a tie or a cut takes the bead, and loose spans can't be reeled" {
 
 test "while one finger reels, others neither reel nor add a bead" {
   set_time_limit(120s)
-  tab = open_with_reel("moonrise_2.100-7.100-542420_3.100-8.100-575000")
+  tab = open("{bridge}_3.100-8.100-575000", tool: "Reel")
   tab.finger_down(css(".web"), 600.0, 288.0)
   tab.finger_down(css(".web"), 600.0, 513.0, finger: 2)
   tab.finger_move(css(".web"), 600.0, 420.0, finger: 2)
@@ -184,11 +175,9 @@ test "while one finger reels, others neither reel nor add a bead" {
   expect link(tab).ends_with("-55_3.100-8.100-575000")
 }
 
-fn click(tab: BrowserTab, place: (Int, Int)) { drag(tab, place, place) }
-
 test "a click puts on a bead for the nearest note, another takes it off, and each can be undone" {
   set_time_limit(120s)
-  tab = open_with_reel(fork)
+  tab = open(fork, tool: "Reel")
   beaded = fork.replace("270743", "270743-64")
   click(tab, left_arm)
   expect shown(tab) == "E4 −48, bead E4" and remark(tab) == "The span has a bead for E4."
@@ -203,7 +192,7 @@ test "a click puts on a bead for the nearest note, another takes it off, and eac
 
 test "a click takes a slack span's bead off, but puts none on" {
   set_time_limit(120s)
-  tab = open_with_reel("moonrise_2.100-0-100000-60_0-7.100-900000")
+  tab = open("moonrise_2.100-0-100000-60_0-7.100-900000", tool: "Reel")
   expect hover(tab, (308, 350)) == "slack, bead C4"
   click(tab, (308, 350))
   click(tab, (308, 350))
@@ -215,7 +204,7 @@ test "a click takes a slack span's bead off, but puts none on" {
 test "a drag to the side isn't a click, and nor is a step that's refused" {
   set_time_limit(120s)
   web = "moonrise_2.100-7.100-100000"
-  tab = open_with_reel(web)
+  tab = open(web, tool: "Reel")
   drag(tab, middle, each((700, 288), above(middle, 1)))
   expect link(tab) == web
 }
@@ -227,7 +216,7 @@ fn fork_notes(tab: BrowserTab) -> List<Text> {
 
 test "Tune brings a span back to its bead's note, and to the nearest once the bead is off" {
   set_time_limit(120s)
-  tab = open_with_reel(fork)
+  tab = open(fork, tool: "Reel")
   reel(tab, left_arm, 3)
   wait(3s)
   reel(tab, middle_of(tab, 2), 7)
@@ -259,10 +248,6 @@ test "a pattern with a bead can be shared, and is kept in Earlier webs" {
   expect listed(tab) == ["Moonrise 17 spans"]
   choose_entry(tab, 0)
   expect link(tab) == beaded
-}
-
-fn press_all(tab: BrowserTab, keys: Str) {
-  for key in keys.split(' ') { tab.press(key) }
 }
 
 // The keys' pointer is left on the bridge.
@@ -297,7 +282,7 @@ test "the keys can click, come back to the start, or drop the span" {
 
 test "on a phone, the note is on the screen and clear of the finger, wherever that goes" {
   set_time_limit(120s)
-  tab = open_with_reel(bridge)
+  tab = open(bridge, tool: "Reel")
   tab.resize(390, 800)
   tab.finger_down(css(".web"), 600.0, 288.0)
   surface = tab.bounding_box(css(".web"))

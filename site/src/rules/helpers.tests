@@ -3,6 +3,7 @@ import ./notes { Scale }
 import ./physics { Effort, Grips }
 import ./piece { Piece }
 import ./pitch
+import ./spans { End }
 import ./taking_in
 import ./trees { Branch, Perch }
 import ./tuning { Bounds }
@@ -31,6 +32,24 @@ pub fn bridge() -> Harp {
   var harp = Harp.bare()
   _ = harp.spin(tip(:left_upper), tip(:right_upper), :moonrise)
   harp.settled()
+}
+
+// Whether a path of silk leads from one tree to the other.
+pub fn are_trees_joined(harp: Harp) -> Bool {
+  var reached = Set<End>()
+  for _ in 0..harp.web.spans.size {
+    found = reached.size
+    for _, span in harp.web.spans {
+      ends = [span.from, span.to]
+      if ends.any(end => reached.has(end) or (end is :perch(it) and it.branch.is_left)) {
+        reached.extend(ends)
+      }
+    }
+
+    if reached.size == found { break }
+  }
+
+  reached.any(end => end is :perch(it) and not it.branch.is_left)
 }
 
 fn tension(harp: Harp, id: Int) -> F64 {

@@ -1,25 +1,7 @@
-import ./helpers { bridge }
+import ./helpers { are_trees_joined, bridge }
 import ./patterns { Pattern }
 import ./physics { Grips }
-import ./spans { End }
 import ./vector { at }
-
-fn are_trees_joined(harp: Harp) -> Bool {
-  var reached = Set<End>()
-  for _ in 0..harp.web.spans.size {
-    found = reached.size
-    for _, span in harp.web.spans {
-      ends = [span.from, span.to]
-      if ends.any(end => reached.has(end) or (end is :perch(it) and it.branch.is_left)) {
-        reached.extend(ends)
-      }
-    }
-
-    if reached.size == found { break }
-  }
-
-  reached.any(end => end is :perch(it) and not it.branch.is_left)
-}
 
 // Makes a stroke as the page does, with the blade at each of these places for one frame.
 fn stroke(edit harp: Harp, places: [Vector]) {

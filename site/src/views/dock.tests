@@ -1,17 +1,9 @@
 import test_tabs { BrowserTab, css, wait }
 import ../audio/speaker { Speaker }
-import ../helpers { SilentSpeaker, drag, heard, open, remark, sounding, spans, sweep, weave }
+import ../helpers { SilentSpeaker, click, heard, open, remark, sounding, spans, sweep, weave }
+import ../rules/webs
 
 with test_tabs, Speaker = SilentSpeaker {}
-
-fn open_and_cut(pattern: Str, place: (Int, Int)) -> BrowserTab {
-  tab = open()
-  weave(tab, pattern)
-  tab.click("Cut")
-  drag(tab, place, place)
-  wait(4s)
-  tab
-}
 
 // Presses Tune, and expects the spans to end up in tune, with none gone slack.
 fn expect_to_tune(tab: BrowserTab, of_slack_spans: Str) {
@@ -25,7 +17,9 @@ fn expect_to_tune(tab: BrowserTab, of_slack_spans: Str) {
 
 test "Tune keeps a span that a cut left barely taut" {
   set_time_limit(120s)
-  tab = open_and_cut("Orb web", (750, 351))
+  tab = open(tool: "Cut")
+  click(tab, (750, 351))
+  wait(4s)
   expect spans(tab) == (67, 5)
   expect_to_tune(tab, "3 spans were taken in.")
   expect spans(tab) == (70, 2)
@@ -33,7 +27,9 @@ test "Tune keeps a span that a cut left barely taut" {
 
 test "Tune keeps every taut span of an orb that has lost a spoke" {
   set_time_limit(120s)
-  tab = open_and_cut("Orb web", (732, 685))
+  tab = open(tool: "Cut")
+  click(tab, (732, 685))
+  wait(4s)
   expect spans(tab) == (59, 13)
   expect_to_tune(tab, "9 spans were taken in. 2 spans stayed slack.")
   expect spans(tab) == (68, 4)
@@ -56,7 +52,10 @@ fn are_alike(a: Map<Int, F64>, b: Map<Int, F64>) -> Bool {
 
 test "Tune keeps every taut span of a cut rosette, and one Undo takes it back" {
   set_time_limit(120s)
-  tab = open_and_cut("Rosette", (673, 309))
+  tab = open(tool: "Cut")
+  weave(tab, "Rosette")
+  click(tab, (673, 309))
+  wait(4s)
   expect spans(tab) == (70, 3)
   untuned = pitches_across(tab)
   expect_to_tune(tab, "1 span was taken in.")
@@ -76,10 +75,9 @@ test "choosing another scale keeps a span that's barely taut" {
 }
 
 test "a span that can't be tuned safely goes on sounding, and the button goes on counting it" {
-  // A stub with no silk is held barely taut, by a thread that's too light to sound. It can go no
-  // higher, and would be slack on the note below. The other tree has an ordinary thread.
+  // The stub is barely taut. It can go no higher, and would be slack on the note below.
   tab = open()
-  tab.visit("/#moonrise_2.100-0-0_0-3.100-223229_6.100-7.100-210000")
+  tab.visit("/#{webs.in_scale(:moonrise, webs.stuck_stub(223_229))}")
   expect spans(tab) == (2, 1)
   tab.type("Scale", "Mist")
   expect remark(tab) == "Tuned to Mist. 1 span changed pitch. 1 span stayed out of tune."
@@ -94,7 +92,7 @@ test "a span that can't be tuned safely goes on sounding, and the button goes on
 
 test "a span that's in the scale but off its bead's note counts as out of tune" {
   tab = open()
-  tab.visit("/#moonrise_2.100-7.100-542420-55")
+  tab.visit("/#{webs.bridge}-55")
   tab.click("Tune 1")
   expect remark(tab) == "Tuned to Moonrise. 1 span changed pitch."
   wait(2s)
@@ -103,7 +101,7 @@ test "a span that's in the scale but off its bead's note counts as out of tune" 
 
 test "and goes on counting, if it would be slack on that note" {
   tab = open()
-  tab.visit("/#moonrise_2.100-7.100-542420-24")
+  tab.visit("/#{webs.bridge}-24")
   tab.click("Tune 1")
   expect remark(tab) == "Tuned to Moonrise. 1 span changed pitch. 1 span stayed out of tune."
   wait(4s)

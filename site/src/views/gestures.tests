@@ -1,6 +1,6 @@
 import test_tabs { BrowserTab, css, wait }
 import ../audio/speaker { Speaker }
-import ../helpers { SilentSpeaker, drag, open, open_bridge, remark, spans, start_drag, weave }
+import ../helpers { SilentSpeaker, drag, link, open, open_bridge, remark, spans, start_drag, weave }
 
 with test_tabs, Speaker = SilentSpeaker {}
 
@@ -75,6 +75,5 @@ test "a thread lands where it was last shown, though the finger slips as it lift
   expect remark(tab) == "The new thread sings D3."
 
   // The link says that it's tied to the very tips of branches 2 and 7.
-  tab.click("Copy a link")
-  expect tab.copied() is some(link) and link.contains("#moonrise_2.100-7.100-")
+  expect link(tab).starts_with("moonrise_2.100-7.100-")
 }

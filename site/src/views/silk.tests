@@ -1,6 +1,7 @@
 import test_tabs { css, open_tab }
 import ../audio/speaker { Speaker }
 import ../helpers { SilentSpeaker, beads, choose_entry, link, open_list, open_two_threads, weave }
+import ../rules/webs
 
 with test_tabs, Speaker = SilentSpeaker {}
 
@@ -15,7 +16,7 @@ test "a bead is saved, shows in another tab, and is kept and pictured in Earlier
   set_time_limit(120s)
   tab = open_two_threads()
   other = open_tab("/")
-  tab.visit("/#moonrise_2.100-7.100-542420-55")
+  tab.visit("/#{webs.bridge}-55")
   expect beads(other) == 0
   tab.click("Tune 1")
   tuned = link(tab)

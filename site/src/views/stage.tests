@@ -1,12 +1,13 @@
 // How the scene and the controls share a screen.
-import test_tabs { BoundingBox, BrowserTab, css, open_blank_tab, open_tab }
+import test_tabs { BoundingBox, BrowserTab, css, open_blank_tab }
 import ../audio/speaker { Speaker }
-import ../helpers { SilentSpeaker, remark, spans, weave }
+import ../helpers { SilentSpeaker, open, remark, spans, weave }
 import ../rules/trees { Branch }
+import ../rules/webs
 
 with test_tabs, Speaker = SilentSpeaker {}
 
-const one_slack = "moonrise_2.100-7.100-900000"
+const twenty_out_of_tune = webs.repeated("{webs.bridge}-84", 20)
 
 fn open_with_touch(web: Str) -> BrowserTab {
   tab = open_blank_tab()
@@ -21,11 +22,8 @@ fn rows(tab: BrowserTab) -> Int {
 
 test "on a phone, the controls take two rows, whatever the Tune button reads" {
   set_time_limit(120s)
-  (web, label) = each(
-    (one_slack, "Take in"),
-    ("moonrise_2.100-7.100-542420", "In tune"),
-    ("moonrise" + "_2.100-7.100-542420-84".repeat(20), "Tune 20"),
-  )
+  (web, label) =
+    each((webs.one_slack, "Take in"), (webs.bridge, "In tune"), (twenty_out_of_tune, "Tune 20"))
   tab = open_with_touch(web)
   expect tab.is_visible(label)
   for (width, height) in [(360, 640), (375, 553), (390, 800)] {
@@ -37,7 +35,7 @@ test "on a phone, the controls take two rows, whatever the Tune button reads" {
 test "on a small phone, a finger can spin from the tips of the lowest branches" {
   set_time_limit(120s)
   (width, height) = each((320, 568), (375, 553), (750, 342), (844, 390))
-  tab = open_with_touch(one_slack)
+  tab = open_with_touch(webs.one_slack)
   tab.resize(width, height)
   weave(tab, "Bare branches")
   tab.click("Spin")
@@ -68,8 +66,7 @@ fn covered_tips(tab: BrowserTab) -> List<Branch> {
 test "at any size, the controls are clear of the tips, in two rows at most, and easy to hit" {
   set_time_limit(180s)
   has_touch = each(true, false)
-  web = "moonrise" + "_2.100-7.100-542420-84".repeat(20)
-  tab = if has_touch { open_with_touch(web) } else { open_tab("/#{web}") }
+  tab = if has_touch { open_with_touch(twenty_out_of_tune) } else { open(twenty_out_of_tune) }
   for width in [320, 360, 375, 412, 480, 520, 568, 640, 667, 750, 810, 844, 932, 1280] {
     for height in [320, 342, 390, 480, 553, 640, 800] {
       tab.resize(width, height)
