@@ -1,3 +1,4 @@
+import ./aim
 import ./harp { Harp, Spot }
 import ./notes { Scale }
 import ./physics { Effort, Grips }
@@ -7,6 +8,7 @@ import ./spans { End }
 import ./taking_in
 import ./trees { Branch, Perch }
 import ./tuning { Bounds }
+import ./vector { Vector }
 
 pub fn read_piece(link: Str) -> Piece { Piece.parse(link) else panic("the link isn't a web") }
 
@@ -32,6 +34,19 @@ pub fn bridge() -> Harp {
   var harp = Harp.bare()
   _ = harp.spin(tip(:left_upper), tip(:right_upper), :moonrise)
   harp.settled()
+}
+
+pub fn is_all_taut_and_in_tune(harp: Harp, scale: Scale) -> Bool {
+  harp.web.spans.all((id, _) => harp.pitch(id) is some(hertz) and scale.is_in_tune(hertz))
+}
+
+// Cuts every span that a line crosses, all at once, and leaves the web still swinging.
+pub fn cut_across(take harp: Harp, from: Vector, to: Vector) -> Harp {
+  for touch in aim.crossed(harp, from, to) {
+    if harp.web.spans.has(touch.span) { _ = harp.cut(touch.span, touch.share) }
+  }
+
+  harp
 }
 
 // Whether a path of silk leads from one tree to the other.

@@ -1,4 +1,5 @@
 import ./helpers { read_piece }
+import ./moves { Moves, made_by }
 import ./trees { scene_height, scene_width }
 
 test "a web that has been cut reads back with the same spans at the same pitches" {
@@ -106,4 +107,30 @@ test "any web that's read, however full, can be cut and read again" (
   }
 
   expect Piece.parse(piece.to_text())?.harp.web.spans.size == piece.harp.web.spans.size
+}
+
+// The spans in order, with the knots numbered as they're met, since a link has its own numbers.
+fn renumbered(harp: Harp) -> List<Span> {
+  var numbers = Map<Int, Int>(), spans = harp.web.spans.values()
+  for edit span in spans {
+    if span.from is :knot(knot) { span.from = :knot(numbers.get_or_insert(knot, numbers.size)) }
+    if span.to is :knot(knot) { span.to = :knot(numbers.get_or_insert(knot, numbers.size)) }
+  }
+
+  spans
+}
+
+test "whatever is spun, cut and tidied, its link has the same ties and silk" (
+  moves: Moves,
+  is_tidied: Bool,
+) {
+  set_time_limit(180s)
+  var harp = made_by(moves)
+  if is_tidied { harp.tidy() }
+  text = Piece { harp, scale: :mist }.to_text()
+  reopened = Piece.parse(text)
+  expect reopened.map(piece => renumbered(piece.harp)) == renumbered(harp)
+
+  // The page tells one web from another by its text.
+  expect reopened?.to_text() == text
 }

@@ -1,4 +1,5 @@
-import ./helpers { bridge, read, sung_by }
+import ./helpers { bridge, read, sung_by, wait_for_rest }
+import ./moves { Moves, at_rest_after, spot_for }
 import ./webs
 
 // What a span sings after each step that it can take one way, and why it can't take another.
@@ -61,4 +62,47 @@ test "a reel gives the same web for the same steps, however it got there" (
   expect winding.turn_to(last) == direct.turn_to(last)
   expect winding.harp().web == direct.harp().web
   expect winding.turn_to(0) is none and winding.harp().web == read(webs.fork).web
+}
+
+// Tries every note in turn, and gives those that the span can hold. `margin` widens the limits.
+fn holdable(resting: Harp, id: Int, scale: Scale, margin: F64) -> List<Int> {
+  List.filled_by(73, i => 36 + i).filter(note => {
+    if not scale.has(note) or resting.loose.has(id) { return false }
+    var trial = copy resting
+    trial.haul_to(Map.of_pairs([(id, notes.hertz_of(note))]))
+    span = trial.web.spans[id]
+    length = trial.settled().pose.length(span)
+    pitch.tension(length, span.rest()) * (1.0 + margin) >= 0.01005
+      and length <= 2.0 * span.rest() * (1.0 + margin)
+  })
+}
+
+test "whatever is spun and cut, a step goes to the next note that the span can hold" (
+  moves: Moves,
+  n: u8,
+  direction: Direction,
+  scale: Scale,
+) {
+  set_time_limit(180s)
+  harp = at_rest_after(moves)
+  :along(id, _) = spot_for(harp, :on_span(n, 0)) else return
+  from = harp.pitch(id).map(notes.note_of) else 0.0
+  all = holdable(harp, id, scale, 0.0)
+  expected = match direction {
+    :up => all.first_where(note => F64(note) > from + 0.08)
+    :down => all.last_where(note => F64(note) < from - 0.08)
+  }
+
+  reeled = step(harp, id, direction, scale) catch _ {
+    expect expected is none
+    return
+  }
+
+  note = expected else panic("it holds no such note")
+
+  // The page moves the web from where it was, and not from where the step left it.
+  var shown = Harp(reeled.web, harp.pose)
+  wait_for_rest(edit shown)
+  expect sung_by(shown, id) == notes.name_of(notes.hertz_of(note))
+  expect shown.web.spans[id].bead.map(bead => Int(bead)) == note
 }

@@ -1,6 +1,6 @@
 import ./helpers { bridge }
 
-test "she walks to her seat, and finds another when it's cut from under her" {
+test "the spider walks to her seat, and finds another when it's cut from under her" {
   var harp = bridge(), spider = Spider(harp)
   spider.seat = :along(0, 0.5)
   while not spider.advance(harp, 0.02) {}

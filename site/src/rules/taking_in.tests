@@ -1,7 +1,10 @@
-import ./aim
-import ./helpers { expect_a_true_press, expect_no_harm, read, read_piece, sung_by_all }
+import ./helpers {
+  cut_across, expect_a_true_press, expect_no_harm, notes_at_rest, read, read_piece, sung_by,
+  sung_by_all, wait_for_rest,
+}
+import ./moves { Move, Moves, Beading, at_rest_after, made_by, spot_for }
 import ./patterns { Pattern }
-import ./vector { Vector, at }
+import ./vector { at }
 import ./webs
 
 fn sung_after_a_press(link: Str) -> Text {
@@ -23,7 +26,7 @@ expect sung_after_a_press(webs.repeated(webs.one_slack, 12)) == "C2 ".repeat(12)
 expect sung_after_a_press("moonrise_2.100-7.100-591500_2.100-7.100-900000") == "D1 C2"
 
 // The stem pulls the halves to about E2 and C3.
-test "the spans that were sounding keep the notes that they were nearest to" {
+test "after taking in, the spans that were sounding keep the notes that they were nearest to" {
   bridge = "moonrise_2.100-0-294000_0-7.100-296000"
   expect sung_by_all(read(bridge)) == "G2 G2 −8"
   expect sung_after_a_press("{bridge}_0-2.50-900000") == "G2 G2 C2"
@@ -37,7 +40,7 @@ test "a span stays slack rather than silence another" {
 }
 
 // The second thread takes so much of the load that the first would be slack on D3.
-test "or than take another off its bead's note" {
+test "a span stays slack rather than take another off its bead's note" {
   expect sung_after_a_press("moonrise_1.100-0-152000_0-1.70-900000{rope}").starts_with("A3 C4 ")
   expect sung_after_a_press("moonrise_1.100-0-152000-50_0-1.70-900000{rope}")
     .starts_with("D3 slack ")
@@ -49,13 +52,13 @@ test "a span that's taken in goes on to its bead's note only if no other has to 
   expect sung_after_a_press("moonrise_2.100-7.100-591500-26_2.100-7.100-900000-84") == "D1 C2"
 }
 
-test "a hanging loop and loose ends are left just as they are" {
+test "a press leaves a hanging loop and loose ends just as they are" {
   harp = read(each(webs.hanging_loop, webs.cut_bridge))
   expect press(harp, :moonrise).harp.web == harp.web
 }
 
 // The first span would be slack on its bead's note.
-test "so is a web that's as near to in tune as it can get" {
+test "a press leaves a web that's as near to in tune as it can get just as it is" {
   harp = read("moonrise_2.100-0-485394-12_0-7.100-142475_0-4.100-420312")
   expect harp.out_of_tune(:moonrise) == 1 and press(harp, :moonrise).harp.web == harp.web
 }
@@ -79,15 +82,12 @@ fn with_beads(pattern: Pattern) -> Harp {
   harp
 }
 
-fn cut_across(take harp: Harp, from: Vector, to: Vector) -> Harp {
-  for touch in aim.crossed(harp, from, to) {
-    if harp.web.spans.has(touch.span) { _ = harp.cut(touch.span, touch.share) }
-  }
-
-  harp.settled()
+// The web at rest, once it's cut along a line from the top of the scene to near its bottom.
+fn cut_down(take harp: Harp, top: F64, bottom: F64) -> Harp {
+  cut_across(harp, at(top, 20.0), at(bottom, 680.0)).settled()
 }
 
-fn cut_orb() -> Harp { cut_across(plain(:orb), at(820.0, 20.0), at(820.0, 680.0)) }
+fn cut_orb() -> Harp { cut_down(plain(:orb), 820.0, 820.0) }
 
 test "one press brings back 21 of the 23 spans that a cut down the orb slackens" {
   before = cut_orb()
@@ -99,14 +99,14 @@ test "one press brings back 21 of the 23 spans that a cut down the orb slackens"
 test "wherever a pattern is cut across, a press does no harm, and its counts come true" {
   set_time_limit(180s)
   (top, bottom) = each((820.0, 820.0), (600.0, 610.0), (860.0, 300.0), (400.0, 500.0))
-  harp = cut_across(plain(each(Pattern.orb, :rosette)), at(top, 20.0), at(bottom, 680.0))
+  harp = cut_down(plain(each(Pattern.orb, :rosette)), top, bottom)
   expect_a_true_press(harp, :moonrise)
 }
 
-test "wherever one with a bead on every span is cut across, press after press does no harm" {
+test "wherever a pattern full of beads is cut across, press after press does no harm" {
   set_time_limit(180s)
   (top, bottom) = (each(330.0, 540.0, 680.0), each(330.0, 520.0, 800.0))
-  var harp = cut_across(with_beads(each(Pattern.orb, :rosette)), at(top, 20.0), at(bottom, 680.0))
+  var harp = cut_down(with_beads(each(Pattern.orb, :rosette)), top, bottom)
   for _ in 0..3 {
     pressed = press(harp, :moonrise).harp
     _ = expect_no_harm(harp, pressed, :moonrise)
@@ -146,7 +146,7 @@ test "a span stays off its bead's note rather than take others off theirs" {
   expect in_tune(press(harp, :blossom).harp, :blossom) == in_tune(harp, :blossom)
 }
 
-test "and the rest of that web is still tuned" {
+test "a press still tunes the rest of a web whose beads are at odds" {
   harp = read("{webs.beads_at_odds}_7.100-8.100-200000")
   expect not harp.is_in_tune(13, :blossom)
   after = press(harp, :blossom).harp
@@ -166,7 +166,7 @@ test "where only some spans can be tuned, those that would pull another out of t
 
 test "none of five presses on a cut rosette full of beads takes a span off its note" {
   set_time_limit(180s)
-  var harp = cut_across(with_beads(:rosette), at(580.0, 20.0), at(380.0, 680.0))
+  var harp = cut_down(with_beads(:rosette), 580.0, 380.0)
   for _ in 0..5 {
     kept = in_tune(harp, :moonrise)
     harp = press(harp, :moonrise).harp
@@ -186,19 +186,69 @@ test "a span isn't taken in so far that it can't be heard" {
   expect_a_true_press(harp, :mist)
 }
 
-test "nor is one on a cut orb full of beads" {
-  harp = cut_across(with_beads(:orb), at(540.0, 20.0), at(520.0, 680.0))
+test "a press on a cut orb full of beads takes in 35 spans or more, and all can be heard" {
+  harp = cut_down(with_beads(:orb), 540.0, 520.0)
   after = press(harp, :moonrise).harp
   expect too_high(after) == [] and tally(harp, after).taken_in >= 35
 }
 
 // G9, which is note 127, is 12,544 Hz.
-test "nor is a sounding span taken to a bead's note that can't be heard" {
+test "a press takes no sounding span to a bead's note that can't be heard" {
   expect sung_after_a_press("{webs.bridge}-127") == "D3"
 }
 
 // The stub sings F♯9 −28, which is nearer to G9 than to E9. With no silk, it's at 25 kHz.
-test "nor to a nearest note that can't be heard, unless it was that high already" {
+test "a press takes no span to a nearest note that can't be heard, unless it was that high already" {
   expect sung_after_a_press("moonrise_2.100-0-6500_0-3.100-197000") == "E9 G4"
   expect sung_after_a_press("moonrise_2.100-0-0_0-3.100-210000") == "G10 D4"
+}
+
+// Choosing the scale would pull a slack stub with no silk taut, and leave it at 25 kHz.
+test "a press lets out a stub that it pulls taut, until it can be heard" {
+  moves: List<Move> = [
+    :cut(0, 0),
+    :wait,
+    :spin(:on_end(0), :on_span(1, 0)),
+    :spin(:on_end(1), :on_span(0, 0)),
+    :spin(:on_span(2, 0), :on_span(0, 40)),
+  ]
+  harp = at_rest_after(moves, beading: [(0, 36), (2, 36)])
+  expect_a_true_press(harp, :midnight)
+  expect notes_at_rest(press(harp, :midnight).harp).has("F9")
+}
+
+// One span is let out until it's slack. Where it's the only one, it's also reeled and tuned by
+// hand.
+test "whatever is spun, a press takes a slack span to the note of Reel's first step" (
+  moves: Moves,
+  n: u8,
+  scale: Scale,
+) {
+  set_time_limit(180s)
+  var harp = made_by(moves.filter(move => move is not :cut(_, _)))
+  :along(id, _) = spot_for(harp, :on_span(n, 0)) else return
+  var web = harp.web
+  web.set_silk(id, 2 * web.spans[id].silk + 50_000)
+  harp = Harp(web, harp.pose)
+  harp.tune(scale)
+  wait_for_rest(edit harp)
+  if harp.slack_spans() != [id] or harp.out_of_tune(scale) > 0 { return }
+
+  var by_hand = reeling.step(harp, id, :up, scale) catch _ { return }
+  first = by_hand.pitches()[id]
+  if not by_hand.slack_spans().is_empty() { return }
+  by_hand.set_bead(id, none)
+  by_hand.tune(scale)
+  if not notes.sound_alike(by_hand.settled().pitches()[id], first) { return }
+  expect sung_by(press(harp, scale).harp, id) == notes.name_of(first)
+}
+
+test "whatever is spun, cut and beaded, a press does no harm, and its counts come true" (
+  moves: Moves,
+  beading: Beading,
+  scale: Scale,
+) {
+  set_time_limit(180s)
+  harp = at_rest_after(moves, beading)
+  expect_a_true_press(harp, scale)
 }
