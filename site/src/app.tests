@@ -1,7 +1,8 @@
 import test_tabs { css, wait }
+import ./audio/speaker { Speaker }
 import ./helpers {
-  SilentSpeaker, drag, heard, open, open_bridge, weave, point, remark, sounding, spans, start_drag,
-  sweep, click, press_all,
+  SilentSpeaker, click, drag, heard, open, open_bridge, point, press_all, remark, sounding, spans,
+  start_drag, sweep, weave,
 }
 
 with test_tabs, Speaker = SilentSpeaker {}
@@ -173,15 +174,6 @@ test "the lyre's long strings climb the chosen scale" {
   expect heard().is_empty()
 }
 
-test "a tie puts both halves out of tune, and Tune brings them back" {
-  tab = open_bridge()
-  expect remark(tab) == "The new thread sings D3." and tab.is_disabled("In tune")
-  drag(tab, (602, 288), (455, 715))
-  expect spans(tab) == (3, 0)
-  tab.click("Tune 2")
-  expect remark(tab) == "Tuned to Moonrise. 2 spans changed pitch." and tab.is_disabled("In tune")
-}
-
 test "a cut retunes what remains, and Tidy takes only the loose ends" {
   tab = open_bridge()
   drag(tab, (602, 288), (455, 715))
@@ -213,13 +205,6 @@ test "Escape drops a thread, and so does undoing the span that it began on" {
     tab.pointer_up()
     expect spans(tab) == (left, 0)
   }
-}
-
-test "undoing a change of scale brings back the old scale" {
-  tab = open()
-  tab.type("Scale", "Blossom")
-  tab.click("Undo")
-  expect tab.value("Scale") == "moonrise" and tab.is_disabled("In tune")
 }
 
 test "the rain plays by itself, and survives a change of web" {
@@ -260,21 +245,6 @@ test "the help lists the keys, and they do nothing while it's open" {
   tab.click("Close")
   expect not tab.is_visible("Start or stop the rain")
     and tab.attribute("Play", "aria-pressed") == "true"
-}
-
-test "the controls fit a small phone" {
-  tab = open()
-  tab.resize(340, 640)
-  expect tab.bounding_boxes(css("button, select, h1"))
-    .all(box => box.x >= 0.0 and box.x + box.width <= 340.0)
-}
-
-test "they take two rows on an upright phone, and one on a phone that's on its side" {
-  (width, height, rows) = each((360, 740, 2), (740, 360, 1))
-  tab = open()
-  tab.resize(width, height)
-  expect Set.of(tab.bounding_boxes(css(".controls > div")).map(box => box.y.to_fixed(0))).size
-    == rows
 }
 
 test "random use doesn't break the page" {

@@ -20,7 +20,29 @@ fn rows(tab: BrowserTab) -> Int {
   Set.of(tab.bounding_boxes(css(".controls > div")).map(box => box.y.to_fixed(0))).size
 }
 
-test "on a phone, the controls take two rows, whatever the Tune button reads" {
+test "the controls fit a small phone" {
+  tab = open()
+  tab.resize(340, 640)
+  expect tab.bounding_boxes(css("button, select, h1"))
+    .all(box => box.x >= 0.0 and box.x + box.width <= 340.0)
+}
+
+test "the controls take two rows on an upright phone, and one on a phone that's on its side" {
+  (width, height, count) = each((360, 740, 2), (740, 360, 1))
+  tab = open()
+  tab.resize(width, height)
+  expect rows(tab) == count
+}
+
+test "with a mouse, the controls keep to two rows on a phone while the button reads Take in" {
+  tab = open(webs.one_slack)
+  tab.type("Scale", "Midnight")
+  expect tab.is_enabled("Take in")
+  tab.resize(each(360, 390), 800)
+  expect rows(tab) == 2
+}
+
+test "on a touch screen, the controls take two rows, whatever the Tune button reads" {
   set_time_limit(120s)
   (web, label) =
     each((webs.one_slack, "Take in"), (webs.bridge, "In tune"), (twenty_out_of_tune, "Tune 20"))

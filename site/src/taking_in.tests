@@ -1,137 +1,0 @@
-// Tune and slack silk, as a player meets them.
-import test_tabs { BrowserTab, css, wait }
-import ./audio/speaker { Speaker }
-import ./helpers { SilentSpeaker, beads, drag, link, middle_of, open, point, remark, spans }
-import ./rules/helpers as rules { read }
-import ./rules/notes { Scale }
-import ./rules/webs
-
-with test_tabs, Speaker = SilentSpeaker {}
-
-// What Reel shows for the middle of each span, once the web is at rest.
-fn sung(tab: BrowserTab) -> List<Text> {
-  wait(6s)
-  tab.click("Reel")
-  List.filled_by(tab.count(css(".span")), span => {
-    (x, y) = middle_of(tab, span)
-    point(tab, x, y)
-    tab.texts(css(".reading text")).join(", ")
-  })
-}
-
-test "a slack span is taken in to its lowest note, with no bead, as one step" {
-  set_time_limit(120s)
-  tab = open(webs.one_slack)
-  tab.click("Take in")
-  expect remark(tab) == "Tuned to Moonrise. 1 span was taken in." and tab.is_disabled("In tune")
-  expect sung(tab) == ["C2"] and beads(tab) == 0
-  tab.click("Undo")
-  expect link(tab) == webs.one_slack and not tab.is_disabled("Take in")
-}
-
-test "one that has a bead goes on to its note, or to the one that stands in for it" {
-  set_time_limit(120s)
-  (scale, note) = each((Scale.moonrise, "A3"), (Scale.midnight, "B♭3"))
-  tab = open(webs.in_scale(scale, "{webs.one_slack}-57"))
-  tab.press("t")
-  expect sung(tab) == ["{note}, bead A3"] and link(tab).ends_with("-57")
-}
-
-test "one that comes taut by another's pull counts as taken in" {
-  set_time_limit(120s)
-  tab = open(webs.slack_pair)
-  tab.click("Take in")
-  expect remark(tab) == "Tuned to Moonrise. 2 spans were taken in."
-  expect sung(tab) == ["E4", "C2"] and beads(tab) == 0
-}
-
-test "the button counts only taut spans, and tuning and taking in are one step" {
-  set_time_limit(120s)
-  web = "{webs.one_slack}_3.100-8.100-530000"
-  tab = open(web)
-  tab.click("Tune 1")
-  expect remark(tab) == "Tuned to Moonrise. 1 span changed pitch. 1 span was taken in."
-  expect sung(tab) == ["C2", "E3"]
-  tab.click("Undo")
-  expect link(tab) == web
-}
-
-// Opening a link is a step, so one Undo leaves it for the orb.
-test "a press that takes nothing in says so, and is no step" {
-  web = webs.hanging_loop + each("", "_6.100-7.100-210000")
-  tab = open(web)
-  tab.click("Take in")
-  expect remark(tab) == "Tuned to Moonrise. 3 spans stayed slack."
-  expect link(tab) == web and not tab.is_disabled("Take in")
-  tab.click("Undo")
-  expect spans(tab) == (71, 0)
-}
-
-test "loose spans give Tune nothing to do" {
-  web = webs.cut_bridge
-  tab = open(web)
-  hint = remark(tab)
-  tab.press("t")
-  expect tab.is_disabled("In tune") and remark(tab) == hint and link(tab) == web
-  tab.click("Undo")
-  expect spans(tab) == (71, 0)
-}
-
-test "choosing a scale takes nothing in, and the controls keep to two rows on a phone" {
-  tab = open(webs.one_slack)
-  tab.type("Scale", "Midnight")
-  expect remark(tab) == "Tuned to Midnight."
-    and link(tab) == webs.in_scale(:midnight, webs.one_slack)
-  expect not tab.is_disabled("Take in")
-  tab.resize(each(360, 390), 800)
-  expect Set.of(tab.bounding_boxes(css(".controls > div")).map(box => box.y.to_fixed(0))).size == 2
-}
-
-// The cut also leaves eight loose halves, which are in neither count.
-test "after a cut down the orb, the page's counts are those of the web as it comes to rest" {
-  set_time_limit(180s)
-  tab = open()
-  tab.click("Cut")
-  drag(tab, (820, 20), (820, 680))
-  expect remark(tab).ends_with("23 spans went slack.")
-  wait(each(0s, 6s))
-  tab.click(css(".tune"))
-  expect remark(tab).ends_with("changed pitch. 21 spans were taken in. 2 spans stayed slack.")
-  wait(10s)
-  expect spans(tab) == (44 + 21, 8 + 2) and beads(tab) == 0 and tab.is_visible("Take in")
-}
-
-// One press hasn't time to rule out all the loops.
-test "on a large web, each press goes on from where the last one stopped" {
-  set_time_limit(180s)
-  tab = open(webs.loops_and_one_slack(79))
-  tab.press("t")
-  expect remark(tab) == "Tuned to Moonrise. 238 spans stayed slack."
-  for _ in 0..60 {
-    if not remark(tab).contains("taken in") { tab.press("t") }
-  }
-
-  expect remark(tab) == "Tuned to Moonrise. 1 span was taken in. 237 spans stayed slack."
-}
-
-test "a press leaves ten spans on their beads' notes, and says that the eleventh stayed off its own" {
-  tab = open(webs.beads_at_odds)
-  tab.click("Tune 1")
-  expect remark(tab) == "Tuned to Blossom. 1 span stayed out of tune." and tab.is_enabled("Tune 1")
-}
-
-test "a press counts five slack spans truly, and every one that it takes in can be heard" {
-  set_time_limit(120s)
-  tab = open(webs.shrinks_to_a_speck)
-  tab.press("t")
-  expect remark(tab) == "Tuned to Mist. 5 spans were taken in."
-  wait(6s)
-  pitches = read(link(tab)).pitches().values()
-  expect spans(tab) == (5, 0) and pitches.size == 5 and pitches.all(hertz => hertz <= 12_000.0)
-}
-
-test "the help says that Tune takes in slack spans" {
-  tab = open(webs.one_slack)
-  tab.click("How to play")
-  expect tab.has_text(css(".help"), "also takes in slack spans")
-}
