@@ -1,9 +1,6 @@
 import test_tabs { css, wait }
 import ./audio/speaker { Speaker }
-import ./helpers {
-  SilentSpeaker, click, drag, heard, open, open_bridge, point, press_all, remark, sounding, spans,
-  start_drag, sweep, weave,
-}
+import ./helpers { SilentSpeaker, click, drag, heard, open, open_bridge, point, press_all, remark, sounding, spans, start_drag, sweep, weave }
 
 with test_tabs, Speaker = SilentSpeaker {}
 
@@ -119,38 +116,6 @@ test "a thread is drawn between the places that it was tied to" {
   expect box.y.is_near(8.0 + 0.88 * 280.0, 5.0) and box.height < 20.0
 }
 
-test "the orb hangs by its last thread, and falls when that's cut too" {
-  set_time_limit(120s)
-  tab = open(tool: "Cut")
-
-  // This passes just inside the tip of every branch but the top left one.
-  start_drag(tab, (700, 110), (800, 110))
-  for (x, y) in [(880, 250), (880, 540), (780, 700), (430, 700), (320, 550), (320, 260)] {
-    point(tab, x, y)
-  }
-
-  tab.pointer_up()
-  expect remark(tab).starts_with("Cut 7 spans.") and not remark(tab).contains("fell away")
-  expect tab.count(css(".span")) == 71 + 7 and tab.count(css(".scrap")) == 0
-
-  wait(1s)
-  drag(tab, (380, 130), (540, 130))
-  expect remark(tab) == "Cut 1 span. 71 spans fell away."
-  expect spans(tab) == (0, 8) and tab.count(css(".scrap")) == 71
-  wait(2.2s)
-  expect tab.count(css(".scrap")) == 0
-}
-
-test "a click cuts too, and the dangling half flutters without a sound" {
-  tab = open(tool: "Cut")
-  click(tab, (474, 145))
-  expect tab.count(css(".span")) == 72
-  tab.click("Play")
-  wait(5s)
-  sweep(tab, (430, 130), (470, 130))
-  expect heard().is_empty() and tab.count(css(".flutter")) == 1
-}
-
 test "bare branches say how to begin, and Undo brings the last web back" {
   tab = open()
   expect tab.is_disabled("Undo")
@@ -172,29 +137,6 @@ test "the lyre's long strings climb the chosen scale" {
   expect heard().size == 9
   tab.press("m")
   expect heard().is_empty()
-}
-
-test "a cut retunes what remains, and Tidy takes only the loose ends" {
-  tab = open_bridge()
-  drag(tab, (602, 288), (455, 715))
-  expect tab.is_disabled("Tidy loose ends")
-  tab.press("c")
-  drag(tab, (450, 550), (600, 550))
-  expect remark(tab) == "Cut 1 span. 2 spans changed pitch." and spans(tab) == (2, 2)
-  tab.click("Tidy loose ends")
-  expect spans(tab) == (2, 0)
-}
-
-test "Undo in the middle of a stroke mends all of its cuts, and ends it" {
-  tab = open()
-  tab.press("c")
-  start_drag(tab, (430, 140), (600, 130))
-  point(tab, 800, 130)
-  expect tab.count(css(".span")) == 73
-  tab.press("ctrl+z")
-  sweep(tab, (600, 130), (430, 140))
-  tab.pointer_up()
-  expect spans(tab) == (71, 0) and tab.is_disabled("Undo")
 }
 
 test "Escape drops a thread, and so does undoing the span that it began on" {

@@ -80,6 +80,12 @@ pub fn drag(tab: BrowserTab, from: (Int, Int), to: (Int, Int)) {
 
 pub fn click(tab: BrowserTab, place: (Int, Int)) { drag(tab, place, place) }
 
+// Tries each sign that the mouse's release is lost. The menu may open over anything.
+pub fn lose_release(tab: BrowserTab) {
+  (target, event) = each((".web", "pointermove"), (".web", "contextmenu"), ("h1", "contextmenu"))
+  tab.fire_event(css(target), event)
+}
+
 // The keys have spaces between them.
 pub fn press_all(tab: BrowserTab, keys: Str) {
   for key in keys.words() { tab.press(key) }
