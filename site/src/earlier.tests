@@ -25,7 +25,7 @@ test "a web that New web replaced can be had back after a reload, as a step that
   expect spans(tab) == (17, 0)
 }
 
-test "so can one that a change to a link's web replaced" {
+test "a web that a change to a link's web replaced can be had back after a reload" {
   set_time_limit(120s)
   tab = open_fork()
   tab.visit("/#{webs.from_a_friend}")

@@ -122,7 +122,7 @@ test "a tab that was left open doesn't save its old web over one that was made s
   expect shown(open()) == ("mist", (17, 0))
 }
 
-test "nor does a tab that was left open on a link" {
+test "a tab that was left open on a link doesn't save its old web over a newer one" {
   visitor = open_tab(one_thread)
   weave(open(), "Lyre")
   expect spans(visitor) == (1, 0)
@@ -183,7 +183,7 @@ test "a tab that slept keeps a web that it couldn't save" {
   expect spans(tab) == (17, 0)
 }
 
-test "and a change to its own web that it couldn't save" {
+test "a tab that slept keeps a change to its own web that it couldn't save" {
   tab = open_two_threads()
   tab.set_storage_full(true)
   tab.type("Scale", "Midnight")
@@ -211,7 +211,7 @@ test "a saved web that can't be read says so, as the orb opens" {
   expect tab.is_visible(unreadable) and spans(tab) == (71, 0)
 }
 
-test "a first visit doesn't say so, and nor does a web that reads" {
+test "neither a first visit nor a saved web that reads is said to be unreadable" {
   expect not open().is_visible(unreadable)
   tab = open_two_threads()
   expect not tab.is_visible(unreadable) and spans(tab) == (0, 2)

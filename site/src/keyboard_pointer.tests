@@ -1,6 +1,6 @@
-import test_tabs { BrowserTab, css }
+import test_tabs { BrowserTab, css, wait }
 import ./audio/speaker { Speaker }
-import ./helpers { SilentSpeaker, link, open }
+import ./helpers { SilentSpeaker, heard, link, open, press_all, remark, weave }
 import ./rules/trees { Branch }
 
 with test_tabs, Speaker = SilentSpeaker {}
@@ -43,4 +43,19 @@ test "the keys can point at both ends of every branch" {
   tab.visit("/#mist")
   steer(tab, goal.x, goal.y)
   expect at(drawn_at(tab, "cx"), drawn_at(tab, "cy")).distance_to(goal) < 1.0
+}
+
+test "a thread can be spun and plucked with the keys alone" {
+  tab = open()
+  weave(tab, "Bare branches")
+  tab.press_in(css(".web"), "s")
+  press_all(tab, "{"left ".repeat(9)}{"up ".repeat(4)}space {"right ".repeat(19)}space")
+
+  // 320 units at a tension of 0.146 would sound 239 Hz, which is just nearer A3 than C4.
+  expect remark(tab) == "The new thread sings A3."
+  wait(7s)
+  press_all(tab, "left ".repeat(9))
+  expect heard().is_empty()
+  tab.press("up")
+  expect heard() == ["A3"]
 }

@@ -255,3 +255,5 @@ test "undoing a change of scale brings back the old scale" {
   tab.click("Undo")
   expect tab.value("Scale") == "moonrise" and tab.is_disabled("In tune")
 }
+
+

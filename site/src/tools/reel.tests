@@ -1,11 +1,11 @@
 // The Reel tool, as a player meets it.
 import test_tabs { BrowserTab, css, open_tab, wait }
-import ./audio/speaker { Speaker }
-import ./helpers {
-  SilentSpeaker, beads, drag, choose_entry, heard, link, listed, middle_of, open, point, remark,
-  spans, start_drag, weave, click, press_all,
+import ../audio/speaker { Speaker }
+import ../helpers {
+  SilentSpeaker, beads, choose_entry, click, drag, heard, link, listed, middle_of, open, point,
+  press_all, remark, spans, start_drag, weave,
 }
-import ./rules/webs { bridge, fork }
+import ../rules/webs { bridge, fork }
 
 with test_tabs, Speaker = SilentSpeaker {}
 
@@ -101,7 +101,7 @@ test "slack silk is taken in, if that can make it taut" {
   expect remark(tab) == "The span sings C2." and spans(tab) == (2, 0)
 }
 
-test "a drag that's dropped, or that returns to where it began, changes nothing" {
+test "a reel that's dropped, or that returns to where it began, changes nothing" {
   set_time_limit(120s)
   tab = open()
   orb = link(tab)
@@ -114,7 +114,7 @@ test "a drag that's dropped, or that returns to where it began, changes nothing"
   expect link(tab) == orb and beads(tab) == 0 and tab.is_disabled("Undo")
 }
 
-test "so does one whose release is lost, or that a change of tool interrupts" {
+test "a reel changes nothing if its release is lost, or a change of tool interrupts it" {
   set_time_limit(120s)
   tab = open(bridge, tool: "Reel")
   start_drag(tab, middle, above(middle, 2))
