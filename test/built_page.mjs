@@ -1,7 +1,8 @@
 #!/usr/bin/env node
-// Tries the built page in Chromium, for what page tests only simulate: the time that a step of
-// Reel or a press of Tune takes, and that a full list takes to open, and a full storage, which still
-// takes a write that's no longer than the last.
+// Tries the built page in Chromium, for what page tests can't do or only simulate:
+// - the time that a step of Reel or a press of Tune takes, and that a full list takes to open;
+// - a full storage, which still takes a write that's no longer than the last;
+// - a window that loses the focus, and a clipboard that refuses a link.
 import assert from "node:assert/strict"
 import { spawn } from "node:child_process"
 import { once } from "node:events"
@@ -51,6 +52,10 @@ async function expectCount(selector, count) {
   for (let tries = 0; tries < 1200 && (await found()) !== count; tries++) await sleep(50)
   assert.equal(await found(), count, selector)
 }
+
+const textOf = selector => run(it => document.querySelector(it).textContent, selector)
+const press = label => run(it => document.querySelector(`[aria-label="${it}"]`).click(), label)
+const savedWeb = () => run(() => JSON.parse(localStorage.getItem("piece")))
 
 async function load(spans) {
   await send("Page.navigate", { url: "about:blank" })
@@ -103,7 +108,7 @@ async function timeSteps(x, y, steps) {
   for (let step = 1; step <= steps; step++) {
     const before = await secondsWorked("ScriptDuration")
     await mouse("mouseMoved", x, y - 30 * step - 10)
-    notes.push(await run(() => document.querySelector(".reading .note").textContent))
+    notes.push(await textOf(".reading .note"))
     times.push((await secondsWorked("ScriptDuration")) - before)
   }
 
@@ -125,10 +130,46 @@ async function timePress(name, fewest, limit) {
   await send("Input.dispatchKeyEvent", { type: "keyDown", key: "t", code: "KeyT" })
   await send("Input.dispatchKeyEvent", { type: "keyUp", key: "t", code: "KeyT" })
   const seconds = (await secondsWorked("ScriptDuration")) - before
-  const remark = await run(() => document.querySelector(".remark").textContent)
+  const remark = await textOf(".remark")
   console.log(`A press on ${name} took ${seconds.toFixed(2)} s. ${remark}`)
   assert(seconds < limit)
   assert(Number(remark.match(/(\d+) spans? \w+ taken in/)?.[1]) >= fewest)
+}
+
+async function openFresh() {
+  await run(() => localStorage.clear())
+  await load(71)
+}
+
+async function expectStrokeToEndWithTheFocus() {
+  await openFresh()
+  await chooseTool("Cut")
+  await mouse("mousePressed", 430, 140)
+  await mouse("mouseMoved", 600, 130)
+  await expectCount(".span", 72)
+  await run(async () => {
+    dispatchEvent(new Event("blur"))
+    await new Promise(requestAnimationFrame)
+  })
+
+  assert.equal(await textOf(".remark"), "Cut 1 span. 51 spans changed pitch. 18 spans went slack.")
+  await mouse("mouseMoved", 800, 130)
+  await mouse("mouseReleased", 800, 130)
+  await expectCount(".span", 72)
+  await press("Undo")
+  await expectCount(".span:not(.slack)", 71)
+  await expectCount(".span", 71)
+}
+
+async function expectRefusedLinkInTheAddress() {
+  await openFresh()
+  await choose("Lyre")
+  await run(() => { navigator.clipboard.writeText = () => Promise.reject(new DOMException("", "NotAllowedError")) })
+  await press("Copy a link")
+  await expectCount(".toast", 1)
+  assert.match(await textOf(".toast"), /The link couldn't be copied, so it's in the address bar\./)
+  assert.equal(await run(() => location.hash), `#${await savedWeb()}`)
+  await expectCount(".span", 17)
 }
 
 // Fifteen rings on eight spokes make 240 spans. The innermost come first, which is slowest to read.
@@ -201,6 +242,9 @@ try {
     await cutDown(top, bottom)
     await timePress(`the ${pattern.toLowerCase()} cut at ${top}`, fewest, 2)
   }
+
+  await expectStrokeToEndWithTheFocus()
+  await expectRefusedLinkInTheAddress()
 } finally {
   sessionId = undefined
   await Promise.all([once(chromium, "exit"), send("Browser.close")])

@@ -1,7 +1,8 @@
 // Undo, and what a new web does to the page. keeping.tests has saving, links and other tabs.
 import test_tabs
 import ./audio/speaker { Speaker }
-import ./helpers { SilentSpeaker, heard, open, open_bridge, remark, spans }
+import ./helpers { SilentSpeaker, beads, heard, open, open_bridge, point, press_all, remark, spans }
+import ./rules/webs
 
 with test_tabs, Speaker = SilentSpeaker {}
 
@@ -22,4 +23,20 @@ test "a new web doesn't carry on the old one's ringing" {
   expect heard().size == 1
   helpers.weave(tab, "Lyre")
   expect heard().is_empty()
+}
+
+// Each click puts a bead on or takes it off.
+test "Undo goes back 100 steps" {
+  set_time_limit(180s)
+  tab = open(webs.bridge, tool: "Reel")
+  point(tab, 600, 288)
+  for _ in 0..101 {
+    tab.pointer_down()
+    tab.pointer_up()
+  }
+
+  press_all(tab, "ctrl+z ".repeat(99))
+  expect tab.is_enabled("Undo") and beads(tab) == 0
+  tab.click("Undo")
+  expect tab.is_disabled("Undo") and beads(tab) == 1
 }

@@ -2,8 +2,8 @@
 import test_tabs { BrowserTab, css, open_tab, wait }
 import ../audio/speaker { Speaker }
 import ../helpers {
-  SilentSpeaker, beads, choose_entry, click, drag, heard, link, listed, middle_of, open, point,
-  press_all, remark, spans, start_drag, weave,
+  SilentSpeaker, beads, choose_entry, click, drag, heard, link, listed, middle_of, open, open_fork,
+  point, press_all, remark, saved, spans, start_drag, weave,
 }
 import ../rules/webs { bridge, fork }
 
@@ -295,4 +295,26 @@ test "on a phone, the note is on the screen and clear of the finger, wherever th
     expect note.x > 0.0 and note.x + note.width < 390.0 and note.y > 0.0 and note.height > 20.0
     expect note.y < finger_y and (note.x + note.width / 2.0 - finger_x).abs() > 60.0
   }
+}
+
+test "a press on nothing, or a step down on a slack span, says why it changes nothing" {
+  tab = open(webs.one_slack, tool: "Reel")
+  click(tab, (600, 60))
+  expect remark(tab) == "Press on a span to reel it."
+  drag(tab, (619, 633), (619, 673))
+  expect remark(tab) == "That span is slack already. Reel it up to take it in."
+  expect link(tab) == webs.one_slack
+}
+
+test "reeling a link's web lists the player's own, which one Undo saves again" {
+  set_time_limit(120s)
+  tab = open_fork()
+  own = saved(tab)
+  tab.visit("/#{webs.from_a_friend}")
+  tab.click("Reel")
+  drag(tab, middle, (600, 250))
+  expect remark(tab) == "The span sings E3." and saved(tab) == "mist_2.100-7.100-530858-52"
+  expect listed(tab) == ["Moonrise 3 spans"]
+  tab.click("Undo")
+  expect saved(tab) == own and listed(tab) == ["Moonrise 3 spans"]
 }

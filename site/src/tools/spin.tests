@@ -5,6 +5,7 @@ import ../helpers {
   SilentSpeaker, click, drag, heard, lose_release, open, open_bridge, point, remark, spans,
   start_drag,
 }
+import ../rules/webs
 
 with test_tabs, Speaker = SilentSpeaker {}
 
@@ -91,4 +92,20 @@ test "when two fingers cast from one span, the first to land splits it from unde
   expect tab.count(css(".cast")) == 0
   tab.finger_up(finger: 2)
   expect spans(tab) == (3, 0) and remark(tab) == "Silk needs a branch or a thread at each end."
+}
+
+test "a thread along one span, or along one branch, is refused" {
+  tab = open(webs.bridge, tool: "Spin")
+  drag(tab, (450, 289), (750, 284))
+  expect remark(tab) == "There's silk there already."
+  drag(tab, (450, 100), (300, 112))
+  expect remark(tab) == "Cast it across to a different branch." and spans(tab) == (1, 0)
+}
+
+test "a 241st span is refused" {
+  set_time_limit(120s)
+  tab = open(webs.repeated(webs.one_slack, 240), tool: "Spin")
+  drag(tab, (450, 100), (770, 85))
+  expect remark(tab) == "The spider is out of silk. Cut some away, and tidy up."
+  expect spans(tab) == (0, 240)
 }

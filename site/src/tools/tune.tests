@@ -256,4 +256,20 @@ test "undoing a change of scale brings back the old scale" {
   expect tab.value("Scale") == "moonrise" and tab.is_disabled("In tune")
 }
 
+// The bead is for G9, which is 12,544 Hz.
+test "a press won't follow a bead above 12 kHz, but choosing a scale does" {
+  web = "{webs.bridge}-127"
+  tab = open(web)
+  tab.click("Tune 1")
+  expect remark(tab) == "Tuned to Moonrise. 1 span stayed out of tune." and link(tab) == web
+  tab.type("Scale", "Midnight")
+  expect remark(tab) == "Tuned to Midnight. 1 span changed pitch." and tab.is_disabled("In tune")
+  expect link(tab) == "midnight_2.100-7.100-15636-127"
+}
 
+test "choosing a scale may take spans off their beads' notes" {
+  tab = open(webs.in_scale(:mist, webs.beads_at_odds))
+  tab.type("Scale", "Blossom")
+  expect remark(tab) == "Tuned to Blossom. 3 spans changed pitch. 2 spans stayed out of tune."
+  expect tab.is_enabled("Tune 2")
+}
