@@ -73,6 +73,11 @@ pub fn Harp.pitch(self, id: Int) -> F64? {
   if @loose.has(id) { none } else { pitch.of_span(@pose.length(span), span.rest()) }
 }
 
+pub fn Harp.tension(self, id: Int) -> F64 {
+  span = @web.spans[id]
+  pitch.tension(@pose.length(span), span.rest())
+}
+
 // The pitch of each taut span.
 pub fn Harp.pitches(self) -> Map<Int, F64> {
   Map.of_pairs(@web.spans.filter_map((id, _) => @pitch(id).map(hertz => (id, hertz))))
@@ -348,9 +353,7 @@ pub fn Harp.tune_with(edit self, scale: Scale, bounds: Bounds, edit effort: Effo
     for id, hertz in untuned { nearest[id] = tuning.nearest_goal(hertz, scale) }
 
     var tuned = copy self
-    tuned.haul_to(
-      tuning.safe_goals(resting.pose, @web.spans, sounding, nearest, scale, bounds, edit effort)
-    )
+    tuned.haul_to(tuning.safe_goals(resting, sounding, nearest, scale, bounds, edit effort))
     resting = tuned.settled()
 
     // The search only proposes notes. What decides is how the silk itself comes to rest.
@@ -366,7 +369,7 @@ pub fn Harp.tune_with(edit self, scale: Scale, bounds: Bounds, edit effort: Effo
 pub fn Harp.possible_pitches(self) -> Map<Int, F64> {
   var pitches = Map<Int, F64>()
   for id, span in @web.spans {
-    tension = pitch.tension(@pose.length(span), span.rest())
+    tension = @tension(id)
     if @loose.has(id) or tension < pitch.least_tension - pitch.tension_in_doubt { continue }
     pitches[id] = pitch.frequency(@pose.length(span), tension)
   }

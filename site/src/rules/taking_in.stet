@@ -5,10 +5,10 @@ import ./harp { Harp, most_tuning_rounds }
 import ./notes { Scale }
 import ./physics { Effort, Goals }
 import ./pitch
-import ./pose { Pose }
 import ./reeling
 import ./spans { are_tied_alike, keeps_beads }
 import ./tuning { Bounds }
+import ./tuning/trial { Trial, modest_needs, overlaid }
 
 // How many times the spans that another slackens are tightened, before that one is given up.
 const most_rescues = 3
@@ -91,8 +91,8 @@ fn take_in(harp: Harp, slack: [Int], start_at: Int, scale: Scale, edit effort: E
   if not plan.has_taken_any { return Pressed { harp, resume_at } }
 
   effort.spent = planning.spent
-  var taken = Harp(harp.web, plan.pose)
-  haul(edit taken, plan.goals, edit effort)
+  var taken = Harp(harp.web, plan.trial.pose)
+  haul(edit taken, plan.trial.goals, edit effort)
   retune(
     edit taken,
     scale,
@@ -129,15 +129,11 @@ pub fn tally(before: Harp, after: Harp) -> Tally {
   }
 }
 
-// `goals` has the pitches that some spans of the harp are to be held at, and `pose` is where it
-// balances when they are. `needs` has the least tension that each may be left with, and none is
-// raised above `highest`.
+// No span is raised above `highest`.
 type Plan {
   harp: Harp,
   scale: Scale,
-  goals: Goals,
-  pose: Pose,
-  needs: Map<Int, F64>,
+  trial: Trial,
   highest: F64 = notes.hertz_of(reeling.highest_note),
   has_taken_any: Bool = false,
 }
@@ -145,20 +141,13 @@ type Plan {
 // A span that's on its bead's note is held there from the start.
 fn Plan.new(harp: Harp, scale: Scale) -> Plan {
   sounding = harp.pitches()
-  Plan {
-    harp,
-    scale,
-    goals: sounding.filter((id, _) => is_on_its_bead(harp, id, scale)),
-    pose: harp.pose,
-    needs: tuning.modest_needs(harp.pose, harp.web.spans, sounding.keys()),
-  }
+  held = sounding.filter((id, _) => is_on_its_bead(harp, id, scale))
+  Plan { harp, scale, trial: Trial(harp, modest_needs(harp, sounding.keys()), held) }
 }
 
 fn is_on_its_bead(harp: Harp, id: Int, scale: Scale) -> Bool {
   harp.web.spans[id].bead is not none and harp.is_in_tune(id, scale)
 }
-
-fn Plan.tension(self, id: Int) -> F64 { tuning.tension(@pose, @harp.web.spans, id, @goals) }
 
 // Tries the slack spans in turn, and returns where the next press should start. If each began at
 // the top, spans that can't be taken in might use up every press.
@@ -166,7 +155,7 @@ fn Plan.take_in_each(edit self, slack: [Int], start_at: Int, edit effort: Effort
   positions = slack.filter_map(id => @harp.web.spans.position(id))
   for turn, position in positions.sorted_by(position => position < start_at) {
     id = @harp.web.spans.key_at(position)
-    if @tension(id) >= pitch.safe_tension { continue }
+    if @trial.tension(id) >= pitch.safe_tension { continue }
     if @taking_in(id, edit effort) is some(next) {
       self = Plan { ..next, has_taken_any: true }
     } else if effort.is_spent() {
@@ -182,9 +171,12 @@ fn Plan.take_in_each(edit self, slack: [Int], start_at: Int, edit effort: Effort
 // span that this would slacken is held at a note too.
 fn Plan.taking_in(self, id: Int, edit effort: Effort) -> Plan? {
   var plan = copy self
-  plan.needs[id] = pitch.safe_tension
+  plan.trial.needs[id] = pitch.safe_tension
   for _ in 0..=most_rescues {
-    while plan.tension(id) < pitch.safe_tension { plan = try plan.tightening([id], edit effort) }
+    while plan.trial.tension(id) < pitch.safe_tension {
+      plan = try plan.tightening([id], edit effort)
+    }
+
     if plan.weak().is_empty() { return plan }
     plan = try plan.tightening(plan.weak(), edit effort)
   }
@@ -196,21 +188,23 @@ fn Plan.taking_in(self, id: Int, edit effort: Effort) -> Plan? {
 // As in any tuning, that may be above the notes that Reel offers.
 fn Plan.notes_for_all(take self, edit effort: Effort) -> Goals? {
   @highest = pitch.highest
-  var plan = try @tightening(@needs.keys().filter(id => not @goals.has(id)), edit effort)
+  var plan =
+    try @tightening(@trial.needs.keys().filter(id => not @trial.goals.has(id)), edit effort)
   for _ in 0..=2 * most_rescues {
-    if plan.weak().is_empty() { return plan.goals }
+    if plan.weak().is_empty() { return plan.trial.goals }
     plan = try plan.tightening(plan.weak(), edit effort)
   }
 
   none
 }
 
-fn Plan.weak(self) -> List<Int> { @needs.filter((id, need) => @tension(id) < need).keys() }
+fn Plan.weak(self) -> List<Int> { @trial.lacks().keys() }
 
 fn Plan.tightening(take self, weak: [Int], edit effort: Effort) -> Plan? {
   if effort.is_spent() { return none }
-  for id in weak { @goals[id] = try @next_goal(id) }
-  @pose = effort.settled(@pose, @harp.web.spans, @goals)
+  var goals = @trial.goals
+  for id in weak { goals[id] = try @next_goal(id) }
+  @trial.hold(goals, edit effort)
   self
 }
 
@@ -218,8 +212,8 @@ fn Plan.tightening(take self, weak: [Int], edit effort: Effort) -> Plan? {
 // shortens a span, so it can hold none that's too low for its present length.
 fn Plan.next_goal(self, id: Int) -> F64? {
   if is_on_its_bead(@harp, id, @scale) { return none }
-  length = @pose.length(@harp.web.spans[id])
-  own = @goals.get(id) else @harp.pitch(id) else notes.hertz_of(reeling.lowest_note)
+  length = @trial.length(id)
+  own = @trial.goals.get(id) else @harp.pitch(id) else notes.hertz_of(reeling.lowest_note)
   var hertz = tuning.nearest_goal(own, @scale)
   while pitch.tension_for(length, hertz) < pitch.safe_tension {
     hertz = @scale.above(hertz)
@@ -243,24 +237,11 @@ fn retune(edit harp: Harp, scale: Scale, bounds: Bounds, former: Goals, edit eff
 
     // The search raises one span at a try, which is too slow where many are barely taut.
     start = overlaid(nearest, Plan(harp, scale).notes_for_all(edit effort) else Goals())
-    wanted = overlaid(nearest, former)
-    goals = tuning.safe_goals(
-      harp.pose,
-      harp.web.spans,
-      nearest.keys(),
-      start,
-      scale,
-      bounds,
-      edit effort,
-      wanted,
-    )
+    wanted = overlaid(nearest, former.filter((id, _) => nearest.has(id)))
+    goals = tuning.safe_goals(harp, nearest.keys(), start, scale, bounds, edit effort, wanted)
     haul(edit harp, goals, edit effort)
     if harp.possible_pitches().all((id, _) => nearest.has(id)) { return }
   }
-}
-
-fn overlaid(goals: Goals, others: Goals) -> Goals {
-  Map.of_pairs(goals.map((id, hertz) => (id, others.get(id) else hertz)))
 }
 
 fn nearest_goals(pitches: Map<Int, F64>, scale: Scale) -> Goals {
@@ -297,6 +278,5 @@ fn spares_every_span(before: Harp, after: Harp, scale: Scale) -> Bool {
 // Whether a span might come to rest either taut or slack, so that it can't be counted. This is half
 // the margin that notes are chosen with, since their silk is then rounded.
 fn is_in_doubt(harp: Harp, id: Int) -> Bool {
-  tension = tuning.tension(harp.pose, harp.web.spans, id, Goals())
-  (tension - pitch.least_tension).abs() < pitch.tension_in_doubt / 2.0
+  (harp.tension(id) - pitch.least_tension).abs() < pitch.tension_in_doubt / 2.0
 }

@@ -1,10 +1,11 @@
 // Chooses notes that leave a web's spans taut. A span's nearest note may be too low for it to stay
 // taut on, or may draw its knots so far that another span goes slack.
+import ./harp { Harp }
 import ./notes { Scale }
 import ./physics { Effort, Goals }
 import ./pitch
-import ./pose { Pose }
-import ./spans { End, Spans }
+import ./spans { End }
+import ./tuning/trial { Tensions, Trial, modest_needs, overlaid }
 
 // Each try settles the whole web, and some webs have no answer.
 const most_tries = 200
@@ -38,8 +39,7 @@ fn Bounds.capped(self, take goals: Goals, scale: Scale) -> Goals {
 // that, and one whose former pitch is its bead's keeps it. Each stage of the search may spend half
 // of the effort that's left.
 pub fn safe_goals(
-  pose: Pose,
-  spans: Spans,
+  harp: Harp,
   sounding: [Int],
   take nearest: Goals,
   scale: Scale,
@@ -47,34 +47,34 @@ pub fn safe_goals(
   edit effort: Effort,
   former: Goals = Goals(),
 ) -> Goals {
-  needs = Map.of(sounding, id => (id, pitch.safe_tension))
+  fresh = Trial(harp, Map.of(sounding, id => (id, pitch.safe_tension)))
   nearest = bounds.capped(nearest, scale)
-  beaded = nearest.filter_map((id, _) => {
-    hertz = min(try spans[id].chosen_pitch(scale), pitch.highest)
-    if bounds.allows(id, hertz) { some(Change { id, hertz }) } else { none }
-  })
+  beaded = Map.of_pairs(nearest.filter_map((id, _) => {
+    hertz = min(try harp.web.spans[id].chosen_pitch(scale), pitch.highest)
+    if bounds.allows(id, hertz) { some((id, hertz)) } else { none }
+  }))
 
-  favored = Set.of(beaded.map(it => it.id))
-  kept = beaded.filter(it => bounds.in_tune.has(it.id) or former.get(it.id) == it.hertz)
-  pinned = Set.of(kept.map(it => it.id))
-  var search = Search { pose, spans, needs, scale, bounds, favored, pinned, effort: effort.half() }
-  var found = search.tightened(changed(nearest, beaded))
+  favored = Set.of(beaded.keys())
+  kept = beaded.filter((id, hertz) => bounds.in_tune.has(id) or former.get(id) == hertz)
+  pinned = Set.of(kept.keys())
+  var search = Search { trial: fresh, scale, bounds, favored, pinned, effort: effort.half() }
+  var found = search.tightened(overlaid(nearest, beaded))
   effort.spent = search.effort.spent
 
   // A bead may ask for more than any other notes can make up for.
   if found is none and not beaded.is_empty() {
-    search = Search { pose, spans, needs, scale, bounds, pinned, effort: effort.half() }
+    search = Search { trial: fresh, scale, bounds, pinned, effort: effort.half() }
     found = search.tightened(nearest)
     effort.spent = search.effort.spent
   }
 
   var goals = found else {
-    search.needs = modest_needs(pose, spans, sounding)
-    held_in_tune(pose, spans, bounds, scale)
+    search.trial.needs = modest_needs(harp, sounding)
+    held_in_tune(harp, bounds, scale)
   }
 
   // A span that had to leave the note that it wants may not have to, once others have moved.
-  wanted = bounds.capped(changed(nearest, changes_to(former, nearest) + beaded), scale)
+  wanted = bounds.capped(overlaid(overlaid(nearest, former), beaded), scale)
   search.effort = effort.half()
   loop {
     if search.adopt(edit goals, changes_to(wanted, goals)) { continue }
@@ -87,55 +87,27 @@ pub fn safe_goals(
 }
 
 // Goals that change nothing yet, but keep the spans that are in tune from being pulled out of it.
-fn held_in_tune(pose: Pose, spans: Spans, bounds: Bounds, scale: Scale) -> Goals {
+fn held_in_tune(harp: Harp, bounds: Bounds, scale: Scale) -> Goals {
   var goals = Goals()
   for id in bounds.in_tune {
-    hertz = pitch.of_span(pose.length(spans[id]), spans[id].rest()) else continue
+    hertz = harp.pitch(id) else continue
     if scale.is_in_tune(hertz) { goals[id] = hertz }
   }
 
   goals
 }
 
-// The tension that each span needs so as to be no worse off than it is. If one that's stuck on the
-// edge of slack had to be made safe, no other could be tuned at all.
-pub fn modest_needs(pose: Pose, spans: Spans, sounding: [Int]) -> Map<Int, F64> {
-  var needs = Map<Int, F64>()
-  for id in sounding {
-    pull = tension(pose, spans, id, Goals())
-    if pull < pitch.least_tension { continue }
-    needs[id] = (pull - physics.still_force).clamp(pitch.least_tension, pitch.safe_tension)
-  }
-
-  needs
-}
-
-// A new note for a span.
-type Change { id: Int, hertz: F64 }
-
-fn changed(goals: Goals, changes: [Change]) -> Goals {
-  var all = copy goals
-  for change in changes { all[change.id] = change.hertz }
-  all
-}
+// A span, and a new note for it.
+type Change = (Int, F64)
 
 fn changes_to(wanted: Goals, goals: Goals) -> List<Change> {
-  wanted.filter((id, hertz) => goals.get(id) != hertz).map((id, hertz) => Change { id, hertz })
+  wanted.filter((id, hertz) => goals.get(id) != hertz).map((id, hertz) => (id, hertz))
 }
 
-// `lacks` has each sounding span that these goals leave short of what it needs, and by how much.
-type Outcome { goals: Goals, lacks: Map<Int, F64> }
-
-fn Outcome.total_lack(self) -> F64 { @lacks.values().sum() }
-
-// `pose` is where the web balanced in the last try, which is a near place to start the next from.
-// `needs` has the least tension that each sounding span may be left with. A `favored` span
-// never leaves its note for another's sake, and for its own only as a last resort. A `pinned` one
-// never leaves it at all.
+// A `favored` span never leaves its note for another's sake, and for its own only as a last resort.
+// A `pinned` one never leaves it at all.
 type Search {
-  pose: Pose,
-  spans: Spans,
-  needs: Map<Int, F64>,
+  trial: Trial,
   scale: Scale,
   bounds: Bounds,
   effort: Effort,
@@ -144,73 +116,62 @@ type Search {
   tries: Int = 0,
 }
 
-fn Search.try_out(edit self, take goals: Goals) -> Outcome {
-  @pose = @effort.settled(@pose, @spans, goals)
+// Tries the goals with these changes, and returns what the spans then lack.
+fn Search.try_out(edit self, goals: Goals, changes: [Change]) -> Tensions {
+  @trial.hold(overlaid(goals, Map.of_pairs(changes)), edit @effort)
   @tries += 1
-  lacks = Map.of_pairs(@needs.map((id, need) => (id, need - @tension(id, goals))))
-  Outcome { goals, lacks: lacks.filter((_, lack) => lack > 0.0) }
-}
-
-fn Search.tension(self, id: Int, goals: Goals) -> F64 { tension(@pose, @spans, id, goals) }
-
-// A span's tension in a pose where some spans are held at their goals.
-pub fn tension(pose: Pose, spans: Spans, id: Int, goals: Goals) -> F64 {
-  length = pose.length(spans[id])
-  hertz = goals.get(id) else return pitch.tension(length, spans[id].rest())
-  pitch.tension_for(length, hertz)
+  @trial.lacks()
 }
 
 // Moves one span by one note at a time, until none lacks tension.
 fn Search.tightened(edit self, goals: Goals) -> Goals? {
-  var now = @try_out(goals)
-  while now.lacks.keys().max_by(id => now.lacks[id]) is some(weakest) {
-    now = try @remedied(now, weakest)
+  var lacks = @try_out(goals, [])
+  while lacks.keys().max_by(id => lacks[id]) is some(weakest) {
+    lacks = try @remedy(weakest, lacks)
   }
 
-  now.goals
+  @trial.goals
 }
 
 // Takes the first remedy that makes up a good part of what a span lacks. Failing that it takes the
 // very first, since a span may have to rise several notes before it takes up any more of the load.
-fn Search.remedied(edit self, now: Outcome, weak: Int) -> Outcome? {
-  remedies = @remedies(now.goals, weak)
-  for remedy in remedies {
+fn Search.remedy(edit self, weak: Int, lacks: Tensions) -> Tensions? {
+  (goals, remedies) = (@trial.goals, @remedies(weak))
+  for (id, hertz) in remedies {
     if @tries >= most_tries or @effort.is_spent() { return none }
-    if @favored.has(remedy.id) { continue }
-    next = @try_out(changed(now.goals, [remedy]))
-    if now.total_lack() - next.total_lack() > now.lacks[weak] / 4.0 { return next }
+    if @favored.has(id) { continue }
+    left = @try_out(goals, [(id, hertz)])
+    if lacks.values().sum() - left.values().sum() > lacks[weak] / 4.0 { return left }
   }
 
-  @try_out(changed(now.goals, [try remedies.first()]))
+  @try_out(goals, [try remedies.first()])
 }
 
 // What might tighten a span: its own next note up, or another note for a neighbor.
-fn Search.remedies(self, goals: Goals, weak: Int) -> List<Change> {
-  knots = @knots_beside(goals, weak)
-  var remedies: List<Change> = [Change { id: weak, hertz: @scale.above(goals[weak]) }]
-  for id, hertz in goals {
-    if id == weak or @favored.has(id) or not knots.any(knot => @spans[id].touches(knot)) {
-      continue
+fn Search.remedies(self, weak: Int) -> List<Change> {
+  knots = @knots_beside(weak)
+  var remedies: List<Change> = [(weak, @scale.above(@trial.goals[weak]))]
+  for id, hertz in @trial.goals {
+    is_neighbor = id != weak and knots.any(knot => @trial.spans[id].touches(knot))
+    if is_neighbor and not @favored.has(id) {
+      remedies.extend([(id, @scale.above(hertz)), (id, @scale.below(hertz))])
     }
-
-    remedies.push(Change { id, hertz: @scale.above(hertz) })
-    remedies.push(Change { id, hertz: @scale.below(hertz) })
   }
 
   remedies
-    .filter(remedy => remedy.hertz <= pitch.highest and not @pinned.has(remedy.id))
-    .filter(remedy => @bounds.allows(remedy.id, remedy.hertz))
+    .filter(((id, hertz)) => hertz <= pitch.highest and not @pinned.has(id))
+    .filter(((id, hertz)) => @bounds.allows(id, hertz))
 }
 
 // A span's own knots, and those that pull on them through silk that's too lightly stretched to have
 // a note.
-fn Search.knots_beside(self, goals: Goals, weak: Int) -> Set<End> {
+fn Search.knots_beside(self, weak: Int) -> Set<End> {
   var knots = Set<End>()
   loop {
     found = knots.size
-    for id, span in @spans {
+    for id, span in @trial.spans {
       is_tied = knots.has(span.from) or knots.has(span.to)
-      if id == weak or (is_tied and not goals.has(id) and @tension(id, goals) > 0.0) {
+      if id == weak or (is_tied and not @trial.goals.has(id) and @trial.tension(id) > 0.0) {
         knots.extend([span.from, span.to].filter(end => end is :knot(_)))
       }
     }
@@ -222,9 +183,8 @@ fn Search.knots_beside(self, goals: Goals, weak: Int) -> Set<End> {
 // Makes those of the changes that leave no span lacking, and returns whether there were any.
 fn Search.adopt(edit self, edit goals: Goals, changes: [Change]) -> Bool {
   if changes.is_empty() or @effort.is_spent() { return false }
-  outcome = @try_out(changed(goals, changes))
-  if outcome.lacks.is_empty() {
-    goals = outcome.goals
+  if @try_out(goals, changes).is_empty() {
+    goals = copy @trial.goals
     return true
   }
 
