@@ -6,7 +6,8 @@ import ./pitch
 import ./pose { Body, Pose }
 import ./curve { Curve }
 import ./spans { End, Span, are_tied_alike, has_path_to_branch, keeps_beads, silk_for }
-import ./tuning { Bounds }
+import ./tuning/bounds { Bounds, nearest_goal }
+import ./tuning/search { Wishes }
 import ./vector { Vector }
 import ./web { Web }
 
@@ -88,6 +89,11 @@ pub fn Harp.hangs_slack(self, id: Int) -> Bool {
   claim result == (@is_slack(id) and not is_loose(@web.spans, id))
 
   @pitch(id) is none and not @loose.has(id)
+}
+
+// Whether a span sings higher than the page plays.
+pub fn Harp.is_too_high(self, id: Int) -> Bool {
+  @pitch(id) is some(hertz) and hertz > pitch.highest_audible
 }
 
 pub fn Harp.slack_spans(self) -> List<Int> { @web.spans.keys().filter(id => @hangs_slack(id)) }
@@ -330,11 +336,11 @@ pub fn Harp.tune(edit self, scale: Scale) {
   claim keeps_beads((old @web).spans, @web.spans)
 
   var effort = Effort {}
-  @tune_with(scale, Bounds {}, edit effort)
+  @tune_with(Bounds { scale }, edit effort)
 }
 
 // The same, but the search for notes keeps within bounds, and stops once the effort is spent.
-pub fn Harp.tune_with(edit self, scale: Scale, bounds: Bounds, edit effort: Effort) {
+pub fn Harp.tune_with(edit self, bounds: Bounds, edit effort: Effort) {
   claim every id: Int {
     (old self).settled().is_slack(id) or not @settled().is_slack(id)
   }
@@ -343,17 +349,16 @@ pub fn Harp.tune_with(edit self, scale: Scale, bounds: Bounds, edit effort: Effo
   claim keeps_beads((old @web).spans, @web.spans)
 
   before = @settled()
-  sounding = before.possible_pitches().keys()
 
   // Tuning can pull a slack span taut, which then needs a note too.
-  var resting = copy before, nearest = Goals()
+  var resting = copy before, wishes = Wishes { taut: before.possible_pitches().keys() }
   for _ in 0..most_tuning_rounds {
-    untuned = resting.possible_pitches().filter((id, _) => not nearest.has(id))
+    untuned = resting.possible_pitches().filter((id, _) => not wishes.start.has(id))
     if untuned.is_empty() { return }
-    for id, hertz in untuned { nearest[id] = tuning.nearest_goal(hertz, scale) }
+    for id, hertz in untuned { wishes.start[id] = nearest_goal(hertz, bounds.scale) }
 
     var tuned = copy self
-    tuned.haul_to(tuning.safe_goals(resting, sounding, nearest, scale, bounds, edit effort))
+    tuned.haul_to(search.taut_goals(resting, wishes, bounds, edit effort))
     resting = tuned.settled()
 
     // The search only proposes notes. What decides is how the silk itself comes to rest.

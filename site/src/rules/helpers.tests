@@ -7,7 +7,7 @@ import ./pitch
 import ./spans { End }
 import ./taking_in
 import ./trees { Branch, Perch }
-import ./tuning { Bounds }
+import ./tuning/bounds { Bounds }
 import ./vector { Vector }
 
 pub fn read_piece(link: Str) -> Piece { Piece.parse(link) else panic("the link isn't a web") }
@@ -80,7 +80,7 @@ pub fn is_all_but_slack(harp: Harp, id: Int) -> Bool {
 // Tunes a web that's at rest, and returns its new pitches. Every span that sounded has to go on
 // sounding, and be on its bead's note, or else its nearest, unless some span couldn't stay taut
 // that way.
-pub fn expect_a_safe_tuning(resting: Harp, scale: Scale) -> Map<Int, F64> {
+pub fn expect_a_true_tuning(resting: Harp, scale: Scale) -> Map<Int, F64> {
   var harp = copy resting
   harp.tune(scale)
   (before, after) = (resting.pitches(), harp.settled().pitches())
@@ -109,7 +109,7 @@ pub fn expect_a_safe_tuning(resting: Harp, scale: Scale) -> Map<Int, F64> {
 
 // The same, for a web in which Tune is known to find a note for every span.
 pub fn expect_a_whole_tuning(resting: Harp, scale: Scale) {
-  expect expect_a_safe_tuning(resting, scale).all((_, hertz) => scale.is_in_tune(hertz))
+  expect expect_a_true_tuning(resting, scale).all((_, hertz) => scale.is_in_tune(hertz))
 }
 
 // A long loose end drifts down slowly, so this allows the two minutes that the page looks ahead.
@@ -141,9 +141,9 @@ pub fn expect_no_harm(resting: Harp, pressed: Harp, scale: Scale) -> Harp {
 }
 
 // The web at rest once only its taut spans have been tuned.
-fn tuned_within(resting: Harp, scale: Scale, bounds: Bounds) -> Harp {
+fn tuned_within(resting: Harp, bounds: Bounds) -> Harp {
   var harp = copy resting, effort = Effort {}
-  if resting.out_of_tune(scale) > 0 { harp.tune_with(scale, bounds, edit effort) }
+  if resting.out_of_tune(bounds.scale) > 0 { harp.tune_with(bounds, edit effort) }
   harp.settled()
 }
 
@@ -152,11 +152,14 @@ fn tuned_within(resting: Harp, scale: Scale, bounds: Bounds) -> Harp {
 pub fn expect_a_true_press(resting: Harp, scale: Scale) {
   pressed = taking_in.press(resting, scale).harp
   shown = expect_no_harm(resting, pressed, scale)
-  chosen = tuned_within(resting, scale, Bounds {})
+  chosen = tuned_within(resting, Bounds { scale })
   is_choosing_safe = harmed(resting, chosen, scale).is_empty()
   ids = resting.web.spans.keys()
-  only_tuned = tuned_within(resting, scale, Bounds {
-    in_tune: Set.of(ids.filter(id => resting.is_in_tune(id, scale))),
+  in_tune = ids.filter(id => resting.is_in_tune(id, scale))
+  only_tuned = tuned_within(resting, Bounds {
+    scale,
+    pinned: Set.of(in_tune.filter(id => resting.web.spans[id].bead is not none)),
+    in_tune: Set.of(in_tune),
     audible: Set.of(ids.filter(id => not is_too_high(resting, id))),
   })
 

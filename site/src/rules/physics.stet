@@ -75,8 +75,13 @@ pub data Effort { limit: F64 = F64.infinity(), spent: F64 = 0.0 }
 
 pub fn Effort.is_spent(self) -> Bool { @spent >= @limit }
 
-// An effort that goes on from this one, and stops once it has spent half of what's left.
-pub fn Effort.half(self) -> Effort { Effort { limit: (@spent + @limit) / 2.0, spent: @spent } }
+// Does some work, which has to stop once it has spent half of what's left.
+pub fn Effort.spend_half<T>(edit self, work: fn(edit Effort) -> T) -> T {
+  var half = Effort { limit: (@spent + @limit) / 2.0, spent: @spent }
+  done = work(edit half)
+  @spent = half.spent
+  done
+}
 
 pub fn Effort.settled(edit self, take pose: Pose, spans: Spans, goals: Goals) -> Pose {
   (rested, steps) = settled_in_steps(pose, spans, goals)

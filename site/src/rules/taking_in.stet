@@ -7,7 +7,8 @@ import ./physics { Effort, Goals }
 import ./pitch
 import ./reeling
 import ./spans { are_tied_alike, keeps_beads }
-import ./tuning { Bounds }
+import ./tuning/bounds { Bounds, nearest_goal, on_their_beads }
+import ./tuning/search { Wishes }
 import ./tuning/trial { Trial, modest_needs, overlaid }
 
 // How many times the spans that another slackens are tightened, before that one is given up.
@@ -66,12 +67,12 @@ fn seconds_to_tune(harp: Harp) -> F64 {
 fn with_taut_spans_tuned(harp: Harp, scale: Scale, edit effort: Effort) -> Harp {
   if harp.out_of_tune(scale) == 0 { return harp }
   var hauled = copy harp
-  hauled.tune_with(scale, bounds_of(harp, scale), edit effort)
+  hauled.tune_with(Bounds.of_a_press(harp, scale), edit effort)
   tuned = hauled.settled()
   sounds_the_same = tuned.out_of_tune(scale) == harp.out_of_tune(scale)
     and tuned.pitches()
       .all((id, now) => harp.pitch(id) is some(was) and notes.sound_alike(was, now))
-  if sounds_the_same or not is_safe(harp, tuned, scale) { harp } else { tuned }
+  if sounds_the_same or not is_harmless(harp, tuned, scale) { harp } else { tuned }
 }
 
 fn take_in(harp: Harp, slack: [Int], start_at: Int, scale: Scale, edit effort: Effort) -> Pressed {
@@ -86,23 +87,22 @@ fn take_in(harp: Harp, slack: [Int], start_at: Int, scale: Scale, edit effort: E
     if result.harp.is_slack(id) { harp.is_slack(id) and result.harp.web.spans.get(id) == span }
   }
 
-  var plan = Plan(harp, scale), planning = effort.half()
-  resume_at = plan.take_in_each(slack, start_at, edit planning)
+  var plan = Plan(harp, scale)
+  resume_at = effort.spend_half(half => plan.take_in_each(slack, start_at, edit half))
   if not plan.has_taken_any { return Pressed { harp, resume_at } }
 
-  effort.spent = planning.spent
   var taken = Harp(harp.web, plan.trial.pose)
   haul(edit taken, plan.trial.goals, edit effort)
   retune(
     edit taken,
     scale,
-    bounds_of(harp, scale),
+    Bounds.of_a_press(harp, scale),
     nearest_goals(harp.pitches(), scale),
     edit effort,
   )
 
   // The plan only proposes notes. What decides is how the silk itself comes to rest.
-  is_kept = is_safe(harp, taken, scale)
+  is_kept = is_harmless(harp, taken, scale)
     and harp.web.spans.all(
       (id, span) => taken.pitch(id) is not none or taken.web.spans.get(id) == span
     )
@@ -134,6 +134,7 @@ type Plan {
   harp: Harp,
   scale: Scale,
   trial: Trial,
+  pinned: Set<Int>,
   highest: F64 = notes.hertz_of(reeling.highest_note),
   has_taken_any: Bool = false,
 }
@@ -141,12 +142,9 @@ type Plan {
 // A span that's on its bead's note is held there from the start.
 fn Plan.new(harp: Harp, scale: Scale) -> Plan {
   sounding = harp.pitches()
-  held = sounding.filter((id, _) => is_on_its_bead(harp, id, scale))
-  Plan { harp, scale, trial: Trial(harp, modest_needs(harp, sounding.keys()), held) }
-}
-
-fn is_on_its_bead(harp: Harp, id: Int, scale: Scale) -> Bool {
-  harp.web.spans[id].bead is not none and harp.is_in_tune(id, scale)
+  pinned = on_their_beads(harp, scale)
+  held = sounding.filter((id, _) => pinned.has(id))
+  Plan { harp, scale, pinned, trial: Trial(harp, modest_needs(harp, sounding.keys()), held) }
 }
 
 // Tries the slack spans in turn, and returns where the next press should start. If each began at
@@ -211,10 +209,10 @@ fn Plan.tightening(take self, weak: [Int], edit effort: Effort) -> Plan? {
 // The lowest note that might keep a span taut, from its own or from C2. Hauling only
 // shortens a span, so it can hold none that's too low for its present length.
 fn Plan.next_goal(self, id: Int) -> F64? {
-  if is_on_its_bead(@harp, id, @scale) { return none }
+  if @pinned.has(id) { return none }
   length = @trial.length(id)
   own = @trial.goals.get(id) else @harp.pitch(id) else notes.hertz_of(reeling.lowest_note)
-  var hertz = tuning.nearest_goal(own, @scale)
+  var hertz = nearest_goal(own, @scale)
   while pitch.tension_for(length, hertz) < pitch.safe_tension {
     hertz = @scale.above(hertz)
     if hertz > @highest { return none }
@@ -237,31 +235,20 @@ fn retune(edit harp: Harp, scale: Scale, bounds: Bounds, former: Goals, edit eff
 
     // The search raises one span at a try, which is too slow where many are barely taut.
     start = overlaid(nearest, Plan(harp, scale).notes_for_all(edit effort) else Goals())
-    wanted = overlaid(nearest, former.filter((id, _) => nearest.has(id)))
-    goals = tuning.safe_goals(harp, nearest.keys(), start, scale, bounds, edit effort, wanted)
+    preferred = overlaid(nearest, former.filter((id, _) => nearest.has(id)))
+    wishes = Wishes { taut: nearest.keys(), start, preferred }
+    goals = search.taut_goals(harp, wishes, bounds, edit effort)
     haul(edit harp, goals, edit effort)
     if harp.possible_pitches().all((id, _) => nearest.has(id)) { return }
   }
 }
 
 fn nearest_goals(pitches: Map<Int, F64>, scale: Scale) -> Goals {
-  Map.of_pairs(pitches.map((id, hertz) => (id, tuning.nearest_goal(hertz, scale))))
-}
-
-fn bounds_of(harp: Harp, scale: Scale) -> Bounds {
-  ids = harp.web.spans.keys()
-  Bounds {
-    in_tune: Set.of(ids.filter(id => harp.is_in_tune(id, scale))),
-    audible: Set.of(ids.filter(id => not is_too_high(harp, id))),
-  }
-}
-
-fn is_too_high(harp: Harp, id: Int) -> Bool {
-  harp.pitch(id) is some(hertz) and hertz > pitch.highest_audible
+  Map.of_pairs(pitches.map((id, hertz) => (id, nearest_goal(hertz, scale))))
 }
 
 // Bounds only guide the search. Each half of a press is dropped unless it passes this.
-fn is_safe(before: Harp, after: Harp, scale: Scale) -> Bool {
+fn is_harmless(before: Harp, after: Harp, scale: Scale) -> Bool {
   spares_every_span(before, after, scale)
     and spares_every_span(before.settled(), after.settled(), scale)
 }
@@ -272,7 +259,7 @@ fn spares_every_span(before: Harp, after: Harp, scale: Scale) -> Bool {
   before.web.spans.all((id, _) => {
     (before.pitch(id) is none or after.pitch(id) is not none)
       and (after.is_in_tune(id, scale) or not before.is_in_tune(id, scale))
-  }) and after.web.spans.all((id, _) => is_too_high(before, id) or not is_too_high(after, id))
+  }) and after.web.spans.all((id, _) => before.is_too_high(id) or not after.is_too_high(id))
 }
 
 // Whether a span might come to rest either taut or slack, so that it can't be counted. This is half

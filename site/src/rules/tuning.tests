@@ -1,9 +1,10 @@
 import ./harp { Harp }
 import ./helpers {
-  bridge, cut_across, expect_a_safe_tuning, expect_a_whole_tuning, is_all_taut_and_in_tune,
+  bridge, cut_across, expect_a_true_tuning, expect_a_whole_tuning, is_all_taut_and_in_tune,
   notes_at_rest, read, tip,
 }
 import ./moves { Beading, Move, Moves, at_rest_after }
+import ./notes { Scale }
 import ./patterns { Pattern }
 import ./trees { Perch }
 import ./vector { at }
@@ -103,7 +104,7 @@ test "in a web that Tune can't finish, a span that would be slack on its bead's 
 test "whatever is spun and cut, tuning keeps it sounding" (moves: Moves, scale: Scale) {
   set_time_limit(180s)
   harp = at_rest_after(moves)
-  _ = expect_a_safe_tuning(harp, scale)
+  _ = expect_a_true_tuning(harp, scale)
 }
 
 test "whatever beads a web has, tuning keeps it sounding, and brings them back where it can" (
@@ -113,10 +114,10 @@ test "whatever beads a web has, tuning keeps it sounding, and brings them back w
 ) {
   set_time_limit(180s)
   harp = at_rest_after(moves, beading)
-  _ = expect_a_safe_tuning(harp, scale)
+  _ = expect_a_true_tuning(harp, scale)
 }
 
-test "a web that Tune can't finish is tuned as far as is safe" {
+test "a web that Tune can't finish is tuned as far as silences no span" {
   moves: List<Move> = [
     :spin(:on_branch(Perch { branch: :right_top, percent: 1 }), :on_span(11, 30)),
     :spin(:on_span(25, 100), :on_branch(Perch { branch: :left_lower, percent: 92 })),
@@ -131,7 +132,7 @@ test "a web that Tune can't finish is tuned as far as is safe" {
     :spin(:on_end(2), :on_span(28, 0)),
   ]
   harp = at_rest_after(moves)
-  pitches = expect_a_safe_tuning(harp, :midnight).values()
+  pitches = expect_a_true_tuning(harp, :midnight).values()
   expect pitches.size == 3 and pitches.count(hertz => Scale.midnight.is_in_tune(hertz)) == 2
 }
 
