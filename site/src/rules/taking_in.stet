@@ -7,9 +7,10 @@ import ./physics { Effort, Goals }
 import ./pitch
 import ./reeling
 import ./spans { are_tied_alike, keeps_beads }
-import ./tuning/bounds { Bounds, nearest_goal, on_their_beads }
+import ./tuning/bounds { Bounds, nearest_goal }
+import ./tuning/raising { Raising, notes_for_all }
 import ./tuning/search { Wishes }
-import ./tuning/trial { Trial, modest_needs, overlaid }
+import ./tuning/trial { overlaid }
 
 // How many times the spans that another slackens are tightened, before that one is given up.
 const most_rescues = 3
@@ -91,8 +92,8 @@ fn take_in(harp: Harp, slack: [Int], start_at: Int, scale: Scale, edit effort: E
   resume_at = effort.spend_half(half => plan.take_in_each(slack, start_at, edit half))
   if not plan.has_taken_any { return Pressed { harp, resume_at } }
 
-  var taken = Harp(harp.web, plan.trial.pose)
-  haul(edit taken, plan.trial.goals, edit effort)
+  var taken = Harp(harp.web, plan.raising.trial.pose)
+  haul(edit taken, plan.raising.trial.goals, edit effort)
   retune(
     edit taken,
     scale,
@@ -129,33 +130,23 @@ pub fn tally(before: Harp, after: Harp) -> Tally {
   }
 }
 
-// No span is raised above `highest`.
-type Plan {
-  harp: Harp,
-  scale: Scale,
-  trial: Trial,
-  pinned: Set<Int>,
-  highest: F64 = notes.hertz_of(reeling.highest_note),
-  has_taken_any: Bool = false,
-}
+// Which slack spans a press means to take in, and the notes that it has tried for them.
+type Plan { raising: Raising, has_taken_any: Bool = false }
 
-// A span that's on its bead's note is held there from the start.
+// Like Reel, it raises no span above C8.
 fn Plan.new(harp: Harp, scale: Scale) -> Plan {
-  sounding = harp.pitches()
-  pinned = on_their_beads(harp, scale)
-  held = sounding.filter((id, _) => pinned.has(id))
-  Plan { harp, scale, pinned, trial: Trial(harp, modest_needs(harp, sounding.keys()), held) }
+  Plan { raising: Raising(harp, scale, highest: notes.hertz_of(reeling.highest_note)) }
 }
 
 // Tries the slack spans in turn, and returns where the next press should start. If each began at
 // the top, spans that can't be taken in might use up every press.
 fn Plan.take_in_each(edit self, slack: [Int], start_at: Int, edit effort: Effort) -> Int {
-  positions = slack.filter_map(id => @harp.web.spans.position(id))
+  positions = slack.filter_map(id => @raising.trial.spans.position(id))
   for turn, position in positions.sorted_by(position => position < start_at) {
-    id = @harp.web.spans.key_at(position)
-    if @trial.tension(id) >= pitch.safe_tension { continue }
+    id = @raising.trial.spans.key_at(position)
+    if @raising.trial.tension(id) >= pitch.safe_tension { continue }
     if @taking_in(id, edit effort) is some(next) {
-      self = Plan { ..next, has_taken_any: true }
+      self = Plan { raising: next, has_taken_any: true }
     } else if effort.is_spent() {
       // A span that was cut short is tried again, unless it had the whole press.
       return if turn == 0 { position + 1 } else { position }
@@ -165,60 +156,19 @@ fn Plan.take_in_each(edit self, slack: [Int], start_at: Int, edit effort: Effort
   start_at
 }
 
-// The plan with one more span on the lowest note that it can hold, or none if no way is found. Any
-// span that this would slacken is held at a note too.
-fn Plan.taking_in(self, id: Int, edit effort: Effort) -> Plan? {
-  var plan = copy self
-  plan.trial.needs[id] = pitch.safe_tension
+// The notes with one more span on the lowest that it can hold, or none if no way is found. Any span
+// that this would slacken is held at a note too.
+fn Plan.taking_in(self, id: Int, edit effort: Effort) -> Raising? {
+  var next = copy @raising
+  next.trial.needs[id] = pitch.safe_tension
   for _ in 0..=most_rescues {
-    while plan.trial.tension(id) < pitch.safe_tension {
-      plan = try plan.tightening([id], edit effort)
-    }
-
-    if plan.weak().is_empty() { return plan }
-    plan = try plan.tightening(plan.weak(), edit effort)
+    while next.trial.tension(id) < pitch.safe_tension { next = try next.raised([id], edit effort) }
+    weak = next.weak()
+    if weak.is_empty() { return next }
+    next = try next.raised(weak, edit effort)
   }
 
   none
-}
-
-// Every taut span's nearest note, or a higher one if it needs that, or none if that doesn't work.
-// As in any tuning, that may be above the notes that Reel offers.
-fn Plan.notes_for_all(take self, edit effort: Effort) -> Goals? {
-  @highest = pitch.highest
-  var plan =
-    try @tightening(@trial.needs.keys().filter(id => not @trial.goals.has(id)), edit effort)
-  for _ in 0..=2 * most_rescues {
-    if plan.weak().is_empty() { return plan.trial.goals }
-    plan = try plan.tightening(plan.weak(), edit effort)
-  }
-
-  none
-}
-
-fn Plan.weak(self) -> List<Int> { @trial.lacks().keys() }
-
-fn Plan.tightening(take self, weak: [Int], edit effort: Effort) -> Plan? {
-  if effort.is_spent() { return none }
-  var goals = @trial.goals
-  for id in weak { goals[id] = try @next_goal(id) }
-  @trial.hold(goals, edit effort)
-  self
-}
-
-// The lowest note that might keep a span taut, from its own or from C2. Hauling only
-// shortens a span, so it can hold none that's too low for its present length.
-fn Plan.next_goal(self, id: Int) -> F64? {
-  if @pinned.has(id) { return none }
-  length = @trial.length(id)
-  own = @trial.goals.get(id) else @harp.pitch(id) else notes.hertz_of(reeling.lowest_note)
-  var hertz = nearest_goal(own, @scale)
-  while pitch.tension_for(length, hertz) < pitch.safe_tension {
-    hertz = @scale.above(hertz)
-    if hertz > @highest { return none }
-  }
-
-  hertz
 }
 
 // Gives these spans the silk for their goals, and lets the web come to rest.
@@ -234,7 +184,7 @@ fn retune(edit harp: Harp, scale: Scale, bounds: Bounds, former: Goals, edit eff
     nearest = nearest_goals(harp.possible_pitches(), scale)
 
     // The search raises one span at a try, which is too slow where many are barely taut.
-    start = overlaid(nearest, Plan(harp, scale).notes_for_all(edit effort) else Goals())
+    start = overlaid(nearest, notes_for_all(harp, scale, edit effort) else Goals())
     preferred = overlaid(nearest, former.filter((id, _) => nearest.has(id)))
     wishes = Wishes { taut: nearest.keys(), start, preferred }
     goals = search.taut_goals(harp, wishes, bounds, edit effort)

@@ -127,15 +127,6 @@ test "a press that runs out of time stops, and the next goes on from there" {
   expect presses > 1 and sung_by_all(pressed.harp).ends_with("slack slack G2")
 }
 
-// Each thread sounds about 34 Hz, and would be slack on its nearest note, which is C1.
-test "spans that are barely taut are all raised at one try" {
-  harp = read(webs.repeated("moonrise_2.100-7.100-591450", 3))
-  expect harp.pitches().size == 3 and harp.pitches().all((_, hertz) => hertz < 34.6)
-  var effort = Effort {}
-  goals = Plan(harp, :moonrise).notes_for_all(edit effort)
-  expect goals?.values().map(notes.name_of) == ["D1", "D1", "D1"]
-}
-
 fn in_tune(harp: Harp, scale: Scale) -> List<Int> {
   harp.web.spans.keys().filter(id => harp.is_in_tune(id, scale))
 }

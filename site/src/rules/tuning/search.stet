@@ -1,5 +1,8 @@
 // Searches for notes that leave a web's spans taut. A span's nearest note may be too low for it to
 // stay taut on, or may draw its knots so far that another span goes slack.
+//
+// This is the thorough way, which has the last word on every span's note. It moves one span by one
+// note at each try, up or down. raising.stet has the quick way.
 import ../harp { Harp }
 import ../physics { Effort, Goals }
 import ../pitch
