@@ -18,6 +18,7 @@ import ./rules/ringing { Ringing, chord }
 import ./rules/spider { Spider }
 import ./rules/taking_in
 import ./rules/trees { Branch }
+import ./rules/tuning
 import ./rules/vector { Vector }
 
 pub const seconds_to_fall = 2.0
@@ -274,7 +275,7 @@ pub fn choose_scale(scale: Scale) {
   claim taking_in.press never called
 
   if scale == @scale and @out_of_tune == 0 { return }
-  @harp.tune(scale)
+  tuning.tune(edit @harp, scale)
   before = finish_change(scale)
   narrator.say(report.tuned(before, @piece.harp, scale))
   strum(:left_trunk)

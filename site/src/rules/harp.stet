@@ -1,13 +1,11 @@
 // A web as it hangs between the trees, with a pitch for each taut span.
 import ./dangling { is_loose, looseness_ignores_silk }
 import ./notes { Note, Scale }
-import ./physics { Effort, Goals, Grips }
+import ./physics { Goals, Grips }
 import ./pitch
 import ./pose { Body, Pose }
 import ./curve { Curve }
 import ./spans { End, Span, are_tied_alike, has_path_to_branch, keeps_beads, silk_for }
-import ./tuning/bounds { Bounds, nearest_goal }
-import ./tuning/search { Wishes }
 import ./vector { Vector }
 import ./web { Web }
 
@@ -17,8 +15,6 @@ pub const shortest_thread = 30.0
 
 // A larger web would be too slow to move and draw on a phone.
 pub const most_spans = 240
-
-pub const most_tuning_rounds = 6
 
 pub type Harp {
   pub readonly web: Web,
@@ -320,54 +316,6 @@ pub fn Harp.set_bead(edit self, id: Int, bead: Note?) {
 
   @web.set_bead(id, bead)
   proof looseness_ignores_silk((old @web).spans, @web.spans)
-}
-
-// Brings every taut span to its bead's note, or else to the nearest of the scale, as far as that
-// can be done without silencing any.
-pub fn Harp.tune(edit self, scale: Scale) {
-  // No span that sounded at rest is silenced.
-  claim every id: Int {
-    (old self).settled().is_slack(id) or not @settled().is_slack(id)
-  }
-
-  // Only the silk changes. No span is added, removed or tied to something else, and no bead
-  // changes.
-  claim are_tied_alike((old @web).spans, @web.spans)
-  claim keeps_beads((old @web).spans, @web.spans)
-
-  var effort = Effort {}
-  @tune_with(Bounds { scale }, edit effort)
-}
-
-// The same, but the search for notes keeps within bounds, and stops once the effort is spent.
-pub fn Harp.tune_with(edit self, bounds: Bounds, edit effort: Effort) {
-  claim every id: Int {
-    (old self).settled().is_slack(id) or not @settled().is_slack(id)
-  }
-
-  claim are_tied_alike((old @web).spans, @web.spans)
-  claim keeps_beads((old @web).spans, @web.spans)
-
-  before = @settled()
-
-  // Tuning can pull a slack span taut, which then needs a note too.
-  var resting = copy before, wishes = Wishes { taut: before.possible_pitches().keys() }
-  for _ in 0..most_tuning_rounds {
-    untuned = resting.possible_pitches().filter((id, _) => not wishes.start.has(id))
-    if untuned.is_empty() { return }
-    for id, hertz in untuned { wishes.start[id] = nearest_goal(hertz, bounds.scale) }
-
-    var tuned = copy self
-    tuned.haul_to(search.taut_goals(resting, wishes, bounds, edit effort))
-    resting = tuned.settled()
-
-    // The search only proposes notes. What decides is how the silk itself comes to rest.
-    if before.web.spans.any((id, _) => before.pitch(id) is not none and resting.pitch(id) is none) {
-      return
-    }
-
-    self = tuned
-  }
 }
 
 // The pitch of each span that's taut, or so nearly taut that it may be when the web next rests.

@@ -7,6 +7,7 @@ import ./pitch
 import ./spans { End }
 import ./taking_in
 import ./trees { Branch, Perch }
+import ./tuning
 import ./tuning/bounds { Bounds }
 import ./vector { Vector }
 
@@ -82,7 +83,7 @@ pub fn is_all_but_slack(harp: Harp, id: Int) -> Bool {
 // that way.
 pub fn expect_a_true_tuning(resting: Harp, scale: Scale) -> Map<Int, F64> {
   var harp = copy resting
-  harp.tune(scale)
+  tuning.tune(edit harp, scale)
   (before, after) = (resting.pitches(), harp.settled().pitches())
   expect before.keys().filter(id => not after.has(id)) == []
 
@@ -142,9 +143,9 @@ pub fn expect_no_harm(resting: Harp, pressed: Harp, scale: Scale) -> Harp {
 
 // The web at rest once only its taut spans have been tuned.
 fn tuned_within(resting: Harp, bounds: Bounds) -> Harp {
+  if resting.out_of_tune(bounds.scale) == 0 { return resting.settled() }
   var harp = copy resting, effort = Effort {}
-  if resting.out_of_tune(bounds.scale) > 0 { harp.tune_with(bounds, edit effort) }
-  harp.settled()
+  tuning.tune_in_rounds(edit harp, :first, bounds, edit effort)
 }
 
 // Presses Tune on a web that's at rest. It has to end up unharmed and as it was counted, and no

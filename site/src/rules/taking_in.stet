@@ -1,16 +1,15 @@
 // What a press of Tune does: it tunes the taut spans, and takes in the slack ones. Every harp here
 // is at rest.
 import ./dangling { is_loose }
-import ./harp { Harp, most_tuning_rounds }
+import ./harp { Harp }
 import ./notes { Scale }
-import ./physics { Effort, Goals }
+import ./physics { Effort }
 import ./pitch
 import ./reeling
 import ./spans { are_tied_alike, keeps_beads }
-import ./tuning/bounds { Bounds, nearest_goal }
-import ./tuning/raising { Raising, notes_for_all }
-import ./tuning/search { Wishes }
-import ./tuning/trial { overlaid }
+import ./tuning
+import ./tuning/bounds { Bounds }
+import ./tuning/raising { Raising }
 
 // How many times the spans that another slackens are tightened, before that one is given up.
 const most_rescues = 3
@@ -68,8 +67,7 @@ fn seconds_to_tune(harp: Harp) -> F64 {
 fn with_taut_spans_tuned(harp: Harp, scale: Scale, edit effort: Effort) -> Harp {
   if harp.out_of_tune(scale) == 0 { return harp }
   var hauled = copy harp
-  hauled.tune_with(Bounds.of_a_press(harp, scale), edit effort)
-  tuned = hauled.settled()
+  tuned = tuning.tune_in_rounds(edit hauled, :first, Bounds.of_a_press(harp, scale), edit effort)
   sounds_the_same = tuned.out_of_tune(scale) == harp.out_of_tune(scale)
     and tuned.pitches()
       .all((id, now) => harp.pitch(id) is some(was) and notes.sound_alike(was, now))
@@ -92,15 +90,11 @@ fn take_in(harp: Harp, slack: [Int], start_at: Int, scale: Scale, edit effort: E
   resume_at = effort.spend_half(half => plan.take_in_each(slack, start_at, edit half))
   if not plan.has_taken_any { return Pressed { harp, resume_at } }
 
-  var taken = Harp(harp.web, plan.raising.trial.pose)
-  haul(edit taken, plan.raising.trial.goals, edit effort)
-  retune(
-    edit taken,
-    scale,
-    Bounds.of_a_press(harp, scale),
-    nearest_goals(harp.pitches(), scale),
-    edit effort,
-  )
+  trial = plan.raising.trial
+  var hauled = tuning.balanced(Harp(harp.web, trial.pose), trial.goals, edit effort)
+  hauled.haul_to(trial.goals)
+  bounds = Bounds.of_a_press(harp, scale)
+  taken = tuning.tune_in_rounds(edit hauled, :after_taking_in(harp.pitches()), bounds, edit effort)
 
   // The plan only proposes notes. What decides is how the silk itself comes to rest.
   is_kept = is_harmless(harp, taken, scale)
@@ -169,32 +163,6 @@ fn Plan.taking_in(self, id: Int, edit effort: Effort) -> Raising? {
   }
 
   none
-}
-
-// Gives these spans the silk for their goals, and lets the web come to rest.
-fn haul(edit harp: Harp, goals: Goals, edit effort: Effort) {
-  var hauled = Harp(harp.web, effort.settled(harp.pose, harp.web.spans, goals))
-  hauled.haul_to(goals)
-  harp = hauled.settled()
-}
-
-// Tuning can pull more spans taut. Each round keeps those taut too, so none is left on the edge.
-fn retune(edit harp: Harp, scale: Scale, bounds: Bounds, former: Goals, edit effort: Effort) {
-  for _ in 0..most_tuning_rounds {
-    nearest = nearest_goals(harp.possible_pitches(), scale)
-
-    // The search raises one span at a try, which is too slow where many are barely taut.
-    start = overlaid(nearest, notes_for_all(harp, scale, edit effort) else Goals())
-    preferred = overlaid(nearest, former.filter((id, _) => nearest.has(id)))
-    wishes = Wishes { taut: nearest.keys(), start, preferred }
-    goals = search.taut_goals(harp, wishes, bounds, edit effort)
-    haul(edit harp, goals, edit effort)
-    if harp.possible_pitches().all((id, _) => nearest.has(id)) { return }
-  }
-}
-
-fn nearest_goals(pitches: Map<Int, F64>, scale: Scale) -> Goals {
-  Map.of_pairs(pitches.map((id, hertz) => (id, nearest_goal(hertz, scale))))
 }
 
 // Bounds only guide the search. Each half of a press is dropped unless it passes this.

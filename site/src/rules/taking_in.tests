@@ -221,7 +221,7 @@ test "whatever is spun, a press takes a slack span to the note of Reel's first s
   var web = harp.web
   web.set_silk(id, 2 * web.spans[id].silk + 50_000)
   harp = Harp(web, harp.pose)
-  harp.tune(scale)
+  tuning.tune(edit harp, scale)
   wait_for_rest(edit harp)
   if harp.slack_spans() != [id] or harp.out_of_tune(scale) > 0 { return }
 
@@ -229,7 +229,7 @@ test "whatever is spun, a press takes a slack span to the note of Reel's first s
   first = by_hand.pitches()[id]
   if not by_hand.slack_spans().is_empty() { return }
   by_hand.set_bead(id, none)
-  by_hand.tune(scale)
+  tuning.tune(edit by_hand, scale)
   if not notes.sound_alike(by_hand.settled().pitches()[id], first) { return }
   expect sung_by(press(harp, scale).harp, id) == notes.name_of(first)
 }

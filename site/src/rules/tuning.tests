@@ -1,10 +1,8 @@
-import ./harp { Harp }
 import ./helpers {
   bridge, cut_across, expect_a_true_tuning, expect_a_whole_tuning, is_all_taut_and_in_tune,
   notes_at_rest, read, tip,
 }
 import ./moves { Beading, Move, Moves, at_rest_after }
-import ./notes { Scale }
 import ./patterns { Pattern }
 import ./trees { Perch }
 import ./vector { at }
@@ -14,7 +12,7 @@ import ./webs
 test "a span that would be slack on its nearest note takes the next, even if it's on the edge" {
   var harp = bridge()
   harp.haul_to(Map.of_pairs([(0, each(33.59, 33.63, 34.5))]))
-  harp.tune(:moonrise)
+  tune(edit harp, :moonrise)
   expect notes_at_rest(harp) == ["D1"]
 }
 
@@ -28,7 +26,7 @@ test "a span leaves its nearest note to keep another taut" {
   var harp = sharing_a_weight(152_000, 69_000, 82_890)
   expect notes_at_rest(harp) == ["C3 +39", "E4 +29", "B3"]
   expect_a_whole_tuning(harp, :moonrise)
-  harp.tune(:moonrise)
+  tune(edit harp, :moonrise)
   expect notes_at_rest(harp) == ["C3", "G4", "A3"]
 }
 
@@ -46,7 +44,7 @@ test "a span that's stuck on the edge of slack doesn't keep the others from bein
   (silk, stub) = each((223_245, "G10 "), (223_253, ""))
   var harp = read(webs.stuck_stub(silk))
   expect notes_at_rest(harp).join(" ") == "{stub}G4"
-  harp.tune(:mist)
+  tune(edit harp, :mist)
   expect notes_at_rest(harp).join(" ") == "{stub}F♯4"
 }
 
@@ -59,7 +57,7 @@ test "a span goes back to its bead's note, or to the note that stands in for it"
     (:mist, "A♭3"),
     (:moonrise, "A3"),
   ] {
-    harp.tune(scale)
+    tune(edit harp, scale)
     expect notes_at_rest(harp) == [name] and harp.settled().out_of_tune(scale) == 0
     expect harp.web.spans[0].bead == 57
   }
@@ -67,7 +65,7 @@ test "a span goes back to its bead's note, or to the note that stands in for it"
 
 test "a span that would be slack on its bead's note takes another, and keeps the bead" {
   var harp = read("{webs.bridge}-24")
-  harp.tune(:moonrise)
+  tune(edit harp, :moonrise)
   expect notes_at_rest(harp) == ["D1"] and harp.settled().out_of_tune(:moonrise) == 1
   expect harp.web.spans[0].bead == 24
 }
@@ -75,7 +73,7 @@ test "a span that would be slack on its bead's note takes another, and keeps the
 test "a slack span with a bead is left as it is" {
   before = read("{webs.one_slack}-57")
   var harp = copy before
-  harp.tune(:moonrise)
+  tune(edit harp, :moonrise)
   expect harp.web == before.web and harp.out_of_tune(:moonrise) == 0
 }
 
@@ -83,7 +81,7 @@ test "a slack span with a bead is left as it is" {
 test "spans without beads give way to one that has a bead" {
   var harp = sharing_a_weight(152_000, 69_000, 82_890)
   harp.set_bead(0, 57)
-  harp.tune(:moonrise)
+  tune(edit harp, :moonrise)
   expect notes_at_rest(harp) == ["A3", "G4", "D5"]
 }
 
@@ -91,13 +89,13 @@ test "spans without beads give way to one that has a bead" {
 test "a span whose bead's note would silence others is tuned as if it had no bead" {
   var harp = sharing_a_weight(152_000, 69_000, 82_890)
   harp.set_bead(0, 129)
-  harp.tune(:moonrise)
+  tune(edit harp, :moonrise)
   expect notes_at_rest(harp) == ["C3", "G4", "A3"] and harp.web.spans[0].bead == 129
 }
 
 test "in a web that Tune can't finish, a span that would be slack on its bead's note takes its nearest" {
   var harp = read("{webs.stuck_stub(223_245)}-12")
-  harp.tune(:mist)
+  tune(edit harp, :mist)
   expect notes_at_rest(harp) == ["G10", "F♯4"]
 }
 
@@ -169,7 +167,7 @@ test "a new thread puts a web out of tune, and tuning brings it to any scale" {
   expect not is_all_taut_and_in_tune(harp.settled(), :moonrise)
   taut = harp.settled().pitches().keys()
 
-  harp.tune(scale)
+  tune(edit harp, scale)
   tuned = harp.settled().pitches()
   expect tuned.all((_, hertz) => scale.is_in_tune(hertz))
   expect taut.all(id => tuned.has(id))
@@ -179,7 +177,7 @@ test "one tuning is enough for a web that's half cut down" {
   woven = each(Pattern.orb, :rosette).woven(:moonrise)
   var harp = cut_across(woven, at(860.0, 200.0), at(each(300.0, 500.0, 700.0), 690.0))
   scale = each(Scale.moonrise, :blossom)
-  harp.tune(scale)
+  tune(edit harp, scale)
   expect harp.settled().pitches().count((_, hertz) => not scale.is_in_tune(hertz)) == 0
 }
 

@@ -9,8 +9,8 @@ import ../reeling
 import ./bounds { nearest_goal, on_their_beads }
 import ./trial { Trial, modest_needs }
 
-// Raising some spans can weaken others, and where that doesn't die down soon, the search does
-// better. This is only a limit on the time spent. No rule depends on its size.
+// Raising some spans can weaken others. If that hasn't died down after this many tries, it's left
+// to the search, which can lower spans too.
 const most_raises_of_all = 7
 
 // `sounding` has the pitches that the spans began with. The `pinned` ones are held there, and no
