@@ -7,7 +7,7 @@ import widgets/tooltips
 import ./commands
 import ./earlier
 import ./hands
-import ./session
+import ./sound
 import ./views/masthead { Masthead }
 import ./audio/speaker { BrowserSpeaker, Speaker }
 import ./views/creatures { Fireflies }
@@ -18,7 +18,7 @@ import ./views/stage { Stage }
 with Speaker = BrowserSpeaker {}
 
 // No handler or task can go around the rule that a slack span never sounds.
-claim never uses Speaker.play except [session.sound]
+claim never uses Speaker.play except [sound.play]
 
 // An earlier web goes only if a newer one pushes it out, or the player removes it.
 claim never uses earlier.erase except [earlier.add, earlier.remove]

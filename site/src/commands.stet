@@ -5,6 +5,7 @@ import ./rules/notes { Scale }
 import ./rules/patterns { Pattern }
 import ./rules/piece { Piece }
 import ./session
+import ./sound
 
 pub type Command =
   | choose(Tool)
@@ -54,8 +55,8 @@ pub fn run(command: Command) {
     :tidy => session.tidy()
     :undo => session.go_back()
     :redo => session.go_forward()
-    :rain => session.toggle_rain()
-    :mute => session.toggle_mute()
+    :rain => sound.toggle_rain()
+    :mute => sound.toggle_mute()
     :let_go => {}
   }
 }

@@ -7,7 +7,9 @@ import ./rules/pose { leverage }
 import ./rules/slash { Slash }
 import ./rules/trees { Branch, Perch }
 import ./rules/vector { Vector }
+import ./scene
 import ./session
+import ./sound
 
 const tap_strength = 0.8
 const furthest_bend = 70.0
@@ -30,8 +32,8 @@ pub type Device = idle_mouse | pressed_mouse | other
 // One report from a mouse, a pen or a finger. Its position and reach are in the scene's units.
 pub data Pointer { id: Int, position: Vector, reach: F64, milliseconds: F64, device: Device }
 
-pub fn Pointer.touch(self) -> Touch? { aim.span_near(session.harp, @position, @reach) }
-pub fn Pointer.spot(self) -> Spot? { aim.spot_near(session.harp, @position, @reach) }
+pub fn Pointer.touch(self) -> Touch? { aim.span_near(scene.harp, @position, @reach) }
+pub fn Pointer.spot(self) -> Spot? { aim.spot_near(scene.harp, @position, @reach) }
 
 pub data Pull { perch: Perch, grabbed_at: Vector, first_bend: Vector, strummed_bend: Vector }
 
@@ -65,8 +67,8 @@ pub live branches_in_hand = @all.filter_map((_, hand) => match hand.gesture {
 })
 
 fn branch_to_grab(pointer: Pointer) -> Perch? {
-  perch = try aim.perch_near(session.harp, pointer.position, pointer.reach)
-  if session.is_held(perch.branch) { none } else { perch }
+  perch = try aim.perch_near(scene.harp, pointer.position, pointer.reach)
+  if scene.is_held(perch.branch) { none } else { perch }
 }
 
 pub fn press(pointer: Pointer) {
@@ -74,7 +76,7 @@ pub fn press(pointer: Pointer) {
   gesture = match @tool {
     :play => start_playing(pointer)
     :spin => start_casting(pointer)
-    :cut => :cutting(Slash(session.harp, pointer.position, pointer.reach / 2.0))
+    :cut => :cutting(Slash(scene.harp, pointer.position, pointer.reach / 2.0))
     :reel => start_reeling(pointer)
   }
 
@@ -83,9 +85,9 @@ pub fn press(pointer: Pointer) {
 
 fn start_playing(pointer: Pointer) -> Gesture {
   if branch_to_grab(pointer) is some(perch) {
-    bend = session.harp.pose.bend(perch.branch)
-    session.hold(perch.branch, bend)
-    session.strum(perch.branch)
+    bend = scene.harp.pose.bend(perch.branch)
+    scene.hold(perch.branch, bend)
+    sound.strum(perch.branch)
     return :pulling(Pull {
       perch,
       grabbed_at: pointer.position,
@@ -94,13 +96,13 @@ fn start_playing(pointer: Pointer) -> Gesture {
     })
   }
 
-  if pointer.touch() is some(touch) { session.pluck(touch.span, tap_strength) }
+  if pointer.touch() is some(touch) { sound.pluck(touch.span, tap_strength) }
   :sweeping
 }
 
 fn start_casting(pointer: Pointer) -> Gesture {
   if pointer.spot() is some(spot) {
-    session.call_spider(spot)
+    scene.call_spider(spot)
     return :casting(spot)
   }
 
@@ -147,12 +149,12 @@ pub fn reel_by(id: Int, steps: Int) {
 }
 
 fn cut_to(edit slash: Slash, position: Vector) {
-  for touch in slash.move_to(session.harp, position) { session.cut(touch) }
+  for touch in slash.move_to(scene.harp, position) { session.cut(touch) }
 }
 
 // Silk can swing into a blade that's held still.
 task cut_passing_silk {
-  run while session.is_moving and @all.any((_, hand) => hand.gesture is :cutting(_))
+  run while scene.is_moving and @all.any((_, hand) => hand.gesture is :cutting(_))
 
   loop {
     _ = await Window.next_frame()
@@ -171,7 +173,7 @@ fn finish_cutting(take slash: Slash, pointer: Pointer) {
 pub fn move(pointer: Pointer) {
   // A mouse with no button down never cuts, pulls or reels, whatever it was last known to be doing.
   claim if pointer.device == :idle_mouse {
-    session.cut never called and session.hold never called and session.reel_to never called
+    session.cut never called and scene.hold never called and session.reel_to never called
   }
 
   var hand = @all.get(pointer.id) else Hand { pointer }
@@ -183,7 +185,7 @@ pub fn move(pointer: Pointer) {
 
   last = replace(edit hand.pointer, pointer)
   match edit hand.gesture {
-    :hovering | :sweeping => session.sweep(last.position, pointer.position, strength(last, pointer))
+    :hovering | :sweeping => sound.sweep(last.position, pointer.position, strength(last, pointer))
     :pulling(pull) => drag_branch(edit pull, pointer.position)
     :casting(_) => {}
     :reeling(winding) => wind(edit winding, pointer.position)
@@ -206,10 +208,10 @@ fn drag_branch(edit pull: Pull, position: Vector) {
   wanted = pull.first_bend + (position - pull.grabbed_at) / gearing
   resting = session.piece.harp.pose.bend(pull.perch.branch)
   bend = resting + (wanted - resting).at_most(furthest_bend)
-  session.hold(pull.perch.branch, bend)
+  scene.hold(pull.perch.branch, bend)
   if bend.distance_to(pull.strummed_bend) > bend_per_strum {
     pull.strummed_bend = bend
-    session.strum(pull.perch.branch)
+    sound.strum(pull.perch.branch)
   }
 }
 
@@ -224,7 +226,7 @@ pub fn release(pointer: Pointer) {
       session.finish_reeling()
       if winding.is_click { session.toggle_bead(winding.span) }
     }
-    :pulling(pull) => if pull.strummed_bend != pull.first_bend { session.strum(pull.perch.branch) }
+    :pulling(pull) => if pull.strummed_bend != pull.first_bend { sound.strum(pull.perch.branch) }
   }
 
   withdraw(pointer.id)
@@ -236,7 +238,7 @@ pub fn withdraw(id: Int) {
   hand = @all.swap_remove(id) else return
   match hand.gesture {
     :hovering | :sweeping | :casting(_) => {}
-    :pulling(pull) => session.let_go(pull.perch.branch)
+    :pulling(pull) => scene.let_go(pull.perch.branch)
     :cutting(_) => session.finish_stroke()
     :reeling(_) => session.drop_reel()
   }

@@ -1,30 +1,19 @@
 // The web that's on the page, and everything that can be done to it.
 import extra/undo { History }
-import ./audio/speaker { Speaker }
 import ./rules/piece { Piece }
 import ./earlier { Entry }
 import ./keeping
 import ./narrator
 import ./rules/aim { Touch }
-import ./rules/curve { Curve }
 import ./rules/harp { Harp, Spot }
 import ./rules/notes { Scale }
-import ./rules/rain { Rain }
 import ./rules/reeling { Reel }
 import ./rules/report
 import ./rules/patterns { Pattern }
-import ./rules/physics { Grips }
-import ./rules/ringing { Ringing, chord }
-import ./rules/spider { Spider }
 import ./rules/taking_in
-import ./rules/trees { Branch }
 import ./rules/tuning
-import ./rules/vector { Vector }
-
-pub const seconds_to_fall = 2.0
-
-// A piece of silk that's falling away.
-pub data Scrap { curve: Curve, age: F64 = 0.0 }
+import ./scene
+import ./sound
 
 // What a stroke of the blade has done so far.
 data Stroke { cuts: Int = 0, fallen: Int = 0 }
@@ -48,121 +37,30 @@ pub var history = History<Version>.new(max_steps: 100)
 pub live is_visiting = @version.set_aside is not none
 pub live has_unlisted = not @version.unlisted.is_empty()
 
-// `harp` is what moves on the screen. `piece` has it as it will be once it's still, so that a
-// change can be described straight away.
+// The web as it will be once it's still, so that a change can be described straight away.
 pub live piece = @version.piece
-pub var harp = @piece.harp
 
 // While a span is being reeled, `resting` has the web as it will be if the hand lets go there.
 pub var reel: Reel? = none
 pub live resting = @reel?.harp() else @piece.harp
 
-// The web that's saved, shared and described is the one on the screen, once a stroke or a reeling
-// is over.
-tested claim @has_cut or @harp.web == @resting.web
-
-// Once it's left alone and still, it sings just what the page said that it would.
-tested claim @is_moving or not is_left_alone() or @harp.pitches() == @resting.pitches()
-
 pub live scale = @piece.scale
 pub live out_of_tune = @piece.harp.out_of_tune(@scale)
 pub live can_tune = @out_of_tune > 0 or not @piece.harp.slack_spans().is_empty()
 
-pub var ringing = Ringing()
-pub var is_muted = false
-
-pub var spider = Spider(@harp)
-pub var rain = Rain(Random.below(1_000_000))
-pub var scraps = List<Scrap>()
-
 var stroke = Stroke {}
-var grips = Grips()
-pub var is_moving = false
 
 // Where Tune goes on from, in a web that's too large to take in at one press.
 var resume_at = 0
 
-// The page asks for no frames while nothing moves or rings.
-task animate {
-  run while @is_moving or not (@ringing.is_silent() and @scraps.is_empty() and @rain.is_over())
-
-  sound()
-  var last_frame = await Window.next_frame()
-  loop {
-    now = await Window.next_frame()
-
-    // A hidden tab gets no frames, so a long gap counts as a short one.
-    advance(min(now - last_frame, 50.0) / 1000.0)
-    last_frame = now
-  }
-}
-
-fn advance(seconds: F64) {
-  if @is_moving {
-    is_still = @harp.advance(@grips, seconds)
-    is_seated = @spider.advance(@harp, seconds)
-    @is_moving = not (is_still and is_seated)
-
-    // A web never stops in quite the same place twice, and a hair's breadth can change a count.
-    if not @is_moving and is_left_alone() { @harp = @resting }
-  }
-
-  for edit scrap in @scraps { scrap.age += seconds }
-  @scraps.retain(scrap => scrap.age < seconds_to_fall)
-  @ringing.advance(@harp, seconds)
-  for drop in @rain.advance(@harp, seconds) { pluck(drop.target.span, drop.strength) }
-  sound()
-}
-
-fn is_left_alone() -> Bool { @grips.is_empty() and not @has_cut }
-
-fn sound() {
-  // The speaker gets just what the rule for tones allows, so it never gets a slack span's.
-  claim before Speaker.play(tones) {
-    tones.is_empty() or (last Ringing.tones returned allowed and identical(tones, allowed[..]))
-  }
-
-  Speaker.play(if @is_muted { [] } else { @ringing.tones(@harp) })
-}
-
-pub fn toggle_rain() { @rain.is_falling = not @rain.is_falling }
-pub fn toggle_mute() { @is_muted = not @is_muted }
-
-pub fn pluck(span: Int, strength: F64) { @ringing.pluck(@harp, span, strength) }
-
-pub fn sweep(from: Vector, to: Vector, strength: F64) {
-  for touch in aim.crossed(@harp, from, to) { pluck(touch.span, strength) }
-}
-
-pub fn strum(branch: Branch) {
-  for span in chord(@harp, branch) { pluck(span, 0.55) }
-}
-
-pub fn hold(branch: Branch, bend: Vector) {
-  @grips[branch] = bend
-  @is_moving = true
-}
-
-pub fn let_go(branch: Branch) {
-  @grips.swap_remove(branch)
-  @is_moving = true
-}
-
-pub fn is_held(branch: Branch) -> Bool { @grips.has(branch) }
-
-pub fn call_spider(seat: Spot) {
-  @spider.seat = seat
-  @is_moving = true
-}
-
 // Call this after each change to the web. It returns the harp as it rested before the change.
-fn finish_change(scale: Scale) -> Harp {
+fn finish_change(take changed: Harp, scale: Scale) -> Harp {
   before = @piece.harp
-  @is_moving = true
+  scene.show(changed)
 
   // Tune may have found nothing that it could do.
-  if @harp.web == before.web and scale == @scale { return before }
-  make_own(Piece { harp: @harp.settled(), scale }, replaced: @version.set_aside)
+  if scene.harp.web == before.web and scale == @scale { return before }
+  make_own(Piece { harp: scene.harp.settled(), scale }, replaced: @version.set_aside)
   before
 }
 
@@ -182,36 +80,38 @@ pub fn list_and_save() {
 fn step_to(take next: Version) { @history.record(replace(edit @version, next)) }
 
 pub fn spin(from: Spot, to: Spot) {
-  thread = @harp.spin(from, to, @scale) catch refusal {
+  var harp = scene.harp
+  thread = harp.spin(from, to, @scale) catch refusal {
     narrator.say(report.refused(refusal))
     return
   }
 
-  before = finish_change(@scale)
+  before = finish_change(harp, @scale)
   narrator.say(report.spun(before, @piece.harp, thread))
-  pluck(thread, 0.8)
-  call_spider(:along(thread, 0.8))
+  sound.pluck(thread, 0.8)
+  scene.call_spider(:along(thread, 0.8))
 }
 
 // Makes one cut of a stroke, which `finish_stroke` ends.
 pub fn cut(touch: Touch) {
   // An earlier cut may have dropped this span. Or it may be one of that cut's own halves, which
   // shouldn't be minced as it recoils past the blade.
-  if not (@harp.web.spans.has(touch.span) and @piece.harp.web.spans.has(touch.span)) { return }
+  if not (scene.harp.web.spans.has(touch.span) and @piece.harp.web.spans.has(touch.span)) { return }
 
   // The span is gone before it can sound, but the jolt reaches its neighbors.
-  pluck(touch.span, 1.0)
-  fallen = @harp.cut(touch.span, touch.share)
-  for curve in fallen { @scraps.push(Scrap { curve }) }
+  sound.pluck(touch.span, 1.0)
+  var harp = scene.harp
+  fallen = harp.cut(touch.span, touch.share)
+  scene.show(harp)
+  scene.let_fall(fallen)
   @stroke = Stroke { cuts: @stroke.cuts + 1, fallen: @stroke.fallen + fallen.size }
-  @is_moving = true
 }
 
-live has_cut = @stroke.cuts > 0
+pub live has_cut = @stroke.cuts > 0
 
 pub fn finish_stroke() {
   if not @has_cut { return }
-  before = finish_change(@scale)
+  before = finish_change(scene.harp, @scale)
   narrator.say(report.cut(before, @piece.harp, @stroke.cuts, @stroke.fallen))
   @stroke = Stroke {}
 }
@@ -225,8 +125,8 @@ pub fn reel_to(steps: Int) {
   has_moved = turned.steps() != steps_before
   @reel = turned
   if has_moved {
-    show_silk()
-    pluck(span, 0.8)
+    scene.show_silk(@resting.web)
+    sound.pluck(span, 0.8)
   }
 
   narrator.say(if snag is some(it) { report.snagged(it) } else { report.turned(@resting, span) })
@@ -241,20 +141,15 @@ pub fn finish_reeling() {
 
 pub fn drop_reel() {
   if @reel.take() is none { return }
-  show_silk()
+  scene.show_silk(@resting.web)
   narrator.hush()
 }
 
 pub fn toggle_bead(span: Int) {
-  @harp.set_bead(span, reeling.bead_after_click(@piece.harp, span, @scale))
-  before = finish_change(@scale)
+  var harp = scene.harp
+  harp.set_bead(span, reeling.bead_after_click(@piece.harp, span, @scale))
+  before = finish_change(harp, @scale)
   narrator.say(report.clicked(before, @piece.harp, span))
-}
-
-// The knots stay where they are, and find their own way to the new balance.
-fn show_silk() {
-  @harp = Harp(@resting.web, @harp.pose)
-  @is_moving = true
 }
 
 pub fn tune() {
@@ -265,26 +160,28 @@ pub fn tune() {
   narrator.say(report.pressed(before, pressed.harp, @scale))
   if pressed.harp.web != before.web {
     make_own(Piece { harp: pressed.harp, scale: @scale }, replaced: @version.set_aside)
-    show_silk()
+    scene.show_silk(@resting.web)
   }
 
-  strum(:left_trunk)
+  sound.strum(:left_trunk)
 }
 
 pub fn choose_scale(scale: Scale) {
   claim taking_in.press never called
 
   if scale == @scale and @out_of_tune == 0 { return }
-  tuning.tune(edit @harp, scale)
-  before = finish_change(scale)
+  var harp = scene.harp
+  tuning.tune(edit harp, scale)
+  before = finish_change(harp, scale)
   narrator.say(report.tuned(before, @piece.harp, scale))
-  strum(:left_trunk)
+  sound.strum(:left_trunk)
 }
 
 pub fn tidy() {
-  if @harp.loose.is_empty() { return }
-  @harp.tidy()
-  before = finish_change(@scale)
+  if scene.harp.loose.is_empty() { return }
+  var harp = scene.harp
+  harp.tidy()
+  before = finish_change(harp, @scale)
   narrator.say(report.tidied(before, @piece.harp))
 }
 
@@ -339,12 +236,9 @@ fn show_and_save() {
 
 // Another web uses the same ids for other spans, so nothing can go on ringing.
 fn show_piece() {
-  @harp = @piece.harp
-  @ringing = Ringing()
-  @scraps = []
+  scene.show_another(@piece.harp)
+  sound.stop_ringing()
   @stroke = Stroke {}
   @resume_at = 0
-  @spider = Spider(@harp)
-  @is_moving = true
   narrator.hush()
 }

@@ -5,10 +5,12 @@ import ../narrator
 import ../audio/speaker
 import ../commands
 import ../rules/notes { Scale }
+import ../scene
 import ../session
+import ../sound
 import ./buttons { IconButton }
 
-live hint: Text = if session.harp.web.spans.is_empty() and hands.tool != :spin {
+live hint: Text = if scene.harp.web.spans.is_empty() and hands.tool != :spin {
   "The branches are bare. Choose Spin to cast the first thread."
 } else {
   hands.tool.hint
@@ -42,7 +44,7 @@ pub view Dock() {
         <button
           class="ghost"
           data-tip="Let the rain play the web"
-          aria-pressed={session.rain.is_falling}
+          aria-pressed={sound.rain.is_falling}
           on.click={commands.run(:rain)}
         >
           <Icon name={icons.cloud_drizzle}/>
@@ -54,7 +56,7 @@ pub view Dock() {
         <IconButton
           label="Tidy loose ends"
           icon={icons.brush_cleaning}
-          disabled={session.harp.loose.is_empty()}
+          disabled={scene.harp.loose.is_empty()}
           on.click={commands.run(:tidy)}
         />
         <IconButton

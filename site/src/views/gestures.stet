@@ -4,6 +4,7 @@ import ../rules/harp { Spot }
 import ../rules/notes
 import ../rules/trees { scene_height, scene_width }
 import ../rules/vector { Vector, at }
+import ../scene
 import ../session
 import ./paths
 
@@ -12,12 +13,12 @@ pub view Gestures() {
     match hand.gesture {
       :casting(from) => <Cast from={from} pointer={hand.pointer}/>
       :hovering if hands.tool == :spin => {
-        if hand.pointer.spot() is some(spot) { <Mark place={session.harp.position(spot)}/> }
+        if hand.pointer.spot() is some(spot) { <Mark place={scene.harp.position(spot)}/> }
       }
       :cutting(_) => <Blade place={hand.pointer.position}/>
       :hovering if hands.tool == :cut => {
         if hand.pointer.touch() is some(touch) {
-          <Blade place={session.harp.curve(touch.span).point(touch.share)}/>
+          <Blade place={scene.harp.curve(touch.span).point(touch.share)}/>
         }
       }
       :reeling(winding) => <Reading span={winding.span} pointer={hand.pointer}/>
@@ -34,15 +35,15 @@ pub view Gestures() {
 // A thread on its way. Once it has somewhere to land, it shows the note that it will sing, or warns
 // that it may sing none.
 view Cast(from: Spot, pointer: Pointer) {
-  if not session.harp.has(from) { return }
+  if not scene.harp.has(from) { return }
 
-  start = session.harp.position(from)
+  start = scene.harp.position(from)
 
   <Mark place={start}/>
-  if pointer.spot() is some(to) and session.harp.refusal(from, to) is none {
-    end = session.harp.position(to)
+  if pointer.spot() is some(to) and scene.harp.refusal(from, to) is none {
+    end = scene.harp.position(to)
     middle = start.toward(end, 0.5)
-    promise = session.harp.promise(session.piece.harp, from, to, session.scale)
+    promise = scene.harp.promise(session.piece.harp, from, to, session.scale)
     <path class="cast" d="M{paths.point(start)}L{paths.point(end)}"/>
     <Mark place={end}/>
     <text class="promise" x={middle.x} y={middle.y - 12.0}>
@@ -57,7 +58,7 @@ view Cast(from: Spot, pointer: Pointer) {
 view Reading(span: Int, pointer: Pointer) {
   place = clear_of(pointer)
 
-  <path class="chosen" d={paths.line(session.harp.curve(span))}/>
+  <path class="chosen" d={paths.line(scene.harp.curve(span))}/>
 
   // A pointer's reach is the same on every screen, so text that's sized by it is too.
   <g class="reading" transform="translate({paths.point(place)}) scale({pointer.reach / 20.0})">

@@ -4,7 +4,7 @@ import widgets/menus
 import ../commands
 import ../keeping
 import ../rules/patterns { Pattern }
-import ../session
+import ../sound
 import ./buttons { IconButton }
 import ./earlier_webs { EarlierWebs }
 import ./help { Help }
@@ -27,8 +27,8 @@ pub view Masthead() {
       <IconButton label="Copy a link" icon={icons.link} on.click={keeping.copy_link()}/>
       <IconButton
         label="Mute"
-        icon={if session.is_muted { icons.volume_x } else { icons.volume_2 }}
-        aria-pressed={session.is_muted}
+        icon={if sound.is_muted { icons.volume_x } else { icons.volume_2 }}
+        aria-pressed={sound.is_muted}
         on.click={commands.run(:mute)}
       />
       <IconButton

@@ -5,7 +5,7 @@ import ../rules/notes
 import ../rules/rain { Drop }
 import ../rules/ringing { Ring, Ringing }
 import ../rules/spans { End }
-import ../session { Scrap, seconds_to_fall }
+import ../scene { Scrap, seconds_to_fall }
 import ./paths
 
 // The hue goes once round the color wheel in an octave.

@@ -4,7 +4,8 @@ import ../hands { Device, Pointer }
 import ../keyboard_pointer
 import ../rules/trees { scene_height, scene_width }
 import ../rules/vector { at }
-import ../session
+import ../scene
+import ../sound
 import ./creatures { Weaver }
 import ./gestures { Gestures }
 import ./silk { Beads, Falling, Raindrops, Silk, Vibrations }
@@ -32,7 +33,7 @@ fn device(event: PointerEvent) -> Device {
 
 pub view Stage() {
   <div class="stage">
-    <Treetops pose={session.harp.pose} lit={hands.branches_in_hand}/>
+    <Treetops pose={scene.harp.pose} lit={hands.branches_in_hand}/>
     <svg
       class="web"
       class.aiming={hands.tool != :play}
@@ -49,13 +50,13 @@ pub view Stage() {
       on.pointerleave={hands.withdraw(event.id)}
       on.pointercancel={hands.withdraw(event.id)}
     >
-      <Silk harp={session.harp}/>
-      <Vibrations harp={session.harp} ringing={session.ringing}/>
-      <Falling scraps={session.scraps}/>
-      <Raindrops harp={session.harp} drops={session.rain.drops}/>
+      <Silk harp={scene.harp}/>
+      <Vibrations harp={scene.harp} ringing={sound.ringing}/>
+      <Falling scraps={scene.scraps}/>
+      <Raindrops harp={scene.harp} drops={sound.rain.drops}/>
       <Gestures/>
-      <Weaver spider={session.spider}/>
-      <Beads harp={session.harp}/>
+      <Weaver spider={scene.spider}/>
+      <Beads harp={scene.harp}/>
       <circle
         class="pointer"
         class.in-use={keyboard_pointer.is_in_use}

@@ -1,0 +1,100 @@
+// What moves on the screen, and the loop of frames that moves it. session.stet has the same web as
+// it will be once it's still.
+import ./rules/curve { Curve }
+import ./rules/harp { Harp, Spot }
+import ./rules/physics { Grips }
+import ./rules/spider { Spider }
+import ./rules/trees { Branch }
+import ./rules/vector { Vector }
+import ./rules/web { Web }
+import ./session
+import ./sound
+
+pub const seconds_to_fall = 2.0
+
+// A piece of silk that's falling away.
+pub data Scrap { curve: Curve, age: F64 = 0.0 }
+
+pub var harp = session.piece.harp
+pub var spider = Spider(@harp)
+pub var scraps = List<Scrap>()
+pub var is_moving = false
+
+var grips = Grips()
+
+// The web that's saved, shared and described is the one on the screen, once a stroke or a reeling
+// is over.
+tested claim session.has_cut or @harp.web == session.resting.web
+
+// Once it's left alone and still, it sings just what the page said that it would.
+tested claim @is_moving or not is_left_alone() or @harp.pitches() == session.resting.pitches()
+
+fn is_left_alone() -> Bool { @grips.is_empty() and not session.has_cut }
+
+// The page asks for no frames while nothing moves or rings.
+task animate {
+  run while @is_moving or not (@scraps.is_empty() and sound.is_over)
+
+  sound.play()
+  var last_frame = await Window.next_frame()
+  loop {
+    now = await Window.next_frame()
+
+    // A hidden tab gets no frames, so a long gap counts as a short one.
+    seconds = min(now - last_frame, 50.0) / 1000.0
+    advance(seconds)
+    sound.advance(seconds)
+    last_frame = now
+  }
+}
+
+fn advance(seconds: F64) {
+  if @is_moving {
+    is_still = @harp.advance(@grips, seconds)
+    is_seated = @spider.advance(@harp, seconds)
+    @is_moving = not (is_still and is_seated)
+
+    // A web never stops in quite the same place twice, and a hair's breadth can change a count.
+    if not @is_moving and is_left_alone() { @harp = session.resting }
+  }
+
+  for edit scrap in @scraps { scrap.age += seconds }
+  @scraps.retain(scrap => scrap.age < seconds_to_fall)
+}
+
+pub fn hold(branch: Branch, bend: Vector) {
+  @grips[branch] = bend
+  @is_moving = true
+}
+
+pub fn let_go(branch: Branch) {
+  @grips.swap_remove(branch)
+  @is_moving = true
+}
+
+pub fn is_held(branch: Branch) -> Bool { @grips.has(branch) }
+
+pub fn call_spider(seat: Spot) {
+  @spider.seat = seat
+  @is_moving = true
+}
+
+pub fn let_fall(curves: [Curve]) {
+  for curve in curves { @scraps.push(Scrap { curve }) }
+}
+
+// Shows the same web with a change, and lets it move on from there.
+pub fn show(take changed: Harp) {
+  @harp = changed
+  @is_moving = true
+}
+
+// The same, if only the silk has changed. The knots stay where they are, and find their own way to
+// the new balance.
+pub fn show_silk(changed: Web) { show(Harp(changed, @harp.pose)) }
+
+pub fn show_another(take another: Harp) {
+  @spider = Spider(another)
+  @scraps = []
+  show(another)
+}
