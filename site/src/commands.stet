@@ -6,6 +6,8 @@ import ./rules/patterns { Pattern }
 import ./rules/piece { Piece }
 import ./session
 import ./sound
+import ./tools/tidy
+import ./tools/tune
 
 pub type Command =
   | choose(Tool)
@@ -48,11 +50,11 @@ pub fn run(command: Command) {
     :choose(tool) => hands.choose(tool)
     :weave(pattern) => session.weave(pattern)
     :reopen(piece) => session.replace_own(piece)
-    :choose_scale(scale) => session.choose_scale(scale)
-    :tune => session.tune()
+    :choose_scale(scale) => tune.choose_scale(scale)
+    :tune => tune.press()
     :visit(piece) => session.visit(piece)
     :end_visit => session.end_visit()
-    :tidy => session.tidy()
+    :tidy => tidy.eat_loose_ends()
     :undo => session.go_back()
     :redo => session.go_forward()
     :rain => sound.toggle_rain()

@@ -10,6 +10,9 @@ import ./rules/vector { Vector }
 import ./scene
 import ./session
 import ./sound
+import ./tools/cut
+import ./tools/reel
+import ./tools/spin
 
 const tap_strength = 0.8
 const furthest_bend = 70.0
@@ -112,20 +115,20 @@ fn start_casting(pointer: Pointer) -> Gesture {
 
 fn finish_casting(from: Spot, pointer: Pointer) {
   if pointer.spot() is some(to) {
-    session.spin(from, to)
+    spin.thread_between(from, to)
   } else {
     narrator.say(report.refused(:nothing_there))
   }
 }
 
 fn start_reeling(pointer: Pointer) -> Gesture {
-  if session.reel is not none { return :sweeping }
+  if reel.in_hand is not none { return :sweeping }
   touch = pointer.touch() else {
     narrator.say("Press on a span to reel it.")
     return :sweeping
   }
 
-  session.start_reeling(touch.span)
+  reel.start(touch.span)
   :reeling(Winding { span: touch.span, start: pointer.position })
 }
 
@@ -135,21 +138,21 @@ fn wind(edit winding: Winding, position: Vector) {
   height = (winding.start.y - position.y).round().to_int() else return
   if height / units_per_step == winding.steps { return }
   winding.steps = height / units_per_step
-  session.reel_to(winding.steps)
+  reel.turn_to(winding.steps)
 }
 
 pub fn is_reeling(id: Int) -> Bool { @all.get(id)?.gesture is some(:reeling(_)) }
 
 // Steps from where the span is now, so that a step that was refused needn't be taken back.
 pub fn reel_by(id: Int, steps: Int) {
-  if edit @all[id].gesture is :reeling(winding) and session.reel?.steps() is some(taken) {
+  if edit @all[id].gesture is :reeling(winding) and reel.in_hand?.steps() is some(taken) {
     winding.is_click = false
-    session.reel_to(taken + steps)
+    reel.turn_to(taken + steps)
   }
 }
 
 fn cut_to(edit slash: Slash, position: Vector) {
-  for touch in slash.move_to(scene.harp, position) { session.cut(touch) }
+  for touch in slash.move_to(scene.harp, position) { cut.at(touch) }
 }
 
 // Silk can swing into a blade that's held still.
@@ -167,13 +170,13 @@ task cut_passing_silk {
 fn finish_cutting(take slash: Slash, pointer: Pointer) {
   // The web may have moved since the last frame's look at it.
   cut_to(edit slash, slash.blade)
-  if slash.is_click(pointer.position) and pointer.touch() is some(touch) { session.cut(touch) }
+  if slash.is_click(pointer.position) and pointer.touch() is some(touch) { cut.at(touch) }
 }
 
 pub fn move(pointer: Pointer) {
   // A mouse with no button down never cuts, pulls or reels, whatever it was last known to be doing.
   claim if pointer.device == :idle_mouse {
-    session.cut never called and scene.hold never called and session.reel_to never called
+    cut.at never called and scene.hold never called and reel.turn_to never called
   }
 
   var hand = @all.get(pointer.id) else Hand { pointer }
@@ -223,8 +226,8 @@ pub fn release(pointer: Pointer) {
     :casting(from) => finish_casting(from, hand.pointer)
     :cutting(slash) => finish_cutting(slash, pointer)
     :reeling(winding) => {
-      session.finish_reeling()
-      if winding.is_click { session.toggle_bead(winding.span) }
+      reel.finish()
+      if winding.is_click { reel.toggle_bead(winding.span) }
     }
     :pulling(pull) => if pull.strummed_bend != pull.first_bend { sound.strum(pull.perch.branch) }
   }
@@ -239,8 +242,8 @@ pub fn withdraw(id: Int) {
   match hand.gesture {
     :hovering | :sweeping | :casting(_) => {}
     :pulling(pull) => scene.let_go(pull.perch.branch)
-    :cutting(_) => session.finish_stroke()
-    :reeling(_) => session.drop_reel()
+    :cutting(_) => cut.finish()
+    :reeling(_) => reel.put_back()
   }
 }
 

@@ -9,6 +9,8 @@ import ./rules/vector { Vector }
 import ./rules/web { Web }
 import ./session
 import ./sound
+import ./tools/cut
+import ./tools/reel
 
 pub const seconds_to_fall = 2.0
 
@@ -24,12 +26,12 @@ var grips = Grips()
 
 // The web that's saved, shared and described is the one on the screen, once a stroke or a reeling
 // is over.
-tested claim session.has_cut or @harp.web == session.resting.web
+tested claim cut.is_unfinished or @harp.web == reel.resting.web
 
 // Once it's left alone and still, it sings just what the page said that it would.
-tested claim @is_moving or not is_left_alone() or @harp.pitches() == session.resting.pitches()
+tested claim @is_moving or not is_left_alone() or @harp.pitches() == reel.resting.pitches()
 
-fn is_left_alone() -> Bool { @grips.is_empty() and not session.has_cut }
+fn is_left_alone() -> Bool { @grips.is_empty() and not cut.is_unfinished }
 
 // The page asks for no frames while nothing moves or rings.
 task animate {
@@ -55,28 +57,30 @@ fn advance(seconds: F64) {
     @is_moving = not (is_still and is_seated)
 
     // A web never stops in quite the same place twice, and a hair's breadth can change a count.
-    if not @is_moving and is_left_alone() { @harp = session.resting }
+    if not @is_moving and is_left_alone() { @harp = reel.resting }
   }
 
   for edit scrap in @scraps { scrap.age += seconds }
   @scraps.retain(scrap => scrap.age < seconds_to_fall)
 }
 
+pub fn stir() { @is_moving = true }
+
 pub fn hold(branch: Branch, bend: Vector) {
   @grips[branch] = bend
-  @is_moving = true
+  stir()
 }
 
 pub fn let_go(branch: Branch) {
   @grips.swap_remove(branch)
-  @is_moving = true
+  stir()
 }
 
 pub fn is_held(branch: Branch) -> Bool { @grips.has(branch) }
 
 pub fn call_spider(seat: Spot) {
   @spider.seat = seat
-  @is_moving = true
+  stir()
 }
 
 pub fn let_fall(curves: [Curve]) {
@@ -86,7 +90,7 @@ pub fn let_fall(curves: [Curve]) {
 // Shows the same web with a change, and lets it move on from there.
 pub fn show(take changed: Harp) {
   @harp = changed
-  @is_moving = true
+  stir()
 }
 
 // The same, if only the silk has changed. The knots stay where they are, and find their own way to

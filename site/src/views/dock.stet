@@ -8,6 +8,8 @@ import ../rules/notes { Scale }
 import ../scene
 import ../session
 import ../sound
+import ../tools/tidy
+import ../tools/tune
 import ./buttons { IconButton }
 
 live hint: Text = if scene.harp.web.spans.is_empty() and hands.tool != :spin {
@@ -56,7 +58,7 @@ pub view Dock() {
         <IconButton
           label="Tidy loose ends"
           icon={icons.brush_cleaning}
-          disabled={scene.harp.loose.is_empty()}
+          disabled={not tidy.has_work}
           on.click={commands.run(:tidy)}
         />
         <IconButton
@@ -84,16 +86,16 @@ view Tuner() {
     <button
       class="ghost tune"
       data-tip="Take in slack silk, and bring every taut span to a note of the scale"
-      disabled={not session.can_tune}
+      disabled={not tune.has_work}
       on.click={commands.run(:tune)}
     >
-      if not session.can_tune {
+      if not tune.has_work {
         "In tune"
-      } else if session.out_of_tune == 0 {
+      } else if tune.out_of_tune == 0 {
         "Take in"
       } else {
         "Tune "
-        <span class="badge primary">"{session.out_of_tune}"</span>
+        <span class="badge primary">"{tune.out_of_tune}"</span>
       }
     </button>
   </div>

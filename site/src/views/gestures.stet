@@ -6,6 +6,7 @@ import ../rules/trees { scene_height, scene_width }
 import ../rules/vector { Vector, at }
 import ../scene
 import ../session
+import ../tools/reel
 import ./paths
 
 pub view Gestures() {
@@ -22,7 +23,7 @@ pub view Gestures() {
         }
       }
       :reeling(winding) => <Reading span={winding.span} pointer={hand.pointer}/>
-      :hovering if hands.tool == :reel and session.reel is none => {
+      :hovering if hands.tool == :reel and reel.in_hand is none => {
         if hand.pointer.touch() is some(touch) {
           <Reading span={touch.span} pointer={hand.pointer}/>
         }
@@ -62,8 +63,8 @@ view Reading(span: Int, pointer: Pointer) {
 
   // A pointer's reach is the same on every screen, so text that's sized by it is too.
   <g class="reading" transform="translate({paths.point(place)}) scale({pointer.reach / 20.0})">
-    <text class="note">{session.resting.pitch(span).map(notes.name_of) else "slack"}</text>
-    if session.resting.web.spans[span].bead is some(note) {
+    <text class="note">{reel.resting.pitch(span).map(notes.name_of) else "slack"}</text>
+    if reel.resting.web.spans[span].bead is some(note) {
       <text class="bead-note" y="20">"bead {notes.name_of_note(note)}"</text>
     }
   </g>
