@@ -1,10 +1,9 @@
 // Turns what each pointer does into something done to the web. Several fingers can play at once.
 import ./narrator
 import ./rules/aim { Touch }
-import ./rules/harp { Spot }
+import ./rules/harp { Harp, Spot }
 import ./rules/report
 import ./rules/pose { leverage }
-import ./rules/slash { Slash }
 import ./rules/trees { Branch, Perch }
 import ./rules/vector { Vector }
 import ./scene
@@ -49,7 +48,7 @@ pub type Gesture =
   | sweeping
   | pulling(Pull)
   | casting(from: Spot)
-  | cutting(Slash)
+  | cutting
   | reeling(Winding)
 
 pub data Hand { pointer: Pointer, gesture: Gesture = :hovering }
@@ -79,7 +78,7 @@ pub fn press(pointer: Pointer) {
   gesture = match @tool {
     :play => start_playing(pointer)
     :spin => start_casting(pointer)
-    :cut => :cutting(Slash(scene.harp, pointer.position, pointer.reach / 2.0))
+    :cut => start_cutting(pointer)
     :reel => start_reeling(pointer)
   }
 
@@ -151,32 +150,27 @@ pub fn reel_by(id: Int, steps: Int) {
   }
 }
 
-fn cut_to(edit slash: Slash, position: Vector) {
-  for touch in slash.move_to(scene.harp, position) { cut.at(touch) }
+fn start_cutting(pointer: Pointer) -> Gesture {
+  cut.press(pointer.id, pointer.position, pointer.reach)
+  :cutting
 }
 
 // Silk can swing into a blade that's held still.
 task cut_passing_silk {
-  run while scene.is_moving and @all.any((_, hand) => hand.gesture is :cutting(_))
+  run while scene.is_moving and @all.any((_, hand) => hand.gesture is :cutting)
 
   loop {
     _ = await Window.next_frame()
-    for _, edit hand in @all {
-      if edit hand.gesture is :cutting(slash) { cut_to(edit slash, slash.blade) }
+    for id, hand in @all {
+      if hand.gesture is :cutting { cut.hold_still(id) }
     }
   }
-}
-
-fn finish_cutting(take slash: Slash, pointer: Pointer) {
-  // The web may have moved since the last frame's look at it.
-  cut_to(edit slash, slash.blade)
-  if slash.is_click(pointer.position) and pointer.touch() is some(touch) { cut.at(touch) }
 }
 
 pub fn move(pointer: Pointer) {
   // A mouse with no button down never cuts, pulls or reels, whatever it was last known to be doing.
   claim if pointer.device == :idle_mouse {
-    cut.at never called and scene.hold never called and reel.turn_to never called
+    Harp.cut never called and scene.hold never called and reel.turn_to never called
   }
 
   var hand = @all.get(pointer.id) else Hand { pointer }
@@ -192,7 +186,7 @@ pub fn move(pointer: Pointer) {
     :pulling(pull) => drag_branch(edit pull, pointer.position)
     :casting(_) => {}
     :reeling(winding) => wind(edit winding, pointer.position)
-    :cutting(slash) => cut_to(edit slash, pointer.position)
+    :cutting => cut.move_to(pointer.id, pointer.position)
   }
 
   @all[pointer.id] = hand
@@ -224,7 +218,7 @@ pub fn release(pointer: Pointer) {
     :hovering | :sweeping => {}
     // A finger can slip as it lifts, so the thread lands where it was last shown.
     :casting(from) => finish_casting(from, hand.pointer)
-    :cutting(slash) => finish_cutting(slash, pointer)
+    :cutting => cut.release(pointer.id, pointer.position, pointer.reach)
     :reeling(winding) => {
       reel.finish()
       if winding.is_click { reel.toggle_bead(winding.span) }
@@ -242,7 +236,7 @@ pub fn withdraw(id: Int) {
   match hand.gesture {
     :hovering | :sweeping | :casting(_) => {}
     :pulling(pull) => scene.let_go(pull.perch.branch)
-    :cutting(_) => cut.finish()
+    :cutting => cut.finish(id)
     :reeling(_) => reel.put_back()
   }
 }

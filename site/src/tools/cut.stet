@@ -1,44 +1,52 @@
-// The Cut tool.
+// The Cut tool. A stroke's cuts show as they're made, and become one step when it's finished.
 import ../narrator
-import ../rules/aim { Touch }
 import ../rules/report
+import ../rules/stroke { Snip, Stroke }
+import ../rules/vector { Vector }
 import ../scene
 import ../session
 import ../sound
 
-// What a stroke of the blade has done so far.
-data Stroke { cuts: Int = 0, fallen: Int = 0 }
+var under_way = Stroke()
 
-var stroke = Stroke {}
+// Whether the screen has cuts that the session's web doesn't yet.
+pub live is_unfinished = @under_way.cuts > 0
 
-// The screen has cuts that aren't yet part of the session's web.
-pub live is_unfinished = @stroke.cuts > 0
+pub fn press(pointer: Int, position: Vector, reach: F64) {
+  @under_way.press(pointer, scene.harp, position, reach)
+}
 
-// Makes one cut of a stroke, which `finish` ends.
-pub fn at(touch: Touch) {
-  // An earlier cut may have dropped this span. Or it may be one of that cut's own halves, which
-  // shouldn't be minced as it recoils past the blade.
-  if not (scene.harp.web.spans.has(touch.span) and session.piece.harp.web.spans.has(touch.span)) {
-    return
+pub fn move_to(pointer: Int, position: Vector) {
+  show(@under_way.move_to(pointer, scene.harp, position))
+}
+
+pub fn hold_still(pointer: Int) { show(@under_way.hold_still(pointer, scene.harp)) }
+
+pub fn release(pointer: Int, position: Vector, reach: F64) {
+  show(@under_way.release(pointer, scene.harp, position, reach))
+}
+
+fn show(take snips: List<Snip>) {
+  for snip in take snips {
+    // The span is gone before it can sound, but the jolt reaches its neighbors.
+    sound.pluck(snip.span, 1.0)
+    scene.let_fall(snip.fallen)
+    scene.show(snip.after)
+  }
+}
+
+// Call this for each pointer that was pressed, whether it was released or interrupted.
+pub fn finish(pointer: Int) {
+  if @is_unfinished {
+    before = session.finish_change()
+    narrator.say(report.cut(before, session.piece.harp, @under_way.cuts, @under_way.fallen))
+
+    // The web may have stopped while the blade was down, and has yet to be put where it was
+    // counted.
+    scene.stir()
   }
 
-  // The span is gone before it can sound, but the jolt reaches its neighbors.
-  sound.pluck(touch.span, 1.0)
-  var harp = scene.harp
-  fallen = harp.cut(touch.span, touch.share)
-  scene.show(harp)
-  scene.let_fall(fallen)
-  @stroke = Stroke { cuts: @stroke.cuts + 1, fallen: @stroke.fallen + fallen.size }
+  @under_way.finish(pointer)
 }
 
-pub fn finish() {
-  if not @is_unfinished { return }
-  before = session.finish_change()
-  narrator.say(report.cut(before, session.piece.harp, @stroke.cuts, @stroke.fallen))
-  @stroke = Stroke {}
-
-  // The web may have stopped while the blade was down, and has yet to be put where it was counted.
-  scene.stir()
-}
-
-pub fn forget_stroke() { @stroke = Stroke {} }
+pub fn forget_stroke() { @under_way = Stroke() }

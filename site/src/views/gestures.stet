@@ -16,7 +16,7 @@ pub view Gestures() {
       :hovering if hands.tool == :spin => {
         if hand.pointer.spot() is some(spot) { <Mark place={scene.harp.position(spot)}/> }
       }
-      :cutting(_) => <Blade place={hand.pointer.position}/>
+      :cutting => <Blade place={hand.pointer.position}/>
       :hovering if hands.tool == :cut => {
         if hand.pointer.touch() is some(touch) {
           <Blade place={scene.harp.curve(touch.span).point(touch.share)}/>

@@ -3,17 +3,13 @@ import ./patterns { Pattern }
 import ./physics { Grips }
 import ./vector { at }
 
-// Makes a stroke as the page does, with the blade at each of these places for one frame.
-fn stroke(edit harp: Harp, places: [Vector]) {
-  whole = harp.web.spans.keys()
-  var slash = Slash(harp, places[0], 9.0)
+// Makes a stroke with the blade at each of these places for one frame.
+fn cut_along(edit harp: Harp, places: [Vector]) {
+  var stroke = Stroke()
+  stroke.press(0, harp, places[0], reach: 18.0)
   for place in places {
     _ = harp.advance(Grips(), 1.0 / 60.0)
-    for touch in slash.move_to(harp, place) {
-      if whole.has(touch.span) and harp.web.spans.has(touch.span) {
-        _ = harp.cut(touch.span, touch.share)
-      }
-    }
+    for snip in stroke.move_to(0, harp, place) { harp = copy snip.after }
   }
 }
 
@@ -50,7 +46,7 @@ test "however a stroke gets from above all the silk to below it, it parts the tr
   }
 
   // Silk that has lost its hold may have sagged out of the scene.
-  stroke(edit harp, places + [at(F64(bottom), 5000.0)])
+  cut_along(edit harp, places + [at(F64(bottom), 5000.0)])
   expect not are_trees_joined(harp)
 }
 
@@ -58,7 +54,10 @@ test "a stroke down the scene needn't go further, wherever it pauses and for how
   set_time_limit(180s)
   var harp = each(Pattern.orb, :rosette).woven(:moonrise)
   pause = at(610.0, 140.0 + 40.0 * F64(each(0..14)))
-  stroke(edit harp, [at(610.0, 20.0)] + List.filled(each(10, 30, 180), pause) + [at(610.0, 790.0)])
+  cut_along(
+    edit harp,
+    [at(610.0, 20.0)] + List.filled(each(10, 30, 180), pause) + [at(610.0, 790.0)],
+  )
   expect not are_trees_joined(harp)
 }
 
@@ -71,15 +70,25 @@ fn lifted_bridge() -> Harp {
 
 test "a blade that's held still cuts the silk that passes over it, and no other" {
   (height, cuts) = each((240.0, 0), (275.0, 1), (300.0, 0))
-  var slash = Slash(bridge(), at(620.0, height), 9.0)
-  expect slash.move_to(bridge(), at(600.0, height)).is_empty()
-  touches = slash.move_to(lifted_bridge(), at(600.0, height))
+  var blade = Blade(bridge(), at(620.0, height), 9.0)
+  expect blade.move_to(bridge(), at(600.0, height)).is_empty()
+  touches = blade.move_to(lifted_bridge(), at(600.0, height))
   expect touches.size == cuts and touches.all(touch => touch.share.is_near(0.5, 0.02))
 }
 
 test "silk that passes over a press is cut only once that turns out not to be a click" {
   press = at(600.0, 275.0)
-  var slash = Slash(bridge(), press, 9.0)
-  expect slash.move_to(lifted_bridge(), press).is_empty() and slash.is_click(press)
-  expect slash.move_to(lifted_bridge(), at(600.0, 400.0)).map(touch => touch.span) == [0]
+  var blade = Blade(bridge(), press, 9.0)
+  expect blade.move_to(lifted_bridge(), press).is_empty() and blade.is_click(press)
+  expect blade.move_to(lifted_bridge(), at(600.0, 400.0)).map(touch => touch.span) == [0]
+}
+
+test "a stroke spares its own halves, until one of its fingers is lifted" {
+  (above, below) = (at(600.0, 200.0), at(400.0, 380.0))
+  var stroke = Stroke()
+  for finger in [0, 1] { stroke.press(finger, bridge(), above, reach: 18.0) }
+  [snip] = stroke.move_to(0, bridge(), at(600.0, 380.0)) else panic("it crossed the bridge")
+  expect stroke.move_to(1, snip.after, below).is_empty() and stroke.cuts == 1
+  stroke.finish(0)
+  expect stroke.move_to(1, snip.after, above).size == 1 and stroke.cuts == 1
 }
