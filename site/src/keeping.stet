@@ -6,7 +6,8 @@ import widgets/toasts
 import ./commands
 import ./hands
 import ./rules/piece { Piece, Summary }
-import ./session { Version }
+import ./session
+import ./version { Version }
 
 live slot = storage.slot("piece", "", on.outside_change: follow_other_tab())
 
@@ -36,10 +37,10 @@ task read_on_waking {
 
 // A link's web goes in the address and the player's own doesn't, so that a reload opens the same
 // one.
-pub fn save(version: Version) {
-  @slot.set(version.unlisted.first()?.link else version.own().to_text())
-  if version.set_aside is not none {
-    router.replace("#{version.piece.to_text()}")
+pub fn save(current: Version) {
+  @slot.set(current.link_to_save())
+  if current.is_visiting() {
+    router.replace("#{current.piece.to_text()}")
   } else if not router.fragment().is_empty() {
     router.replace("/")
   }

@@ -1,7 +1,7 @@
 // Which web the page has, and the steps that led to it: a tool's change, a new web, a visit to a
 // link's, or another tab's save. Undo goes back through them all.
 import extra/undo { History }
-import ./earlier { Entry }
+import ./earlier
 import ./keeping
 import ./narrator
 import ./rules/harp { Harp }
@@ -12,28 +12,17 @@ import ./scene
 import ./sound
 import ./tools/cut
 import ./tools/tune
+import ./version { Version }
 
-// A step that Undo can go back to. While `piece` is a link's web that hasn't been changed,
-// `set_aside` has the player's own, which stays the one that's saved.
-pub data Version {
-  piece: Piece,
-  set_aside: Piece? = none,
-  // Replaced webs that the browser had no room to list. The first stays the one that's saved.
-  unlisted: List<Entry> = [],
-}
-
-pub fn Version.own(self) -> Piece { @set_aside else @piece }
-
-var version = Version {
-  piece: keeping.saved() else Piece { harp: Pattern.orb.woven(:moonrise), scale: :moonrise },
-}
+var current =
+  Version(keeping.saved() else Piece { harp: Pattern.orb.woven(:moonrise), scale: :moonrise })
 
 pub var history = History<Version>.new(max_steps: 100)
-pub live is_visiting = @version.set_aside is not none
-pub live has_unlisted = not @version.unlisted.is_empty()
+pub live is_visiting = @current.is_visiting()
+pub live has_unlisted = not @current.unlisted.is_empty()
 
 // The web as it will be once it's still, so that a change can be described straight away.
-pub live piece = @version.piece
+pub live piece = @current.piece
 pub live scale = @piece.scale
 
 // Every tool calls this once its change is on the screen. That's then a step, unless it changed
@@ -43,42 +32,37 @@ pub fn finish_change(new_scale: Scale? = none, resting: read Harp? = none) -> Ha
   (before, chosen) = (@piece.harp, new_scale else @scale)
   if scene.harp.web == before.web and chosen == @scale { return before }
   after = Piece { harp: resting else scene.harp.settled(), scale: chosen }
-  make_own(after, replaced: @version.set_aside)
+  step_to(@current.changed_to(after))
+  list_and_save()
   before
 }
 
-// Takes a step to a web of the player's, and saves it. The one that it replaces is listed first.
-fn make_own(take piece: Piece, replaced: Piece?) {
-  var unlisted = @version.unlisted
-  if replaced is some(own) and Entry.of(own) is some(entry) { unlisted.push(entry) }
-  step_to(Version { piece, unlisted })
-  list_and_save()
-}
-
+// A web that was replaced is listed before it's saved over.
 pub fn list_and_save() {
-  @version.unlisted = earlier.add_all(@version.unlisted)
-  keeping.save(@version)
+  @current.unlisted = earlier.add_all(@current.unlisted)
+  keeping.save(@current)
 }
 
-fn step_to(take next: Version) { @history.record(replace(edit @version, next)) }
+fn step_to(take next: Version) { @history.record(replace(edit @current, next)) }
 
 pub fn weave(pattern: Pattern) {
   replace_own(Piece { harp: pattern.woven(@scale), scale: @scale })
 }
 
 pub fn replace_own(take piece: Piece) {
-  make_own(piece, replaced: @version.own())
+  step_to(@current.replaced_by(piece))
+  list_and_save()
   show_piece()
 }
 
 pub fn visit(shared: Piece) {
   if shared.to_text() == @piece.to_text() { return }
-  step_to(Version { ..@version, piece: shared, set_aside: @version.own() })
+  step_to(@current.visiting(shared))
   show_piece()
 }
 
 pub fn end_visit() {
-  step_to(Version { piece: @version.own(), unlisted: @version.unlisted })
+  step_to(@current.after_visit())
   show_piece()
 }
 
@@ -86,10 +70,10 @@ pub fn end_visit() {
 // Undo leads from it to the newer one.
 pub fn catch_up(newer: Piece) {
   if @is_visiting {
-    @history.record(Version { piece: newer })
-    @version = Version { piece: @piece, set_aside: newer }
+    @history.record(Version(newer))
+    @current = Version(newer).visiting(@piece)
   } else {
-    step_to(Version { piece: newer })
+    step_to(Version(newer))
     show_piece()
   }
 }
@@ -97,18 +81,18 @@ pub fn catch_up(newer: Piece) {
 pub fn go_back() {
   claim earlier.write never called and earlier.erase never called
 
-  if @history.undo(edit @version) { show_and_save() }
+  if @history.undo(edit @current) { show_and_save() }
 }
 
 pub fn go_forward() {
   claim earlier.write never called and earlier.erase never called
 
-  if @history.redo(edit @version) { show_and_save() }
+  if @history.redo(edit @current) { show_and_save() }
 }
 
 fn show_and_save() {
   show_piece()
-  keeping.save(@version)
+  keeping.save(@current)
 }
 
 // Another web uses the same ids for other spans, so nothing can go on ringing.
