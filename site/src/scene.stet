@@ -17,6 +17,7 @@ pub const seconds_to_fall = 2.0
 // A piece of silk that's falling away.
 pub data Scrap { curve: Curve, age: F64 = 0.0 }
 
+// session.stet imports this file too, so it has to be this one that the page imports first.
 pub var harp = session.piece.harp
 pub var spider = Spider(@harp)
 pub var scraps = List<Scrap>()
@@ -64,6 +65,7 @@ fn advance(seconds: F64) {
   @scraps.retain(scrap => scrap.age < seconds_to_fall)
 }
 
+// Has the web move until it's still again.
 pub fn stir() { @is_moving = true }
 
 pub fn hold(branch: Branch, bend: Vector) {

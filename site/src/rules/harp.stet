@@ -356,15 +356,15 @@ pub fn Harp.cut(edit self, id: Int, share: F64) -> List<Curve> {
   fallen
 }
 
+// Takes the loose spans away. They have weight, so the rest then move, and some may go slack.
 pub fn Harp.tidy(edit self) {
-  // The loose spans go, and all the rest stay as they were.
+  // The loose spans go, and all the rest keep their ends, silk and beads.
   claim every id: Int {
     @web.spans.get(id)
       == if is_loose((old @web).spans, id) { none } else { (old @web).spans.get(id) }
   }
 
-  // Nothing that was sounding is lost, and one tidying is enough.
-  claim every id: Int { (old self).is_slack(id) or @web.spans.has(id) }
+  // One tidying is enough.
   claim every id: Int { not @loose.has(id) }
 
   @web.remove_loose_spans()

@@ -54,7 +54,8 @@
 .tune { min-width: 5.8rem; }
 select { width: auto; border-color: transparent; background-color: #0a1124; }
 
-/* Without their icons, the tools leave room for Rain beside them, and no more rows cover the web. */
+/* Without their icons, the tools leave room for Rain beside them. Another row of controls would
+   take its height from the scene. */
 @media (max-width: 800px) {
   .tools :global(svg) { display: none; }
 }

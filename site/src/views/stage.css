@@ -9,7 +9,13 @@
   will-change: transform;
 }
 
-/* In a small window, the scene moves left or down until its top right tip is clear of the header. */
+/* In a small window, the scene moves left or down until its top right tip is clear of the header.
+
+   The header's buttons reach up to 16.5rem in from the right, on a touch screen. The tip is 170 of
+   the scene's units right of its middle, and the scene is 800 high, so that's at most about 21vh.
+   The middle is at (100vw - right) / 2, so the tip is clear when
+     (100vw - right) / 2 + 21vh <= 100vw - 16.5rem,
+   which gives right >= 33rem + 42vh - 100vw. */
 @media (min-aspect-ratio: 13/10) {
   .stage { right: max(0px, 33rem + 42vh - 100vw); }
 }
