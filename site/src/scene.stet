@@ -89,18 +89,23 @@ pub fn let_fall(curves: [Curve]) {
   for curve in curves { @scraps.push(Scrap { curve }) }
 }
 
-// Shows the same web with a change, and lets it move on from there.
-pub fn show(take changed: Harp) {
-  @harp = changed
+// Changes the web on the screen, and lets it move on from there.
+pub fn change<T, E>(make_change: fn(edit Harp) -> T fails E) -> T fails E {
+  outcome = make_change(edit @harp)
   stir()
+  outcome
 }
 
-// The same, if only the silk has changed. The knots stay where they are, and find their own way to
-// the new balance.
-pub fn show_silk(changed: Web) { show(Harp(changed, @harp.pose)) }
+// Shows the same web with other silk. The knots stay where they are, and find their own way to the
+// new balance.
+pub fn show_silk(changed: Web) {
+  @harp = Harp(changed, @harp.pose)
+  stir()
+}
 
 pub fn show_another(take another: Harp) {
   @spider = Spider(another)
   @scraps = []
-  show(another)
+  @harp = another
+  stir()
 }

@@ -14,9 +14,6 @@ pub type Stroke {
   pub readonly fallen: Int = 0,
 }
 
-// One cut of a span, the harp just after it, and the shapes of the silk that fell.
-pub data Snip { span: Int, after: Harp, fallen: List<Curve> }
-
 pub fn Stroke.new() -> Stroke { Stroke {} }
 
 // `reach` is how near the pointer has to be to count as on a span.
@@ -24,56 +21,54 @@ pub fn Stroke.press(edit self, pointer: Int, harp: Harp, position: Vector, reach
   @blades[pointer] = Blade(harp, position, leeway: reach / 2.0)
 }
 
-// This and the next two return the cuts that were made, in order.
-pub fn Stroke.move_to(edit self, pointer: Int, harp: Harp, position: Vector) -> List<Snip> {
-  @cut(harp, @blades[pointer].move_to(harp, position))
+// This and the next two return the places where the blade met silk, in order, for `cut`.
+pub fn Stroke.move_to(edit self, pointer: Int, harp: Harp, position: Vector) -> List<Touch> {
+  @blades[pointer].move_to(harp, position)
 }
 
 // Silk can swing into a blade that's held still.
-pub fn Stroke.hold_still(edit self, pointer: Int, harp: Harp) -> List<Snip> {
+pub fn Stroke.hold_still(edit self, pointer: Int, harp: Harp) -> List<Touch> {
   @move_to(pointer, harp, @blades[pointer].position)
 }
 
-// A click cuts the one span that it's on.
+// A click meets the one span that it's on.
 pub fn Stroke.release(
   edit self,
   pointer: Int,
   harp: Harp,
   position: Vector,
   reach: F64,
-) -> List<Snip> {
+) -> List<Touch> {
   // The web may have moved since the last look at it.
-  snips = @hold_still(pointer, harp)
+  touches = @hold_still(pointer, harp)
   if @blades[pointer].is_click(position) and aim.span_near(harp, position, reach) is some(touch) {
-    return @cut(harp, [touch])
+    return [touch]
   }
 
-  snips
+  touches
+}
+
+// An earlier cut may have dropped the span. Or it may be one of the stroke's own halves, which
+// shouldn't be minced as it recoils past the blade.
+pub fn Stroke.can_cut(self, harp: Harp, span: Int) -> Bool {
+  harp.web.spans.has(span) and not @halves.has(span)
+}
+
+// Cuts there if it can, and returns the shapes of the silk that falls away.
+pub fn Stroke.cut(edit self, edit harp: Harp, touch: Touch) -> List<Curve> {
+  if not @can_cut(harp, touch.span) { return [] }
+  first_new_id = harp.web.next_id
+  fallen = harp.cut(touch.span, touch.share)
+  @halves.extend(harp.web.spans.keys().filter(id => id >= first_new_id))
+  @cuts += 1
+  @fallen += fallen.size
+  fallen
 }
 
 // Takes a blade away, which ends the stroke. Any blades that are still down go on in a new one.
 pub fn Stroke.finish(edit self, pointer: Int) {
   @blades.swap_remove(pointer)
   self = Stroke { blades: @blades }
-}
-
-fn Stroke.cut(edit self, harp: Harp, touches: [Touch]) -> List<Snip> {
-  var snips = List<Snip>()
-  for touch in touches {
-    before = if snips.is_empty() { harp } else { snips[snips.size - 1].after }
-
-    // An earlier cut may have dropped this span. Or it may be one of the stroke's own halves, which
-    // shouldn't be minced as it recoils past the blade.
-    if not before.web.spans.has(touch.span) or @halves.has(touch.span) { continue }
-    var after = copy before
-    fallen = after.cut(touch.span, touch.share)
-    @halves.extend(after.web.spans.keys().filter(id => not before.web.spans.has(id)))
-    @cuts += 1
-    @fallen += fallen.size
-    snips.push(Snip { span: touch.span, after, fallen })
-  }
-
-  snips
 }
 
 // To get from one side of a span to the other, a blade has to cross it or be passed over by it, so

@@ -9,7 +9,7 @@ fn cut_along(edit harp: Harp, places: [Vector]) {
   stroke.press(0, harp, places[0], reach: 18.0)
   for place in places {
     _ = harp.advance(Grips(), 1.0 / 60.0)
-    for snip in stroke.move_to(0, harp, place) { harp = copy snip.after }
+    for touch in stroke.move_to(0, harp, place) { _ = stroke.cut(edit harp, touch) }
   }
 }
 
@@ -84,11 +84,16 @@ test "silk that passes over a press is cut only once that turns out not to be a 
 }
 
 test "a stroke spares its own halves, until one of its fingers is lifted" {
-  (above, below) = (at(600.0, 200.0), at(400.0, 380.0))
-  var stroke = Stroke()
-  for finger in [0, 1] { stroke.press(finger, bridge(), above, reach: 18.0) }
-  [snip] = stroke.move_to(0, bridge(), at(600.0, 380.0)) else panic("it crossed the bridge")
-  expect stroke.move_to(1, snip.after, below).is_empty() and stroke.cuts == 1
+  var harp = bridge(), stroke = Stroke()
+  for finger in [0, 1] { stroke.press(finger, harp, at(600.0, 200.0), reach: 18.0) }
+  for (finger, x) in [(0, 600.0), (1, 400.0)] {
+    [touch] = stroke.move_to(finger, harp, at(x, 380.0)) else panic("it crosses one span")
+    _ = stroke.cut(edit harp, touch)
+    expect harp.web.spans.size == 2 and stroke.cuts == 1 and stroke.fallen == 0
+  }
+
+  // The far end of the half then falls.
   stroke.finish(0)
-  expect stroke.move_to(1, snip.after, above).size == 1 and stroke.cuts == 1
+  for touch in stroke.move_to(1, harp, at(600.0, 200.0)) { _ = stroke.cut(edit harp, touch) }
+  expect stroke.cuts == 1 and stroke.fallen == 1
 }

@@ -1,7 +1,8 @@
 // The Cut tool. A stroke's cuts show as they're made, and become one step when it's finished.
 import ../narrator
+import ../rules/aim { Touch }
 import ../rules/report
-import ../rules/stroke { Snip, Stroke }
+import ../rules/stroke { Stroke }
 import ../rules/vector { Vector }
 import ../scene
 import ../session
@@ -17,21 +18,22 @@ pub fn press(pointer: Int, position: Vector, reach: F64) {
 }
 
 pub fn move_to(pointer: Int, position: Vector) {
-  show(@under_way.move_to(pointer, scene.harp, position))
+  cut_at(@under_way.move_to(pointer, scene.harp, position))
 }
 
-pub fn hold_still(pointer: Int) { show(@under_way.hold_still(pointer, scene.harp)) }
+pub fn hold_still(pointer: Int) { cut_at(@under_way.hold_still(pointer, scene.harp)) }
 
 pub fn release(pointer: Int, position: Vector, reach: F64) {
-  show(@under_way.release(pointer, scene.harp, position, reach))
+  cut_at(@under_way.release(pointer, scene.harp, position, reach))
 }
 
-fn show(take snips: List<Snip>) {
-  for snip in take snips {
+fn cut_at(touches: [Touch]) {
+  for touch in touches {
+    if not @under_way.can_cut(scene.harp, touch.span) { continue }
+
     // The span is gone before it can sound, but the jolt reaches its neighbors.
-    sound.pluck(snip.span, 1.0)
-    scene.let_fall(snip.fallen)
-    scene.show(snip.after)
+    sound.pluck(touch.span, 1.0)
+    scene.let_fall(scene.change(harp => @under_way.cut(edit harp, touch)))
   }
 }
 

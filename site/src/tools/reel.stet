@@ -41,9 +41,8 @@ pub fn put_back() {
 }
 
 pub fn toggle_bead(span: Int) {
-  var harp = scene.harp
-  harp.set_bead(span, reeling.bead_after_click(session.piece.harp, span, session.scale))
-  scene.show(harp)
+  bead = reeling.bead_after_click(session.piece.harp, span, session.scale)
+  scene.change(harp => harp.set_bead(span, bead))
   before = session.finish_change()
   narrator.say(report.clicked(before, session.piece.harp, span))
 }

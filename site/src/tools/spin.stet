@@ -7,13 +7,11 @@ import ../session
 import ../sound
 
 pub fn thread_between(from: Spot, to: Spot) {
-  var harp = scene.harp
-  thread = harp.spin(from, to, session.scale) catch refusal {
+  thread = scene.change(harp => harp.spin(from, to, session.scale)) catch refusal {
     narrator.say(report.refused(refusal))
     return
   }
 
-  scene.show(harp)
   before = session.finish_change()
   narrator.say(report.spun(before, session.piece.harp, thread))
   sound.pluck(thread, 0.8)

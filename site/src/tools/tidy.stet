@@ -8,9 +8,7 @@ pub live has_work = not scene.harp.loose.is_empty()
 
 pub fn eat_loose_ends() {
   if not @has_work { return }
-  var harp = scene.harp
-  harp.tidy()
-  scene.show(harp)
+  scene.change(harp => harp.tidy())
   before = session.finish_change()
   narrator.say(report.tidied(before, session.piece.harp))
 }

@@ -30,9 +30,7 @@ pub fn choose_scale(scale: Scale) {
   claim taking_in.press never called
 
   if scale == session.scale and @out_of_tune == 0 { return }
-  var harp = scene.harp
-  tuning.tune(edit harp, scale)
-  scene.show(harp)
+  scene.change(harp => tuning.tune(edit harp, scale))
   before = session.finish_change(new_scale: scale)
   narrator.say(report.tuned(before, session.piece.harp, scale))
   sound.strum(:left_trunk)
